@@ -1,0 +1,18 @@
+# Notes
+
+## Open questions
+- SPEC.md doesn't say what a merge does with a key that's in several maps. The caller decides, with
+  a function that sees every map's number for the key.
+- Is a repeated key "out of order"? It's refused too, with a failure of its own, and the first
+  number stays.
+
+## Rules that must always hold
+1. A key gives back exactly the number that it went in with, and a key that never went in gives
+   nothing.
+2. No two stored states behave alike, however large the map is.
+3. A scan gives every key in its range and no other, in byte order, once each.
+4. A key that arrives out of order is refused, and the map is as if it had never been offered.
+5. A merge loses no key and invents none, unless its caller leaves one out.
+6. Damaged bytes are refused, and no bytes at all can crash or hang a reader.
+
+## Other rules
