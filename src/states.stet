@@ -1,0 +1,232 @@
+// How a transducer's states are written as bytes, and read in place.
+//
+// A state is written after all the states that its arrows lead to, and is read from its last byte
+// backward. Its address is the offset just past that byte. The state that ends a key and has no
+// arrows is the leaf. It takes no bytes, and its address is where the other states begin.
+//
+// A state's last byte is its tag. The parts of each form are listed here in the order written:
+//
+//   tag 24 to 255  A step: the tag alone. It has one arrow, whose label is the tag, and which leads
+//                  to the state just before it.
+//   tag 0 to 7     A link: target, label, tag. It has one arrow, and the tag is the target's width.
+//   tag 8 to 23    A fork: amounts, targets, labels, [count - 1], widths, tag. A key ends here if
+//                  the tag is 16 or more. The tag's low three bits count the arrows, or are 0 if
+//                  the count has a byte of its own. The labels are in rising order.
+//
+// No key ends at a step or a link, and its arrow's amount is 0. A fork's amounts are the one for
+// the key that ends there, if any, and then one for each arrow. In its byte of widths, bits 0 to 2
+// are each target's width, bits 3 to 6 are each amount's, and bit 7 says that the first amount is 0
+// and was left out, as it always is when the numbers rise with the keys.
+//
+// Numbers are little-endian, and a width counts bytes. An even target 2n leads n bytes back from
+// where its state starts, and an odd one 2n + 1 leads to address n. That keeps both usual kinds
+// short: a state's own children are near it, and common endings are near the start of the map.
+
+// The eight bytes before the first state let any number be read by one load that ends where it
+// does.
+pub const leaf = 8
+pub const first_step_tag: u8 = 24
+
+const fork_tag: u8 = 8
+const final_fork_tag: u8 = 16
+const max_count_in_tag = 7
+const omits_first_amount: u8 = 0x80
+
+pub type Address = Int where leaf <= it <= 1 << 48
+
+type TargetWidth = Int where 0 <= it <= 7
+type Width = Int where 0 <= it <= 8
+
+pub data Arrow { label: u8, amount: u64, target: Address }
+
+// The bytes of the state at this address break the format.
+pub data BadState { address: Int }
+
+BadState is Shown {
+  fn text(self) -> Text { "the word map's state at byte {@address} is malformed" }
+}
+
+// Says where a stored state's parts are. Its methods take the bytes that it was read from.
+pub type State {
+  pub readonly address: Address,
+  pub readonly start: Address,
+  pub readonly count: Int where 0 <= it <= 256,
+  pub readonly is_final: Bool,
+  targets_at: Address,
+  labels_at: Address,
+  target_width: TargetWidth,
+  amount_width: Width,
+  omitted_amounts: Int where 0 <= it <= 1,
+}
+
+// Appends a state in its shortest form. `ending` is the amount for a key that ends at the state.
+pub fn write(edit bytes: List<u8>, ending: u64?, arrows: [Arrow]) {
+  require bytes.size >= leaf, 1 <= arrows.size <= 256
+
+  if ending is none and arrows is [only] and only.amount == 0 {
+    write_link(edit bytes, only.label, only.target)
+  } else {
+    write_fork(edit bytes, ending, arrows)
+  }
+}
+
+// Appends a state that has one arrow and nothing more, as a step if it can be one.
+pub inline fn write_link(edit bytes: List<u8>, label: u8, target: Address) {
+  if target == bytes.size and label >= first_step_tag {
+    bytes.push(label)
+    return
+  }
+
+  code = target_code(bytes.size, target)
+  width = width_of(code)
+  write_number(edit bytes, code, width)
+  bytes.push(label)
+  bytes.push(u8(width))
+}
+
+fn write_fork(edit bytes: List<u8>, ending: u64?, arrows: [Arrow]) {
+  start = bytes.size
+  var amount_bits = ending else 0, target_bits = u64(0)
+  for arrow in arrows {
+    amount_bits |= arrow.amount
+    target_bits |= target_code(start, arrow.target)
+  }
+
+  amount_width = width_of(amount_bits)
+  target_width = width_of(target_bits)
+  first_amount = ending else arrows[0].amount
+  if first_amount != 0 { write_number(edit bytes, first_amount, amount_width) }
+  for arrow in arrows[Int(ending is none)..] {
+    write_number(edit bytes, arrow.amount, amount_width)
+  }
+
+  for arrow in arrows {
+    write_number(edit bytes, target_code(start, arrow.target), target_width)
+  }
+
+  for arrow in arrows { bytes.push(arrow.label) }
+
+  var tag = if ending is none { fork_tag } else { final_fork_tag }
+  if arrows.size <= max_count_in_tag {
+    tag |= u8(arrows.size)
+  } else {
+    bytes.push(u8(arrows.size - 1))
+  }
+
+  widths = u8(target_width) | (u8(amount_width) << 3)
+  bytes.push(if first_amount == 0 { widths | omits_first_amount } else { widths })
+  bytes.push(tag)
+}
+
+fn target_code(start: Size, target: Address) -> u64 {
+  require target <= start
+
+  u64(min(2 * (start - target), 2 * target + 1))
+}
+
+fn width_of(number: u64) -> Width { (number.bit_width() + 7) / 8 }
+
+inline fn write_number(edit bytes: List<u8>, number: u64, width: Width) {
+  end = bytes.size + width
+  bytes.put_le64(number)
+  bytes.truncate(end)
+}
+
+inline fn number_before(bytes: [u8], end: Int, width: Width) -> u64 {
+  require 8 <= end <= bytes.size
+
+  // A width of 0 needs a shift by 64, which takes two steps.
+  half = 32 - 4 * width
+  (bytes.load_le64(end - 8) >> half) >> half
+}
+
+pub inline fn State.at(bytes: [u8], address: Address) -> State fails BadState {
+  require address <= bytes.size
+
+  if address == leaf {
+    return plain_state(leaf, leaf, leaf, count: 0, target_width: 0)
+  }
+
+  tag = bytes[address - 1]
+  if tag >= first_step_tag {
+    return plain_state(address, address - 1, address - 1, count: 1, target_width: 0)
+  }
+
+  if tag < fork_tag {
+    start = address - 2 - Int(tag)
+    if start < leaf { fail BadState { address } }
+    return plain_state(address, start, address - 2, count: 1, target_width: Int(tag))
+  }
+
+  widths = bytes[address - 2]
+  target_width = Int(widths & 7)
+  amount_width = Int((widths >> 3) & 15)
+  omitted_amounts = Int(widths >> 7)
+  is_final = tag >= final_fork_tag
+  has_count_byte = (tag & 7) == 0
+  count = if has_count_byte { Int(bytes[address - 3]) + 1 } else { Int(tag & 7) }
+  labels_at = address - 2 - Int(has_count_byte) - count
+  targets_at = labels_at - count * target_width
+  start = targets_at - (count + Int(is_final) - omitted_amounts) * amount_width
+  if amount_width > 8 or start < leaf { fail BadState { address } }
+
+  State {
+    address,
+    start,
+    count,
+    is_final,
+    targets_at,
+    labels_at,
+    target_width,
+    amount_width,
+    omitted_amounts,
+  }
+}
+
+// A leaf, a step or a link, none of which stores an amount.
+inline fn plain_state(
+  address: Address,
+  start: Address,
+  labels_at: Address,
+  count: Int,
+  target_width: TargetWidth,
+) -> State {
+  State {
+    address,
+    start,
+    count,
+    is_final: count == 0,
+    targets_at: start,
+    labels_at,
+    target_width,
+    amount_width: 0,
+    omitted_amounts: 0,
+  }
+}
+
+pub inline fn State.labels(self, bytes: [u8]) -> [u8] {
+  from bytes
+
+  bytes[@labels_at..@labels_at + @count]
+}
+
+// Returns the amount for the key that ends at this state, if one does.
+pub inline fn State.ending(self, bytes: [u8]) -> u64? {
+  if @is_final { @amount(bytes, 0) } else { none }
+}
+
+// An arrow that's returned leads to an earlier address, so every walk comes to an end.
+pub inline fn State.arrow(self, bytes: [u8], index: Int) -> Arrow fails BadState {
+  require 0 <= index < @count
+
+  code = number_before(bytes, @targets_at + (index + 1) * @target_width, @target_width)
+  offset = Int(code >> 1)
+  target = if (code & 1) == 1 { offset } else { @start - offset }
+  if target < leaf or target > @start { fail BadState { address: @address } }
+  Arrow { label: bytes[@labels_at + index], amount: @amount(bytes, index + Int(@is_final)), target }
+}
+
+inline fn State.amount(self, bytes: [u8], position: Int) -> u64 {
+  stored = position + 1 - @omitted_amounts
+  number_before(bytes, @start + stored * @amount_width, if stored == 0 { 0 } else { @amount_width })
+}
