@@ -230,3 +230,8 @@ inline fn State.amount(self, bytes: [u8], position: Int) -> u64 {
   stored = position + 1 - @omitted_amounts
   number_before(bytes, @start + stored * @amount_width, if stored == 0 { 0 } else { @amount_width })
 }
+
+// Adds an amount from the state at this address to a path's sum. A builder's sums always fit.
+pub inline fn add_amount(sum: u64, amount: u64, address: Address) -> u64 fails BadState {
+  sum.checked_add(amount) else fail BadState { address }
+}

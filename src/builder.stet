@@ -1,0 +1,115 @@
+// Turns sorted keys into a transducer, one at a time.
+//
+// Only the states along the last key's path can still change. When the next key leaves that path,
+// the states below the turn are closed, deepest first. Until then an arrow holds the least whole
+// number that lies beyond it. Closing a state subtracts the least of those from all its amounts and
+// hands it to the arrow above, which is how shared amounts move toward the start.
+import ./map { WordMap }
+import ./map as maps
+import ./states { Address, Arrow }
+
+// Why a key wasn't added.
+pub type Refused = out_of_order | duplicate
+
+Refused is Shown {
+  fn text(self) -> Text {
+    match self {
+      :out_of_order => "the key sorts before the last one that was added"
+      :duplicate => "the key has already been added"
+    }
+  }
+}
+
+// A state on the last key's path where an earlier key ends or turns off. The path's other states
+// have just the arrow that the last key spells, so they need no record.
+type OpenFork { depth: Size, first_arrow: Size, ending: u64? }
+
+// A closed state, and the amount that was taken out of it for the arrow that leads there.
+type Closed { address: Address, amount: u64 }
+
+pub type Builder {
+  // How many keys have been added.
+  pub readonly size: Size,
+  last_key: List<u8>,
+  last_number: u64,
+  forks: List<OpenFork>,
+  // The open forks' arrows to closed states, with the shallowest fork's first.
+  arrows: List<Arrow>,
+  bytes: List<u8>,
+}
+
+pub fn Builder.new() -> Builder {
+  Builder { size: 0, last_key: [], last_number: 0, forks: [], arrows: [], bytes: maps.header() }
+}
+
+// Adds a key, which has to come after the last one in byte order. A refusal changes nothing, so the
+// caller can go on with the next key.
+pub fn Builder.add(edit self, key: [u8], number: u64) fails Refused {
+  shared = key.common_prefix(@last_key).size
+  if @size > 0 {
+    if shared == key.size {
+      fail if shared == @last_key.size { :duplicate } else { :out_of_order }
+    }
+
+    if shared < @last_key.size and key[shared] < @last_key[shared] { fail :out_of_order }
+    @turn_off_at(shared)
+  }
+
+  @last_key.truncate(shared)
+  @last_key.extend(key[shared..])
+  @last_number = number
+  @size += 1
+}
+
+pub fn Builder.finish(take self) -> WordMap {
+  root = if @size == 0 { Closed { address: states.leaf, amount: 0 } } else { @close_from(0) }
+  maps.seal(take @bytes, @size, root.amount)
+}
+
+// Makes the state at this depth a fork, and moves what's left of the last key into it.
+fn Builder.turn_off_at(edit self, depth: Size) {
+  if depth == @last_key.size {
+    @forks.push(OpenFork { depth, first_arrow: @arrows.size, ending: @last_number })
+    return
+  }
+
+  below = @close_from(depth + 1)
+  if @forks.last()?.depth != depth {
+    @forks.push(OpenFork { depth, first_arrow: @arrows.size, ending: none })
+  }
+
+  @arrows.push(Arrow { label: @last_key[depth], amount: below.amount, target: below.address })
+}
+
+// Closes the states on the last key's path that are at least this deep, and returns the shallowest.
+fn Builder.close_from(edit self, top: Size) -> Closed {
+  var address: Address = states.leaf, amount = @last_number, depth = @last_key.size
+  while @forks.last() is some(deepest) and deepest.depth >= top {
+    fork = deepest
+    @forks.pop()
+    target = @store_links(fork.depth + 1, depth, address)
+    @arrows.push(Arrow { label: @last_key[fork.depth], amount, target })
+
+    edit arrows = @arrows[fork.first_arrow..]
+    amount = min(amount, fork.ending else amount)
+    for arrow in arrows { amount = min(amount, arrow.amount) }
+    for edit arrow in arrows { arrow.amount -= amount }
+    states.write(edit @bytes, fork.ending.map(number => number - amount), arrows)
+    address = @bytes.size
+
+    @arrows.truncate(fork.first_arrow)
+    depth = fork.depth
+  }
+
+  Closed { address: @store_links(top, depth, address), amount }
+}
+
+fn Builder.store_links(edit self, top: Size, bottom: Size, target: Address) -> Address {
+  var address = target
+  for label in reverse @last_key[top..bottom] {
+    states.write_link(edit @bytes, label, address)
+    address = @bytes.size
+  }
+
+  address
+}

@@ -1,0 +1,57 @@
+// Inputs for the tests, and the plain version of a map: a sorted list of pairs.
+import random
+import wordmap { Builder, WordMap }
+
+pub type Pair = (List<u8>, u64)
+
+// With few letters and few numbers, keys often share beginnings, endings and amounts. One letter is
+// too low for a step's tag, and one is the highest byte.
+pub table Letter | byte: u8 {
+  low            | 0
+  a              | 'a'
+  high           | 0xff
+}
+
+pub type Word = List<Letter> where it.size <= 5
+
+pub table Number | value: u64 {
+  zero           | 0
+  one            | 1
+  two            | 2
+  wide           | 0x1_0000
+  largest        | 0xffff_ffff_ffff_ffff
+}
+
+pub fn spelled(word: Word) -> List<u8> { word.map(letter => letter.byte) }
+
+pub fn word_pairs(words: [(Word, Number)]) -> List<Pair> {
+  in_order(words.map(((word, number)) => (spelled(word), number.value)))
+}
+
+// Sorts pairs by key, and keeps the first pair for each key.
+pub fn in_order(pairs: [Pair]) -> List<Pair> {
+  var sorted = pairs.sorted_by(pair => pair.0[..])
+  sorted.dedup_by(pair => copy pair.0)
+  sorted
+}
+
+pub fn text_pairs(pairs: [(Str, u64)]) -> List<Pair> {
+  pairs.map(((key, number)) => (copy key.bytes, number))
+}
+
+// Makes larger maps than generated lists do, with wide forks and long ways between states.
+pub fn random_pairs(seed: u64, count: Size, letters: Size, numbers: Size) -> List<Pair> {
+  var rng = random.new(seed)
+  in_order(List.filled_by(count, _ => {
+    key = List.filled_by(rng.below(9), _ => u8(rng.below(letters)) +% 'a')
+    (key, u64(rng.below(numbers)))
+  }))
+}
+
+pub fn built(pairs: [Pair]) -> WordMap {
+  var builder = Builder()
+  for (key, number) in pairs { builder.add(key, number) }
+  builder.finish()
+}
+
+pub fn number_in(pairs: [Pair], key: [u8]) -> u64? { pairs.first_where(pair => pair.0 == key)?.1 }
