@@ -6,6 +6,7 @@
 // hands it to the arrow above, which is how shared amounts move toward the start.
 import ./map { WordMap }
 import ./map as maps
+import ./registry { Registry }
 import ./states { Address, Arrow }
 
 // Why a key wasn't added.
@@ -35,11 +36,12 @@ pub type Builder {
   forks: List<OpenFork>,
   // The open forks' arrows to closed states, with the shallowest fork's first.
   arrows: List<Arrow>,
-  bytes: List<u8>,
+  registry: Registry,
 }
 
 pub fn Builder.new() -> Builder {
-  Builder { size: 0, last_key: [], last_number: 0, forks: [], arrows: [], bytes: maps.header() }
+  registry = Registry(maps.header())
+  Builder { size: 0, last_key: [], last_number: 0, forks: [], arrows: [], registry }
 }
 
 // Adds a key, which has to come after the last one in byte order. A refusal changes nothing, so the
@@ -63,7 +65,7 @@ pub fn Builder.add(edit self, key: [u8], number: u64) fails Refused {
 
 pub fn Builder.finish(take self) -> WordMap {
   root = if @size == 0 { Closed { address: states.leaf, amount: 0 } } else { @close_from(0) }
-  maps.seal(take @bytes, @size, root.amount)
+  maps.seal((take @registry).into_bytes(), @size, root.amount)
 }
 
 // Makes the state at this depth a fork, and moves what's left of the last key into it.
@@ -87,29 +89,18 @@ fn Builder.close_from(edit self, top: Size) -> Closed {
   while @forks.last() is some(deepest) and deepest.depth >= top {
     fork = deepest
     @forks.pop()
-    target = @store_links(fork.depth + 1, depth, address)
+    target = @registry.store_row(@last_key[fork.depth + 1..depth], address)
     @arrows.push(Arrow { label: @last_key[fork.depth], amount, target })
 
     edit arrows = @arrows[fork.first_arrow..]
     amount = min(amount, fork.ending else amount)
     for arrow in arrows { amount = min(amount, arrow.amount) }
     for edit arrow in arrows { arrow.amount -= amount }
-    states.write(edit @bytes, fork.ending.map(number => number - amount), arrows)
-    address = @bytes.size
+    address = @registry.store(fork.ending.map(number => number - amount), arrows)
 
     @arrows.truncate(fork.first_arrow)
     depth = fork.depth
   }
 
-  Closed { address: @store_links(top, depth, address), amount }
-}
-
-fn Builder.store_links(edit self, top: Size, bottom: Size, target: Address) -> Address {
-  var address = target
-  for label in reverse @last_key[top..bottom] {
-    states.write_link(edit @bytes, label, address)
-    address = @bytes.size
-  }
-
-  address
+  Closed { address: @registry.store_row(@last_key[top..depth], address), amount }
 }

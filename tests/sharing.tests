@@ -1,0 +1,58 @@
+import ./plain_reader
+import ./samples { Number, Pair, Word, built, random_pairs, text_pairs, word_pairs }
+
+// Takes out the amount that the pairs share. Behaviors that differ only by that count as alike.
+fn without_least(pairs: [Pair]) -> List<Pair> {
+  least = pairs.map(pair => pair.1).min() else panic("no key passes through this state")
+  pairs.map(((rest, number)) => (copy rest, number - least))
+}
+
+// Any transducer for these pairs needs a state for each distinct thing that can follow a prefix.
+fn needed_behaviors(pairs: [Pair]) -> Set<List<Pair>> {
+  var after = Map<List<u8>, List<Pair>>()
+  for (key, number) in pairs {
+    for cut in 0..=key.size {
+      after.get_or_insert(copy key[..cut], []).push((copy key[cut..], number))
+    }
+  }
+
+  Set.of(after.map((_, rests) => without_least(rests)))
+}
+
+fn expect_exact_and_minimal(pairs: [Pair]) {
+  map = built(pairs)
+  expect plain_reader.paths(map.bytes) == pairs
+  if pairs.is_empty() { return }
+
+  stored = plain_reader.behaviors(map.bytes)
+  expect Set.of(stored).size == stored.size
+  expect Set.of(stored) == needed_behaviors(pairs)
+}
+
+test "endings are shared even when the numbers differ" {
+  map = built(text_pairs([("jumped", 10), ("jumps", 11), ("walked", 70), ("walks", 71)]))
+
+  // The root, three more states for each stem, the fork, the one before "d" and the leaf.
+  expect plain_reader.behaviors(map.bytes).size == 10
+}
+
+test "paths add up, and no two states behave alike" (words: List<(Word, Number)>) {
+  expect_exact_and_minimal(word_pairs(words))
+}
+
+test "the same holds of every map of some short keys" {
+  keys = ["", "a", "aa", "ab", "b", "ba", "bb"]
+  for choice in 0..Int.pow(3, keys.size) {
+    var pairs = List<Pair>()
+    for i, key in keys {
+      digit = choice / Int.pow(3, i) % 3
+      if digit > 0 { pairs.push((copy key.bytes, u64(digit))) }
+    }
+
+    expect_exact_and_minimal(pairs)
+  }
+}
+
+test "the same holds of larger maps" {
+  expect_exact_and_minimal(random_pairs(3, 2000, each(2, 5, 256), each(1, 3, 1 << 40)))
+}
