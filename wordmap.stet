@@ -11,4 +11,5 @@ pub type Builder = builder.Builder
 pub type WordMap = map.WordMap
 
 pub type Refused = builder.Refused
+pub type Unreadable = map.Unreadable
 pub type BadState = states.BadState

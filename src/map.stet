@@ -4,10 +4,27 @@
 //   any size  the states (see states.stet), of which the last is the root
 //   8 bytes   how many keys there are
 //   8 bytes   the amount on the arrow into the root, which is the map's least number
+//   4 bytes   the CRC-32C of all the bytes before it
+import crc
 import ./states { Address, BadState, State }
 
 const signature = "WORDMAP"
 const version: u8 = 1
+const footer_size = 20
+const checksum_size = 4
+
+// Why some bytes couldn't be opened as a map.
+pub type Unreadable = not_a_map | unknown_version(u8) | damaged
+
+Unreadable is Shown {
+  fn text(self) -> Text {
+    match self {
+      :not_a_map => "the bytes aren't a word map"
+      :unknown_version(found) => "the word map has version {found}, and only {version} can be read"
+      :damaged => "the word map is damaged or incomplete"
+    }
+  }
+}
 
 pub type WordMap {
   // The whole map, ready to be saved.
@@ -25,7 +42,27 @@ internal fn seal(take bytes: List<u8>, size: Size, root_amount: u64) -> WordMap 
   root = bytes.size
   bytes.put_le64(u64(size))
   bytes.put_le64(root_amount)
+  bytes.put_le32(crc.crc32c(0, bytes))
   bytes.shrink_to_fit()
+  WordMap { bytes, size, root, root_amount }
+}
+
+// Opens the bytes of a map, without copying or unpacking them.
+//
+// The checksum catches accidents, but anyone can forge one. So each read also checks the states
+// that it visits, and fails with a BadState if one is malformed.
+pub fn WordMap.open(take bytes: List<u8>) -> WordMap fails Unreadable {
+  if not bytes.starts_with(signature) { fail :not_a_map }
+  found = bytes.get(signature.size) else fail :damaged
+  if found != version { fail :unknown_version(found) }
+
+  root = bytes.size - footer_size
+  if root < states.leaf { fail :damaged }
+  checksum_at = bytes.size - checksum_size
+  if bytes.load_le32(checksum_at) != crc.crc32c(0, bytes[..checksum_at]) { fail :damaged }
+
+  size = Size.of(bytes.load_le64(root)) else fail :damaged
+  root_amount = bytes.load_le64(root + 8)
   WordMap { bytes, size, root, root_amount }
 }
 

@@ -3,7 +3,7 @@
 import ./samples { Pair }
 
 const header_size = 8
-const footer_size = 16
+const footer_size = 20
 
 // Takes fields off the end of some bytes.
 type Backward { bytes: [u8], at: Int }

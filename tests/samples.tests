@@ -1,4 +1,5 @@
 // Inputs for the tests, and the plain version of a map: a sorted list of pairs.
+import crc
 import random
 import wordmap { Builder, WordMap }
 
@@ -55,3 +56,9 @@ pub fn built(pairs: [Pair]) -> WordMap {
 }
 
 pub fn number_in(pairs: [Pair], key: [u8]) -> u64? { pairs.first_where(pair => pair.0 == key)?.1 }
+
+// Wraps any bytes as a map's states, with a good checksum.
+pub fn forged(states: [u8], size: u64, root_amount: u64) -> List<u8> {
+  bytes = concat(["WORDMAP", [1], states, size.le_bytes(), root_amount.le_bytes()])
+  concat([bytes, crc.crc32c(0, bytes).le_bytes()])
+}
