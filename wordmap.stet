@@ -5,10 +5,13 @@ pub module
 
 import ./src/builder
 import ./src/map
+import ./src/scan
 import ./src/states
 
 pub type Builder = builder.Builder
 pub type WordMap = map.WordMap
+pub type Scan = scan.Scan
+pub type Entry = scan.Entry
 
 pub type Refused = builder.Refused
 pub type Unreadable = map.Unreadable

@@ -6,6 +6,7 @@
 //   8 bytes   the amount on the arrow into the root, which is the map's least number
 //   4 bytes   the CRC-32C of all the bytes before it
 import crc
+import ./scan as scans { Position, Scan }
 import ./states { Address, BadState, State }
 
 const signature = "WORDMAP"
@@ -82,3 +83,10 @@ pub fn WordMap.get(self, key: [u8]) -> u64? fails BadState {
 }
 
 pub fn WordMap.has(self, key: [u8]) -> Bool fails BadState { @get(key) is not none }
+
+// Scans all the keys, in byte order.
+pub fn WordMap.scan(self) -> Scan { scans.begin(@bytes, @start()) }
+
+fn WordMap.start(self) -> Position? {
+  if @size == 0 { none } else { Position { address: @root, sum: @root_amount } }
+}

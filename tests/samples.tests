@@ -1,7 +1,7 @@
 // Inputs for the tests, and the plain version of a map: a sorted list of pairs.
 import crc
 import random
-import wordmap { Builder, WordMap }
+import wordmap { Builder, Scan, WordMap }
 
 pub type Pair = (List<u8>, u64)
 
@@ -61,4 +61,8 @@ pub fn number_in(pairs: [Pair], key: [u8]) -> u64? { pairs.first_where(pair => p
 pub fn forged(states: [u8], size: u64, root_amount: u64) -> List<u8> {
   bytes = concat(["WORDMAP", [1], states, size.le_bytes(), root_amount.le_bytes()])
   concat([bytes, crc.crc32c(0, bytes).le_bytes()])
+}
+
+pub fn scanned(take scan: Scan) -> List<Pair> {
+  (take scan).map(entry => (entry.key, entry.number))
 }

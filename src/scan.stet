@@ -1,0 +1,83 @@
+// Walks a map's keys in byte order. It holds one key, and the forks on that key's path.
+import ./states { Address, Arrow, BadState, State }
+
+pub data Entry { key: List<u8>, number: u64 }
+
+// A state, and the sum of the amounts on the way to it.
+pub data Position { address: Address, sum: u64 }
+
+// A state on the current key's path whose arrows from `next` on are still to be followed.
+type Branch { state: State, next: Size, depth: Size, sum: u64 }
+
+// Call `advance` and then read `key` and `number`, which allocates nothing for each key. Or loop
+// over the scan with `for`, which gives entries that can be kept.
+pub type Scan {
+  // These two mean something only after `advance` has returned true.
+  pub readonly key: List<u8> = [],
+  pub readonly number: u64 = 0,
+  bytes: [u8],
+  // Where `key` leads, until the walk has gone on from there.
+  start: Position?,
+  branches: List<Branch> = [],
+  failure: BadState? = none,
+}
+
+// An empty map has no root.
+internal fn begin(bytes: [u8], root: Position?) -> Scan { Scan { bytes, start: root } }
+
+// Moves to the next key, or returns false if there's none. Once it has failed it always does, so
+// that a scan never seems complete with keys missing.
+pub fn Scan.advance(edit self) -> Bool fails BadState {
+  if @failure is some(failure) { fail failure }
+
+  @find_next() catch failure {
+    @failure = failure
+    fail failure
+  }
+}
+
+pub Scan is Iterator {
+  fn next(edit self) -> Entry? fails BadState {
+    if @advance() { Entry { key: @key, number: @number } } else { none }
+  }
+}
+
+inline fn Scan.find_next(edit self) -> Bool fails BadState {
+  var position = @start.take() else @take_branch() else return false
+  loop {
+    state = State.at(@bytes, position.address)
+    if state.ending(@bytes) is some(amount) {
+      @keep_branch(state, 0, position.sum)
+      @number = states.add_amount(position.sum, amount, state.address)
+      return true
+    }
+
+    @keep_branch(state, 1, position.sum)
+    position = @follow(state, 0, position.sum)
+  }
+}
+
+// Goes back to the deepest state that has an arrow left, and follows that arrow.
+inline fn Scan.take_branch(edit self) -> Position? fails BadState {
+  Branch { state, next, depth, sum } = try @branches.pop()
+
+  // Labels that didn't rise would give keys out of order, or twice.
+  labels = state.labels(@bytes)
+  if next > 0 and labels[next] <= labels[next - 1] { fail BadState { address: state.address } }
+
+  @key.truncate(depth)
+  @keep_branch(state, next + 1, sum)
+  @follow(state, next, sum)
+}
+
+inline fn Scan.keep_branch(edit self, state: State, next: Size, sum: u64) {
+  if next < state.count {
+    @branches.push(Branch { state, next, depth: @key.size, sum })
+  }
+}
+
+inline fn Scan.follow(edit self, state: State, index: Size, sum: u64) -> Position fails BadState {
+  Arrow { label, amount, target } = state.arrow(@bytes, index)
+  @key.push(label)
+  Position { address: target, sum: states.add_amount(sum, amount, state.address) }
+}
