@@ -12,6 +12,7 @@ pub type Builder = builder.Builder
 pub type WordMap = map.WordMap
 pub type Scan = scan.Scan
 pub type Entry = scan.Entry
+pub type Bound = scan.Bound
 
 pub type Refused = builder.Refused
 pub type Unreadable = map.Unreadable

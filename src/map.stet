@@ -6,7 +6,7 @@
 //   8 bytes   the amount on the arrow into the root, which is the map's least number
 //   4 bytes   the CRC-32C of all the bytes before it
 import crc
-import ./scan as scans { Position, Scan }
+import ./scan as scans { Bound, Position, Scan }
 import ./states { Address, BadState, State }
 
 const signature = "WORDMAP"
@@ -86,6 +86,22 @@ pub fn WordMap.has(self, key: [u8]) -> Bool fails BadState { @get(key) is not no
 
 // Scans all the keys, in byte order.
 pub fn WordMap.scan(self) -> Scan { scans.begin(@bytes, @start()) }
+
+// Scans the keys between two bounds, without visiting the others. If the bounds cross, it's empty.
+pub fn WordMap.range(self, low: Bound = :unbounded, high: Bound = :unbounded) -> Scan
+    fails BadState {
+  from self
+
+  scans.begin_range(@bytes, @start(), low, high)
+}
+
+// Scans the keys that start with a prefix, including the prefix itself.
+pub fn WordMap.starting_with(self, prefix: [u8]) -> Scan fails BadState {
+  from self
+
+  end = scans.prefix_end(prefix) else return @range(:including(prefix))
+  @range(:including(prefix), :excluding(end))
+}
 
 fn WordMap.start(self) -> Position? {
   if @size == 0 { none } else { Position { address: @root, sum: @root_amount } }

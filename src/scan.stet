@@ -3,6 +3,9 @@ import ./states { Address, Arrow, BadState, State }
 
 pub data Entry { key: List<u8>, number: u64 }
 
+// One end of a range. Its key needn't be in the map.
+pub type Bound = unbounded | including([u8]) | excluding([u8])
+
 // A state, and the sum of the amounts on the way to it.
 pub data Position { address: Address, sum: u64 }
 
@@ -19,21 +22,76 @@ pub type Scan {
   // Where `key` leads, until the walk has gone on from there.
   start: Position?,
   branches: List<Branch> = [],
+  // The scan stops before this key.
+  end: List<u8>? = none,
   failure: BadState? = none,
 }
 
 // An empty map has no root.
 internal fn begin(bytes: [u8], root: Position?) -> Scan { Scan { bytes, start: root } }
 
+internal fn begin_range(bytes: [u8], root: Position?, low: Bound, high: Bound) -> Scan
+    fails BadState {
+  from bytes
+
+  end: List<u8>? = match high {
+    :unbounded => none
+    :including(key) => successor(key)
+    :excluding(key) => copy key
+  }
+
+  var scan = Scan { bytes, start: root, end }
+  match low {
+    :unbounded => {}
+    :including(key) => scan.seek(key)
+    :excluding(key) => scan.seek(successor(key))
+  }
+
+  scan
+}
+
+// Returns the very next key in byte order.
+fn successor(key: [u8]) -> List<u8> { concat([key, [0]]) }
+
+// Returns the first key after all those that have this prefix, or none if they go on to the end.
+internal fn prefix_end(prefix: [u8]) -> List<u8>? {
+  at = try prefix.find_last_where(byte => byte < 0xff)
+  concat([prefix[..at], [prefix[at] + 1]])
+}
+
+// Makes a new scan skip the keys before `low`. It follows `low` as far as the map has it, and keeps
+// only the branches to later keys.
+fn Scan.seek(edit self, low: [u8]) fails BadState {
+  for byte in low {
+    Position { address, sum } = @start.take() else return
+    state = State.at(@bytes, address)
+    labels = state.labels(@bytes)
+    index = labels.find_where(label => label >= byte) else return
+    if labels[index] == byte {
+      @keep_branch(state, index + 1, sum)
+      @start = @follow(state, index, sum)
+    } else {
+      @keep_branch(state, index, sum)
+    }
+  }
+}
+
 // Moves to the next key, or returns false if there's none. Once it has failed it always does, so
 // that a scan never seems complete with keys missing.
 pub fn Scan.advance(edit self) -> Bool fails BadState {
   if @failure is some(failure) { fail failure }
 
-  @find_next() catch failure {
+  has_key = @find_next() catch failure {
     @failure = failure
     fail failure
   }
+
+  if has_key and @end is some(end) and not @key.less(end) {
+    @branches.clear()
+    return false
+  }
+
+  has_key
 }
 
 pub Scan is Iterator {

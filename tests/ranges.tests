@@ -1,0 +1,88 @@
+import wordmap { Bound, Scan }
+import ./samples { Number, Word, built, random_pairs, scanned, spelled, text_pairs, word_pairs }
+
+type Kind = unbounded | including | excluding
+
+fn bound(kind: Kind, key: [u8]) -> Bound {
+  match kind {
+    :unbounded => :unbounded
+    :including => :including(key)
+    :excluding => :excluding(key)
+  }
+}
+
+fn is_inside(key: [u8], low: Bound, high: Bound) -> Bool {
+  is_above = match low {
+    :unbounded => true
+    :including(edge) => key >= edge
+    :excluding(edge) => key > edge
+  }
+
+  is_below = match high {
+    :unbounded => true
+    :including(edge) => key <= edge
+    :excluding(edge) => key < edge
+  }
+
+  is_above and is_below
+}
+
+fn keys(take scan: Scan) -> Text { (take scan).map(entry => entry.key.utf8_lossy()).join(" ") }
+
+test "ranges and prefixes of a few words" {
+  map = built(text_pairs([("mop", 1), ("moth", 2), ("pop", 3), ("star", 4), ("stars", 5)]))
+  expect keys(map.range(:including("moth"), :excluding("star"))) == "moth pop"
+  expect keys(map.range(:excluding("moth"), :including("star"))) == "pop star"
+  expect keys(map.range(:including("mor"))) == "moth pop star stars"
+  expect keys(map.range(high: :excluding("p"))) == "mop moth"
+  expect keys(map.range(:including("z"), :including("a"))) == ""
+  expect keys(map.starting_with("star")) == "star stars" and keys(map.starting_with("q")) == ""
+}
+
+test "a range stays at its end" {
+  map = built(text_pairs([("a", 1), ("b", 2), ("bc", 3), ("c", 4)]))
+  var scan = map.range(high: :excluding("b"))
+  expect scan.advance() and not scan.advance() and not scan.advance()
+}
+
+test "a range agrees with a filter of the plain list" (
+  words: List<(Word, Number)>,
+  a: Word,
+  b: Word,
+) {
+  pairs = word_pairs(words)
+  map = built(pairs)
+
+  // The map's own keys make the bounds that are likeliest to be off by one.
+  edges = [spelled(a), spelled(b)].list() + pairs.last_items(3).map(pair => copy pair.0)
+  for low_key in edges {
+    for high_key in edges {
+      for kinds in 0..9 {
+        low = bound(Kind.all[kinds / 3], low_key)
+        high = bound(Kind.all[kinds % 3], high_key)
+        expect scanned(map.range(low, high)) == pairs.filter(pair => is_inside(pair.0, low, high))
+      }
+    }
+  }
+}
+
+test "a prefix agrees with a filter of the plain list" (words: List<(Word, Number)>, word: Word) {
+  pairs = word_pairs(words)
+  map = built(pairs)
+  for size in 0..=word.size {
+    prefix = copy spelled(word)[..size]
+    expect scanned(map.starting_with(prefix)) == pairs.filter(pair => pair.0.starts_with(prefix))
+  }
+}
+
+test "ranges of a larger map" {
+  letters = each(3, 20, 256)
+  pairs = random_pairs(5, 1000, letters, 1000)
+  map = built(pairs)
+  edges = random_pairs(6, 60, letters, 1)
+  for i in 1..edges.size {
+    low = Bound.including(edges[i - 1].0)
+    high = Bound.excluding(edges[i].0)
+    expect scanned(map.range(low, high)) == pairs.filter(pair => is_inside(pair.0, low, high))
+  }
+}
