@@ -7,13 +7,31 @@ import ./src/builder
 import ./src/map
 import ./src/scan
 import ./src/states
+import ./src/union
 
 pub type Builder = builder.Builder
 pub type WordMap = map.WordMap
 pub type Scan = scan.Scan
 pub type Entry = scan.Entry
 pub type Bound = scan.Bound
+pub type Union = union.Union
+pub type Match = union.Match
 
 pub type Refused = builder.Refused
 pub type Unreadable = map.Unreadable
 pub type BadState = states.BadState
+
+// Builds a new map from the keys of several scans, which may be of whole maps or of ranges.
+//
+// `choose` is called once for each key, in byte order, with the scans that have it. It returns the
+// key's number in the new map, or none to leave the key out. If it fails, so does the merge.
+pub fn merge<E>(take scans: List<Scan>, choose: fn([u8], [Match]) -> u64? fails E) -> WordMap
+    fails BadState | E {
+  var keys = Union(scans), merged = Builder()
+  while keys.advance() {
+    number = choose(keys.key, keys.matches) else continue
+    merged.add(keys.key, number) catch _ { panic("a union gave its keys out of order") }
+  }
+
+  merged.finish()
+}

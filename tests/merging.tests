@@ -1,0 +1,80 @@
+import wordmap { BadState, Match, Union, WordMap, merge }
+import ./samples {
+  Number, Pair, Word, built, forged, in_order, number_in, random_pairs, scanned, text_pairs,
+  word_pairs,
+}
+
+fn newest(_key: [u8], matches: [Match]) -> u64? { matches.last()?.number }
+
+test "a merge can keep the newest number, add numbers up or leave keys out" {
+  a = built(text_pairs([("ant", 1), ("bee", 2)]))
+  b = built(text_pairs([("bee", 30), ("cat", 40)]))
+  expect scanned(merge([a.scan(), b.scan()], newest).scan())
+    == text_pairs([("ant", 1), ("bee", 30), ("cat", 40)])
+
+  total = merge([a.scan(), b.scan()], (_, matches) => matches.sum(found => found.number))
+  expect scanned(total.scan()) == text_pairs([("ant", 1), ("bee", 32), ("cat", 40)])
+
+  both = merge([a.scan(), b.scan()], (_, matches) => if matches.size == 2 {
+    matches[0].number
+  } else {
+    none
+  })
+
+  expect scanned(both.scan()) == text_pairs([("bee", 2)])
+}
+
+test "a merge takes ranges, empty maps, or nothing at all" {
+  map = built(text_pairs([("", 1), ("ant", 2), ("bee", 3), ("cat", 4)]))
+  empty = built([])
+  merged = merge([map.starting_with("c"), empty.scan(), map.range(high: :excluding("b"))], newest)
+  expect scanned(merged.scan()) == text_pairs([("", 1), ("ant", 2), ("cat", 4)])
+  expect merge([], newest).bytes == empty.bytes
+}
+
+fn expect_plain_union(lists: [List<Pair>]) {
+  maps = lists.map(pairs => built(pairs))
+
+  // The first pair for each key is kept, so the newest list goes first.
+  all = in_order(lists.reversed().flatten())
+  var union = Union(maps.map(map => map.scan()))
+  for (key, _) in all {
+    var matches = List<Match>()
+    for source, pairs in lists {
+      if number_in(pairs, key) is some(number) { matches.push(Match { source, number }) }
+    }
+
+    expect union.advance() and union.key == key and union.matches == matches
+  }
+
+  expect not union.advance() and not union.advance()
+  expect merge(maps.map(map => map.scan()), newest).bytes == built(all).bytes
+}
+
+test "a union and a merge agree with plain lists" (inputs: List<List<(Word, Number)>>) {
+  expect_plain_union(inputs.map(words => word_pairs(words)))
+}
+
+test "so do those of many maps that overlap" {
+  expect_plain_union(List.filled_by(20, i => random_pairs(u64(i), 100, 3, 1000)))
+}
+
+data Clash { key: List<u8> }
+
+test "the caller's failure stops a merge" {
+  map = built(text_pairs([("ant", 1), ("bee", 2)]))
+  expect merge([map.scan(), map.starting_with("b")], (key, matches) => {
+    if matches.size > 1 { fail Clash { key } }
+    matches[0].number
+  }) fails Clash { key: ['b', 'e', 'e'] }
+}
+
+test "a malformed map stops a merge, and a union goes no further" {
+  good = built(text_pairs([("z", 1)]))
+  bad = WordMap.open(forged(['b', 'a', 0x80, 10], 2, 0))
+  expect merge([good.scan(), bad.scan()], newest) fails BadState { address: 12 }
+
+  var union = Union([good.scan(), bad.scan()])
+  expect union.advance() fails BadState { address: 12 }
+  expect union.advance() fails BadState { address: 12 }
+}
