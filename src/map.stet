@@ -34,7 +34,7 @@ pub type WordMap {
   pub readonly size: Size,
   root: Address,
   root_amount: u64,
-} where root <= bytes.size
+} where root + footer_size == bytes.size
 
 internal fn header() -> List<u8> { concat([signature, [version]]) }
 
@@ -73,8 +73,16 @@ pub fn WordMap.get(self, key: [u8]) -> u64? fails BadState {
 
   var address = @root, sum = @root_amount
   for byte in key {
-    state = State.at(@bytes, address)
-    arrow = state.arrow(@bytes, try state.labels(@bytes).find(byte))
+    if states.step_at(@bytes, address) is some(label) {
+      if label != byte { return none }
+      address -= 1
+      continue
+    }
+
+    arrow = try states.with_state(@bytes, address, state => {
+      some(state.arrow(@bytes, try state.find(@bytes, byte)))
+    })
+
     sum = states.add_amount(sum, arrow.amount, address)
     address = arrow.target
   }

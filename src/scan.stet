@@ -1,6 +1,9 @@
 // Walks a map's keys in byte order. It holds one key, and the forks on that key's path.
 import ./states { Address, Arrow, BadState, State }
 
+// A short range would otherwise spend much of its time growing its list of branches.
+const usual_branches = 8
+
 pub data Entry { key: List<u8>, number: u64 }
 
 // One end of a range. Its key needn't be in the map.
@@ -62,6 +65,8 @@ internal fn prefix_end(prefix: [u8]) -> List<u8>? {
 // Makes a new scan skip the keys before `low`. It follows `low` as far as the map has it, and keeps
 // only the branches to later keys.
 fn Scan.seek(edit self, low: [u8]) fails BadState {
+  @key.reserve(low.size)
+  @branches.reserve(min(low.size, usual_branches))
   for byte in low {
     Position { address, sum } = @start.take() else return
     state = State.at(@bytes, address)
@@ -103,16 +108,26 @@ pub Scan is Iterator {
 inline fn Scan.find_next(edit self) -> Bool fails BadState {
   var position = @start.take() else @take_branch() else return false
   loop {
-    state = State.at(@bytes, position.address)
-    if state.ending(@bytes) is some(amount) {
-      @keep_branch(state, 0, position.sum)
-      @number = states.add_amount(position.sum, amount, state.address)
-      return true
+    while states.step_at(@bytes, position.address) is some(label) {
+      @key.push(label)
+      position.address -= 1
     }
 
-    @keep_branch(state, 1, position.sum)
-    position = @follow(state, 0, position.sum)
+    position = states.with_state(@bytes, position.address, state => @enter(state, position.sum))
+      else return true
   }
+}
+
+// Returns where the state's first arrow leads, or none if a key ends at the state.
+inline fn Scan.enter(edit self, state: State, sum: u64) -> Position? fails BadState {
+  if state.ending(@bytes) is some(amount) {
+    @keep_branch(state, 0, sum)
+    @number = states.add_amount(sum, amount, state.address)
+    return none
+  }
+
+  @keep_branch(state, 1, sum)
+  @follow(state, 0, sum)
 }
 
 // Goes back to the deepest state that has an arrow left, and follows that arrow.

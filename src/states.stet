@@ -31,6 +31,7 @@ const fork_tag: u8 = 8
 const final_fork_tag: u8 = 16
 const max_count_in_tag = 7
 const omits_first_amount: u8 = 0x80
+const ones: u64 = 0x0101_0101_0101_0101
 
 pub type Address = Int where leaf <= it <= 1 << 48
 
@@ -140,24 +141,38 @@ inline fn number_before(bytes: [u8], end: Int, width: Width) -> u64 {
   (bytes.load_le64(end - 8) >> half) >> half
 }
 
-pub inline fn State.at(bytes: [u8], address: Address) -> State fails BadState {
+// Returns the label of the state at this address if it's a step, whose target is the address
+// before. Most states are, so the hot loops ask this before they read a whole State.
+pub inline fn step_at(bytes: [u8], address: Address) -> u8? {
+  tag = bytes[address - 1]
+  if tag >= first_step_tag and address > leaf { tag } else { none }
+}
+
+// Calls `visit` with the state at this address. It's inlined once for each form, so a step or a
+// link doesn't pay for what only a fork has.
+pub inline fn with_state<T, E>(bytes: [u8], address: Address, visit: fn(State) -> T fails E) -> T
+    fails BadState | E {
   require address <= bytes.size
 
-  if address == leaf {
-    return plain_state(leaf, leaf, leaf, count: 0, target_width: 0)
-  }
-
   tag = bytes[address - 1]
-  if tag >= first_step_tag {
-    return plain_state(address, address - 1, address - 1, count: 1, target_width: 0)
-  }
-
-  if tag < fork_tag {
+  if address == leaf {
+    visit(plain_state(leaf, leaf, leaf, count: 0, target_width: 0))
+  } else if tag >= first_step_tag {
+    visit(plain_state(address, address - 1, address - 1, count: 1, target_width: 0))
+  } else if tag < fork_tag {
     start = address - 2 - Int(tag)
     if start < leaf { fail BadState { address } }
-    return plain_state(address, start, address - 2, count: 1, target_width: Int(tag))
+    visit(plain_state(address, start, address - 2, count: 1, target_width: Int(tag)))
+  } else {
+    visit(fork_at(bytes, address, tag))
   }
+}
 
+pub inline fn State.at(bytes: [u8], address: Address) -> State fails BadState {
+  with_state(bytes, address, state => state)
+}
+
+inline fn fork_at(bytes: [u8], address: Address, tag: u8) -> State fails BadState {
   widths = bytes[address - 2]
   target_width = Int(widths & 7)
   amount_width = Int((widths >> 3) & 15)
@@ -208,6 +223,31 @@ pub inline fn State.labels(self, bytes: [u8]) -> [u8] {
   from bytes
 
   bytes[@labels_at..@labels_at + @count]
+}
+
+// Returns the index of the arrow with this label. It compares eight labels at a time.
+pub inline fn State.find(self, bytes: [u8], label: u8) -> Size? {
+  require @address + 8 <= bytes.size
+
+  if @count == 1 {
+    return if bytes[@labels_at] == label { 0 } else { none }
+  }
+
+  var first: Size = 0
+  while first < @count {
+    differences = bytes.load_le64(@labels_at + first) ^ (ones * u64(label))
+
+    // The lowest bit that's set here is in the first byte that's 0.
+    zeros = (differences -% ones) & ~differences & (ones << 7)
+    if zeros != 0 {
+      index = first + zeros.trailing_zeros() / 8
+      return if index < @count { index } else { none }
+    }
+
+    first += 8
+  }
+
+  none
 }
 
 // Returns the amount for the key that ends at this state, if one does.

@@ -66,3 +66,15 @@ test "a state that doesn't fit, or that leads outside the earlier states, is ref
   bytes = before + [each(u8(2), 15, 23), 'a', 1]
   expect State.at(bytes, 11).arrow(bytes, 0) fails BadState { address: 11 }
 }
+
+// The search reads past the labels, where it mustn't find anything.
+test "find agrees with a search of the labels" (some_labels: List<u8>, first: u8, filler: u8) {
+  var labels = (some_labels + [first]).sorted()
+  labels.dedup()
+  for tried in [labels, List.filled_by(256, i => u8(i))] {
+    var bytes = written(leaf, 1, tried.map(label => arrow(label, 0, leaf)))
+    state = State.at(bytes, bytes.size)
+    bytes.grow_by(8, filler)
+    for label in 0..256 { expect state.find(bytes, u8(label)) == tried.find(u8(label)) }
+  }
+}
