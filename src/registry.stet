@@ -6,9 +6,10 @@
 // Most states are written directly after their last arrow's target, because that target was new and
 // so they had to be. Those are found by looking there. Only the others go in a hash table, and each
 // key adds at most one of them, however long it is.
-import ./states { Address, Arrow, State }
+import ./states { Address, Arrow }
 
 const first_slot_count = 64
+const batch_size = 32
 
 // A slot has a state's address in its low bits and part of its hash above them, or is 0 if it's
 // free.
@@ -36,10 +37,11 @@ pub fn Registry.into_bytes(take self) -> List<u8> { take @bytes }
 pub inline fn Registry.store(edit self, ending: u64?, arrows: [Arrow]) -> Address {
   last_target = arrows[arrows.size - 1].target
   if last_target < @bytes.size {
+    hash = hash_of(ending, arrows)
+    @slots.prefetch(@home_slot(hash))
     neighbor = @state_after(last_target)
     if @holds(neighbor, ending, arrows) { return neighbor }
 
-    hash = hash_of(ending, arrows)
     slot = @find_slot(hash, address => @holds(address, ending, arrows))
     if @slots[slot] != 0 { return Int(@slots[slot] & address_mask) }
 
@@ -55,9 +57,17 @@ pub inline fn Registry.store(edit self, ending: u64?, arrows: [Arrow]) -> Addres
 
 // Stores a row of states that spells these labels on the way to the target, and returns the first.
 pub fn Registry.store_row(edit self, labels: [u8], target: Address) -> Address {
-  var address = target
-  for label in reverse labels {
-    address = @store(none, [Arrow { label, amount: 0, target: address }])
+  var address = target, left = labels.size
+  while left > 0 and address < @bytes.size {
+    left -= 1
+    address = @store(none, [Arrow { label: labels[left], amount: 0, target: address }])
+  }
+
+  // Nothing leads to the newest state yet, so the rest of the row is new.
+  for label in reverse labels[..left] {
+    states.write_link(edit @bytes, label, address)
+    @mark_tag()
+    address = @bytes.size
   }
 
   address
@@ -65,6 +75,10 @@ pub fn Registry.store_row(edit self, labels: [u8], target: Address) -> Address {
 
 inline fn Registry.append(edit self, ending: u64?, arrows: [Arrow]) {
   states.write(edit @bytes, ending, arrows)
+  @mark_tag()
+}
+
+inline fn Registry.mark_tag(edit self) {
   tag_at = @bytes.size - 1
   while @tags.size <= tag_at / 64 { @tags.push(0) }
   @tags[tag_at / 64] |= u64(1) << (tag_at % 64)
@@ -81,23 +95,27 @@ inline fn Registry.state_after(self, address: Address) -> Address {
 }
 
 inline fn Registry.holds(self, address: Address, ending: u64?, arrows: [Arrow]) -> Bool {
-  state = own_state(@bytes, address)
-  if state.count != arrows.size or state.ending(@bytes) != ending { return false }
-  for index, arrow in arrows {
-    if own_arrow(@bytes, state, index) != arrow { return false }
-  }
+  states.with_state(@bytes, address, state => {
+    if state.count != arrows.size or state.ending(@bytes) != ending { return false }
+    for index, arrow in arrows {
+      if state.arrow(@bytes, index) != arrow { return false }
+    }
 
-  true
+    true
+  }) catch _ {
+    unreadable()
+  }
 }
+
+inline fn Registry.home_slot(self, hash: u64) -> Size { Int(hash & u64(@slots.size - 1)) }
 
 // Returns the slot of the state that matches, or else the free slot where it belongs.
 inline fn Registry.find_slot(self, hash: u64, matches: fn(Address) -> Bool) -> Size {
-  mask = @slots.size - 1
-  var slot = Int(hash & u64(mask))
+  var slot = @home_slot(hash)
   while @slots[slot] != 0 {
     entry = @slots[slot]
     if (entry ^ hash) <= address_mask and matches(Int(entry & address_mask)) { break }
-    slot = (slot + 1) & mask
+    slot = (slot + 1) & (@slots.size - 1)
   }
 
   slot
@@ -116,18 +134,33 @@ fn Registry.grow(edit self) {
   @slots = List.filled(slot_count, u64(0))
   @used_slots = 0
 
-  var address: Address = @bytes.size, arrows = List<Arrow>()
+  // Slots are fetched as their states are read and filled a batch later, so the cache misses
+  // overlap.
+  var address: Address = @bytes.size, arrows = List<Arrow>(), batch = List<(u64, Address)>()
   while address > states.leaf {
-    state = own_state(@bytes, address)
-    if own_arrow(@bytes, state, state.count - 1).target != state.start {
-      arrows.clear()
-      for index in 0..state.count { arrows.push(own_arrow(@bytes, state, index)) }
-      hash = hash_of(state.ending(@bytes), arrows)
-      @fill_slot(@find_slot(hash, _ => false), hash, address)
+    batch.clear()
+    while address > states.leaf and batch.size < batch_size {
+      (hash, start) = table_hash(@bytes, address, edit arrows) catch _ { unreadable() }
+      if hash is some(found) {
+        @slots.prefetch(@home_slot(found))
+        batch.push((found, address))
+      }
+
+      address = start
     }
 
-    address = state.start
+    for (hash, state) in batch { @fill_slot(@find_slot(hash, _ => false), hash, state) }
   }
+}
+
+// Returns a stored state's hash if it belongs in the table, and where the state starts.
+inline fn table_hash(bytes: [u8], address: Address, edit arrows: List<Arrow>) -> (u64?, Address) {
+  states.with_state(bytes, address, state => {
+    if state.arrow(bytes, state.count - 1).target == state.start { return (none, state.start) }
+    arrows.clear()
+    for index in 0..state.count { arrows.push(state.arrow(bytes, index)) }
+    (some(hash_of(state.ending(bytes), arrows)), state.start)
+  })
 }
 
 inline fn hash_of(ending: u64?, arrows: [Arrow]) -> u64 {
@@ -144,10 +177,4 @@ inline fn mix(hash: u64, word: u64) -> u64 {
   product ^ (product >> 32)
 }
 
-inline fn own_state(bytes: [u8], address: Address) -> State {
-  State.at(bytes, address) catch _ { panic("the builder wrote a state that it can't read") }
-}
-
-inline fn own_arrow(bytes: [u8], state: State, index: Int) -> Arrow {
-  state.arrow(bytes, index) catch _ { panic("the builder wrote an arrow that it can't read") }
-}
+fn unreadable() -> never { panic("the builder wrote a state that it can't read") }
