@@ -40,6 +40,8 @@ pub type Builder {
 }
 
 pub fn Builder.new() -> Builder {
+  claim result.size == 0
+
   registry = Registry(maps.header())
   Builder { size: 0, last_key: [], last_number: 0, forks: [], arrows: [], registry }
 }
@@ -47,6 +49,12 @@ pub fn Builder.new() -> Builder {
 // Adds a key, which has to come after the last one in byte order. A refusal changes nothing, so the
 // caller can go on with the next key.
 pub fn Builder.add(edit self, key: [u8], number: u64) fails Refused {
+  claim fails == (old @size > 0 and not (old @last_key).less(key))
+  claim if fails { identical(self, old self) }
+  claim if succeeds {
+    @size == old @size + 1 and @last_key == key and @last_number == number
+  }
+
   shared = key.common_prefix(@last_key).size
   if @size > 0 {
     if shared == key.size {
