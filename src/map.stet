@@ -53,6 +53,10 @@ internal fn seal(take bytes: List<u8>, size: Size, root_amount: u64) -> WordMap 
 // The checksum catches accidents, but anyone can forge one. So each read also checks the states
 // that it visits, and fails with a BadState if one is malformed.
 pub fn WordMap.open(take bytes: List<u8>) -> WordMap fails Unreadable {
+  claim never panics
+  claim terminates
+  claim if succeeds { result.bytes == old bytes }
+
   if not bytes.starts_with(signature) { fail :not_a_map }
   found = bytes.get(signature.size) else fail :damaged
   if found != version { fail :unknown_version(found) }
@@ -69,6 +73,10 @@ pub fn WordMap.open(take bytes: List<u8>) -> WordMap fails Unreadable {
 
 // Returns the key's number, or none if the map doesn't have the key.
 pub fn WordMap.get(self, key: [u8]) -> u64? fails BadState {
+  claim never panics
+  claim terminates
+  claim never allocates
+
   if @size == 0 { return none }
 
   var address = @root, sum = @root_amount
@@ -99,6 +107,8 @@ pub fn WordMap.scan(self) -> Scan { scans.begin(@bytes, @start()) }
 pub fn WordMap.range(self, low: Bound = :unbounded, high: Bound = :unbounded) -> Scan
     fails BadState {
   from self
+  claim never panics
+  claim terminates
 
   scans.begin_range(@bytes, @start(), low, high)
 }
@@ -106,6 +116,8 @@ pub fn WordMap.range(self, low: Bound = :unbounded, high: Bound = :unbounded) ->
 // Scans the keys that start with a prefix, including the prefix itself.
 pub fn WordMap.starting_with(self, prefix: [u8]) -> Scan fails BadState {
   from self
+  claim never panics
+  claim terminates
 
   end = scans.prefix_end(prefix) else return @range(:including(prefix))
   @range(:including(prefix), :excluding(end))

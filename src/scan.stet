@@ -29,21 +29,30 @@ pub type Scan {
   end: List<u8>? = none,
   failure: BadState? = none,
 }
+  claim if @start is some(position) { position.address <= @bytes.size }
+  claim every branch in @branches {
+    branch.state.address <= @bytes.size and branch.next < branch.state.count
+  }
 
 // An empty map has no root.
-internal fn begin(bytes: [u8], root: Position?) -> Scan { Scan { bytes, start: root } }
+internal fn begin(bytes: [u8], root: Position?) -> Scan {
+  require if root is some(position) { position.address <= bytes.size }
+
+  Scan { bytes, start: root }
+}
 
 internal fn begin_range(bytes: [u8], root: Position?, low: Bound, high: Bound) -> Scan
     fails BadState {
   from bytes
+  require if root is some(position) { position.address <= bytes.size }
 
-  end: List<u8>? = match high {
+  var scan = begin(bytes, root)
+  scan.end = match high {
     :unbounded => none
     :including(key) => successor(key)
     :excluding(key) => copy key
   }
 
-  var scan = Scan { bytes, start: root, end }
   match low {
     :unbounded => {}
     :including(key) => scan.seek(key)
@@ -84,6 +93,9 @@ fn Scan.seek(edit self, low: [u8]) fails BadState {
 // Moves to the next key, or returns false if there's none. Once it has failed it always does, so
 // that a scan never seems complete with keys missing.
 pub fn Scan.advance(edit self) -> Bool fails BadState {
+  claim never panics
+  claim terminates
+
   if @failure is some(failure) { fail failure }
 
   has_key = @find_next() catch failure {
@@ -108,6 +120,8 @@ pub Scan is Iterator {
 inline fn Scan.find_next(edit self) -> Bool fails BadState {
   var position = @start.take() else @take_branch() else return false
   loop {
+    decreases position.address
+
     while states.step_at(@bytes, position.address) is some(label) {
       @key.push(label)
       position.address -= 1
@@ -144,6 +158,8 @@ inline fn Scan.take_branch(edit self) -> Position? fails BadState {
 }
 
 inline fn Scan.keep_branch(edit self, state: State, next: Size, sum: u64) {
+  require state.address <= @bytes.size
+
   if next < state.count {
     @branches.push(Branch { state, next, depth: @key.size, sum })
   }

@@ -59,6 +59,10 @@ pub type State {
   amount_width: Width,
   omitted_amounts: Int where 0 <= it <= 1,
 }
+  claim @start + (@count + Int(@is_final) - @omitted_amounts) * @amount_width == @targets_at
+  claim @targets_at + @count * @target_width == @labels_at
+  claim @start <= @targets_at <= @labels_at and @labels_at + @count <= @address
+  claim @count > 0 or @is_final
 
 // Appends a state in its shortest form. `ending` is the amount for a key that ends at the state.
 pub fn write(edit bytes: List<u8>, ending: u64?, arrows: [Arrow]) {
@@ -206,6 +210,8 @@ inline fn plain_state(
   count: Int,
   target_width: TargetWidth,
 ) -> State {
+  require 0 <= count <= 1, start + count * target_width == labels_at, labels_at + count <= address
+
   State {
     address,
     start,
