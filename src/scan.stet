@@ -33,6 +33,17 @@ pub type Scan {
   claim every branch in @branches {
     branch.state.address <= @bytes.size and branch.next < branch.state.count
   }
+  claim every i, branch in @branches {
+    every j in 0..i { @branches[j].depth < branch.depth }
+  }
+  claim every branch in @branches {
+    branch.is_passed_by(@key, @bytes) or (branch.depth == @key.size and @start is none)
+  }
+
+// Whether the key goes through this branch's state, by the arrow just before those that are left.
+spec fn Branch.is_passed_by(self, key: [u8], bytes: [u8]) -> Bool {
+  @depth < key.size and @next > 0 and @state.has_label(bytes, @next - 1, key[@depth])
+}
 
 // An empty map has no root.
 internal fn begin(bytes: [u8], root: Position?) -> Scan {
@@ -96,6 +107,12 @@ pub fn Scan.advance(edit self) -> Bool fails BadState {
   claim never panics
   claim terminates
 
+  // Only the first call finds a start, and each later one gives a later key, whatever the bytes
+  // are.
+  claim if succeeds { @start is none }
+  claim if succeeds and result and old @start is none { (old @key).less(@key) }
+  claim if succeeds and result and @end is some(end) { @key.less(end) }
+
   if @failure is some(failure) { fail failure }
 
   has_key = @find_next() catch failure {
@@ -119,10 +136,16 @@ pub Scan is Iterator {
 
 inline fn Scan.find_next(edit self) -> Bool fails BadState {
   var position = @start.take() else @take_branch() else return false
+  spec turned = @key
   loop {
     decreases position.address
+    invariant @start is none and @key.starts_with(turned)
+    invariant every branch in @branches { branch.depth < @key.size }
 
     while states.step_at(@bytes, position.address) is some(label) {
+      invariant @key.starts_with(turned)
+      invariant every branch in @branches { branch.depth < @key.size }
+
       @key.push(label)
       position.address -= 1
     }
@@ -134,6 +157,8 @@ inline fn Scan.find_next(edit self) -> Bool fails BadState {
 
 // Returns where the state's first arrow leads, or none if a key ends at the state.
 inline fn Scan.enter(edit self, state: State, sum: u64) -> Position? fails BadState {
+  proved require @start is none and every branch in @branches { branch.depth < @key.size }
+
   if state.ending(@bytes) is some(amount) {
     @keep_branch(state, 0, sum)
     @number = states.add_amount(sum, amount, state.address)
@@ -146,6 +171,8 @@ inline fn Scan.enter(edit self, state: State, sum: u64) -> Position? fails BadSt
 
 // Goes back to the deepest state that has an arrow left, and follows that arrow.
 inline fn Scan.take_branch(edit self) -> Position? fails BadState {
+  proved require @start is none
+
   Branch { state, next, depth, sum } = try @branches.pop()
 
   // Labels that didn't rise would give keys out of order, or twice.
@@ -159,6 +186,7 @@ inline fn Scan.take_branch(edit self) -> Position? fails BadState {
 
 inline fn Scan.keep_branch(edit self, state: State, next: Size, sum: u64) {
   require state.address <= @bytes.size
+  proved require @start is none and every branch in @branches { branch.depth < @key.size }
 
   if next < state.count {
     @branches.push(Branch { state, next, depth: @key.size, sum })
@@ -166,6 +194,10 @@ inline fn Scan.keep_branch(edit self, state: State, next: Size, sum: u64) {
 }
 
 inline fn Scan.follow(edit self, state: State, index: Size, sum: u64) -> Position fails BadState {
+  proved require every branch in @branches {
+    branch.depth < @key.size or (branch.state == state and branch.next == index + 1)
+  }
+
   Arrow { label, amount, target } = state.arrow(@bytes, index)
   @key.push(label)
   Position { address: target, sum: states.add_amount(sum, amount, state.address) }

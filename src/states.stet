@@ -231,6 +231,10 @@ pub inline fn State.labels(self, bytes: [u8]) -> [u8] {
   bytes[@labels_at..@labels_at + @count]
 }
 
+pub spec fn State.has_label(self, bytes: [u8], index: Int, label: u8) -> Bool {
+  0 <= @labels_at + index < bytes.size and bytes[@labels_at + index] == label
+}
+
 // Returns the index of the arrow with this label. It compares eight labels at a time.
 pub inline fn State.find(self, bytes: [u8], label: u8) -> Size? {
   require @address + 8 <= bytes.size
