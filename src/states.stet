@@ -173,6 +173,8 @@ pub inline fn with_state<T, E>(bytes: [u8], address: Address, visit: fn(State) -
 }
 
 pub inline fn State.at(bytes: [u8], address: Address) -> State fails BadState {
+  require address <= bytes.size
+
   with_state(bytes, address, state => state)
 }
 
@@ -227,6 +229,7 @@ inline fn plain_state(
 
 pub inline fn State.labels(self, bytes: [u8]) -> [u8] {
   from bytes
+  require @address <= bytes.size
 
   bytes[@labels_at..@labels_at + @count]
 }
@@ -262,12 +265,14 @@ pub inline fn State.find(self, bytes: [u8], label: u8) -> Size? {
 
 // Returns the amount for the key that ends at this state, if one does.
 pub inline fn State.ending(self, bytes: [u8]) -> u64? {
+  require @address <= bytes.size
+
   if @is_final { @amount(bytes, 0) } else { none }
 }
 
 // An arrow that's returned leads to an earlier address, so every walk comes to an end.
 pub inline fn State.arrow(self, bytes: [u8], index: Int) -> Arrow fails BadState {
-  require 0 <= index < @count
+  require @address <= bytes.size, 0 <= index < @count
 
   code = number_before(bytes, @targets_at + (index + 1) * @target_width, @target_width)
   offset = Int(code >> 1)
