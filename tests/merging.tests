@@ -1,7 +1,7 @@
 import wordmap { BadState, Match, Union, WordMap, merge }
 import ./samples {
-  Number, Pair, Word, built, forged, in_order, number_in, random_pairs, scanned, text_pairs,
-  word_pairs,
+  Number, Pair, Word, built, forged, in_order, number_in, random_pairs, scanned, spelled, tampered,
+  text_pairs, word_pairs,
 }
 
 fn newest(_key: [u8], matches: [Match]) -> u64? { matches.last()?.number }
@@ -77,4 +77,23 @@ test "a malformed map stops a merge, and a union goes no further" {
   var union = Union([good.scan(), bad.scan()])
   expect union.advance() fails BadState { address: 12 }
   expect union.advance() fails BadState { address: 12 }
+}
+
+// A merge panics if its keys don't rise, so this looks for bytes that would make it.
+test "whatever a forger changes, a union's keys rise" (
+  words: List<(Word, Number)>,
+  low: Word,
+  changes: List<(u16, u8)>,
+) {
+  good = built(word_pairs(words))
+  bad = WordMap.open(tampered(good, changes))
+  range = bad.range(:including(spelled(low))) catch _ { return }
+  var union = Union([range, good.scan(), bad.scan()]) catch _ { return }
+  var last: List<u8>? = none
+  for _ in 0..1000 {
+    has_key = union.advance() catch _ { return }
+    if not has_key { return }
+    if last is some(key) { expect key < union.key }
+    last = union.key
+  }
 }

@@ -66,3 +66,13 @@ pub fn forged(states: [u8], size: u64, root_amount: u64) -> List<u8> {
 pub fn scanned(take scan: Scan) -> List<Pair> {
   (take scan).map(entry => (entry.key, entry.number))
 }
+
+// Overwrites a few bytes of a map's states, and mends its checksum.
+pub fn tampered(map: WordMap, changes: [(u16, u8)]) -> List<u8> {
+  var states = copy map.bytes[8..map.bytes.size - 20]
+  for (at, byte) in changes.first_items(3) {
+    if not states.is_empty() { states[Int(at) % states.size] = byte }
+  }
+
+  forged(states, 1, 0)
+}

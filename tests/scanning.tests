@@ -1,6 +1,7 @@
 import wordmap { BadState, WordMap }
 import ./samples {
-  Number, Pair, Word, built, forged, in_order, random_pairs, scanned, text_pairs, word_pairs,
+  Number, Pair, Word, built, forged, in_order, random_pairs, scanned, tampered, text_pairs,
+  word_pairs,
 }
 
 test "a scan moves through the keys, and then stays at its end" {
@@ -41,12 +42,7 @@ test "whatever a forger changes, a scan's keys rise and agree with lookups" (
   words: List<(Word, Number)>,
   changes: List<(u16, u8)>,
 ) {
-  good = built(word_pairs(words)).bytes
-  var states = copy good[8..good.size - 20]
-  if states.is_empty() { return }
-  for (at, byte) in changes.first_items(3) { states[Int(at) % states.size] = byte }
-
-  map = WordMap.open(forged(states, 1, 0))
+  map = WordMap.open(tampered(built(word_pairs(words)), changes))
   var scan = map.scan(), last: List<u8>? = none
 
   // A few bytes can honestly hold more keys than could ever be listed.
