@@ -13,6 +13,12 @@
 3. A scan gives every key in its range and no other, in byte order, once each.
 4. A key that arrives out of order is refused, and the map is as if it had never been offered.
 5. A merge loses no key and invents none, unless its caller leaves one out.
-6. Damaged bytes are refused, and no bytes at all can crash or hang a reader.
+6. Damaged bytes are refused, and no bytes at all can crash or hang a lookup or a step of a scan.
 
 ## Other rules
+- A key is any bytes, of any length, including none. A number is any u64, and numbers needn't rise
+  with the keys.
+- The same keys and numbers always give the same bytes, whether they were built or merged.
+- A range whose bounds cross is empty, and isn't a failure.
+- A scan or a union that has ended stays ended, and one that has failed goes on failing.
+- A union or a merge reads each scan from its next key, so keys that were already read are left out.
