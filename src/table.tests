@@ -1,0 +1,24 @@
+fn Table.put(edit self, hash: u64, address: Size) { @fill(@find(hash, _ => false), hash, address) }
+
+fn Table.has(self, hash: u64, address: Size) -> Bool {
+  @address(@find(hash, found => found == address)) == address
+}
+
+test "every address is found again, as the table and the addresses grow" {
+  hashes = each(1, 7, 1000)
+  addresses = List.filled_by(550, i => (1 << (i / 10)) + i)
+  var table = Table()
+  for i, address in addresses {
+    expect not table.has(mix(0, u64(i % hashes)), address)
+    table.put(mix(0, u64(i % hashes)), address)
+  }
+
+  expect table.size == addresses.size and table.slots.size == 1024
+  for i, address in addresses { expect table.has(mix(0, u64(i % hashes)), address) }
+}
+
+test "a search goes around the end of the table" {
+  var table = Table()
+  for address in 1..40 { table.put(u64.max_value(), address) }
+  expect table.has(u64.max_value(), each(1..40)) and not table.has(u64.max_value(), 40)
+}

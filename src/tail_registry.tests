@@ -1,0 +1,67 @@
+import random
+
+// Stores the tails a group at a time, and returns their targets and the pieces.
+fn stored(all: [List<u8>], group: Size) -> (List<u64>, List<u8>) {
+  var registry = TailRegistry(), found = List<u64>()
+  for some_tails in all.chunks(group) {
+    var text = List.filled(8, u8(0)), searches = List<Search>()
+    for tail in some_tails {
+      text.extend(tail)
+      searches.push(Search(text, text.size - tail.size, text.size))
+    }
+
+    registry.store(text, edit searches)
+    found.extend(searches.map(search => search.target))
+  }
+
+  (found, registry.into_bytes())
+}
+
+fn expect_stored_once(all: [List<u8>]) {
+  (found, pieces) = stored(all, 1)
+  bytes = pieces + List.filled(tails.margin, u8(0))
+  for i, target in found {
+    var labels = List<u8>()
+    tails.Tails { bytes, start: 0 }.spell(target, edit labels)
+    expect labels == all[i]
+  }
+
+  expect Set.of(found).size == Set.of(all).size
+  expect stored(all, 50) == (found, pieces)
+
+  // Every ending of a stored tail is stored too.
+  endings = all.map(tail => copy tail[tail.size / 3..])
+  expect stored(all.list() + endings + all.list(), 7).1 == pieces
+}
+
+test "pieces, worked by hand" {
+  (found, pieces) =
+    stored(["", "ing", "walking", "talking", "lking"].map(text => copy text.bytes), 9)
+  expect found == [0, 0x676e69 * 32 + 12, 11 * 32 + 10, 17 * 32 + 2, 11 * 32 + 2]
+  expect pieces[8..]
+    == concat(["wal", [16 * 8 + 4], "king", "t", [(11 * 32 + 6) * 8 % 256 + 1, 11]])
+}
+
+test "equal tails get one target, which spells them" (all: List<List<u8>>) {
+  expect_stored_once(all)
+}
+
+test "so do many that end alike, and those longer than a piece" {
+  var rng = random.new(1)
+  letters = each(1, 2, 256)
+  longest = each(14, 600)
+  expect_stored_once(List.filled_by(200, _ => {
+    List.filled_by(rng.below(longest), _ => u8(rng.below(letters)))
+  }))
+}
+
+// Hashes seldom collide, so a loose comparison could go unnoticed in whole maps.
+test "pieces that differ in one part aren't mistaken for each other" {
+  text = "        walking"
+  var registry = TailRegistry(), searches = [Search(text, 8, 15)]
+  search = searches[0]
+  registry.store(text, edit searches)
+  expect registry.continues(text, search, 11)
+  expect not registry.continues("        wasking", search, 11)
+  expect not registry.continues(text, Search("        walkinG", 8, 15), 11)
+}

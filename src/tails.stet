@@ -1,0 +1,53 @@
+// How long tails are stored, and read in place.
+//
+// A piece is a row of labels and then a link, which holds the target that the last label leads to.
+// That's a short tail or an earlier piece. A piece's address is where its link starts, counted from
+// the start of the pieces. A link is little-endian, with its own width - 1 in its three low bits.
+import ./targets { BadState }
+import ./words
+
+// There are this many zeros before the first piece, so that rows can be compared from their ends.
+pub const lead = 8
+
+// Whole words and vectors are read, so at least this many bytes have to follow the last state.
+pub const margin = 36
+
+// The pieces of a map, and all that follows them.
+pub data Tails { bytes: [u8], start: Size }
+
+// Returns the link to a target, and its width.
+pub inline fn link(target: u64) -> (u64, words.Width) {
+  width = words.width_of((target << 3) | 7)
+  ((target << 3) | u64(width - 1), width)
+}
+
+// Whether a piece is inside the map, and before the piece at `after`. So a tail has to end.
+pub inline fn Tails.has_piece(self, target: u64, after: Int) -> Bool {
+  address = targets.piece_address(target)
+  targets.piece_size(target) <= address and address < after and address + margin <= @bytes.size
+}
+
+// Returns the target that comes after the piece at this address.
+pub inline fn Tails.linked(self, address: Int) -> u64 {
+  require 0 <= address, address + 8 <= @bytes.size
+
+  word = @bytes.load_le64(address)
+  words.low_bytes(word, Int(word & 7) + 1) >> 3
+}
+
+// Appends a tail's labels to a key.
+pub fn Tails.spell(self, tail: u64, edit key: List<u8>) fails BadState {
+  var target = tail, address = @bytes.size
+  while targets.is_piece(target) {
+    if not @has_piece(target, address) { fail @bad_piece(target) }
+    address = targets.piece_address(target)
+    key.extend(@bytes[address - targets.piece_size(target)..address])
+    target = @linked(address)
+  }
+
+  key.extend(targets.short_labels(target).le_bytes()[..targets.short_size(target)])
+}
+
+inline fn Tails.bad_piece(self, target: u64) -> BadState {
+  BadState { address: @start + targets.piece_address(target) }
+}

@@ -1,0 +1,51 @@
+// A target is the number that says which state an arrow leads to. Each state has just one. Its two
+// lowest bits are its kind, and its other fields are listed here from the low end:
+//
+//   0  A short tail    3 bits of size, and then the labels themselves
+//   1  A fork's row    4 bits of size, 3 bits of reach, and the fork's address
+//   2  A piece         3 bits of size - 1, and the piece's address
+//   3  A long piece    8 bits of size - 1, and the piece's address
+//
+// A tail is a state from which only one key goes on. A short one would take more room as an address
+// than it does spelled out, so it isn't stored at all. Longer tails are in pieces (see tails.stet).
+//
+// Forks and pieces each have a row of labels just before their address. A target's size says how
+// many of those are still to come, so an arrow can lead to any state along a row.
+import ./words
+
+pub const max_short_tail = 4
+pub const max_piece = 256
+
+// The tail that has no labels, where a key ends.
+pub const leaf: u64 = 0
+
+// The bytes of the state at this address break the format.
+pub data BadState { address: Int }
+
+BadState is Shown {
+  fn text(self) -> Text { "the word map's state at byte {@address} is malformed" }
+}
+
+// `labels` is little-endian.
+pub inline fn short_tail(labels: u64, size: Int) -> u64 {
+  require 0 <= size <= max_short_tail
+
+  (labels <<% 5) | u64(size << 2)
+}
+
+pub inline fn short_size(target: u64) -> Int { Int((target >> 2) & 7) }
+
+pub inline fn short_labels(target: u64) -> u64 { words.low_bytes(target >> 5, short_size(target)) }
+
+pub inline fn is_piece(target: u64) -> Bool { (target & 2) != 0 }
+
+pub inline fn piece(address: Size, size: Int) -> u64 {
+  require 1 <= size <= max_piece
+
+  is_long = Int(size > 8)
+  (u64(address) <<% (5 + 5 * is_long)) | u64(((size - 1) << 2) | 2 | is_long)
+}
+
+pub inline fn piece_address(target: u64) -> Int { Int(target >> (5 + 5 * Int(target & 1))) }
+
+pub inline fn piece_size(target: u64) -> Int { 1 + Int((target >> 2) & (7 + 248 * (target & 1))) }
