@@ -11,10 +11,20 @@
 //
 // Forks and pieces each have a row of labels just before their address. A target's size says how
 // many of those are still to come, so an arrow can lead to any state along a row.
+//
+// A reach is only a hint, and isn't part of which state is meant. It says how many bytes before a
+// fork were written for the states beyond it, so that a reader can fetch them all at once.
 import ./words
 
 pub const max_short_tail = 4
 pub const max_piece = 256
+pub const max_fork_row = 15
+pub const fork_address_shift = 9
+
+// How many cache lines each reach stands for. The last is for a fork with too much to fetch.
+const reach_lines: [u8; 8] = [0, 1, 2, 4, 6, 9, 12, 0]
+const reach_by_lines: [u8; 14] = [0, 1, 2, 3, 3, 4, 4, 5, 5, 5, 6, 6, 6, 7]
+const reach_bits: u64 = 7 << 6
 
 // The tail that has no labels, where a key ends.
 pub const leaf: u64 = 0
@@ -49,3 +59,33 @@ pub inline fn piece(address: Size, size: Int) -> u64 {
 pub inline fn piece_address(target: u64) -> Int { Int(target >> (5 + 5 * Int(target & 1))) }
 
 pub inline fn piece_size(target: u64) -> Int { 1 + Int((target >> 2) & (7 + 248 * (target & 1))) }
+
+pub inline fn is_fork(target: u64) -> Bool { (target & 3) == 1 }
+
+pub inline fn fork(address: Size, row_size: Int) -> u64 {
+  require 0 <= row_size <= max_fork_row
+
+  (u64(address) <<% fork_address_shift) | u64((row_size << 2) | 1)
+}
+
+pub inline fn fork_address(target: u64) -> Int { Int(target >> fork_address_shift) }
+
+pub inline fn row_size(target: u64) -> Int { Int((target >> 2) & 15) }
+
+// A stored target has the distance back to its fork, which is shorter than the address. This turns
+// either into the other, and leaves other kinds alone.
+pub inline fn relative_to(target: u64, address: Size) -> u64 {
+  low_bits = (u64(1) << fork_address_shift) - 1
+  turned = (u64(address) <<% fork_address_shift) -% (target & ~low_bits) +% (target & low_bits)
+  if is_fork(target) { turned } else { target }
+}
+
+pub inline fn with_reach(target: u64, bytes: Size) -> u64 {
+  target | (u64(reach_by_lines[min((bytes + 63) >> 6, reach_by_lines.size - 1)]) << 6)
+}
+
+pub inline fn without_reach(target: u64) -> u64 {
+  if is_fork(target) { target & ~reach_bits } else { target }
+}
+
+pub inline fn lines_in_reach(target: u64) -> Int { Int(reach_lines[Int((target >> 6) & 7)]) }

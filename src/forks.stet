@@ -1,0 +1,191 @@
+// How forks are written as bytes, and read in place. A fork is a state that has several arrows, or
+// where a key ends and another goes on. It's written after the forks that it leads to:
+//
+//   [0x80 + row size, row]  The labels of the states with one arrow that lead straight to it.
+//   shape                   This is at the fork's address.
+//   count - 1
+//   labels                  In rising order.
+//   [ending]                The amount for the key that ends here, if one does.
+//   amount, target          For each arrow.
+//
+// In the shape, bits 0 to 2 are each target's width - 1, and bit 3 says that a key ends here. Bits
+// 4 to 6 are each amount's width, where 7 stands for 8. Bit 7 is clear if the first amount, which
+// may be the ending, is 0 and was left out. It always is when the numbers rise with the keys.
+// Numbers are little-endian, and a width counts bytes.
+//
+// A state with one arrow is written as a fork too, if it can't be in the row before its target.
+import masks
+import ./tails { margin }
+import ./targets { BadState }
+import ./words { Width }
+
+// The first fork comes after the map's header, so any number can be read by a load that ends where
+// it does.
+pub const first_address = 8
+
+// No shape starts with these four bits, since a first amount that isn't 0 has a width.
+const row_mark: u8 = 0x80
+
+const final_bit: u8 = 0x08
+const first_amount_bit: u8 = 0x80
+
+pub data Arrow { label: u8, amount: u64, target: u64 }
+
+// Says where a stored fork's parts are. Its methods take the bytes that it was read from.
+pub type Fork {
+  pub readonly address: Size,
+  pub readonly count: Int where 1 <= it <= 256,
+  shape: u8,
+  target_width: Width,
+  amount_width: Width,
+  first_target_at: Size,
+}
+
+// What a fork's widths depend on.
+pub data Extremes {
+  least_amount: u64,
+  most_amount: u64,
+  // Every bit that's set in a tail's target.
+  tail_bits: u64,
+  // The targets of the earliest and the latest forks that it leads to. The latest is 0 if there's
+  // none.
+  earliest: u64,
+  latest: u64,
+}
+
+// If a key ends at the fork, the first item is for that key, and only its amount counts.
+pub inline fn Extremes.of(items: [Arrow]) -> Extremes {
+  var least_amount = u64.max_value(), most_amount = u64(0)
+  var tail_bits = u64(0), earliest = u64.max_value(), latest = u64(0)
+  for item in items {
+    least_amount = min(least_amount, item.amount)
+    most_amount = max(most_amount, item.amount)
+    if_fork = u64(0) -% u64(Int(targets.is_fork(item.target)))
+    tail_bits |= item.target & ~if_fork
+    earliest = min(earliest, item.target | ~if_fork)
+    latest = max(latest, item.target & if_fork)
+  }
+
+  Extremes { least_amount, most_amount, tail_bits, earliest, latest }
+}
+
+// Returns how many bytes `write` may touch.
+pub inline fn room_for(items: Size) -> Size { 32 + 17 * items }
+
+// Writes a fork and the row `text[row_end - row_size..row_end]`, and returns the fork's address and
+// its end. The least amount is taken out of all the amounts. The text has 16 more bytes after the
+// row.
+pub inline fn write(
+  edit bytes: [u8],
+  start: Size,
+  text: [u8],
+  row_end: Int,
+  row_size: Int,
+  is_final: Bool,
+  items: [Arrow],
+  extremes: Extremes,
+) -> (Size, Size) {
+  bytes[start] = row_mark | u8(row_size)
+  bytes[start + 1..start + 17].copy_from(text[row_end - row_size..row_end - row_size + 16])
+  address = start + row_size + Int(row_size > 0)
+
+  farthest = if extremes.latest == 0 { 0 } else { targets.relative_to(extremes.earliest, address) }
+  target_width = words.width_of(extremes.tail_bits | farthest | 1)
+  amount_code = min(words.width_of(extremes.most_amount - extremes.least_amount), 7)
+  amount_width = amount_code + Int(amount_code == 7)
+  has_first_amount = items[0].amount != extremes.least_amount
+  count = items.size - Int(is_final)
+
+  // The ending is written here whether or not there's one. If there isn't, it's the first arrow's
+  // amount, and the loop writes it again.
+  labels_at = address + 2
+  var at = labels_at + count, width = amount_width * Int(has_first_amount)
+  bytes.store_le64(at, items[0].amount - extremes.least_amount)
+  at += width * Int(is_final)
+  width = if is_final { amount_width } else { width }
+
+  for index, arrow in items[Int(is_final)..] {
+    bytes[labels_at + index] = arrow.label
+    bytes.store_le64(at, arrow.amount -% extremes.least_amount)
+    bytes.store_le64(at + width, targets.relative_to(arrow.target, address))
+    at += width + target_width
+    width = amount_width
+  }
+
+  bytes[address] = u8((target_width - 1) | (amount_code << 4))
+    | (final_bit * u8(Int(is_final)))
+    | (first_amount_bit * u8(Int(has_first_amount)))
+  bytes[address + 1] = u8(count - 1)
+  (address, at)
+}
+
+// Reads the fork at an address, if it's inside the map.
+pub inline fn Fork.at(bytes: [u8], address: Int) -> Fork fails BadState {
+  if address < first_address or address > bytes.size - margin { fail BadState { address } }
+
+  shape = bytes[address]
+  count = Int(bytes[address + 1]) + 1
+  amount_code = Int((shape >> 4) & 7)
+  amount_width = amount_code + ((amount_code + 1) >> 3)
+  leading = Int((shape >> 3) & 1) + Int(shape >> 7)
+  fork = Fork {
+    address,
+    count,
+    shape,
+    target_width: Int(shape & 7) + 1,
+    amount_width,
+    first_target_at: address + 2 + count + leading * amount_width,
+  }
+
+  if fork.end() > bytes.size - margin { fail BadState { address } }
+  fork
+}
+
+pub inline fn Fork.end(self) -> Int { @target_at(@count - 1) + @target_width }
+
+// Returns the address of the fork that was written next.
+pub inline fn Fork.next_address(self, bytes: [u8]) -> Int {
+  first = bytes[@end()]
+  if (first & 0xf0) == row_mark { @end() + 1 + Int(first & 15) } else { @end() }
+}
+
+inline fn Fork.target_at(self, index: Int) -> Int {
+  @first_target_at + index * (@target_width + @amount_width)
+}
+
+pub inline fn Fork.is_final(self) -> Bool { (@shape & final_bit) != 0 }
+
+// Returns the amount for the key that ends here, which means nothing if none does.
+pub inline fn Fork.ending(self, bytes: [u8]) -> u64 {
+  words.low_bytes(bytes.load_le64(@address + 2 + @count), @amount_width * Int(@shape >> 7))
+}
+
+pub inline fn Fork.label(self, bytes: [u8], index: Int) -> u8 { bytes[@address + 2 + index] }
+
+pub inline fn Fork.amount(self, bytes: [u8], index: Int) -> u64 {
+  is_stored = (index | Int(@shape & (final_bit | first_amount_bit))) != 0
+  word = bytes.load_le64(@target_at(index) - @amount_width)
+  words.low_bytes(word, @amount_width * Int(is_stored))
+}
+
+// Returns an arrow's target as it's stored, with a distance in place of a fork's address.
+pub inline fn Fork.stored_target(self, bytes: [u8], index: Int) -> u64 {
+  words.low_bytes(bytes.load_le64(@target_at(index)), @target_width)
+}
+
+// Returns the index of the first arrow that has this label.
+pub inline fn Fork.find(self, bytes: [u8], label: u8) -> Int? {
+  var first = 0
+  loop {
+    labels = bytes[@address + 2 + first..@address + 34 + first]
+    index = first + masks.bitmask_x32(k => labels[k] == label).trailing_zeros()
+    if index < min(@count, first + 32) { return index }
+    first += 32
+    if first >= @count { return none }
+  }
+}
+
+// Adds an amount from the state at this address to a path's sum. A builder's sums always fit.
+pub inline fn add_amount(sum: u64, amount: u64, address: Int) -> u64 fails BadState {
+  sum.checked_add(amount) else fail BadState { address }
+}
