@@ -1,0 +1,102 @@
+// Turns batches of keys, whose tails have been stored, into forks.
+//
+// Only the forks on the last key's path can still change. When the next key leaves that path, those
+// below the turn are closed, deepest first. Until then an arrow holds the least whole number that
+// lies beyond it. Closing a fork subtracts the least of those from all its amounts and hands it to
+// the arrow above, which is how shared amounts move toward the start.
+import ./batch { Batch, above_root }
+import ./fork_registry { ForkRegistry, Stored }
+import ./forks { Arrow }
+import ./targets
+
+// A fork's slot is fetched this many keys before it's needed.
+const lookahead = 24
+
+// `subtree_start` is how many bytes had been written when its first key came.
+type OpenFork { depth: Int, first_item: Int, subtree_start: Size, is_final: Bool }
+
+const no_fork = OpenFork { depth: above_root, first_item: 0, subtree_start: 0, is_final: false }
+const no_arrow = Arrow { label: 0, amount: 0, target: targets.leaf }
+
+pub type ForkStage {
+  registry: ForkRegistry,
+  // These are stacks, with spare items on top so that a push needs no branch. The first open fork
+  // is above the root, and gets the arrow into it.
+  open: List<OpenFork>,
+  deepest: Int,
+  // The open forks' arrows, after an item for its ending where a fork has one.
+  items: List<Arrow>,
+  item_count: Int,
+}
+
+pub fn ForkStage.new(take header: List<u8>) -> ForkStage {
+  require header.size == forks.first_address
+
+  ForkStage {
+    registry: ForkRegistry(header),
+    open: [no_fork],
+    deepest: 0,
+    items: [],
+    item_count: 0,
+  }
+}
+
+// Returns the header and the forks, and the root. An empty map's root is the leaf.
+pub fn ForkStage.finish(take self) -> (List<u8>, Stored) {
+  root = @items.first() else no_arrow
+  ((take @registry).into_bytes(), Stored { target: root.target, amount: root.amount })
+}
+
+pub simd fn ForkStage.store(edit self, batch: Batch) {
+  text = batch.text[..]
+  var deepest = @deepest, count = @item_count
+  for i, tail in batch.tails {
+    @registry.prefetch(batch.tails[min(i + lookahead, batch.tails.size - 1)].fork_hash)
+    if deepest + 2 > @open.size or count + 1 > @items.size {
+      @open.grow_to(deepest + 8, no_fork)
+      @items.grow_to(count + 32, no_arrow)
+    }
+
+    start = batch.keys[i].end
+    key = batch.keys[i + 1]
+    depth = max(batch.keys[i].turn, key.turn)
+    is_final = start + depth == key.end
+    @open[deepest + 1] = OpenFork {
+      depth,
+      first_item: count,
+      subtree_start: @registry.size,
+      is_final,
+    }
+
+    deepest += Int(key.turn > batch.keys[i].turn)
+    @items[count] = Arrow { label: text[start + depth], amount: key.number, target: tail.target }
+    count += 1
+
+    var fork_depth = depth
+    while fork_depth > key.turn {
+      fork = @open[deepest]
+      above = @open[deepest - 1].depth
+      fork_depth = max(above, key.turn)
+      stored = @registry.store(
+        text,
+        start + fork_depth + 1,
+        start + fork.depth,
+        fork.is_final,
+        @items[fork.first_item..count],
+        tail.fork_hash,
+        fork.subtree_start,
+      )
+
+      // If the next key turns off between this fork and the one above, a new fork takes its place.
+      @open[deepest].depth = key.turn
+      @open[deepest].is_final = false
+      deepest -= Int(above >= key.turn)
+      label = text[start + fork_depth]
+      @items[fork.first_item] = Arrow { label, amount: stored.amount, target: stored.target }
+      count = fork.first_item + 1
+    }
+  }
+
+  @deepest = deepest
+  @item_count = count
+}
