@@ -6,7 +6,7 @@ pub module
 import ./src/builder
 import ./src/map
 import ./src/scan
-import ./src/states
+import ./src/targets
 import ./src/union
 
 pub type Builder = builder.Builder
@@ -19,7 +19,7 @@ pub type Match = union.Match
 
 pub type Refused = builder.Refused
 pub type Unreadable = map.Unreadable
-pub type BadState = states.BadState
+pub type BadState = targets.BadState
 
 // Builds a new map from the keys of several scans, which may be of whole maps or of ranges.
 //

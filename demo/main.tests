@@ -5,7 +5,7 @@ test "the demo finds terms from both batches" {
   code = with Console = edit stdout, Log = FakeLog.new() { main() }
   expect code == 0
   expect stdout.out.utf8_lossy().lines() == [
-    "11 terms in 95 bytes",
+    "11 terms in 131 bytes",
     "walked is at 17",
     "ran isn't there",
     "talk*: talk at 35",

@@ -35,6 +35,13 @@ pub fn Batch.new() -> Batch {
   Batch { keys, text: List.filled(lead, u8(0)), tails: [] }
 }
 
+// Empties the batch, so that it can take the keys after this one.
+pub fn Batch.restart_after(edit self, key: Key) {
+  @keys.clear()
+  @keys.push(Key { ..key, end: lead })
+  @text.truncate(lead)
+}
+
 // Stores the tails of one batch after another.
 pub type TailStage {
   registry: TailRegistry,

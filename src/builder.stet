@@ -1,13 +1,12 @@
-// Turns sorted keys into a transducer, one at a time.
-//
-// Only the states along the last key's path can still change. When the next key leaves that path,
-// the states below the turn are closed, deepest first. Until then an arrow holds the least whole
-// number that lies beyond it. Closing a state subtracts the least of those from all its amounts and
-// hands it to the arrow above, which is how shared amounts move toward the start.
+// Takes sorted keys one at a time, and has them stored a batch at a time.
+import ./batch { Batch, Key, TailStage, above_root }
+import ./fork_stage { ForkStage }
 import ./map { WordMap }
 import ./map as maps
-import ./registry { Registry }
-import ./states { Address, Arrow }
+
+// A batch is stored once it has this many keys, or this many bytes for each of them.
+const batch_keys = 8192
+const batch_bytes_per_key = 64
 
 // Why a key wasn't added.
 pub type Refused = out_of_order | duplicate
@@ -21,94 +20,82 @@ Refused is Shown {
   }
 }
 
-// A state on the last key's path where an earlier key ends or turns off. The path's other states
-// have just the arrow that the last key spells, so they need no record.
-type OpenFork { depth: Size, first_arrow: Size, ending: u64? }
-
-// A closed state, and the amount that was taken out of it for the arrow that leads there.
-type Closed { address: Address, amount: u64 }
-
 pub type Builder {
   // How many keys have been added.
   pub readonly size: Size,
-  last_key: List<u8>,
+  batch_size: Size,
+  // Its text ends with the last key, which joins its keys when the next key shows where it turns.
+  filling: Batch,
+  last_start: Size,
   last_number: u64,
-  forks: List<OpenFork>,
-  // The open forks' arrows to closed states, with the shallowest fork's first.
-  arrows: List<Arrow>,
-  registry: Registry,
-}
+  tails: TailStage,
+  forks: ForkStage,
+} where last_start <= filling.text.size
 
 pub fn Builder.new() -> Builder {
   claim result.size == 0
 
-  registry = Registry(maps.header())
-  Builder { size: 0, last_key: [], last_number: 0, forks: [], arrows: [], registry }
+  with_batches_of(batch_keys)
 }
+
+internal fn with_batches_of(batch_size: Size) -> Builder {
+  claim result.size == 0
+
+  filling = Batch()
+  last_start = filling.text.size
+  forks = ForkStage(maps.header())
+  Builder { size: 0, batch_size, filling, last_start, last_number: 0, tails: TailStage(), forks }
+}
+
+inline fn Builder.last_key(self) -> [u8] { @filling.text[@last_start..] }
 
 // Adds a key, which has to come after the last one in byte order. A refusal changes nothing, so the
 // caller can go on with the next key.
 pub fn Builder.add(edit self, key: [u8], number: u64) fails Refused {
-  claim fails == (old @size > 0 and not (old @last_key).less(key))
-  claim if fails { identical(self, old self) }
-  claim if succeeds {
-    @size == old @size + 1 and @last_key == key and @last_number == number
+  tested claim fails == (old @size > 0 and not (old self).last_key().less(key))
+  tested claim if fails { identical(self, old self) }
+  tested claim if succeeds {
+    @size == old @size + 1 and @last_key() == key and @last_number == number
   }
 
-  shared = key.common_prefix(@last_key).size
   if @size > 0 {
-    if shared == key.size {
-      fail if shared == @last_key.size { :duplicate } else { :out_of_order }
+    last = @last_key()
+    turn = key.common_prefix(last).size
+    if turn == key.size {
+      fail if turn == last.size { :duplicate } else { :out_of_order }
     }
 
-    if shared < @last_key.size and key[shared] < @last_key[shared] { fail :out_of_order }
-    @turn_off_at(shared)
+    if turn < last.size and key[turn] < last[turn] { fail :out_of_order }
+
+    @queue_last(turn)
+    if @filling.keys.size > @batch_size or @filling.text.size / batch_bytes_per_key > @batch_size {
+      @store_batch()
+    }
   }
 
-  @last_key.truncate(shared)
-  @last_key.extend(key[shared..])
+  @last_start = @filling.text.size
+  @filling.text.extend(key)
   @last_number = number
   @size += 1
 }
 
 pub fn Builder.finish(take self) -> WordMap {
-  root = if @size == 0 { Closed { address: states.leaf, amount: 0 } } else { @close_from(0) }
-  maps.seal((take @registry).into_bytes(), @size, root.amount)
+  if @size > 0 {
+    @queue_last(above_root)
+    @store_batch()
+  }
+
+  (states, root) = (take @forks).finish()
+  maps.seal(states, (take @tails).into_bytes(), @size, root)
 }
 
-// Makes the state at this depth a fork, and moves what's left of the last key into it.
-fn Builder.turn_off_at(edit self, depth: Size) {
-  if depth == @last_key.size {
-    @forks.push(OpenFork { depth, first_arrow: @arrows.size, ending: @last_number })
-    return
-  }
-
-  below = @close_from(depth + 1)
-  if @forks.last()?.depth != depth {
-    @forks.push(OpenFork { depth, first_arrow: @arrows.size, ending: none })
-  }
-
-  @arrows.push(Arrow { label: @last_key[depth], amount: below.amount, target: below.address })
+inline fn Builder.queue_last(edit self, turn: Int) {
+  @filling.keys.push(Key { end: @filling.text.size, turn, number: @last_number })
 }
 
-// Closes the states on the last key's path that are at least this deep, and returns the shallowest.
-fn Builder.close_from(edit self, top: Size) -> Closed {
-  var address: Address = states.leaf, amount = @last_number, depth = @last_key.size
-  while @forks.last() is some(deepest) and deepest.depth >= top {
-    fork = deepest
-    @forks.pop()
-    target = @registry.store_row(@last_key[fork.depth + 1..depth], address)
-    @arrows.push(Arrow { label: @last_key[fork.depth], amount, target })
-
-    edit arrows = @arrows[fork.first_arrow..]
-    amount = min(amount, fork.ending else amount)
-    for arrow in arrows { amount = min(amount, arrow.amount) }
-    for edit arrow in arrows { arrow.amount -= amount }
-    address = @registry.store(fork.ending.map(number => number - amount), arrows)
-
-    @arrows.truncate(fork.first_arrow)
-    depth = fork.depth
-  }
-
-  Closed { address: @registry.store_row(@last_key[top..depth], address), amount }
+fn Builder.store_batch(edit self) {
+  @tails.store(edit @filling)
+  @forks.store(@filling)
+  @last_start = 0
+  @filling.restart_after(@filling.keys[@filling.keys.size - 1])
 }

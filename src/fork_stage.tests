@@ -11,8 +11,7 @@ fn stored(pairs: [(List<u8>, u64)], batch_size: Size) -> (List<u8>, Stored, List
     if waiting.keys.size > batch_size or turn == above_root {
       tail_stage.store(edit waiting)
       fork_stage.store(waiting)
-      waiting = Batch()
-      waiting.keys[0] = Key { ..waiting.keys[0], turn, number }
+      waiting.restart_after(Key { end: 0, turn, number })
     }
   }
 

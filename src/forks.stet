@@ -185,6 +185,17 @@ pub inline fn Fork.find(self, bytes: [u8], label: u8) -> Int? {
   }
 }
 
+// Returns how many arrows come before the first whose label is at least this one.
+pub inline fn Fork.count_below(self, bytes: [u8], label: u8) -> Int {
+  var first = 0
+  loop {
+    labels = bytes[@address + 2 + first..@address + 34 + first]
+    index = first + masks.bitmask_x32(k => labels[k] >= label).trailing_zeros()
+    first += 32
+    if index < first or first >= @count { return min(index, @count) }
+  }
+}
+
 // Adds an amount from the state at this address to a path's sum. A builder's sums always fit.
 pub inline fn add_amount(sum: u64, amount: u64, address: Int) -> u64 fails BadState {
   sum.checked_add(amount) else fail BadState { address }

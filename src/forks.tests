@@ -86,6 +86,9 @@ test "find agrees with a search of the labels" (some_labels: List<u8>, first: u8
   for tried in [labels, List.filled_by(256, i => u8(i))] {
     bytes = padded(written(8, "", false, tried.map(label => arrow(label, 0, 0))), filler)
     fork = Fork.at(bytes, 8)
-    for label in 0..256 { expect fork.find(bytes, u8(label)) == tried.find(u8(label)) }
+    for label in 0..256 {
+      expect fork.find(bytes, u8(label)) == tried.find(u8(label))
+      expect fork.count_below(bytes, u8(label)) == tried.count(other => other < u8(label))
+    }
   }
 }

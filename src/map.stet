@@ -1,17 +1,30 @@
 // A finished map, which is one block of bytes:
 //
 //   8 bytes   "WORDMAP", and the format's version
-//   any size  the states (see states.stet), of which the last is the root
+//   any size  the forks (see forks.stet)
+//   any size  the pieces of long tails (see tails.stet)
+//   8 bytes   where the pieces start
+//   8 bytes   the root's target (see targets.stet), stored as if by a fork where the pieces start
 //   8 bytes   how many keys there are
 //   8 bytes   the amount on the arrow into the root, which is the map's least number
 //   4 bytes   the CRC-32C of all the bytes before it
+//
+// A map of version 1 has the same header and the same last three fields. Between them are its
+// states (see version1/states.stet), of which the last is the root.
 import crc
-import ./scan as scans { Bound, Position, Scan }
-import ./states { Address, BadState, State }
+import ./fork_registry { Stored }
+import ./graph { Graph }
+import ./scan as scans { Bound, Scan }
+import ./tails
+import ./targets { BadState }
+import ./version1/scan as old_scans
+import ./version1/states as old_states
 
 const signature = "WORDMAP"
-const version: u8 = 1
-const footer_size = 20
+const version: u8 = 2
+const header_size = 8
+const footer_size = tails.margin
+const old_footer_size = 20
 const checksum_size = 4
 
 // Why some bytes couldn't be opened as a map.
@@ -21,7 +34,8 @@ Unreadable is Shown {
   fn text(self) -> Text {
     match self {
       :not_a_map => "the bytes aren't a word map"
-      :unknown_version(found) => "the word map has version {found}, and only {version} can be read"
+      :unknown_version(found) =>
+        "the word map has version {found}, and only up to {version} can be read"
       :damaged => "the word map is damaged or incomplete"
     }
   }
@@ -32,20 +46,26 @@ pub type WordMap {
   pub readonly bytes: List<u8>,
   // How many keys it has.
   pub readonly size: Size,
-  root: Address,
+  // The root of a map of version 1. Such a map doesn't use the next two fields.
+  old_root: old_states.Address?,
+  pieces_start: Size,
+  root: u64,
   root_amount: u64,
-} where root + footer_size == bytes.size
+}
+  where pieces_start <= bytes.size,
+    if old_root is some(address) { address + old_footer_size == bytes.size }
 
 internal fn header() -> List<u8> { concat([signature, [version]]) }
 
-// Makes a map from a header and its states.
-internal fn seal(take bytes: List<u8>, size: Size, root_amount: u64) -> WordMap {
-  root = bytes.size
-  bytes.put_le64(u64(size))
-  bytes.put_le64(root_amount)
+// Makes a map from a header and its forks, and its pieces.
+internal fn seal(take bytes: List<u8>, take pieces: List<u8>, size: Size, top: Stored) -> WordMap {
+  pieces_start = bytes.size
+  root = targets.relative_to(top.target, pieces_start)
+  bytes.reserve_exact(pieces.size + footer_size)
+  bytes.append(pieces)
+  for number in [u64(pieces_start), root, u64(size), top.amount] { bytes.put_le64(number) }
   bytes.put_le32(crc.crc32c(0, bytes))
-  bytes.shrink_to_fit()
-  WordMap { bytes, size, root, root_amount }
+  WordMap { bytes, size, old_root: none, pieces_start, root, root_amount: top.amount }
 }
 
 // Opens the bytes of a map, without copying or unpacking them.
@@ -59,70 +79,93 @@ pub fn WordMap.open(take bytes: List<u8>) -> WordMap fails Unreadable {
 
   if not bytes.starts_with(signature) { fail :not_a_map }
   found = bytes.get(signature.size) else fail :damaged
-  if found != version { fail :unknown_version(found) }
+  if found != 1 and found != version { fail :unknown_version(found) }
 
-  root = bytes.size - footer_size
-  if root < states.leaf { fail :damaged }
+  footer_at = bytes.size - if found == 1 { old_footer_size } else { footer_size }
+  if footer_at < header_size { fail :damaged }
   checksum_at = bytes.size - checksum_size
   if bytes.load_le32(checksum_at) != crc.crc32c(0, bytes[..checksum_at]) { fail :damaged }
 
-  size = Size.of(bytes.load_le64(root)) else fail :damaged
-  root_amount = bytes.load_le64(root + 8)
-  WordMap { bytes, size, root, root_amount }
+  size = Size.of(bytes.load_le64(checksum_at - 16)) else fail :damaged
+  root_amount = bytes.load_le64(checksum_at - 8)
+  if found == 1 {
+    return WordMap { bytes, size, old_root: footer_at, pieces_start: 0, root: 0, root_amount }
+  }
+
+  pieces_start = Size.of(bytes.load_le64(footer_at)) else fail :damaged
+  if pieces_start > footer_at { fail :damaged }
+  root = bytes.load_le64(footer_at + 8)
+  WordMap { bytes, size, old_root: none, pieces_start, root, root_amount }
 }
 
 // Returns the key's number, or none if the map doesn't have the key.
 pub fn WordMap.get(self, key: [u8]) -> u64? fails BadState {
-  claim never panics
+  tested claim never panics
   claim terminates
   claim never allocates
 
   if @size == 0 { return none }
-
-  var address = @root, sum = @root_amount
-  for byte in key {
-    if states.step_at(@bytes, address) is some(label) {
-      if label != byte { return none }
-      address -= 1
-      continue
-    }
-
-    arrow = try states.with_state(@bytes, address, state => {
-      some(state.arrow(@bytes, try state.find(@bytes, byte)))
-    })
-
-    sum = states.add_amount(sum, arrow.amount, address)
-    address = arrow.target
-  }
-
-  states.add_amount(sum, try State.at(@bytes, address).ending(@bytes), address)
+  if @old_root is some(root) { return old_states.get(@bytes, root, @root_amount, key) }
+  @graph().get(key)
 }
 
 pub fn WordMap.has(self, key: [u8]) -> Bool fails BadState { @get(key) is not none }
 
 // Scans all the keys, in byte order.
-pub fn WordMap.scan(self) -> Scan { scans.begin(@bytes, @start()) }
+pub fn WordMap.scan(self) -> Scan {
+  if @size == 0 { return scans.empty() }
+  if @old_root is some(address) {
+    return scans.of_old(old_scans.begin(@bytes, @old_start(address)))
+  }
+
+  scans.begin(@graph())
+}
 
 // Scans the keys between two bounds, without visiting the others. If the bounds cross, it's empty.
 pub fn WordMap.range(self, low: Bound = :unbounded, high: Bound = :unbounded) -> Scan
     fails BadState {
   from self
-  claim never panics
+  tested claim never panics
   claim terminates
 
-  scans.begin_range(@bytes, @start(), low, high)
+  end = match high {
+    :unbounded => none
+    :including(key) => some(scans.successor(key))
+    :excluding(key) => some(copy key)
+  }
+
+  match low {
+    :unbounded => @between([], end)
+    :including(key) => @between(key, end)
+    :excluding(key) => @between(scans.successor(key), end)
+  }
 }
 
 // Scans the keys that start with a prefix, including the prefix itself.
 pub fn WordMap.starting_with(self, prefix: [u8]) -> Scan fails BadState {
   from self
-  claim never panics
+  tested claim never panics
   claim terminates
 
-  end = scans.prefix_end(prefix) else return @range(:including(prefix))
-  @range(:including(prefix), :excluding(end))
+  @between(prefix, scans.prefix_end(prefix))
 }
 
-fn WordMap.start(self) -> Position? {
-  if @size == 0 { none } else { Position { address: @root, sum: @root_amount } }
+// Scans the keys from `low` on, and stops before `end`.
+fn WordMap.between(self, low: [u8], take end: List<u8>?) -> Scan fails BadState {
+  from self
+
+  if @size == 0 { return scans.empty() }
+  if @old_root is some(address) {
+    return scans.of_old(old_scans.begin_range(@bytes, @old_start(address), low, end))
+  }
+
+  scans.begin_range(@graph(), low, end)
+}
+
+inline fn WordMap.graph(self) -> Graph {
+  Graph { bytes: @bytes, pieces_start: @pieces_start, root: @root, root_amount: @root_amount }
+}
+
+fn WordMap.old_start(self, address: old_states.Address) -> old_scans.Position {
+  old_scans.Position { address, sum: @root_amount }
 }

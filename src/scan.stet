@@ -1,19 +1,20 @@
-// Walks a map's keys in byte order. It holds one key, and the forks on that key's path.
-import ./states { Address, Arrow, BadState, State }
+// Gives a map's keys one at a time, from the batches that a walk lists.
+import ./graph { Graph }
+import ./targets { BadState }
+import ./version1/scan as old_scans
+import ./walk { Listed, Walk }
 
-// Making room for this many at once saves up to a tenth of the time of a short range.
-const usual_branches = 8
+// A scan with no end may be dropped after a key or two, so its batches start small and then double.
+const first_open_batch = 8
+const first_batch = 64
+const largest_batch = 256
+
+const usual_key_size = 128
 
 pub data Entry { key: List<u8>, number: u64 }
 
 // One end of a range. Its key needn't be in the map.
 pub type Bound = unbounded | including([u8]) | excluding([u8])
-
-// A state, and the sum of the amounts on the way to it.
-pub data Position { address: Address, sum: u64 }
-
-// A state on the current key's path whose arrows from `next` on are still to be followed.
-type Branch { state: State, next: Size, depth: Size, sum: u64 }
 
 // Call `advance` and then read `key` and `number`, which allocates nothing for each key. Or loop
 // over the scan with `for`, which gives entries that can be kept.
@@ -21,184 +22,115 @@ pub type Scan {
   // These two mean something only after `advance` has returned true.
   pub readonly key: List<u8> = [],
   pub readonly number: u64 = 0,
-  bytes: [u8],
-  // Where `key` leads, until the walk has gone on from there.
-  start: Position?,
-  branches: List<Branch> = [],
-  // The scan stops before this key.
-  end: List<u8>? = none,
+  walk: Walk,
+  // The walk's keys from `next_key` on are still to be given. Those before `plain_end` are sure to
+  // be in the range.
+  next_key: Int = 0,
+  plain_end: Int = 0,
+  batch_size: Size = first_open_batch,
+  // The walk's first key is left out if it's before this.
+  low: List<u8>? = none,
   failure: BadState? = none,
-}
-  claim if @start is some(position) { position.address <= @bytes.size }
-  claim every branch in @branches {
-    branch.state.address <= @bytes.size and branch.next < branch.state.count
-  }
-  claim every i, branch in @branches {
-    every j in 0..i { @branches[j].depth < branch.depth }
-  }
-  claim every branch in @branches {
-    branch.is_passed_by(@key, @bytes) or (branch.depth == @key.size and @start is none)
-  }
-
-// Whether the key goes through this branch's state, by the arrow just before those that are left.
-spec fn Branch.is_passed_by(self, key: [u8], bytes: [u8]) -> Bool {
-  @depth < key.size and @next > 0 and @state.has_label(bytes, @next - 1, key[@depth])
+  // A map of version 1 is read by this, and has a walk with no keys.
+  old_scan: Box<old_scans.Scan>? = none,
 }
 
-// An empty map has no root.
-internal fn begin(bytes: [u8], root: Position?) -> Scan {
-  require if root is some(position) { position.address <= bytes.size }
+internal fn empty() -> Scan { Scan { walk: Walk.empty() } }
 
-  Scan { bytes, start: root }
+internal fn of_old(take scan: old_scans.Scan) -> Scan {
+  Scan { walk: Walk.empty(), old_scan: Box.of(scan) }
 }
 
-internal fn begin_range(bytes: [u8], root: Position?, low: Bound, high: Bound) -> Scan
-    fails BadState {
-  from bytes
-  require if root is some(position) { position.address <= bytes.size }
+internal fn begin(graph: Graph) -> Scan { Scan { walk: Walk(graph) } }
 
-  var scan = begin(bytes, root)
-  scan.end = match high {
-    :unbounded => none
-    :including(key) => successor(key)
-    :excluding(key) => copy key
-  }
+// Scans the keys from `low` on, and stops before `end`.
+internal fn begin_range(graph: Graph, low: [u8], take end: List<u8>?) -> Scan fails BadState {
+  from graph
 
-  match low {
-    :unbounded => {}
-    :including(key) => scan.seek(key)
-    :excluding(key) => scan.seek(successor(key))
-  }
-
+  var scan = begin(graph)
+  if end is not none { scan.batch_size = first_batch }
+  if scan.walk.narrow(low, end) { scan.low = copy low }
+  scan.key.reserve(usual_key_size)
   scan
 }
 
 // Returns the very next key in byte order.
-fn successor(key: [u8]) -> List<u8> { concat([key, [0]]) }
+internal fn successor(key: [u8]) -> List<u8> { concat([key, [0]]) }
 
 // Returns the first key after all those that have this prefix, or none if they go on to the end.
 internal fn prefix_end(prefix: [u8]) -> List<u8>? {
   at = try prefix.find_last_where(byte => byte < 0xff)
-  concat([prefix[..at], [prefix[at] + 1]])
-}
-
-// Makes a new scan skip the keys before `low`. It follows `low` as far as the map has it, and keeps
-// only the branches to later keys.
-fn Scan.seek(edit self, low: [u8]) fails BadState {
-  @key.reserve(low.size)
-  @branches.reserve(min(low.size, usual_branches))
-  for byte in low {
-    Position { address, sum } = @start.take() else return
-    state = State.at(@bytes, address)
-    labels = state.labels(@bytes)
-    index = labels.find_where(label => label >= byte) else return
-    if labels[index] == byte {
-      @keep_branch(state, index + 1, sum)
-      @start = @follow(state, index, sum)
-    } else {
-      @keep_branch(state, index, sum)
-    }
-  }
+  var end = copy prefix[..=at]
+  end[at] += 1
+  end
 }
 
 // Moves to the next key, or returns false if there's none. Once it has failed it always does, so
 // that a scan never seems complete with keys missing.
-pub fn Scan.advance(edit self) -> Bool fails BadState {
-  claim never panics
-  claim terminates
+pub inline fn Scan.advance(edit self) -> Bool fails BadState {
+  if @next_key < @plain_end and not targets.is_piece(@walk.keys[@next_key].tail) {
+    @take_listed()
+    return true
+  }
 
-  // Only the first call finds a start, and each later one gives a later key, whatever the bytes
-  // are.
-  claim if succeeds { @start is none }
-  claim if succeeds and result and old @start is none { (old @key).less(@key) }
-  claim if succeeds and result and @end is some(end) { @key.less(end) }
+  @advance_with_care()
+}
+
+inline fn Scan.take_listed(edit self) {
+  listed = @walk.keys[@next_key]
+  @next_key += 1
+  @number = listed.number
+  @key.truncate(listed.shared)
+  @key.extend(@walk.text[listed.start..listed.end])
+}
+
+fn Scan.advance_with_care(edit self) -> Bool fails BadState {
+  if edit @old_scan is some(scan) {
+    if not scan.advance() { return false }
+    @key.clear()
+    @key.extend(scan.key)
+    @number = scan.number
+    return true
+  }
 
   if @failure is some(failure) { fail failure }
-
   has_key = @find_next() catch failure {
     @failure = failure
+    @plain_end = 0
     fail failure
   }
 
-  if has_key and @end is some(end) and not @key.less(end) {
-    @branches.clear()
-    return false
-  }
-
   has_key
+}
+
+inline fn Scan.find_next(edit self) -> Bool fails BadState {
+  loop {
+    if @next_key == @walk.keys.size {
+      if @walk.failure is some(failure) { fail failure }
+      if @walk.has_ended() { return false }
+      @walk.list_keys(@batch_size)
+      @batch_size = min(2 * @batch_size, largest_batch)
+      @next_key = 0
+      @plain_end = @walk.keys.size - 1
+      continue
+    }
+
+    tail = @walk.keys[@next_key].tail
+    @take_listed()
+    if targets.is_piece(tail) { @walk.graph.tails().spell(tail, edit @key) }
+
+    if @low.take() is some(low) and @key.less(low) { continue }
+    if @next_key == @walk.keys.size and @walk.end is some(end) and not @key.less(end) {
+      @walk.stop()
+      return false
+    }
+
+    return true
+  }
 }
 
 pub Scan is Iterator {
   fn next(edit self) -> Entry? fails BadState {
     if @advance() { Entry { key: @key, number: @number } } else { none }
   }
-}
-
-inline fn Scan.find_next(edit self) -> Bool fails BadState {
-  var position = @start.take() else @take_branch() else return false
-  spec turned = @key
-  loop {
-    decreases position.address
-    invariant @start is none and @key.starts_with(turned)
-    invariant every branch in @branches { branch.depth < @key.size }
-
-    while states.step_at(@bytes, position.address) is some(label) {
-      invariant @key.starts_with(turned)
-      invariant every branch in @branches { branch.depth < @key.size }
-
-      @key.push(label)
-      position.address -= 1
-    }
-
-    position = states.with_state(@bytes, position.address, state => @enter(state, position.sum))
-      else return true
-  }
-}
-
-// Returns where the state's first arrow leads, or none if a key ends at the state.
-inline fn Scan.enter(edit self, state: State, sum: u64) -> Position? fails BadState {
-  proved require @start is none and every branch in @branches { branch.depth < @key.size }
-
-  if state.ending(@bytes) is some(amount) {
-    @keep_branch(state, 0, sum)
-    @number = states.add_amount(sum, amount, state.address)
-    return none
-  }
-
-  @keep_branch(state, 1, sum)
-  @follow(state, 0, sum)
-}
-
-// Goes back to the deepest state that has an arrow left, and follows that arrow.
-inline fn Scan.take_branch(edit self) -> Position? fails BadState {
-  proved require @start is none
-
-  Branch { state, next, depth, sum } = try @branches.pop()
-
-  // Labels that didn't rise would give keys out of order, or twice.
-  labels = state.labels(@bytes)
-  if next > 0 and labels[next] <= labels[next - 1] { fail BadState { address: state.address } }
-
-  @key.truncate(depth)
-  @keep_branch(state, next + 1, sum)
-  @follow(state, next, sum)
-}
-
-inline fn Scan.keep_branch(edit self, state: State, next: Size, sum: u64) {
-  require state.address <= @bytes.size
-  proved require @start is none and every branch in @branches { branch.depth < @key.size }
-
-  if next < state.count {
-    @branches.push(Branch { state, next, depth: @key.size, sum })
-  }
-}
-
-inline fn Scan.follow(edit self, state: State, index: Size, sum: u64) -> Position fails BadState {
-  proved require every branch in @branches {
-    branch.depth < @key.size or (branch.state == state and branch.next == index + 1)
-  }
-
-  Arrow { label, amount, target } = state.arrow(@bytes, index)
-  @key.push(label)
-  Position { address: target, sum: states.add_amount(sum, amount, state.address) }
 }

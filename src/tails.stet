@@ -35,6 +35,32 @@ pub inline fn Tails.linked(self, address: Int) -> u64 {
   words.low_bytes(word, Int(word & 7) + 1) >> 3
 }
 
+// Whether a tail's labels are exactly the key's bytes from `start` on.
+pub inline fn Tails.spells(self, tail: u64, key: [u8], start: Int) -> Bool fails BadState {
+  var target = tail, address = @bytes.size, at = start
+  while targets.is_piece(target) {
+    if not @has_piece(target, address) { fail @bad_piece(target) }
+    address = targets.piece_address(target)
+    size = targets.piece_size(target)
+    target = @linked(address)
+    if size > key.size - at or @bytes[address - size..address] != key[at..at + size] {
+      return false
+    }
+
+    at += size
+  }
+
+  key.size - at == targets.short_size(target)
+    and key[at..].load_le64_padded() == targets.short_labels(target)
+}
+
+// Writes a short tail's labels and returns how many there are, or 0 for a piece. Either way it
+// changes eight bytes.
+pub inline fn store_if_short(edit text: [u8], at: Int, tail: u64) -> Int {
+  text.store_le64(at, targets.short_labels(tail))
+  targets.short_size(tail) * Int(not targets.is_piece(tail))
+}
+
 // Appends a tail's labels to a key.
 pub fn Tails.spell(self, tail: u64, edit key: List<u8>) fails BadState {
   var target = tail, address = @bytes.size

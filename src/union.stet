@@ -1,6 +1,6 @@
 // Reads several scans as one. Only one key from each scan is held at a time.
 import ./scan { Scan }
-import ./states { BadState }
+import ./targets { BadState }
 
 // A scan that has the current key, by its position in the list of scans, and its number for the
 // key.

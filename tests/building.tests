@@ -1,6 +1,7 @@
 import wordmap { Builder }
 import ./samples {
-  Number, Pair, Word, built, in_order, number_in, random_pairs, spelled, text_pairs, word_pairs,
+  Number, Pair, Word, built, built_either, in_order, number_in, random_pairs, spelled, text_pairs,
+  word_pairs,
 }
 
 test "keys give back their numbers, and their neighbors give nothing" {
@@ -22,7 +23,7 @@ test "an empty map differs from one with the empty key" {
 
 test "lookups agree with a plain list" (words: List<(Word, Number)>, others: List<Word>) {
   pairs = word_pairs(words)
-  map = built(pairs)
+  map = built_either(pairs)
   expect map.size == pairs.size
   for (key, number) in pairs { expect map.get(key) == number }
   for other in others {
@@ -32,7 +33,7 @@ test "lookups agree with a plain list" (words: List<(Word, Number)>, others: Lis
 
 test "any bytes can be a key, with any number" (unsorted: List<Pair>) {
   pairs = in_order(unsorted)
-  map = built(pairs)
+  map = built_either(pairs)
   for (key, number) in pairs {
     expect map.get(key) == number
     for end in 0..key.size { expect map.get(key[..end]) == number_in(pairs, key[..end]) }
@@ -42,7 +43,7 @@ test "any bytes can be a key, with any number" (unsorted: List<Pair>) {
 test "larger maps agree with a Map" {
   letters = each(2, 20, 256)
   pairs = random_pairs(1, 3000, letters, each(2, 1 << 40))
-  map = built(pairs)
+  map = built_either(pairs)
   model = Map.of_pairs(pairs)
   for (key, _) in pairs + random_pairs(2, 1000, letters, 1) {
     expect map.get(key) == model.get(key)

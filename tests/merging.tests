@@ -1,7 +1,7 @@
 import wordmap { BadState, Match, Union, WordMap, merge }
 import ./samples {
-  Number, Pair, Word, built, forged, in_order, number_in, random_pairs, scanned, spelled, tampered,
-  text_pairs, word_pairs,
+  Number, Pair, Word, built, built_either, built_old, forged, forged_old, in_order, number_in,
+  random_pairs, scanned, spelled, tampered, text_pairs, word_pairs,
 }
 
 fn newest(_key: [u8], matches: [Match]) -> u64? { matches.last()?.number }
@@ -33,7 +33,9 @@ test "a merge takes ranges, empty maps, or nothing at all" {
 }
 
 fn expect_plain_union(lists: [List<Pair>]) {
-  maps = lists.map(pairs => built(pairs))
+  maps = List.filled_by(lists.size, i => {
+    if i % 3 == 2 { built_old(lists[i]) } else { built(lists[i]) }
+  })
 
   // The first pair for each key is kept, so the newest list goes first.
   all = in_order(lists.reversed().flatten())
@@ -71,12 +73,22 @@ test "the caller's failure stops a merge" {
 
 test "a malformed map stops a merge, and a union goes no further" {
   good = built(text_pairs([("z", 1)]))
-  bad = WordMap.open(forged(['b', 'a', 0x80, 10], 2, 0))
+  bad = WordMap.open(forged_old(['b', 'a', 0x80, 10], 2, 0))
   expect merge([good.scan(), bad.scan()], newest) fails BadState { address: 12 }
 
   var union = Union([good.scan(), bad.scan()])
   expect union.advance() fails BadState { address: 12 }
   expect union.advance() fails BadState { address: 12 }
+}
+
+test "so does one of the current version" {
+  good = built(text_pairs([("z", 1)]))
+  bad = WordMap.open(forged([0, 1, 'b', 'a', 0, 0]))
+  expect merge([good.scan(), bad.scan()], newest) fails BadState { address: 8 }
+
+  var union = Union([good.scan(), bad.scan()])
+  expect union.advance() fails BadState { address: 8 }
+  expect union.advance() fails BadState { address: 8 }
 }
 
 // A merge panics if its keys don't rise, so this looks for bytes that would make it.
@@ -86,7 +98,7 @@ test "whatever a forger changes, a union's keys rise" (
   changes: List<(u16, u8)>,
 ) {
   good = built(word_pairs(words))
-  bad = WordMap.open(tampered(good, changes))
+  bad = WordMap.open(tampered(built_either(word_pairs(words)), changes))
   range = bad.range(:including(spelled(low))) catch _ { return }
   var union = Union([range, good.scan(), bad.scan()]) catch _ { return }
   var last: List<u8>? = none

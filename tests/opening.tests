@@ -1,12 +1,34 @@
 import wordmap { BadState, WordMap }
-import ./samples { Number, Word, built, forged, text_pairs, word_pairs }
+import ./samples {
+  Number, Word, built, built_either, built_old, forged, forged_old, with_checksum, text_pairs,
+  word_pairs,
+}
 
 fn sample() -> List<u8> {
-  built(text_pairs([("", 3), ("a\n", 900), ("mop", 100), ("moth", 91), ("top", 72)])).bytes
+  built_either(text_pairs([("", 3), ("a\n", 900), ("mop", 100), ("moth", 91), ("top", 72)])).bytes
 }
 
 // Saved maps have to stay readable, so this may change only with the format's version.
 test "a whole map, worked by hand" {
+  bytes = with_checksum(concat([
+    "WORDMAP",
+    [2],
+    [0b0_001_0_001, 1, 'c', 'h'],  // The root has amounts of one byte, and targets of two.
+    [0x22, 1, 2, 0x22, 1],         // Both arrows lead to one label before the piece at 9.
+    [u8(0); 8],
+    "a",
+    (u64(0x736c_6574) * 256 + 16 * 8 + 4).le_bytes()[..5],  // It links to the short tail "tels".
+    u64(17).le_bytes(),
+    u64(9 * 512 + 1).le_bytes(),
+    u64(2).le_bytes(),
+    u64(5).le_bytes(),
+  ]))
+
+  expect built(text_pairs([("catels", 5), ("hatels", 7)])).bytes == bytes
+  expect WordMap.open(bytes).get("hatels") == 7
+}
+
+test "a whole map of version 1, worked by hand" {
   bytes = concat([
     "WORDMAP",
     [1],
@@ -17,7 +39,7 @@ test "a whole map, worked by hand" {
     [0x5, 0xbe, 0xa4, 0xb],
   ])
 
-  expect built(text_pairs([("cat", 5), ("hat", 7)])).bytes == bytes
+  expect built_old(text_pairs([("cat", 5), ("hat", 7)])).bytes == bytes
   expect WordMap.open(bytes).get("hat") == 7
 }
 
@@ -33,8 +55,8 @@ test "other formats and versions are named as such" {
   expect WordMap.open(copy "a text that's as long as a map would be".bytes) fails :not_a_map
 
   var later = sample()
-  later[7] = 2
-  expect WordMap.open(later) fails :unknown_version(2)
+  later[7] = 3
+  expect WordMap.open(later) fails :unknown_version(3)
 }
 
 test "a map that's cut short, padded or changed in any bit is refused" {
@@ -49,14 +71,25 @@ test "a map that's cut short, padded or changed in any bit is refused" {
 }
 
 test "an impossible count of keys is refused" {
-  expect WordMap.open(forged([], u64.max_value(), 0)) fails :damaged
+  expect WordMap.open(forged_old([], u64.max_value(), 0)) fails :damaged
+}
+
+test "so are pieces that start beyond the states" {
+  var bytes = forged([])
+  bytes[8] = 9
+  expect WordMap.open(with_checksum(bytes[..bytes.size - 4])) fails :damaged
 }
 
 test "a lookup reports a malformed state behind a good checksum" {
-  expect WordMap.open(forged([23, 'a', 1], 1, 0)).get("a") fails BadState { address: 11 }
+  expect WordMap.open(forged_old([23, 'a', 1], 1, 0)).get("a") fails BadState { address: 11 }
+  expect WordMap.open(forged([0, 0, 'a', 1])).get("a") fails BadState { address: 8 }
+  expect WordMap.open(forged([0, 200, 'a', 0])).get("a") fails BadState { address: 8 }
 }
 
 test "a lookup reports a sum that doesn't fit" {
-  map = WordMap.open(forged([1, 'a', 0b0_0001_000, 9], 1, u64.max_value()))
+  map = WordMap.open(forged_old([1, 'a', 0b0_0001_000, 9], 1, u64.max_value()))
   expect map.get("a") fails BadState { address: 12 }
+
+  current = WordMap.open(forged([0b1_001_0_000, 0, 'a', 1, 0], root_amount: u64.max_value()))
+  expect current.get("a") fails BadState { address: 8 }
 }

@@ -3,86 +3,127 @@
 import ./samples { Pair }
 
 const header_size = 8
-const footer_size = 20
+const footer_size = 36
+const zeros_before_pieces = 8
 
-// Takes fields off the end of some bytes.
-type Backward { bytes: [u8], at: Int }
+// `left` counts the labels of a row that are still to come. Addresses are offsets in the whole map.
+type State = short(List<u8>) | piece(Along) | fork(Along)
+data Along { address: Int, left: Int }
 
-fn Backward.number(edit self, width: Int) -> u64 {
+data Arrow { label: u8, amount: u64, target: State }
+
+// Takes fields from the front of some bytes.
+type Forward { bytes: [u8], at: Int }
+
+fn Forward.number(edit self, width: Int) -> u64 {
   var number = u64(0)
-  for _ in 0..width {
-    @at -= 1
-    number = number * 256 + u64(@bytes[@at])
-  }
-
+  for i in 0..width { number += u64(@bytes[@at + i]) << (8 * i) }
+  @at += width
   number
 }
 
-fn Backward.numbers(edit self, count: Int, width: Int) -> List<u64> {
-  List.filled_by(count, _ => @number(width)).reversed()
+// Remembers how each state behaves, and which bytes those states were read from.
+type Reader {
+  bytes: [u8],
+  pieces_start: Int,
+  behaviors: Map<State, List<Pair>> = Map(),
+  used: Set<Int> = Set(),
 }
 
-// The amounts begin with the ending's, if the state is final.
-data Fields {
-  start: Int,
-  is_final: Bool,
-  labels: List<u64>,
-  targets: List<u64>,
-  amounts: List<u64>,
+fn Reader.state(self, target: u64, origin: Int) -> State {
+  fields = Int(target / 4)
+  match target % 4 {
+    0 => :short(List.filled_by(fields % 8, i => u8.wrap((fields / 8) >> (8 * i))))
+    1 => :fork(Along { address: origin - fields / 128, left: fields % 16 })
+    2 => :piece(Along { address: @pieces_start + fields / 8, left: fields % 8 + 1 })
+    else => :piece(Along { address: @pieces_start + fields / 256, left: fields % 256 + 1 })
+  }
 }
 
-fn fields_at(bytes: [u8], address: Int) -> Fields {
-  var reader = Backward { bytes, at: address }
-  tag = Int(reader.number(1))
-  if tag < 8 or tag >= 24 {
-    labels = if tag < 8 { reader.numbers(1, 1) } else { [u64(tag)] }
-    targets = reader.numbers(1, if tag < 8 { tag } else { 0 })
-    return Fields { start: reader.at, is_final: false, labels, targets, amounts: [0] }
+// Returns the amount for a key that ends at the fork, its arrows, and where it ends.
+fn Reader.fork(self, address: Int) -> (u64?, List<Arrow>, Int) {
+  var fields = Forward { bytes: @bytes, at: address }
+  shape = Int(fields.number(1))
+  labels = List.filled_by(Int(fields.number(1)) + 1, _ => u8(fields.number(1)))
+  amount_width = if shape / 16 % 8 == 7 { 8 } else { shape / 16 % 8 }
+  first = fields.number(if shape >= 128 { amount_width } else { 0 })
+  is_final = shape / 8 % 2 == 1
+
+  var arrows = List<Arrow>()
+  for i, label in labels {
+    amount = if i == 0 and not is_final { first } else { fields.number(amount_width) }
+    arrows.push(Arrow { label, amount, target: @state(fields.number(shape % 8 + 1), address) })
   }
 
-  widths = Int(reader.number(1))
-  count = if tag % 8 == 0 { Int(reader.number(1)) + 1 } else { tag % 8 }
-  labels = reader.numbers(count, 1)
-  targets = reader.numbers(count, widths % 8)
-  omitted = widths / 128
-  amounts =
-    List.filled(omitted, u64(0)) + reader.numbers(count + Int(tag >= 16) - omitted, widths / 8 % 16)
-  Fields { start: reader.at, is_final: tag >= 16, labels, targets, amounts }
+  (if is_final { first } else { none }, arrows, fields.at)
 }
 
-// Returns how each state behaves: the rest of each key that passes through it, with what the path
-// adds from there on. The leaf is first and the root is last.
-pub fn behaviors(bytes: [u8]) -> List<List<Pair>> {
-  var addresses = List<Int>(), at = bytes.size - footer_size
-  while at > header_size {
-    addresses.push(at)
-    at = fields_at(bytes, at).start
-  }
+fn step(label: u8, take target: State) -> (u64?, List<Arrow>) {
+  (none, [Arrow { label, amount: 0, target }])
+}
 
-  var found = Map<Int, List<Pair>>()
-  found[header_size] = [([], 0)]
-  for address in reverse addresses {
-    state = fields_at(bytes, address)
-    var pairs = List<Pair>()
-    if state.is_final { pairs.push(([], state.amounts[0])) }
-    for i, label in state.labels {
-      code = Int(state.targets[i])
-      target = if code % 2 == 1 { code / 2 } else { state.start - code / 2 }
-      for (rest, sum) in found.get(target) else panic("an arrow leads to no state") {
-        pairs.push((concat([[u8(label)], rest]), state.amounts[i + Int(state.is_final)] + sum))
-      }
+fn Reader.parts(edit self, state: State) -> (u64?, List<Arrow>) {
+  match state {
+    :short(labels) if labels.is_empty() => (0, [])
+    :short(labels) => step(labels[0], :short(copy labels[1..]))
+    :fork(Along { address, left }) if left > 0 => {
+      @used.extend([address - left - 1, address - left])
+      step(@bytes[address - left], :fork(Along { address, left: left - 1 }))
     }
+    :fork(Along { address, .. }) => {
+      (ending, arrows, end) = @fork(address)
+      for at in address..end { @used.add(at) }
+      (ending, arrows)
+    }
+    :piece(Along { address, left }) if left > 1 => {
+      @used.add(address - left)
+      step(@bytes[address - left], :piece(Along { address, left: left - 1 }))
+    }
+    :piece(Along { address, .. }) => {
+      var fields = Forward { bytes: @bytes, at: address }
+      link = fields.number(Int(@bytes[address] % 8) + 1)
+      for at in address - 1..fields.at { @used.add(at) }
+      step(@bytes[address - 1], @state(link / 8, 0))
+    }
+  }
+}
 
-    found[address] = pairs
+// Returns the rest of each key that passes through a state, with what the path adds from there on.
+fn Reader.behavior(edit self, state: State) -> List<Pair> {
+  if @behaviors.get(state) is some(known) { return copy known }
+
+  (ending, arrows) = @parts(state)
+  var pairs = List<Pair>()
+  if ending is some(amount) { pairs.push(([], amount)) }
+  for arrow in arrows {
+    for (rest, sum) in @behavior(arrow.target) {
+      pairs.push((concat([[arrow.label], rest]), arrow.amount + sum))
+    }
   }
 
-  found.values()
+  @behaviors[state] = pairs
+  pairs
+}
+
+// Returns how each state behaves. The root is last. It also checks that the map has no other
+// states, which no arrow leads to.
+pub fn behaviors(bytes: [u8]) -> List<List<Pair>> {
+  footer_at = bytes.size - footer_size
+  var reader = Reader { bytes, pieces_start: Int(bytes.load_le64(footer_at)) }
+  _ = reader.behavior(reader.state(bytes.load_le64(footer_at + 8), reader.pieces_start))
+
+  for at in header_size..footer_at {
+    is_zero = reader.pieces_start <= at < reader.pieces_start + zeros_before_pieces
+    expect is_zero or reader.used.has(at)
+  }
+
+  reader.behaviors.values()
 }
 
 // Returns every path through the map, with the sum of its amounts.
 pub fn paths(bytes: [u8]) -> List<Pair> {
   footer = bytes[bytes.size - footer_size..]
-  if footer.load_le64(0) == 0 { return [] }
+  if footer.load_le64(16) == 0 { return [] }
   all = behaviors(bytes)
-  all[all.size - 1].map(((key, sum)) => (copy key, footer.load_le64(8) + sum))
+  all[all.size - 1].map(((key, sum)) => (copy key, footer.load_le64(24) + sum))
 }

@@ -1,5 +1,7 @@
 import wordmap { Bound, Scan }
-import ./samples { Number, Word, built, random_pairs, scanned, spelled, text_pairs, word_pairs }
+import ./samples {
+  Number, Word, built, built_either, random_pairs, scanned, spelled, text_pairs, word_pairs,
+}
 
 type Kind = unbounded | including | excluding
 
@@ -51,7 +53,7 @@ test "a range agrees with a filter of the plain list" (
   b: Word,
 ) {
   pairs = word_pairs(words)
-  map = built(pairs)
+  map = built_either(pairs)
 
   // The map's own keys make the bounds that are likeliest to be off by one.
   edges = [spelled(a), spelled(b)].list() + pairs.last_items(3).map(pair => copy pair.0)
@@ -68,7 +70,7 @@ test "a range agrees with a filter of the plain list" (
 
 test "a prefix agrees with a filter of the plain list" (words: List<(Word, Number)>, word: Word) {
   pairs = word_pairs(words)
-  map = built(pairs)
+  map = built_either(pairs)
   for size in 0..=word.size {
     prefix = copy spelled(word)[..size]
     expect scanned(map.starting_with(prefix)) == pairs.filter(pair => pair.0.starts_with(prefix))
@@ -78,7 +80,7 @@ test "a prefix agrees with a filter of the plain list" (words: List<(Word, Numbe
 test "ranges of a larger map" {
   letters = each(3, 20, 256)
   pairs = random_pairs(5, 1000, letters, 1000)
-  map = built(pairs)
+  map = built_either(pairs)
   edges = random_pairs(6, 60, letters, 1)
   for i in 1..edges.size {
     low = Bound.including(edges[i - 1].0)

@@ -2,18 +2,19 @@
 import crc
 import random
 import wordmap { Builder, Scan, WordMap }
+import ../src/version1/plain_builder
 
 pub type Pair = (List<u8>, u64)
 
 // With few letters and few numbers, keys often share beginnings, endings and amounts. One letter is
-// too low for a step's tag, and one is the highest byte.
+// too low for a step's tag in version 1, and one is the highest byte.
 pub table Letter | byte: u8 {
   low            | 0
   a              | 'a'
   high           | 0xff
 }
 
-pub type Word = List<Letter> where it.size <= 5
+pub type Word = List<Letter> where it.size <= 8
 
 pub table Number | value: u64 {
   zero           | 0
@@ -57,10 +58,28 @@ pub fn built(pairs: [Pair]) -> WordMap {
 
 pub fn number_in(pairs: [Pair], key: [u8]) -> u64? { pairs.first_where(pair => pair.0 == key)?.1 }
 
-// Wraps any bytes as a map's states, with a good checksum.
-pub fn forged(states: [u8], size: u64, root_amount: u64) -> List<u8> {
-  bytes = concat(["WORDMAP", [1], states, size.le_bytes(), root_amount.le_bytes()])
-  concat([bytes, crc.crc32c(0, bytes).le_bytes()])
+// The same map as the plain builder makes it, which is as version 1 was saved.
+pub fn built_old(pairs: [Pair]) -> WordMap { WordMap.open(plain_builder.saved(pairs)) }
+
+pub fn built_either(pairs: [Pair]) -> WordMap {
+  if each(true, false) { built(pairs) } else { built_old(pairs) }
+}
+
+pub fn with_checksum(bytes: [u8]) -> List<u8> { concat([bytes, crc.crc32c(0, bytes).le_bytes()]) }
+
+// Wraps any bytes as the states of a map of version 1.
+pub fn forged_old(states: [u8], size: u64, root_amount: u64) -> List<u8> {
+  with_checksum(concat(["WORDMAP", [1], states, size.le_bytes(), root_amount.le_bytes()]))
+}
+
+// Wraps any bytes as a map's forks and pieces. The root is the first fork, unless it's given.
+pub fn forged(forks: [u8], pieces: [u8] = [], root: u64? = none, root_amount: u64 = 0) -> List<u8> {
+  var bytes = concat(["WORDMAP", [2], forks, pieces])
+  for number in [u64(8 + forks.size), root else u64(forks.size * 512 + 1), 1, root_amount] {
+    bytes.put_le64(number)
+  }
+
+  with_checksum(bytes)
 }
 
 pub fn scanned(take scan: Scan) -> List<Pair> {
@@ -69,10 +88,13 @@ pub fn scanned(take scan: Scan) -> List<Pair> {
 
 // Overwrites a few bytes of a map's states, and mends its checksum.
 pub fn tampered(map: WordMap, changes: [(u16, u8)]) -> List<u8> {
-  var states = copy map.bytes[8..map.bytes.size - 20]
+  footer_size = if map.bytes[7] == 1 { 20 } else { 36 }
+  var states = copy map.bytes[8..map.bytes.size - footer_size]
   for (at, byte) in changes.first_items(3) {
     if not states.is_empty() { states[Int(at) % states.size] = byte }
   }
 
-  forged(states, 1, 0)
+  if map.bytes[7] == 1 { return forged_old(states, 1, 0) }
+  start_and_root = map.bytes.last_items(footer_size)[..16]
+  with_checksum(concat([map.bytes[..8], states, start_and_root, u64(1).le_bytes(), [u8(0); 8]]))
 }

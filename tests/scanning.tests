@@ -1,7 +1,7 @@
 import wordmap { BadState, WordMap }
 import ./samples {
-  Number, Pair, Word, built, forged, in_order, random_pairs, scanned, tampered, text_pairs,
-  word_pairs,
+  Number, Pair, Word, built, built_either, forged, forged_old, in_order, random_pairs, scanned,
+  tampered, text_pairs, word_pairs,
 }
 
 test "a scan moves through the keys, and then stays at its end" {
@@ -15,13 +15,13 @@ test "a scan moves through the keys, and then stays at its end" {
 
 test "a scan gives back the sorted list" (words: List<(Word, Number)>, unsorted: List<Pair>) {
   for pairs in [word_pairs(words), in_order(unsorted)] {
-    expect scanned(built(pairs).scan()) == pairs
+    expect scanned(built_either(pairs).scan()) == pairs
   }
 }
 
 test "a scan gives back a larger map" {
   pairs = random_pairs(4, 3000, each(2, 20, 256), each(2, 1 << 40))
-  expect scanned(built(pairs).scan()) == pairs
+  expect scanned(built_either(pairs).scan()) == pairs
 }
 
 test "a scan can go very deep" {
@@ -31,18 +31,37 @@ test "a scan can go very deep" {
 }
 
 test "labels that don't rise are reported, and the scan goes no further" {
-  map = WordMap.open(forged(['b', each(u8('a'), 'b'), 'c', 0x80, 11], 3, 0))
+  map = WordMap.open(forged_old(['b', each(u8('a'), 'b'), 'c', 0x80, 11], 3, 0))
   var scan = map.scan()
   expect scan.advance() and scan.key == "b"
   expect scan.advance() fails BadState { address: 13 }
   expect scan.advance() fails BadState { address: 13 }
 }
 
+test "a scan gives the keys before a malformed state, and then goes no further" {
+  // The root's first arrow ends a key. Its second has a label that doesn't rise, or else leads to
+  // the root itself, into the header, or to a piece that isn't in the map.
+  (label, target) = each((u8('b'), u16(0)), ('c', 1), ('c', 513), ('c', 0xfffe))
+  map = WordMap.open(forged(concat([[1, 1, 'b', label, 0, 0], target.le_bytes()])))
+  var scan = map.scan()
+  expect scan.advance() and scan.key == "b"
+  expect scan.advance() fails BadState { .. }
+  expect scan.advance() fails BadState { .. }
+}
+
+test "a tail that leads back to itself is reported" {
+  piece = u64(1 * 32 + 2)
+  map = WordMap.open(forged([], concat(["a", u16(piece * 8 + 1).le_bytes()]), piece))
+  var scan = map.scan()
+  expect scan.advance() fails BadState { address: 9 }
+  expect map.get("aaa") fails BadState { address: 9 }
+}
+
 test "whatever a forger changes, a scan's keys rise and agree with lookups" (
   words: List<(Word, Number)>,
   changes: List<(u16, u8)>,
 ) {
-  map = WordMap.open(tampered(built(word_pairs(words)), changes))
+  map = WordMap.open(tampered(built_either(word_pairs(words)), changes))
   var scan = map.scan(), last: List<u8>? = none
 
   // A few bytes can honestly hold more keys than could ever be listed.

@@ -1,3 +1,5 @@
+import ./writer { write }
+
 fn written(start: Size, ending: u64?, arrows: [Arrow]) -> List<u8> {
   var bytes = List.filled(start, u8(0xff))
   write(edit bytes, ending, arrows)

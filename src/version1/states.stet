@@ -1,4 +1,4 @@
-// How a transducer's states are written as bytes, and read in place.
+// How the states of a map of version 1 are read in place. Such maps are no longer written.
 //
 // A state is written after all the states that its arrows lead to, and is read from its last byte
 // backward. Its address is the offset just past that byte. The state that ends a key and has no
@@ -21,31 +21,23 @@
 // Numbers are little-endian, and a width counts bytes. An even target 2n leads n bytes back from
 // where its state starts, and an odd one 2n + 1 leads to address n. That keeps both usual kinds
 // short: a state's own children are near it, and common endings are near the start of the map.
+import ../targets { BadState }
 
 // The eight bytes before the first state let any number be read by one load that ends where it
 // does.
 pub const leaf = 8
 pub const first_step_tag: u8 = 24
 
-const fork_tag: u8 = 8
-const final_fork_tag: u8 = 16
-const max_count_in_tag = 7
-const omits_first_amount: u8 = 0x80
+pub const fork_tag: u8 = 8
+pub const final_fork_tag: u8 = 16
 const ones: u64 = 0x0101_0101_0101_0101
 
 pub type Address = Int where leaf <= it <= 1 << 48
 
 type TargetWidth = Int where 0 <= it <= 7
-type Width = Int where 0 <= it <= 8
+pub type Width = Int where 0 <= it <= 8
 
 pub data Arrow { label: u8, amount: u64, target: Address }
-
-// The bytes of the state at this address break the format.
-pub data BadState { address: Int }
-
-BadState is Shown {
-  fn text(self) -> Text { "the word map's state at byte {@address} is malformed" }
-}
 
 // Says where a stored state's parts are. Its methods take the bytes that it was read from.
 pub type State {
@@ -63,79 +55,6 @@ pub type State {
   claim @targets_at + @count * @target_width == @labels_at
   claim @start <= @targets_at <= @labels_at and @labels_at + @count <= @address
   claim @count > 0 or @is_final
-
-// Appends a state in its shortest form. `ending` is the amount for a key that ends at the state.
-pub fn write(edit bytes: List<u8>, ending: u64?, arrows: [Arrow]) {
-  require bytes.size >= leaf, 1 <= arrows.size <= 256
-
-  if ending is none and arrows is [only] and only.amount == 0 {
-    write_link(edit bytes, only.label, only.target)
-  } else {
-    write_fork(edit bytes, ending, arrows)
-  }
-}
-
-// Appends a state that has one arrow and nothing more, as a step if it can be one.
-pub inline fn write_link(edit bytes: List<u8>, label: u8, target: Address) {
-  if target == bytes.size and label >= first_step_tag {
-    bytes.push(label)
-    return
-  }
-
-  code = target_code(bytes.size, target)
-  width = width_of(code)
-  write_number(edit bytes, code, width)
-  bytes.push(label)
-  bytes.push(u8(width))
-}
-
-fn write_fork(edit bytes: List<u8>, ending: u64?, arrows: [Arrow]) {
-  start = bytes.size
-  var amount_bits = ending else 0, target_bits = u64(0)
-  for arrow in arrows {
-    amount_bits |= arrow.amount
-    target_bits |= target_code(start, arrow.target)
-  }
-
-  amount_width = width_of(amount_bits)
-  target_width = width_of(target_bits)
-  first_amount = ending else arrows[0].amount
-  if first_amount != 0 { write_number(edit bytes, first_amount, amount_width) }
-  for arrow in arrows[Int(ending is none)..] {
-    write_number(edit bytes, arrow.amount, amount_width)
-  }
-
-  for arrow in arrows {
-    write_number(edit bytes, target_code(start, arrow.target), target_width)
-  }
-
-  for arrow in arrows { bytes.push(arrow.label) }
-
-  var tag = if ending is none { fork_tag } else { final_fork_tag }
-  if arrows.size <= max_count_in_tag {
-    tag |= u8(arrows.size)
-  } else {
-    bytes.push(u8(arrows.size - 1))
-  }
-
-  widths = u8(target_width) | (u8(amount_width) << 3)
-  bytes.push(if first_amount == 0 { widths | omits_first_amount } else { widths })
-  bytes.push(tag)
-}
-
-fn target_code(start: Size, target: Address) -> u64 {
-  require target <= start
-
-  u64(min(2 * (start - target), 2 * target + 1))
-}
-
-fn width_of(number: u64) -> Width { (number.bit_width() + 7) / 8 }
-
-inline fn write_number(edit bytes: List<u8>, number: u64, width: Width) {
-  end = bytes.size + width
-  bytes.put_le64(number)
-  bytes.truncate(end)
-}
 
 inline fn number_before(bytes: [u8], end: Int, width: Width) -> u64 {
   require 8 <= end <= bytes.size
@@ -289,4 +208,30 @@ inline fn State.amount(self, bytes: [u8], position: Int) -> u64 {
 // Adds an amount from the state at this address to a path's sum. A builder's sums always fit.
 pub inline fn add_amount(sum: u64, amount: u64, address: Address) -> u64 fails BadState {
   sum.checked_add(amount) else fail BadState { address }
+}
+
+// Returns a key's number, given the root and the amount on the arrow into it.
+pub fn get(bytes: [u8], root: Address, root_amount: u64, key: [u8]) -> u64? fails BadState {
+  require root + 8 <= bytes.size
+  claim never panics
+  claim terminates
+  claim never allocates
+
+  var address = root, sum = root_amount
+  for byte in key {
+    if step_at(bytes, address) is some(label) {
+      if label != byte { return none }
+      address -= 1
+      continue
+    }
+
+    arrow = try with_state(bytes, address, state => {
+      some(state.arrow(bytes, try state.find(bytes, byte)))
+    })
+
+    sum = add_amount(sum, arrow.amount, address)
+    address = arrow.target
+  }
+
+  add_amount(sum, try State.at(bytes, address).ending(bytes), address)
 }

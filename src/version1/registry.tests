@@ -7,6 +7,7 @@
 // so they had to be. Those are found by looking there. Only the others go in a hash table, and each
 // key adds at most one of them, however long it is.
 import ./states { Address, Arrow }
+import ./writer
 
 const first_slot_count = 64
 const batch_size = 32
@@ -65,7 +66,7 @@ pub fn Registry.store_row(edit self, labels: [u8], target: Address) -> Address {
 
   // Nothing leads to the newest state yet, so the rest of the row is new.
   for label in reverse labels[..left] {
-    states.write_link(edit @bytes, label, address)
+    writer.write_link(edit @bytes, label, address)
     @mark_tag()
     address = @bytes.size
   }
@@ -74,7 +75,7 @@ pub fn Registry.store_row(edit self, labels: [u8], target: Address) -> Address {
 }
 
 inline fn Registry.append(edit self, ending: u64?, arrows: [Arrow]) {
-  states.write(edit @bytes, ending, arrows)
+  writer.write(edit @bytes, ending, arrows)
   @mark_tag()
 }
 
@@ -178,3 +179,44 @@ inline fn mix(hash: u64, word: u64) -> u64 {
 }
 
 fn unreadable() -> never { panic("the builder wrote a state that it can't read") }
+
+fn new_registry() -> Registry { Registry(List.filled(states.leaf, u8(0))) }
+
+fn to_leaf(label: u8, amount: u64) -> Arrow { Arrow { label, amount, target: states.leaf } }
+
+test "every state is found again after the table has grown" {
+  var registry = new_registry()
+  store_all = List.filled_by(2000, i => [to_leaf('a', 0), to_leaf('b', u64(i))])
+  first = store_all.map(arrows => registry.store_row("xy", registry.store(none, arrows)))
+  size = registry.bytes.size
+  expect registry.slots.size > first_slot_count and Set.of(first).size == first.size
+
+  expect store_all.map(arrows => registry.store_row("xy", registry.store(none, arrows))) == first
+  expect registry.bytes.size == size
+}
+
+test "a long row takes one slot" {
+  var registry = new_registry()
+  _ = registry.store_row("a", states.leaf)
+  _ = registry.store_row("z".repeat(1000), states.leaf)
+  expect registry.used_slots == 1
+}
+
+// Hashes seldom collide, so a loose comparison could go unnoticed in whole maps.
+test "states that differ in one part aren't mistaken for each other" {
+  var registry = new_registry()
+  other = registry.store_row("q", states.leaf)
+  arrows = [to_leaf('a', 0), to_leaf('b', 1)]
+  address = registry.store(0, arrows)
+
+  expect registry.holds(address, 0, arrows)
+  expect not registry.holds(address, none, arrows) and not registry.holds(address, 1, arrows)
+  expect not registry.holds(address, 0, arrows[..1])
+  for changed in [
+    to_leaf('c', 1),
+    to_leaf('b', 2),
+    Arrow { label: 'b', amount: 1, target: other },
+  ] {
+    expect not registry.holds(address, 0, [arrows[0], changed])
+  }
+}

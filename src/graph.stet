@@ -1,0 +1,58 @@
+// The states of a map, and the lookup of one key in them.
+import ./forks { Fork, add_amount }
+import ./tails { Tails }
+import ./targets { BadState }
+
+// `root` is stored as if by a fork at `pieces_start`.
+pub data Graph { bytes: [u8], pieces_start: Size, root: u64, root_amount: u64 }
+
+pub inline fn Graph.tails(self) -> Tails {
+  Tails { bytes: @bytes[@pieces_start..], start: @pieces_start }
+}
+
+// Reads the fork that a stored target leads to from the address `origin`. It has to be an earlier
+// one, so that every walk comes to an end.
+pub inline fn fork_beyond(bytes: [u8], origin: Int, target: u64) -> Fork fails BadState {
+  address = origin - targets.fork_address(target)
+  if address >= origin or address - targets.row_size(target) < forks.first_address {
+    fail BadState { address: origin }
+  }
+
+  Fork.at(bytes, address)
+}
+
+// Starts to fetch a fork and the forks beyond it, so that their cache misses overlap.
+pub inline fn prefetch_beyond(bytes: [u8], origin: Int, target: u64) {
+  address = origin - targets.fork_address(target)
+  bytes.prefetch(address)
+  bytes.prefetch(address + 64)
+  bytes.prefetch(address + 128)
+  for line in 1..=targets.lines_in_reach(target) { bytes.prefetch(address - 64 * line) }
+}
+
+pub simd fn Graph.get(self, key: [u8]) -> u64? fails BadState {
+  bytes = @bytes
+  var target = @root, sum = @root_amount, address = @pieces_start, at = 0
+  while targets.is_fork(target) {
+    prefetch_beyond(bytes, address, target)
+    fork = fork_beyond(bytes, address, target)
+    address = fork.address
+
+    row = targets.row_size(target)
+    if row > 0 {
+      if row > key.size - at or bytes[address - row..address] != key[at..at + row] { return none }
+      at += row
+    }
+
+    if at == key.size {
+      return if fork.is_final() { add_amount(sum, fork.ending(bytes), address) } else { none }
+    }
+
+    index = try fork.find(bytes, key[at])
+    target = fork.stored_target(bytes, index)
+    sum = add_amount(sum, fork.amount(bytes, index), address)
+    at += 1
+  }
+
+  if @tails().spells(target, key, at) { sum } else { none }
+}

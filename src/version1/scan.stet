@@ -1,0 +1,174 @@
+// Walks the keys of a map of version 1. It holds one key, and the forks on that key's path.
+import ../targets { BadState }
+import ./states { Address, Arrow, State }
+
+// Making room for this many at once saves up to a tenth of the time of a short range.
+const usual_branches = 8
+
+// A state, and the sum of the amounts on the way to it.
+pub data Position { address: Address, sum: u64 }
+
+// A state on the current key's path whose arrows from `next` on are still to be followed.
+type Branch { state: State, next: Size, depth: Size, sum: u64 }
+
+pub type Scan {
+  // These two mean something only after `advance` has returned true.
+  pub readonly key: List<u8> = [],
+  pub readonly number: u64 = 0,
+  bytes: [u8],
+  // Where `key` leads, until the walk has gone on from there.
+  start: Position?,
+  branches: List<Branch> = [],
+  // The scan stops before this key.
+  end: List<u8>? = none,
+  failure: BadState? = none,
+}
+  claim if @start is some(position) { position.address <= @bytes.size }
+  claim every branch in @branches {
+    branch.state.address <= @bytes.size and branch.next < branch.state.count
+  }
+  claim every i, branch in @branches {
+    every j in 0..i { @branches[j].depth < branch.depth }
+  }
+  claim every branch in @branches {
+    branch.is_passed_by(@key, @bytes) or (branch.depth == @key.size and @start is none)
+  }
+
+// Whether the key goes through this branch's state, by the arrow just before those that are left.
+spec fn Branch.is_passed_by(self, key: [u8], bytes: [u8]) -> Bool {
+  @depth < key.size and @next > 0 and @state.has_label(bytes, @next - 1, key[@depth])
+}
+
+pub fn begin(bytes: [u8], root: Position) -> Scan {
+  require root.address <= bytes.size
+
+  Scan { bytes, start: root }
+}
+
+// Scans the keys from `low` on, and stops before `end`.
+pub fn begin_range(bytes: [u8], root: Position, low: [u8], take end: List<u8>?) -> Scan
+    fails BadState {
+  from bytes
+  require root.address <= bytes.size
+  claim never panics
+  claim terminates
+
+  var scan = Scan { bytes, start: root, end }
+  scan.seek(low)
+  scan
+}
+
+// Makes a new scan skip the keys before `low`. It follows `low` as far as the map has it, and keeps
+// only the branches to later keys.
+fn Scan.seek(edit self, low: [u8]) fails BadState {
+  @key.reserve(low.size)
+  @branches.reserve(min(low.size, usual_branches))
+  for byte in low {
+    Position { address, sum } = @start.take() else return
+    state = State.at(@bytes, address)
+    labels = state.labels(@bytes)
+    index = labels.find_where(label => label >= byte) else return
+    if labels[index] == byte {
+      @keep_branch(state, index + 1, sum)
+      @start = @follow(state, index, sum)
+    } else {
+      @keep_branch(state, index, sum)
+    }
+  }
+}
+
+// Moves to the next key, or returns false if there's none. Once it has failed it always does, so
+// that a scan never seems complete with keys missing.
+pub fn Scan.advance(edit self) -> Bool fails BadState {
+  claim never panics
+  claim terminates
+
+  // Only the first call finds a start, and each later one gives a later key, whatever the bytes
+  // are.
+  claim if succeeds { @start is none }
+  claim if succeeds and result and old @start is none { (old @key).less(@key) }
+  claim if succeeds and result and @end is some(end) { @key.less(end) }
+
+  if @failure is some(failure) { fail failure }
+
+  has_key = @find_next() catch failure {
+    @failure = failure
+    fail failure
+  }
+
+  if has_key and @end is some(end) and not @key.less(end) {
+    @branches.clear()
+    return false
+  }
+
+  has_key
+}
+
+inline fn Scan.find_next(edit self) -> Bool fails BadState {
+  var position = @start.take() else @take_branch() else return false
+  spec turned = @key
+  loop {
+    decreases position.address
+    invariant @start is none and @key.starts_with(turned)
+    invariant every branch in @branches { branch.depth < @key.size }
+
+    while states.step_at(@bytes, position.address) is some(label) {
+      invariant @key.starts_with(turned)
+      invariant every branch in @branches { branch.depth < @key.size }
+
+      @key.push(label)
+      position.address -= 1
+    }
+
+    position = states.with_state(@bytes, position.address, state => @enter(state, position.sum))
+      else return true
+  }
+}
+
+// Returns where the state's first arrow leads, or none if a key ends at the state.
+inline fn Scan.enter(edit self, state: State, sum: u64) -> Position? fails BadState {
+  proved require @start is none and every branch in @branches { branch.depth < @key.size }
+
+  if state.ending(@bytes) is some(amount) {
+    @keep_branch(state, 0, sum)
+    @number = states.add_amount(sum, amount, state.address)
+    return none
+  }
+
+  @keep_branch(state, 1, sum)
+  @follow(state, 0, sum)
+}
+
+// Goes back to the deepest state that has an arrow left, and follows that arrow.
+inline fn Scan.take_branch(edit self) -> Position? fails BadState {
+  proved require @start is none
+
+  Branch { state, next, depth, sum } = try @branches.pop()
+
+  // Labels that didn't rise would give keys out of order, or twice.
+  labels = state.labels(@bytes)
+  if next > 0 and labels[next] <= labels[next - 1] { fail BadState { address: state.address } }
+
+  @key.truncate(depth)
+  @keep_branch(state, next + 1, sum)
+  @follow(state, next, sum)
+}
+
+inline fn Scan.keep_branch(edit self, state: State, next: Size, sum: u64) {
+  require state.address <= @bytes.size
+  proved require @start is none and every branch in @branches { branch.depth < @key.size }
+
+  if next < state.count {
+    @branches.push(Branch { state, next, depth: @key.size, sum })
+  }
+}
+
+inline fn Scan.follow(edit self, state: State, index: Size, sum: u64) -> Position fails BadState {
+  proved require every branch in @branches {
+    branch.depth < @key.size or (branch.state == state and branch.next == index + 1)
+  }
+
+  Arrow { label, amount, target } = state.arrow(@bytes, index)
+  @key.push(label)
+  Position { address: target, sum: states.add_amount(sum, amount, state.address) }
+}
