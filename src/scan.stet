@@ -2,12 +2,11 @@
 import ./graph { Graph }
 import ./targets { BadState }
 import ./version1/scan as old_scans
-import ./walk { Listed, Walk }
+import ./walk { Walk, largest_batch }
 
 // A scan with no end may be dropped after a key or two, so its batches start small and then double.
 const first_open_batch = 8
 const first_batch = 64
-const largest_batch = 256
 
 const usual_key_size = 128
 

@@ -54,6 +54,31 @@ pub inline fn Tails.spells(self, tail: u64, key: [u8], start: Int) -> Bool fails
     and key[at..].load_le64_padded() == targets.short_labels(target)
 }
 
+// Starts to fetch a piece. For any other target it fetches nothing new, and takes no branch.
+pub inline fn Tails.prefetch(self, target: u64) {
+  if_piece = -Int(targets.is_piece(target))
+  address = targets.piece_address(target) & if_piece
+  @bytes.prefetch(address + 4)
+  @bytes.prefetch(address - (targets.piece_size(target) & if_piece))
+}
+
+// Copies a piece's labels to the text, and returns the target that comes after them. It may change
+// 32 more bytes. Returns none if the piece is too long for that or is malformed, and leaves it to
+// `spell`.
+pub inline fn Tails.copy_piece(self, target: u64, edit text: [u8], at: Int, room: Int) -> u64? {
+  address = targets.piece_address(target)
+  size = targets.piece_size(target)
+  if size > min(room, 64) or not @has_piece(target, @bytes.size) { return none }
+  next = @linked(address)
+  if targets.is_piece(next) & (targets.piece_address(next) >= address) { return none }
+
+  labels = @bytes[address - size..]
+  second = max(size - 32, 0)
+  text[at..at + 32].copy_from(labels[..32])
+  text[at + second..at + second + 32].copy_from(labels[second..second + 32])
+  next
+}
+
 // Writes a short tail's labels and returns how many there are, or 0 for a piece. Either way it
 // changes eight bytes.
 pub inline fn store_if_short(edit text: [u8], at: Int, tail: u64) -> Int {

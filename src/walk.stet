@@ -1,11 +1,16 @@
 // Goes through a map's forks in byte order, and lists the keys that it passes a batch at a time.
 import ./forks { Fork, add_amount }
 import ./graph { Graph, fork_beyond, prefetch_beyond }
-import ./tails
+import ./tails { Tails }
 import ./targets { BadState }
 
 // Whole vectors are copied, so the text always has this much room after what's in use.
 pub const spare_text = 192
+
+pub const largest_batch = 256
+
+// A key whose tail is in pieces gets this much of the text, and can fill all but the last 32 bytes.
+const key_room = 128
 
 const usual_branches = 16
 
@@ -115,11 +120,46 @@ pub simd fn Walk.narrow(edit self, low: [u8], take end: List<u8>?) -> Bool fails
 
 // Replaces the batch with up to `most` more keys.
 pub fn Walk.list_keys(edit self, most: Size) {
+  require most <= largest_batch
+
   @keys.clear()
   @keys.reserve(most)
   @follow_arrows(most) catch failure {
     @failure = failure
     @stop()
+  }
+
+  spell_tails(@graph.tails(), edit @keys, edit @text)
+}
+
+// Moves the keys' pieces into the text, as far as they fit. Each piece of a tail is a cache miss
+// that has to wait for the one before, so all the keys take a piece together, and their misses
+// overlap.
+simd fn spell_tails(pieces: Tails, edit keys: [Listed], edit text: [u8]) {
+  require keys.size <= largest_batch
+
+  var waiting = [u8(0); largest_batch], count = 0
+  for index, key in keys {
+    waiting[count] = u8(index)
+    count += Int(targets.is_piece(key.tail))
+  }
+
+  while count > 0 {
+    var left = 0
+    for i in 0..count {
+      index = waiting[i]
+      edit key = keys[Int(index)]
+      room = key.start + key_room - 32 - key.end
+      next = pieces.copy_piece(key.tail, edit text, key.end, room) else continue
+      pieces.prefetch(next)
+      end = key.end + targets.piece_size(key.tail)
+      key.end = end + tails.store_if_short(edit text, end, next)
+      key.tail = next
+      waiting[left] = index
+      left += Int(targets.is_piece(next))
+    }
+
+    count = left
   }
 }
 
@@ -185,7 +225,9 @@ inline fn Walk.arrive(edit self, position: Position, turn: Int, edit next: NextK
 inline fn Walk.list(edit self, at: Int, tail: u64, number: u64, edit next: NextKey) {
   end = at + tails.store_if_short(edit @text, at, tail)
   @keys.push(Listed { shared: next.shared, start: next.start, end, tail, number })
-  next = NextKey { start: end, shared: Int.max_value() }
+  @graph.tails().prefetch(tail)
+  start = max(end, next.start + key_room * Int(targets.is_piece(tail)))
+  next = NextKey { start, shared: Int.max_value() }
 }
 
 // Stops the walk if the path has reached `end`. They're the same up to `depth`, and the rest of the

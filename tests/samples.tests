@@ -50,6 +50,19 @@ pub fn random_pairs(seed: u64, count: Size, letters: Size, numbers: Size) -> Lis
   }))
 }
 
+// Each key has a beginning and an ending from earlier keys, of any length, with a little between.
+pub fn long_pairs(seed: u64, count: Size, longest: Size) -> List<Pair> {
+  var rng = random.new(seed), pairs = [(rng.bytes(longest), u64(0))].list()
+  while pairs.size < count {
+    first = pairs[rng.below(pairs.size)].0.first_items(rng.below(longest / 2))
+    last = pairs[rng.below(pairs.size)].0.last_items(rng.below(longest))
+    key = concat([first, rng.bytes(rng.below(4)), last])
+    pairs.push((key, u64(rng.below(2))))
+  }
+
+  in_order(pairs)
+}
+
 pub fn built(pairs: [Pair]) -> WordMap {
   var builder = Builder()
   for (key, number) in pairs { builder.add(key, number) }

@@ -1,7 +1,7 @@
 import wordmap { BadState, WordMap }
 import ./samples {
-  Number, Pair, Word, built, built_either, forged, forged_old, in_order, random_pairs, scanned,
-  tampered, text_pairs, word_pairs,
+  Number, Pair, Word, built, built_either, forged, forged_old, in_order, long_pairs, random_pairs,
+  scanned, tampered, text_pairs, word_pairs,
 }
 
 test "a scan moves through the keys, and then stays at its end" {
@@ -22,6 +22,11 @@ test "a scan gives back the sorted list" (words: List<(Word, Number)>, unsorted:
 test "a scan gives back a larger map" {
   pairs = random_pairs(4, 3000, each(2, 20, 256), each(2, 1 << 40))
   expect scanned(built_either(pairs).scan()) == pairs
+}
+
+test "a scan gives back keys whose tails are long, or in many pieces" {
+  pairs = long_pairs(8, 300, each(40, 130, 700))
+  expect scanned(built(pairs).scan()) == pairs
 }
 
 test "a scan can go very deep" {
