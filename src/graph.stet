@@ -21,20 +21,27 @@ pub inline fn fork_beyond(bytes: [u8], origin: Int, target: u64) -> Fork fails B
   Fork.at(bytes, address)
 }
 
-// Starts to fetch a fork and the forks beyond it, so that their cache misses overlap.
-pub inline fn prefetch_beyond(bytes: [u8], origin: Int, target: u64) {
+// Starts to fetch a fork. If the forks beyond it are few, it fetches those too, so that all their
+// cache misses overlap, and returns true.
+pub inline fn prefetch_beyond(bytes: [u8], origin: Int, target: u64) -> Bool {
   address = origin - targets.fork_address(target)
-  bytes.prefetch(address)
-  bytes.prefetch(address + 64)
-  bytes.prefetch(address + 128)
-  for line in 1..=targets.lines_in_reach(target) { bytes.prefetch(address - 64 * line) }
+  for line in 0..3 { bytes.prefetch(address + 64 * line) }
+  if targets.reach(target) == targets.out_of_reach { return false }
+
+  for step in 0..targets.reach(target) {
+    for line in 1..=targets.reach_step / 64 {
+      bytes.prefetch(address - step * targets.reach_step - 64 * line)
+    }
+  }
+
+  true
 }
 
 pub simd fn Graph.get(self, key: [u8]) -> u64? fails BadState {
   bytes = @bytes
-  var target = @root, sum = @root_amount, address = @pieces_start, at = 0
+  var target = @root, sum = @root_amount, address = @pieces_start, at = 0, is_fetched = false
   while targets.is_fork(target) {
-    prefetch_beyond(bytes, address, target)
+    if not is_fetched { is_fetched = prefetch_beyond(bytes, address, target) }
     fork = fork_beyond(bytes, address, target)
     address = fork.address
 

@@ -21,9 +21,9 @@ pub const max_piece = 256
 pub const max_fork_row = 15
 pub const fork_address_shift = 9
 
-// How many cache lines each reach stands for. The last is for a fork with too much to fetch.
-const reach_lines: [u8; 8] = [0, 1, 2, 4, 6, 9, 12, 0]
-const reach_by_lines: [u8; 14] = [0, 1, 2, 3, 3, 4, 4, 5, 5, 5, 6, 6, 6, 7]
+// A reach counts steps of this many bytes. The largest says that there's too much to fetch.
+pub const reach_step = 1024
+pub const out_of_reach = 7
 const reach_bits: u64 = 7 << 6
 
 // The tail that has no labels, where a key ends.
@@ -81,11 +81,11 @@ pub inline fn relative_to(target: u64, address: Size) -> u64 {
 }
 
 pub inline fn with_reach(target: u64, bytes: Size) -> u64 {
-  target | (u64(reach_by_lines[min((bytes + 63) >> 6, reach_by_lines.size - 1)]) << 6)
+  target | u64(min((bytes + reach_step - 1) / reach_step, out_of_reach) << 6)
 }
 
 pub inline fn without_reach(target: u64) -> u64 {
   if is_fork(target) { target & ~reach_bits } else { target }
 }
 
-pub inline fn lines_in_reach(target: u64) -> Int { Int(reach_lines[Int((target >> 6) & 7)]) }
+pub inline fn reach(target: u64) -> Int { Int((target >> 6) & 7) }

@@ -91,7 +91,7 @@ pub simd fn Walk.narrow(edit self, low: [u8], take end: List<u8>?) -> Bool fails
   @branches.reserve(usual_branches)
   bytes = @graph.bytes
   while targets.is_fork(position.target) {
-    prefetch_beyond(bytes, position.origin, position.target)
+    _ = prefetch_beyond(bytes, position.origin, position.target)
     fork = fork_beyond(bytes, position.origin, position.target)
     row = bytes[fork.address - targets.row_size(position.target)..fork.address]
     depth = position.depth + row.size
