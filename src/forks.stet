@@ -196,6 +196,67 @@ pub inline fn Fork.count_below(self, bytes: [u8], label: u8) -> Int {
   }
 }
 
+// Some of a fork's arrows, to be read in order.
+pub type Arrows {
+  pub readonly address: Size,
+  label_at: Int,
+  labels_end: Int,
+  // The label before the next, or -1.
+  last_label: Int,
+  // The next arrow's amount, and where its target is.
+  amount: u64,
+  target_at: Int,
+  target_width: Width,
+  amount_width: Width,
+}
+
+pub const no_arrows = Arrows {
+  address: 0,
+  label_at: 0,
+  labels_end: 0,
+  last_label: -1,
+  amount: 0,
+  target_at: 0,
+  target_width: 0,
+  amount_width: 0,
+}
+
+// Returns the arrows from `first` up to `end`.
+pub inline fn Fork.arrows(self, bytes: [u8], first: Int, end: Int) -> Arrows {
+  Arrows {
+    address: @address,
+    label_at: @address + 2 + first,
+    labels_end: @address + 2 + end,
+    last_label: if first == 0 { -1 } else { Int(@label(bytes, first - 1)) },
+    amount: @amount(bytes, first),
+    target_at: @target_at(first),
+    target_width: @target_width,
+    amount_width: @amount_width,
+  }
+}
+
+pub inline fn Arrows.is_empty(self) -> Bool { @label_at == @labels_end }
+
+// Returns the next arrow, with its target as it's stored.
+pub inline fn Arrows.next(edit self, bytes: [u8]) -> Arrow fails BadState {
+  // Labels that didn't rise would give keys out of order, or twice.
+  label = bytes[@label_at]
+  if Int(label) <= @last_label { fail BadState { address: @address } }
+  @last_label = Int(label)
+  @label_at += 1
+
+  fields = bytes[@target_at..@target_at + 16]
+  arrow = Arrow {
+    label,
+    amount: @amount,
+    target: words.low_bytes(fields.load_le64(0), @target_width),
+  }
+
+  @amount = words.low_bytes(fields.load_le64(@target_width), @amount_width)
+  @target_at += @target_width + @amount_width
+  arrow
+}
+
 // Adds an amount from the state at this address to a path's sum. A builder's sums always fit.
 pub inline fn add_amount(sum: u64, amount: u64, address: Int) -> u64 fails BadState {
   sum.checked_add(amount) else fail BadState { address }

@@ -1,5 +1,6 @@
 // Gives a map's keys one at a time, from the batches that a walk lists.
 import ./graph { Graph }
+import ./tails
 import ./targets { BadState }
 import ./version1/scan as old_scans
 import ./walk { Walk, largest_batch }
@@ -68,19 +69,26 @@ internal fn prefix_end(prefix: [u8]) -> List<u8>? {
 // that a scan never seems complete with keys missing.
 pub inline fn Scan.advance(edit self) -> Bool fails BadState {
   if @next_key < @plain_end and not targets.is_piece(@walk.keys[@next_key].tail) {
-    @take_listed()
+    tails.spell_short(@take_listed(), edit @key)
     return true
   }
 
   @advance_with_care()
 }
 
-inline fn Scan.take_listed(edit self) {
+// Moves to the next listed key, all but its tail, which it returns.
+inline fn Scan.take_listed(edit self) -> u64 {
   listed = @walk.keys[@next_key]
   @next_key += 1
   @number = listed.number
+
+  // Copying a fixed size and cutting it down is faster than copying the exact size.
+  size = listed.end - listed.start
   @key.truncate(listed.shared)
-  @key.extend(@walk.text[listed.start..listed.end])
+  @key.extend(@walk.text[listed.start..listed.start + 32])
+  if size > 32 { @key.extend(@walk.text[listed.start + 32..listed.end]) }
+  @key.truncate(listed.shared + size)
+  listed.tail
 }
 
 fn Scan.advance_with_care(edit self) -> Bool fails BadState {
@@ -104,27 +112,20 @@ fn Scan.advance_with_care(edit self) -> Bool fails BadState {
 
 inline fn Scan.find_next(edit self) -> Bool fails BadState {
   loop {
-    if @next_key == @walk.keys.size {
+    if @next_key == @walk.count() {
       if @walk.failure is some(failure) { fail failure }
       if @walk.has_ended() { return false }
       @walk.list_keys(@batch_size)
       @batch_size = min(2 * @batch_size, largest_batch)
       @next_key = 0
-      @plain_end = @walk.keys.size - 1
+      @plain_end = @walk.count() - 1
       continue
     }
 
-    tail = @walk.keys[@next_key].tail
-    @take_listed()
-    if targets.is_piece(tail) { @walk.graph.tails().spell(tail, edit @key) }
-
+    tail = @take_listed()
+    @walk.graph.tails().spell(tail, edit @key)
     if @low.take() is some(low) and @key.less(low) { continue }
-    if @next_key == @walk.keys.size and @walk.end is some(end) and not @key.less(end) {
-      @walk.stop()
-      return false
-    }
-
-    return true
+    return @next_key < @walk.count() or not @walk.is_past_end(@key)
   }
 }
 

@@ -54,21 +54,22 @@ pub inline fn Tails.spells(self, tail: u64, key: [u8], start: Int) -> Bool fails
     and key[at..].load_le64_padded() == targets.short_labels(target)
 }
 
-// Starts to fetch a piece. For any other target it fetches nothing new, and takes no branch.
+// Starts to fetch what `copy_piece` reads. For a short tail it fetches nothing new, and takes no
+// branch.
 pub inline fn Tails.prefetch(self, target: u64) {
-  if_piece = -Int(targets.is_piece(target))
-  address = targets.piece_address(target) & if_piece
-  @bytes.prefetch(address + 4)
-  @bytes.prefetch(address - (targets.piece_size(target) & if_piece))
+  size = targets.piece_size(target)
+  start = (targets.piece_address(target) - size) & -Int(targets.is_piece(target))
+  @bytes.prefetch(start)
+  @bytes.prefetch(start + max(size + 7, 31))
 }
 
 // Copies a piece's labels to the text, and returns the target that comes after them. It may change
 // 32 more bytes. Returns none if the piece is too long for that or is malformed, and leaves it to
 // `spell`.
-pub inline fn Tails.copy_piece(self, target: u64, edit text: [u8], at: Int, room: Int) -> u64? {
+pub inline fn Tails.copy_piece(self, target: u64, edit text: [u8], at: Int) -> u64? {
   address = targets.piece_address(target)
   size = targets.piece_size(target)
-  if size > min(room, 64) or not @has_piece(target, @bytes.size) { return none }
+  if size > 64 or not @has_piece(target, @bytes.size) { return none }
   next = @linked(address)
   if targets.is_piece(next) & (targets.piece_address(next) >= address) { return none }
 
@@ -77,13 +78,6 @@ pub inline fn Tails.copy_piece(self, target: u64, edit text: [u8], at: Int, room
   text[at..at + 32].copy_from(labels[..32])
   text[at + second..at + second + 32].copy_from(labels[second..second + 32])
   next
-}
-
-// Writes a short tail's labels and returns how many there are, or 0 for a piece. Either way it
-// changes eight bytes.
-pub inline fn store_if_short(edit text: [u8], at: Int, tail: u64) -> Int {
-  text.store_le64(at, targets.short_labels(tail))
-  targets.short_size(tail) * Int(not targets.is_piece(tail))
 }
 
 // Appends a tail's labels to a key.
@@ -96,7 +90,13 @@ pub fn Tails.spell(self, tail: u64, edit key: List<u8>) fails BadState {
     target = @linked(address)
   }
 
-  key.extend(targets.short_labels(target).le_bytes()[..targets.short_size(target)])
+  spell_short(target, edit key)
+}
+
+pub inline fn spell_short(tail: u64, edit key: List<u8>) {
+  size = key.size + targets.short_size(tail)
+  key.put_le64(targets.short_labels(tail))
+  key.truncate(size)
 }
 
 inline fn Tails.bad_piece(self, target: u64) -> BadState {

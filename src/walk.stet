@@ -1,135 +1,302 @@
 // Goes through a map's forks in byte order, and lists the keys that it passes a batch at a time.
-import ./forks { Fork, add_amount }
+import hint
+import ./forks { Arrows, Fork, add_amount }
 import ./graph { Graph, fork_beyond, prefetch_beyond }
 import ./tails { Tails }
 import ./targets { BadState }
 
-// Whole vectors are copied, so the text always has this much room after what's in use.
-pub const spare_text = 192
-
 pub const largest_batch = 256
 
-// A key whose tail is in pieces gets this much of the text, and can fill all but the last 32 bytes.
-const key_room = 128
+// A key whose tail is in pieces gets this much more of the text, and can fill all but 32 bytes.
+const piece_room = 128
 
-const usual_branches = 16
+// Whole vectors are copied, so an arrow is only followed if the text has this much room.
+const spare_text = piece_room + 64
 
 // Forks are mostly read in the order that they were written, and are fetched this many bytes early.
 const read_ahead = 768
 
-const no_end = -1
+const usual_branches = 12
+const usual_text_per_key = 48
+const off_the_end = -1
 
 // A key that's the first `shared` bytes of the one before it, then the text from `start` up to
-// `end`, and then the labels of `tail` if that's a piece.
+// `end`, and then the labels of `tail`.
 pub data Listed { shared: Int, start: Int, end: Int, tail: u64, number: u64 }
 
-// A fork on the current path whose arrows from `next` on are still to be followed.
-type Branch { fork: Fork, next: Int, depth: Int, sum: u64 }
+// A fork on the current path, with the arrows that are still to be followed.
+type Branch { arrows: Arrows, depth: Size, sum: u64 }
 
 // A stored target, the address that it's stored at, and the depth and the sum that it's reached by.
-type Position { target: u64, origin: Int, depth: Int, sum: u64 }
+type Position { target: u64, origin: Int, depth: Size, sum: u64 }
 
-// The text of the key that's being spelled begins at `start`, with its byte at the depth `shared`.
-type NextKey { start: Int, shared: Int }
+// How much of the walk's lists is in use.
+type Progress {
+  keys: Int = 0,
+  // The index of the deepest branch. The first is a blank, so that there's always one.
+  deepest: Int = 0,
+  // The next key so far, in the same terms as a Listed.
+  shared: Int = 0,
+  start: Int = 0,
+  end: Int = 0,
+}
 
-inline fn NextKey.offset(self, depth: Int) -> Int { @start + (depth - @shared) }
+// The walk stops before `key`. The forks on that key's path have their later arrows cut off, and
+// `depth` is that of the deepest which has been entered.
+type End { key: List<u8>, depth: Int }
 
 pub type Walk {
   pub readonly graph: Graph,
-  // The latest batch.
-  pub keys: List<Listed> = [],
-  pub text: List<u8> = [],
-  // The walk stops before this key. But it doesn't read tails, so its very last key may be past it.
-  pub readonly end: List<u8>? = none,
+  // The batch is the first `count()` of these keys.
+  pub readonly keys: List<Listed> = [],
+  pub readonly text: List<u8> = [],
   // It comes after the batch's keys.
   pub readonly failure: BadState? = none,
-  // Where the walk begins, until it has gone on from there. The text has the way to it.
-  start: Position?,
-  has_begun: Bool = false,
-  // This is a stack, with spare items on top so that a pop needs no branch.
   branches: List<Branch> = [],
-  branch_count: Int = 0,
-  // How many bytes the path shares with `end`. Arrows that are deeper can't reach it.
-  matched: Int = no_end,
+  progress: Progress = Progress {},
+  // Where the walk begins, until it has gone on from there, and whether that's on the end's path.
+  start: (Position, Bool)?,
+  end: End = End { key: [], depth: off_the_end },
 }
 
-pub fn Walk.new(graph: Graph) -> Walk {
-  start = Position {
-    target: graph.root,
-    origin: graph.pieces_start,
-    depth: 0,
-    sum: graph.root_amount,
-  }
+const blank_key = Listed { shared: 0, start: 0, end: 0, tail: 0, number: 0 }
+const blank_branch = Branch { arrows: forks.no_arrows, depth: 0, sum: 0 }
 
-  Walk { graph, start }
-}
+pub fn Walk.new(graph: Graph) -> Walk { Walk { graph, start: (root_of(graph), false) } }
 
 pub fn Walk.empty() -> Walk {
   Walk { graph: Graph { bytes: [], pieces_start: 0, root: 0, root_amount: 0 }, start: none }
 }
 
-pub fn Walk.stop(edit self) {
-  @start = none
-  @branch_count = 0
+inline fn root_of(graph: Graph) -> Position {
+  Position { target: graph.root, origin: graph.pieces_start, depth: 0, sum: graph.root_amount }
 }
 
-pub inline fn Walk.has_ended(self) -> Bool { @start is none and @branch_count == 0 }
+pub inline fn Walk.count(self) -> Int { @progress.keys }
+
+pub inline fn Walk.has_ended(self) -> Bool { @start is none and @progress.deepest == 0 }
+
+// The walk doesn't compare tails with its end, so its very last key may be one that's past it. No
+// range ends before the empty key, so that stands for no end.
+pub inline fn Walk.is_past_end(self, key: [u8]) -> Bool {
+  not @end.key.is_empty() and not key.less(@end.key)
+}
 
 // Makes a new walk skip the keys before `low`, and stop before `end`. It follows `low` as far as
 // the forks have it, and keeps only the branches to later keys. Returns true if that leads to a
 // tail, whose key comes first and may be before `low`.
 pub simd fn Walk.narrow(edit self, low: [u8], take end: List<u8>?) -> Bool fails BadState {
-  var position = @start.take() else return false
-  if end is some(key) {
+  @start = none
+  var common = off_the_end
+  if take end is some(key) {
     if not low.less(key) { return false }
-    @matched = low.common_prefix(key).size
+    common = low.common_prefix(key).size
+    @end.key = key
   }
 
-  @end = end
-  @text.reserve(low.size + 16 * spare_text)
-  @text.extend(low)
-  @branches.reserve(usual_branches)
+  @text = List.filled(low.size + spare_text + 64 * usual_text_per_key, u8(0))
+  @text[..low.size].copy_from(low)
+  @branches = List.filled(usual_branches, blank_branch)
+
   bytes = @graph.bytes
+  var position = root_of(@graph), is_fetched = false
   while targets.is_fork(position.target) {
-    _ = prefetch_beyond(bytes, position.origin, position.target)
+    if not is_fetched {
+      is_fetched = prefetch_beyond(bytes, position.origin, position.target)
+    }
+
     fork = fork_beyond(bytes, position.origin, position.target)
     row = bytes[fork.address - targets.row_size(position.target)..fork.address]
     depth = position.depth + row.size
     if depth >= low.size or (row.size > 0 and row != low[position.depth..depth]) {
-      if not row.less(low[position.depth..]) { @start = position }
+      if row.less(low[position.depth..]) { break }
+      @start = (position, position.depth <= common)
       return false
     }
 
     index = fork.count_below(bytes, low[depth])
     is_found = index < fork.count and fork.label(bytes, index) == low[depth]
-    next = index + Int(is_found)
-    if next < fork.count {
-      @keep_branch(Branch { fork, next, depth, sum: position.sum })
+    if depth >= common {
+      count = if depth == common { @end.cut(bytes, fork, depth) } else { fork.count }
+      if index + Int(is_found) < count {
+        arrows = fork.arrows(bytes, index + Int(is_found), count)
+        @branches.grow_to(@progress.deepest + 2, blank_branch)
+        @progress.deepest += 1
+        @branches[@progress.deepest] = Branch { arrows, depth, sum: position.sum }
+      }
     }
 
-    if not is_found { return false }
-
+    if not is_found { break }
     sum = add_amount(position.sum, fork.amount(bytes, index), fork.address)
     target = fork.stored_target(bytes, index)
     position = Position { target, origin: fork.address, depth: depth + 1, sum }
   }
 
-  @start = position
+  if targets.is_fork(position.target) {
+    @progress.end = @branches[@progress.deepest].depth
+    return false
+  }
+
+  @start = (position, false)
   true
+}
+
+// Returns how many arrows of a fork on the end's path don't go past it.
+inline fn End.cut(edit self, bytes: [u8], fork: Fork, depth: Size) -> Int {
+  @depth = depth
+  below = fork.count_below(bytes, @key[depth])
+  below + Int(below < fork.count and fork.label(bytes, below) == @key[depth])
+}
+
+// Does the same for a fork whose row starts on the end's path. Returns none if the fork itself is
+// at the end or past it.
+simd fn End.cut_after_row(edit self, bytes: [u8], fork: Fork, position: Position) -> Int? {
+  hint.no_inline()
+
+  row = bytes[fork.address - targets.row_size(position.target)..fork.address]
+  rest = @key[position.depth..]
+  if not row.less(rest) { return none }
+  if rest.starts_with(row) { @cut(bytes, fork, position.depth + row.size) } else { fork.count }
 }
 
 // Replaces the batch with up to `most` more keys.
 pub fn Walk.list_keys(edit self, most: Size) {
-  require most <= largest_batch
+  require 1 <= most <= largest_batch
 
-  @keys.clear()
-  @keys.reserve(most)
-  @follow_arrows(most) catch failure {
-    @failure = failure
-    @stop()
+  @keys.grow_to(most, blank_key)
+  @progress = Progress { ..@progress, keys: 0, start: 0, end: @progress.end - @progress.start }
+  if @start is some((position, _)) { @progress.end = position.depth }
+
+  while @progress.keys < most and not @has_ended() {
+    if @progress.end + spare_text > @text.size {
+      @text.grow_to(2 * (@progress.end + spare_text), 0)
+    }
+
+    if @progress.deepest + 2 > @branches.size {
+      @branches.grow_by(@branches.size + usual_branches, blank_branch)
+    }
+
+    @failure = follow_arrows(
+      @graph.bytes,
+      @start.take(),
+      edit @end,
+      edit @branches,
+      edit @keys[..most],
+      edit @text,
+      edit @progress,
+    )
+    if @failure is not none { @progress.deepest = 0 }
   }
 
-  spell_tails(@graph.tails(), edit @keys, edit @text)
+  spell_tails(@graph.tails(), edit @keys[..@progress.keys], edit @text)
+}
+
+// Goes on until the walk ends or one of its lists is full, and returns any failure.
+simd fn follow_arrows(
+  bytes: [u8],
+  start: (Position, Bool)?,
+  edit end: End,
+  edit branches: [Branch],
+  edit keys: [Listed],
+  edit text: [u8],
+  edit progress: Progress,
+) -> BadState? {
+  var now = progress, failure: BadState? = none
+  {
+    if start is some((position, is_on_end)) {
+      arrive(
+        bytes,
+        position,
+        () => is_on_end,
+        edit end,
+        edit branches,
+        edit keys,
+        edit text,
+        edit now,
+      )
+    }
+
+    while now.keys < keys.size
+        and 0 < now.deepest < branches.size - 1
+        and now.end <= text.size - spare_text {
+      edit branch = branches[now.deepest]
+      arrow = branch.arrows.next(bytes)
+      now.deepest -= Int(branch.arrows.is_empty())
+      text[now.end] = arrow.label
+      now.end += 1
+
+      origin = branch.arrows.address
+      depth = branch.depth
+      sum = add_amount(branch.sum, arrow.amount, origin)
+      position = Position { target: arrow.target, origin, depth: depth + 1, sum }
+      is_on_end = depth == end.depth and arrow.label == end.key[depth]
+      arrive(
+        bytes,
+        position,
+        () => is_on_end,
+        edit end,
+        edit branches,
+        edit keys,
+        edit text,
+        edit now,
+      )
+    }
+  } catch found {
+    failure = found
+  }
+
+  progress = now
+  failure
+}
+
+inline fn arrive(
+  bytes: [u8],
+  position: Position,
+  is_on_end: fn() -> Bool,
+  edit end: End,
+  edit branches: [Branch],
+  edit keys: [Listed],
+  edit text: [u8],
+  edit now: Progress,
+) fails BadState {
+  if not targets.is_fork(position.target) {
+    list(position.target, position.sum, branches, edit keys, edit now)
+    return
+  }
+
+  fork = fork_beyond(bytes, position.origin, position.target)
+  bytes.prefetch(fork.address + read_ahead)
+  row = targets.row_size(position.target)
+  text[now.end..now.end + 16].copy_from(bytes[fork.address - row..fork.address - row + 16])
+  now.end += row
+
+  var count = fork.count
+  if is_on_end() { count = end.cut_after_row(bytes, fork, position) else return }
+  branches[now.deepest + 1] = Branch {
+    arrows: fork.arrows(bytes, 0, count),
+    depth: position.depth + row,
+    sum: position.sum,
+  }
+
+  now.deepest += Int(count > 0)
+  if fork.is_final() {
+    number = add_amount(position.sum, fork.ending(bytes), fork.address)
+    list(targets.leaf, number, branches, edit keys, edit now)
+  }
+}
+
+inline fn list(
+  tail: u64,
+  number: u64,
+  branches: [Branch],
+  edit keys: [Listed],
+  edit now: Progress,
+) {
+  keys[now.keys] = Listed { shared: now.shared, start: now.start, end: now.end, tail, number }
+  now.keys += 1
+  now.shared = branches[now.deepest].depth
+  now.start = now.end + piece_room * Int(targets.is_piece(tail))
+  now.end = now.start
 }
 
 // Moves the keys' pieces into the text, as far as they fit. Each piece of a tail is a cache miss
@@ -144,16 +311,17 @@ simd fn spell_tails(pieces: Tails, edit keys: [Listed], edit text: [u8]) {
     count += Int(targets.is_piece(key.tail))
   }
 
+  for index in waiting[..count] { pieces.prefetch(keys[Int(index)].tail) }
   while count > 0 {
     var left = 0
     for i in 0..count {
       index = waiting[i]
       edit key = keys[Int(index)]
-      room = key.start + key_room - 32 - key.end
-      next = pieces.copy_piece(key.tail, edit text, key.end, room) else continue
+      size = targets.piece_size(key.tail)
+      if key.end - key.start + size > piece_room - 32 { continue }
+      next = pieces.copy_piece(key.tail, edit text, key.end) else continue
       pieces.prefetch(next)
-      end = key.end + targets.piece_size(key.tail)
-      key.end = end + tails.store_if_short(edit text, end, next)
+      key.end += size
       key.tail = next
       waiting[left] = index
       left += Int(targets.is_piece(next))
@@ -161,99 +329,4 @@ simd fn spell_tails(pieces: Tails, edit keys: [Listed], edit text: [u8]) {
 
     count = left
   }
-}
-
-simd fn Walk.follow_arrows(edit self, most: Size) fails BadState {
-  bytes = @graph.bytes
-  var next = NextKey { start: 0, shared: if @has_begun { Int.max_value() } else { 0 } }
-  @has_begun = true
-  if @start.take() is some(position) {
-    @make_room(position.depth)
-    @arrive(position, position.depth, edit next)
-  }
-
-  while @keys.size < most and @branch_count > 0 {
-    edit branch = @branches[@branch_count - 1]
-    Branch { fork, next: index, depth, sum } = branch
-    branch.next = index + 1
-    @branch_count -= Int(index + 1 == fork.count)
-
-    // Labels that didn't rise would give keys out of order, or twice.
-    label = fork.label(bytes, index)
-    if (index > 0) & (label <= fork.label(bytes, index - 1)) {
-      fail BadState { address: fork.address }
-    }
-
-    next.shared = min(next.shared, depth)
-    @make_room(next.offset(depth))
-    @text[next.offset(depth)] = label
-    position = Position {
-      target: fork.stored_target(bytes, index),
-      origin: fork.address,
-      depth: depth + 1,
-      sum: add_amount(sum, fork.amount(bytes, index), fork.address),
-    }
-
-    @arrive(position, depth, edit next)
-  }
-}
-
-// Goes to a state, by a way that left the last path at the depth `turn`.
-inline fn Walk.arrive(edit self, position: Position, turn: Int, edit next: NextKey) fails BadState {
-  bytes = @graph.bytes
-  at = next.offset(position.depth)
-  if not targets.is_fork(position.target) {
-    if turn <= @matched and @passes_end(turn, next.offset(turn), at) { return }
-    @list(at, position.target, position.sum, edit next)
-    return
-  }
-
-  fork = fork_beyond(bytes, position.origin, position.target)
-  bytes.prefetch(fork.address + read_ahead)
-  row = targets.row_size(position.target)
-  @text[at..at + 16].copy_from(bytes[fork.address - row..fork.address - row + 16])
-  if turn <= @matched and @passes_end(turn, next.offset(turn), at + row) { return }
-
-  @keep_branch(Branch { fork, next: 0, depth: position.depth + row, sum: position.sum })
-  if fork.is_final() {
-    number = add_amount(position.sum, fork.ending(bytes), fork.address)
-    @list(at + row, targets.leaf, number, edit next)
-  }
-}
-
-// Lists the next key, whose text so far ends at `at`.
-inline fn Walk.list(edit self, at: Int, tail: u64, number: u64, edit next: NextKey) {
-  end = at + tails.store_if_short(edit @text, at, tail)
-  @keys.push(Listed { shared: next.shared, start: next.start, end, tail, number })
-  @graph.tails().prefetch(tail)
-  start = max(end, next.start + key_room * Int(targets.is_piece(tail)))
-  next = NextKey { start, shared: Int.max_value() }
-}
-
-// Stops the walk if the path has reached `end`. They're the same up to `depth`, and the rest of the
-// path is in the text from `start` up to `stop`.
-fn Walk.passes_end(edit self, depth: Int, start: Int, stop: Int) -> Bool {
-  end = @end else return false
-  path = @text[start..stop]
-  if path.less(end[depth..]) {
-    @matched = depth + path.common_prefix(end[depth..]).size
-    return false
-  }
-
-  @stop()
-  true
-}
-
-inline fn Walk.keep_branch(edit self, branch: Branch) {
-  if @branch_count == @branches.size {
-    @branches.push(branch)
-  } else {
-    @branches[@branch_count] = branch
-  }
-
-  @branch_count += 1
-}
-
-inline fn Walk.make_room(edit self, offset: Int) {
-  if offset + spare_text > @text.size { @text.grow_to(2 * (offset + spare_text), 0) }
 }
