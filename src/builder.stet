@@ -1,4 +1,5 @@
 // Takes sorted keys one at a time, and has them stored a batch at a time.
+import parallel
 import ./batch { Batch, Key, TailStage, above_root }
 import ./fork_stage { ForkStage }
 import ./map { WordMap }
@@ -26,6 +27,8 @@ pub type Builder {
   batch_size: Size,
   // Its text ends with the last key, which joins its keys when the next key shows where it turns.
   filling: Batch,
+  // The batch before that one, whose tails have been stored but not its forks.
+  half_done: Batch,
   last_start: Size,
   last_number: u64,
   tails: TailStage,
@@ -44,7 +47,16 @@ internal fn with_batches_of(batch_size: Size) -> Builder {
   filling = Batch()
   last_start = filling.text.size
   forks = ForkStage(maps.header())
-  Builder { size: 0, batch_size, filling, last_start, last_number: 0, tails: TailStage(), forks }
+  Builder {
+    size: 0,
+    batch_size,
+    filling,
+    half_done: Batch(),
+    last_start,
+    last_number: 0,
+    tails: TailStage(),
+    forks,
+  }
 }
 
 inline fn Builder.last_key(self) -> [u8] { @filling.text[@last_start..] }
@@ -83,6 +95,7 @@ pub fn Builder.finish(take self) -> WordMap {
   if @size > 0 {
     @queue_last(above_root)
     @store_batch()
+    @forks.store(@half_done)
   }
 
   (states, root) = (take @forks).finish()
@@ -93,9 +106,19 @@ inline fn Builder.queue_last(edit self, turn: Int) {
   @filling.keys.push(Key { end: @filling.text.size, turn, number: @last_number })
 }
 
+// Stores this batch's tails while another thread stores the forks of the one before it.
 fn Builder.store_batch(edit self) {
-  @tails.store(edit @filling)
-  @forks.store(@filling)
   @last_start = 0
-  @filling.restart_after(@filling.keys[@filling.keys.size - 1])
+  edit tails = @tails
+  edit forks = @forks
+  edit filling = @filling
+  half_done = @half_done
+  if half_done.tails.is_empty() {
+    tails.store(edit filling)
+  } else {
+    _ = parallel.both_complete(() => tails.store(edit filling), () => forks.store(half_done))
+  }
+
+  swap(edit @filling, edit @half_done)
+  @filling.restart_after(@half_done.keys[@half_done.keys.size - 1])
 }

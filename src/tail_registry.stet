@@ -8,62 +8,55 @@ import ./tails
 import ./targets
 import ./words
 
-// A tail whose labels from `start` up to `end` are still to be put before `target`.
-pub data Search { start: Int, end: Int, target: u64 }
+// A slot is fetched this many searches before it's needed.
+const lookahead = 16
 
-// A search that's waiting for memory, with its next piece's hash and likely address.
-type Probe { search: Int, hash: u64, address: Int }
+// The tail of the key at `index`, whose labels from `start` up to `end` are still to be put before
+// `target`. `hash` is that of the next piece that it needs.
+pub data Search { index: Int, start: Int, end: Int, target: u64, hash: u64 }
 
-pub type TailRegistry { bytes: List<u8>, table: Table, probes: List<Probe> }
+// A search that's waiting for memory, and the likely address of its next piece.
+type Probe { search: Int, address: Int }
+
+pub type TailRegistry { bytes: List<u8>, table: Table }
 
 pub fn TailRegistry.new() -> TailRegistry {
-  TailRegistry { bytes: List.filled(tails.lead, u8(0)), table: Table(), probes: [] }
+  TailRegistry { bytes: List.filled(tails.lead, u8(0)), table: Table() }
 }
 
 pub fn TailRegistry.into_bytes(take self) -> List<u8> { take @bytes }
 
 // Starts the search for the tail `text[start..end]`, which has at least eight bytes before it.
-pub inline fn Search.new(text: [u8], start: Int, end: Int) -> Search {
+pub inline fn Search.new(index: Int, text: [u8], start: Int, end: Int) -> Search {
   size = min(end - start, targets.max_short_tail)
   target = targets.short_tail(words.number_before(text, end, size), size)
-  Search { start, end: end - size, target }
+  Search { index, start, end: end - size, target, hash: 0 }
 }
 
-inline fn Search.is_open(self) -> Bool { @end > @start }
+pub inline fn Search.is_open(self) -> Bool { @end > @start }
 
-inline fn Search.hash(self, text: [u8]) -> u64 { mix(0, (@target <<% 8) | u64(text[@end - 1])) }
+inline fn Search.rehash(edit self, text: [u8]) {
+  @hash = mix(0, (@target <<% 8) | u64(text[@end - 1]))
+}
 
-// Finishes each search, so that its `target` is its tail's. The bytes that are written don't depend
-// on how the searches are grouped.
-pub simd fn TailRegistry.store(edit self, text: [u8], edit searches: [Search]) {
-  var probes = @probes.take()
-  probes.grow_to(searches.size, Probe { search: 0, hash: 0, address: 0 })
-  @match_known(text, edit searches, edit probes)
-
-  for probe in probes[..list_open(@table, text, searches, edit probes)] {
-    @finish(text, edit searches[probe.search])
+// Takes open searches as far as the pieces that are already stored. Each step waits for a slot and
+// then for a piece, so all the searches take theirs together, and their cache misses overlap.
+pub simd fn TailRegistry.match_known(self, text: [u8], edit searches: [Search]) {
+  var probes = List.filled_by(searches.size, search => Probe { search, address: 0 })
+  for edit search in searches {
+    search.rehash(text)
+    @table.prefetch(search.hash)
   }
 
-  @probes = probes
-}
-
-// Takes the searches as far as the pieces that are already stored. Each step waits for a slot and
-// then for a piece, so all the searches take theirs together, and their cache misses overlap.
-inline fn TailRegistry.match_known(
-  self,
-  text: [u8],
-  edit searches: [Search],
-  edit probes: [Probe],
-) {
-  var count = list_open(@table, text, searches, edit probes)
+  var count = searches.size
   while count > 0 {
     var found = 0
     for i in 0..count {
-      probe = probes[i]
-      address = @table.address(@table.find(probe.hash, _ => true))
+      search = probes[i].search
+      address = @table.address(@table.find(searches[search].hash, _ => true))
       @bytes.prefetch(address - 8)
       @bytes.prefetch(address + 4)
-      probes[found] = Probe { ..probe, address }
+      probes[found] = Probe { search, address }
       found += Int(address != 0)
     }
 
@@ -73,34 +66,28 @@ inline fn TailRegistry.match_known(
       edit search = searches[probe.search]
       if not @continues(text, search, probe.address) { continue }
       @follow_row(text, edit search, probe.address)
-      hash = if search.is_open() { search.hash(text) } else { 0 }
-      @table.prefetch(hash)
-      probes[count] = Probe { ..probe, hash }
+      @table.prefetch(search.hash * u64(Int(search.is_open())))
+      probes[count] = probe
       count += Int(search.is_open())
     }
   }
 }
 
-// Makes a probe for each search that isn't finished, and returns how many there are.
-inline fn list_open(table: Table, text: [u8], searches: [Search], edit probes: [Probe]) -> Int {
-  var count = 0
-  for index, search in searches {
-    probes[count].search = index
-    count += Int(search.is_open())
+// Finishes searches that have been through `match_known`, so that each has its tail's target.
+// What's written doesn't depend on how many pieces were known then.
+pub simd fn TailRegistry.store(edit self, text: [u8], edit searches: [Search]) {
+  for search in searches.first_items(lookahead) { @table.prefetch(search.hash) }
+  for i in 0..searches.size {
+    ahead = searches[min(i + lookahead, searches.size - 1)]
+    @table.prefetch(ahead.hash)
+    text.prefetch(ahead.start)
+    @finish(text, edit searches[i])
   }
-
-  for edit probe in probes[..count] {
-    probe.hash = searches[probe.search].hash(text)
-    table.prefetch(probe.hash)
-  }
-
-  count
 }
 
 inline fn TailRegistry.finish(edit self, text: [u8], edit search: Search) {
   while search.is_open() {
-    hash = search.hash(text)
-    slot = @table.find(hash, address => @continues(text, search, address))
+    slot = @table.find(search.hash, address => @continues(text, search, address))
     if @table.address(slot) != 0 {
       @follow_row(text, edit search, @table.address(slot))
       continue
@@ -112,9 +99,10 @@ inline fn TailRegistry.finish(edit self, text: [u8], edit search: Search) {
     (link, width) = tails.link(search.target)
     @bytes.put_le64(link)
     @bytes.truncate(address + width)
-    @table.fill(slot, hash, address)
+    @table.fill(slot, search.hash, address)
     search.end -= size
     search.target = targets.piece(address, size)
+    if search.is_open() { search.rehash(text) }
   }
 }
 
@@ -133,4 +121,5 @@ inline fn TailRegistry.follow_row(self, text: [u8], edit search: Search, address
   size = words.common_suffix(text, search.end, @bytes, address, most)
   search.end -= size
   search.target = targets.piece(address, size)
+  search.rehash(text)
 }

@@ -7,7 +7,11 @@ fn stored(all: [List<u8>], group: Size) -> (List<u64>, List<u8>) {
     var text = List.filled(8, u8(0)), searches = List<Search>()
     for tail in some_tails {
       text.extend(tail)
-      searches.push(Search(text, text.size - tail.size, text.size))
+      searches.push(Search(0, text, text.size - tail.size, text.size))
+    }
+
+    for i in 0..searches.size {
+      if searches[i].is_open() { registry.match_known(text, edit searches[i..=i]) }
     }
 
     registry.store(text, edit searches)
@@ -58,10 +62,11 @@ test "so do many that end alike, and those longer than a piece" {
 // Hashes seldom collide, so a loose comparison could go unnoticed in whole maps.
 test "pieces that differ in one part aren't mistaken for each other" {
   text = "        walking"
-  var registry = TailRegistry(), searches = [Search(text, 8, 15)]
+  var registry = TailRegistry(), searches = [Search(0, text, 8, 15)]
   search = searches[0]
+  registry.match_known(text, edit searches)
   registry.store(text, edit searches)
   expect registry.continues(text, search, 11)
   expect not registry.continues("        wasking", search, 11)
-  expect not registry.continues(text, Search("        walkinG", 8, 15), 11)
+  expect not registry.continues(text, Search(0, "        walkinG", 8, 15), 11)
 }
