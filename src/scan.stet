@@ -76,6 +76,15 @@ pub inline fn Scan.advance(edit self) -> Bool fails BadState {
   @advance_with_care()
 }
 
+// Returns the key's first 16 bytes as two big-endian numbers, padded with zeros.
+internal inline fn Scan.first_words(edit self) -> (u64, u64) {
+  size = @key.size
+  @key.extend([u8(0); 16])
+  both = (@key.load_be64(0), @key.load_be64(8))
+  @key.truncate(size)
+  both
+}
+
 // Moves to the next listed key, all but its tail, which it returns.
 inline fn Scan.take_listed(edit self) -> u64 {
   listed = @walk.keys[@next_key]

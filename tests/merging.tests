@@ -61,6 +61,13 @@ test "so do those of many maps that overlap" {
   expect_plain_union(List.filled_by(20, i => random_pairs(u64(i), 100, 3, 1000)))
 }
 
+test "so do those whose keys are alike for 16 bytes, or differ only by zeros" (
+  inputs: List<List<(Word, Number)>>,
+) {
+  stem = List.filled(each(13, 16), each(u8(0), 0xff))
+  expect_plain_union(inputs.map(words => word_pairs(words).map(((key, n)) => (stem + key, n))))
+}
+
 data Clash { key: List<u8> }
 
 test "the caller's failure stops a merge" {
