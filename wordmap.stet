@@ -5,6 +5,7 @@ pub module
 
 import ./src/builder
 import ./src/map
+import ./src/merge as merges
 import ./src/scan
 import ./src/targets
 import ./src/union
@@ -27,11 +28,5 @@ pub type BadState = targets.BadState
 // key's number in the new map, or none to leave the key out. If it fails, so does the merge.
 pub fn merge<E>(take scans: List<Scan>, choose: fn([u8], [Match]) -> u64? fails E) -> WordMap
     fails BadState | E {
-  var keys = Union(scans), merged = Builder()
-  while keys.advance() {
-    number = choose(keys.key, keys.matches) else continue
-    merged.add(keys.key, number) catch _ { panic("a union gave its keys out of order") }
-  }
-
-  merged.finish()
+  merges.in_runs(merges.run_keys, scans, choose)
 }
