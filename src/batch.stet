@@ -43,6 +43,13 @@ pub fn Batch.restart_after(edit self, key: Key) {
   @text.truncate(lead)
 }
 
+// Starts to fetch the keys after this one, which are often in another core's cache.
+pub inline fn Batch.prefetch_after(self, index: Int) {
+  @text.prefetch(@keys[index].end + 1024)
+  @keys.prefetch(index + 64)
+  @tails.prefetch(index + 128)
+}
+
 // Stores the tails of one batch after another.
 pub type TailStage {
   registry: TailRegistry,
@@ -98,6 +105,9 @@ simd fn match_group(
   searches.grow_to(tails.size, Search { index: 0, start: 0, end: 0, target: 0, hash: 0 })
   var count = 0
   for i in 0..tails.size {
+    text.prefetch(keys[i].end + 1024)
+    keys.prefetch(i + 48)
+    tails.prefetch(i + 64)
     start = keys[i].end + max(keys[i].turn, keys[i + 1].turn) + 1
     search = Search(i, text, min(start, keys[i + 1].end), keys[i + 1].end)
     tails[i].target = search.target

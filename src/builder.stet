@@ -6,7 +6,7 @@ import ./map { WordMap }
 import ./map as maps
 
 // A batch is stored once it has this many keys, or this many bytes for each of them.
-const batch_keys = 8192
+const batch_keys = 4096
 const batch_bytes_per_key = 64
 
 // Why a key wasn't added.

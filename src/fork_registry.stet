@@ -39,7 +39,14 @@ pub fn ForkRegistry.into_bytes(take self) -> List<u8> {
   take @bytes
 }
 
-pub inline fn ForkRegistry.prefetch(self, hash: u64) { @table.prefetch(hash) }
+pub inline fn ForkRegistry.prefetch_slot(self, hash: u64) { @table.prefetch_with_overflow(hash) }
+
+// Starts to fetch the fork that's likely to have this hash, once its slot has come.
+pub inline fn ForkRegistry.prefetch_fork(self, hash: u64) {
+  address = @table.guess(hash)
+  @bytes.prefetch(address - 8)
+  @bytes.prefetch(address + 16)
+}
 
 // Stores a fork, and the row of states that spells `text[row_start..row_end]` on the way to it.
 // If a key ends at the fork, the first item has its amount. The text has 8 more bytes before the

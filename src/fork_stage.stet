@@ -4,13 +4,14 @@
 // below the turn are closed, deepest first. Until then an arrow holds the least whole number that
 // lies beyond it. Closing a fork subtracts the least of those from all its amounts and hands it to
 // the arrow above, which is how shared amounts move toward the start.
+import hint
 import ./batch { Batch, above_root }
 import ./fork_registry { ForkRegistry, Stored }
 import ./forks { Arrow }
 import ./targets
 
-// A fork's slot is fetched this many keys before it's needed.
-const lookahead = 24
+// What a key needs is fetched for this many keys at a time.
+const lookahead = 32
 
 // `subtree_start` is how many bytes had been written when its first key came.
 type OpenFork { depth: Int, first_item: Int, subtree_start: Size, is_final: Bool }
@@ -51,7 +52,7 @@ pub simd fn ForkStage.store(edit self, batch: Batch) {
   text = batch.text[..]
   var deepest = @deepest, count = @item_count
   for i, tail in batch.tails {
-    @registry.prefetch(batch.tails[min(i + lookahead, batch.tails.size - 1)].fork_hash)
+    if i % lookahead == 0 { @prefetch(batch, i) }
     if deepest + 2 > @open.size or count + 1 > @items.size {
       @open.grow_to(deepest + 8, no_fork)
       @items.grow_to(count + 32, no_arrow)
@@ -59,6 +60,7 @@ pub simd fn ForkStage.store(edit self, batch: Batch) {
 
     start = batch.keys[i].end
     key = batch.keys[i + 1]
+    batch.prefetch_after(i)
     depth = max(batch.keys[i].turn, key.turn)
     is_final = start + depth == key.end
     @open[deepest + 1] = OpenFork {
@@ -99,4 +101,25 @@ pub simd fn ForkStage.store(edit self, batch: Batch) {
 
   @deepest = deepest
   @item_count = count
+}
+
+// Starts to fetch the slots for the keys two steps ahead, and the forks for those one step ahead.
+simd fn ForkStage.prefetch(self, batch: Batch, now: Int) {
+  hint.no_inline()
+
+  var hashes = [u64(0); lookahead]
+  far = list_hashes(batch, now + 2 * lookahead, edit hashes)
+  for hash in hashes[..far] { @registry.prefetch_slot(hash) }
+  near = list_hashes(batch, now + lookahead, edit hashes)
+  for hash in hashes[..near] { @registry.prefetch_fork(hash) }
+}
+
+inline fn list_hashes(batch: Batch, first: Int, edit hashes: [u64; lookahead]) -> Int {
+  var count = 0
+  for tail in batch.tails[min(first, batch.tails.size)..].first_items(lookahead) {
+    hashes[count] = tail.fork_hash
+    count += Int(tail.fork_hash != 0)
+  }
+
+  count
 }

@@ -1,7 +1,10 @@
 // A hash table of addresses. What's at an address is the key, so the caller hashes and compares.
+//
+// Slots come in buckets of one cache line, which are searched whole, without a branch for each
+// slot. A bucket fills from its front, and then overflows into the next.
 import hint
 
-const first_slot_bits = 4
+const bucket_size = 8
 const first_address_mask: u64 = (1 << 24) - 1
 
 pub type Table {
@@ -9,14 +12,14 @@ pub type Table {
   // in all the rest. That's enough to move it, so growing is one pass in order over the slots.
   slots: List<u64>,
   address_mask: u64,
-  // A hash's top bits choose its home slot, and this many are dropped.
-  shift: Int where 0 <= it < 64,
+  // A hash's top bits choose its home bucket, and this many are dropped.
+  shift: Int where 8 <= it < 64,
   pub readonly size: Size,
 }
 
 pub fn Table.new() -> Table {
-  slots = List.filled(1 << first_slot_bits, u64(0))
-  Table { slots, address_mask: first_address_mask, shift: 64 - first_slot_bits, size: 0 }
+  slots = List.filled(2 * bucket_size, u64(0))
+  Table { slots, address_mask: first_address_mask, shift: 63, size: 0 }
 }
 
 pub inline fn mix(hash: u64, word: u64) -> u64 {
@@ -24,32 +27,66 @@ pub inline fn mix(hash: u64, word: u64) -> u64 {
   (product ^ (product >> 32)) *% 0xd6e8_feb8_6659_fd93
 }
 
-inline fn Table.home(self, hash: u64) -> Int { Int.wrap((hash & ~@address_mask) >> @shift) }
+inline fn Table.home(self, hash: u64) -> Int {
+  Int((hash & ~@address_mask) >> @shift) * bucket_size
+}
 
-pub inline fn Table.prefetch(self, hash: u64) {
-  @slots.prefetch(@home(hash))
-  @slots.prefetch(@home(hash) + 4)
+pub inline fn Table.prefetch(self, hash: u64) { @slots.prefetch(@home(hash)) }
+
+// Also fetches the next bucket, for a caller that can't overlap that miss with others.
+pub inline fn Table.prefetch_with_overflow(self, hash: u64) {
+  @prefetch(hash)
+  @slots.prefetch(@home(hash) + bucket_size)
+}
+
+// Returns a bit for each slot of a bucket that's free or has this hash. Taking it in halves keeps
+// the compiler to AVX2, which is faster here than AVX-512.
+inline fn Table.candidates(self, first: Int, hash: u64) -> u64 {
+  bucket = @slots[first..first + bucket_size]
+  low = candidates_among(bucket[..4], hash, ~@address_mask)
+  low | (candidates_among(bucket[4..], hash, ~@address_mask) << 4)
+}
+
+inline fn candidates_among(slots: [u64], hash: u64, hash_bits: u64) -> u64 {
+  require slots.size == 4
+
+  var found = u64(0)
+  for k in 0..4 {
+    is_candidate = (((slots[k] ^ hash) & hash_bits) == 0) | (slots[k] == 0)
+    found |= if is_candidate { u64(1) << k } else { 0 }
+  }
+
+  found
 }
 
 // Returns the slot of the address that matches, or else the free slot where it belongs.
 pub inline fn Table.find(self, hash: u64, matches: fn(Int) -> Bool) -> Int {
-  var slot = @home(hash)
-  while @slots[slot] != 0 {
-    if (@slots[slot] ^ hash) <= @address_mask and matches(@address(slot)) { break }
-    slot = (slot + 1) & (@slots.size - 1)
-  }
+  var first = @home(hash), left = @candidates(first, hash)
+  loop {
+    while left == 0 {
+      first = (first + bucket_size) & (@slots.size - 1)
+      left = @candidates(first, hash)
+    }
 
-  slot
+    slot = first + left.trailing_zeros()
+    if @slots[slot] == 0 or matches(@address(slot)) { return slot }
+    left &= left - 1
+  }
 }
+
+// Returns the first address that has this hash, which may not be a match, or else 0.
+pub inline fn Table.guess(self, hash: u64) -> Int { @address(@find(hash, _ => true)) }
 
 // Returns 0 for a free slot.
 pub inline fn Table.address(self, slot: Int) -> Int { Int.wrap(@slots[slot] & @address_mask) }
+
+inline fn Table.is_full(self) -> Bool { @size * 5 >= @slots.size * 4 }
 
 // Fills the free slot that `find` has just returned.
 pub inline fn Table.fill(edit self, slot: Int, hash: u64, address: Size) {
   require address > 0
 
-  if u64(address) > @address_mask or @size * 4 >= @slots.size * 3 {
+  if u64(address) > @address_mask or @is_full() {
     @make_room(address)
     @slots[@find(hash, _ => false)] = (hash & ~@address_mask) | u64(address)
   } else {
@@ -64,13 +101,22 @@ fn Table.make_room(edit self, address: Size) {
   hint.no_inline()
 
   old_mask = @address_mask
-  is_full = @size * 4 >= @slots.size * 3
   while u64(address) > @address_mask { @address_mask = (@address_mask << 8) | 0xff }
-  if is_full { @shift -= 1 }
+  if @is_full() { @shift -= 1 }
 
+  var slots = List.filled(bucket_size << (64 - @shift), u64(0))
+  var counts = List.filled(slots.size / bucket_size, u8(0))
   kept = ~@address_mask | old_mask
-  old_slots = replace(edit @slots, List.filled(1 << (64 - @shift), u64(0)))
-  for entry in old_slots {
-    if entry != 0 { @slots[@find(entry, _ => false)] = entry & kept }
+  for entry in @slots {
+    // A free slot is copied too, and takes no room, since that's faster than a branch.
+    var bucket = @home(entry) / bucket_size
+    while (counts[bucket] == bucket_size) & (entry != 0) {
+      bucket = (bucket + 1) & (counts.size - 1)
+    }
+
+    slots[bucket * bucket_size + Int(counts[bucket] & 7)] |= entry & kept
+    counts[bucket] += u8(Int(entry != 0))
   }
+
+  @slots = slots
 }

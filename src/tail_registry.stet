@@ -53,7 +53,7 @@ pub simd fn TailRegistry.match_known(self, text: [u8], edit searches: [Search]) 
     var found = 0
     for i in 0..count {
       search = probes[i].search
-      address = @table.address(@table.find(searches[search].hash, _ => true))
+      address = @table.guess(searches[search].hash)
       @bytes.prefetch(address - 8)
       @bytes.prefetch(address + 4)
       probes[found] = Probe { search, address }
@@ -79,7 +79,7 @@ pub simd fn TailRegistry.store(edit self, text: [u8], edit searches: [Search]) {
   for search in searches.first_items(lookahead) { @table.prefetch(search.hash) }
   for i in 0..searches.size {
     ahead = searches[min(i + lookahead, searches.size - 1)]
-    @table.prefetch(ahead.hash)
+    @table.prefetch_with_overflow(ahead.hash)
     text.prefetch(ahead.start)
     @finish(text, edit searches[i])
   }
