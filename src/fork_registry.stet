@@ -1,8 +1,8 @@
-// Stores each distinct fork once, and each state on the way to one. It never forgets any, so the
-// transducer is exactly minimal.
+// Stores each distinct fork of one layer once, and each state on the way to one. It never forgets
+// any, so the transducer is exactly minimal.
 //
 // Forks arrive after their targets, so two behave alike just when their endings and arrows are
-// equal once the least amount is taken out. One that leads to other forks is usually written
+// equal once the least amount is taken out. One that leads to near forks is usually written
 // directly after the latest of them, because that was new and so it had to be. Those are found by
 // looking there, and only the others go in the hash table.
 import hint
@@ -52,7 +52,7 @@ pub inline fn ForkRegistry.prefetch_fork(self, hash: u64) {
 // If a key ends at the fork, the first item has its amount. The text has 8 more bytes before the
 // row and 16 after it.
 //
-// `tails_hash` is used if the fork leads only to tails, and has to be the same for any two such
+// `tails_hash` is used if it leads to no near fork, and has to be the same for any two such
 // forks that behave alike. The caller can work that out early, and prefetch it. The forks that it
 // leads to were written from `subtree_start` on, unless they were already there.
 pub inline fn ForkRegistry.store(
@@ -164,7 +164,7 @@ inline fn ForkRegistry.fork_at(self, address: Int) -> Fork {
   Fork.at(@bytes, address) catch _ { panic("the builder wrote a fork that it can't read") }
 }
 
-fn hash_of(is_final: Bool, items: [Arrow], least: u64) -> u64 {
+pub fn hash_of(is_final: Bool, items: [Arrow], least: u64) -> u64 {
   var hash = if is_final { mix(1, items[0].amount - least) } else { 0 }
   for arrow in items[Int(is_final)..] {
     hash = mix(hash, (targets.without_reach(arrow.target) <<% 8) | u64(arrow.label))

@@ -26,14 +26,15 @@ fn pairs_of(texts: [(Str, u64)]) -> List<(List<u8>, u64)> {
 test "two stems share a fork, and their amounts move to the root" {
   pairs = pairs_of([("jumped", 10), ("jumps", 11), ("walked", 70), ("walks", 71)])
   (bytes, root, pieces) = stored(pairs, each(1, 2, 9))
-  expect root.amount == 10 and targets.without_reach(root.target) == targets.fork(29, 0)
+  expect root.amount == 10
+    and targets.without_reach(root.target) == targets.crossed(targets.fork(29, 0))
   expect pieces.size == tails.lead
 
   // The fork at 12 has the row "ump". The second stem reaches it from a fork at 24.
   expect bytes[8..21] == [0x83, 'u', 'm', 'p', 0b0_001_0_001, 1, 'e', 's', 0x84, 0x0c, 1, 0, 0]
-  expect bytes[21..29] == [0x82, 'a', 'l', 0b0_000_0_001, 0, 'k', 1, 12 * 2]
+  expect bytes[21..29] == [0x82, 'a', 'l', 0b0_000_0_001, 0, 'k', 1, 12 * 4]
   expect bytes[29..]
-    == [0b0_001_0_001, 1, 'j', 'w', 3 * 4 + 1 + 64, 17 * 2, 60, 2 * 4 + 1 + 64, 5 * 2]
+    == [0b0_001_0_001, 1, 'j', 'w', 3 * 8 + 1 + 128, 17 * 4, 60, 2 * 8 + 1 + 128, 5 * 4]
 }
 
 test "the size of the batches doesn't change what's stored" (unsorted: List<(List<Bool>, Bool)>) {

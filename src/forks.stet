@@ -45,10 +45,10 @@ pub type Fork {
 pub data Extremes {
   least_amount: u64,
   most_amount: u64,
-  // Every bit that's set in a tail's target.
-  tail_bits: u64,
-  // The targets of the earliest and the latest forks that it leads to. The latest is 0 if there's
-  // none.
+  // Every bit that's set in a target that isn't a near fork.
+  other_bits: u64,
+  // The targets of the earliest and the latest near forks that it leads to. The latest is 0 if
+  // there's none.
   earliest: u64,
   latest: u64,
 }
@@ -56,17 +56,17 @@ pub data Extremes {
 // If a key ends at the fork, the first item is for that key, and only its amount counts.
 pub inline fn Extremes.of(items: [Arrow]) -> Extremes {
   var least_amount = u64.max_value(), most_amount = u64(0)
-  var tail_bits = u64(0), earliest = u64.max_value(), latest = u64(0)
+  var other_bits = u64(0), earliest = u64.max_value(), latest = u64(0)
   for item in items {
     least_amount = min(least_amount, item.amount)
     most_amount = max(most_amount, item.amount)
-    if_fork = u64(0) -% u64(Int(targets.is_fork(item.target)))
-    tail_bits |= item.target & ~if_fork
+    if_fork = u64(0) -% u64(Int(targets.is_near_fork(item.target)))
+    other_bits |= item.target & ~if_fork
     earliest = min(earliest, item.target | ~if_fork)
     latest = max(latest, item.target & if_fork)
   }
 
-  Extremes { least_amount, most_amount, tail_bits, earliest, latest }
+  Extremes { least_amount, most_amount, other_bits, earliest, latest }
 }
 
 // Returns how many bytes `write` may touch.
@@ -90,7 +90,7 @@ pub inline fn write(
   address = start + row_size + Int(row_size > 0)
 
   farthest = if extremes.latest == 0 { 0 } else { targets.relative_to(extremes.earliest, address) }
-  target_width = words.width_of(extremes.tail_bits | farthest | 1)
+  target_width = words.width_of(extremes.other_bits | farthest | 1)
   amount_code = min(words.width_of(extremes.most_amount - extremes.least_amount), 7)
   amount_width = amount_code + Int(amount_code == 7)
   has_first_amount = items[0].amount != extremes.least_amount

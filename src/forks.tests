@@ -32,7 +32,7 @@ test "forks, worked by hand" {
   // The fork is at 503, and leads 13 bytes back, to two labels before a fork.
   items = [arrow(0, 7, targets.leaf), arrow('a', 0, targets.fork(490, 2))]
   expect written(500, "xy", true, items)[500..]
-    == [0x82, 'x', 'y', 0b1_001_1_001, 0, 'a', 7, 0, 2 * 4 + 1, 13 * 2]
+    == [0x82, 'x', 'y', 0b1_001_1_001, 0, 'a', 7, 0, 2 * 8 + 1, 13 * 4]
 }
 
 test "a fork reads back as it was written" (
@@ -43,9 +43,9 @@ test "a fork reads back as it was written" (
 ) {
   start = first_address + 1 + Int(earlier)
   arrows = ([first].list() + more.first_items(255).list()).map(((label, amount, to)) => {
-    address = min(Int(to >> 9), start - 1)
-    is_fork = targets.is_fork(u64(to))
-    arrow(label, amount, if is_fork { u64(address << 9) | u64(to & 511) } else { u64(to) })
+    address = min(Int(to >> 10), start - 1)
+    is_fork = targets.is_near_fork(u64(to))
+    arrow(label, amount, if is_fork { u64(address << 10) | u64(to & 1023) } else { u64(to) })
   })
 
   expect_round_trip(start, ending, arrows)

@@ -13,7 +13,7 @@ pub inline fn Graph.tails(self) -> Tails {
 // Reads the fork that a stored target leads to from the address `origin`. It has to be an earlier
 // one, so that every walk comes to an end.
 pub inline fn fork_beyond(bytes: [u8], origin: Int, target: u64) -> Fork fails BadState {
-  address = origin - targets.fork_address(target)
+  address = targets.destination(target, origin)
   if address >= origin or address - targets.row_size(target) < forks.first_address {
     fail BadState { address: origin }
   }
@@ -21,27 +21,28 @@ pub inline fn fork_beyond(bytes: [u8], origin: Int, target: u64) -> Fork fails B
   Fork.at(bytes, address)
 }
 
-// Starts to fetch a fork. If the forks beyond it are few, it fetches those too, so that all their
-// cache misses overlap, and returns true.
-pub inline fn prefetch_beyond(bytes: [u8], origin: Int, target: u64) -> Bool {
-  address = origin - targets.fork_address(target)
+// Starts to fetch a fork. If the forks beyond it in its layer are few, it fetches those too, so
+// that all their cache misses overlap, and sets `is_fetched`, since they then need nothing more.
+pub inline fn prefetch_beyond(bytes: [u8], origin: Int, target: u64, edit is_fetched: Bool) {
+  if is_fetched and not targets.is_far(target) { return }
+
+  address = targets.destination(target, origin)
   for line in 0..3 { bytes.prefetch(address + 64 * line) }
-  if targets.reach(target) == targets.out_of_reach { return false }
+  is_fetched = targets.reach(target) != targets.out_of_reach
+  if not is_fetched { return }
 
   for step in 0..targets.reach(target) {
     for line in 1..=targets.reach_step / 64 {
       bytes.prefetch(address - step * targets.reach_step - 64 * line)
     }
   }
-
-  true
 }
 
 pub simd fn Graph.get(self, key: [u8]) -> u64? fails BadState {
   bytes = @bytes
   var target = @root, sum = @root_amount, address = @pieces_start, at = 0, is_fetched = false
   while targets.is_fork(target) {
-    if not is_fetched { is_fetched = prefetch_beyond(bytes, address, target) }
+    prefetch_beyond(bytes, address, target, edit is_fetched)
     fork = fork_beyond(bytes, address, target)
     address = fork.address
 

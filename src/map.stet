@@ -1,7 +1,8 @@
 // A finished map, which is one block of bytes:
 //
 //   8 bytes   "WORDMAP", and the format's version
-//   any size  the forks (see forks.stet)
+//   any size  the lower layer of forks (see forks.stet and fork_stage.stet)
+//   any size  eight zeros and the upper layer, if the map has one
 //   any size  the pieces of long tails (see tails.stet)
 //   8 bytes   where the pieces start
 //   8 bytes   the root's target (see targets.stet), stored as if by a fork where the pieces start

@@ -2,7 +2,7 @@
 // lowest bits are its kind, and its other fields are listed here from the low end:
 //
 //   0  A short tail    3 bits of size, and then the labels themselves
-//   1  A fork's row    4 bits of size, 3 bits of reach, and the fork's address
+//   1  A fork's row    1 bit that says it's far, 4 bits of size, 3 of reach, and the fork's address
 //   2  A piece         3 bits of size - 1, and the piece's address
 //   3  A long piece    8 bits of size - 1, and the piece's address
 //
@@ -12,19 +12,24 @@
 // Forks and pieces each have a row of labels just before their address. A target's size says how
 // many of those are still to come, so an arrow can lead to any state along a row.
 //
+// Forks are in two layers (see fork_stage.stet), and a far one is in the other layer from the
+// arrow.
+//
 // A reach is only a hint, and isn't part of which state is meant. It says how many bytes before a
-// fork were written for the states beyond it, so that a reader can fetch them all at once.
+// fork were written for the forks beyond it in its layer, so that a reader can fetch them all at
+// once.
 import ./words
 
 pub const max_short_tail = 4
 pub const max_piece = 256
 pub const max_fork_row = 15
-pub const fork_address_shift = 9
+pub const fork_address_shift = 10
 
 // A reach counts steps of this many bytes. The largest says that there's too much to fetch.
-pub const reach_step = 1024
+pub const reach_step = 512
 pub const out_of_reach = 7
-const reach_bits: u64 = 7 << 6
+const far_bit: u64 = 4
+const reach_bits: u64 = 7 << 7
 
 // The tail that has no labels, where a key ends.
 pub const leaf: u64 = 0
@@ -62,30 +67,44 @@ pub inline fn piece_size(target: u64) -> Int { 1 + Int((target >> 2) & (7 + 248 
 
 pub inline fn is_fork(target: u64) -> Bool { (target & 3) == 1 }
 
+pub inline fn is_near_fork(target: u64) -> Bool { (target & 7) == 1 }
+
+pub inline fn is_far(target: u64) -> Bool { (target & far_bit) != 0 }
+
+// Returns the target as it's seen from the other layer.
+pub inline fn crossed(target: u64) -> u64 {
+  if is_fork(target) { target ^ far_bit } else { target }
+}
+
+// Returns the address of the fork that a stored target leads to, from the fork at `origin`.
+pub inline fn destination(target: u64, origin: Int) -> Int {
+  if is_far(target) { fork_address(target) } else { origin - fork_address(target) }
+}
+
 pub inline fn fork(address: Size, row_size: Int) -> u64 {
   require 0 <= row_size <= max_fork_row
 
-  (u64(address) <<% fork_address_shift) | u64((row_size << 2) | 1)
+  (u64(address) <<% fork_address_shift) | u64((row_size << 3) | 1)
 }
 
 pub inline fn fork_address(target: u64) -> Int { Int(target >> fork_address_shift) }
 
-pub inline fn row_size(target: u64) -> Int { Int((target >> 2) & 15) }
+pub inline fn row_size(target: u64) -> Int { Int((target >> 3) & 15) }
 
-// A stored target has the distance back to its fork, which is shorter than the address. This turns
-// either into the other, and leaves other kinds alone.
+// A stored target has the distance back to a near fork, which is shorter than the address. This
+// turns either into the other, and leaves other kinds alone.
 pub inline fn relative_to(target: u64, address: Size) -> u64 {
   low_bits = (u64(1) << fork_address_shift) - 1
   turned = (u64(address) <<% fork_address_shift) -% (target & ~low_bits) +% (target & low_bits)
-  if is_fork(target) { turned } else { target }
+  if is_near_fork(target) { turned } else { target }
 }
 
 pub inline fn with_reach(target: u64, bytes: Size) -> u64 {
-  target | u64(min((bytes + reach_step - 1) / reach_step, out_of_reach) << 6)
+  target | u64(min((bytes + reach_step - 1) / reach_step, out_of_reach) << 7)
 }
 
 pub inline fn without_reach(target: u64) -> u64 {
   if is_fork(target) { target & ~reach_bits } else { target }
 }
 
-pub inline fn reach(target: u64) -> Int { Int((target >> 6) & 7) }
+pub inline fn reach(target: u64) -> Int { Int((target >> 7) & 7) }

@@ -101,9 +101,7 @@ pub simd fn Walk.narrow(edit self, low: [u8], take end: List<u8>?) -> Bool fails
   bytes = @graph.bytes
   var position = root_of(@graph), is_fetched = false
   while targets.is_fork(position.target) {
-    if not is_fetched {
-      is_fetched = prefetch_beyond(bytes, position.origin, position.target)
-    }
+    prefetch_beyond(bytes, position.origin, position.target, edit is_fetched)
 
     fork = fork_beyond(bytes, position.origin, position.target)
     row = bytes[fork.address - targets.row_size(position.target)..fork.address]

@@ -33,8 +33,8 @@ fn main() {
   check(both.size == 2 * count, "every key is counted")
 
   // If even one state had been forgotten, it and those above it would be stored again. As it is,
-  // only the root changes, from one label in a row to a fork of ten bytes.
-  check(both.bytes.size == first.bytes.size + 9, "a second copy of the endings takes no room")
+  // only the root changes, from one label in a row to a fork of 12 bytes.
+  check(both.bytes.size == first.bytes.size + 11, "a second copy of the endings takes no room")
 
   var scan = both.starting_with("b")
   each_pair("b", (key, number) => {

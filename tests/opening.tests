@@ -19,7 +19,7 @@ test "a whole map, worked by hand" {
     "a",
     (u64(0x736c_6574) * 256 + 16 * 8 + 4).le_bytes()[..5],  // It links to the short tail "tels".
     u64(17).le_bytes(),
-    u64(9 * 512 + 1).le_bytes(),
+    u64(8 * 1024 + 5).le_bytes(),
     u64(2).le_bytes(),
     u64(5).le_bytes(),
   ]))

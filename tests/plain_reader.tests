@@ -4,7 +4,6 @@ import ./samples { Pair }
 
 const header_size = 8
 const footer_size = 36
-const zeros_before_pieces = 8
 
 // `left` counts the labels of a row that are still to come. Addresses are offsets in the whole map.
 type State = short(List<u8>) | piece(Along) | fork(Along)
@@ -34,7 +33,10 @@ fn Reader.state(self, target: u64, origin: Int) -> State {
   fields = Int(target / 4)
   match target % 4 {
     0 => :short(List.filled_by(fields % 8, i => u8.wrap((fields / 8) >> (8 * i))))
-    1 => :fork(Along { address: origin - fields / 128, left: fields % 16 })
+    1 => {
+      address = if fields % 2 == 1 { fields / 256 } else { origin - fields / 256 }
+      :fork(Along { address, left: fields / 2 % 16 })
+    }
     2 => :piece(Along { address: @pieces_start + fields / 8, left: fields % 8 + 1 })
     else => :piece(Along { address: @pieces_start + fields / 256, left: fields % 256 + 1 })
   }
@@ -112,11 +114,13 @@ pub fn behaviors(bytes: [u8]) -> List<List<Pair>> {
   var reader = Reader { bytes, pieces_start: Int(bytes.load_le64(footer_at)) }
   _ = reader.behavior(reader.state(bytes.load_le64(footer_at + 8), reader.pieces_start))
 
+  // The pieces start with eight zeros, and so does the upper layer if there's one.
+  var unused = List<u8>()
   for at in header_size..footer_at {
-    is_zero = reader.pieces_start <= at < reader.pieces_start + zeros_before_pieces
-    expect is_zero or reader.used.has(at)
+    if not reader.used.has(at) { unused.push(bytes[at]) }
   }
 
+  expect unused.size <= 16 and unused.all(byte => byte == 0)
   reader.behaviors.values()
 }
 

@@ -88,7 +88,7 @@ pub fn forged_old(states: [u8], size: u64, root_amount: u64) -> List<u8> {
 // Wraps any bytes as a map's forks and pieces. The root is the first fork, unless it's given.
 pub fn forged(forks: [u8], pieces: [u8] = [], root: u64? = none, root_amount: u64 = 0) -> List<u8> {
   var bytes = concat(["WORDMAP", [2], forks, pieces])
-  for number in [u64(8 + forks.size), root else u64(forks.size * 512 + 1), 1, root_amount] {
+  for number in [u64(8 + forks.size), root else u64(forks.size * 1024 + 1), 1, root_amount] {
     bytes.put_le64(number)
   }
 

@@ -45,8 +45,9 @@ test "labels that don't rise are reported, and the scan goes no further" {
 
 test "a scan gives the keys before a malformed state, and then goes no further" {
   // The root's first arrow ends a key. Its second has a label that doesn't rise, or else leads to
-  // the root itself, into the header, or to a piece that isn't in the map.
-  (label, target) = each((u8('b'), u16(0)), ('c', 1), ('c', 513), ('c', 0xfffe))
+  // the root itself as a near or a far fork, into the header, or to a piece that isn't in the map.
+  (label, target) =
+    each((u8('b'), u16(0)), ('c', 1), ('c', 1025), ('c', 8 * 1024 + 5), ('c', 0xfffe))
   map = WordMap.open(forged(concat([[1, 1, 'b', label, 0, 0], target.le_bytes()])))
   var scan = map.scan()
   expect scan.advance() and scan.key == "b"

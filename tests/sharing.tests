@@ -1,5 +1,5 @@
 import ./plain_reader
-import ./samples { Number, Pair, Word, built, random_pairs, text_pairs, word_pairs }
+import ./samples { Number, Pair, Word, built, long_pairs, random_pairs, text_pairs, word_pairs }
 
 // Takes out the amount that the pairs share. Behaviors that differ only by that count as alike.
 fn without_least(pairs: [Pair]) -> List<Pair> {
@@ -55,4 +55,19 @@ test "the same holds of every map of some short keys" {
 
 test "the same holds of larger maps" {
   expect_exact_and_minimal(random_pairs(3, 2000, each(2, 5, 256), each(1, 3, 1 << 40)))
+}
+
+test "the same holds where rows and tails are longer than can be stored in one part" {
+  expect_exact_and_minimal(long_pairs(9, each(3, 40), 60))
+  expect_exact_and_minimal(long_pairs(9, 4, 300))
+}
+
+test "the same holds where forks with many keys repeat, on both sides of each layer's limit" {
+  inner = List.filled_by(each(127, 128, 129, 256), i => ([u8(i / 50), u8(i)].list(), u64(i % 3)))
+  var pairs = List<Pair>()
+  for i, stem in ["a", "bx", "cx", "cy", "dax", "ex"] {
+    pairs.extend(inner.map(((key, number)) => (concat([stem, key]), number + u64(i))))
+  }
+
+  expect_exact_and_minimal(pairs)
 }
