@@ -3,6 +3,9 @@ import ./forks { Fork, add_amount }
 import ./tails { Tails }
 import ./targets { BadState }
 
+// This many cache lines hold nearly any fork of text.
+pub const fork_lines = 5
+
 // `root` is stored as if by a fork at `pieces_start`.
 pub data Graph { bytes: [u8], pieces_start: Size, root: u64, root_amount: u64 }
 
@@ -27,7 +30,7 @@ pub inline fn prefetch_beyond(bytes: [u8], origin: Int, target: u64, edit is_fet
   if is_fetched and not targets.is_far(target) { return }
 
   address = targets.destination(target, origin)
-  for line in 0..3 { bytes.prefetch(address + 64 * line) }
+  for line in 0..fork_lines { bytes.prefetch(address + 64 * line) }
   is_fetched = targets.reach(target) != targets.out_of_reach
   if not is_fetched { return }
 

@@ -14,7 +14,7 @@ const piece_room = 128
 const spare_text = piece_room + 64
 
 // Forks are mostly read in the order that they were written, and are fetched this many bytes early.
-const read_ahead = 768
+const read_ahead = 1024
 
 const usual_branches = 12
 const usual_text_per_key = 48
@@ -102,7 +102,6 @@ pub simd fn Walk.narrow(edit self, low: [u8], take end: List<u8>?) -> Bool fails
   var position = root_of(@graph), is_fetched = false
   while targets.is_fork(position.target) {
     prefetch_beyond(bytes, position.origin, position.target, edit is_fetched)
-
     fork = fork_beyond(bytes, position.origin, position.target)
     row = bytes[fork.address - targets.row_size(position.target)..fork.address]
     depth = position.depth + row.size
@@ -262,6 +261,8 @@ inline fn arrive(
     return
   }
 
+  var is_fetched = true
+  prefetch_beyond(bytes, position.origin, position.target, edit is_fetched)
   fork = fork_beyond(bytes, position.origin, position.target)
   bytes.prefetch(fork.address + read_ahead)
   row = targets.row_size(position.target)
