@@ -160,7 +160,7 @@ fn WordMap.between(self, low: [u8], take end: List<u8>?) -> Scan fails BadState 
     return scans.of_old(old_scans.begin_range(@bytes, @old_start(address), low, end))
   }
 
-  scans.begin_range(@graph(), low, end)
+  scans.begin_range(@graph(), @size, low, end)
 }
 
 inline fn WordMap.graph(self) -> Graph {

@@ -43,13 +43,15 @@ internal fn of_old(take scan: old_scans.Scan) -> Scan {
 
 internal fn begin(graph: Graph) -> Scan { Scan { walk: Walk(graph) } }
 
-// Scans the keys from `low` on, and stops before `end`.
-internal fn begin_range(graph: Graph, low: [u8], take end: List<u8>?) -> Scan fails BadState {
+// Scans the keys from `low` on, and stops before `end`. The map's size only says how much room to
+// make.
+internal fn begin_range(graph: Graph, map_size: Size, low: [u8], take end: List<u8>?) -> Scan
+    fails BadState {
   from graph
 
   var scan = begin(graph)
-  if end is not none { scan.batch_size = first_batch }
-  if scan.walk.narrow(low, end) { scan.low = copy low }
+  scan.batch_size = min(if end is none { first_open_batch } else { first_batch }, map_size + 1)
+  if scan.walk.narrow(low, end, scan.batch_size) { scan.low = copy low }
   scan.key.reserve(usual_key_size)
   scan
 }

@@ -85,7 +85,8 @@ pub inline fn Walk.is_past_end(self, key: [u8]) -> Bool {
 // Makes a new walk skip the keys before `low`, and stop before `end`. It follows `low` as far as
 // the forks have it, and keeps only the branches to later keys. Returns true if that leads to a
 // tail, whose key comes first and may be before `low`.
-pub simd fn Walk.narrow(edit self, low: [u8], take end: List<u8>?) -> Bool fails BadState {
+pub simd fn Walk.narrow(edit self, low: [u8], take end: List<u8>?, first_batch: Size) -> Bool
+    fails BadState {
   @start = none
   var common = off_the_end
   if take end is some(key) {
@@ -94,7 +95,7 @@ pub simd fn Walk.narrow(edit self, low: [u8], take end: List<u8>?) -> Bool fails
     @end.key = key
   }
 
-  @text = List.filled(low.size + spare_text + 64 * usual_text_per_key, u8(0))
+  @text = List.filled(low.size + spare_text + first_batch * usual_text_per_key, u8(0))
   @text[..low.size].copy_from(low)
   @branches = List.filled(usual_branches, blank_branch)
 
