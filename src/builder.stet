@@ -64,9 +64,9 @@ inline fn Builder.last_key(self) -> [u8] { @filling.text[@last_start..] }
 // Adds a key, which has to come after the last one in byte order. A refusal changes nothing, so the
 // caller can go on with the next key.
 pub fn Builder.add(edit self, key: [u8], number: u64) fails Refused {
-  tested claim fails == (old @size > 0 and not (old self).last_key().less(key))
-  tested claim if fails { identical(self, old self) }
-  tested claim if succeeds {
+  claim fails == (old @size > 0 and not (old self).last_key().less(key))
+  claim if fails { identical(self, old self) }
+  claim if succeeds {
     @size == old @size + 1 and @last_key() == key and @last_number == number
   }
 

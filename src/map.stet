@@ -101,7 +101,7 @@ pub fn WordMap.open(take bytes: List<u8>) -> WordMap fails Unreadable {
 
 // Returns the key's number, or none if the map doesn't have the key.
 pub fn WordMap.get(self, key: [u8]) -> u64? fails BadState {
-  tested claim never panics
+  claim never panics
   claim terminates
   claim never allocates
 
@@ -126,7 +126,7 @@ pub fn WordMap.scan(self) -> Scan {
 pub fn WordMap.range(self, low: Bound = :unbounded, high: Bound = :unbounded) -> Scan
     fails BadState {
   from self
-  tested claim never panics
+  claim never panics
   claim terminates
 
   end = match high {
@@ -145,7 +145,7 @@ pub fn WordMap.range(self, low: Bound = :unbounded, high: Bound = :unbounded) ->
 // Scans the keys that start with a prefix, including the prefix itself.
 pub fn WordMap.starting_with(self, prefix: [u8]) -> Scan fails BadState {
   from self
-  tested claim never panics
+  claim never panics
   claim terminates
 
   @between(prefix, scans.prefix_end(prefix))

@@ -27,7 +27,7 @@ type Run {
 
 inline fn Run.key(self, index: Int) -> [u8] { @text[@ends[index].text..@ends[index + 1].text] }
 
-fn Run.refill(edit self, edit tournament: Tournament, most: Size) {
+simd fn Run.refill(edit self, edit tournament: Tournament, most: Size) {
   @text.clear()
   @matches.clear()
   @ends.clear()
