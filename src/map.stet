@@ -27,6 +27,7 @@ const header_size = 8
 const footer_size = tails.margin
 const old_footer_size = 20
 const checksum_size = 4
+const large_list = 8 << 20
 
 // Why some bytes couldn't be opened as a map.
 pub type Unreadable = not_a_map | unknown_version(u8) | damaged
@@ -66,6 +67,9 @@ internal fn seal(take bytes: List<u8>, take pieces: List<u8>, size: Size, top: S
   bytes.append(pieces)
   for number in [u64(pieces_start), root, u64(size), top.amount] { bytes.put_le64(number) }
   bytes.put_le32(crc.crc32c(0, bytes))
+
+  // A large list's spare capacity is never touched, so it takes no memory, and a copy would.
+  if bytes.size < large_list { bytes.shrink_to_fit() }
   WordMap { bytes, size, old_root: none, pieces_start, root, root_amount: top.amount }
 }
 

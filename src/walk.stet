@@ -16,6 +16,9 @@ const spare_text = piece_room + 64
 // Forks are mostly read in the order that they were written, and are fetched this many bytes early.
 const read_ahead = 1024
 
+// The text only grows beyond this for a single key, so a batch of long keys is cut short.
+const enough_text = 32 * 1024
+
 const usual_branches = 12
 const usual_text_per_key = 48
 const off_the_end = -1
@@ -162,11 +165,14 @@ pub fn Walk.list_keys(edit self, most: Size) {
   require 1 <= most <= largest_batch
 
   @keys.grow_to(most, blank_key)
-  @progress = Progress { ..@progress, keys: 0, start: 0, end: @progress.end - @progress.start }
+  begun = @progress.end - @progress.start
+  if @progress.start > 0 { @text.copy_items(@progress.start, 0, begun) }
+  @progress = Progress { ..@progress, keys: 0, start: 0, end: begun }
   if @start is some((position, _)) { @progress.end = position.depth }
 
   while @progress.keys < most and not @has_ended() {
     if @progress.end + spare_text > @text.size {
+      if @progress.keys > 0 and @text.size >= enough_text { break }
       @text.grow_to(2 * (@progress.end + spare_text), 0)
     }
 

@@ -1,6 +1,8 @@
-import wordmap { Bound, Scan }
+import random
+import wordmap { Bound, Scan, WordMap }
 import ./samples {
-  Number, Word, built, built_either, random_pairs, scanned, spelled, text_pairs, word_pairs,
+  Number, Word, built, built_either, long_pairs, random_pairs, tampered, scanned, spelled,
+  text_pairs, word_pairs,
 }
 
 type Kind = unbounded | including | excluding
@@ -86,5 +88,43 @@ test "ranges of a larger map" {
     low = Bound.including(edges[i - 1].0)
     high = Bound.excluding(edges[i].0)
     expect scanned(map.range(low, high)) == pairs.filter(pair => is_inside(pair.0, low, high))
+  }
+}
+
+test "ranges whose bounds leave long keys at any point" {
+  pairs = long_pairs(7, 120, 90)
+  map = built(pairs)
+  var rng = random.new(2)
+  for _ in 0..400 {
+    first = rng.below(pairs.size)
+    last = min(first + rng.below(6), pairs.size - 1)
+    (low_key, high_key) = (near(pairs[first].0, edit rng), near(pairs[last].0, edit rng))
+    low = bound(Kind.all[rng.below(3)], low_key)
+    high = bound(Kind.all[rng.below(3)], high_key)
+    expect scanned(map.range(low, high)) == pairs.filter(pair => is_inside(pair.0, low, high))
+  }
+}
+
+// Returns some or all of a key, at times with one more byte.
+fn near(key: [u8], edit rng: random.Rng) -> List<u8> {
+  concat([key.first_items(rng.below(2 * key.size + 1)), rng.bytes(rng.below(2))])
+}
+
+test "whatever a forger changes, a range's keys rise and stay inside it" (
+  words: List<(Word, Number)>,
+  changes: List<(u16, u8)>,
+  a: Word,
+  b: Word,
+) {
+  map = WordMap.open(tampered(built_either(word_pairs(words)), changes))
+  (low, high) = (spelled(a), spelled(b))
+  var scan = map.range(:including(low), :excluding(high)) catch _ { return }
+  var last: List<u8>? = none
+  for _ in 0..1000 {
+    has_key = scan.advance() catch _ { return }
+    if not has_key { return }
+    expect low <= scan.key and scan.key < high
+    if last is some(key) { expect key < scan.key }
+    last = scan.key
   }
 }

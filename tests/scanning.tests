@@ -1,3 +1,4 @@
+import random
 import wordmap { BadState, WordMap }
 import ./samples {
   Number, Pair, Word, built, built_either, forged, forged_old, in_order, long_pairs, random_pairs,
@@ -72,6 +73,29 @@ test "whatever a forger changes, a scan's keys rise and agree with lookups" (
 
   // A few bytes can honestly hold more keys than could ever be listed.
   for _ in 0..1000 {
+    has_key = scan.advance() catch _ { return }
+    if not has_key { return }
+    if last is some(key) { expect key < scan.key }
+    expect map.get(scan.key) == scan.number
+    last = scan.key
+  }
+}
+
+test "so do those of larger maps, with long tails or an upper layer" (seed: u64) {
+  var rng = random.new(seed)
+  pairs = if rng.below(2) == 0 { long_pairs(seed, 12, 40) } else { random_pairs(seed, 300, 4, 3) }
+  good = built(pairs)
+  for _ in 0..20 {
+    changes = List.filled_by(3, _ => (u16(rng.below(1 << 16)), u8(rng.below(256) >> rng.below(6))))
+    map = WordMap.open(tampered(good, changes))
+    expect_rising(map, pairs[rng.below(pairs.size)].0)
+  }
+}
+
+fn expect_rising(map: WordMap, low: [u8]) {
+  var scan = map.range(:including(low)) catch _ { return }
+  var last: List<u8>? = none
+  for _ in 0..300 {
     has_key = scan.advance() catch _ { return }
     if not has_key { return }
     if last is some(key) { expect key < scan.key }
