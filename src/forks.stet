@@ -85,6 +85,9 @@ pub inline fn write(
   items: [Arrow],
   extremes: Extremes,
 ) -> (Size, Size) {
+  require start + room_for(items.size) <= bytes.size
+  require 0 <= row_size <= min(row_end, targets.max_fork_row), row_end + 16 <= text.size
+
   bytes[start] = row_mark | u8(row_size)
   bytes[start + 1..start + 17].copy_from(text[row_end - row_size..row_end - row_size + 16])
   address = start + row_size + Int(row_size > 0)

@@ -1,4 +1,6 @@
 fn written(start: Size, row: [u8], is_final: Bool, items: [Arrow]) -> List<u8> {
+  require row.size <= targets.max_fork_row
+
   var bytes = List.filled(start + room_for(items.size), u8(0xff))
   text = concat([row, [u8(0xee); 16]])
   (_, end) = write(edit bytes, start, text, row.size, row.size, is_final, items, Extremes.of(items))

@@ -42,6 +42,8 @@ inline fn Search.rehash(edit self, text: [u8]) {
 // Takes open searches as far as the pieces that are already stored. Each step waits for a slot and
 // then for a piece, so all the searches take theirs together, and their cache misses overlap.
 pub simd fn TailRegistry.match_known(self, text: [u8], edit searches: [Search]) {
+  require every search in searches { search.end <= text.size }
+
   var probes = List.filled_by(searches.size, search => Probe { search, address: 0 })
   for edit search in searches {
     search.rehash(text)
@@ -76,6 +78,8 @@ pub simd fn TailRegistry.match_known(self, text: [u8], edit searches: [Search]) 
 // Finishes searches that have been through `match_known`, so that each has its tail's target.
 // What's written doesn't depend on how many pieces were known then.
 pub simd fn TailRegistry.store(edit self, text: [u8], edit searches: [Search]) {
+  require every search in searches { search.end <= text.size }
+
   for search in searches.first_items(lookahead) { @table.prefetch(search.hash) }
   for i in 0..searches.size {
     ahead = searches[min(i + lookahead, searches.size - 1)]
