@@ -5,7 +5,6 @@
 // equal once the least amount is taken out. One that leads to near forks is usually written
 // directly after the latest of them, because that was new and so it had to be. Those are found by
 // looking there, and only the others go in the hash table.
-import hint
 import ./forks { Arrow, Extremes, Fork }
 import ./table { Table, mix }
 import ./tails
@@ -87,8 +86,6 @@ fn ForkRegistry.store_link(
   row_end: Int,
   target: u64,
 ) -> (Size, Int) {
-  hint.no_inline()
-
   items = [Arrow { label: text[row_end], amount: 0, target }]
   @store_one(text, row_start, row_end, false, items, Extremes.of(items), 0)
 }

@@ -9,7 +9,6 @@
 // is a small part of the map. In each, a fork comes just after those beyond it. So a lookup can
 // fetch the last few upper forks on its path together, and then all the lower ones. Forks that
 // behave alike have as many keys, so they're in the same layer.
-import hint
 import ./batch { Batch, above_root }
 import ./fork_registry { ForkRegistry, Stored }
 import ./forks { Arrow }
@@ -153,8 +152,6 @@ simd fn store_upper(
   fork: OpenFork,
   edit items: [Arrow],
 ) -> Stored {
-  hint.no_inline()
-
   for edit item in items { item.target = targets.crossed(item.target) }
   hash = fork_registry.hash_of(fork.is_final, items, forks.Extremes.of(items).least_amount)
   stored = upper.store(text, row_start, row_end, fork.is_final, items, hash, fork.upper_start)
@@ -163,8 +160,6 @@ simd fn store_upper(
 
 // Starts to fetch the slots for the keys two steps ahead, and the forks for those one step ahead.
 simd fn ForkStage.prefetch(self, batch: Batch, now: Int) {
-  hint.no_inline()
-
   var hashes = [u64(0); lookahead]
   far = list_hashes(batch, now + 2 * lookahead, edit hashes)
   for hash in hashes[..far] { @lower.prefetch_slot(hash) }

@@ -2,7 +2,6 @@
 //
 // Slots come in buckets of one cache line, which are searched whole, without a branch for each
 // slot. A bucket fills from its front, and then overflows into the next.
-import hint
 
 const bucket_size = 8
 const first_address_mask: u64 = (1 << 24) - 1
@@ -98,8 +97,6 @@ pub inline fn Table.fill(edit self, slot: Int, hash: u64, address: Size) {
 
 // Doubles the table if it's full, and gives up bits of each hash if this address needs them.
 fn Table.make_room(edit self, address: Size) {
-  hint.no_inline()
-
   old_mask = @address_mask
   while u64(address) > @address_mask { @address_mask = (@address_mask << 8) | 0xff }
   if @is_full() { @shift -= 1 }

@@ -1,5 +1,4 @@
 // Reads several scans as one, by a tournament between their keys.
-import hint
 import ./scan { Scan }
 import ./targets { BadState }
 
@@ -95,8 +94,6 @@ inline fn beats(scans: [Scan], a: Player, b: Player) -> Bool {
 }
 
 fn wins_tie(scans: [Scan], a: Int, b: Int) -> Bool {
-  hint.no_inline()
-
   if a == ended.source or b == ended.source { return a > b }
   scans[max(a, b)].key.less(scans[min(a, b)].key) == (a > b)
 }

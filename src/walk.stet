@@ -1,5 +1,4 @@
 // Goes through a map's forks in byte order, and lists the keys that it passes a batch at a time.
-import hint
 import ./forks { Arrows, Fork, add_amount }
 import ./graph { Graph, fork_beyond, prefetch_beyond }
 import ./tails { Tails }
@@ -152,8 +151,6 @@ inline fn End.cut(edit self, bytes: [u8], fork: Fork, depth: Size) -> Int {
 // Does the same for a fork whose row starts on the end's path. Returns none if the fork itself is
 // at the end or past it.
 simd fn End.cut_after_row(edit self, bytes: [u8], fork: Fork, position: Position) -> Int? {
-  hint.no_inline()
-
   row = bytes[fork.address - targets.row_size(position.target)..fork.address]
   rest = @key[position.depth..]
   if not row.less(rest) { return none }
