@@ -3,6 +3,7 @@
 // A tail is matched from its end. The state before a known one is either the next along the same
 // row, or the last of some other piece, and only those go in the hash table. What's left when
 // neither is there becomes a new piece.
+import ./digits
 import ./table { Table, mix }
 import ./tails
 import ./targets
@@ -11,13 +12,17 @@ import ./words
 // A slot is fetched this many searches before it's needed.
 const lookahead = 16
 
+// Packing a shorter row would save less than its wider targets cost.
+const shortest_packed = 9
+
 // The tail of the key at `index`, whose labels from `start` up to `end` are still to be put before
 // `target`. `hash` is that of the next piece that it needs.
 pub data Search { index: Int, start: Int, end: Int, target: u64, hash: u64 }
 
-// A search that's waiting for memory, and the likely address of its next piece.
-type Probe { search: Int, address: Int }
+// A search that's waiting for memory, and the table's entry for its likely next piece.
+type Probe { search: Int, entry: Int }
 
+// An entry in the table is twice a piece's address, plus 1 if the piece is packed.
 pub type TailRegistry { bytes: List<u8>, table: Table }
 
 pub fn TailRegistry.new() -> TailRegistry {
@@ -44,7 +49,7 @@ inline fn Search.rehash(edit self, text: [u8]) {
 pub simd fn TailRegistry.match_known(self, text: [u8], edit searches: [Search]) {
   require every search in searches { search.end <= text.size }
 
-  var probes = List.filled_by(searches.size, search => Probe { search, address: 0 })
+  var probes = List.filled_by(searches.size, search => Probe { search, entry: 0 })
   for edit search in searches {
     search.rehash(text)
     @table.prefetch(search.hash)
@@ -55,19 +60,19 @@ pub simd fn TailRegistry.match_known(self, text: [u8], edit searches: [Search]) 
     var found = 0
     for i in 0..count {
       search = probes[i].search
-      address = @table.guess(searches[search].hash)
-      @bytes.prefetch(address - 8)
-      @bytes.prefetch(address + 4)
-      probes[found] = Probe { search, address }
-      found += Int(address != 0)
+      entry = @table.guess(searches[search].hash)
+      @bytes.prefetch((entry >> 1) - 8)
+      @bytes.prefetch((entry >> 1) + 4)
+      probes[found] = Probe { search, entry }
+      found += Int(entry != 0)
     }
 
     count = 0
     for i in 0..found {
       probe = probes[i]
       edit search = searches[probe.search]
-      if not @continues(text, search, probe.address) { continue }
-      @follow_row(text, edit search, probe.address)
+      if not @continues(text, search, probe.entry) { continue }
+      @follow_row(text, edit search, probe.entry)
       @table.prefetch(search.hash * u64(Int(search.is_open())))
       probes[count] = probe
       count += Int(search.is_open())
@@ -91,39 +96,50 @@ pub simd fn TailRegistry.store(edit self, text: [u8], edit searches: [Search]) {
 
 inline fn TailRegistry.finish(edit self, text: [u8], edit search: Search) {
   while search.is_open() {
-    slot = @table.find(search.hash, address => @continues(text, search, address))
+    slot = @table.find(search.hash, entry => @continues(text, search, entry))
     if @table.address(slot) != 0 {
       @follow_row(text, edit search, @table.address(slot))
       continue
     }
 
     size = min(search.end - search.start, targets.max_piece)
-    @bytes.extend(text[search.end - size..search.end])
+    row = text[search.end - size..search.end]
+    is_packed = size >= shortest_packed and digits.can_pack(row)
+    if is_packed { digits.pack(edit @bytes, text, search.end, size) } else { @bytes.extend(row) }
     address = @bytes.size
     (link, width) = tails.link(search.target)
     @bytes.put_le64(link)
     @bytes.truncate(address + width)
-    @table.fill(slot, search.hash, address)
+    @table.fill(slot, search.hash, 2 * address + Int(is_packed))
     search.end -= size
-    search.target = targets.piece(address, size)
+    search.target = targets.piece(address, size, is_packed)
     if search.is_open() { search.rehash(text) }
   }
 }
 
-// Whether the piece at this address ends with the search's next label, and leads to its target.
-inline fn TailRegistry.continues(self, text: [u8], search: Search, address: Int) -> Bool {
+// Whether this entry's piece ends with the search's next label, and leads to its target.
+inline fn TailRegistry.continues(self, text: [u8], search: Search, entry: Int) -> Bool {
+  address = entry >> 1
+  last = @bytes[address - 1]
+  label = if (entry & 1) == 1 { digits.second_in(last) } else { last }
   (link, width) = tails.link(search.target)
   address + width <= @bytes.size
     and words.number_before(@bytes, address + width, width) == link
-    and @bytes[address - 1] == text[search.end - 1]
+    and label == text[search.end - 1]
 }
 
 // Goes back along a piece's row while its labels are the search's. That can run into the bytes
 // before the row, which does no harm, since a target may take any bytes as its labels.
-inline fn TailRegistry.follow_row(self, text: [u8], edit search: Search, address: Int) {
-  most = min(min(search.end - search.start, address - tails.lead), targets.max_piece)
-  size = words.common_suffix(text, search.end, @bytes, address, most)
+inline fn TailRegistry.follow_row(self, text: [u8], edit search: Search, entry: Int) {
+  (address, is_packed) = (entry >> 1, (entry & 1) == 1)
+  most = min(search.end - search.start, targets.max_piece)
+  size = if is_packed {
+    digits.common_suffix(text, search.end, @bytes, address, min(most, 2 * (address - tails.lead)))
+  } else {
+    words.common_suffix(text, search.end, @bytes, address, min(most, address - tails.lead))
+  }
+
   search.end -= size
-  search.target = targets.piece(address, size)
+  search.target = targets.piece(address, size, is_packed)
   search.rehash(text)
 }

@@ -59,6 +59,21 @@ test "so do many that end alike, and those longer than a piece" {
   }))
 }
 
+test "so do tails of hex digits, whose rows take half the room" {
+  expect stored([copy "0123456789abcdef0123".bytes], 1).1.size == tails.lead + 8 + 5
+
+  var rng = random.new(1)
+  letters = each("0", "0f", "0123456789abcdefg")
+  longest = each(30, 600)
+  expect_stored_once(List.filled_by(100, _ => {
+    List.filled_by(rng.below(longest), _ => letters[rng.below(letters.size)])
+  }))
+}
+
+test "a packed piece is matched when only its short link follows it" {
+  expect_stored_once([List.filled(300, u8('0'))])
+}
+
 // Hashes seldom collide, so a loose comparison could go unnoticed in whole maps.
 test "pieces that differ in one part aren't mistaken for each other" {
   text = "        walking"
@@ -66,7 +81,17 @@ test "pieces that differ in one part aren't mistaken for each other" {
   search = searches[0]
   registry.match_known(text, edit searches)
   registry.store(text, edit searches)
-  expect registry.continues(text, search, 11)
-  expect not registry.continues("        wasking", search, 11)
-  expect not registry.continues(text, Search(0, "        walkinG", 8, 15), 11)
+  expect registry.continues(text, search, 2 * 11)
+  expect not registry.continues("        wasking", search, 2 * 11)
+  expect not registry.continues(text, Search(0, "        walkinG", 8, 15), 2 * 11)
+}
+
+test "nor are packed pieces" {
+  text = "        123456789tail"
+  var registry = TailRegistry(), searches = [Search(0, text, 8, 21)]
+  search = searches[0]
+  registry.match_known(text, edit searches)
+  registry.store(text, edit searches)
+  expect registry.continues(text, search, 2 * 13 + 1)
+  expect not registry.continues("        123456788tail", search, 2 * 13 + 1)
 }

@@ -3,6 +3,10 @@
 // A piece is a row of labels and then a link, which holds the target that the last label leads to.
 // That's a short tail or an earlier piece. A piece's address is where its link starts, counted from
 // the start of the pieces. A link is little-endian, with its own width - 1 in its three low bits.
+//
+// A long row of lowercase hex digits is *packed* into half as many bytes (see digits.stet). Every
+// target along such a row is a long piece's, whatever its size.
+import ./digits
 import ./targets { BadState }
 import ./words
 
@@ -24,7 +28,8 @@ pub inline fn link(target: u64) -> (u64, words.Width) {
 // Whether a piece is inside the map, and before the piece at `after`. So a tail has to end.
 pub inline fn Tails.has_piece(self, target: u64, after: Int) -> Bool {
   address = targets.piece_address(target)
-  targets.piece_size(target) <= address and address < after and address + margin <= @bytes.size
+  most = if targets.is_packed_piece(target) { 2 * address } else { address }
+  targets.piece_size(target) <= most and address < after and address + margin <= @bytes.size
 }
 
 // Returns the target that comes after the piece at this address.
@@ -42,11 +47,15 @@ pub inline fn Tails.spells(self, tail: u64, key: [u8], start: Int) -> Bool fails
     if not @has_piece(target, address) { fail @bad_piece(target) }
     address = targets.piece_address(target)
     size = targets.piece_size(target)
-    target = @linked(address)
-    if size > key.size - at or @bytes[address - size..address] != key[at..at + size] {
+    if size > key.size - at { return false }
+    next = @linked(address)
+    if targets.is_packed_piece(target) {
+      if not digits.end_with(@bytes, address, key[at..at + size]) { return false }
+    } else if @bytes[address - size..address] != key[at..at + size] {
       return false
     }
 
+    target = next
     at += size
   }
 
@@ -73,6 +82,11 @@ pub inline fn Tails.copy_piece(self, target: u64, edit text: [u8], at: Int) -> u
   next = @linked(address)
   if targets.is_piece(next) & (targets.piece_address(next) >= address) { return none }
 
+  if targets.is_packed_piece(target) {
+    digits.unpack(@bytes, address, size, edit text[at..])
+    return next
+  }
+
   labels = @bytes[address - size..]
   second = max(size - 32, 0)
   text[at..at + 32].copy_from(labels[..32])
@@ -86,7 +100,16 @@ pub fn Tails.spell(self, tail: u64, edit key: List<u8>) fails BadState {
   while targets.is_piece(target) {
     if not @has_piece(target, address) { fail @bad_piece(target) }
     address = targets.piece_address(target)
-    key.extend(@bytes[address - targets.piece_size(target)..address])
+    size = targets.piece_size(target)
+    if targets.is_packed_piece(target) {
+      start = key.size
+      key.grow_by(size + 7, 0)
+      digits.unpack(@bytes, address, size, edit key[start..])
+      key.truncate(start + size)
+    } else {
+      key.extend(@bytes[address - size..address])
+    }
+
     target = @linked(address)
   }
 

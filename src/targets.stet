@@ -4,7 +4,7 @@
 //   0  A short tail    3 bits of size, and then the labels themselves
 //   1  A fork's row    1 bit that says it's far, 4 bits of size, 3 of reach, and the fork's address
 //   2  A piece         3 bits of size - 1, and the piece's address
-//   3  A long piece    8 bits of size - 1, and the piece's address
+//   3  A long piece    8 bits of size - 1, 1 that says it's packed, and the piece's address
 //
 // A tail is a state from which only one key goes on. A short one would take more room as an address
 // than it does spelled out, so it isn't stored at all. Longer tails are in pieces (see tails.stet).
@@ -29,6 +29,7 @@ pub const fork_address_shift = 10
 pub const reach_step = 512
 pub const out_of_reach = 7
 const far_bit: u64 = 4
+const packed_bits: u64 = (1 << 10) | 3
 const reach_bits: u64 = 7 << 7
 
 // The tail that has no labels, where a key ends.
@@ -54,14 +55,17 @@ pub inline fn short_labels(target: u64) -> u64 { words.low_bytes(target >> 5, sh
 
 pub inline fn is_piece(target: u64) -> Bool { (target & 2) != 0 }
 
-pub inline fn piece(address: Size, size: Int) -> u64 {
+pub inline fn piece(address: Size, size: Int, is_packed: Bool) -> u64 {
   require 1 <= size <= max_piece
 
-  is_long = Int(size > 8)
-  (u64(address) <<% (5 + 5 * is_long)) | u64(((size - 1) << 2) | 2 | is_long)
+  is_long = Int((size > 8) | is_packed)
+  fields = (Int(is_packed) << 10) | ((size - 1) << 2) | 2 | is_long
+  (u64(address) <<% (5 + 6 * is_long)) | u64(fields)
 }
 
-pub inline fn piece_address(target: u64) -> Int { Int(target >> (5 + 5 * Int(target & 1))) }
+pub inline fn is_packed_piece(target: u64) -> Bool { (target & packed_bits) == packed_bits }
+
+pub inline fn piece_address(target: u64) -> Int { Int(target >> (5 + 6 * Int(target & 1))) }
 
 pub inline fn piece_size(target: u64) -> Int { 1 + Int((target >> 2) & (7 + 248 * (target & 1))) }
 

@@ -6,7 +6,7 @@ const header_size = 8
 const footer_size = 36
 
 // `left` counts the labels of a row that are still to come. Addresses are offsets in the whole map.
-type State = short(List<u8>) | piece(Along) | fork(Along)
+type State = short(List<u8>) | piece(Along) | packed(Along) | fork(Along)
 data Along { address: Int, left: Int }
 
 data Arrow { label: u8, amount: u64, target: State }
@@ -38,7 +38,10 @@ fn Reader.state(self, target: u64, origin: Int) -> State {
       :fork(Along { address, left: fields / 2 % 16 })
     }
     2 => :piece(Along { address: @pieces_start + fields / 8, left: fields % 8 + 1 })
-    else => :piece(Along { address: @pieces_start + fields / 256, left: fields % 256 + 1 })
+    else => {
+      along = Along { address: @pieces_start + fields / 512, left: fields % 256 + 1 }
+      if fields / 256 % 2 == 1 { :packed(along) } else { :piece(along) }
+    }
   }
 }
 
@@ -81,13 +84,24 @@ fn Reader.parts(edit self, state: State) -> (u64?, List<Arrow>) {
       @used.add(address - left)
       step(@bytes[address - left], :piece(Along { address, left: left - 1 }))
     }
-    :piece(Along { address, .. }) => {
-      var fields = Forward { bytes: @bytes, at: address }
-      link = fields.number(Int(@bytes[address] % 8) + 1)
-      for at in address - 1..fields.at { @used.add(at) }
-      step(@bytes[address - 1], @state(link / 8, 0))
+    :piece(Along { address, .. }) => step(@bytes[address - 1], @linked(address))
+    :packed(Along { address, left }) => {
+      at = address - left.ceil_div(2)
+      @used.add(at)
+      value = if left % 2 == 1 { @bytes[at] / 16 } else { @bytes[at] % 16 }
+      label = Int(value).hex(1)[0]
+      if left == 1 { return step(label, @linked(address)) }
+      step(label, :packed(Along { address, left: left - 1 }))
     }
   }
+}
+
+// Returns the state that comes after a piece's last label.
+fn Reader.linked(edit self, address: Int) -> State {
+  var fields = Forward { bytes: @bytes, at: address }
+  link = fields.number(Int(@bytes[address] % 8) + 1)
+  for at in address - 1..fields.at { @used.add(at) }
+  @state(link / 8, 0)
 }
 
 // Returns the rest of each key that passes through a state, with what the path adds from there on.

@@ -1,7 +1,7 @@
 import random
 import wordmap { Bound, Scan, WordMap }
 import ./samples {
-  Number, Word, built, built_either, long_pairs, random_pairs, tampered, scanned, spelled,
+  Number, Word, built, built_either, either_long_pairs, random_pairs, tampered, scanned, spelled,
   text_pairs, word_pairs,
 }
 
@@ -92,7 +92,7 @@ test "ranges of a larger map" {
 }
 
 test "ranges whose bounds leave long keys at any point" {
-  pairs = long_pairs(7, 120, 90)
+  pairs = either_long_pairs(7, 120, 90)
   map = built(pairs)
   var rng = random.new(2)
   for _ in 0..400 {

@@ -63,6 +63,17 @@ pub fn long_pairs(seed: u64, count: Size, longest: Size) -> List<Pair> {
   in_order(pairs)
 }
 
+// The same with hex digits for nearly all the bytes, so that some rows are packed and some aren't.
+pub fn hex_pairs(seed: u64, count: Size, longest: Size) -> List<Pair> {
+  in_order(long_pairs(seed, count, longest).map(((key, number)) => {
+    (key.map(byte => if byte == 0 { byte } else { "0123456789abcdef"[Int(byte % 16)] }), number)
+  }))
+}
+
+pub fn either_long_pairs(seed: u64, count: Size, longest: Size) -> List<Pair> {
+  if each(true, false) { long_pairs(seed, count, longest) } else { hex_pairs(seed, count, longest) }
+}
+
 pub fn built(pairs: [Pair]) -> WordMap {
   var builder = Builder()
   for (key, number) in pairs { builder.add(key, number) }

@@ -1,8 +1,8 @@
 import random
 import wordmap { BadState, WordMap }
 import ./samples {
-  Number, Pair, Word, built, built_either, forged, forged_old, in_order, long_pairs, random_pairs,
-  scanned, tampered, text_pairs, word_pairs,
+  Number, Pair, Word, built, built_either, either_long_pairs, forged, forged_old, hex_pairs,
+  in_order, long_pairs, random_pairs, scanned, tampered, text_pairs, word_pairs,
 }
 
 test "a scan moves through the keys, and then stays at its end" {
@@ -26,8 +26,10 @@ test "a scan gives back a larger map" {
 }
 
 test "a scan gives back keys whose tails are long, or in many pieces" {
-  pairs = long_pairs(8, 300, each(40, 130, 700))
-  expect scanned(built(pairs).scan()) == pairs
+  pairs = either_long_pairs(8, 300, each(40, 130, 700))
+  map = built(pairs)
+  expect scanned(map.scan()) == pairs
+  for (key, number) in pairs { expect map.get(key) == number }
 }
 
 test "a scan can go very deep" {
@@ -83,7 +85,12 @@ test "whatever a forger changes, a scan's keys rise and agree with lookups" (
 
 test "so do those of larger maps, with long tails or an upper layer" (seed: u64) {
   var rng = random.new(seed)
-  pairs = if rng.below(2) == 0 { long_pairs(seed, 12, 40) } else { random_pairs(seed, 300, 4, 3) }
+  pairs = match rng.below(3) {
+    0 => long_pairs(seed, 12, 40)
+    1 => hex_pairs(seed, 12, 40)
+    else => random_pairs(seed, 300, 4, 3)
+  }
+
   good = built(pairs)
   for _ in 0..20 {
     changes = List.filled_by(3, _ => (u16(rng.below(1 << 16)), u8(rng.below(256) >> rng.below(6))))

@@ -1,5 +1,7 @@
 import ./plain_reader
-import ./samples { Number, Pair, Word, built, long_pairs, random_pairs, text_pairs, word_pairs }
+import ./samples {
+  Number, Pair, Word, built, either_long_pairs, random_pairs, scanned, text_pairs, word_pairs,
+}
 
 // Takes out the amount that the pairs share. Behaviors that differ only by that count as alike.
 fn without_least(pairs: [Pair]) -> List<Pair> {
@@ -58,8 +60,18 @@ test "the same holds of larger maps" {
 }
 
 test "the same holds where rows and tails are longer than can be stored in one part" {
-  expect_exact_and_minimal(long_pairs(9, each(3, 40), 60))
-  expect_exact_and_minimal(long_pairs(9, 4, 300))
+  (count, longest) = each((3, 60), (40, 60), (4, 300))
+  expect_exact_and_minimal(either_long_pairs(9, count, longest))
+}
+
+test "the same holds where a tail runs on into the digits before a packed row" {
+  row = each("123456789abcd", "0123456789abcd")
+  var pairs = text_pairs([("p{"f".repeat(20)}", 0), ("q{row}", 0)])
+  for i in 0..256 { pairs.push((concat(["r", [u8(i)], i.hex(2), row]), 0)) }
+  expect_exact_and_minimal(pairs)
+
+  map = built(pairs)
+  expect scanned(map.scan()) == pairs and pairs.all(pair => map.has(pair.0))
 }
 
 test "the same holds where forks with many keys repeat, on both sides of each layer's limit" {
