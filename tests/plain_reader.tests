@@ -26,6 +26,7 @@ type Reader {
   bytes: [u8],
   pieces_start: Int,
   behaviors: Map<State, List<Pair>> = Map(),
+  entered: Set<State> = Set(),
   used: Set<Int> = Set(),
 }
 
@@ -107,6 +108,10 @@ fn Reader.linked(edit self, address: Int) -> State {
 // Returns the rest of each key that passes through a state, with what the path adds from there on.
 fn Reader.behavior(edit self, state: State) -> List<Pair> {
   if @behaviors.get(state) is some(known) { return copy known }
+
+  // No path comes back to a state that it has passed.
+  expect not @entered.has(state)
+  @entered.add(state)
 
   (ending, arrows) = @parts(state)
   var pairs = List<Pair>()
