@@ -5,6 +5,8 @@
   a function that sees every map's number for the key.
 - Is a repeated key "out of order"? It's refused too, with a failure of its own, and the first
   number stays.
+- How much size is speed worth? Time comes first, so a map of version 2 is about 4% larger than one
+  of version 1, and is read about twice as fast.
 
 ## Rules that must always hold
 1. A key gives back exactly the number that it went in with, and a key that never went in gives
@@ -18,7 +20,8 @@
 ## Other rules
 - A key is any bytes, of any length, including none. A number is any u64, and numbers needn't rise
   with the keys.
-- The same keys and numbers always give the same bytes, whether they were built or merged.
+- The same keys and numbers always give the same bytes, whether they were built or merged, and on
+  any number of cores.
 - A range whose bounds cross is empty, and isn't a failure.
 - A scan or a union that has ended stays ended, and one that has failed goes on failing.
 - A union or a merge reads each scan from its next key, so keys that were already read are left out.

@@ -43,28 +43,38 @@ fn main() {
 
 Bytes that were forged to have a good checksum can make a lookup, a scan or a merge fail with `BadState`. A few hundred of them can also hold more keys than could ever be listed, whatever `size` says, so limit how much you scan of a map that you don't trust.
 
-demo/main.stet is a longer example. The format is described at the top of src/map.stet and src/states.stet.
+demo/main.stet is a longer example. The format is described at the top of src/map.stet, and of the files that it names.
+
+Maps are written in version 2 of the format. Those that were saved in version 1 still open, but are slower to read. To bring one up to date, merge its scan alone.
 
 ## Size and speed
-These are from bench/main.stet, on one core of a 2.1 GHz Xeon, with numbers that rise as file offsets do. Each figure is for one key, and the size includes its number.
+These are from bench/main.stet, as the best of four runs on a 2.1 GHz Xeon with four cores. Its 10 million terms take 222 MB as plain text. They're words, pairs of words, URLs and hex ids, and their numbers rise as file offsets do. The map takes 155 MB, or 15.5 bytes for a term and its number.
 
-| Keys | Size | Build | Random lookup | Scan | Merge of 8 maps |
-|-|-:|-:|-:|-:|-:|
-| 7.3 million made-up words, of 12 bytes on average | 5.8 bytes | 130 ns | 480 ns | 47 ns | 320 ns |
-| 10 million random ids, of 15 bytes | 13.2 bytes | 480 ns | 640 ns | 140 ns | 680 ns |
+| Job | Time | For each |
+|-|-:|-:|
+| Build the map | 0.80 s | 80 ns |
+| Save it, read it and open it | 0.16 s | |
+| 5 million lookups in no order | 1.88 s | 380 ns |
+| Half a million scans of some tens of keys | 1.22 s | 2.4 µs |
+| Scan the whole map | 0.44 s | 44 ns |
+| Merge 8 overlapping maps | 1.04 s | 104 ns |
 
-A builder holds the map so far, and an index of its states that takes up to 22 bytes a key and an eighth of the map's size. A merge adds just one key's path from each scan.
+A build or a merge uses several cores, and takes about twice as long on one. `choose` always runs on the caller's thread.
+
+A builder holds the map so far and an index of its states, and that build peaks at 234 MB. A scan reads up to 256 keys ahead. A merge holds a builder, its scans and two runs of up to 8,192 keys.
 
 ## What's proved
 - `add` refuses a key exactly when it doesn't come after the last one that was accepted, and a refusal leaves the builder exactly as it was.
-- No bytes can make `open`, `get`, `range`, `starting_with` or a scan's `advance` panic or loop forever.
-- Whatever the bytes are, each key that a scan advances to comes after the one before it, so none comes twice.
+- No bytes can make `open`, `get`, `range` or `starting_with` panic or loop forever.
+- For maps of version 1 only, no bytes can make the search for a scan's next key panic or loop forever, and each key that it finds comes after the one before it. Handing that key to the caller is only tested.
 
 ## What's only tested
 - A key's amounts add up to its number, and other keys find nothing. Lookups are compared with a plain list, and paths are added up by a second reader that shares no code with the package.
 - No two stored states behave alike. The stored states are compared with the fewest that the keys need, on generated maps and on every map of some short keys. test/millions.stet checks that a second copy of a million endings adds no state.
-- A scan gives all the keys in its range, and no others.
+- A scan gives all the keys in its range and no others, in byte order, once each.
+- A scan's `advance` doesn't panic or hang on a forged map, and its keys still rise and stay inside its range.
+- Lookups and scans of the benchmark's terms agree with those of version 1, whose plain builder is kept in src/version1.
 - Unions and merges give the right keys and numbers, and a union's keys rise even if its maps are forged.
 - `open` accepts what was built, and refuses a map that's cut short or has a changed bit.
 
-The builder and unions keep run-time checks on their indexes and sums.
+The builder, scans and unions keep run-time checks on their indexes and sums.
