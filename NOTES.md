@@ -5,8 +5,11 @@
   a function that sees every map's number for the key.
 - Is a repeated key "out of order"? It's refused too, with a failure of its own, and the first
   number stays.
-- How much size is speed worth? Time comes first, so a map of version 2 is about 4% larger than one
-  of version 1, and is read about twice as fast.
+- How much size is speed worth? Time comes first, so a map of version 2 is larger than one of
+  version 1, by an amount that depends on its keys. On the benchmark's made-up terms it's 4% larger,
+  and is read about twice as fast. On real text the owner measured about a quarter more: 22.5 MB
+  against 17.9 MB (26%) for 2.57 million words and word pairs, and 72.5 MB against 59.1 MB (23%) for
+  3 million URLs made from such words. Is the speed worth that much?
 
 ## Rules that must always hold
 1. A key gives back exactly the number that it went in with, and a key that never went in gives
