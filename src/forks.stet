@@ -124,6 +124,8 @@ pub inline fn write(
 
 // Reads the fork at an address, if it's inside the map.
 pub inline fn Fork.at(bytes: [u8], address: Int) -> Fork fails BadState {
+  claim if succeeds { result.address == address and result.is_inside(bytes) }
+
   if address < first_address or address > bytes.size - margin { fail BadState { address } }
 
   shape = bytes[address]
@@ -142,6 +144,11 @@ pub inline fn Fork.at(bytes: [u8], address: Int) -> Fork fails BadState {
 
   if fork.end() > bytes.size - margin { fail BadState { address } }
   fork
+}
+
+pub spec fn Fork.is_inside(self, bytes: [u8]) -> Bool {
+  last_target_at = @first_target_at + (@count - 1) * (@target_width + @amount_width)
+  @address + 2 + @count <= @first_target_at <= last_target_at <= bytes.size - margin
 }
 
 pub inline fn Fork.end(self) -> Int { @target_at(@count - 1) + @target_width }
@@ -190,8 +197,15 @@ pub inline fn Fork.find(self, bytes: [u8], label: u8) -> Int? {
 
 // Returns how many arrows come before the first whose label is at least this one.
 pub inline fn Fork.count_below(self, bytes: [u8], label: u8) -> Int {
+  claim 0 <= result <= @count and @address + 2 + result <= bytes.size
+  claim every at in @address + 2..@address + 2 + result { bytes[at] < label }
+  claim result == @count or (bytes.get(@address + 2 + result) is some(found) and found >= label)
+
   var first = 0
   loop {
+    invariant 0 <= first < @count and (first == 0 or @address + 2 + first <= bytes.size)
+    invariant every at in @address + 2..@address + 2 + first { bytes[at] < label }
+
     labels = bytes[@address + 2 + first..@address + 34 + first]
     index = first + masks.bitmask_x32(k => labels[k] >= label).trailing_zeros()
     first += 32
@@ -226,6 +240,8 @@ pub const no_arrows = Arrows {
 
 // Returns the arrows from `first` up to `end`.
 pub inline fn Fork.arrows(self, bytes: [u8], first: Int, end: Int) -> Arrows {
+  claim if 0 <= first < end <= @count and @is_inside(bytes) { result.has_next(bytes) }
+
   Arrows {
     address: @address,
     label_at: @address + 2 + first,
@@ -239,6 +255,20 @@ pub inline fn Fork.arrows(self, bytes: [u8], first: Int, end: Int) -> Arrows {
 }
 
 pub inline fn Arrows.is_empty(self) -> Bool { @label_at == @labels_end }
+
+// Whether there's an arrow left, and all that are left can be read from these bytes.
+pub spec fn Arrows.has_next(self, bytes: [u8]) -> Bool {
+  last_target_at = @target_at + (@labels_end - @label_at - 1) * (@target_width + @amount_width)
+  0 <= @label_at < @labels_end <= bytes.size
+    and 0 <= @target_at <= last_target_at <= bytes.size - 16
+}
+
+// Whether the labels that are left are all below this one, except that the last may equal it.
+pub spec fn Arrows.stop_by(self, bytes: [u8], label: u8) -> Bool {
+  0 <= @label_at < @labels_end <= bytes.size
+    and bytes[@labels_end - 1] <= label
+    and every at in @label_at..@labels_end - 1 { bytes[at] < label }
+}
 
 // Returns the next arrow, with its target as it's stored.
 pub inline fn Arrows.next(edit self, bytes: [u8]) -> Arrow fails BadState {

@@ -8,6 +8,7 @@ pub const fork_lines = 5
 
 // `root` is stored as if by a fork at `pieces_start`.
 pub data Graph { bytes: [u8], pieces_start: Size, root: u64, root_amount: u64 }
+  where pieces_start <= bytes.size
 
 pub inline fn Graph.tails(self) -> Tails {
   Tails { bytes: @bytes[@pieces_start..], start: @pieces_start }

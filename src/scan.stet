@@ -34,6 +34,8 @@ pub type Scan {
   // A map of version 1 is read by this, and has a walk with no keys.
   old_scan: Box<old_scans.Scan>? = none,
 }
+  claim 0 <= @next_key <= @walk.count() and @plain_end <= @walk.count()
+  claim 1 <= @batch_size <= largest_batch
 
 internal fn empty() -> Scan { Scan { walk: Walk.empty() } }
 
@@ -49,9 +51,9 @@ internal fn begin_range(graph: Graph, map_size: Size, low: [u8], take end: List<
     fails BadState {
   from graph
 
-  var scan = begin(graph)
-  scan.batch_size = min(if end is none { first_open_batch } else { first_batch }, map_size + 1)
-  if scan.walk.narrow(low, end, scan.batch_size) { scan.low = copy low }
+  batch_size = min(if end is none { first_open_batch } else { first_batch }, map_size + 1)
+  var scan = Scan { walk: Walk.between(graph, low, end, batch_size), batch_size }
+  if scan.walk.starts_at_tail() { scan.low = copy low }
   scan.key.reserve(usual_key_size)
   scan
 }
@@ -70,6 +72,9 @@ internal fn prefix_end(prefix: [u8]) -> List<u8>? {
 // Moves to the next key, or returns false if there's none. Once it has failed it always does, so
 // that a scan never seems complete with keys missing.
 pub inline fn Scan.advance(edit self) -> Bool fails BadState {
+  claim never panics
+  claim terminates
+
   if @next_key < @plain_end and not targets.is_piece(@walk.keys[@next_key].tail) {
     tails.spell_short(@take_listed(), edit @key)
     return true
@@ -89,6 +94,8 @@ internal inline fn Scan.first_words(edit self) -> (u64, u64) {
 
 // Moves to the next listed key, all but its tail, which it returns.
 inline fn Scan.take_listed(edit self) -> u64 {
+  proved require @next_key < @walk.count()
+
   listed = @walk.keys[@next_key]
   @next_key += 1
   @number = listed.number
@@ -123,6 +130,8 @@ fn Scan.advance_with_care(edit self) -> Bool fails BadState {
 
 inline fn Scan.find_next(edit self) -> Bool fails BadState {
   loop {
+    decreases (Int(@low is not none), Int(@next_key == @walk.count() and not @walk.has_ended()))
+
     if @next_key == @walk.count() {
       if @walk.failure is some(failure) { fail failure }
       if @walk.has_ended() { return false }

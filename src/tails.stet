@@ -96,6 +96,9 @@ pub inline fn Tails.copy_piece(self, target: u64, edit text: [u8], at: Int) -> u
 
 // Appends a tail's labels to a key.
 pub fn Tails.spell(self, tail: u64, edit key: List<u8>) fails BadState {
+  claim never panics
+  claim terminates
+
   var target = tail, address = @bytes.size
   while targets.is_piece(target) {
     if not @has_piece(target, address) { fail @bad_piece(target) }

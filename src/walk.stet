@@ -4,6 +4,8 @@ import ./graph { Graph, fork_beyond, prefetch_beyond }
 import ./tails { Tails }
 import ./targets { BadState }
 
+part proofs/walk
+
 pub const largest_batch = 256
 
 // A key whose tail is in pieces gets this much more of the text, and can fill all but 32 bytes.
@@ -45,7 +47,7 @@ type Progress {
 
 // The walk stops before `key`. The forks on that key's path have their later arrows cut off, and
 // `depth` is that of the deepest which has been entered.
-type End { key: List<u8>, depth: Int }
+type End { key: List<u8>, depth: Int } where depth < key.size
 
 pub type Walk {
   pub readonly graph: Graph,
@@ -60,6 +62,11 @@ pub type Walk {
   start: (Position, Bool)?,
   end: End = End { key: [], depth: off_the_end },
 }
+  claim @progress.fits(@keys, @text.size)
+  claim are_usable(@graph.bytes, @end, @branches, @progress.deepest)
+  claim if @start is some((position, is_on_end)) {
+    position.is_usable(is_on_end, @end, @progress.deepest)
+  }
 
 const blank_key = Listed { shared: 0, start: 0, end: 0, tail: 0, number: 0 }
 const blank_branch = Branch { arrows: forks.no_arrows, depth: 0, sum: 0 }
@@ -84,61 +91,77 @@ pub inline fn Walk.is_past_end(self, key: [u8]) -> Bool {
   not @end.key.is_empty() and not key.less(@end.key)
 }
 
-// Makes a new walk skip the keys before `low`, and stop before `end`. It follows `low` as far as
-// the forks have it, and keeps only the branches to later keys. Returns true if that leads to a
-// tail, whose key comes first and may be before `low`.
-pub simd fn Walk.narrow(edit self, low: [u8], take end: List<u8>?, first_batch: Size) -> Bool
+// Whether the walk begins at a tail, whose key comes first and may be before the walk's range.
+pub inline fn Walk.starts_at_tail(self) -> Bool {
+  @start is some((position, _)) and not targets.is_fork(position.target)
+}
+
+// Makes a walk that skips the keys before `low`, and stops before `high`. It follows `low` as far
+// as the forks have it, and keeps only the branches to later keys.
+pub simd fn Walk.between(graph: Graph, low: [u8], take high: List<u8>?, first_batch: Size) -> Walk
     fails BadState {
-  @start = none
-  var common = off_the_end
-  if take end is some(key) {
-    if not low.less(key) { return false }
+  from graph
+  require first_batch <= largest_batch
+  claim never panics
+  claim terminates
+  claim if succeeds { result.count() == 0 }
+
+  var end = End { key: [], depth: off_the_end }, common = off_the_end
+  if take high is some(key) {
+    if not low.less(key) { return Walk.empty() }
     common = low.common_prefix(key).size
-    @end.key = key
+    end = End { key, depth: off_the_end }
   }
 
-  @text = List.filled(low.size + spare_text + first_batch * usual_text_per_key, u8(0))
-  @text[..low.size].copy_from(low)
-  @branches = List.filled(usual_branches, blank_branch)
+  var text = List.filled(low.size + spare_text + first_batch * usual_text_per_key, u8(0))
+  text[..low.size].copy_from(low)
+  var branches = List.filled(usual_branches, blank_branch), deepest = 0
 
-  bytes = @graph.bytes
-  var position = root_of(@graph), is_fetched = false
+  bytes = graph.bytes
+  var position = root_of(graph), is_fetched = false, is_passed = false
   while targets.is_fork(position.target) {
+    decreases position.origin
+    invariant not is_passed and position.depth <= low.size and common < end.key.size
+    invariant deepest < branches.size and branches[deepest].depth <= position.depth
+    invariant are_usable(bytes, end, branches, deepest)
+    invariant position.is_usable(position.depth <= common, end, deepest)
+
     prefetch_beyond(bytes, position.origin, position.target, edit is_fetched)
     fork = fork_beyond(bytes, position.origin, position.target)
     row = bytes[fork.address - targets.row_size(position.target)..fork.address]
     depth = position.depth + row.size
     if depth >= low.size or (row.size > 0 and row != low[position.depth..depth]) {
-      if row.less(low[position.depth..]) { break }
-      @start = (position, position.depth <= common)
-      return false
+      is_passed = row.less(low[position.depth..])
+      break
     }
 
     index = fork.count_below(bytes, low[depth])
     is_found = index < fork.count and fork.label(bytes, index) == low[depth]
     if depth >= common {
-      count = if depth == common { @end.cut(bytes, fork, depth) } else { fork.count }
+      count = if depth == common { end.cut(bytes, fork, depth) } else { fork.count }
       if index + Int(is_found) < count {
         arrows = fork.arrows(bytes, index + Int(is_found), count)
-        @branches.grow_to(@progress.deepest + 2, blank_branch)
-        @progress.deepest += 1
-        @branches[@progress.deepest] = Branch { arrows, depth, sum: position.sum }
+        branches.grow_to(deepest + 2, blank_branch)
+        deepest += 1
+        branches[deepest] = Branch { arrows, depth, sum: position.sum }
       }
     }
 
-    if not is_found { break }
+    is_passed = not is_found
+    if is_passed { break }
     sum = add_amount(position.sum, fork.amount(bytes, index), fork.address)
     target = fork.stored_target(bytes, index)
     position = Position { target, origin: fork.address, depth: depth + 1, sum }
   }
 
-  if targets.is_fork(position.target) {
-    @progress.end = @branches[@progress.deepest].depth
-    return false
+  // If the position has no more keys to give, the walk goes on from the deepest branch.
+  start = if is_passed { none } else { some((position, position.depth <= common)) }
+  progress = Progress {
+    deepest,
+    end: if is_passed { branches[deepest].depth } else { position.depth },
   }
 
-  @start = (position, false)
-  true
+  Walk { graph, text, branches, progress, start, end }
 }
 
 // Returns how many arrows of a fork on the end's path don't go past it.
@@ -160,14 +183,19 @@ simd fn End.cut_after_row(edit self, bytes: [u8], fork: Fork, position: Position
 // Replaces the batch with up to `most` more keys.
 pub fn Walk.list_keys(edit self, most: Size) {
   require 1 <= most <= largest_batch
+  claim never panics
+  claim terminates
+  claim @count() > 0 or @has_ended()
 
   @keys.grow_to(most, blank_key)
   begun = @progress.end - @progress.start
   if @progress.start > 0 { @text.copy_items(@progress.start, 0, begun) }
   @progress = Progress { ..@progress, keys: 0, start: 0, end: begun }
-  if @start is some((position, _)) { @progress.end = position.depth }
 
   while @progress.keys < most and not @has_ended() {
+    decreases (Int(@start is not none), @progress.work_left(@branches, most))
+    invariant @progress.keys <= most <= @keys.size
+
     if @progress.end + spare_text > @text.size {
       if @progress.keys > 0 and @text.size >= enough_text { break }
       @text.grow_to(2 * (@progress.end + spare_text), 0)
@@ -202,24 +230,39 @@ simd fn follow_arrows(
   edit text: [u8],
   edit progress: Progress,
 ) -> BadState? {
+  require 0 <= progress.keys < keys.size, 0 <= progress.deepest < branches.size - 1
+  require progress.end <= text.size - spare_text, start is not none or progress.deepest > 0
+  proved require progress.fits(keys, text.size), are_usable(bytes, end, branches, progress.deepest)
+  proved require if start is some((position, is_on_end)) {
+    position.is_usable(is_on_end, end, progress.deepest)
+  }
+
+  claim never panics
+  claim terminates
+  claim progress.fits(keys, text.size) and progress.keys >= old progress.keys
+  claim if result is none { are_usable(bytes, end, branches, progress.deepest) }
+  claim if result is none and start is none {
+    progress.work_left(branches, keys.size) < (old progress).work_left(old branches, keys.size)
+  }
+
+  spec work = progress.work_left(branches, keys.size)
   var now = progress, failure: BadState? = none
   {
     if start is some((position, is_on_end)) {
-      arrive(
-        bytes,
-        position,
-        () => is_on_end,
-        edit end,
-        edit branches,
-        edit keys,
-        edit text,
-        edit now,
-      )
+      arrive(bytes, position, is_on_end, edit end, edit branches, edit keys, edit text, edit now)
     }
 
     while now.keys < keys.size
         and 0 < now.deepest < branches.size - 1
         and now.end <= text.size - spare_text {
+      decreases now.work_left(branches, keys.size)
+      invariant now.fits(keys, text.size) and now.keys >= progress.keys
+      invariant are_usable(bytes, end, branches, now.deepest)
+      invariant start is not none
+        or now.work_left(branches, keys.size) < work
+        or (now.work_left(branches, keys.size) == work
+          and (now.keys, now.deepest, now.end) == (progress.keys, progress.deepest, progress.end))
+
       edit branch = branches[now.deepest]
       arrow = branch.arrows.next(bytes)
       now.deepest -= Int(branch.arrows.is_empty())
@@ -231,16 +274,7 @@ simd fn follow_arrows(
       sum = add_amount(branch.sum, arrow.amount, origin)
       position = Position { target: arrow.target, origin, depth: depth + 1, sum }
       is_on_end = depth == end.depth and arrow.label == end.key[depth]
-      arrive(
-        bytes,
-        position,
-        () => is_on_end,
-        edit end,
-        edit branches,
-        edit keys,
-        edit text,
-        edit now,
-      )
+      arrive(bytes, position, is_on_end, edit end, edit branches, edit keys, edit text, edit now)
     }
   } catch found {
     failure = found
@@ -253,13 +287,25 @@ simd fn follow_arrows(
 inline fn arrive(
   bytes: [u8],
   position: Position,
-  is_on_end: fn() -> Bool,
+  is_on_end: Bool,
   edit end: End,
   edit branches: [Branch],
   edit keys: [Listed],
   edit text: [u8],
   edit now: Progress,
 ) fails BadState {
+  proved require now.keys < keys.size, now.deepest < branches.size - 1
+  proved require now.end <= text.size - spare_text + 1, now.fits(keys, text.size)
+  proved require are_usable(bytes, end, branches, now.deepest)
+  proved require position.is_usable(is_on_end, end, now.deepest)
+  claim never panics
+  claim terminates
+  claim now.fits(keys, text.size) and now.keys >= old now.keys
+  claim if succeeds { are_usable(bytes, end, branches, now.deepest) }
+  claim if succeeds and now.keys == old now.keys and now.deepest > 0 {
+    branches[now.deepest].arrows.address < position.origin
+  }
+
   if not targets.is_fork(position.target) {
     list(position.target, position.sum, branches, edit keys, edit now)
     return
@@ -274,7 +320,7 @@ inline fn arrive(
   now.end += row
 
   var count = fork.count
-  if is_on_end() { count = end.cut_after_row(bytes, fork, position) else return }
+  if is_on_end { count = end.cut_after_row(bytes, fork, position) else return }
   branches[now.deepest + 1] = Branch {
     arrows: fork.arrows(bytes, 0, count),
     depth: position.depth + row,
@@ -307,17 +353,34 @@ inline fn list(
 // overlap.
 simd fn spell_tails(pieces: Tails, edit keys: [Listed], edit text: [u8]) {
   require keys.size <= largest_batch
+  proved require every key in keys { key.fits(text.size) }
+  claim never panics
+  claim terminates
+  claim every key in keys { key.fits(text.size) }
 
   var waiting = [u8(0); largest_batch], count = 0
   for index, key in keys {
+    invariant 0 <= count <= index and every k in 0..count { waiting[k] < index }
+
     waiting[count] = u8(index)
     count += Int(targets.is_piece(key.tail))
   }
 
   for index in waiting[..count] { pieces.prefetch(keys[Int(index)].tail) }
+  spec var rounds = 0
   while count > 0 {
+    decreases piece_room - rounds
+    invariant 0 <= count <= keys.size and 0 <= rounds <= piece_room - Int(count > 0)
+    invariant every key in keys { key.fits(text.size) }
+    invariant every k in 0..count { has_grown(keys, waiting[k], rounds) }
+
     var left = 0
     for i in 0..count {
+      invariant 0 <= left <= i and (left == 0 or rounds < piece_room - 1)
+      invariant every key in keys { key.fits(text.size) }
+      invariant every k in 0..left { has_grown(keys, waiting[k], rounds + 1) }
+      invariant every k in i..count { has_grown(keys, waiting[k], rounds) }
+
       index = waiting[i]
       edit key = keys[Int(index)]
       size = targets.piece_size(key.tail)
@@ -331,5 +394,6 @@ simd fn spell_tails(pieces: Tails, edit keys: [Listed], edit text: [u8]) {
     }
 
     count = left
+    spec rounds += 1
   }
 }
