@@ -7,8 +7,27 @@ const masks: [u64; 9] = [
   0xffff_ffff_ffff_ffff,
 ]
 
+// A word's bytes are counted from its low end.
+pub spec fn byte_of(word: u64, index: Int) -> u8 {
+  if 0 <= index < 8 { u8.wrap(word >> (8 * index)) } else { 0 }
+}
+
+pub proof fn loaded(bytes: [u8], at: Int) {
+  require 0 <= at <= bytes.size - 8
+  claim every k in 0..8 { byte_of(bytes.load_le64(at), k) == bytes[at + k] }
+  claim every i in at..at + 8 { bytes[i] == byte_of(bytes.load_le64(at), i - at) }
+}
+
 // Keeps a word's low bytes.
-pub inline fn low_bytes(word: u64, width: Width) -> u64 { word & masks[width] }
+pub inline fn low_bytes(word: u64, width: Width) -> u64 {
+  claim every k in 0..8 {
+    byte_of(result, k) == if k < width { byte_of(word, k) } else { 0 }
+  } by {
+    cases width
+  }
+
+  word & masks[width]
+}
 
 // Returns how many bytes a number needs.
 pub inline fn width_of(number: u64) -> Width { (number.bit_width() + 7) >> 3 }
@@ -20,6 +39,18 @@ pub inline fn number_before(bytes: [u8], end: Int, width: Width) -> u64 {
   // A width of 0 needs a shift by 64, which takes two steps.
   half = 32 - 4 * width
   (bytes.load_le64(end - 8) >> half) >> half
+}
+
+// Compares a word with up to eight bytes of the text, from `at` on, and returns 0 if they agree.
+pub inline fn differences(word: u64, text: [u8], at: Int) -> u64 {
+  require 0 <= at <= text.size
+  claim (result == 0) == every i in at..min(at + 8, text.size) { text[i] == byte_of(word, i - at) }
+
+  (kept, wanted) = (low_bytes(word, min(text.size - at, 8)), text[at..].load_le64_padded())
+  prove (kept ^ wanted == 0) == every k in 0..8 { byte_of(kept, k) == byte_of(wanted, k) } by bits
+  prove every k in 0..8 { byte_of(wanted, k) == (text.get(at + k) else 0) }
+  prove every i in at..min(at + 8, text.size) { text[i] == byte_of(wanted, i - at) }
+  kept ^ wanted
 }
 
 // Counts the equal bytes just before two offsets, up to `most`. Each list needs eight more bytes
