@@ -12,9 +12,6 @@ import ./words
 // A slot is fetched this many searches before it's needed.
 const lookahead = 16
 
-// Packing a shorter row would save less than its wider targets cost.
-const shortest_packed = 9
-
 // The tail of the key at `index`, whose labels from `start` up to `end` are still to be put before
 // `target`. `hash` is that of the next piece that it needs.
 pub data Search { index: Int, start: Int, end: Int, target: u64, hash: u64 }
@@ -103,16 +100,11 @@ inline fn TailRegistry.finish(edit self, text: [u8], edit search: Search) {
     }
 
     size = min(search.end - search.start, targets.max_piece)
-    row = text[search.end - size..search.end]
-    is_packed = size >= shortest_packed and digits.can_pack(row)
-    if is_packed { digits.pack(edit @bytes, text, search.end, size) } else { @bytes.extend(row) }
-    address = @bytes.size
-    (link, width) = tails.link(search.target)
-    @bytes.put_le64(link)
-    @bytes.truncate(address + width)
-    @table.fill(slot, search.hash, 2 * address + Int(is_packed))
+    piece = tails.write_piece(edit @bytes, text, search.end, size, search.target)
+    entry = 2 * targets.piece_address(piece) + Int(targets.is_packed_piece(piece))
+    @table.fill(slot, search.hash, entry)
     search.end -= size
-    search.target = targets.piece(address, size, is_packed)
+    search.target = piece
     if search.is_open() { search.rehash(text) }
   }
 }

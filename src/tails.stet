@@ -16,8 +16,64 @@ pub const lead = 8
 // Whole words and vectors are read, so at least this many bytes have to follow the last state.
 pub const margin = 36
 
+// Packing a shorter row would save less than its wider targets cost.
+const shortest_packed = 9
+
 // The pieces of a map, and all that follows them.
 pub data Tails { bytes: [u8], start: Size }
+
+// The labels of the key that goes on from a tail. They stop short at a malformed piece.
+pub spec fn Tails.labels(self, tail: u64) -> [u8] { @labels_before(tail, @bytes.size) }
+
+spec fn Tails.labels_before(self, tail: u64, after: Size) -> [u8] {
+  decreases after
+
+  if not targets.is_piece(tail) { return short_row(tail) }
+  if not @has_piece(tail, after) { return [] }
+  address = targets.piece_address(tail)
+  @row(tail) + @labels_before(@linked(address), address)
+}
+
+// The labels of just one piece.
+pub spec fn Tails.row(self, piece: u64) -> [u8] {
+  (address, size) = (targets.piece_address(piece), targets.piece_size(piece))
+  if targets.is_packed_piece(piece) { return digits.row(@bytes, address, size) }
+  if size <= address <= @bytes.size { @bytes[address - size..address] } else { [] }
+}
+
+pub spec fn short_row(tail: u64) -> [u8] {
+  range_list(0, targets.short_size(tail)).map(k => words.byte_of(targets.short_labels(tail), k))
+}
+
+// Appends a piece with the `size` labels before `end`, which leads on to `next`, and returns its
+// target. The text has eight more bytes before those.
+pub inline fn write_piece(edit bytes: List<u8>, text: [u8], end: Int, size: Int, next: u64) -> u64 {
+  require 1 <= size <= targets.max_piece, size + 8 <= end <= text.size
+
+  // It reads back as it was written, and the earlier pieces are left alone.
+  claim bytes.starts_with(old bytes)
+  claim targets.is_piece(result) and Tails { bytes, start: 0 }.row(result) == text[end - size..end]
+  claim has_link(bytes, targets.piece_address(result), next)
+
+  row = text[end - size..end]
+  is_packed = size >= shortest_packed and digits.can_pack(row)
+  if is_packed { digits.pack(edit bytes, text, end, size) } else { bytes.extend(row) }
+  address = bytes.size
+  spec with_row = bytes
+  (word, width) = link(next)
+  bytes.put_le64(word)
+  proof words.loaded(bytes, address)
+  bytes.truncate(address + width)
+  prove if is_packed {
+    digits.row(bytes, address, size) == digits.row(with_row, address, size)
+  }
+
+  targets.piece(address, size, is_packed)
+}
+
+pub spec fn has_link(bytes: [u8], address: Int, target: u64) -> Bool {
+  words.has_number(bytes, address, link(target).1, link(target).0)
+}
 
 // Returns the link to a target, and its width.
 pub inline fn link(target: u64) -> (u64, words.Width) {
@@ -36,14 +92,35 @@ pub inline fn Tails.has_piece(self, target: u64, after: Int) -> Bool {
 pub inline fn Tails.linked(self, address: Int) -> u64 {
   require 0 <= address, address + 8 <= @bytes.size
 
+  // Every target of a short tail or a piece is this small.
+  claim every target: u64 {
+    if target < 1 << 61 and has_link(@bytes, address, target) { result == target }
+  } by {
+    words.number_reads_back(@bytes, address, link(target).1, link(target).0)
+    link_reads_back(target, @bytes.load_le64(address))
+  }
+
   word = @bytes.load_le64(address)
   words.low_bytes(word, Int(word & 7) + 1) >> 3
 }
 
+proof fn link_reads_back(target: u64, word: u64) {
+  require target < 1 << 61, words.low_bytes(word, link(target).1) == link(target).0
+  claim Int(word & 7) + 1 == link(target).1 and link(target).0 >> 3 == target by {
+    cases link(target).1
+  }
+}
+
 // Whether a tail's labels are exactly the key's bytes from `start` on.
 pub inline fn Tails.spells(self, tail: u64, key: [u8], start: Int) -> Bool fails BadState {
+  require 0 <= start <= key.size
+  claim if succeeds { result == (@labels(tail) == key[start..]) }
+
   var target = tail, address = @bytes.size, at = start
   while targets.is_piece(target) {
+    invariant start <= at <= key.size and address <= @bytes.size
+    invariant @labels(tail) == key[start..at] + @labels_before(target, address)
+
     if not @has_piece(target, address) { fail @bad_piece(target) }
     address = targets.piece_address(target)
     size = targets.piece_size(target)
@@ -59,8 +136,10 @@ pub inline fn Tails.spells(self, tail: u64, key: [u8], start: Int) -> Bool fails
     at += size
   }
 
-  key.size - at == targets.short_size(target)
-    and key[at..].load_le64_padded() == targets.short_labels(target)
+  is_match = key.size - at == targets.short_size(target)
+    and words.differences(targets.short_labels(target), key, at) == 0
+  prove is_match == (short_row(target) == key[at..])
+  is_match
 }
 
 // Starts to fetch what `copy_piece` reads. For a short tail it fetches nothing new, and takes no
@@ -76,6 +155,12 @@ pub inline fn Tails.prefetch(self, target: u64) {
 // 32 more bytes. Returns none if the piece is too long for that or is malformed, and leaves it to
 // `spell`.
 pub inline fn Tails.copy_piece(self, target: u64, edit text: [u8], at: Int) -> u64? {
+  spec end = at + targets.piece_size(target)
+  proved require targets.is_piece(target), 0 <= at, end + 32 <= text.size
+  claim if result is some(next) { text[at..end] + @labels(next) == @labels(target) }
+  claim text[..at] == (old text)[..at] and text[end + 32..] == (old text)[end + 32..]
+  claim if result is none { text == old text }
+
   address = targets.piece_address(target)
   size = targets.piece_size(target)
   if size > 64 or not @has_piece(target, @bytes.size) { return none }
@@ -84,6 +169,7 @@ pub inline fn Tails.copy_piece(self, target: u64, edit text: [u8], at: Int) -> u
 
   if targets.is_packed_piece(target) {
     digits.unpack(@bytes, address, size, edit text[at..])
+    prove text[at..end] == @row(target)
     return next
   }
 
@@ -91,6 +177,7 @@ pub inline fn Tails.copy_piece(self, target: u64, edit text: [u8], at: Int) -> u
   second = max(size - 32, 0)
   text[at..at + 32].copy_from(labels[..32])
   text[at + second..at + second + 32].copy_from(labels[second..second + 32])
+  prove text[at..end] == @row(target)
   next
 }
 
@@ -98,9 +185,14 @@ pub inline fn Tails.copy_piece(self, target: u64, edit text: [u8], at: Int) -> u
 pub fn Tails.spell(self, tail: u64, edit key: List<u8>) fails BadState {
   claim never panics
   claim terminates
+  claim if succeeds { key == old key + @labels(tail) }
 
   var target = tail, address = @bytes.size
   while targets.is_piece(target) {
+    invariant address <= @bytes.size
+    invariant key + @labels_before(target, address) == old key + @labels(tail)
+
+    spec before = key
     if not @has_piece(target, address) { fail @bad_piece(target) }
     address = targets.piece_address(target)
     size = targets.piece_size(target)
@@ -113,6 +205,7 @@ pub fn Tails.spell(self, tail: u64, edit key: List<u8>) fails BadState {
       key.extend(@bytes[address - size..address])
     }
 
+    prove key == before + @row(target)
     target = @linked(address)
   }
 
@@ -120,8 +213,11 @@ pub fn Tails.spell(self, tail: u64, edit key: List<u8>) fails BadState {
 }
 
 pub inline fn spell_short(tail: u64, edit key: List<u8>) {
+  claim key == old key + short_row(tail)
+
   size = key.size + targets.short_size(tail)
   key.put_le64(targets.short_labels(tail))
+  proof words.loaded(key, old key.size)
   key.truncate(size)
 }
 

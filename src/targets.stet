@@ -45,6 +45,8 @@ BadState is Shown {
 // `labels` is little-endian.
 pub inline fn short_tail(labels: u64, size: Int) -> u64 {
   require 0 <= size <= max_short_tail
+  claim not is_piece(result) and not is_fork(result) and short_size(result) == size
+  claim short_labels(result) == words.low_bytes(labels, size) by { cases size }
 
   (labels <<% 5) | u64(size << 2)
 }
@@ -57,6 +59,8 @@ pub inline fn is_piece(target: u64) -> Bool { (target & 2) != 0 }
 
 pub inline fn piece(address: Size, size: Int, is_packed: Bool) -> u64 {
   require 1 <= size <= max_piece
+  claim is_piece(result) and piece_size(result) == size and is_packed_piece(result) == is_packed
+  claim if address < 1 << 53 { piece_address(result) == address }
 
   is_long = Int((size > 8) | is_packed)
   fields = (Int(is_packed) << 10) | ((size - 1) << 2) | 2 | is_long
@@ -85,10 +89,12 @@ pub inline fn destination(target: u64, origin: Int) -> Int {
   if is_far(target) { fork_address(target) } else { origin - fork_address(target) }
 }
 
-pub inline fn fork(address: Size, row_size: Int) -> u64 {
-  require 0 <= row_size <= max_fork_row
+pub inline fn fork(address: Size, row: Int) -> u64 {
+  require 0 <= row <= max_fork_row
+  claim is_near_fork(result) and row_size(result) == row
+  claim if address < 1 << 54 { fork_address(result) == address }
 
-  (u64(address) <<% fork_address_shift) | u64((row_size << 3) | 1)
+  (u64(address) <<% fork_address_shift) | u64((row << 3) | 1)
 }
 
 pub inline fn fork_address(target: u64) -> Int { Int(target >> fork_address_shift) }
@@ -98,12 +104,21 @@ pub inline fn row_size(target: u64) -> Int { Int((target >> 3) & 15) }
 // A stored target has the distance back to a near fork, which is shorter than the address. This
 // turns either into the other, and leaves other kinds alone.
 pub inline fn relative_to(target: u64, address: Size) -> u64 {
+  claim is_near_fork(target) or result == target
+  claim if is_near_fork(target) and fork_address(target) <= address < 1 << 54 {
+    is_near_fork(result)
+      and row_size(result) == row_size(target)
+      and destination(result, address) == fork_address(target)
+  }
+
   low_bits = (u64(1) << fork_address_shift) - 1
   turned = (u64(address) <<% fork_address_shift) -% (target & ~low_bits) +% (target & low_bits)
   if is_near_fork(target) { turned } else { target }
 }
 
 pub inline fn with_reach(target: u64, bytes: Size) -> u64 {
+  claim if is_fork(target) { without_reach(result) == without_reach(target) }
+
   target | u64(min((bytes + reach_step - 1) / reach_step, out_of_reach) << 7)
 }
 

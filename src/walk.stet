@@ -360,7 +360,8 @@ simd fn spell_tails(pieces: Tails, edit keys: [Listed], edit text: [u8]) {
 
   var waiting = [u8(0); largest_batch], count = 0
   for index, key in keys {
-    invariant 0 <= count <= index and every k in 0..count { waiting[k] < index }
+    invariant 0 <= count <= index and rise_between(waiting, 0, count)
+    invariant every k in 0..count { waiting[k] < index and is_waiting(keys, waiting[k], 0) }
 
     waiting[count] = u8(index)
     count += Int(targets.is_piece(key.tail))
@@ -372,14 +373,17 @@ simd fn spell_tails(pieces: Tails, edit keys: [Listed], edit text: [u8]) {
     decreases piece_room - rounds
     invariant 0 <= count <= keys.size and 0 <= rounds <= piece_room - Int(count > 0)
     invariant every key in keys { key.fits(text.size) }
-    invariant every k in 0..count { has_grown(keys, waiting[k], rounds) }
+    invariant every k in 0..count { is_waiting(keys, waiting[k], rounds) }
+    invariant rise_between(waiting, 0, count)
 
     var left = 0
     for i in 0..count {
       invariant 0 <= left <= i and (left == 0 or rounds < piece_room - 1)
       invariant every key in keys { key.fits(text.size) }
-      invariant every k in 0..left { has_grown(keys, waiting[k], rounds + 1) }
-      invariant every k in i..count { has_grown(keys, waiting[k], rounds) }
+      invariant every k in 0..left { is_waiting(keys, waiting[k], rounds + 1) }
+      invariant every k in i..count { is_waiting(keys, waiting[k], rounds) }
+      invariant rise_between(waiting, 0, left) and rise_between(waiting, i, count)
+      invariant i == count or every k in 0..left { waiting[k] < waiting[i] }
 
       index = waiting[i]
       edit key = keys[Int(index)]

@@ -29,6 +29,26 @@ pub inline fn low_bytes(word: u64, width: Width) -> u64 {
   word & masks[width]
 }
 
+// Whether a number fits in `width` bytes, and those are at this offset.
+pub spec fn has_number(bytes: [u8], at: Int, width: Int, number: u64) -> Bool {
+  0 <= at <= bytes.size - width
+    and width_of(number) <= width <= 8
+    and every i in at..at + width { bytes[i] == byte_of(number, i - at) }
+}
+
+pub proof fn number_reads_back(bytes: [u8], at: Int, width: Width, number: u64) {
+  require has_number(bytes, at, width, number), at + 8 <= bytes.size
+  claim low_bytes(bytes.load_le64(at), width) == number
+
+  loaded(bytes, at)
+  prove every k in 0..8 { k < width or byte_of(number, k) == 0 } by bits
+  same_bytes(low_bytes(bytes.load_le64(at), width), number)
+}
+
+proof fn same_bytes(a: u64, b: u64) {
+  claim (a == b) == every k in 0..8 { byte_of(a, k) == byte_of(b, k) } by bits
+}
+
 // Returns how many bytes a number needs.
 pub inline fn width_of(number: u64) -> Width { (number.bit_width() + 7) >> 3 }
 

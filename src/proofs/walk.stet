@@ -45,6 +45,15 @@ spec fn Progress.work_left(self, branches: [Branch], most_keys: Int) -> Int {
   (most_keys - @keys) * (1 << 57) + descent
 }
 
-spec fn has_grown(keys: [Listed], index: Int, size: Int) -> Bool {
-  0 <= index < keys.size and keys[index].end - keys[index].start >= size
+// Whether a key still has a piece to take, and has at least this much text.
+spec fn is_waiting(keys: [Listed], index: Int, size: Int) -> Bool {
+  0 <= index < keys.size
+    and targets.is_piece(keys[index].tail)
+    and keys[index].end - keys[index].start >= size
+}
+
+spec fn rise_between(indexes: [u8], first: Int, end: Int) -> Bool {
+  0 <= first and end <= indexes.size and every k in first..end {
+    every j in first..k { indexes[j] < indexes[k] }
+  }
 }
