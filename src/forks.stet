@@ -19,6 +19,8 @@ import ./tails { margin }
 import ./targets { BadState }
 import ./words { Width }
 
+part proofs/forks
+
 // The first fork comes after the map's header, so any number can be read by a load that ends where
 // it does.
 pub const first_address = 8
@@ -53,14 +55,45 @@ pub data Extremes {
   latest: u64,
 }
 
+spec fn Extremes.cover_target(self, target: u64) -> Bool {
+  if not targets.is_near_fork(target) { return (target & @other_bits) == target }
+  @earliest <= target <= @latest and targets.is_near_fork(@earliest)
+}
+
+spec fn Extremes.cover(self, item: Arrow) -> Bool {
+  @least_amount <= item.amount <= @most_amount and @cover_target(item.target)
+}
+
 // If a key ends at the fork, the first item is for that key, and only its amount counts.
 pub inline fn Extremes.of(items: [Arrow]) -> Extremes {
+  claim every item in items { result.cover(item) }
+  claim items.is_empty() or any item in items { item.amount == result.least_amount }
+
   var least_amount = u64.max_value(), most_amount = u64(0)
   var other_bits = u64(0), earliest = u64.max_value(), latest = u64(0)
-  for item in items {
+  for done, item in items {
+    invariant earliest == u64.max_value() or targets.is_near_fork(earliest)
+    invariant every i in 0..done {
+      Extremes { least_amount, most_amount, other_bits, earliest, latest }.cover(items[i])
+    }
+
+    invariant if done == 0 {
+      least_amount == u64.max_value()
+    } else {
+      any i in 0..done { items[i].amount == least_amount }
+    }
+
     least_amount = min(least_amount, item.amount)
     most_amount = max(most_amount, item.amount)
     if_fork = u64(0) -% u64(Int(targets.is_near_fork(item.target)))
+    prove item.target | ~if_fork
+      == if targets.is_near_fork(item.target) { item.target } else { u64.max_value() }
+    prove item.target & if_fork == if targets.is_near_fork(item.target) { item.target } else { 0 }
+    prove item.target & ~if_fork == if targets.is_near_fork(item.target) { 0 } else { item.target }
+    prove every bits: u64 {
+      if bits & other_bits == bits { bits & (other_bits | item.target) == bits }
+    }
+
     other_bits |= item.target & ~if_fork
     earliest = min(earliest, item.target | ~if_fork)
     latest = max(latest, item.target & if_fork)
@@ -69,8 +102,47 @@ pub inline fn Extremes.of(items: [Arrow]) -> Extremes {
   Extremes { least_amount, most_amount, other_bits, earliest, latest }
 }
 
+inline fn Extremes.target_width(self, address: Size) -> Width {
+  claim result >= 1
+
+  farthest = if @latest == 0 { 0 } else { targets.relative_to(@earliest, address) }
+  words.width_of(@other_bits | farthest | 1)
+}
+
 // Returns how many bytes `write` may touch.
 pub inline fn room_for(items: Size) -> Size { 32 + 17 * items }
+
+// Whether these items can be a fork that starts here. It can only lead to earlier ones.
+spec fn can_write(start: Int, is_final: Bool, items: [Arrow], extremes: Extremes) -> Bool {
+  start >= first_address and items.size > Int(is_final) and every item in items {
+    extremes.cover(item)
+      and (not targets.is_near_fork(item.target) or targets.fork_address(item.target) < start)
+  }
+}
+
+// Whether the readers find just these items at an address, with `least` taken out of each amount.
+spec fn has_fork(
+  map: [u8],
+  address: Size,
+  end: Int,
+  is_final: Bool,
+  items: [Arrow],
+  least: u64,
+) -> Bool {
+  opaque
+  if map.size > 1 << 48 { return false }
+  fork = Fork.at(map, address) catch _ { return false }
+  fork.end() == end
+    and fork.is_final() == is_final
+    and fork.count + Int(is_final) == items.size
+    and (not is_final or fork.ending(map) + least == items[0].amount)
+    and every i in 0..fork.count {
+      arrow = items[i + Int(is_final)]
+      fork.label(map, i) == arrow.label
+        and fork.amount(map, i) + least == arrow.amount
+        and fork.stored_target(map, i) == targets.relative_to(arrow.target, address)
+    }
+}
 
 // Writes a fork and the row `text[row_end - row_size..row_end]`, and returns the fork's address and
 // its end. The least amount is taken out of all the amounts. The text has 16 more bytes after the
@@ -88,38 +160,111 @@ pub inline fn write(
   require start + room_for(items.size) <= bytes.size
   require 0 <= row_size <= min(row_end, targets.max_fork_row), row_end + 16 <= text.size
 
+  // The earlier forks are left alone, and this one reads back whatever is written after it.
+  claim bytes[..start] == (old bytes)[..start]
+  claim bytes[result.0 - row_size..result.0] == text[row_end - row_size..row_end]
+  claim if can_write(start, is_final, items, extremes) {
+    every map: List<u8> {
+      if map.size >= result.1 + margin and map[..result.1] == bytes[..result.1] {
+        has_fork(map, result.0, result.1, is_final, items, extremes.least_amount)
+      }
+    }
+  }
+
   bytes[start] = row_mark | u8(row_size)
   bytes[start + 1..start + 17].copy_from(text[row_end - row_size..row_end - row_size + 16])
   address = start + row_size + Int(row_size > 0)
 
-  farthest = if extremes.latest == 0 { 0 } else { targets.relative_to(extremes.earliest, address) }
-  target_width = words.width_of(extremes.other_bits | farthest | 1)
+  target_width = extremes.target_width(address)
   amount_code = min(words.width_of(extremes.most_amount - extremes.least_amount), 7)
   amount_width = amount_code + Int(amount_code == 7)
   has_first_amount = items[0].amount != extremes.least_amount
   count = items.size - Int(is_final)
 
+  spec is_sound = can_write(start, is_final, items, extremes)
+  spec least = extremes.least_amount
+  prove every item in items {
+    if is_sound {
+      words.width_of(targets.relative_to(item.target, address)) <= target_width
+        and words.width_of(item.amount -% least) <= amount_width
+    }
+  } by {
+    target_fits(extremes, item.target, address)
+    width_rises(item.amount -% least, extremes.most_amount -% least)
+  }
+
   // The ending is written here whether or not there's one. If there isn't, it's the first arrow's
   // amount, and the loop writes it again.
   labels_at = address + 2
   var at = labels_at + count, width = amount_width * Int(has_first_amount)
-  bytes.store_le64(at, items[0].amount - extremes.least_amount)
+  spec with_row = bytes
+  words.store(edit bytes, at, items[0].amount - extremes.least_amount)
+  spec first_width = width
   at += width * Int(is_final)
   width = if is_final { amount_width } else { width }
 
+  spec layout = Layout { labels_at, first_target_at: at + width, target_width, amount_width }
   for index, arrow in items[Int(is_final)..] {
+    invariant width == if index + Int(is_final) == 0 { first_width } else { amount_width }
+    invariant at + width == layout.target_at(index) and at + width >= layout.first_target_at
+    invariant labels_at + count <= at <= labels_at + count + 8 + 16 * index
+    invariant index + Int(is_final) == 0 or labels_at + count + first_width <= at
+    invariant every i in 0..address { bytes[i] == with_row[i] }
+    invariant if is_sound {
+      words.has_number(bytes, labels_at + count, first_width, items[0].amount -% least)
+    }
+
+    invariant every i in 0..index {
+      earlier = items[i + Int(is_final)]
+      if is_sound {
+        layout.has_arrow(bytes, at, i, earlier.label, targets.relative_to(earlier.target, address))
+      }
+    }
+
+    invariant every i in 1 - Int(is_final)..index {
+      if is_sound {
+        layout.has_amount(bytes, i, items[i + Int(is_final)].amount -% least)
+      }
+    }
+
     bytes[labels_at + index] = arrow.label
-    bytes.store_le64(at, arrow.amount -% extremes.least_amount)
-    bytes.store_le64(at + width, targets.relative_to(arrow.target, address))
+    words.store(edit bytes, at, arrow.amount -% extremes.least_amount)
+    words.store(edit bytes, at + width, targets.relative_to(arrow.target, address))
     at += width + target_width
     width = amount_width
   }
 
-  bytes[address] = u8((target_width - 1) | (amount_code << 4))
+  bytes[address] = shape_of(target_width, amount_code, is_final, has_first_amount)
+  bytes[address + 1] = u8(count - 1)
+  prove if is_sound {
+    is_laid_out(bytes, address, at, is_final, items, least, layout)
+  }
+
+  prove every map: List<u8> {
+    if is_sound and map.size >= at + margin and map[..at] == bytes[..at] {
+      has_fork(map, address, at, is_final, items, least)
+    }
+  } by {
+    layout_is_kept(bytes, map, address, at, is_final, items, least, layout)
+    layout_reads_back(map, address, at, is_final, items, least, layout)
+  }
+
+  (address, at)
+}
+
+inline fn shape_of(
+  target_width: Int,
+  amount_code: Int,
+  is_final: Bool,
+  has_first_amount: Bool,
+) -> u8 {
+  require 1 <= target_width <= 8, 0 <= amount_code <= 7
+  claim Int(result & 7) + 1 == target_width and Int((result >> 4) & 7) == amount_code
+  claim ((result & final_bit) != 0) == is_final and (result >= first_amount_bit) == has_first_amount
+
+  u8((target_width - 1) | (amount_code << 4))
     | (final_bit * u8(Int(is_final)))
     | (first_amount_bit * u8(Int(has_first_amount)))
-  bytes[address + 1] = u8(count - 1)
-  (address, at)
 }
 
 // Reads the fork at an address, if it's inside the map.

@@ -36,6 +36,16 @@ pub spec fn has_number(bytes: [u8], at: Int, width: Int, number: u64) -> Bool {
     and every i in at..at + width { bytes[i] == byte_of(number, i - at) }
 }
 
+// Writes a number as a whole word. What's beyond its width may then be written over.
+pub inline fn store(edit bytes: [u8], at: Int, number: u64) {
+  require 0 <= at, at + 8 <= bytes.size
+  claim every i in 0..bytes.size {
+    bytes[i] == if at <= i < at + 8 { byte_of(number, i - at) } else { (old bytes)[i] }
+  }
+
+  bytes.store_le64(at, number)
+}
+
 pub proof fn number_reads_back(bytes: [u8], at: Int, width: Width, number: u64) {
   require has_number(bytes, at, width, number), at + 8 <= bytes.size
   claim low_bytes(bytes.load_le64(at), width) == number
