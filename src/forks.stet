@@ -293,7 +293,8 @@ pub inline fn Fork.at(bytes: [u8], address: Int) -> Fork fails BadState {
 
 pub spec fn Fork.is_inside(self, bytes: [u8]) -> Bool {
   last_target_at = @first_target_at + (@count - 1) * (@target_width + @amount_width)
-  @address + 2 + @count <= @first_target_at <= last_target_at <= bytes.size - margin
+  first_address <= @address
+    and @address + 2 + @count <= @first_target_at <= last_target_at <= bytes.size - margin
 }
 
 pub inline fn Fork.end(self) -> Int { @target_at(@count - 1) + @target_width }
@@ -312,12 +313,16 @@ pub inline fn Fork.is_final(self) -> Bool { (@shape & final_bit) != 0 }
 
 // Returns the amount for the key that ends here, which means nothing if none does.
 pub inline fn Fork.ending(self, bytes: [u8]) -> u64 {
+  claim result == @ending_in(bytes)
+
   words.low_bytes(bytes.load_le64(@address + 2 + @count), @amount_width * Int(@shape >> 7))
 }
 
 pub inline fn Fork.label(self, bytes: [u8], index: Int) -> u8 { bytes[@address + 2 + index] }
 
 pub inline fn Fork.amount(self, bytes: [u8], index: Int) -> u64 {
+  claim result == @amount_in(bytes, index)
+
   is_stored = (index | Int(@shape & (final_bit | first_amount_bit))) != 0
   word = bytes.load_le64(@target_at(index) - @amount_width)
   words.low_bytes(word, @amount_width * Int(is_stored))
@@ -325,19 +330,61 @@ pub inline fn Fork.amount(self, bytes: [u8], index: Int) -> u64 {
 
 // Returns an arrow's target as it's stored, with a distance in place of a fork's address.
 pub inline fn Fork.stored_target(self, bytes: [u8], index: Int) -> u64 {
+  claim result == @target_in(bytes, index)
+
   words.low_bytes(bytes.load_le64(@target_at(index)), @target_width)
 }
 
-// Returns the index of the first arrow that has this label.
-pub inline fn Fork.find(self, bytes: [u8], label: u8) -> Int? {
-  var first = 0
-  loop {
-    labels = bytes[@address + 2 + first..@address + 34 + first]
-    index = first + masks.bitmask_x32(k => labels[k] == label).trailing_zeros()
-    if index < min(@count, first + 32) { return index }
-    first += 32
-    if first >= @count { return none }
+pub spec fn Fork.ending_in(self, bytes: [u8]) -> u64 {
+  opaque
+  if @shape < first_amount_bit { return 0 }
+  words.number_at(bytes, @address + 2 + @count, @amount_width)
+}
+
+pub spec fn Fork.amount_in(self, bytes: [u8], index: Int) -> u64 {
+  opaque
+  if index == 0 and (@shape & (final_bit | first_amount_bit)) == 0 { return 0 }
+  words.number_at(bytes, @target_offset(index) - @amount_width, @amount_width)
+}
+
+pub spec fn Fork.target_in(self, bytes: [u8], index: Int) -> u64 {
+  opaque
+  words.number_at(bytes, @target_offset(index), @target_width)
+}
+
+spec fn Fork.target_offset(self, index: Int) -> Int {
+  @first_target_at + index * (@target_width + @amount_width)
+}
+
+pub spec fn Fork.labels(self, bytes: [u8]) -> [u8] {
+  if @address + 2 + @count > bytes.size { return [] }
+  bytes[@address + 2..@address + 2 + @count]
+}
+
+// Whether the arrow at this index is the one for a label. Labels rise unless a map is forged, and
+// then one that's out of order doesn't count, for a lookup or a scan.
+pub spec fn is_arrow_for(labels: [u8], index: Int, label: u8) -> Bool {
+  0 <= index < labels.size and labels[index] == label and every i in 0..index { labels[i] < label }
+}
+
+pub spec fn arrow_for(labels: [u8], label: u8) -> Int? {
+  opaque
+
+  claim if result is some(index) { is_arrow_for(labels, index, label) }
+  claim every index in 0..labels.size {
+    if is_arrow_for(labels, index, label) { result == index }
   }
+
+  index = labels.find_where(other => other >= label) else return none
+  if labels[index] == label { index } else { none }
+}
+
+// Returns the index of the arrow that has this label.
+pub inline fn Fork.find(self, bytes: [u8], label: u8) -> Int? {
+  claim if @is_inside(bytes) { result == arrow_for(@labels(bytes), label) }
+
+  index = @count_below(bytes, label)
+  if index < @count and @label(bytes, index) == label { index } else { none }
 }
 
 // Returns how many arrows come before the first whose label is at least this one.

@@ -103,11 +103,17 @@ pub fn WordMap.open(take bytes: List<u8>) -> WordMap fails Unreadable {
   WordMap { bytes, size, old_root: none, pieces_start, root, root_amount }
 }
 
+// The sum of the amounts along a key's path in a map of version 2, or none if it has no such path.
+spec fn WordMap.number_of(self, key: [u8]) -> Int? {
+  if @size == 0 { none } else { @graph().number_of(key) }
+}
+
 // Returns the key's number, or none if the map doesn't have the key.
 pub fn WordMap.get(self, key: [u8]) -> u64? fails BadState {
   claim never panics
   claim terminates
   claim never allocates
+  claim if succeeds and @old_root is none { result == @number_of(key) }
 
   if @size == 0 { return none }
   if @old_root is some(root) { return old_states.get(@bytes, root, @root_amount, key) }

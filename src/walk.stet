@@ -32,7 +32,7 @@ pub data Listed { shared: Int, start: Int, end: Int, tail: u64, number: u64 }
 type Branch { arrows: Arrows, depth: Size, sum: u64 }
 
 // A stored target, the address that it's stored at, and the depth and the sum that it's reached by.
-type Position { target: u64, origin: Int, depth: Size, sum: u64 }
+type Position { target: u64, origin: Size, depth: Size, sum: u64 }
 
 // How much of the walk's lists is in use.
 type Progress {

@@ -29,6 +29,10 @@ pub inline fn low_bytes(word: u64, width: Width) -> u64 {
   word & masks[width]
 }
 
+pub spec fn number_at(bytes: [u8], at: Int, width: Width) -> u64 {
+  if 0 <= at <= bytes.size - 8 { low_bytes(bytes.load_le64(at), width) } else { 0 }
+}
+
 // Whether a number fits in `width` bytes, and those are at this offset.
 pub spec fn has_number(bytes: [u8], at: Int, width: Int, number: u64) -> Bool {
   0 <= at <= bytes.size - width

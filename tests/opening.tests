@@ -93,3 +93,8 @@ test "a lookup reports a sum that doesn't fit" {
   current = WordMap.open(forged([0b1_001_0_000, 0, 'a', 1, 0], root_amount: u64.max_value()))
   expect current.get("a") fails BadState { address: 8 }
 }
+
+test "a lookup doesn't follow a label that's out of order, as a scan doesn't" {
+  map = WordMap.open(forged([0, 2, 'a', 'c', 'b', 0, 0, 0]))
+  expect map.has("a") and map.has("c") and not map.has("b")
+}
