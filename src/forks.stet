@@ -432,7 +432,9 @@ pub const no_arrows = Arrows {
 
 // Returns the arrows from `first` up to `end`.
 pub inline fn Fork.arrows(self, bytes: [u8], first: Int, end: Int) -> Arrows {
-  claim if 0 <= first < end <= @count and @is_inside(bytes) { result.has_next(bytes) }
+  claim if 0 <= first < end <= @count and @is_inside(bytes) {
+    result.has_next(bytes) and result.are_of(self, bytes, first, end)
+  }
 
   Arrows {
     address: @address,
@@ -460,6 +462,19 @@ pub spec fn Arrows.stop_by(self, bytes: [u8], label: u8) -> Bool {
   0 <= @label_at < @labels_end <= bytes.size
     and bytes[@labels_end - 1] <= label
     and every at in @label_at..@labels_end - 1 { bytes[at] < label }
+}
+
+// Whether these are a fork's arrows from `first` up to `end`.
+pub spec fn Arrows.are_of(self, fork: Fork, bytes: [u8], first: Int, end: Int) -> Bool {
+  0 <= first < end <= fork.count
+    and fork.is_inside(bytes)
+    and (@address, @target_width, @amount_width)
+      == (fork.address, fork.target_width, fork.amount_width)
+    and @label_at == @address + 2 + first
+    and @labels_end == @address + 2 + end
+    and @last_label == (if first == 0 { -1 } else { Int(bytes[@label_at - 1]) })
+    and @amount == fork.amount_in(bytes, first)
+    and @target_at == fork.target_offset(first)
 }
 
 // Returns the next arrow, with its target as it's stored.

@@ -70,16 +70,18 @@ pub spec fn Visit.can_go_on(self, wanted: Wanted) -> Bool {
 
 pub spec fn Visit.next_path(self, wanted: Wanted) -> [u8] { @path + [@label(wanted, @next)] }
 
+// Whether the first `count` labels are those up to `last`.
+pub spec fn are_up_to(labels: [u8], count: Int, last: u8) -> Bool {
+  0 <= count <= labels.size
+    and (every i in 0..count { labels[i] < last or (labels[i] == last and i == count - 1) })
+    and (count == labels.size or labels[count] > last or (count > 0 and labels[count - 1] == last))
+}
+
 // Whether the first `count` arrows are those that don't go past the end.
 pub spec fn Visit.is_cut(self, wanted: Wanted) -> Bool {
   if not @is_on_end { return @count == @fork.count }
-  labels = @fork.labels(wanted.graph.bytes)
-  last = wanted.high.get(@path.size) else return false
-  0 <= @count <= labels.size
-    and (every i in 0..@count { labels[i] < last or (labels[i] == last and i == @count - 1) })
-    and (@count == labels.size
-      or labels[@count] > last
-      or (@count > 0 and labels[@count - 1] == last))
+  wanted.high.get(@path.size) is some(last)
+    and are_up_to(@fork.labels(wanted.graph.bytes), @count, last)
 }
 
 spec fn leads_to_fork(graph: Graph, path: [u8], fork: Fork, sum: Int) -> Bool {

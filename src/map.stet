@@ -15,6 +15,7 @@
 import crc
 import ./fork_registry { Stored }
 import ./graph { Graph }
+import ./order
 import ./scan as scans { Bound, Scan }
 import ./tails
 import ./targets { BadState }
@@ -122,8 +123,18 @@ pub fn WordMap.get(self, key: [u8]) -> u64? fails BadState {
 
 pub fn WordMap.has(self, key: [u8]) -> Bool fails BadState { @get(key) is not none }
 
+// Whether a new scan owes a key just if that's in its range, and can't give one that isn't.
+spec fn WordMap.is_scanned_by(self, scan: Scan, key: [u8], is_in_range: Bool) -> Bool {
+  scan.is_old() == (@old_root is not none and @size > 0)
+    and (is_in_range or not scan.may_give(key))
+    and (scan.is_old() or scan.owed(key) == if is_in_range { @number_of(key) } else { none })
+}
+
 // Scans all the keys, in byte order.
 pub fn WordMap.scan(self) -> Scan {
+  claim never panics
+  claim every key: List<u8> { @is_scanned_by(result, key, true) }
+
   if @size == 0 { return scans.empty() }
   if @old_root is some(address) {
     return scans.of_old(old_scans.begin(@bytes, @old_start(address)))
@@ -132,12 +143,29 @@ pub fn WordMap.scan(self) -> Scan {
   scans.begin(@graph())
 }
 
+spec fn is_between(key: [u8], low: Bound, high: Bound) -> Bool {
+  is_above = match low {
+    :unbounded => true
+    :including(edge) => not key.less(edge)
+    :excluding(edge) => edge.less(key)
+  }
+
+  is_above and match high {
+    :unbounded => true
+    :including(edge) => not edge.less(key)
+    :excluding(edge) => key.less(edge)
+  }
+}
+
 // Scans the keys between two bounds, without visiting the others. If the bounds cross, it's empty.
 pub fn WordMap.range(self, low: Bound = :unbounded, high: Bound = :unbounded) -> Scan
     fails BadState {
   from self
   claim never panics
   claim terminates
+  claim if succeeds {
+    every key: List<u8> { @is_scanned_by(result, key, is_between(key, low, high)) }
+  }
 
   end = match high {
     :unbounded => none
@@ -157,6 +185,9 @@ pub fn WordMap.starting_with(self, prefix: [u8]) -> Scan fails BadState {
   from self
   claim never panics
   claim terminates
+  claim if succeeds {
+    every key: List<u8> { @is_scanned_by(result, key, key.starts_with(prefix)) }
+  }
 
   @between(prefix, scans.prefix_end(prefix))
 }
@@ -164,6 +195,9 @@ pub fn WordMap.starting_with(self, prefix: [u8]) -> Scan fails BadState {
 // Scans the keys from `low` on, and stops before `end`.
 fn WordMap.between(self, low: [u8], take end: List<u8>?) -> Scan fails BadState {
   from self
+  claim if succeeds {
+    every key: List<u8> { @is_scanned_by(result, key, order.is_in(key, low, old end)) }
+  }
 
   if @size == 0 { return scans.empty() }
   if @old_root is some(address) {

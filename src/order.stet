@@ -1,5 +1,10 @@
 // Facts about byte order and prefixes, for the proofs about scans.
 
+// Whether a key is from `low` on, and before `end` if there's one.
+pub spec fn is_in(key: [u8], low: [u8], end: List<u8>?) -> Bool {
+  not key.less(low) and if end is some(high) { key.less(high) } else { true }
+}
+
 // Whether a key comes after all those that start with this path.
 pub spec fn is_beyond(key: [u8], path: [u8]) -> Bool {
   opaque
@@ -57,4 +62,17 @@ pub proof fn successor_is_next(key: [u8], other: [u8]) {
 
   from_label(other, key, 0)
   if other.starts_with(key) { prefix_is_first(key, other) }
+}
+
+// No byte is above 0xff, so any of those at a path's end make no difference.
+pub proof fn beyond_highest(key: [u8], path: [u8], size: Int) {
+  require 0 <= size <= path.size, every i in size..path.size { path[i] == 0xff }
+  claim is_beyond(key, path) == is_beyond(key, path[..size])
+  decreases path.size - size
+
+  if size < path.size {
+    beyond_highest(key, path, size + 1)
+    beyond_label(key, path[..size], 0xff)
+    prove path[..size + 1] == path[..size] + [0xff]
+  }
 }

@@ -1,9 +1,11 @@
 // Gives a map's keys one at a time, from the batches that a walk lists.
+import ./frontier { Stop }
 import ./graph { Graph }
+import ./order
 import ./tails
 import ./targets { BadState }
 import ./version1/scan as old_scans
-import ./walk { Walk, largest_batch }
+import ./walk as walks { Listed, Walk, largest_batch }
 
 // A scan with no end may be dropped after a key or two, so its batches start small and then double.
 const first_open_batch = 8
@@ -34,10 +36,71 @@ pub type Scan {
   // A map of version 1 is read by this, and has a walk with no keys.
   old_scan: Box<old_scans.Scan>? = none,
 }
-  claim 0 <= @next_key <= @walk.count() and @plain_end <= @walk.count()
+  claim 0 <= @next_key <= @walk.count() and @plain_end < max(@walk.count(), 1)
   claim 1 <= @batch_size <= largest_batch
+  claim @plain_end <= 0 or (@low is none and @failure is none and @old_scan is none)
+  claim if @failure is none and @old_scan is none {
+    stop = @walk.stop(@next_key)
+    @key == stop.key and if @low is some(low) { low == stop.low } else { not stop.is_loose }
+  }
 
-internal fn empty() -> Scan { Scan { walk: Walk.empty() } }
+spec fn Scan.stop(self) -> Stop { @walk.stop(@next_key) }
+
+spec fn Scan.is_spent(self) -> Bool { @next_key == @walk.count() and @walk.has_ended() }
+
+spec fn Scan.is_ahead(self, key: [u8]) -> Bool {
+  not key.less(@stop().low) and @walk.wanted().is_within(key)
+}
+
+// Whether a key is in the part of its range that the scan hasn't passed. There's no such part once
+// the scan has ended or failed.
+internal spec fn Scan.may_give(self, key: [u8]) -> Bool {
+  opaque
+  if @old_scan is some(scan) { return scan.may_give(key) }
+  @failure is none and not @is_spent() and @is_ahead(key)
+}
+
+// The number that a lookup finds for a key, if the scan has still to give that key. This leaves out
+// maps of version 1.
+internal spec fn Scan.owed(self, key: [u8]) -> Int? {
+  opaque
+  if not @is_old() and @is_ahead(key) { @walk.graph.number_of(key) } else { none }
+}
+
+internal spec fn Scan.is_old(self) -> Bool { @old_scan is not none }
+
+internal spec fn Scan.has_failed(self) -> Bool {
+  opaque
+  if @old_scan is some(scan) { return scan.has_failed() }
+  @failure is not none or (@is_spent() and @walk.failure is not none)
+}
+
+// Whether any key that the scan has just given was in its range, and only later ones still are.
+internal spec fn Scan.has_moved_on_from(self, before: Scan, has_key: Bool) -> Bool {
+  (not has_key or before.may_give(@key)) and every key: List<u8> {
+    if @may_give(key) { before.may_give(key) and has_key and @key.less(key) }
+  }
+}
+
+// Whether what the scan owed is any entry that it has just given, and then what it still owes.
+internal spec fn Scan.has_the_rest_of(self, before: Scan, has_key: Bool) -> Bool {
+  @is_old() == before.is_old()
+    and (@is_old() or not has_key or before.owed(@key) == @number)
+    and every key: List<u8> {
+      if has_key and @key.less(key) {
+        @owed(key) == before.owed(key)
+      } else {
+        @owed(key) is none and (before.owed(key) is none or (has_key and key == @key))
+      }
+    }
+}
+
+internal fn empty() -> Scan {
+  claim not result.is_old()
+  claim every key: List<u8> { not result.may_give(key) and result.owed(key) is none }
+
+  Scan { walk: Walk.empty() }
+}
 
 internal fn of_old(take scan: old_scans.Scan) -> Scan {
   Scan { walk: Walk.empty(), old_scan: Box.of(scan) }
@@ -50,6 +113,15 @@ internal fn begin(graph: Graph) -> Scan { Scan { walk: Walk(graph) } }
 internal fn begin_range(graph: Graph, map_size: Size, low: [u8], take end: List<u8>?) -> Scan
     fails BadState {
   from graph
+  claim if succeeds {
+    not result.is_old() and every key: List<u8> {
+      if order.is_in(key, low, old end) {
+        result.owed(key) == graph.number_of(key)
+      } else {
+        result.owed(key) is none and not result.may_give(key)
+      }
+    }
+  }
 
   batch_size = min(if end is none { first_open_batch } else { first_batch }, map_size + 1)
   var scan = Scan { walk: Walk.between(graph, low, end, batch_size), batch_size }
@@ -59,10 +131,27 @@ internal fn begin_range(graph: Graph, map_size: Size, low: [u8], take end: List<
 }
 
 // Returns the very next key in byte order.
-internal fn successor(key: [u8]) -> List<u8> { concat([key, [0]]) }
+internal fn successor(key: [u8]) -> List<u8> {
+  claim every other: List<u8> { other.less(result) != key.less(other) } by {
+    order.successor_is_next(key, other)
+  }
+
+  concat([key, [0]])
+}
 
 // Returns the first key after all those that have this prefix, or none if they go on to the end.
 internal fn prefix_end(prefix: [u8]) -> List<u8>? {
+  claim every key: List<u8> { order.is_in(key, prefix, result) == key.starts_with(prefix) } by {
+    order.from_path(key, prefix)
+    order.beyond_highest(key, prefix, result?.size else 0)
+    if result is some(next) {
+      order.beyond_label(key, prefix[..next.size - 1], prefix[next.size - 1])
+      order.from_label(key, prefix[..next.size - 1], next[next.size - 1])
+      prove prefix[..next.size] == prefix[..next.size - 1] + [prefix[next.size - 1]]
+      prove next == prefix[..next.size - 1] + [next[next.size - 1]]
+    }
+  }
+
   at = try prefix.find_last_where(byte => byte < 0xff)
   var end = copy prefix[..=at]
   end[at] += 1
@@ -75,8 +164,19 @@ pub inline fn Scan.advance(edit self) -> Bool fails BadState {
   claim never panics
   claim terminates
 
+  // Whatever the bytes are, its keys rise and stay in its range, and it gives none after its end.
+  claim @has_moved_on_from(old self, succeeds and result)
+
+  // It skips no key that a lookup finds, invents none, and gives the number that the lookup does.
+  claim if succeeds { @has_the_rest_of(old self, result) }
+  claim if fails { @has_failed() } else { not (old self).has_failed() }
+
   if @next_key < @plain_end and not targets.is_piece(@walk.keys[@next_key].tail) {
-    tails.spell_short(@take_listed(), edit @key)
+    proof walks.listed_key_is_next(@walk, @next_key)
+    listed = @walk.keys[@next_key]
+    (@next_key, @number) = (@next_key + 1, listed.number)
+    spell_stem(listed, @walk.text, edit @key)
+    tails.spell_short(listed.tail, edit @key)
     return true
   }
 
@@ -92,24 +192,27 @@ internal inline fn Scan.first_words(edit self) -> (u64, u64) {
   both
 }
 
-// Moves to the next listed key, all but its tail, which it returns.
-inline fn Scan.take_listed(edit self) -> u64 {
-  proved require @next_key < @walk.count()
-
-  listed = @walk.keys[@next_key]
-  @next_key += 1
-  @number = listed.number
+// Turns the key before a listed one into that one, all but its tail.
+inline fn spell_stem(listed: Listed, text: [u8], edit key: List<u8>) {
+  claim if 0 <= listed.shared <= old key.size and listed.fits(text.size) {
+    key == (old key)[..listed.shared] + text[listed.start..listed.end]
+  }
 
   // Copying a fixed size and cutting it down is faster than copying the exact size.
   size = listed.end - listed.start
-  @key.truncate(listed.shared)
-  @key.extend(@walk.text[listed.start..listed.start + 32])
-  if size > 32 { @key.extend(@walk.text[listed.start + 32..listed.end]) }
-  @key.truncate(listed.shared + size)
-  listed.tail
+  key.truncate(listed.shared)
+  key.extend(text[listed.start..listed.start + 32])
+  if size > 32 { key.extend(text[listed.start + 32..listed.end]) }
+  key.truncate(listed.shared + size)
 }
 
 fn Scan.advance_with_care(edit self) -> Bool fails BadState {
+  claim never panics
+  claim terminates
+  claim @has_moved_on_from(old self, succeeds and result)
+  claim if succeeds { @has_the_rest_of(old self, result) }
+  claim if fails { @has_failed() } else { not (old self).has_failed() }
+
   if edit @old_scan is some(scan) {
     if not scan.advance() { return false }
     @key.clear()
@@ -119,31 +222,35 @@ fn Scan.advance_with_care(edit self) -> Bool fails BadState {
   }
 
   if @failure is some(failure) { fail failure }
-  has_key = @find_next() catch failure {
-    @failure = failure
-    @plain_end = 0
-    fail failure
-  }
-
-  has_key
-}
-
-inline fn Scan.find_next(edit self) -> Bool fails BadState {
   loop {
     decreases (Int(@low is not none), Int(@next_key == @walk.count() and not @walk.has_ended()))
+    invariant @failure is none and @old_scan is none and @walk.wanted() == (old @walk).wanted()
+    invariant @stop().low == (old self).stop().low
+    invariant if (old self).is_spent() { @is_spent() and @walk.failure == old @walk.failure }
 
     if @next_key == @walk.count() {
       if @walk.failure is some(failure) { fail failure }
-      if @walk.has_ended() { return false }
+      if @walk.has_ended() {
+        proof walks.nothing_is_left(@walk)
+        return false
+      }
+
       @walk.list_keys(@batch_size)
       @batch_size = min(2 * @batch_size, largest_batch)
-      @next_key = 0
-      @plain_end = @walk.count() - 1
+      (@next_key, @plain_end) = (0, 0)
       continue
     }
 
-    tail = @take_listed()
-    @walk.graph.tails().spell(tail, edit @key)
+    proof walks.listed_key_is_next(@walk, @next_key)
+    listed = @walk.keys[@next_key]
+    (@next_key, @number) = (@next_key + 1, listed.number)
+    spell_stem(listed, @walk.text, edit @key)
+    @walk.graph.tails().spell(listed.tail, edit @key) catch failure {
+      (@failure, @plain_end) = (failure, 0)
+      fail failure
+    }
+
+    @plain_end = @walk.count() - 1
     if @low.take() is some(low) and @key.less(low) { continue }
     return @next_key < @walk.count() or not @walk.is_past_end(@key)
   }

@@ -1,6 +1,8 @@
 // Goes through a map's forks in byte order, and lists the keys that it passes a batch at a time.
 import ./forks { Arrows, Fork, add_amount }
+import ./frontier { Arrival, Stop, Visit, Wanted }
 import ./graph { Graph, fork_beyond, prefetch_beyond }
+import ./order
 import ./tails { Tails }
 import ./targets { BadState }
 
@@ -32,7 +34,7 @@ pub data Listed { shared: Int, start: Int, end: Int, tail: u64, number: u64 }
 type Branch { arrows: Arrows, depth: Size, sum: u64 }
 
 // A stored target, the address that it's stored at, and the depth and the sum that it's reached by.
-type Position { target: u64, origin: Size, depth: Size, sum: u64 }
+type Position { target: u64, origin: Size, depth: Size, sum: u64, path: ProofOnly<List<u8>> }
 
 // How much of the walk's lists is in use.
 type Progress {
@@ -43,6 +45,10 @@ type Progress {
   shared: Int = 0,
   start: Int = 0,
   end: Int = 0,
+  // There's a stop for the start of the batch and for each of its keys, and a visit for each branch
+  // but the blank.
+  stops: ProofOnly<List<Stop>>,
+  visits: ProofOnly<List<Visit>> = proof_only([]),
 }
 
 // The walk stops before `key`. The forks on that key's path have their later arrows cut off, and
@@ -57,7 +63,7 @@ pub type Walk {
   // It comes after the batch's keys.
   pub readonly failure: BadState? = none,
   branches: List<Branch> = [],
-  progress: Progress = Progress {},
+  progress: Progress,
   // Where the walk begins, until it has gone on from there, and whether that's on the end's path.
   start: (Position, Bool)?,
   end: End = End { key: [], depth: off_the_end },
@@ -67,18 +73,53 @@ pub type Walk {
   claim if @start is some((position, is_on_end)) {
     position.is_usable(is_on_end, @end, @progress.deepest)
   }
+  claim @progress.has_listed(@end.wanted(@graph), @keys, @text)
+  claim if @failure is none {
+    are_visits(@end.wanted(@graph), @end.depth, @branches, @progress.deepest, @progress.visits)
+      and @progress.goes_on_from(@start, @end.wanted(@graph), @text)
+  } else {
+    @start is none and @progress.deepest == 0
+  }
+
+spec fn End.wanted(self, graph: Graph) -> Wanted { Wanted { graph, high: @key } }
+
+pub spec fn Walk.wanted(self) -> Wanted { @end.wanted(@graph) }
+
+// Where a reader of the batch is once it has taken this many keys.
+pub spec fn Walk.stop(self, taken: Int) -> Stop { @progress.stops.get(taken) else @progress.last() }
 
 const blank_key = Listed { shared: 0, start: 0, end: 0, tail: 0, number: 0 }
 const blank_branch = Branch { arrows: forks.no_arrows, depth: 0, sum: 0 }
 
-pub fn Walk.new(graph: Graph) -> Walk { Walk { graph, start: (root_of(graph), false) } }
+pub fn Walk.new(graph: Graph) -> Walk {
+  claim result.wanted() == Wanted { graph, high: [] } and result.failure is none
+  claim result.count() == 0 and result.stop(0) == first_stop([], false)
+
+  spec wanted = Wanted { graph, high: [] }
+  proof frontier.begin(wanted)
+  proof frontier.start_at(wanted, frontier.at_root(wanted), first_stop([], false))
+  progress = Progress { stops: proof_only([first_stop([], false)]) }
+  Walk { graph, progress, start: (root_of(graph), false) }
+}
 
 pub fn Walk.empty() -> Walk {
-  Walk { graph: Graph { bytes: [], pieces_start: 0, root: 0, root_amount: 0 }, start: none }
+  claim result.count() == 0 and result.has_ended() and result.failure is none
+  claim result.stop(0) == first_stop([], false) and result.is_for_nothing()
+
+  // Its root is a fork that isn't there.
+  graph = Graph { bytes: [], pieces_start: 0, root: targets.fork(0, 0), root_amount: 0 }
+  prove every key: List<u8> { graph.number_of(key) is none }
+  Walk { graph, progress: Progress { stops: proof_only([first_stop([], false)]) }, start: none }
 }
 
 inline fn root_of(graph: Graph) -> Position {
-  Position { target: graph.root, origin: graph.pieces_start, depth: 0, sum: graph.root_amount }
+  Position {
+    target: graph.root,
+    origin: graph.pieces_start,
+    depth: 0,
+    sum: graph.root_amount,
+    path: proof_only([]),
+  }
 }
 
 pub inline fn Walk.count(self) -> Int { @progress.keys }
@@ -104,7 +145,22 @@ pub simd fn Walk.between(graph: Graph, low: [u8], take high: List<u8>?, first_ba
   require first_batch <= largest_batch
   claim never panics
   claim terminates
-  claim if succeeds { result.count() == 0 }
+  claim if succeeds {
+    result.count() == 0
+      and result.failure is none
+      and result.stop(0).key.is_empty()
+      and result.stop(0).is_loose == result.starts_at_tail()
+  }
+
+  claim if succeeds {
+    if old high is some(key) and not low.less(key) {
+      result.has_ended() and result.is_for_nothing()
+    } else {
+      result.graph == graph
+        and result.wanted().high == (old high else [])
+        and result.stop(0).low == low
+    }
+  }
 
   var end = End { key: [], depth: off_the_end }, common = off_the_end
   if take high is some(key) {
@@ -119,39 +175,88 @@ pub simd fn Walk.between(graph: Graph, low: [u8], take high: List<u8>?, first_ba
 
   bytes = graph.bytes
   var position = root_of(graph), is_fetched = false, is_passed = false
+  spec wanted = end.wanted(graph)
+  spec var visits = List<Visit>()
+  proof frontier.begin(wanted)
+  prove wanted.is_within(low)
   while targets.is_fork(position.target) {
     decreases position.origin
     invariant not is_passed and position.depth <= low.size and common < end.key.size
     invariant deepest < branches.size and branches[deepest].depth <= position.depth
     invariant are_usable(bytes, end, branches, deepest)
     invariant position.is_usable(position.depth <= common, end, deepest)
+    invariant position.path == low[..position.depth] and end.key == wanted.high
+    invariant are_visits(wanted, end.depth, branches, deepest, visits)
+    invariant position.arrival(position.depth <= common).is_sound(wanted, visits.last())
 
     prefetch_beyond(bytes, position.origin, position.target, edit is_fetched)
     fork = fork_beyond(bytes, position.origin, position.target)
     row = bytes[fork.address - targets.row_size(position.target)..fork.address]
     depth = position.depth + row.size
+    spec arrival = position.arrival(position.depth <= common)
+    prove arrival.fork(graph) == fork and row == graph.row(fork, position.target)
     if depth >= low.size or (row.size > 0 and row != low[position.depth..depth]) {
       is_passed = row.less(low[position.depth..])
+      proof if is_passed {
+        frontier.skip_row(wanted, arrival, visits.last(), fork, first_stop(low, false))
+      } else {
+        frontier.start_at(wanted, arrival, first_stop(low, false))
+      }
+
       break
     }
 
     index = fork.count_below(bytes, low[depth])
     is_found = index < fork.count and fork.label(bytes, index) == low[depth]
-    if depth >= common {
-      count = if depth == common { end.cut(bytes, fork, depth) } else { fork.count }
-      if index + Int(is_found) < count {
-        arrows = fork.arrows(bytes, index + Int(is_found), count)
-        branches.grow_to(deepest + 2, blank_branch)
-        deepest += 1
-        branches[deepest] = Branch { arrows, depth, sum: position.sum }
-      }
+    next = index + Int(is_found)
+
+    // Until the bounds part, every later arrow is past the end.
+    count = if depth < common {
+      next
+    } else if depth == common {
+      end.cut(bytes, fork, depth)
+    } else {
+      fork.count
     }
+
+    spec visit = Visit { ..arrival.visit(wanted, fork, count), next: index }
+    prove visit.path == low[..depth]
+    proof on_both_paths(low, end.key, common, position.depth, depth)
+    prove visit.is_on_end == (depth <= common) and visit.is_cut(wanted)
+    proof frontier.seek(wanted, arrival, visit, visits.last(), first_stop(low, false))
+    if next < count {
+      branches.grow_to(deepest + 2, blank_branch)
+      deepest += 1
+      branches[deepest] = Branch {
+        arrows: fork.arrows(bytes, next, count),
+        depth,
+        sum: position.sum,
+      }
+
+      proof push_visit(wanted, visits, Visit { ..visit, next })
+      spec visits = visits + [Visit { ..visit, next }]
+    }
+
+    prove are_visits(wanted, end.depth, branches, deepest, visits)
 
     is_passed = not is_found
     if is_passed { break }
     sum = add_amount(position.sum, fork.amount(bytes, index), fork.address)
     target = fork.stored_target(bytes, index)
-    position = Position { target, origin: fork.address, depth: depth + 1, sum }
+    position = Position {
+      target,
+      origin: fork.address,
+      depth: depth + 1,
+      sum,
+      path: proof_only(low[..=depth]),
+    }
+
+    prove position.arrival(position.depth <= common) == visit.next_arrival(wanted)
+  }
+
+  spec first = first_stop(low, not targets.is_fork(position.target))
+  proof if first.is_loose {
+    frontier.start_at(wanted, position.arrival(position.depth <= common), first)
   }
 
   // If the position has no more keys to give, the walk goes on from the deepest branch.
@@ -159,13 +264,24 @@ pub simd fn Walk.between(graph: Graph, low: [u8], take high: List<u8>?, first_ba
   progress = Progress {
     deepest,
     end: if is_passed { branches[deepest].depth } else { position.depth },
+    stops: proof_only([first]),
+    visits: proof_only(visits),
   }
 
+  prove progress.last() == first and end.wanted(graph) == wanted
+  prove if is_passed { first.is_before(wanted, visits.last()) }
+  prove if is_passed and visits.last() is some(visit) { visit.path == low[..progress.end] }
+  prove progress.spells(text, low[..progress.end])
+  prove progress.goes_on_from(start, wanted, text)
   Walk { graph, text, branches, progress, start, end }
 }
 
 // Returns how many arrows of a fork on the end's path don't go past it.
 inline fn End.cut(edit self, bytes: [u8], fork: Fork, depth: Size) -> Int {
+  require depth < @key.size
+  claim @depth == depth and @key == old @key and 0 <= result <= fork.count
+  claim if fork.is_inside(bytes) { frontier.are_up_to(fork.labels(bytes), result, @key[depth]) }
+
   @depth = depth
   below = fork.count_below(bytes, @key[depth])
   below + Int(below < fork.count and fork.label(bytes, below) == @key[depth])
@@ -186,15 +302,25 @@ pub fn Walk.list_keys(edit self, most: Size) {
   claim never panics
   claim terminates
   claim @count() > 0 or @has_ended()
+  claim @wanted() == (old self).wanted() and @stop(0) == (old self).stop((old self).count())
 
   @keys.grow_to(most, blank_key)
   begun = @progress.end - @progress.start
   if @progress.start > 0 { @text.copy_items(@progress.start, 0, begun) }
-  @progress = Progress { ..@progress, keys: 0, start: 0, end: begun }
+  @progress = Progress {
+    ..@progress,
+    keys: 0,
+    start: 0,
+    end: begun,
+    stops: proof_only([@progress.last()]),
+  }
+
+  prove part_of(@text, 0, begun) == part_of(old @text, old @progress.start, old @progress.end)
 
   while @progress.keys < most and not @has_ended() {
     decreases (Int(@start is not none), @progress.work_left(@branches, most))
     invariant @progress.keys <= most <= @keys.size
+    invariant @wanted() == (old self).wanted() and @stop(0) == (old self).stop((old self).count())
 
     if @progress.end + spare_text > @text.size {
       if @progress.keys > 0 and @text.size >= enough_text { break }
@@ -206,7 +332,7 @@ pub fn Walk.list_keys(edit self, most: Size) {
     }
 
     @failure = follow_arrows(
-      @graph.bytes,
+      @graph,
       @start.take(),
       edit @end,
       edit @branches,
@@ -217,12 +343,25 @@ pub fn Walk.list_keys(edit self, most: Size) {
     if @failure is not none { @progress.deepest = 0 }
   }
 
-  spell_tails(@graph.tails(), edit @keys[..@progress.keys], edit @text)
+  spec keys = @keys[..@progress.keys]
+  spec text = @text
+  spell_tails(@graph.tails(), edit @keys[..@progress.keys], edit @text, proof_only(@progress.start))
+  proof still_listed(
+    @end.wanted(@graph),
+    @progress.stops,
+    @progress.start,
+    keys,
+    text,
+    @keys[..@progress.keys],
+    @text,
+  )
+  prove part_of(@text, @progress.start, @progress.end)
+    == part_of(text, @progress.start, @progress.end)
 }
 
 // Goes on until the walk ends or one of its lists is full, and returns any failure.
 simd fn follow_arrows(
-  bytes: [u8],
+  graph: Graph,
   start: (Position, Bool)?,
   edit end: End,
   edit branches: [Branch],
@@ -232,7 +371,18 @@ simd fn follow_arrows(
 ) -> BadState? {
   require 0 <= progress.keys < keys.size, 0 <= progress.deepest < branches.size - 1
   require progress.end <= text.size - spare_text, start is not none or progress.deepest > 0
-  proved require progress.fits(keys, text.size), are_usable(bytes, end, branches, progress.deepest)
+  spec wanted = (old end).wanted(graph)
+  proved require progress.fits(keys, text.size),
+    are_usable(graph.bytes, end, branches, progress.deepest)
+  proved require progress.has_listed(end.wanted(graph), keys, text),
+    progress.goes_on_from(start, end.wanted(graph), text)
+  proved require are_visits(
+    end.wanted(graph),
+    end.depth,
+    branches,
+    progress.deepest,
+    progress.visits,
+  )
   proved require if start is some((position, is_on_end)) {
     position.is_usable(is_on_end, end, progress.deepest)
   }
@@ -240,7 +390,14 @@ simd fn follow_arrows(
   claim never panics
   claim terminates
   claim progress.fits(keys, text.size) and progress.keys >= old progress.keys
-  claim if result is none { are_usable(bytes, end, branches, progress.deepest) }
+  claim end.key == old end.key and progress.has_listed(wanted, keys, text)
+  claim progress.stops.first() == old progress.stops.first()
+  claim if result is none {
+    are_usable(graph.bytes, end, branches, progress.deepest)
+      and are_visits(wanted, end.depth, branches, progress.deepest, progress.visits)
+      and progress.is_at_branch(wanted, text)
+  }
+
   claim if result is none and start is none {
     progress.work_left(branches, keys.size) < (old progress).work_left(old branches, keys.size)
   }
@@ -249,7 +406,7 @@ simd fn follow_arrows(
   var now = progress, failure: BadState? = none
   {
     if start is some((position, is_on_end)) {
-      arrive(bytes, position, is_on_end, edit end, edit branches, edit keys, edit text, edit now)
+      arrive(graph, position, is_on_end, edit end, edit branches, edit keys, edit text, edit now)
     }
 
     while now.keys < keys.size
@@ -257,24 +414,17 @@ simd fn follow_arrows(
         and now.end <= text.size - spare_text {
       decreases now.work_left(branches, keys.size)
       invariant now.fits(keys, text.size) and now.keys >= progress.keys
-      invariant are_usable(bytes, end, branches, now.deepest)
+      invariant are_usable(graph.bytes, end, branches, now.deepest)
+      invariant end.key == wanted.high and now.stops.first() == progress.stops.first()
+      invariant now.has_listed(wanted, keys, text) and now.is_at_branch(wanted, text)
+      invariant are_visits(wanted, end.depth, branches, now.deepest, now.visits)
       invariant start is not none
         or now.work_left(branches, keys.size) < work
         or (now.work_left(branches, keys.size) == work
           and (now.keys, now.deepest, now.end) == (progress.keys, progress.deepest, progress.end))
 
-      edit branch = branches[now.deepest]
-      arrow = branch.arrows.next(bytes)
-      now.deepest -= Int(branch.arrows.is_empty())
-      text[now.end] = arrow.label
-      now.end += 1
-
-      origin = branch.arrows.address
-      depth = branch.depth
-      sum = add_amount(branch.sum, arrow.amount, origin)
-      position = Position { target: arrow.target, origin, depth: depth + 1, sum }
-      is_on_end = depth == end.depth and arrow.label == end.key[depth]
-      arrive(bytes, position, is_on_end, edit end, edit branches, edit keys, edit text, edit now)
+      (position, is_on_end) = take_arrow(graph, end, edit branches, edit text, edit now)
+      arrive(graph, position, is_on_end, edit end, edit branches, edit keys, edit text, edit now)
     }
   } catch found {
     failure = found
@@ -284,8 +434,74 @@ simd fn follow_arrows(
   failure
 }
 
+// Follows the deepest branch's next arrow. Returns where that leads, and whether it's on the end's
+// path.
+inline fn take_arrow(
+  graph: Graph,
+  end: End,
+  edit branches: [Branch],
+  edit text: [u8],
+  edit now: Progress,
+) -> (Position, Bool) fails BadState {
+  spec wanted = end.wanted(graph)
+  proved require 0 < now.deepest, 0 <= now.start <= now.end < text.size
+  proved require are_usable(graph.bytes, end, branches, now.deepest), now.is_at_branch(wanted, text)
+  proved require are_visits(wanted, end.depth, branches, now.deepest, now.visits)
+  claim never panics
+  claim now
+    == Progress { ..old now, deepest: now.deepest, end: now.end, visits: proof_only(now.visits) }
+  claim old now.end <= now.end <= old now.end + 1 and text[..now.start] == (old text)[..now.start]
+  claim if succeeds {
+    result.0.origin == (old branches)[old now.deepest].arrows.address
+      and are_usable(graph.bytes, end, branches, now.deepest)
+      and result.0.is_usable(result.1, end, now.deepest)
+  }
+
+  claim if succeeds {
+    are_visits(wanted, end.depth, branches, now.deepest, now.visits)
+  }
+
+  claim if succeeds { now.is_at(wanted, text, result.0, result.1) }
+
+  spec visit = now.visits[now.deepest - 1]
+  spec rest = Visit { ..visit, next: visit.next + 1 }
+  spec under = now.visits[..now.deepest - 1]
+  prove visit.is_sound(wanted, under.last()) and are_sound(wanted, under)
+  prove branches[now.deepest].is_at(graph.bytes, end.depth, visit)
+
+  edit branch = branches[now.deepest]
+  prove branch.arrows.are_of(visit.fork, graph.bytes, visit.next, visit.count)
+  arrow = branch.arrows.next(graph.bytes)
+  prove arrow.label == visit.label(wanted, visit.next)
+    and arrow.target == visit.fork.target_in(graph.bytes, visit.next)
+  prove branch.arrows.is_empty() == (rest.next == rest.count)
+  prove branch.arrows.is_empty() or branch.is_at(graph.bytes, end.depth, rest)
+  proof frontier.go_on(wanted, visit, under.last(), now.last())
+  proof if rest.next < rest.count { push_visit(wanted, under, rest) }
+  now.deepest -= Int(branch.arrows.is_empty())
+  now.visits = proof_only(if rest.next < rest.count { under + [rest] } else { under })
+  text[now.end] = arrow.label
+  now.end += 1
+  prove now.spells(text, visit.next_path(wanted))
+
+  (origin, depth) = (branch.arrows.address, branch.depth)
+  sum = add_amount(branch.sum, arrow.amount, origin)
+  position = Position {
+    target: arrow.target,
+    origin,
+    depth: depth + 1,
+    sum,
+    path: proof_only(visit.next_path(wanted)),
+  }
+
+  is_on_end = depth == end.depth and arrow.label == end.key[depth]
+  prove position.arrival(is_on_end) == visit.next_arrival(wanted)
+  (position, is_on_end)
+}
+
+// Lists the key of a tail. For a fork, it adds a branch, and lists any key that ends there.
 inline fn arrive(
-  bytes: [u8],
+  graph: Graph,
   position: Position,
   is_on_end: Bool,
   edit end: End,
@@ -294,23 +510,44 @@ inline fn arrive(
   edit text: [u8],
   edit now: Progress,
 ) fails BadState {
+  spec wanted = (old end).wanted(graph)
   proved require now.keys < keys.size, now.deepest < branches.size - 1
   proved require now.end <= text.size - spare_text + 1, now.fits(keys, text.size)
-  proved require are_usable(bytes, end, branches, now.deepest)
+  proved require are_usable(graph.bytes, end, branches, now.deepest)
   proved require position.is_usable(is_on_end, end, now.deepest)
+  proved require now.has_listed(end.wanted(graph), keys, text),
+    now.is_at(end.wanted(graph), text, position, is_on_end)
+  proved require are_visits(end.wanted(graph), end.depth, branches, now.deepest, now.visits)
   claim never panics
   claim terminates
   claim now.fits(keys, text.size) and now.keys >= old now.keys
-  claim if succeeds { are_usable(bytes, end, branches, now.deepest) }
+  claim end.key == old end.key and now.stops.first() == old now.stops.first()
+  claim now.has_listed(wanted, keys, text)
+  claim if succeeds { are_usable(graph.bytes, end, branches, now.deepest) }
+  claim if succeeds {
+    are_visits(wanted, end.depth, branches, now.deepest, now.visits)
+  }
+
+  claim if succeeds { now.is_at_branch(wanted, text) }
   claim if succeeds and now.keys == old now.keys and now.deepest > 0 {
     branches[now.deepest].arrows.address < position.origin
   }
 
+  spec arrival = position.arrival(is_on_end)
   if not targets.is_fork(position.target) {
-    list(position.target, position.sum, branches, edit keys, edit now)
+    proof frontier.list_tail(wanted, arrival, now.visits.last(), now.last())
+    list(
+      position.target,
+      position.sum,
+      branches,
+      edit keys,
+      edit now,
+      proof_only(Spelled { wanted, text, path: position.path }),
+    )
     return
   }
 
+  bytes = graph.bytes
   var is_fetched = true
   prefetch_beyond(bytes, position.origin, position.target, edit is_fetched)
   fork = fork_beyond(bytes, position.origin, position.target)
@@ -318,9 +555,23 @@ inline fn arrive(
   row = targets.row_size(position.target)
   text[now.end..now.end + 16].copy_from(bytes[fork.address - row..fork.address - row + 16])
   now.end += row
+  prove arrival.fork(graph) == fork and text[..now.start] == (old text)[..now.start]
+  prove text[now.start..now.end]
+    == (old text)[now.start..old now.end] + graph.row(fork, position.target)
 
   var count = fork.count
-  if is_on_end { count = end.cut_after_row(bytes, fork, position) else return }
+  if is_on_end {
+    count = end.cut_after_row(bytes, fork, position) else {
+      proof frontier.reach_end(wanted, arrival, fork, now.last())
+      return
+    }
+  }
+
+  spec visit = arrival.visit(wanted, fork, count)
+  prove visit.is_on_end == (position.depth + row == end.depth)
+  prove arrival.enters(wanted, visit) and now.spells(text, visit.path)
+  proof frontier.enter(wanted, arrival, visit, now.visits.last(), now.last())
+  proof if count > 0 { push_visit(wanted, now.visits, visit) }
   branches[now.deepest + 1] = Branch {
     arrows: fork.arrows(bytes, 0, count),
     depth: position.depth + row,
@@ -328,35 +579,79 @@ inline fn arrive(
   }
 
   now.deepest += Int(count > 0)
+  now.visits = proof_only(if count > 0 { now.visits + [visit] } else { now.visits })
+  prove are_visits(wanted, end.depth, branches, now.deepest, now.visits)
+  prove are_usable(bytes, end, branches, now.deepest)
   if fork.is_final() {
     number = add_amount(position.sum, fork.ending(bytes), fork.address)
-    list(targets.leaf, number, branches, edit keys, edit now)
+    prove visit.path + graph.tails().labels(targets.leaf) == visit.path
+    list(
+      targets.leaf,
+      number,
+      branches,
+      edit keys,
+      edit now,
+      proof_only(Spelled { wanted, text, path: visit.path }),
+    )
   }
 }
 
+// Ends the next key with a tail, and starts the one after it at the deepest branch.
 inline fn list(
   tail: u64,
   number: u64,
   branches: [Branch],
   edit keys: [Listed],
   edit now: Progress,
+  so_far: ProofOnly<Spelled>,
 ) {
+  spec wanted = so_far.wanted
+  spec text = so_far.text
+  spec key = so_far.path + wanted.graph.tails().labels(tail)
+  proved require now.has_listed(wanted, keys, text), now.spells(text, so_far.path)
+  proved require now.fits(keys, text.size),
+    now.end + piece_room <= text.size,
+    0 <= now.deepest < branches.size
+  proved require now.last().leads_to(wanted, now.last().then(key, number))
+  proved require now.last().then(key, number).is_before(wanted, now.visits.last())
+  proved require if now.visits.last() is some(deepest) {
+    key.starts_with(deepest.path) and branches[now.deepest].depth == deepest.path.size
+  }
+
+  claim now.has_listed(wanted, keys, text) and now.is_at_branch(wanted, text)
+  claim now.fits(keys, text.size) and now.stops.first() == old now.stops.first()
+
   keys[now.keys] = Listed { shared: now.shared, start: now.start, end: now.end, tail, number }
   now.keys += 1
   now.shared = branches[now.deepest].depth
   now.start = now.end + piece_room * Int(targets.is_piece(tail))
   now.end = now.start
+  spec stop = now.last().then(key, number)
+  proof one_more(
+    wanted,
+    now.stops,
+    (old keys)[..now.keys - 1],
+    text[..now.start],
+    keys[now.keys - 1],
+    stop,
+  )
+  prove keys[..now.keys] == (old keys)[..now.keys - 1] + [keys[now.keys - 1]]
+  now.stops = proof_only(now.stops + [stop])
 }
 
 // Moves the keys' pieces into the text, as far as they fit. Each piece of a tail is a cache miss
 // that has to wait for the one before, so all the keys take a piece together, and their misses
 // overlap.
-simd fn spell_tails(pieces: Tails, edit keys: [Listed], edit text: [u8]) {
+simd fn spell_tails(pieces: Tails, edit keys: [Listed], edit text: [u8], used: ProofOnly<Int>) {
   require keys.size <= largest_batch
-  proved require every key in keys { key.fits(text.size) }
+  proved require 0 <= used
+    and are_apart(keys)
+    and every key in keys { key.fits(text.size) and key.limit() <= used }
   claim never panics
   claim terminates
   claim every key in keys { key.fits(text.size) }
+  claim are_same_keys(pieces, keys, text, old keys, old text)
+  claim every at in used..text.size { text[at] == (old text)[at] }
 
   var waiting = [u8(0); largest_batch], count = 0
   for index, key in keys {
@@ -373,6 +668,8 @@ simd fn spell_tails(pieces: Tails, edit keys: [Listed], edit text: [u8]) {
     decreases piece_room - rounds
     invariant 0 <= count <= keys.size and 0 <= rounds <= piece_room - Int(count > 0)
     invariant every key in keys { key.fits(text.size) }
+    invariant are_same_keys(pieces, keys, text, old keys, old text)
+    invariant every at in used..text.size { text[at] == (old text)[at] }
     invariant every k in 0..count { is_waiting(keys, waiting[k], rounds) }
     invariant rise_between(waiting, 0, count)
 
@@ -380,12 +677,16 @@ simd fn spell_tails(pieces: Tails, edit keys: [Listed], edit text: [u8]) {
     for i in 0..count {
       invariant 0 <= left <= i and (left == 0 or rounds < piece_room - 1)
       invariant every key in keys { key.fits(text.size) }
+      invariant are_same_keys(pieces, keys, text, old keys, old text)
+      invariant every at in used..text.size { text[at] == (old text)[at] }
       invariant every k in 0..left { is_waiting(keys, waiting[k], rounds + 1) }
       invariant every k in i..count { is_waiting(keys, waiting[k], rounds) }
       invariant rise_between(waiting, 0, left) and rise_between(waiting, i, count)
       invariant i == count or every k in 0..left { waiting[k] < waiting[i] }
 
       index = waiting[i]
+      spec keys_before = keys
+      spec text_before = text
       edit key = keys[Int(index)]
       size = targets.piece_size(key.tail)
       if key.end - key.start + size > piece_room - 32 { continue }
@@ -393,6 +694,7 @@ simd fn spell_tails(pieces: Tails, edit keys: [Listed], edit text: [u8]) {
       pieces.prefetch(next)
       key.end += size
       key.tail = next
+      proof take_piece(pieces, index, keys, text, keys_before, text_before, old keys, old text)
       waiting[left] = index
       left += Int(targets.is_piece(next))
     }

@@ -1,4 +1,5 @@
 // Walks the keys of a map of version 1. It holds one key, and the forks on that key's path.
+import ../order
 import ../targets { BadState }
 import ./states { Address, Arrow, State }
 
@@ -39,6 +40,24 @@ spec fn Branch.is_passed_by(self, key: [u8], bytes: [u8]) -> Bool {
   @depth < key.size and @next > 0 and @state.has_label(bytes, @next - 1, key[@depth])
 }
 
+// Whether a key is at or after the branch's next arrow. If that arrow's label doesn't rise, the
+// scan fails there and gives no more.
+spec fn Branch.may_give(self, bytes: [u8], path: [u8], key: [u8]) -> Bool {
+  label = @state.label(bytes, @next)
+  @depth <= path.size
+    and (@next == 0 or @state.label(bytes, @next - 1) < label)
+    and not key.less(path[..@depth] + [label])
+}
+
+// Whether a key is in the part of its range that the scan hasn't passed.
+pub spec fn Scan.may_give(self, key: [u8]) -> Bool {
+  if @failure is not none or (@end is some(end) and not key.less(end)) { return false }
+  if @start is not none { return not key.less(@key) }
+  @branches.last() is some(branch) and branch.may_give(@bytes, @key, key)
+}
+
+pub spec fn Scan.has_failed(self) -> Bool { @failure is not none }
+
 pub fn begin(bytes: [u8], root: Position) -> Scan {
   require root.address <= bytes.size
 
@@ -52,6 +71,11 @@ pub fn begin_range(bytes: [u8], root: Position, low: [u8], take end: List<u8>?) 
   require root.address <= bytes.size
   claim never panics
   claim terminates
+  claim if succeeds {
+    every key: List<u8> {
+      if result.may_give(key) { order.is_in(key, low, old end) }
+    }
+  }
 
   var scan = Scan { bytes, start: root, end }
   scan.seek(low)
@@ -61,9 +85,24 @@ pub fn begin_range(bytes: [u8], root: Position, low: [u8], take end: List<u8>?) 
 // Makes a new scan skip the keys before `low`. It follows `low` as far as the map has it, and keeps
 // only the branches to later keys.
 fn Scan.seek(edit self, low: [u8]) fails BadState {
+  proved require @key.is_empty() and @branches.is_empty()
+  claim every key: List<u8> {
+    if @may_give(key) { not key.less(low) }
+  } by {
+    if @start is none and @branches.last() is some(branch) {
+      less_past(low, @key[..branch.depth] + [branch.state.label(@bytes, branch.next)], branch.depth)
+    }
+  }
+
   @key.reserve(low.size)
   @branches.reserve(min(low.size, usual_branches))
-  for byte in low {
+  for depth, byte in low {
+    invariant low.starts_with(@key) and (@start is none or @key.size == depth)
+    invariant every branch in @branches {
+      branch.depth < @key.size
+        or (branch.depth < low.size and low[branch.depth] < branch.state.label(@bytes, branch.next))
+    }
+
     Position { address, sum } = @start.take() else return
     state = State.at(@bytes, address)
     labels = state.labels(@bytes)
@@ -88,6 +127,22 @@ pub fn Scan.advance(edit self) -> Bool fails BadState {
   claim if succeeds { @start is none }
   claim if succeeds and result and old @start is none { (old @key).less(@key) }
   claim if succeeds and result and @end is some(end) { @key.less(end) }
+  claim if succeeds and result { (old self).may_give(@key) }
+  claim every key: List<u8> {
+    if @may_give(key) {
+      (old self).may_give(key) and succeeds and result and @key.less(key)
+    }
+  } by {
+    if @branches.last() is some(branch) {
+      less_past(
+        @key,
+        @key[..branch.depth] + [branch.state.label(@bytes, branch.next)],
+        branch.depth,
+      )
+    }
+  }
+
+  claim fails == @has_failed() and (fails or not (old self).has_failed())
 
   if @failure is some(failure) { fail failure }
 
@@ -105,6 +160,17 @@ pub fn Scan.advance(edit self) -> Bool fails BadState {
 }
 
 inline fn Scan.find_next(edit self) -> Bool fails BadState {
+  claim if succeeds { @start is none and (result or @branches.is_empty()) }
+  claim if succeeds and result {
+    if old @start is none {
+      (old @key).less(@key)
+        and (old @branches).last() is some(branch)
+        and branch.may_give(@bytes, old @key, @key)
+    } else {
+      not @key.less(old @key)
+    }
+  }
+
   var position = @start.take() else @take_branch() else return false
   spec turned = @key
   loop {
@@ -120,6 +186,7 @@ inline fn Scan.find_next(edit self) -> Bool fails BadState {
       position.address -= 1
     }
 
+    proof order.prefix_is_first(turned, @key)
     position = states.with_state(@bytes, position.address, state => @enter(state, position.sum))
       else return true
   }

@@ -153,6 +153,10 @@ pub inline fn State.labels(self, bytes: [u8]) -> [u8] {
   bytes[@labels_at..@labels_at + @count]
 }
 
+pub spec fn State.label(self, bytes: [u8], index: Int) -> u8 {
+  bytes.get(@labels_at + index) else 0
+}
+
 pub spec fn State.has_label(self, bytes: [u8], index: Int, label: u8) -> Bool {
   0 <= @labels_at + index < bytes.size and bytes[@labels_at + index] == label
 }
