@@ -76,3 +76,42 @@ pub proof fn beyond_highest(key: [u8], path: [u8], size: Int) {
     prove path[..size + 1] == path[..size] + [0xff]
   }
 }
+
+// A key's first 16 bytes, padded with zeros.
+pub spec fn padded(key: [u8]) -> [u8] { range_list(0, 16).map(i => key.get(i) else 0) }
+
+pub spec fn has_first_words(key: [u8], high: u64, low: u64) -> Bool {
+  first_words(key) == (Int(high), Int(low))
+}
+
+spec fn first_words(key: [u8]) -> (Int, Int) {
+  opaque
+  (big_endian(padded(key)[..8]), big_endian(padded(key)[8..]))
+}
+
+pub proof fn first_words_sort(a: [u8], a_words: (u64, u64), b: [u8], b_words: (u64, u64)) {
+  require has_first_words(a, a_words.0, a_words.1), has_first_words(b, b_words.0, b_words.1)
+  claim if a_words.0 < b_words.0 or (a_words.0 == b_words.0 and a_words.1 < b_words.1) { a.less(b) }
+
+  spec x = padded(a)
+  spec y = padded(b)
+  big_endian_order(x[..8], y[..8])
+  big_endian_order(x[8..], y[8..])
+  if x[..8] == y[..8] { less_past(x, y, 8) } else { less_before(x, y, 8) }
+  if x.less(y) { padding_keeps_order(a, b, 0) }
+}
+
+proof fn padding_keeps_order(a: [u8], b: [u8], at: Int) {
+  require padded(a).less(padded(b)),
+    0 <= at <= 16,
+    every i in 0..at { (a.get(i) else 0) == (b.get(i) else 0) }
+  claim a.less(b)
+  decreases 16 - at
+
+  less_past(padded(a), padded(b), at)
+  if padded(a)[at] == padded(b)[at] {
+    padding_keeps_order(a, b, at + 1)
+  } else {
+    less_past(a, b, min(at, a.size))
+  }
+}

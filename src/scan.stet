@@ -185,9 +185,17 @@ pub inline fn Scan.advance(edit self) -> Bool fails BadState {
 
 // Returns the key's first 16 bytes as two big-endian numbers, padded with zeros.
 internal inline fn Scan.first_words(edit self) -> (u64, u64) {
+  claim identical(self, old self) and order.has_first_words(@key, result.0, result.1)
+
   size = @key.size
   @key.extend([u8(0); 16])
   both = (@key.load_be64(0), @key.load_be64(8))
+  proof {
+    loads_64(@key, 0)
+    loads_64(@key, 8)
+  }
+
+  prove @key[..16] == order.padded(old @key)
   @key.truncate(size)
   both
 }
