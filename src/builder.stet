@@ -61,10 +61,12 @@ internal fn with_batches_of(batch_size: Size) -> Builder {
 
 inline fn Builder.last_key(self) -> [u8] { @filling.text[@last_start..] }
 
+internal spec fn Builder.accepts(self, key: [u8]) -> Bool { @size == 0 or @last_key().less(key) }
+
 // Adds a key, which has to come after the last one in byte order. A refusal changes nothing, so the
 // caller can go on with the next key.
 pub fn Builder.add(edit self, key: [u8], number: u64) fails Refused {
-  claim fails == (old @size > 0 and not (old self).last_key().less(key))
+  claim succeeds == (old self).accepts(key)
   claim if fails { identical(self, old self) }
   claim if succeeds {
     @size == old @size + 1 and @last_key() == key and @last_number == number

@@ -98,7 +98,6 @@ test "so does one of the current version" {
   expect union.advance() fails BadState { address: 8 }
 }
 
-// A merge panics if its keys don't rise, so this looks for bytes that would make it.
 test "whatever a forger changes, a union's keys rise" (
   words: List<(Word, Number)>,
   low: Word,
