@@ -6,17 +6,40 @@
 const bucket_size = 8
 const first_address_mask: u64 = (1 << 24) - 1
 
+type Shift = Int where 8 <= it < 64
+
 pub type Table {
   // A slot is 0 if it's free. Otherwise it has an address in its low bits, and the top of its hash
   // in all the rest. That's enough to move it, so growing is one pass in order over the slots.
   slots: List<u64>,
   address_mask: u64,
   // A hash's top bits choose its home bucket, and this many are dropped.
-  shift: Int where 8 <= it < 64,
+  shift: Shift,
   pub readonly size: Size,
+  pub readonly addresses: ProofOnly<SpecSet<Int>> = proof_only(SpecSet<Int>()),
+}
+  claim @slots.size == bucket_size << (64 - @shift) and @size <= @slots.size
+  claim is_mask(@address_mask)
+    and every slot in @slots { is_one_of(slot, @address_mask, @addresses) }
+
+spec fn is_mask(mask: u64) -> Bool {
+  any bytes in 3..9 { mask == (1 << (8 * bytes)) - 1 }
 }
 
+// Whether a slot is free, or has one of these addresses.
+spec fn is_one_of(slot: u64, mask: u64, addresses: SpecSet<Int>) -> Bool {
+  slot == 0 or (0 < (slot & mask) <= 1 << 56 and addresses.has(Int(slot & mask)))
+}
+
+spec fn is_bucket(first: Int, slot_count: Int) -> Bool {
+  0 <= first <= slot_count - bucket_size and first % bucket_size == 0
+}
+
+pub spec fn Table.has_slot(self, slot: Int) -> Bool { 0 <= slot < @slots.size }
+
 pub fn Table.new() -> Table {
+  claim every address: Int { not result.addresses.has(address) }
+
   slots = List.filled(2 * bucket_size, u64(0))
   Table { slots, address_mask: first_address_mask, shift: 63, size: 0 }
 }
@@ -27,7 +50,20 @@ pub inline fn mix(hash: u64, word: u64) -> u64 {
 }
 
 inline fn Table.home(self, hash: u64) -> Int {
-  Int((hash & ~@address_mask) >> @shift) * bucket_size
+  home_bucket(hash, @address_mask, @shift) * bucket_size
+}
+
+inline fn home_bucket(hash: u64, address_mask: u64, shift: Shift) -> Int {
+  claim is_bucket(result * bucket_size, bucket_size << (64 - shift)) by { cases shift }
+
+  Int((hash & ~address_mask) >> shift)
+}
+
+inline fn Table.bucket_after(self, first: Int) -> Int {
+  proved require is_bucket(first, @slots.size)
+  claim is_bucket(result, @slots.size) by { cases @shift }
+
+  (first + bucket_size) & (@slots.size - 1)
 }
 
 pub inline fn Table.prefetch(self, hash: u64) { @slots.prefetch(@home(hash)) }
@@ -41,6 +77,8 @@ pub inline fn Table.prefetch_with_overflow(self, hash: u64) {
 // Returns a bit for each slot of a bucket that's free or has this hash. Taking it in halves keeps
 // the compiler to AVX2, which is faster here than AVX-512.
 inline fn Table.candidates(self, first: Int, hash: u64) -> u64 {
+  claim result < 256
+
   bucket = @slots[first..first + bucket_size]
   low = candidates_among(bucket[..4], hash, ~@address_mask)
   low | (candidates_among(bucket[4..], hash, ~@address_mask) << 4)
@@ -62,8 +100,12 @@ inline fn candidates_among(slots: [u64], hash: u64, hash_bits: u64) -> u64 {
 pub inline fn Table.find(self, hash: u64, matches: fn(Int) -> Bool) -> Int {
   var first = @home(hash), left = @candidates(first, hash)
   loop {
+    invariant is_bucket(first, @slots.size) and left < 256
+
     while left == 0 {
-      first = (first + bucket_size) & (@slots.size - 1)
+      invariant is_bucket(first, @slots.size) and left < 256
+
+      first = @bucket_after(first)
       left = @candidates(first, hash)
     }
 
@@ -84,36 +126,59 @@ inline fn Table.is_full(self) -> Bool { @size * 5 >= @slots.size * 4 }
 // Fills the free slot that `find` has just returned.
 pub inline fn Table.fill(edit self, slot: Int, hash: u64, address: Size) {
   require address > 0
-
-  if u64(address) > @address_mask or @is_full() {
-    @make_room(address)
-    @slots[@find(hash, _ => false)] = (hash & ~@address_mask) | u64(address)
-  } else {
-    @slots[slot] = (hash & ~@address_mask) | u64(address)
+  proved require @has_slot(slot)
+  claim never panics
+  claim every other: Int {
+    @addresses.has(other) == (other == address or (old @addresses).has(other))
   }
 
+  var free = slot
+  if u64(address) > @address_mask or @is_full() {
+    @make_room(address)
+    free = @find(hash, _ => false)
+  }
+
+  @slots[free] = (hash & ~@address_mask) | u64(address)
+  prove @slots[free] & @address_mask == address
   @size += 1
+  @addresses = proof_only(@addresses.with_key(address))
 }
 
 // Doubles the table if it's full, and gives up bits of each hash if this address needs them.
 fn Table.make_room(edit self, address: Size) {
-  old_mask = @address_mask
-  while u64(address) > @address_mask { @address_mask = (@address_mask << 8) | 0xff }
-  if @is_full() { @shift -= 1 }
+  claim never panics
+  claim address <= @address_mask and @size < @slots.size
 
-  var slots = List.filled(bucket_size << (64 - @shift), u64(0))
+  var mask = @address_mask
+  while u64(address) > mask {
+    invariant is_mask(mask) and mask >= @address_mask
+
+    mask = (mask << 8) | 0xff
+  }
+
+  prove @shift > 8 by { cases @shift }
+  shift: Shift = @shift - Int(@is_full())
+  var slots = List.filled(bucket_size << (64 - shift), u64(0))
   var counts = List.filled(slots.size / bucket_size, u8(0))
-  kept = ~@address_mask | old_mask
+  prove slots.size == counts.size * bucket_size and counts.size > 0 by { cases shift }
+  kept = ~mask | @address_mask
   for entry in @slots {
+    invariant every count in counts { count <= bucket_size }
+    invariant every at, slot in slots {
+      is_one_of(slot, mask, @addresses)
+        and (slot == 0 or at % bucket_size < counts[at / bucket_size])
+    }
+
     // A free slot is copied too, and takes no room, since that's faster than a branch.
-    var bucket = @home(entry) / bucket_size
+    var bucket = home_bucket(entry, mask, shift)
     while (counts[bucket] == bucket_size) & (entry != 0) {
       bucket = (bucket + 1) & (counts.size - 1)
     }
 
+    prove (entry & kept) & mask == entry & @address_mask
     slots[bucket * bucket_size + Int(counts[bucket] & 7)] |= entry & kept
     counts[bucket] += u8(Int(entry != 0))
   }
 
-  @slots = slots
+  (@slots, @address_mask, @shift) = (slots, mask, shift)
 }
