@@ -5,12 +5,13 @@
 import parallel
 import ./table { mix }
 import ./tail_registry { Search, TailRegistry }
+import ./tails as stored_tails { Tails }
 
 // The turn of the last key, and the depth of the arrow into the root.
 pub const above_root = -1
 
 // Whole words and vectors are read around a key, so the text has this much before its first key.
-const lead = 8
+pub const lead = 8
 const trail = 16
 
 // So few searches run together that their slots and pieces stay in the cache until they're used.
@@ -31,9 +32,103 @@ pub data Batch {
   tails: List<Tail>,
 }
 
+// Whether a key is in the text, and is at least as long as its own turn and the one before it.
+pub spec fn Key.fits(self, before: Key, text_size: Int) -> Bool {
+  lead <= before.end <= @end <= text_size
+    and above_root <= min(before.turn, @turn)
+    and before.end + max(before.turn, @turn) <= @end
+}
+
+pub spec fn all_fit(keys: [Key], text_size: Int) -> Bool {
+  not keys.is_empty() and every i in 0..keys.size - 1 { keys[i + 1].fits(keys[i], text_size) }
+}
+
+// The tail of the key that comes after `keys[index]`.
+pub spec fn tail_after(text: [u8], keys: [Key], index: Int) -> [u8] {
+  if not (0 <= index < keys.size - 1 and keys[index + 1].fits(keys[index], text.size)) { return [] }
+  (before, key) = (keys[index], keys[index + 1])
+  text[min(before.end + max(before.turn, key.turn) + 1, key.end)..key.end]
+}
+
+// Whether a target is a tail with these labels, whatever is written later.
+pub spec fn is_stored(target: u64, labels: [u8], written: [u8]) -> Bool {
+  opaque
+  stored_tails.is_before(target, written.size) and every pieces: Tails {
+    if pieces.begin_with(written) { pieces.labels(target) == labels }
+  }
+}
+
+spec fn is_sought(search: Search, text: [u8], labels: [u8], written: [u8]) -> Bool {
+  opaque
+  search.fits(text, written) and every pieces: Tails {
+    if pieces.begin_with(written) { search.tail(text, pieces) == labels }
+  }
+}
+
+pub proof fn stays_stored(target: u64, labels: [u8], written: [u8], more: [u8]) {
+  require is_stored(target, labels, written), more.starts_with(written)
+  claim is_stored(target, labels, more)
+}
+
+proof fn search_goes_on(
+  earlier: Search,
+  search: Search,
+  text: [u8],
+  labels: [u8],
+  written: [u8],
+  more: [u8],
+) {
+  require is_sought(earlier, text, labels, written),
+    more.starts_with(written),
+    search.goes_on_from(earlier, text, more)
+  claim is_sought(search, text, labels, more)
+    and (search.is_open() or is_stored(search.target, labels, more))
+}
+
+// Whether each of these keys has its tail's target, or else a search for it.
+spec fn are_matched(
+  text: [u8],
+  keys: [Key],
+  tails: [Tail],
+  searches: [Search],
+  written: [u8],
+) -> Bool {
+  opaque
+  (every search in searches {
+    0 <= search.index < tails.size
+      and is_sought(search, text, tail_after(text, keys, search.index), written)
+  })
+    and every i, tail in tails {
+      is_stored(tail.target, tail_after(text, keys, i), written)
+        or any search in searches { search.index == i }
+    }
+}
+
+spec fn is_group_matched(
+  text: [u8],
+  keys: [Key],
+  tails: [Tail],
+  group: Int,
+  searches: [Search],
+  written: [u8],
+) -> Bool {
+  (first, end) = (group * search_group, min((group + 1) * search_group, tails.size))
+  0 <= first <= end < keys.size
+    and are_matched(text, keys[first..=end], tails[first..end], searches, written)
+}
+
+pub spec fn Batch.has_tails_in(self, written: [u8]) -> Bool {
+  every i, tail in @tails { is_stored(tail.target, tail_after(@text, @keys, i), written) }
+}
+
 pub fn Batch.new() -> Batch {
   keys = [Key { end: lead, turn: above_root, number: 0 }].list()
   Batch { keys, text: List.filled(lead, u8(0)), tails: [] }
+}
+
+// Adds the key that the text ends with.
+pub inline fn Batch.end_key(edit self, turn: Int, number: u64) {
+  @keys.push(Key { end: @text.size, turn, number })
 }
 
 // Empties the batch, so that it can take the keys after this one.
@@ -65,7 +160,16 @@ pub fn TailStage.new() -> TailStage {
 
 pub fn TailStage.into_bytes(take self) -> List<u8> { (take @registry).into_bytes() }
 
+pub spec fn TailStage.written(self) -> [u8] { @registry.bytes }
+
 pub fn TailStage.store(edit self, edit batch: Batch) {
+  proved require all_fit(batch.keys, batch.text.size)
+  claim never panics
+  claim terminates
+  claim batch.keys == old batch.keys and batch.tails.size == batch.keys.size - 1
+  claim batch.text.starts_with(old batch.text) and batch.text.size == old batch.text.size + trail
+  claim @written().starts_with((old self).written()) and batch.has_tails_in(@written())
+
   batch.text.grow_by(trail, 0)
   batch.tails.grow_to(batch.keys.size - 1, Tail { target: 0, fork_hash: 0 })
   batch.tails.truncate(batch.keys.size - 1)
@@ -76,20 +180,101 @@ pub fn TailStage.store(edit self, edit batch: Batch) {
   (text, keys, registry) = (batch.text[..], batch.keys[..], @registry)
   edit tails = batch.tails[..]
   edit unfinished = @unfinished[..groups]
+  spec known = @written()
   parallel.each_index(groups, group => {
+    invariant every done in 0..group {
+      is_group_matched(text, keys, tails, done, unfinished[done], known)
+    }
+
     edit own = tails.chunk_up_to(group, search_group)
     first = group * search_group
     match_group(registry, text, keys[first..=first + own.size], edit own, edit unfinished[group])
   })
 
   for group, edit searches in unfinished {
-    @registry.store(text, edit searches)
-    for search in searches {
-      tails[group * search_group + search.index].target = search.target
+    invariant @written().starts_with(known)
+    invariant every later in group..groups {
+      is_group_matched(text, keys, tails, later, unfinished[later], known)
+    }
+
+    invariant every i in 0..min(group * search_group, tails.size) {
+      is_stored(tails[i].target, tail_after(text, keys, i), @written())
+    }
+
+    spec before = @written()
+    spec first = group * search_group
+    spec end = min(first + search_group, tails.size)
+    finish_group(
+      edit @registry,
+      text,
+      edit tails.chunk_up_to(group, search_group),
+      edit searches,
+      proof_only(keys[first..=end]),
+      proof_only(known),
+    )
+    prove every i in 0..end {
+      is_stored(tails[i].target, tail_after(text, keys, i), @written())
+    } by {
+      if i < first {
+        stays_stored(tails[i].target, tail_after(text, keys, i), before, @written())
+      } else {
+        prove tail_after(text, keys, i) == tail_after(text, keys[first..=end], i - first)
+      }
     }
   }
 
   @hash = hash_forks(text, keys, @hash, edit tails)
+}
+
+// Stores the tails that `match_group` left, when only the pieces in `known` had been written.
+inline fn finish_group(
+  edit registry: TailRegistry,
+  text: [u8],
+  edit tails: [Tail],
+  edit searches: [Search],
+  keys: ProofOnly<List<Key>>,
+  known: ProofOnly<List<u8>>,
+) {
+  proved require registry.bytes.starts_with(known)
+    and are_matched(text, keys, tails, searches, known)
+  claim never panics
+  claim terminates
+  claim registry.bytes.starts_with(old registry.bytes)
+  claim every i, tail in tails {
+    is_stored(tail.target, tail_after(text, keys, i), registry.bytes)
+  }
+
+  registry.store(text, edit searches)
+  prove every k, search in searches {
+    is_stored(search.target, tail_after(text, keys, search.index), registry.bytes)
+  } by {
+    search_goes_on(
+      (old searches)[k],
+      search,
+      text,
+      tail_after(text, keys, search.index),
+      known,
+      registry.bytes,
+    )
+  }
+
+  prove every i, tail in tails {
+    is_stored(tail.target, tail_after(text, keys, i), registry.bytes)
+      or any k in 0..searches.size { (old searches)[k].index == i }
+  } by {
+    if is_stored(tail.target, tail_after(text, keys, i), known) {
+      stays_stored(tail.target, tail_after(text, keys, i), known, registry.bytes)
+    }
+  }
+
+  for done, search in searches {
+    invariant every i, tail in tails {
+      is_stored(tail.target, tail_after(text, keys, i), registry.bytes)
+        or any k in done..searches.size { (old searches)[k].index == i }
+    }
+
+    tails[search.index].target = search.target
+  }
 }
 
 // Finds the targets of the tails that are short or already stored, and lists the others' searches.
@@ -101,10 +286,35 @@ simd fn match_group(
   edit searches: List<Search>,
 ) {
   require keys.size == tails.size + 1
+  proved require all_fit(keys, text.size)
+  claim never panics
+  claim terminates
+  claim are_matched(text, keys, tails, searches, registry.bytes)
 
+  spec written = registry.bytes
   searches.grow_to(tails.size, Search { index: 0, start: 0, end: 0, target: 0, hash: 0 })
   var count = 0
+
+  // Where each key's search is in the list, or -1 if it needs none.
+  spec var places = List<Int>()
   for i in 0..tails.size {
+    invariant 0 <= count <= i and places.size == i
+    invariant every k in 0..count {
+      0 <= searches[k].index < i
+        and places[searches[k].index] == k
+        and searches[k].is_open()
+        and searches[k].fits(text, written)
+        and is_sought(searches[k], text, tail_after(text, keys, searches[k].index), written)
+    }
+
+    invariant every j, place in places {
+      if place < 0 {
+        is_stored(tails[j].target, tail_after(text, keys, j), written)
+      } else {
+        place < count and searches[place].index == j
+      }
+    }
+
     text.prefetch(keys[i].end + 1024)
     keys.prefetch(i + 48)
     tails.prefetch(i + 64)
@@ -112,15 +322,52 @@ simd fn match_group(
     search = Search(i, text, min(start, keys[i + 1].end), keys[i + 1].end)
     tails[i].target = search.target
     searches[count] = search
+    prove is_sought(search, text, tail_after(text, keys, i), written)
+    prove search.is_open() or is_stored(search.target, tail_after(text, keys, i), written)
+    spec places = places + [if search.is_open() { count } else { -1 }]
     count += Int(search.is_open())
   }
 
+  spec started = searches
   registry.match_known(text, edit searches[..count])
+  spec matched = searches
+  prove every k in 0..count {
+    labels = tail_after(text, keys, matched[k].index)
+    matched[k].index == started[k].index
+      and is_sought(matched[k], text, labels, written)
+      and (matched[k].is_open() or is_stored(matched[k].target, labels, written))
+  } by {
+    search_goes_on(
+      started[k],
+      matched[k],
+      text,
+      tail_after(text, keys, started[k].index),
+      written,
+      written,
+    )
+  }
+
   var left = 0
   for i in 0..count {
+    invariant 0 <= left <= i and places.size == tails.size
+    invariant every k in i..count { searches[k] == matched[k] and places[started[k].index] == k }
+    invariant every k in 0..left {
+      0 <= searches[k].index < tails.size
+        and is_sought(searches[k], text, tail_after(text, keys, searches[k].index), written)
+    }
+
+    invariant every j, place in places {
+      if place < 0 {
+        is_stored(tails[j].target, tail_after(text, keys, j), written)
+      } else {
+        (place < left or i <= place < count) and searches[place].index == j
+      }
+    }
+
     search = searches[i]
     tails[search.index].target = search.target
     searches[left] = search
+    spec places = places.with_item_at(search.index, if search.is_open() { left } else { -1 })
     left += Int(search.is_open())
   }
 
@@ -131,6 +378,10 @@ simd fn match_group(
 // key. It takes in the step from each number to the next, which doesn't depend on what they share.
 simd fn hash_forks(text: [u8], keys: [Key], so_far: u64, edit tails: [Tail]) -> u64 {
   require keys.size == tails.size + 1
+  proved require all_fit(keys, text.size - 1)
+  claim never panics
+  claim terminates
+  claim every i, tail in tails { tail.target == (old tails)[i].target }
 
   var hash = so_far
   for i, edit tail in tails {

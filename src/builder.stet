@@ -1,9 +1,7 @@
 // Takes sorted keys one at a time, and has them stored a batch at a time.
-import parallel
-import ./batch { Batch, Key, TailStage, above_root }
-import ./fork_stage { ForkStage }
+import ./batch { Batch, Key, above_root }
 import ./map { WordMap }
-import ./map as maps
+import ./stages { Stages }
 
 // A batch is stored once it has this many keys, or this many bytes for each of them.
 const batch_keys = 4096
@@ -27,13 +25,17 @@ pub type Builder {
   batch_size: Size,
   // Its text ends with the last key, which joins its keys when the next key shows where it turns.
   filling: Batch,
-  // The batch before that one, whose tails have been stored but not its forks.
-  half_done: Batch,
   last_start: Size,
   last_number: u64,
-  tails: TailStage,
-  forks: ForkStage,
-} where last_start <= filling.text.size
+  stages: Stages,
+}
+  claim batch.all_fit(@filling.keys, @filling.text.size)
+  claim @filling.keys.last() is some(before)
+    and before.end == @last_start
+    and Key { end: @filling.text.size, turn: above_root, number: 0 }.fits(
+      before, @filling.text.size,
+    )
+  claim @size > 0 or @last_start == @filling.text.size
 
 pub fn Builder.new() -> Builder {
   claim result.size == 0
@@ -46,17 +48,7 @@ internal fn with_batches_of(batch_size: Size) -> Builder {
 
   filling = Batch()
   last_start = filling.text.size
-  forks = ForkStage(maps.header())
-  Builder {
-    size: 0,
-    batch_size,
-    filling,
-    half_done: Batch(),
-    last_start,
-    last_number: 0,
-    tails: TailStage(),
-    forks,
-  }
+  Builder { size: 0, batch_size, filling, last_start, last_number: 0, stages: Stages() }
 }
 
 inline fn Builder.last_key(self) -> [u8] { @filling.text[@last_start..] }
@@ -81,9 +73,9 @@ pub fn Builder.add(edit self, key: [u8], number: u64) fails Refused {
 
     if turn < last.size and key[turn] < last[turn] { fail :out_of_order }
 
-    @queue_last(turn)
+    @filling.end_key(turn, @last_number)
     if @filling.keys.size > @batch_size or @filling.text.size / batch_bytes_per_key > @batch_size {
-      @store_batch()
+      @stages.store(edit @filling)
     }
   }
 
@@ -95,32 +87,9 @@ pub fn Builder.add(edit self, key: [u8], number: u64) fails Refused {
 
 pub fn Builder.finish(take self) -> WordMap {
   if @size > 0 {
-    @queue_last(above_root)
-    @store_batch()
-    @forks.store(@half_done)
+    @filling.end_key(above_root, @last_number)
+    @stages.store(edit @filling)
   }
 
-  (states, root) = (take @forks).finish()
-  maps.seal(states, (take @tails).into_bytes(), @size, root)
-}
-
-inline fn Builder.queue_last(edit self, turn: Int) {
-  @filling.keys.push(Key { end: @filling.text.size, turn, number: @last_number })
-}
-
-// Stores this batch's tails while another thread stores the forks of the one before it.
-fn Builder.store_batch(edit self) {
-  @last_start = 0
-  edit tails = @tails
-  edit forks = @forks
-  edit filling = @filling
-  half_done = @half_done
-  if half_done.tails.is_empty() {
-    tails.store(edit filling)
-  } else {
-    _ = parallel.both_complete(() => tails.store(edit filling), () => forks.store(half_done))
-  }
-
-  swap(edit @filling, edit @half_done)
-  @filling.restart_after(@half_done.keys[@half_done.keys.size - 1])
+  (take @stages).finish(@size)
 }

@@ -134,7 +134,11 @@ inline fn packed(digits: u64) -> u32 {
 }
 
 // Returns the later of a byte's two digits.
-pub inline fn second_in(byte: u8) -> u8 { "0123456789abcdef"[Int(byte >> 4)] }
+pub inline fn second_in(byte: u8) -> u8 {
+  claim result == digit_for(byte >> 4) by { cases byte >> 4 }
+
+  "0123456789abcdef"[Int(byte >> 4)]
+}
 
 // Returns the eight digits from a place on, as a little-endian number.
 pub inline fn eight_at(bytes: [u8], place: Int) -> u64 {
@@ -155,6 +159,13 @@ proof fn half_in_word(word: u64, first: Int, k: Int) {
   spec byte = words.byte_of(word, (first + k) / 2)
   claim digit_for(u8.wrap(u32.wrap(word >> (4 * first)) >> (4 * k)))
     == digit_for(if (first + k) % 2 == 0 { byte } else { byte >> 4 }) by bits
+}
+
+// The same from a byte's offset, without reading past them.
+inline fn eight_from(bytes: [u8], at: Int) -> u64 {
+  claim every k in 0..8 { words.byte_of(result, k) == digit_at(bytes, 2 * at + k) } by { cases k }
+
+  widened(bytes.load_le32(at))
 }
 
 inline fn widened(halves: u32) -> u64 {
@@ -203,11 +214,20 @@ pub inline fn unpack(bytes: [u8], end: Int, size: Size, edit text: [u8]) {
 // Counts the equal digits just before two offsets, up to `most`. Each list needs eight more digits
 // before those.
 pub inline fn common_suffix(text: [u8], text_end: Int, bytes: [u8], end: Int, most: Int) -> Int {
+  proved require 0 < most <= min(text_end, 2 * end) - 8, text_end <= text.size, end <= bytes.size
+  claim 0 <= result <= most and row(bytes, end, result) == text[text_end - result..text_end]
+  claim if text[text_end - 1] == digit_at(bytes, 2 * end - 1) { result > 0 }
+
   var count = 0
   loop {
-    stored = widened(bytes.load_le32(end - count / 2 - 4))
-    differences = text.load_le64(text_end - count - 8) ^ stored
-    count += differences.leading_zeros() >> 3
-    if (differences != 0) | (count >= most) { return min(count, most) }
+    invariant 0 <= count < most and count % 8 == 0
+    invariant every at in text_end - count..text_end {
+      text[at] == digit_at(bytes, at - text_end + 2 * end)
+    }
+
+    (word, stored) = (text.load_le64(text_end - count - 8), eight_from(bytes, end - count / 2 - 4))
+    proof words.loaded(text, text_end - count - 8)
+    count += words.equal_high_bytes(word, stored)
+    if (word != stored) | (count >= most) { return min(count, most) }
   }
 }

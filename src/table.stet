@@ -18,7 +18,8 @@ pub type Table {
   pub readonly size: Size,
   pub readonly addresses: ProofOnly<SpecSet<Int>> = proof_only(SpecSet<Int>()),
 }
-  claim @slots.size == bucket_size << (64 - @shift) and @size <= @slots.size
+  claim @slots.size == bucket_size << (64 - @shift)
+  claim @slots.count(slot => slot != 0) <= @size < @slots.size
   claim is_mask(@address_mask)
     and every slot in @slots { is_one_of(slot, @address_mask, @addresses) }
 
@@ -33,6 +34,11 @@ spec fn is_one_of(slot: u64, mask: u64, addresses: SpecSet<Int>) -> Bool {
 
 spec fn is_bucket(first: Int, slot_count: Int) -> Bool {
   0 <= first <= slot_count - bucket_size and first % bucket_size == 0
+}
+
+// How far one place is after another, in a list whose end leads round to its start.
+spec fn distance(start: Int, end: Int, size: Int) -> Int {
+  if start <= end { end - start } else { end + size - start }
 }
 
 pub spec fn Table.has_slot(self, slot: Int) -> Bool { 0 <= slot < @slots.size }
@@ -61,7 +67,10 @@ inline fn home_bucket(hash: u64, address_mask: u64, shift: Shift) -> Int {
 
 inline fn Table.bucket_after(self, first: Int) -> Int {
   proved require is_bucket(first, @slots.size)
-  claim is_bucket(result, @slots.size) by { cases @shift }
+  claim is_bucket(result, @slots.size)
+      and result == if first + bucket_size == @slots.size { 0 } else { first + bucket_size } by {
+    cases @shift
+  }
 
   (first + bucket_size) & (@slots.size - 1)
 }
@@ -78,6 +87,11 @@ pub inline fn Table.prefetch_with_overflow(self, hash: u64) {
 // the compiler to AVX2, which is faster here than AVX-512.
 inline fn Table.candidates(self, first: Int, hash: u64) -> u64 {
   claim result < 256
+  claim every k in 0..8 {
+    if @slots.get(first + k) == 0 { (result >> k) & 1 == 1 }
+  } by {
+    cases k
+  }
 
   bucket = @slots[first..first + bucket_size]
   low = candidates_among(bucket[..4], hash, ~@address_mask)
@@ -98,19 +112,30 @@ inline fn candidates_among(slots: [u64], hash: u64, hash_bits: u64) -> u64 {
 
 // Returns the slot of the address that matches, or else the free slot where it belongs.
 pub inline fn Table.find(self, hash: u64, matches: fn(Int) -> Bool) -> Int {
+  claim terminates
+
+  // The search can't go past a bucket that has a free slot, and there's always one.
+  spec free = @slots.find(0) else -1
+  prove 0 <= free and @slots[free] == 0
+  spec (last, lane) = (free - free % bucket_size, free % bucket_size)
+  prove is_bucket(last, @slots.size)
+
   var first = @home(hash), left = @candidates(first, hash)
   loop {
+    decreases (distance(first, last, @slots.size), left)
     invariant is_bucket(first, @slots.size) and left < 256
+    invariant first != last or (left >> lane) & 1 == 1
 
-    while left == 0 {
-      invariant is_bucket(first, @slots.size) and left < 256
-
+    if left == 0 {
+      prove first != last
       first = @bucket_after(first)
       left = @candidates(first, hash)
+      continue
     }
 
     slot = first + left.trailing_zeros()
     if @slots[slot] == 0 or matches(@address(slot)) { return slot }
+    prove left & (left - 1) < left
     left &= left - 1
   }
 }
@@ -147,10 +172,12 @@ pub inline fn Table.fill(edit self, slot: Int, hash: u64, address: Size) {
 // Doubles the table if it's full, and gives up bits of each hash if this address needs them.
 fn Table.make_room(edit self, address: Size) {
   claim never panics
-  claim address <= @address_mask and @size < @slots.size
+  claim address <= @address_mask and @size + 1 < @slots.size
+  claim terminates
 
   var mask = @address_mask
   while u64(address) > mask {
+    decreases u64.max_value() - mask
     invariant is_mask(mask) and mask >= @address_mask
 
     mask = (mask << 8) | 0xff
@@ -162,7 +189,10 @@ fn Table.make_room(edit self, address: Size) {
   var counts = List.filled(slots.size / bucket_size, u8(0))
   prove slots.size == counts.size * bucket_size and counts.size > 0 by { cases shift }
   kept = ~mask | @address_mask
-  for entry in @slots {
+  for done, entry in @slots {
+    invariant slots.count(slot => slot != 0)
+      <= counts.sum()
+      <= @slots[..done].count(slot => slot != 0)
     invariant every count in counts { count <= bucket_size }
     invariant every at, slot in slots {
       is_one_of(slot, mask, @addresses)
@@ -171,7 +201,18 @@ fn Table.make_room(edit self, address: Size) {
 
     // A free slot is copied too, and takes no room, since that's faster than a branch.
     var bucket = home_bucket(entry, mask, shift)
+    spec roomy = counts.find_where(count => count < bucket_size) else -1
+    prove counts.sum() < counts.size * bucket_size
+    prove roomy >= 0
     while (counts[bucket] == bucket_size) & (entry != 0) {
+      decreases distance(bucket, roomy, counts.size)
+      invariant 0 <= bucket < counts.size
+
+      prove (bucket + 1) & (counts.size - 1)
+          == if bucket + 1 == counts.size { 0 } else { bucket + 1 } by {
+        cases shift
+      }
+
       bucket = (bucket + 1) & (counts.size - 1)
     }
 

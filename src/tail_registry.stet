@@ -5,7 +5,7 @@
 // neither is there becomes a new piece.
 import ./digits
 import ./table { Table, mix }
-import ./tails
+import ./tails { Tails }
 import ./targets
 import ./words
 
@@ -20,7 +20,36 @@ pub data Search { index: Int, start: Int, end: Int, target: u64, hash: u64 }
 type Probe { search: Int, entry: Int }
 
 // An entry in the table is twice a piece's address, plus 1 if the piece is packed.
-pub type TailRegistry { bytes: List<u8>, table: Table }
+pub type TailRegistry { pub readonly bytes: List<u8>, table: Table }
+  claim @bytes.size >= tails.lead
+  claim every entry: Int {
+    if @table.addresses.has(entry) { is_piece_at(@bytes, entry >> 1) }
+  }
+
+// Whether a piece has been written at this address, with a link that leads back from it.
+spec fn is_piece_at(written: [u8], address: Int) -> Bool {
+  tails.lead < address <= written.size and every pieces: Tails {
+    if pieces.begin_with(written) {
+      pieces.link_at(address) is some(next) and tails.is_before(next, address)
+    }
+  }
+}
+
+pub spec fn Search.fits(self, text: [u8], written: [u8]) -> Bool {
+  8 <= @start <= @end <= text.size and tails.is_before(@target, written.size)
+}
+
+// The whole tail that's being searched for.
+pub spec fn Search.tail(self, text: [u8], pieces: Tails) -> [u8] {
+  if 0 <= @start <= @end <= text.size { text[@start..@end] + pieces.labels(@target) } else { [] }
+}
+
+// Whether this is an earlier search, or one that has got further with the same tail.
+pub spec fn Search.goes_on_from(self, earlier: Search, text: [u8], written: [u8]) -> Bool {
+  @fits(text, written) and @index == earlier.index and every pieces: Tails {
+    if pieces.begin_with(written) { @tail(text, pieces) == earlier.tail(text, pieces) }
+  }
+}
 
 pub fn TailRegistry.new() -> TailRegistry {
   TailRegistry { bytes: List.filled(tails.lead, u8(0)), table: Table() }
@@ -30,6 +59,12 @@ pub fn TailRegistry.into_bytes(take self) -> List<u8> { take @bytes }
 
 // Starts the search for the tail `text[start..end]`, which has at least eight bytes before it.
 pub inline fn Search.new(index: Int, text: [u8], start: Int, end: Int) -> Search {
+  proved require 8 <= start <= end <= text.size
+  claim result.index == index and result.fits(text, [])
+  claim every pieces: Tails { result.tail(text, pieces) == text[start..end] } by {
+    prove tails.short_row(result.target) == text[result.end..end]
+  }
+
   size = min(end - start, targets.max_short_tail)
   target = targets.short_tail(words.number_before(text, end, size), size)
   Search { index, start, end: end - size, target, hash: 0 }
@@ -41,21 +76,68 @@ inline fn Search.rehash(edit self, text: [u8]) {
   @hash = mix(0, (@target <<% 8) | u64(text[@end - 1]))
 }
 
+// Whether the probes from `first` up to `end` are each for a later search, and that's still open.
+spec fn are_waiting(
+  probes: [Probe],
+  first: Int,
+  end: Int,
+  searches: [Search],
+  latest_end: Int,
+) -> Bool {
+  0 <= first <= end <= probes.size and every k in first..end {
+    (searches.get(probes[k].search) is some(search)
+        and 0 <= search.start < search.end <= latest_end)
+      and every j in first..k { probes[j].search < probes[k].search }
+  }
+}
+
+// The same of the first `kept` probes, together with those from `next` up to `end`.
+spec fn are_sifted(
+  probes: [Probe],
+  kept: Int,
+  next: Int,
+  end: Int,
+  searches: [Search],
+  latest_end: Int,
+) -> Bool {
+  kept <= next
+    and are_waiting(probes, 0, kept, searches, latest_end)
+    and are_waiting(probes, next, end, searches, latest_end)
+    and (next == end or every k in 0..kept { probes[k].search < probes[next].search })
+}
+
 // Takes open searches as far as the pieces that are already stored. Each step waits for a slot and
 // then for a piece, so all the searches take theirs together, and their cache misses overlap.
 pub simd fn TailRegistry.match_known(self, text: [u8], edit searches: [Search]) {
   require every search in searches { search.end <= text.size }
+  proved require every search in searches { search.fits(text, @bytes) and search.is_open() }
+  claim never panics
+  claim terminates
+  claim every i, search in searches { search.goes_on_from((old searches)[i], text, @bytes) }
 
   var probes = List.filled_by(searches.size, search => Probe { search, entry: 0 })
   for edit search in searches {
+    invariant every i, other in searches {
+      other == Search { ..(old searches)[i], hash: other.hash }
+    }
+
     search.rehash(text)
     @table.prefetch(search.hash)
   }
 
   var count = searches.size
+  spec var latest_end = text.size
   while count > 0 {
+    decreases latest_end
+    invariant latest_end >= 0
+    invariant are_waiting(probes, 0, count, searches, latest_end)
+    invariant every k, search in searches { search.goes_on_from((old searches)[k], text, @bytes) }
+
     var found = 0
     for i in 0..count {
+      invariant are_sifted(probes, found, i, count, searches, latest_end)
+      invariant every k in 0..found { @table.addresses.has(probes[k].entry) }
+
       search = probes[i].search
       entry = @table.guess(searches[search].hash)
       @bytes.prefetch((entry >> 1) - 8)
@@ -66,6 +148,11 @@ pub simd fn TailRegistry.match_known(self, text: [u8], edit searches: [Search]) 
 
     count = 0
     for i in 0..found {
+      invariant are_sifted(probes, count, i, found, searches, latest_end)
+      invariant are_waiting(probes, 0, count, searches, latest_end - 1)
+      invariant every k in i..found { @table.addresses.has(probes[k].entry) }
+      invariant every k, other in searches { other.goes_on_from((old searches)[k], text, @bytes) }
+
       probe = probes[i]
       edit search = searches[probe.search]
       if not @continues(text, search, probe.entry) { continue }
@@ -74,6 +161,8 @@ pub simd fn TailRegistry.match_known(self, text: [u8], edit searches: [Search]) 
       probes[count] = probe
       count += Int(search.is_open())
     }
+
+    spec latest_end -= 1
   }
 }
 
@@ -81,9 +170,17 @@ pub simd fn TailRegistry.match_known(self, text: [u8], edit searches: [Search]) 
 // What's written doesn't depend on how many pieces were known then.
 pub simd fn TailRegistry.store(edit self, text: [u8], edit searches: [Search]) {
   require every search in searches { search.end <= text.size }
+  proved require every search in searches { search.fits(text, @bytes) }
+  claim never panics
+  claim terminates
+  claim @bytes.starts_with(old @bytes) and every search in searches { not search.is_open() }
+  claim every i, search in searches { search.goes_on_from((old searches)[i], text, @bytes) }
 
   for search in searches.first_items(lookahead) { @table.prefetch(search.hash) }
   for i in 0..searches.size {
+    invariant @bytes.starts_with(old @bytes) and every k in 0..i { not searches[k].is_open() }
+    invariant every k, search in searches { search.goes_on_from((old searches)[k], text, @bytes) }
+
     ahead = searches[min(i + lookahead, searches.size - 1)]
     @table.prefetch_with_overflow(ahead.hash)
     text.prefetch(ahead.start)
@@ -92,7 +189,16 @@ pub simd fn TailRegistry.store(edit self, text: [u8], edit searches: [Search]) {
 }
 
 inline fn TailRegistry.finish(edit self, text: [u8], edit search: Search) {
+  proved require search.fits(text, @bytes)
+  claim never panics
+  claim terminates
+  claim not search.is_open()
+  claim @bytes.starts_with(old @bytes) and search.goes_on_from(old search, text, @bytes)
+
   while search.is_open() {
+    decreases search.end
+    invariant @bytes.starts_with(old @bytes) and search.goes_on_from(old search, text, @bytes)
+
     slot = @table.find(search.hash, entry => @continues(text, search, entry))
     if @table.address(slot) != 0 {
       @follow_row(text, edit search, @table.address(slot))
@@ -102,6 +208,9 @@ inline fn TailRegistry.finish(edit self, text: [u8], edit search: Search) {
     size = min(search.end - search.start, targets.max_piece)
     piece = tails.write_piece(edit @bytes, text, search.end, size, search.target)
     entry = 2 * targets.piece_address(piece) + Int(targets.is_packed_piece(piece))
+    prove is_piece_at(@bytes, entry >> 1)
+    prove text[search.start..search.end]
+      == text[search.start..search.end - size] + text[search.end - size..search.end]
     @table.fill(slot, search.hash, entry)
     search.end -= size
     search.target = piece
@@ -110,7 +219,20 @@ inline fn TailRegistry.finish(edit self, text: [u8], edit search: Search) {
 }
 
 // Whether this entry's piece ends with the search's next label, and leads to its target.
+spec fn TailRegistry.is_next_piece(self, text: [u8], search: Search, entry: Int) -> Bool {
+  address = entry >> 1
+  last = if (entry & 1) == 1 {
+    digits.digit_at(@bytes, 2 * address - 1)
+  } else {
+    @bytes.get(address - 1) else 0
+  }
+
+  text.get(search.end - 1) == last and tails.has_link(@bytes, address, search.target)
+}
+
 inline fn TailRegistry.continues(self, text: [u8], search: Search, entry: Int) -> Bool {
+  claim if result and search.fits(text, @bytes) { @is_next_piece(text, search, entry) }
+
   address = entry >> 1
   last = @bytes[address - 1]
   label = if (entry & 1) == 1 { digits.second_in(last) } else { last }
@@ -123,6 +245,12 @@ inline fn TailRegistry.continues(self, text: [u8], search: Search, entry: Int) -
 // Goes back along a piece's row while its labels are the search's. That can run into the bytes
 // before the row, which does no harm, since a target may take any bytes as its labels.
 inline fn TailRegistry.follow_row(self, text: [u8], edit search: Search, entry: Int) {
+  proved require search.fits(text, @bytes) and search.is_open()
+  proved require @table.addresses.has(entry) and @is_next_piece(text, search, entry)
+  claim never panics
+  claim terminates
+  claim search.goes_on_from(old search, text, @bytes) and search.end < old search.end
+
   (address, is_packed) = (entry >> 1, (entry & 1) == 1)
   most = min(search.end - search.start, targets.max_piece)
   size = if is_packed {
@@ -133,5 +261,18 @@ inline fn TailRegistry.follow_row(self, text: [u8], edit search: Search, entry: 
 
   search.end -= size
   search.target = targets.piece(address, size, is_packed)
+  spec written = Tails { bytes: @bytes, start: 0 }
+  spec row = text[search.end..search.end + size]
+  prove written.row(search.target) == row
+  prove text[search.start..search.end + size] == text[search.start..search.end] + row
+  prove every pieces: Tails {
+    if pieces.begin_with(@bytes) {
+      pieces.labels(search.target) == row + pieces.labels(old search.target)
+    }
+  } by {
+    tails.piece_is_kept(written, pieces, search.target, old search.target)
+    tails.piece_leads_on(pieces, search.target, old search.target)
+  }
+
   search.rehash(text)
 }

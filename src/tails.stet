@@ -34,6 +34,46 @@ spec fn Tails.labels_before(self, tail: u64, after: Size) -> [u8] {
   @row(tail) + @labels_before(@linked(address), address)
 }
 
+// Whether these are the pieces that have been written so far, and any that are written later.
+pub spec fn Tails.begin_with(self, written: [u8]) -> Bool {
+  @bytes.starts_with(written) and written.size + margin <= @bytes.size
+}
+
+// Whether a target is a short tail, or a piece before this address.
+pub spec fn is_before(target: u64, address: Int) -> Bool {
+  not targets.is_fork(target)
+    and target < 1 << 61
+    and (not targets.is_piece(target) or targets.piece_address(target) < address)
+}
+
+pub spec fn Tails.link_at(self, address: Int) -> u64? {
+  opaque
+  if 0 <= address <= @bytes.size - 8 { @linked(address) } else { none }
+}
+
+// A tail that starts at a piece has the piece's row, and then the labels of what that links to.
+pub proof fn piece_leads_on(pieces: Tails, piece: u64, next: u64) {
+  spec address = targets.piece_address(piece)
+
+  require targets.is_piece(piece), pieces.has_piece(piece, pieces.bytes.size)
+  require has_link(pieces.bytes, address, next), next < 1 << 61
+
+  claim pieces.link_at(address) == next
+  claim if is_before(next, address) {
+    pieces.labels(piece) == pieces.row(piece) + pieces.labels(next)
+  }
+}
+
+// What's written after a piece doesn't change it.
+pub proof fn piece_is_kept(written: Tails, pieces: Tails, piece: u64, next: u64) {
+  spec address = targets.piece_address(piece)
+
+  require pieces.begin_with(written.bytes), has_link(written.bytes, address, next)
+  require pieces.has_piece(piece, pieces.bytes.size)
+
+  claim pieces.row(piece) == written.row(piece) and has_link(pieces.bytes, address, next)
+}
+
 // The labels of just one piece.
 pub spec fn Tails.row(self, piece: u64) -> [u8] {
   (address, size) = (targets.piece_address(piece), targets.piece_size(piece))
@@ -49,11 +89,23 @@ pub spec fn short_row(tail: u64) -> [u8] {
 // target. The text has eight more bytes before those.
 pub inline fn write_piece(edit bytes: List<u8>, text: [u8], end: Int, size: Int, next: u64) -> u64 {
   require 1 <= size <= targets.max_piece, size + 8 <= end <= text.size
+  proved require is_before(next, bytes.size)
+  claim never panics
 
   // It reads back as it was written, and the earlier pieces are left alone.
   claim bytes.starts_with(old bytes)
-  claim targets.is_piece(result) and Tails { bytes, start: 0 }.row(result) == text[end - size..end]
-  claim has_link(bytes, targets.piece_address(result), next)
+  claim targets.is_piece(result) and is_before(result, bytes.size)
+  claim targets.piece_address(result) > old bytes.size
+  claim every pieces: Tails {
+    if pieces.begin_with(bytes) {
+      pieces.labels(result) == text[end - size..end] + pieces.labels(next)
+        and pieces.link_at(targets.piece_address(result)) == next
+    }
+  } by {
+    prove Tails { bytes, start: 0 }.row(result) == text[end - size..end]
+    piece_is_kept(Tails { bytes, start: 0 }, pieces, result, next)
+    piece_leads_on(pieces, result, next)
+  }
 
   row = text[end - size..end]
   is_packed = size >= shortest_packed and digits.can_pack(row)
@@ -72,7 +124,7 @@ pub inline fn write_piece(edit bytes: List<u8>, text: [u8], end: Int, size: Int,
 }
 
 pub spec fn has_link(bytes: [u8], address: Int, target: u64) -> Bool {
-  words.has_number(bytes, address, link(target).1, link(target).0)
+  target < 1 << 61 and words.has_number(bytes, address, link(target).1, link(target).0)
 }
 
 // Returns the link to a target, and its width.

@@ -60,7 +60,7 @@ pub inline fn is_piece(target: u64) -> Bool { (target & 2) != 0 }
 pub inline fn piece(address: Size, size: Int, is_packed: Bool) -> u64 {
   require 1 <= size <= max_piece
   claim is_piece(result) and piece_size(result) == size and is_packed_piece(result) == is_packed
-  claim if address < 1 << 53 { piece_address(result) == address }
+  claim if address < 1 << 50 { piece_address(result) == address and result < 1 << 61 }
 
   is_long = Int((size > 8) | is_packed)
   fields = (Int(is_packed) << 10) | ((size - 1) << 2) | 2 | is_long

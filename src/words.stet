@@ -69,6 +69,10 @@ pub inline fn width_of(number: u64) -> Width { (number.bit_width() + 7) >> 3 }
 // Returns the bytes just before `end`, as a little-endian number.
 pub inline fn number_before(bytes: [u8], end: Int, width: Width) -> u64 {
   require 8 <= end <= bytes.size
+  claim has_number(bytes, end - width, width, result) by {
+    loaded(bytes, end - 8)
+    cases width
+  }
 
   // A width of 0 needs a shift by 64, which takes two steps.
   half = 32 - 4 * width
@@ -90,10 +94,36 @@ pub inline fn differences(word: u64, text: [u8], at: Int) -> u64 {
 // Counts the equal bytes just before two offsets, up to `most`. Each list needs eight more bytes
 // before those, so that whole words can be read.
 pub inline fn common_suffix(a: [u8], a_end: Int, b: [u8], b_end: Int, most: Int) -> Int {
+  claim if most >= 0 { 0 <= result <= most }
+  claim if result > 0 {
+    result <= min(a_end, b_end)
+      and a_end <= a.size
+      and b_end <= b.size
+      and a[a_end - result..a_end] == b[b_end - result..b_end]
+  }
+
+  claim if most > 0 and a.get(a_end - 1) == b.get(b_end - 1) { result > 0 }
+
   var count = 0
   loop {
-    differences = a.load_le64(a_end - count - 8) ^ b.load_le64(b_end - count - 8)
-    count += differences.leading_zeros() >> 3
-    if (differences != 0) | (count >= most) { return min(count, most) }
+    invariant count == 0
+      or (0 < count < most and count <= min(a_end, b_end) and a_end <= a.size and b_end <= b.size)
+    invariant every at in a_end - count..a_end { a[at] == b[at - a_end + b_end] }
+
+    (a_word, b_word) = (a.load_le64(a_end - count - 8), b.load_le64(b_end - count - 8))
+    proof {
+      loaded(a, a_end - count - 8)
+      loaded(b, b_end - count - 8)
+    }
+
+    count += equal_high_bytes(a_word, b_word)
+    if (a_word != b_word) | (count >= most) { return min(count, most) }
   }
+}
+
+pub inline fn equal_high_bytes(a: u64, b: u64) -> Width {
+  claim every k in 0..8 { k < 8 - result or byte_of(a, k) == byte_of(b, k) } by bits
+  claim (result == 8) == (a == b) and (result > 0) == (byte_of(a, 7) == byte_of(b, 7)) by bits
+
+  (a ^ b).leading_zeros() >> 3
 }
