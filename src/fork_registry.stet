@@ -6,6 +6,7 @@
 // directly after the latest of them, because that was new and so it had to be. Those are found by
 // looking there, and only the others go in the hash table.
 import ./forks { Arrow, Extremes, Fork }
+import ./layers { Layer }
 import ./table { Table, mix }
 import ./tails
 import ./targets
@@ -21,6 +22,101 @@ pub type ForkRegistry {
   pub readonly size: Size,
   newest: Size,
   table: Table,
+  pub readonly addresses: ProofOnly<SpecSet<Int>> = proof_only(SpecSet<Int>()),
+}
+  claim forks.first_address <= @size <= @bytes.size
+    and (@newest == 0 or @size + tails.margin <= @bytes.size)
+  claim every address: Int {
+    if @table.addresses.has(address) { @addresses.has(address) }
+  }
+  claim every address: Int {
+    if @addresses.has(address) { forks.first_address <= address <= @newest < @size }
+  }
+  claim are_back_to_back(@bytes[..@size], @addresses, @newest)
+
+// Whether each fork is followed directly by another, but for the newest, which ends the bytes.
+spec fn are_back_to_back(written: [u8], addresses: SpecSet<Int>, newest: Int) -> Bool {
+  every address: Int {
+    end = forks.end_of(written, address)
+    if addresses.has(address) {
+      if address == newest {
+        end == written.size
+      } else {
+        end < written.size and addresses.has(forks.address_from(written, end))
+      }
+    }
+  }
+}
+
+pub spec fn ForkRegistry.written(self) -> [u8] { @bytes.first_items(@size) }
+
+// Whether any fork of this layer that a target leads to has been stored.
+pub spec fn ForkRegistry.knows(self, target: u64) -> Bool {
+  not targets.is_near_fork(target) or @addresses.has(targets.fork_address(target))
+}
+
+pub spec fn ForkRegistry.can_take(self, is_final: Bool, items: [Arrow]) -> Bool {
+  1 <= items.size - Int(is_final) <= 256 and every item in items { @knows(item.target) }
+}
+
+pub spec fn ForkRegistry.grew_from(self, earlier: ForkRegistry) -> Bool {
+  @written().starts_with(earlier.written()) and every address: Int {
+    if earlier.addresses.has(address) { @addresses.has(address) }
+  }
+}
+
+// Whether a target and an amount do what a row and a fork of these items should, in any map that's
+// made from what has been written.
+pub spec fn is_state(
+  written: [u8],
+  target: u64,
+  amount: u64,
+  row: [u8],
+  is_final: Bool,
+  items: [Arrow],
+) -> Bool {
+  opaque
+  every layer: Layer {
+    if layer.begins_with(written) and (every item in items { layer.can_reach(item.target) }) {
+      layer.has_state(target, amount, row, is_final, items)
+    }
+  }
+}
+
+proof fn stored_is_state(
+  registry: ForkRegistry,
+  address: Size,
+  row: [u8],
+  is_final: Bool,
+  items: [Arrow],
+  least: u64,
+) {
+  require registry.addresses.has(address),
+    row.size <= min(address - forks.first_address, targets.max_fork_row)
+  require forks.has_items(registry.bytes, address, address, is_final, items, least)
+  require registry.bytes[address - row.size..address] == row,
+    every item in items { forks.leads_before(item.target, address) }
+  claim is_state(registry.written(), targets.fork(address, row.size), least, row, is_final, items)
+
+  prove forks.end_of(registry.bytes, address)
+    == forks.end_of(registry.bytes[..registry.size], address)
+    <= registry.size
+  prove every layer: Layer {
+    if layer.begins_with(registry.written())
+        and (every item in items { layer.can_reach(item.target) }) {
+      layer.has_state(targets.fork(address, row.size), least, row, is_final, items)
+    }
+  } by {
+    prove every at in 0..registry.size {
+      layer.graph.bytes[layer.offset + at] == registry.written()[at] == registry.bytes[at]
+    }
+
+    forks.moved_has_items(
+      registry.bytes, layer.graph.bytes, layer.offset, address, is_final, items, least,
+    )
+    layers.fork_is_state(layer, address, row.size, is_final, items, least)
+    prove layer.graph.bytes[layer.offset + address - row.size..layer.offset + address] == row
+  }
 }
 
 // A stored state, and the amount that was taken out of it for the arrow that leads there.
@@ -28,6 +124,7 @@ pub data Stored { target: u64, amount: u64 }
 
 pub fn ForkRegistry.new(take header: List<u8>) -> ForkRegistry {
   require header.size == forks.first_address
+  claim result.written() == old header
 
   ForkRegistry { size: header.size, bytes: header, newest: 0, table: Table() }
 }
@@ -64,19 +161,120 @@ pub inline fn ForkRegistry.store(
   tails_hash: u64,
   subtree_start: Size,
 ) -> Stored {
+  proved require 8 <= row_start <= row_end <= text.size - 16, @can_take(is_final, items)
+  claim never panics
+  claim terminates
+  claim @grew_from(old self) and targets.is_near_fork(result.target) and @knows(result.target)
+  claim is_state(
+    @written(),
+    result.target,
+    result.amount,
+    text[row_start..row_end],
+    is_final,
+    items,
+  )
+
   extremes = Extremes.of(items)
+  least = extremes.least_amount
   var (address, covered) =
     @store_one(text, row_start, row_end, is_final, items, extremes, tails_hash)
 
   // What's left of the row goes on from a fork with one arrow.
   var end = row_end
   while end - covered > row_start {
+    decreases end
+    invariant 0 <= covered <= targets.max_fork_row and row_start + covered <= end <= row_end
+    invariant @grew_from(old self) and @addresses.has(address)
+    invariant is_state(
+      @written(),
+      targets.fork(address, covered),
+      least,
+      text[end - covered..row_end],
+      is_final,
+      items,
+    )
+
     end -= covered + 1
-    (address, covered) = @store_link(text, row_start, end, targets.fork(address, covered))
+    link = Arrow { label: text[end], amount: least, target: targets.fork(address, covered) }
+    spec before = @written()
+    (address, covered) = @store_link(text, row_start, end, link)
+    prove text[end - covered..row_end]
+      == text[end - covered..end] + [link.label] + text[end + 1..row_end]
+    proof link_is_state(
+      before,
+      @written(),
+      targets.fork(address, covered),
+      text[end - covered..end],
+      link,
+      text[end + 1..row_end],
+      is_final,
+      items,
+    )
   }
 
   target = targets.with_reach(targets.fork(address, covered), max(address - subtree_start, 0))
-  Stored { target, amount: extremes.least_amount }
+  proof reach_is_a_hint(
+    @written(),
+    targets.fork(address, covered),
+    target,
+    least,
+    text[row_start..row_end],
+    is_final,
+    items,
+  )
+  Stored { target, amount: least }
+}
+
+proof fn reach_is_a_hint(
+  written: [u8],
+  plain: u64,
+  target: u64,
+  amount: u64,
+  row: [u8],
+  is_final: Bool,
+  items: [Arrow],
+) {
+  require is_state(written, plain, amount, row, is_final, items),
+    targets.is_near_fork(plain),
+    targets.is_near_fork(target)
+  require targets.row_size(target) == targets.row_size(plain),
+    targets.fork_address(target) == targets.fork_address(plain)
+  claim is_state(written, target, amount, row, is_final, items)
+
+  prove targets.is_fork(plain)
+    and targets.is_fork(target)
+    and not targets.is_far(plain)
+    and not targets.is_far(target)
+  prove every layer: Layer {
+    every rest: List<u8> {
+      layer.number_via(target, amount, rest) == layer.number_via(plain, amount, rest)
+    }
+  }
+}
+
+proof fn link_is_state(
+  before: [u8],
+  written: [u8],
+  target: u64,
+  first_row: [u8],
+  link: Arrow,
+  row: [u8],
+  is_final: Bool,
+  items: [Arrow],
+) {
+  require written.starts_with(before), targets.is_near_fork(link.target)
+  require is_state(before, link.target, link.amount, row, is_final, items)
+  require is_state(written, target, link.amount, first_row, false, [link])
+  claim is_state(written, target, link.amount, first_row + [link.label] + row, is_final, items)
+
+  prove every layer: Layer {
+    if layer.begins_with(written) and (every item in items { layer.can_reach(item.target) }) {
+      layer.has_state(target, link.amount, first_row + [link.label] + row, is_final, items)
+    }
+  } by {
+    prove layer.begins_with(before) and layer.can_reach(link.target)
+    layers.link_is_row(layer, target, first_row, link, row, is_final, items)
+  }
 }
 
 fn ForkRegistry.store_link(
@@ -84,9 +282,11 @@ fn ForkRegistry.store_link(
   text: [u8],
   row_start: Int,
   row_end: Int,
-  target: u64,
+  link: Arrow,
 ) -> (Size, Int) {
-  items = [Arrow { label: text[row_end], amount: 0, target }]
+  proved require 8 <= row_start <= row_end <= text.size - 16, @knows(link.target)
+
+  items = [link]
   @store_one(text, row_start, row_end, false, items, Extremes.of(items), 0)
 }
 
@@ -101,21 +301,40 @@ inline fn ForkRegistry.store_one(
   extremes: Extremes,
   tails_hash: u64,
 ) -> (Size, Int) {
+  proved require 8 <= row_start <= row_end <= text.size - 16, @can_take(is_final, items)
+  proved require every item in items { extremes.cover(item) }
+  proved require extremes.latest == 0 or @addresses.has(targets.fork_address(extremes.latest))
+  claim never panics
+  claim terminates
+  claim @grew_from(old self) and @addresses.has(result.0)
+  claim 0 <= result.1 <= min(row_end - row_start, targets.max_fork_row)
+    and is_state(
+      @written(),
+      targets.fork(result.0, result.1),
+      extremes.least_amount,
+      text[row_end - result.1..row_end],
+      is_final,
+      items,
+    )
+
+  least = extremes.least_amount
   row_size = min(row_end - row_start, targets.max_fork_row)
   room = @size + forks.room_for(items.size) + tails.margin
   if room > @bytes.size { @bytes.grow_to(room + min(@size, most_spare), 0) }
 
   latest = targets.fork_address(extremes.latest)
+  prove every item in items { forks.leads_before(item.target, latest + 1) }
   var slot = -1, hash = tails_hash
   if latest == 0 or latest != @newest {
     var found: Int = 0
     if latest != 0 {
-      found = @neighbor(latest, is_final, items, extremes.least_amount)
-      hash = hash_of(is_final, items, extremes.least_amount)
+      found = @neighbor(latest, is_final, items, least)
+      hash = hash_of(is_final, items, least)
     }
 
     if found == 0 {
-      slot = @table.find(hash, address => @holds(address, is_final, items, extremes.least_amount))
+      slot =
+        @table.find(hash, address => address > latest and @holds(address, is_final, items, least))
       found = @table.address(slot)
     }
 
@@ -123,29 +342,67 @@ inline fn ForkRegistry.store_one(
     // take any bytes as its labels.
     if found != 0 {
       most = min(row_size, found - forks.first_address)
-      return (found, words.common_suffix(text, row_end, @bytes, found, most))
+      covered = words.common_suffix(text, row_end, @bytes, found, most)
+      proof stored_is_state(self, found, text[row_end - covered..row_end], is_final, items, least)
+      return (found, covered)
     }
   }
 
+  prove forks.can_write(@size, is_final, items, extremes)
   (address, end) =
     forks.write(edit @bytes, @size, text, row_end, row_size, is_final, items, extremes)
+  proof forks.written_has_items(@bytes, address, end, is_final, items, least)
+  proof one_more((old @bytes)[..@size], @bytes[..end], @addresses, @newest, address)
   if slot >= 0 { @table.fill(slot, hash, address) }
   @size = end
   @newest = address
+  @addresses = proof_only(@addresses.with_key(address))
+  proof stored_is_state(self, address, text[row_end - row_size..row_end], is_final, items, least)
   (address, row_size)
+}
+
+proof fn one_more(before: [u8], written: [u8], addresses: SpecSet<Int>, newest: Int, address: Int) {
+  require are_back_to_back(before, addresses, newest), written.starts_with(before)
+  require forks.address_from(written, before.size) == address,
+    forks.end_of(written, address) == written.size
+  claim are_back_to_back(written, addresses.with_key(address), address)
+
+  prove every earlier: Int {
+    if addresses.has(earlier) {
+      forks.end_of(written, earlier) == forks.end_of(before, earlier)
+    }
+  }
 }
 
 // Returns the fork that was written next after `latest` if it has these arrows, or else 0.
 fn ForkRegistry.neighbor(self, latest: Int, is_final: Bool, items: [Arrow], least: u64) -> Int {
+  proved require @addresses.has(latest) and latest != @newest,
+    every item in items { item.amount >= least }
+  claim never panics
+  claim result == 0
+    or (result > latest
+      and @addresses.has(result)
+      and forks.has_items(@bytes, result, result, is_final, items, least))
+
   next = @fork_at(latest).next_address(@bytes)
+  prove next == forks.address_from(@bytes[..@size], forks.end_of(@bytes[..@size], latest))
   if @holds(next, is_final, items, least) { next } else { 0 }
 }
 
 fn ForkRegistry.holds(self, address: Int, is_final: Bool, items: [Arrow], least: u64) -> Bool {
+  claim if result {
+    0 <= address <= @bytes.size
+      and forks.has_items(@bytes, address, address, is_final, items, least)
+  }
+
   fork = @fork_at(address)
   if fork.is_final() != is_final or fork.count + Int(is_final) != items.size { return false }
   if is_final and fork.ending(@bytes) != items[0].amount - least { return false }
   for index, arrow in items[Int(is_final)..] {
+    invariant every i in 0..index {
+      fork.has_arrow(@bytes, address, i, items[i + Int(is_final)], least)
+    }
+
     target = targets.relative_to(fork.stored_target(@bytes, index), address)
     if fork.label(@bytes, index) != arrow.label
         or fork.amount(@bytes, index) != arrow.amount - least
@@ -158,6 +415,10 @@ fn ForkRegistry.holds(self, address: Int, is_final: Bool, items: [Arrow], least:
 }
 
 inline fn ForkRegistry.fork_at(self, address: Int) -> Fork {
+  prove if @addresses.has(address) {
+    forks.end_of(@bytes, address) == forks.end_of(@bytes[..@size], address) <= @size
+  }
+
   Fork.at(@bytes, address) catch _ { panic("the builder wrote a fork that it can't read") }
 }
 

@@ -60,18 +60,22 @@ spec fn Extremes.cover_target(self, target: u64) -> Bool {
   @earliest <= target <= @latest and targets.is_near_fork(@earliest)
 }
 
-spec fn Extremes.cover(self, item: Arrow) -> Bool {
+pub spec fn Extremes.cover(self, item: Arrow) -> Bool {
   @least_amount <= item.amount <= @most_amount and @cover_target(item.target)
 }
 
 // If a key ends at the fork, the first item is for that key, and only its amount counts.
 pub inline fn Extremes.of(items: [Arrow]) -> Extremes {
   claim every item in items { result.cover(item) }
+  claim result.latest == 0
+    or (targets.is_near_fork(result.latest) and any item in items { item.target == result.latest })
   claim items.is_empty() or any item in items { item.amount == result.least_amount }
 
   var least_amount = u64.max_value(), most_amount = u64(0)
   var other_bits = u64(0), earliest = u64.max_value(), latest = u64(0)
   for done, item in items {
+    invariant latest == 0
+      or (targets.is_near_fork(latest) and any i in 0..done { items[i].target == latest })
     invariant earliest == u64.max_value() or targets.is_near_fork(earliest)
     invariant every i in 0..done {
       Extremes { least_amount, most_amount, other_bits, earliest, latest }.cover(items[i])
@@ -112,16 +116,78 @@ inline fn Extremes.target_width(self, address: Size) -> Width {
 // Returns how many bytes `write` may touch.
 pub inline fn room_for(items: Size) -> Size { 32 + 17 * items }
 
+pub spec fn leads_before(target: u64, address: Int) -> Bool {
+  not targets.is_near_fork(target) or targets.fork_address(target) < address
+}
+
+// Where the fork at an address ends, by its first two bytes.
+pub spec fn end_of(bytes: [u8], address: Int) -> Int {
+  address + size_of(bytes.get(address) else 0, bytes.get(address + 1) else 0)
+}
+
+spec fn size_of(shape: u8, last_index: u8) -> Int {
+  opaque
+
+  claim result > 2
+
+  (target_width, amount_code) = (Int(shape & 7) + 1, Int((shape >> 4) & 7))
+  amount_width = amount_code + ((amount_code + 1) >> 3)
+  leading = Int((shape >> 3) & 1) + Int(shape >> 7)
+  3
+    + last_index
+    + leading * amount_width
+    + last_index * (target_width + amount_width)
+    + target_width
+}
+
+// The address of the fork that was written from `start` on.
+pub spec fn address_from(bytes: [u8], start: Int) -> Int {
+  first = bytes.get(start) else 0
+  if (first & 0xf0) == row_mark { start + 1 + Int(first & 15) } else { start }
+}
+
+// Whether the fork at an offset has these items. `address` is where it is in its layer.
+pub spec fn has_items(
+  bytes: [u8],
+  at: Int,
+  address: Size,
+  is_final: Bool,
+  items: [Arrow],
+  least: u64,
+) -> Bool {
+  opaque
+  if not (0 <= at <= bytes.size <= 1 << 48) { return false }
+  fork = Fork.at(bytes, at) catch _ { return false }
+  fork.is_final() == is_final
+    and fork.count + Int(is_final) == items.size
+    and (not is_final or fork.ending_in(bytes) + least == items[0].amount)
+    and every i in 0..fork.count {
+      fork.has_arrow(bytes, address, i, items[i + Int(is_final)], least)
+    }
+}
+
+pub spec fn Fork.has_arrow(
+  self,
+  bytes: [u8],
+  address: Size,
+  index: Int,
+  arrow: Arrow,
+  least: u64,
+) -> Bool {
+  bytes.get(@address + 2 + index) == arrow.label
+    and @amount_in(bytes, index) + least == arrow.amount
+    and targets.stands_for(@target_in(bytes, index), arrow.target, address)
+}
+
 // Whether these items can be a fork that starts here. It can only lead to earlier ones.
-spec fn can_write(start: Int, is_final: Bool, items: [Arrow], extremes: Extremes) -> Bool {
-  start >= first_address and items.size > Int(is_final) and every item in items {
-    extremes.cover(item)
-      and (not targets.is_near_fork(item.target) or targets.fork_address(item.target) < start)
-  }
+pub spec fn can_write(start: Int, is_final: Bool, items: [Arrow], extremes: Extremes) -> Bool {
+  start >= first_address
+    and items.size > Int(is_final)
+    and every item in items { extremes.cover(item) and leads_before(item.target, start) }
 }
 
 // Whether the readers find just these items at an address, with `least` taken out of each amount.
-spec fn has_fork(
+pub spec fn has_fork(
   map: [u8],
   address: Size,
   end: Int,
@@ -161,6 +227,9 @@ pub inline fn write(
   require 0 <= row_size <= min(row_end, targets.max_fork_row), row_end + 16 <= text.size
 
   // The earlier forks are left alone, and this one reads back whatever is written after it.
+  claim result.0 == start + row_size + Int(row_size > 0)
+    and result.1 <= start + room_for(items.size)
+  claim if can_write(start, is_final, items, extremes) { address_from(bytes, start) == result.0 }
   claim bytes[..start] == (old bytes)[..start]
   claim bytes[result.0 - row_size..result.0] == text[row_end - row_size..row_end]
   claim if can_write(start, is_final, items, extremes) {
@@ -261,6 +330,7 @@ inline fn shape_of(
   require 1 <= target_width <= 8, 0 <= amount_code <= 7
   claim Int(result & 7) + 1 == target_width and Int((result >> 4) & 7) == amount_code
   claim ((result & final_bit) != 0) == is_final and (result >= first_amount_bit) == has_first_amount
+  claim ((result & 0xf0) == row_mark) == (has_first_amount and amount_code == 0)
 
   u8((target_width - 1) | (amount_code << 4))
     | (final_bit * u8(Int(is_final)))
@@ -270,6 +340,8 @@ inline fn shape_of(
 // Reads the fork at an address, if it's inside the map.
 pub inline fn Fork.at(bytes: [u8], address: Int) -> Fork fails BadState {
   claim if succeeds { result.address == address and result.is_inside(bytes) }
+  claim if succeeds { result.end() == end_of(bytes, address) }
+  claim succeeds == (first_address <= address and end_of(bytes, address) + margin <= bytes.size)
 
   if address < first_address or address > bytes.size - margin { fail BadState { address } }
 

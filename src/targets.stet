@@ -116,8 +116,40 @@ pub inline fn relative_to(target: u64, address: Size) -> u64 {
   if is_near_fork(target) { turned } else { target }
 }
 
+// Whether a fork at this address leads to a target by what it has stored.
+pub spec fn stands_for(stored: u64, target: u64, address: Size) -> Bool {
+  opaque
+  without_reach(relative_to(stored, address)) == without_reach(target)
+}
+
+pub proof fn relative_stands_for(target: u64, address: Size) {
+  claim stands_for(relative_to(target, address), target, address)
+
+  prove relative_to(relative_to(target, address), address) == target by bits
+}
+
+pub proof fn same_state(stored: u64, target: u64, address: Size) {
+  require stands_for(stored, target, address), address <= 1 << 48
+  require not is_near_fork(target) or fork_address(target) < address
+  claim is_fork(target) or stored == target
+  claim if is_fork(target) {
+    is_fork(stored)
+      and is_far(stored) == is_far(target)
+      and row_size(stored) == row_size(target)
+      and destination(stored, address) == fork_address(target)
+  }
+
+  spec turned = relative_to(stored, address)
+  prove relative_to(turned, address) == stored by bits
+  prove without_reach(turned) == without_reach(target)
+  prove is_fork(target) or turned == target by bits
+  prove turned & 127 == target & 127 and fork_address(turned) == fork_address(target) by bits
+}
+
 pub inline fn with_reach(target: u64, bytes: Size) -> u64 {
-  claim if is_fork(target) { without_reach(result) == without_reach(target) }
+  claim result & 7 == target & 7
+    and row_size(result) == row_size(target)
+    and fork_address(result) == fork_address(target)
 
   target | u64(min((bytes + reach_step - 1) / reach_step, out_of_reach) << 7)
 }

@@ -59,6 +59,16 @@ pub proof fn number_reads_back(bytes: [u8], at: Int, width: Width, number: u64) 
   same_bytes(low_bytes(bytes.load_le64(at), width), number)
 }
 
+pub proof fn same_number(bytes: [u8], moved: [u8], at: Int, offset: Size, width: Width) {
+  require 0 <= at <= bytes.size - 8, offset + at <= moved.size - 8
+  require every i in at..at + width { moved[offset + i] == bytes[i] }
+  claim number_at(moved, offset + at, width) == number_at(bytes, at, width)
+
+  loaded(bytes, at)
+  loaded(moved, offset + at)
+  same_bytes(number_at(moved, offset + at, width), number_at(bytes, at, width))
+}
+
 proof fn same_bytes(a: u64, b: u64) {
   claim (a == b) == every k in 0..8 { byte_of(a, k) == byte_of(b, k) } by bits
 }

@@ -149,3 +149,78 @@ proof fn width_rises(a: u64, b: u64) {
   require a <= b
   claim words.width_of(a) <= words.width_of(b) by bits
 }
+
+pub proof fn written_has_items(
+  map: [u8],
+  address: Size,
+  end: Int,
+  is_final: Bool,
+  items: [Arrow],
+  least: u64,
+) {
+  require has_fork(map, address, end, is_final, items, least)
+  claim has_items(map, address, address, is_final, items, least) and end_of(map, address) == end
+
+  prove map.size <= 1 << 48 and Fork.at(map, address) succeeds
+
+  spec fork = Fork.at(map, address)
+  prove fork.count + Int(is_final) == items.size
+  prove every i in 0..fork.count {
+    fork.has_arrow(map, address, i, items[i + Int(is_final)], least)
+  } by {
+    targets.relative_stands_for(items[i + Int(is_final)].target, address)
+  }
+}
+
+// A fork reads the same wherever its bytes are put, and whatever follows them.
+pub proof fn moved_has_items(
+  bytes: [u8],
+  map: [u8],
+  offset: Size,
+  address: Size,
+  is_final: Bool,
+  items: [Arrow],
+  least: u64,
+) {
+  spec end = end_of(bytes, address)
+
+  require has_items(bytes, address, address, is_final, items, least), end <= bytes.size
+  require offset + end + margin <= map.size <= 1 << 48,
+    every at in address..end { map[offset + at] == bytes[at] }
+
+  claim has_items(map, offset + address, address, is_final, items, least)
+
+  prove bytes.size <= 1 << 48 and Fork.at(bytes, address) succeeds
+  prove map[offset + address] == bytes[address]
+    and map[offset + (address + 1)] == bytes[address + 1]
+  prove Fork.at(map, offset + address) succeeds
+  spec fork = Fork.at(bytes, address)
+  spec moved = Fork.at(map, offset + address)
+  prove moved.count == fork.count
+    and moved.shape == fork.shape
+    and moved.first_target_at == offset + fork.first_target_at
+  prove moved.target_width == fork.target_width and moved.amount_width == fork.amount_width
+  prove (fork.shape & (final_bit | first_amount_bit)) == 0
+    or address + 2 + fork.count + fork.amount_width <= fork.first_target_at
+  if fork.shape >= first_amount_bit {
+    words.same_number(bytes, map, address + 2 + fork.count, offset, fork.amount_width)
+  }
+
+  prove moved.ending_in(map) == fork.ending_in(bytes) and fork.count + Int(is_final) == items.size
+  prove every i in 0..fork.count {
+    moved.has_arrow(map, address, i, items[i + Int(is_final)], least)
+  } by {
+    spec at = fork.target_offset(i)
+    prove fork.first_target_at <= at <= end - fork.target_width
+      and moved.target_offset(i) == offset + at
+    words.same_number(bytes, map, at, offset, fork.target_width)
+    if i > 0 or (fork.shape & (final_bit | first_amount_bit)) != 0 {
+      prove at - fork.amount_width >= address
+      words.same_number(bytes, map, at - fork.amount_width, offset, fork.amount_width)
+    }
+
+    prove moved.target_in(map, i) == fork.target_in(bytes, i)
+      and moved.amount_in(map, i) == fork.amount_in(bytes, i)
+    prove fork.has_arrow(bytes, address, i, items[i + Int(is_final)], least)
+  }
+}
