@@ -81,6 +81,10 @@ pub inline fn is_far(target: u64) -> Bool { (target & far_bit) != 0 }
 
 // Returns the target as it's seen from the other layer.
 pub inline fn crossed(target: u64) -> u64 {
+  claim is_fork(result) == is_fork(target) and row_size(result) == row_size(target)
+  claim fork_address(result) == fork_address(target)
+  claim if is_fork(target) { is_far(result) != is_far(target) } else { result == target }
+
   if is_fork(target) { target ^ far_bit } else { target }
 }
 
