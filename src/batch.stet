@@ -3,6 +3,7 @@
 // A key's *turn* is how many bytes it shares with the next key. Its last fork is at its own turn or
 // that of the key before, whichever is deeper, and its tail is what follows that fork's arrow.
 import parallel
+import ./entries { Entry, turns_from }
 import ./table { mix }
 import ./tail_registry { Search, TailRegistry }
 import ./tails as stored_tails { Tails }
@@ -30,6 +31,9 @@ pub data Batch {
   text: List<u8>,
   // There's one for each key after the first, once they've been stored.
   tails: List<Tail>,
+  // All the keys up to its last, and the pieces as they were once its tails had been stored.
+  entries: ProofOnly<List<Entry>> = proof_only([]),
+  pieces: ProofOnly<List<u8>> = proof_only([]),
 }
 
 // Whether a key is in the text, and is at least as long as its own turn and the one before it.
@@ -41,6 +45,35 @@ pub spec fn Key.fits(self, before: Key, text_size: Int) -> Bool {
 
 pub spec fn all_fit(keys: [Key], text_size: Int) -> Bool {
   not keys.is_empty() and every i in 0..keys.size - 1 { keys[i + 1].fits(keys[i], text_size) }
+}
+
+// How many keys came before the batch.
+pub spec fn Batch.first(self) -> Int { @entries.size - (@keys.size - 1) }
+
+pub spec fn Batch.has_entry(self, index: Int) -> Bool {
+  at = @first() + index
+  if not (0 <= index < @keys.size - 1 and at >= 0) { return false }
+  (before, key) = (@keys[index], @keys[index + 1])
+  key.fits(before, @text.size)
+    and @entries[at] == Entry { key: @text[before.end..key.end], number: key.number }
+    and if at == 0 {
+      before.turn == above_root
+    } else {
+      turns_from(@entries[at - 1].key, @entries[at].key, before.turn)
+    }
+}
+
+// Whether its keys are the last of its entries.
+pub spec fn Batch.is_sound(self) -> Bool {
+  all_fit(@keys, @text.size)
+    and @first() >= 0
+    and @entries.size <= 1 << 56
+    and every index in 0..@keys.size - 1 { @has_entry(index) }
+}
+
+// Whether it comes next after these entries, the last of which had this turn.
+pub spec fn Batch.follows(self, earlier: [Entry], turn: Int) -> Bool {
+  earlier.is_prefix_of(@entries) and earlier.size == @first() and @keys.first()?.turn == turn
 }
 
 // The tail of the key that comes after `keys[index]`.
@@ -128,7 +161,11 @@ pub fn Batch.new() -> Batch {
 
 // Adds the key that the text ends with.
 pub inline fn Batch.end_key(edit self, turn: Int, number: u64) {
+  spec start = (old @keys).last()?.end else 0
+  proved require @keys.last() is some(before) and 0 <= before.end <= @text.size
+
   @keys.push(Key { end: @text.size, turn, number })
+  @entries = proof_only(@entries + [Entry { key: @text[start..], number }])
 }
 
 // Empties the batch, so that it can take the keys after this one.
@@ -166,6 +203,7 @@ pub fn TailStage.store(edit self, edit batch: Batch) {
   proved require all_fit(batch.keys, batch.text.size)
   claim never panics
   claim terminates
+  claim batch.entries == old batch.entries and batch.pieces == @written()
   claim batch.keys == old batch.keys and batch.tails.size == batch.keys.size - 1
   claim batch.text.starts_with(old batch.text) and batch.text.size == old batch.text.size + trail
   claim @written().starts_with((old self).written()) and batch.has_tails_in(@written())
@@ -224,6 +262,7 @@ pub fn TailStage.store(edit self, edit batch: Batch) {
   }
 
   @hash = hash_forks(text, keys, @hash, edit tails)
+  batch.pieces = proof_only(@written())
 }
 
 // Stores the tails that `match_group` left, when only the pieces in `known` had been written.

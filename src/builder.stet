@@ -1,5 +1,6 @@
 // Takes sorted keys one at a time, and has them stored a batch at a time.
 import ./batch { Batch, Key, above_root }
+import ./entries { Entry, number_in, turns_from }
 import ./map { WordMap }
 import ./stages { Stages }
 
@@ -29,16 +30,23 @@ pub type Builder {
   last_number: u64,
   stages: Stages,
 }
-  claim batch.all_fit(@filling.keys, @filling.text.size)
+  claim @filling.is_sound() and @filling.follows(@stages.entries(), @stages.turn())
+  claim @filling.entries.size == max(@size - 1, 0)
   claim @filling.keys.last() is some(before)
     and before.end == @last_start
     and Key { end: @filling.text.size, turn: above_root, number: 0 }.fits(
       before, @filling.text.size,
     )
+    and if @filling.entries.last() is some(entry) {
+      turns_from(entry.key, @filling.text[@last_start..], before.turn)
+    } else {
+      before.turn == above_root
+    }
   claim @size > 0 or @last_start == @filling.text.size
 
 pub fn Builder.new() -> Builder {
-  claim result.size == 0
+  claim never panics
+  claim result.size == 0 and result.entries().is_empty()
 
   with_batches_of(batch_keys)
 }
@@ -53,15 +61,28 @@ internal fn with_batches_of(batch_size: Size) -> Builder {
 
 inline fn Builder.last_key(self) -> [u8] { @filling.text[@last_start..] }
 
+// All the keys that have been accepted, in order, with their numbers.
+internal spec fn Builder.entries(self) -> [Entry] {
+  if @size == 0 {
+    []
+  } else {
+    @filling.entries + [Entry { key: @last_key(), number: @last_number }]
+  }
+}
+
 internal spec fn Builder.accepts(self, key: [u8]) -> Bool { @size == 0 or @last_key().less(key) }
 
 // Adds a key, which has to come after the last one in byte order. A refusal changes nothing, so the
 // caller can go on with the next key.
 pub fn Builder.add(edit self, key: [u8], number: u64) fails Refused {
+  claim never panics except [too_many_keys]
+  claim terminates
   claim succeeds == (old self).accepts(key)
   claim if fails { identical(self, old self) }
   claim if succeeds {
-    @size == old @size + 1 and @last_key() == key and @last_number == number
+    @size == old @size + 1
+      and @last_key() == key
+      and @entries() == (old self).entries() + [Entry { key, number }]
   }
 
   if @size > 0 {
@@ -82,10 +103,22 @@ pub fn Builder.add(edit self, key: [u8], number: u64) fails Refused {
   @last_start = @filling.text.size
   @filling.text.extend(key)
   @last_number = number
-  @size += 1
+  @size = Size.of(@size + 1) else too_many_keys()
 }
 
+// At the benchmark's speed, it would take over a century to get here.
+internal fn too_many_keys() -> never { panic("a map can't have more than 2^56 keys") }
+
 pub fn Builder.finish(take self) -> WordMap {
+  claim never panics
+  claim terminates
+  claim result.is_sealed(old @size)
+
+  // The amounts along each key's path add up to exactly its number, and no other key has a path.
+  claim every key: List<u8> {
+    result.number_of(key) == number_in((old self).entries(), key)
+  }
+
   if @size > 0 {
     @filling.end_key(above_root, @last_number)
     @stages.store(edit @filling)

@@ -60,8 +60,18 @@ pub type WordMap {
 
 internal fn header() -> List<u8> { concat([signature, [version]]) }
 
+internal spec fn is_header(bytes: [u8]) -> Bool { bytes == signature.bytes + [version] }
+
+// Whether a map is of version 2, has this many keys, and is just what its own bytes open as.
+internal spec fn WordMap.is_sealed(self, size: Int) -> Bool {
+  opened = WordMap.open(@bytes) catch _ { return false }
+  @old_root is none and @size == size and opened == self
+}
+
 // Makes a map from a header and its forks, and its pieces.
 internal fn seal(take bytes: List<u8>, take pieces: List<u8>, size: Size, top: Stored) -> WordMap {
+  claim if is_header((old bytes).first_items(header_size)) { result.is_sealed(size) }
+
   pieces_start = bytes.size
   root = targets.relative_to(top.target, pieces_start)
   bytes.reserve_exact(pieces.size + footer_size)
@@ -105,7 +115,7 @@ pub fn WordMap.open(take bytes: List<u8>) -> WordMap fails Unreadable {
 }
 
 // The sum of the amounts along a key's path in a map of version 2, or none if it has no such path.
-spec fn WordMap.number_of(self, key: [u8]) -> Int? {
+internal spec fn WordMap.number_of(self, key: [u8]) -> Int? {
   if @size == 0 { none } else { @graph().number_of(key) }
 }
 
