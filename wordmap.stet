@@ -28,5 +28,5 @@ pub type BadState = targets.BadState
 // key's number in the new map, or none to leave the key out. If it fails, so does the merge.
 pub fn merge<E>(take scans: List<Scan>, choose: fn([u8], [Match]) -> u64? fails E) -> WordMap
     fails BadState | E {
-  merges.in_runs(merges.run_keys, scans, choose)
+  merges.in_runs(merges.run_keys, scans, choose).0
 }

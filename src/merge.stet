@@ -1,7 +1,8 @@
 // Builds a map from a union, a run of keys at a time. One thread reads the next run while another
 // builds from this one. The caller chooses the numbers in between, where it's free to wait.
 import parallel
-import ./builder { Builder }
+import ./builder { Builder, too_many_keys }
+import ./entries { Entry, number_in }
 import ./map { WordMap }
 import ./scan { Scan }
 import ./targets { BadState }
@@ -20,36 +21,101 @@ type Run {
   matches: List<Match> = [],
   // The first of these is for the start of the run.
   ends: List<Ends> = [],
-  keys: ProofOnly<List<List<u8>>> = proof_only([]),
+  offers: ProofOnly<List<Offer>> = proof_only([]),
   // What comes after its keys.
   has_more: Bool = true,
   failure: BadState? = none,
 }
 
-inline fn Run.key(self, index: Int) -> [u8] { @text[@ends[index].text..@ends[index + 1].text] }
+// A key of the union, as it's put to the caller.
+pub spec data Offer { key: List<u8>, matches: List<Match> }
 
-// Whether its keys rise, and each has a match.
-spec fn Run.is_sound(self) -> Bool {
-  @ends.size == @keys.size + 1 and every i, key in @keys {
-    (start, end) = (@ends[i], @ends[i + 1])
-    start.text <= end.text <= @text.size
-      and key == @text[start.text..end.text]
-      and (i == 0 or @keys[i - 1].less(key))
-      and start.matches < end.matches <= @matches.size
+// All that the caller was offered, and the keys that it chose a number for.
+pub spec data Choices { offers: List<Offer>, kept: List<Entry> }
+
+// The number that a scan was said to have for a key, if any.
+spec fn offered(offers: [Offer], source: Int, key: [u8]) -> Int? {
+  last = offers.last() else return none
+  if last.key == key and last.matches.first_where(found => found.source == source) is some(found) {
+    return offered(offers[..offers.size - 1], source, key) else Int(found.number)
+  }
+
+  offered(offers[..offers.size - 1], source, key)
+}
+
+// Whether all that the scans owed has been offered, or else is still owed by the tournament.
+spec fn accounts_for(scans: [Scan], offers: [Offer], tournament: Tournament) -> Bool {
+  opaque
+  tournament.size() == scans.size and every source, scan in scans {
+    tournament.is_current(source) != scan.is_old() and every key: List<u8> {
+      scan.is_old()
+        or scan.owed(key) == (offered(offers, source, key) else tournament.owed(source, key))
+    }
   }
 }
 
-simd fn Run.refill(edit self, edit tournament: Tournament, most: Size) {
+proof fn offer_one(
+  scans: [Scan],
+  offers: [Offer],
+  before: Tournament,
+  tournament: Tournament,
+  offer: Offer,
+) {
+  require accounts_for(scans, offers, before), tournament.size() == before.size()
+  require tournament.has_the_rest_of(before, offer.key, offer.matches)
+  claim accounts_for(scans, offers + [offer], tournament)
+
+  prove every source, scan in scans {
+    every key: List<u8> {
+      scan.is_old()
+        or scan.owed(key)
+          == (offered(offers + [offer], source, key) else tournament.owed(source, key))
+    }
+  } by {
+    prove scan.is_old()
+      or scan.owed(key) == (offered(offers, source, key) else before.owed(source, key))
+    cases key == offer.key
+  }
+}
+
+spec fn kept(offers: [Offer], numbers: [u64?]) -> [Entry] {
+  offer = offers.get(numbers.size - 1) else return []
+  earlier = kept(offers, numbers[..numbers.size - 1])
+  if numbers[numbers.size - 1] is some(number) {
+    earlier + [Entry { key: offer.key, number }]
+  } else {
+    earlier
+  }
+}
+
+inline fn Run.key(self, index: Int) -> [u8] { @text[@ends[index].text..@ends[index + 1].text] }
+
+// Whether it holds just its offers, and their keys rise.
+spec fn Run.is_sound(self) -> Bool {
+  @ends.size == @offers.size + 1 and every i, offer in @offers {
+    (start, end) = (@ends[i], @ends[i + 1])
+    start.text <= end.text <= @text.size
+      and start.matches < end.matches <= @matches.size
+      and offer
+        == Offer { key: @text[start.text..end.text], matches: @matches[start.matches..end.matches] }
+      and (i == 0 or @offers[i - 1].key.less(offer.key))
+  }
+}
+
+// The scans that a merge began with, and what the earlier runs took from them.
+spec data History { scans: List<Scan>, offers: List<Offer> }
+
+simd fn Run.refill(edit self, edit tournament: Tournament, most: Size, past: ProofOnly<History>) {
   require most > 0
+  proved require accounts_for(past.scans, past.offers, tournament)
   claim never panics
-  claim @is_sound()
+  claim terminates
+  claim @is_sound() and @leads_to(tournament, past)
   claim every key: List<u8> {
-    if (old tournament).is_past(key) and @keys.first() is some(first) { key.less(first) }
+    if (old tournament).is_past(key) and @offers.first() is some(first) { key.less(first.key) }
   }
 
-  claim if @has_more { @keys.last() is some(last) and tournament.is_past(last) }
-
-  @keys = proof_only([])
+  @offers = proof_only([])
   @text.clear()
   @matches.clear()
   @ends.clear()
@@ -58,17 +124,18 @@ simd fn Run.refill(edit self, edit tournament: Tournament, most: Size) {
       and @text.size / run_bytes_per_key < most
       and @matches.size / run_matches_per_key < most {
     invariant @is_sound() and @ends.last() == Ends { text: @text.size, matches: @matches.size }
-    invariant if @keys.last() is some(last) {
-      tournament.is_past(last)
+    invariant accounts_for(past.scans, past.offers + @offers, tournament)
+    invariant if @offers.last() is some(last) {
+      tournament.is_past(last.key)
     } else {
       identical(tournament, old tournament) and @text.is_empty() and @matches.is_empty()
     }
 
     invariant every key: List<u8> {
-      if (old tournament).is_past(key) and @keys.first() is some(first) { key.less(first) }
+      if (old tournament).is_past(key) and @offers.first() is some(first) { key.less(first.key) }
     }
 
-    spec start = @text.size
+    spec (start, before) = (@ends[@offers.size], tournament)
     @has_more = tournament.next(edit @text, edit @matches) catch failure {
       @failure = failure
       false
@@ -76,26 +143,40 @@ simd fn Run.refill(edit self, edit tournament: Tournament, most: Size) {
 
     if not @has_more { return }
     @ends.push(Ends { text: @text.size, matches: @matches.size })
-    @keys = proof_only(@keys + [@text[start..]])
+    spec offer = Offer { key: @text[start.text..], matches: @matches[start.matches..] }
+    proof offer_one(past.scans, past.offers + @offers, before, tournament, offer)
+    @offers = proof_only(@offers + [offer])
   }
 }
 
-fn Run.add_to(self, edit merged: Builder, numbers: [u64?]) {
-  proved require @is_sound() and numbers.size == @keys.size
-  proved require @keys.is_empty() or merged.accepts(@keys[0])
+// Whether the tournament has just what comes after this run.
+spec fn Run.leads_to(self, tournament: Tournament, past: History) -> Bool {
+  if @failure is not none { return true }
+  accounts_for(past.scans, past.offers + @offers, tournament)
+    and if @has_more {
+      @offers.last() is some(last) and tournament.is_past(last.key)
+    } else {
+      tournament.is_settled()
+    }
+}
 
-  // A union's keys rise, whatever its maps' bytes are, so the builder refuses none of them.
-  claim Builder.add never failed
+fn Run.add_to(self, edit merged: Builder, numbers: [u64?]) {
+  proved require @is_sound() and numbers.size == @offers.size
+  proved require @offers.is_empty() or merged.accepts(@offers[0].key)
+  claim never panics except [too_many_keys]
+  claim merged.entries() == (old merged).entries() + kept(@offers, numbers)
   claim every key: List<u8> {
-    if @keys.last() is some(last) and last.less(key) { merged.accepts(key) }
+    if @offers.last() is some(last) and last.key.less(key) { merged.accepts(key) }
   }
 
   for index, chosen in numbers {
-    invariant index == numbers.size or merged.accepts(@keys[index])
+    invariant merged.entries() == (old merged).entries() + kept(@offers, numbers[..index])
+    invariant index == numbers.size or merged.accepts(@offers[index].key)
     invariant every key: List<u8> {
-      if index > 0 and @keys[index - 1].less(key) { merged.accepts(key) }
+      if index > 0 and @offers[index - 1].key.less(key) { merged.accepts(key) }
     }
 
+    // A union's keys rise, whatever its maps' bytes are, so the builder refuses none of them.
     number = chosen else continue
     merged.add(@key(index), number) catch _ { never }
   }
@@ -105,33 +186,58 @@ pub fn in_runs<E>(
   most: Size,
   take scans: List<Scan>,
   choose: fn([u8], [Match]) -> u64? fails E,
-) -> WordMap fails BadState | E {
+) -> (WordMap, ProofOnly<Choices>) fails BadState | E {
   require most > 0
 
+  // The caller is offered each key and number that a scan owed, and no other.
+  claim if succeeds {
+    every source, scan in old scans {
+      every key: List<u8> {
+        scan.is_old() or offered(result.1.offers, source, key) == scan.owed(key)
+      }
+    }
+  }
+
+  // The new map has just the keys that the caller kept, with the numbers that it chose.
+  claim if succeeds {
+    every key: List<u8> { result.0.number_of(key) == number_in(result.1.kept, key) }
+  }
+
+  spec var past = History { scans, offers: [] }
+  spec var chosen = List<Entry>()
   var tournament = Tournament(scans), merged = Builder()
   var run = Run {}, next = Run {}, numbers = List<u64?>()
-  run.refill(edit tournament, most)
+  run.refill(edit tournament, most, proof_only(past))
   loop {
-    invariant run.is_sound() and (run.keys.is_empty() or merged.accepts(run.keys[0]))
-    invariant if run.has_more { run.keys.last() is some(last) and tournament.is_past(last) }
+    invariant run.is_sound() and run.leads_to(tournament, past) and identical(past.scans, old scans)
+    invariant merged.entries() == chosen
+      and (run.offers.is_empty() or merged.accepts(run.offers[0].key))
 
+    spec earlier = past.offers
     numbers.clear()
     for index in 0..run.ends.size - 1 {
-      invariant numbers.size == index
+      invariant numbers.size == index and identical(past.scans, old scans)
+      invariant past.offers == earlier + run.offers[..index]
+      invariant chosen == merged.entries() + kept(run.offers, numbers)
 
+      key = run.key(index)
       matches = run.matches[run.ends[index].matches..run.ends[index + 1].matches]
-      numbers.push(choose(run.key(index), matches))
+      choice = choose(key, matches)
+      numbers.push(choice)
+      spec past = History { ..past, offers: past.offers + [Offer { key, matches }] }
+      spec chosen = if choice is some(number) { chosen + [Entry { key, number }] } else { chosen }
     }
 
     if run.failure is some(failure) { fail failure }
     if not run.has_more { break }
+    so_far: ProofOnly<History> = proof_only(past)
     _ = parallel.both_complete(
       () => run.add_to(edit merged, numbers),
-      () => next.refill(edit tournament, most),
+      () => next.refill(edit tournament, most, so_far),
     )
     swap(edit run, edit next)
   }
 
   run.add_to(edit merged, numbers)
-  merged.finish()
+  (merged.finish(), proof_only(Choices { offers: past.offers, kept: chosen }))
 }

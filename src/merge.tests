@@ -4,7 +4,7 @@ test "the size of the runs doesn't change a merge, or what its caller is asked" 
   maps = List.filled_by(9, i => built(random_pairs(u64(i), 60, 3, 1000)))
   var asked = List<(List<u8>, List<Match>)>(), results = List<List<u8>>()
   for most in [each(1, 2, 7), run_keys] {
-    merged = in_runs(most, maps.map(map => map.scan()), (key, matches) => {
+    (merged, _) = in_runs(most, maps.map(map => map.scan()), (key, matches) => {
       asked.push((key, matches))
       if key.size == 4 { none } else { matches[0].number }
     })
