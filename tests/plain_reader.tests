@@ -150,3 +150,23 @@ pub fn paths(bytes: [u8]) -> List<Pair> {
   all = behaviors(bytes)
   all[all.size - 1].map(((key, sum)) => (copy key, footer.load_le64(24) + sum))
 }
+
+// Expects that no two states behave alike, in time that grows only as the map does. If each state's
+// least amount is 0, the lowest two that did would have the same ending and the same arrows.
+pub fn expect_minimal(bytes: [u8]) {
+  footer_at = bytes.size - footer_size
+  var reader = Reader { bytes, pieces_start: Int(bytes.load_le64(footer_at)) }
+  var waiting = [reader.state(bytes.load_le64(footer_at + 8), reader.pieces_start)].list()
+  var distinct = Set<(u64?, List<Arrow>)>()
+  while waiting.pop() is some(state) {
+    if reader.entered.has(state) { continue }
+    reader.entered.add(state)
+
+    (ending, arrows) = reader.parts(state)
+    expect ending == 0 or arrows.any(arrow => arrow.amount == 0)
+    for arrow in arrows { waiting.push(arrow.target) }
+    distinct.add((ending, arrows))
+  }
+
+  expect distinct.size == reader.entered.size
+}

@@ -1,3 +1,5 @@
+import random
+import ../bench/terms { Shape }
 import ./plain_reader
 import ./samples {
   Number, Pair, Word, built, either_long_pairs, random_pairs, scanned, text_pairs, word_pairs,
@@ -82,4 +84,31 @@ test "the same holds where forks with many keys repeat, on both sides of each la
   }
 
   expect_exact_and_minimal(pairs)
+}
+
+test "no two states behave alike, however long keys are spliced" (seed: u64) {
+  plain_reader.expect_minimal(built(either_long_pairs(seed, 30, each(24, 80, 600))).bytes)
+}
+
+test "nor when groups of keys repeat after rows of any length" (seed: u64) {
+  var rng = random.new(seed), pairs = List<Pair>()
+  groups = List.filled_by(3, _ => random_pairs(rng.next(), 1 + rng.below(300), 3, 3))
+  row = rng.bytes(40)
+  for stem in 0..12 {
+    (own_row, extra) = (row.last_items(rng.below(41)), u64(rng.below(1000)))
+    for (key, number) in groups[rng.below(3)] {
+      pairs.push((concat([[u8(stem)], own_row, key]), number + extra))
+    }
+  }
+
+  plain_reader.expect_minimal(built(pairs).bytes)
+}
+
+test "nor in several batches of the benchmark's terms, with their numbers or without" {
+  set_time_limit(120s)
+  var rng = random.new(5)
+  made_up = terms.made_up(each(Shape.all), 13_000, edit rng)
+  scale = each(u64(0), 1)
+  pairs = List.filled_by(made_up.size(), i => (copy made_up.key(i), scale * made_up.numbers[i]))
+  plain_reader.expect_minimal(built(pairs).bytes)
 }
