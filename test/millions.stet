@@ -36,6 +36,10 @@ fn main() {
   // only the root changes, from one label in a row to a fork of 12 bytes.
   check(both.bytes.size == first.bytes.size + 11, "a second copy of the endings takes no room")
 
+  // This is the checksum that the map has when it's built on one core.
+  checksum = both.bytes.load_le32(both.bytes.size - 4)
+  check(checksum == 0xf414_f1a8, "any number of cores gives the same bytes")
+
   var scan = both.starting_with("b")
   each_pair("b", (key, number) => {
     check(both.get(key) == number + 1000, "a key gives back its number")

@@ -32,6 +32,15 @@ test "a merge takes ranges, empty maps, or nothing at all" {
   expect merge([], newest).bytes == empty.bytes
 }
 
+test "a merge leaves out the keys that a scan has already given" {
+  pairs = text_pairs([("", 1), ("ant", 2), ("bee", 3)])
+  map = built_either(pairs)
+  var scan = map.scan()
+  given = each(0..=4)
+  for _ in 0..given { _ = scan.advance() }
+  expect scanned(merge([scan], newest).scan()) == pairs[min(given, 3)..]
+}
+
 fn expect_plain_union(lists: [List<Pair>]) {
   maps = List.filled_by(lists.size, i => {
     if i % 3 == 2 { built_old(lists[i]) } else { built(lists[i]) }

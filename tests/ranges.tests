@@ -1,8 +1,8 @@
 import random
 import wordmap { Bound, Scan, WordMap }
 import ./samples {
-  Number, Word, built, built_either, either_long_pairs, random_pairs, tampered, scanned, spelled,
-  text_pairs, word_pairs,
+  Number, Pair, Word, built, built_either, either_long_pairs, random_pairs, tampered, scanned,
+  spelled, text_pairs, word_pairs,
 }
 
 type Kind = unbounded | including | excluding
@@ -76,6 +76,24 @@ test "a prefix agrees with a filter of the plain list" (words: List<(Word, Numbe
   for size in 0..=word.size {
     prefix = copy spelled(word)[..size]
     expect scanned(map.starting_with(prefix)) == pairs.filter(pair => pair.0.starts_with(prefix))
+  }
+}
+
+test "so does every range of every map of some short keys" {
+  keys = text_pairs([("", 5), ("b", 1), ("bb", 4), ("bd", 1), ("d", 9), ("dbd", 2), ("dbdbbbb", 6)])
+  edges = keys.flat_map(((key, _)) => [copy key, key + ['a'], key + ['c'], key + ['e']].list())
+  choice = each(0..1 << keys.size)
+  var pairs = List<Pair>()
+  for i, pair in keys {
+    if (choice >> i) & 1 == 1 { pairs.push(pair) }
+  }
+
+  map = built_either(pairs)
+  for low in edges {
+    for high in edges {
+      expect scanned(map.range(:including(low), :excluding(high)))
+        == pairs.filter(((key, _)) => low <= key and key < high)
+    }
   }
 }
 
