@@ -1,0 +1,69 @@
+// Rules about several calls, in a caller's terms. They follow from the claims in src/, and fail if
+// one of those is weakened, or if a term that it's stated in loses its meaning.
+import ./wordmap { BadState, Builder, Scan, Union, WordMap }
+
+pub fn a_key_keeps_its_number(take builder: Builder, key: [u8], number: u64, other: [u8]) -> Bool
+    fails BadState {
+  claim if succeeds { result }
+
+  builder.add(key, number) catch _ { return true }
+  builder.add(other, 0) catch _ {}
+  builder.finish().get(key) == number
+}
+
+pub fn no_key_is_invented(key: [u8], number: u64, other: [u8]) -> Bool fails BadState {
+  claim if succeeds { result }
+
+  var builder = Builder()
+  builder.add(key, number) catch _ { return false }
+  builder.finish().has(other) == (other == key)
+}
+
+pub fn a_finished_map_opens(take builder: Builder) -> Bool {
+  claim result
+
+  map = builder.finish()
+  opened = WordMap.open(map.bytes) catch _ { return false }
+  opened == map
+}
+
+pub fn a_range_rises_inside_its_bounds(map: WordMap, low: [u8], high: [u8]) -> Bool fails BadState {
+  claim never panics
+  claim terminates
+  claim if succeeds { result }
+
+  var scan = map.range(:including(low), :excluding(high))
+  if not scan.advance() { return not scan.advance() }
+  first = copy scan.key
+  if first < low or high <= first { return false }
+  not scan.advance() or (first < scan.key and scan.key < high)
+}
+
+pub fn a_scan_finds_what_was_added(take builder: Builder, key: [u8], number: u64) -> Bool
+    fails BadState {
+  claim if succeeds { result }
+
+  builder.add(key, number) catch _ { return true }
+  map = builder.finish()
+  var scan = map.range(:including(key))
+  scan.advance() and scan.key == key and scan.number == number
+}
+
+pub fn a_failed_scan_goes_on_failing(edit scan: Scan) -> Bool {
+  claim result
+
+  _ = scan.advance() catch _ {
+    _ = scan.advance() catch _ { return true }
+    return false
+  }
+
+  true
+}
+
+pub fn a_union_rises(edit union: Union) -> Bool fails BadState {
+  claim if succeeds { result }
+
+  if not union.advance() { return true }
+  first = copy union.key
+  not union.advance() or first < union.key
+}
