@@ -361,8 +361,6 @@ simd fn match_group(
     search = Search(i, text, min(start, keys[i + 1].end), keys[i + 1].end)
     tails[i].target = search.target
     searches[count] = search
-    prove is_sought(search, text, tail_after(text, keys, i), written)
-    prove search.is_open() or is_stored(search.target, tail_after(text, keys, i), written)
     spec places = places + [if search.is_open() { count } else { -1 }]
     count += Int(search.is_open())
   }
@@ -390,10 +388,6 @@ simd fn match_group(
   for i in 0..count {
     invariant 0 <= left <= i and places.size == tails.size
     invariant every k in i..count { searches[k] == matched[k] and places[started[k].index] == k }
-    invariant every k in 0..left {
-      0 <= searches[k].index < tails.size
-        and is_sought(searches[k], text, tail_after(text, keys, searches[k].index), written)
-    }
 
     invariant every j, place in places {
       if place < 0 {

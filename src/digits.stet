@@ -39,8 +39,6 @@ pub inline fn can_pack(text: [u8]) -> Bool {
   claim result == every byte in text { is_digit(byte) }
 
   for at in 0..text.size by 8 {
-    invariant every i in 0..at { is_digit(text[i]) }
-
     if not has_eight_at(text, min(at, text.size - 8)) { return false }
   }
 
@@ -54,8 +52,6 @@ inline fn has_eight_at(text: [u8], at: Int) -> Bool {
   word = text.load_le64(at)
   prove (spelled(values_of(word)) == word)
     == every k in 0..8 { is_digit(words.byte_of(word, k)) } by bits
-  prove every k in 0..8 { words.byte_of(word, k) == text[at + k] }
-  prove every i in at..at + 8 { words.byte_of(word, i - at) == text[i] }
   spelled(values_of(word)) == word
 }
 
@@ -78,7 +74,6 @@ pub inline fn pack(edit bytes: List<u8>, text: [u8], end: Int, size: Int) {
   prove every i in end - size..end - size + odd {
     if is_digit(text[i]) { digit_at(bytes, offset + i) == text[i] }
   } by {
-    prove words.byte_of(text.load_le64(end - size + odd - 8), i - (end - size + odd - 8)) == text[i]
     shifted_byte(text.load_le64(end - size + odd - 8), odd, i - (end - size))
     prove words.byte_of(left_over, i - (end - size) + odd % 2) == text[i]
     prove offset + i == 2 * start + (i - (end - size) + odd % 2)
@@ -113,8 +108,6 @@ inline fn put_eight(edit bytes: List<u8>, digits: u64) {
     if is_digit(words.byte_of(digits, k)) {
       digit_at(bytes, 2 * old bytes.size + k) == words.byte_of(digits, k)
     }
-  } by {
-    cases k
   }
 
   bytes.put_le32(packed(digits))
@@ -135,7 +128,7 @@ inline fn packed(digits: u64) -> u32 {
 
 // Returns the later of a byte's two digits.
 pub inline fn second_in(byte: u8) -> u8 {
-  claim result == digit_for(byte >> 4) by { cases byte >> 4 }
+  claim result == digit_for(byte >> 4)
 
   "0123456789abcdef"[Int(byte >> 4)]
 }
@@ -146,7 +139,6 @@ pub inline fn eight_at(bytes: [u8], place: Int) -> u64 {
   claim every k in 0..8 { words.byte_of(result, k) == digit_at(bytes, place + k) } by {
     half_in_word(bytes.load_le64(place >> 1), place & 1, k)
     words.loaded(bytes, place >> 1)
-    prove (place + k) / 2 == (place >> 1) + ((place & 1) + k) / 2
     prove (place + k) % 2 == ((place & 1) + k) % 2
   }
 
@@ -203,7 +195,6 @@ pub inline fn unpack(bytes: [u8], end: Int, size: Size, edit text: [u8]) {
 
   for at in 0..size by 8 {
     invariant every i in 0..at { text[i] == digit_at(bytes, 2 * end - size + i) }
-    invariant every i in at..text.size { text[i] == (old text)[i] }
 
     eight = eight_at(bytes, 2 * end - size + at)
     text.store_le64(at, eight)

@@ -85,18 +85,9 @@ pub spec fn are_right_with(
   }
 }
 
-proof fn were_in(earlier: Written, written: Written) {
-  require written.grew_from(earlier)
-  claim every upper: Layer {
-    if written.are_in(upper) { earlier.are_in(upper) }
-  }
-}
-
 pub proof fn write_more(earlier: Written, written: Written, drafts: [Draft], entries: [Entry]) {
   require written.grew_from(earlier), are_right(earlier, drafts, entries)
   claim are_right(written, drafts, entries)
-
-  were_in(earlier, written)
 }
 
 // A new key ends at a new fork.
@@ -111,12 +102,6 @@ pub proof fn add_ending(
 
   spec draft = Draft { path: entry.key, is_final: true, items: [item] }
   claim are_right(written, drafts + [draft], entries + [entry])
-
-  prove every upper: Layer {
-    every key: List<u8> {
-      draft.number_of(upper, key) == if key == entry.key { some(Int(entry.number)) } else { none }
-    }
-  }
 }
 
 // A new key ends in a tail.
@@ -132,19 +117,6 @@ pub proof fn add_tail(
     entry.key.starts_with(loose.path)
   require batch.is_stored(loose.arrow.target, entry.key[loose.path.size..], written.pieces)
   claim are_right_with(written, drafts, loose, entries + [entry])
-
-  prove not targets.is_fork(loose.arrow.target)
-  prove every upper: Layer {
-    every key: List<u8> {
-      if written.are_in(upper) {
-        loose.number_of(upper, key) == if key == entry.key { some(Int(entry.number)) } else { none }
-      }
-    }
-  } by {
-    prove if written.are_in(upper) {
-      upper.graph.tails().labels(loose.arrow.target) == entry.key[loose.path.size..]
-    }
-  }
 }
 
 proof fn one_more_arrow(upper: Layer, draft: Draft, arrow: Arrow, key: [u8]) {
@@ -158,31 +130,6 @@ proof fn one_more_arrow(upper: Layer, draft: Draft, arrow: Arrow, key: [u8]) {
   spec labels = draft.labels()
   prove labels_of(draft.is_final, crossed(draft.items)) == labels
   prove labels_of(draft.is_final, crossed(draft.items + [arrow])) == labels + [arrow.label]
-  if key.starts_with(draft.path) and key.size > draft.path.size {
-    spec label = key[draft.path.size]
-    prove key.starts_with(loose.path) == (label == arrow.label)
-    one_more_label(labels, arrow.label, label)
-  }
-}
-
-proof fn one_more_label(labels: [u8], last: u8, label: u8) {
-  require every earlier in labels { earlier < last }
-  claim if label == last {
-    arrow_for(labels + [last], label) == labels.size and arrow_for(labels, label) is none
-  } else {
-    arrow_for(labels + [last], label) == arrow_for(labels, label)
-  }
-
-  prove forks.is_arrow_for(labels + [last], labels.size, last)
-
-  if arrow_for(labels, label) is some(index) {
-    prove forks.is_arrow_for(labels + [last], index, label)
-  }
-
-  if label != last and arrow_for(labels + [last], label) is some(index) {
-    prove every i in 0..index { labels[i] == (labels + [last])[i] }
-    prove forks.is_arrow_for(labels, index, label)
-  }
 }
 
 // The loose arrow is the first of a new fork.
@@ -197,17 +144,6 @@ pub proof fn open_fork(
 
   spec draft = Draft { path, is_final: false, items: [arrow] }
   claim are_right(written, drafts + [draft], entries)
-
-  spec blank = Draft { path, is_final: false, items: [] }
-  prove blank.with_item(arrow) == draft
-  prove every upper: Layer {
-    every key: List<u8> {
-      draft.number_of(upper, key)
-        == Loose { path: path + [arrow.label], arrow }.number_of(upper, key)
-    }
-  } by {
-    one_more_arrow(upper, blank, arrow, key)
-  }
 }
 
 // The loose arrow joins the deepest fork.
@@ -261,31 +197,6 @@ pub proof fn close_fork(
     written.grew_from(earlier),
     loose.stands_for(draft, written)
   claim are_right_with(written, drafts, loose, entries)
-
-  write_more(earlier, written, drafts + [draft], entries)
-}
-
-proof fn along_path(upper: Layer, draft: Draft, loose: Loose, key: List<u8>) {
-  require draft.path.starts_with(loose.path), key.size <= 1 << 48
-
-  spec row = draft.path[loose.path.size..]
-
-  require upper.has_state(
-    targets.crossed(loose.arrow.target),
-    loose.arrow.amount,
-    row,
-    draft.is_final,
-    crossed(draft.items),
-  )
-
-  claim loose.number_of(upper, key) == draft.number_of(upper, key)
-
-  prove key.starts_with(draft.path)
-    == (key.starts_with(loose.path) and key[loose.path.size..].starts_with(row))
-  if key.starts_with(loose.path) {
-    prove draft.number_of(upper, key)
-      == upper.number_among(row, draft.is_final, crossed(draft.items), key[loose.path.size..])
-  }
 }
 
 pub proof fn stored_in_upper(written: Written, draft: Draft, loose: Loose) {
@@ -300,21 +211,6 @@ pub proof fn stored_in_upper(written: Written, draft: Draft, loose: Loose) {
     crossed(draft.items),
   )
   claim loose.stands_for(draft, written)
-
-  prove every upper: Layer {
-    every key: List<u8> {
-      if written.are_in(upper) { loose.number_of(upper, key) == draft.number_of(upper, key) }
-    }
-  } by {
-    prove every item in crossed(draft.items) { upper.can_reach(item.target) }
-    along_path(upper, draft, loose, key)
-  }
-}
-
-proof fn seen_from_upper(upper: Layer, target: u64, amount: u64, rest: [u8]) {
-  require not is_far_fork(target)
-  claim upper.number_via(targets.crossed(target), amount, rest)
-    == lower_of(upper).number_via(target, amount, rest)
 }
 
 proof fn all_seen_from_upper(upper: Layer, row: [u8], is_final: Bool, items: [Arrow], rest: [u8]) {
@@ -323,11 +219,6 @@ proof fn all_seen_from_upper(upper: Layer, row: [u8], is_final: Bool, items: [Ar
     == lower_of(upper).number_among(row, is_final, items, rest)
 
   prove labels_of(is_final, crossed(items)) == labels_of(is_final, items)
-
-  if rest.size > row.size and arrow_for(labels_of(is_final, items), rest[row.size]) is some(index) {
-    spec arrow = items[index + Int(is_final)]
-    seen_from_upper(upper, arrow.target, arrow.amount, rest[row.size + 1..])
-  }
 }
 
 pub proof fn stored_in_lower(written: Written, draft: Draft, loose: Loose) {
@@ -353,11 +244,8 @@ pub proof fn stored_in_lower(written: Written, draft: Draft, loose: Loose) {
       upper.number_via(targets.crossed(loose.arrow.target), loose.arrow.amount, rest)
         == upper.number_among(row, draft.is_final, crossed(draft.items), rest)
     } by {
-      seen_from_upper(upper, loose.arrow.target, loose.arrow.amount, rest)
       all_seen_from_upper(upper, row, draft.is_final, draft.items, rest)
     }
-
-    along_path(upper, draft, loose, key)
   }
 }
 
@@ -376,6 +264,5 @@ pub proof fn finish(written: Written, entries: [Entry], root: Arrow, graph: Grap
 
   claim every key: List<u8> { graph.number_of(key) == number_in(entries, key) } by {
     layers.stored_target_agrees(upper, target, graph.root, address, root.amount, key)
-    prove number_in(entries, key) == Loose { path: [], arrow: root }.number_of(upper, key)
   }
 }

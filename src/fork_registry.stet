@@ -107,15 +107,10 @@ proof fn stored_is_state(
       layer.has_state(targets.fork(address, row.size), least, row, is_final, items)
     }
   } by {
-    prove every at in 0..registry.size {
-      layer.graph.bytes[layer.offset + at] == registry.written()[at] == registry.bytes[at]
-    }
-
     forks.moved_has_items(
       registry.bytes, layer.graph.bytes, layer.offset, address, is_final, items, least,
     )
     layers.fork_is_state(layer, address, row.size, is_final, items, least)
-    prove layer.graph.bytes[layer.offset + address - row.size..layer.offset + address] == row
   }
 }
 
@@ -183,7 +178,6 @@ pub inline fn ForkRegistry.store(
   var end = row_end
   while end - covered > row_start {
     decreases end
-    invariant 0 <= covered <= targets.max_fork_row and row_start + covered <= end <= row_end
     invariant @grew_from(old self) and @addresses.has(address)
     invariant is_state(
       @written(),
@@ -198,8 +192,6 @@ pub inline fn ForkRegistry.store(
     link = Arrow { label: text[end], amount: least, target: targets.fork(address, covered) }
     spec before = @written()
     (address, covered) = @store_link(text, row_start, end, link)
-    prove text[end - covered..row_end]
-      == text[end - covered..end] + [link.label] + text[end + 1..row_end]
     proof link_is_state(
       before,
       @written(),
@@ -241,10 +233,6 @@ proof fn reach_is_a_hint(
     targets.fork_address(target) == targets.fork_address(plain)
   claim is_state(written, target, amount, row, is_final, items)
 
-  prove targets.is_fork(plain)
-    and targets.is_fork(target)
-    and not targets.is_far(plain)
-    and not targets.is_far(target)
   prove every layer: Layer {
     every rest: List<u8> {
       layer.number_via(target, amount, rest) == layer.number_via(plain, amount, rest)
@@ -272,7 +260,6 @@ proof fn link_is_state(
       layer.has_state(target, link.amount, first_row + [link.label] + row, is_final, items)
     }
   } by {
-    prove layer.begins_with(before) and layer.can_reach(link.target)
     layers.link_is_row(layer, target, first_row, link, row, is_final, items)
   }
 }
@@ -366,12 +353,6 @@ proof fn one_more(before: [u8], written: [u8], addresses: SpecSet<Int>, newest: 
   require forks.address_from(written, before.size) == address,
     forks.end_of(written, address) == written.size
   claim are_back_to_back(written, addresses.with_key(address), address)
-
-  prove every earlier: Int {
-    if addresses.has(earlier) {
-      forks.end_of(written, earlier) == forks.end_of(before, earlier)
-    }
-  }
 }
 
 // Returns the fork that was written next after `latest` if it has these arrows, or else 0.

@@ -228,11 +228,9 @@ inline fn ForkStage.add_key(
   @pieces = pieces
   proof {
     turn_off((old self).written(), @written(), open, items, @drafts, @entries, entry.key)
-    prove not targets.is_fork(tail)
     if fork.is_final {
       open_forks.add_ending(@written(), @drafts, @entries, entry, item)
     } else {
-      prove batches.tail_after(text, [before, key], 0) == entry.key[depth + 1..]
       open_forks.add_tail(@written(), @drafts, @entries, entry, Loose {
         path: entry.key[..depth + 1],
         arrow: item,
@@ -241,7 +239,6 @@ inline fn ForkStage.add_key(
 
     join(@written(), open, items, @drafts, @entries + [entry], fork, item)
     prove @open[..=top.deepest] == if key.turn > before.turn { open + [fork] } else { open }
-    prove @items[..top.items] == items + [item]
   }
 
   @drafts = proof_only(joined(@drafts, entry.key, depth, item))
@@ -278,7 +275,6 @@ inline fn ForkStage.close_deepest(
   (row_start, row_end) = (start + depth + 1, start + fork.depth)
   spec (open, items) = (@open[..top.deepest], @items[..fork.first_item])
   spec (draft, drafts) = (@drafts[top.deepest - 1], @drafts[..top.deepest - 1])
-  prove are_ready(open, items, drafts, index, text[start..key.end]) and @drafts == drafts + [draft]
   prove draft.items == @items[fork.first_item..top.items]
     and draft.path[depth + 1..] == text[row_start..row_end]
   prove every item in draft.items { is_known(item.target, @lower, @upper) }
@@ -317,7 +313,6 @@ inline fn ForkStage.close_deepest(
     open_forks.close_fork((old self).written(), @written(), drafts, @entries, draft, loose)
     spec next = OpenFork { ..fork, depth, is_final: false }
     join(@written(), open, items, drafts, @entries, next, item)
-    prove @open[..=top.deepest] == if depth > above { open + [next] } else { open }
     prove @items[..top.items] == items + [item]
   }
 

@@ -74,12 +74,7 @@ pub inline fn Extremes.of(items: [Arrow]) -> Extremes {
   var least_amount = u64.max_value(), most_amount = u64(0)
   var other_bits = u64(0), earliest = u64.max_value(), latest = u64(0)
   for done, item in items {
-    invariant latest == 0
-      or (targets.is_near_fork(latest) and any i in 0..done { items[i].target == latest })
     invariant earliest == u64.max_value() or targets.is_near_fork(earliest)
-    invariant every i in 0..done {
-      Extremes { least_amount, most_amount, other_bits, earliest, latest }.cover(items[i])
-    }
 
     invariant if done == 0 {
       least_amount == u64.max_value()
@@ -93,10 +88,6 @@ pub inline fn Extremes.of(items: [Arrow]) -> Extremes {
     prove item.target | ~if_fork
       == if targets.is_near_fork(item.target) { item.target } else { u64.max_value() }
     prove item.target & if_fork == if targets.is_near_fork(item.target) { item.target } else { 0 }
-    prove item.target & ~if_fork == if targets.is_near_fork(item.target) { 0 } else { item.target }
-    prove every bits: u64 {
-      if bits & other_bits == bits { bits & (other_bits | item.target) == bits }
-    }
 
     other_bits |= item.target & ~if_fork
     earliest = min(earliest, item.target | ~if_fork)

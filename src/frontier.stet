@@ -234,10 +234,6 @@ proof fn leaves_by_an_arrow(wanted: Wanted, visit: Visit, key: List<u8>) {
     visit.path.size < key.size <= 1 << 48
   claim arrow_for(visit.fork.labels(wanted.graph.bytes), key[visit.path.size]) is some(index)
     and index < visit.count
-
-  prove wanted.graph.number_at(visit.fork, visit.sum, key[visit.path.size..]) is not none
-
-  if visit.is_on_end { less_past(key, wanted.high, visit.path.size) }
 }
 
 // After the keys that leave a fork by `label`, the walk goes on by the first arrow that's above it.
@@ -295,25 +291,6 @@ proof fn take_arrow(wanted: Wanted, visit: Visit, under: Visit?) {
 
   spec label = visit.label(wanted, visit.next)
   pass_label(wanted, rest, under, label)
-  order.beyond_label(wanted.high, visit.path, label)
-  prove wanted.admits(arrival.path, arrival.is_on_end)
-  prove arrow_for(visit.fork.labels(wanted.graph.bytes), label) == visit.next
-  prove every key: List<u8> {
-    if key.starts_with(arrival.path) {
-      wanted.graph.number_of(key) == wanted.graph.number_from(
-        arrival.target,
-        arrival.origin,
-        arrival.sum,
-        key[arrival.path.size..],
-      )
-    }
-  } by {
-    prove key.starts_with(visit.path) and key[visit.path.size] == label
-    prove wanted.graph.number_of(key)
-      == wanted.graph.number_at(visit.fork, visit.sum, key[visit.path.size..])
-  }
-
-  prove arrival.is_reached(wanted.graph)
 }
 
 pub proof fn go_on(wanted: Wanted, visit: Visit, under: Visit?, last: Stop) {
@@ -325,9 +302,6 @@ pub proof fn go_on(wanted: Wanted, visit: Visit, under: Visit?, last: Stop) {
   claim if rest.next < rest.count { rest.is_sound(wanted, under) }
 
   take_arrow(wanted, visit, under)
-  if arrival.fork(wanted.graph) is some(fork) {
-    order.prefix_is_first(arrival.path, arrival.path + wanted.graph.row(fork, arrival.target))
-  }
 }
 
 // Once no wanted key that starts with `done` is left, the walk goes back to the visit under it.
@@ -348,10 +322,6 @@ proof fn go_back(wanted: Wanted, done: [u8], under: Visit?, last: Stop) {
   } by {
     order.from_path(key, done)
   }
-
-  if under is some(visit) and visit.can_go_on(wanted) {
-    order.beyond_all(visit.next_path(wanted), done, last.low)
-  }
 }
 
 pub proof fn list_tail(wanted: Wanted, arrival: Arrival, under: Visit?, last: Stop) {
@@ -366,26 +336,14 @@ pub proof fn list_tail(wanted: Wanted, arrival: Arrival, under: Visit?, last: St
     if key.starts_with(arrival.path) {
       wanted.graph.number_of(key) == if key == stop.key { some(arrival.sum) } else { none }
     }
-  } by {
-    prove wanted.graph.number_of(key) == wanted.graph.number_from(
-      arrival.target,
-      arrival.origin,
-      arrival.sum,
-      key[arrival.path.size..],
-    )
   }
 
   prove every key: List<u8> {
     if wanted.has(key) and not key.less(arrival.path) { not key.less(stop.key) }
   } by {
-    order.from_path(key, arrival.path)
     order.beyond_all(key, arrival.path, stop.key)
   }
 
-  prove last.leads_to(wanted, stop)
-  order.beyond_all(wanted.high, arrival.path, stop.key)
-  order.successor_is_next(stop.key, stop.key)
-  order.prefix_is_first(arrival.path, stop.low)
   go_back(wanted, arrival.path, under, stop)
 }
 
@@ -413,14 +371,6 @@ proof fn follow_row(wanted: Wanted, arrival: Arrival, under: Visit?, fork: Fork)
           none
         }
     }
-  } by {
-    prove wanted.graph.number_of(key) == wanted.graph.number_from(
-      arrival.target,
-      arrival.origin,
-      arrival.sum,
-      key[arrival.path.size..],
-    )
-    prove key.starts_with(path) == key[arrival.path.size..].starts_with(row)
   }
 
   prove every key: List<u8> {
@@ -433,14 +383,7 @@ proof fn follow_row(wanted: Wanted, arrival: Arrival, under: Visit?, fork: Fork)
         and (not is_beyond(key, path) or is_beyond(key, arrival.path))
     }
   } by {
-    order.prefix_is_first(arrival.path, path)
-    order.from_path(key, arrival.path)
     order.from_path(key, path)
-    order.beyond_all(key, arrival.path, path)
-  }
-
-  if under is some(visit) {
-    order.beyond_all(visit.next_path(wanted), arrival.path, path)
   }
 }
 
@@ -480,7 +423,6 @@ proof fn place(wanted: Wanted, arrival: Arrival, visit: Visit, under: Visit?) {
 
   follow_row(wanted, arrival, under, visit.fork)
   order.beyond_all(wanted.high, arrival.path, visit.path)
-  order.from_path(wanted.high, visit.path)
   if arrival.is_on_end { less_past(visit.path, wanted.high, arrival.path.size) }
 }
 
@@ -504,7 +446,6 @@ pub proof fn enter(wanted: Wanted, arrival: Arrival, visit: Visit, under: Visit?
   place(wanted, arrival, visit, under)
   spec next = visit.next_path(wanted)
   prove not visit.path.less(last.low) and wanted.is_within(last.key)
-  prove wanted.has_none_from(last.low, visit.path)
   prove if visit.path.size <= 1 << 48 {
     wanted.graph.number_of(visit.path) == wanted.graph.number_at(visit.fork, visit.sum, [])
   }
@@ -512,15 +453,11 @@ pub proof fn enter(wanted: Wanted, arrival: Arrival, visit: Visit, under: Visit?
   prove every key: List<u8> {
     if wanted.has(key) and not key.less(stop.low) { visit.count > 0 and not key.less(next) }
   } by {
-    order.successor_is_next(visit.path, key)
-    order.from_path(key, visit.path)
     order.from_label(key, visit.path, visit.label(wanted, 0))
-    prove visit.path.less(key)
     if not is_beyond(key, visit.path) { leaves_by_an_arrow(wanted, visit, key) }
   }
 
   order.successor_is_next(visit.path, next)
-  order.prefix_is_first(visit.path, next)
 }
 
 // A row that's before the low bound has all its keys before it.
@@ -542,14 +479,7 @@ pub proof fn skip_row(wanted: Wanted, arrival: Arrival, under: Visit?, fork: For
   follow_row(wanted, arrival, under, fork)
   less_past(path, first.low, arrival.path.size)
   order.from_path(first.low, path)
-  prove is_beyond(first.low, path)
-  prove every key: List<u8> {
-    if key.starts_with(path) { key.less(first.low) }
-  } by {
-    order.beyond_all(first.low, path, key)
-  }
 
-  order.prefix_is_first(arrival.path, first.low)
   go_back(wanted, arrival.path, under, first)
 }
 
@@ -587,15 +517,9 @@ pub proof fn seek(wanted: Wanted, arrival: Arrival, visit: Visit, under: Visit?,
     prove every key: List<u8> {
       if key.starts_with(done) { not wanted.has(key) }
     } by {
-      prove key.starts_with(visit.path) and key[visit.path.size] == label
-      if wanted.has(key) {
-        leaves_by_an_arrow(wanted, visit, key)
-        prove visit.label(wanted, arrow_for(visit.fork.labels(wanted.graph.bytes), label) else 0)
-          == label
-      }
+      if wanted.has(key) { leaves_by_an_arrow(wanted, visit, key) }
     }
 
-    order.prefix_is_first(done, first.low)
     go_back(wanted, done, visit.or_else(under), first)
   }
 }

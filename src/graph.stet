@@ -92,7 +92,6 @@ pub simd fn Graph.get(self, key: [u8]) -> u64? fails BadState {
   bytes = @bytes
   var target = @root, sum = @root_amount, address = @pieces_start, at = 0, is_fetched = false
   while targets.is_fork(target) {
-    invariant 0 <= at <= key.size and 0 <= address <= bytes.size
     invariant @number_of(key) == @number_from(target, address, sum, key[at..])
 
     prefetch_beyond(bytes, address, target, edit is_fetched)

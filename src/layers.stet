@@ -100,7 +100,6 @@ pub proof fn stored_target_agrees(
 
   targets.same_state(stored, target, address)
   if targets.is_fork(target) {
-    prove targets.destination(stored, layer.offset + address) == layer.address_of(target)
     prove layer.number_via(target, sum, rest)
       == layer.number_along(layer.address_of(target), targets.row_size(stored), sum, rest)
   }
@@ -129,15 +128,12 @@ pub proof fn fork_is_state(
   claim layer.has_state(targets.fork(address, row_size), least, row, is_final, items)
 
   spec bytes = layer.graph.bytes
-  prove Fork.at(bytes, at) succeeds
   spec fork = Fork.at(bytes, at)
   prove fork.labels(bytes) == labels_of(is_final, items)
   prove every rest: List<u8> {
     layer.number_along(at, row_size, least, rest) == layer.number_among(row, is_final, items, rest)
   } by {
     if rest.starts_with(row) {
-      prove layer.number_along(at, row_size, least, rest)
-        == layer.graph.number_at(fork, least, rest[row_size..])
       if rest.size > row_size
           and forks.arrow_for(fork.labels(bytes), rest[row_size]) is some(index) {
         spec arrow = items[index + Int(is_final)]
@@ -158,9 +154,6 @@ pub proof fn fork_is_state(
       }
     }
   }
-
-  prove targets.is_fork(targets.fork(address, row_size))
-    and layer.address_of(targets.fork(address, row_size)) == at
 }
 
 // A fork with one arrow does what a longer row would.
@@ -178,21 +171,4 @@ pub proof fn link_is_row(
 
   spec whole = first_row + [link.label] + row
   claim layer.has_state(target, link.amount, whole, is_final, items)
-
-  prove every rest: List<u8> {
-    layer.number_among(first_row, false, [link], rest)
-      == layer.number_among(whole, is_final, items, rest)
-  } by {
-    if rest.starts_with(first_row + [link.label]) {
-      spec later = rest[first_row.size + 1..]
-      prove forks.is_arrow_for(labels_of(false, [link]), 0, rest[first_row.size])
-      prove layer.number_among(first_row, false, [link], rest)
-        == layer.number_via(link.target, link.amount, later)
-      prove rest.starts_with(whole) == later.starts_with(row)
-      prove layer.number_among(row, is_final, items, later)
-        == layer.number_among(whole, is_final, items, rest)
-    } else {
-      prove not rest.starts_with(whole)
-    }
-  }
 }

@@ -64,18 +64,6 @@ proof fn offer_one(
   require accounts_for(scans, offers, before), tournament.size() == before.size()
   require tournament.has_the_rest_of(before, offer.key, offer.matches)
   claim accounts_for(scans, offers + [offer], tournament)
-
-  prove every source, scan in scans {
-    every key: List<u8> {
-      scan.is_old()
-        or scan.owed(key)
-          == (offered(offers + [offer], source, key) else tournament.owed(source, key))
-    }
-  } by {
-    prove scan.is_old()
-      or scan.owed(key) == (offered(offers, source, key) else before.owed(source, key))
-    cases key == offer.key
-  }
 }
 
 spec fn kept(offers: [Offer], numbers: [u64?]) -> [Entry] {
@@ -124,15 +112,10 @@ simd fn Run.refill(edit self, edit tournament: Tournament, most: Size, past: Pro
       and @text.size / run_bytes_per_key < most
       and @matches.size / run_matches_per_key < most {
     invariant @is_sound() and @ends.last() == Ends { text: @text.size, matches: @matches.size }
-    invariant accounts_for(past.scans, past.offers + @offers, tournament)
     invariant if @offers.last() is some(last) {
       tournament.is_past(last.key)
     } else {
       identical(tournament, old tournament) and @text.is_empty() and @matches.is_empty()
-    }
-
-    invariant every key: List<u8> {
-      if (old tournament).is_past(key) and @offers.first() is some(first) { key.less(first.key) }
     }
 
     spec (start, before) = (@ends[@offers.size], tournament)

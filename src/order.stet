@@ -14,54 +14,32 @@ pub spec fn is_beyond(key: [u8], path: [u8]) -> Bool {
 pub proof fn prefix_is_first(path: [u8], key: [u8]) {
   require key.starts_with(path)
   claim not key.less(path) and path.less(key) == (path.size < key.size)
-
-  less_past(path, key, path.size)
 }
 
 pub proof fn from_path(key: [u8], path: [u8]) {
   claim (not key.less(path)) == (key.starts_with(path) or is_beyond(key, path))
   claim not (key.starts_with(path) and is_beyond(key, path))
-
-  if key.starts_with(path) { prefix_is_first(path, key) }
 }
 
 pub proof fn beyond_all(key: [u8], path: [u8], longer: [u8]) {
   require longer.starts_with(path)
   claim if is_beyond(key, path) { longer.less(key) and is_beyond(key, longer) }
-
-  spec size = min(key.size, path.size)
-  if key[..size] == path[..size] {
-    less_past(path, key, size)
-  } else {
-    less_before(path, key, size)
-    less_before(longer, key, size)
-  }
 }
 
 pub proof fn beyond_label(key: [u8], path: [u8], label: u8) {
   claim is_beyond(key, path + [label])
     == (is_beyond(key, path)
       or (key.starts_with(path) and key.size > path.size and key[path.size] > label))
-
-  beyond_all(key, path, path + [label])
-  prefix_is_first(path, path + [label])
-  if key.starts_with(path) { less_past(path + [label], key, path.size) }
 }
 
 pub proof fn from_label(key: [u8], path: [u8], label: u8) {
   claim (not key.less(path + [label]))
     == (is_beyond(key, path)
       or (key.starts_with(path) and key.size > path.size and key[path.size] >= label))
-
-  from_path(key, path + [label])
-  beyond_label(key, path, label)
 }
 
 pub proof fn successor_is_next(key: [u8], other: [u8]) {
   claim other.less(key + [0]) == not key.less(other)
-
-  from_label(other, key, 0)
-  if other.starts_with(key) { prefix_is_first(key, other) }
 }
 
 // No byte is above 0xff, so any of those at a path's end make no difference.
@@ -73,7 +51,6 @@ pub proof fn beyond_highest(key: [u8], path: [u8], size: Int) {
   if size < path.size {
     beyond_highest(key, path, size + 1)
     beyond_label(key, path[..size], 0xff)
-    prove path[..size + 1] == path[..size] + [0xff]
   }
 }
 
@@ -97,7 +74,6 @@ pub proof fn first_words_sort(a: [u8], a_words: (u64, u64), b: [u8], b_words: (u
   spec y = padded(b)
   big_endian_order(x[..8], y[..8])
   big_endian_order(x[8..], y[8..])
-  if x[..8] == y[..8] { less_past(x, y, 8) } else { less_before(x, y, 8) }
   if x.less(y) { padding_keeps_order(a, b, 0) }
 }
 
@@ -108,7 +84,6 @@ proof fn padding_keeps_order(a: [u8], b: [u8], at: Int) {
   claim a.less(b)
   decreases 16 - at
 
-  less_past(padded(a), padded(b), at)
   if padded(a)[at] == padded(b)[at] {
     padding_keeps_order(a, b, at + 1)
   } else {

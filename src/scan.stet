@@ -142,13 +142,10 @@ internal fn successor(key: [u8]) -> List<u8> {
 // Returns the first key after all those that have this prefix, or none if they go on to the end.
 internal fn prefix_end(prefix: [u8]) -> List<u8>? {
   claim every key: List<u8> { order.is_in(key, prefix, result) == key.starts_with(prefix) } by {
-    order.from_path(key, prefix)
     order.beyond_highest(key, prefix, result?.size else 0)
     if result is some(next) {
       order.beyond_label(key, prefix[..next.size - 1], prefix[next.size - 1])
       order.from_label(key, prefix[..next.size - 1], next[next.size - 1])
-      prove prefix[..next.size] == prefix[..next.size - 1] + [prefix[next.size - 1]]
-      prove next == prefix[..next.size - 1] + [next[next.size - 1]]
     }
   }
 

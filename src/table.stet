@@ -60,7 +60,7 @@ inline fn Table.home(self, hash: u64) -> Int {
 }
 
 inline fn home_bucket(hash: u64, address_mask: u64, shift: Shift) -> Int {
-  claim is_bucket(result * bucket_size, bucket_size << (64 - shift)) by { cases shift }
+  claim is_bucket(result * bucket_size, bucket_size << (64 - shift))
 
   Int((hash & ~address_mask) >> shift)
 }
@@ -68,9 +68,7 @@ inline fn home_bucket(hash: u64, address_mask: u64, shift: Shift) -> Int {
 inline fn Table.bucket_after(self, first: Int) -> Int {
   proved require is_bucket(first, @slots.size)
   claim is_bucket(result, @slots.size)
-      and result == if first + bucket_size == @slots.size { 0 } else { first + bucket_size } by {
-    cases @shift
-  }
+    and result == if first + bucket_size == @slots.size { 0 } else { first + bucket_size }
 
   (first + bucket_size) & (@slots.size - 1)
 }
@@ -89,8 +87,6 @@ inline fn Table.candidates(self, first: Int, hash: u64) -> u64 {
   claim result < 256
   claim every k in 0..8 {
     if @slots.get(first + k) == 0 { (result >> k) & 1 == 1 }
-  } by {
-    cases k
   }
 
   bucket = @slots[first..first + bucket_size]

@@ -179,7 +179,6 @@ pub simd fn TailRegistry.store(edit self, text: [u8], edit searches: [Search]) {
   for search in searches.first_items(lookahead) { @table.prefetch(search.hash) }
   for i in 0..searches.size {
     invariant @bytes.starts_with(old @bytes) and every k in 0..i { not searches[k].is_open() }
-    invariant every k, search in searches { search.goes_on_from((old searches)[k], text, @bytes) }
 
     ahead = searches[min(i + lookahead, searches.size - 1)]
     @table.prefetch_with_overflow(ahead.hash)

@@ -111,14 +111,10 @@ pub inline fn write_piece(edit bytes: List<u8>, text: [u8], end: Int, size: Int,
   is_packed = size >= shortest_packed and digits.can_pack(row)
   if is_packed { digits.pack(edit bytes, text, end, size) } else { bytes.extend(row) }
   address = bytes.size
-  spec with_row = bytes
   (word, width) = link(next)
   bytes.put_le64(word)
   proof words.loaded(bytes, address)
   bytes.truncate(address + width)
-  prove if is_packed {
-    digits.row(bytes, address, size) == digits.row(with_row, address, size)
-  }
 
   targets.piece(address, size, is_packed)
 }
@@ -158,9 +154,7 @@ pub inline fn Tails.linked(self, address: Int) -> u64 {
 
 proof fn link_reads_back(target: u64, word: u64) {
   require target < 1 << 61, words.low_bytes(word, link(target).1) == link(target).0
-  claim Int(word & 7) + 1 == link(target).1 and link(target).0 >> 3 == target by {
-    cases link(target).1
-  }
+  claim Int(word & 7) + 1 == link(target).1 and link(target).0 >> 3 == target
 }
 
 // Whether a tail's labels are exactly the key's bytes from `start` on.
@@ -229,7 +223,6 @@ pub inline fn Tails.copy_piece(self, target: u64, edit text: [u8], at: Int) -> u
   second = max(size - 32, 0)
   text[at..at + 32].copy_from(labels[..32])
   text[at + second..at + second + 32].copy_from(labels[second..second + 32])
-  prove text[at..end] == @row(target)
   next
 }
 
@@ -241,10 +234,8 @@ pub fn Tails.spell(self, tail: u64, edit key: List<u8>) fails BadState {
 
   var target = tail, address = @bytes.size
   while targets.is_piece(target) {
-    invariant address <= @bytes.size
     invariant key + @labels_before(target, address) == old key + @labels(tail)
 
-    spec before = key
     if not @has_piece(target, address) { fail @bad_piece(target) }
     address = targets.piece_address(target)
     size = targets.piece_size(target)
@@ -257,7 +248,6 @@ pub fn Tails.spell(self, tail: u64, edit key: List<u8>) fails BadState {
       key.extend(@bytes[address - size..address])
     }
 
-    prove key == before + @row(target)
     target = @linked(address)
   }
 

@@ -46,7 +46,7 @@ BadState is Shown {
 pub inline fn short_tail(labels: u64, size: Int) -> u64 {
   require 0 <= size <= max_short_tail
   claim not is_piece(result) and not is_fork(result) and short_size(result) == size
-  claim short_labels(result) == words.low_bytes(labels, size) by { cases size }
+  claim short_labels(result) == words.low_bytes(labels, size)
 
   (labels <<% 5) | u64(size << 2)
 }
@@ -128,8 +128,6 @@ pub spec fn stands_for(stored: u64, target: u64, address: Size) -> Bool {
 
 pub proof fn relative_stands_for(target: u64, address: Size) {
   claim stands_for(relative_to(target, address), target, address)
-
-  prove relative_to(relative_to(target, address), address) == target by bits
 }
 
 pub proof fn same_state(stored: u64, target: u64, address: Size) {
@@ -145,9 +143,6 @@ pub proof fn same_state(stored: u64, target: u64, address: Size) {
 
   spec turned = relative_to(stored, address)
   prove relative_to(turned, address) == stored by bits
-  prove without_reach(turned) == without_reach(target)
-  prove is_fork(target) or turned == target by bits
-  prove turned & 127 == target & 127 and fork_address(turned) == fork_address(target) by bits
 }
 
 pub inline fn with_reach(target: u64, bytes: Size) -> u64 {

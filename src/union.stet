@@ -117,7 +117,6 @@ internal fn Tournament.new(take scans: List<Scan>) -> Tournament fails BadState 
       winner.source == sources[place] and winner.source < source and winner.is_in(scans)
     }
 
-    invariant every later in source..count { identical(scans[later], (old scans)[later]) }
     invariant every done in 0..source {
       enters_as(scans[done], done, sources[count + done])
         and scans[done].has_the_rest_of((old scans)[done], sources[count + done] == done)
@@ -141,7 +140,6 @@ internal fn Tournament.new(take scans: List<Scan>) -> Tournament fails BadState 
   }
 
   players[0] = winners[1]
-  prove are_fair(scans, players, sources)
   Tournament { scans, players, winners: proof_only(sources) }
 }
 
@@ -183,9 +181,6 @@ internal inline fn Tournament.next(
   var winner = first
   loop {
     decreases @scans.size - winner.source
-    invariant winner == @players[0]
-      and 0 <= winner.source < @scans.size
-      and @scans.size == old @scans.size
     invariant matches == old matches + found
       and (found.is_empty() or are_in_order(found, winner.source))
     invariant if (old self).has_failed() {
@@ -207,7 +202,6 @@ internal inline fn Tournament.next(
     if @scans[winner.source].key != text[start..] { break }
   }
 
-  prove winner.source == ended.source or @scans[winner.source].key != given
   proof took_all(old self, self, given, found)
   prove text[old text.size..] == given and matches[old matches.size..] == found
   true
@@ -241,7 +235,6 @@ inline fn Tournament.replace_first(edit self) -> Player fails BadState {
     invariant 1 <= place < @winners.size
       and @winners.size == 2 * @scans.size
       and @winners[place] == winner.source
-    invariant is_open_above(@scans, @players, @winners, place)
     invariant winner.is_in(@scans)
       and every game in 1..@players.size { @players[game].is_in(@scans) }
     invariant every entry in @scans.size..@winners.size { @winners[entry] == entries[entry] }

@@ -95,9 +95,6 @@ pub fn Walk.new(graph: Graph) -> Walk {
   claim result.wanted() == Wanted { graph, high: [] } and result.failure is none
   claim result.count() == 0 and result.stop(0) == first_stop([], false)
 
-  spec wanted = Wanted { graph, high: [] }
-  proof frontier.begin(wanted)
-  proof frontier.start_at(wanted, frontier.at_root(wanted), first_stop([], false))
   progress = Progress { stops: proof_only([first_stop([], false)]) }
   Walk { graph, progress, start: (root_of(graph), false) }
 }
@@ -108,7 +105,6 @@ pub fn Walk.empty() -> Walk {
 
   // Its root is a fork that isn't there.
   graph = Graph { bytes: [], pieces_start: 0, root: targets.fork(0, 0), root_amount: 0 }
-  prove every key: List<u8> { graph.number_of(key) is none }
   Walk { graph, progress: Progress { stops: proof_only([first_stop([], false)]) }, start: none }
 }
 
@@ -656,7 +652,6 @@ simd fn spell_tails(pieces: Tails, edit keys: [Listed], edit text: [u8], used: P
   var waiting = [u8(0); largest_batch], count = 0
   for index, key in keys {
     invariant 0 <= count <= index and rise_between(waiting, 0, count)
-    invariant every k in 0..count { waiting[k] < index and is_waiting(keys, waiting[k], 0) }
 
     waiting[count] = u8(index)
     count += Int(targets.is_piece(key.tail))
@@ -669,7 +664,6 @@ simd fn spell_tails(pieces: Tails, edit keys: [Listed], edit text: [u8], used: P
     invariant 0 <= count <= keys.size and 0 <= rounds <= piece_room - Int(count > 0)
     invariant every key in keys { key.fits(text.size) }
     invariant are_same_keys(pieces, keys, text, old keys, old text)
-    invariant every at in used..text.size { text[at] == (old text)[at] }
     invariant every k in 0..count { is_waiting(keys, waiting[k], rounds) }
     invariant rise_between(waiting, 0, count)
 
@@ -677,9 +671,6 @@ simd fn spell_tails(pieces: Tails, edit keys: [Listed], edit text: [u8], used: P
     for i in 0..count {
       invariant 0 <= left <= i and (left == 0 or rounds < piece_room - 1)
       invariant every key in keys { key.fits(text.size) }
-      invariant are_same_keys(pieces, keys, text, old keys, old text)
-      invariant every at in used..text.size { text[at] == (old text)[at] }
-      invariant every k in 0..left { is_waiting(keys, waiting[k], rounds + 1) }
       invariant every k in i..count { is_waiting(keys, waiting[k], rounds) }
       invariant rise_between(waiting, 0, left) and rise_between(waiting, i, count)
       invariant i == count or every k in 0..left { waiting[k] < waiting[i] }

@@ -22,8 +22,6 @@ pub proof fn loaded(bytes: [u8], at: Int) {
 pub inline fn low_bytes(word: u64, width: Width) -> u64 {
   claim every k in 0..8 {
     byte_of(result, k) == if k < width { byte_of(word, k) } else { 0 }
-  } by {
-    cases width
   }
 
   word & masks[width]
@@ -55,7 +53,6 @@ pub proof fn number_reads_back(bytes: [u8], at: Int, width: Width, number: u64) 
   claim low_bytes(bytes.load_le64(at), width) == number
 
   loaded(bytes, at)
-  prove every k in 0..8 { k < width or byte_of(number, k) == 0 } by bits
   same_bytes(low_bytes(bytes.load_le64(at), width), number)
 }
 
@@ -79,10 +76,7 @@ pub inline fn width_of(number: u64) -> Width { (number.bit_width() + 7) >> 3 }
 // Returns the bytes just before `end`, as a little-endian number.
 pub inline fn number_before(bytes: [u8], end: Int, width: Width) -> u64 {
   require 8 <= end <= bytes.size
-  claim has_number(bytes, end - width, width, result) by {
-    loaded(bytes, end - 8)
-    cases width
-  }
+  claim has_number(bytes, end - width, width, result) by { loaded(bytes, end - 8) }
 
   // A width of 0 needs a shift by 64, which takes two steps.
   half = 32 - 4 * width
@@ -97,7 +91,6 @@ pub inline fn differences(word: u64, text: [u8], at: Int) -> u64 {
   (kept, wanted) = (low_bytes(word, min(text.size - at, 8)), text[at..].load_le64_padded())
   prove (kept ^ wanted == 0) == every k in 0..8 { byte_of(kept, k) == byte_of(wanted, k) } by bits
   prove every k in 0..8 { byte_of(wanted, k) == (text.get(at + k) else 0) }
-  prove every i in at..min(at + 8, text.size) { text[i] == byte_of(wanted, i - at) }
   kept ^ wanted
 }
 

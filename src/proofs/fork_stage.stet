@@ -105,13 +105,7 @@ proof fn turn_off(
     or turns_from(entries[entries.size - 1].key, key, open[drafts.size].depth)
   claim are_ready(open, items, drafts, entries.size, key) and are_right(written, drafts, entries)
 
-  prove drafts.is_empty() == entries.is_empty()
-
   next_key(open, items, drafts, entries.size - 1)
-  if drafts.last() is some(draft) {
-    prove open[drafts.size].depth == draft.path.size and rise(draft.labels())
-    open_forks.write_more(earlier, written, drafts, entries)
-  }
 }
 
 // The open forks once an item of a key has joined the fork at this depth, which may be a new one.
@@ -161,31 +155,16 @@ proof fn join(
   claim have_entries(written, open_after, items + [item], after, entries)
     and open_after.size == after.size + 1
 
-  if fork.depth == above_root {
-    prove drafts.is_empty() and items.is_empty()
-  } else if fork.depth > above.depth {
+  if fork.depth == above_root {} else if fork.depth > above.depth {
     if not fork.is_final {
-      prove key[..fork.depth + 1] == key[..fork.depth] + [item.label]
       open_forks.open_fork(written, drafts, entries, key[..fork.depth], item)
     }
-
-    prove open_after[..after.size] == open
-      and (items + [item])[..items.size] == items
-      and after[..after.size - 1] == drafts
-    prove are_stacked(open_after, items + [item], after, latest)
   } else {
     spec (draft, others) = (drafts[drafts.size - 1], drafts[..drafts.size - 1])
-    prove drafts == others + [draft] and key[..fork.depth + 1] == draft.path + [item.label]
     prove 0 <= above.first_item < items.size
       and items[above.first_item..] == draft.items
       and rise(draft.labels())
     open_forks.join_fork(written, others, entries, draft, item)
-    prove draft.with_item(item).labels() == draft.labels() + [item.label]
-    prove draft.labels().is_empty() or draft.labels()[draft.labels().size - 1] < item.label
-    prove rise(draft.labels() + [item.label])
-    prove (items + [item])[..above.first_item] == items[..above.first_item]
-      and after[..after.size - 1] == others
-    prove are_stacked(open, items + [item], after, latest)
   }
 }
 
@@ -222,17 +201,6 @@ proof fn can_close(
       key,
     )
   claim are_right(written, drafts, entries)
-
-  prove not drafts.is_empty() and are_stacked(open, items, drafts, latest)
-  spec labels = drafts[drafts.size - 1].labels()
-  prove rise(labels) and labels.size > 0 and labels[labels.size - 1] >= labels.size - 1
-  prove 0 <= fork.first_item < items.size
-    and are_stacked(
-      open[..drafts.size],
-      items[..fork.first_item],
-      drafts[..drafts.size - 1],
-      latest,
-    )
 }
 
 spec fn ForkStage.written(self) -> Written {

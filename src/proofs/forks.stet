@@ -128,15 +128,7 @@ proof fn target_fits(extremes: Extremes, target: u64, address: Size) {
   spec stored = targets.relative_to(target, address)
   if targets.is_near_fork(target) {
     spec farthest = targets.relative_to(extremes.earliest, address)
-    prove targets.fork_address(extremes.earliest) <= targets.fork_address(target)
-    prove 1 <= stored >> 10 <= farthest >> 10
     no_wider(stored, farthest, extremes.other_bits)
-  } else {
-    no_wider(
-      stored,
-      if extremes.latest == 0 { 0 } else { targets.relative_to(extremes.earliest, address) },
-      extremes.other_bits,
-    )
   }
 }
 
@@ -161,10 +153,7 @@ pub proof fn written_has_items(
   require has_fork(map, address, end, is_final, items, least)
   claim has_items(map, address, address, is_final, items, least) and end_of(map, address) == end
 
-  prove map.size <= 1 << 48 and Fork.at(map, address) succeeds
-
   spec fork = Fork.at(map, address)
-  prove fork.count + Int(is_final) == items.size
   prove every i in 0..fork.count {
     fork.has_arrow(map, address, i, items[i + Int(is_final)], least)
   } by {
@@ -190,10 +179,8 @@ pub proof fn moved_has_items(
 
   claim has_items(map, offset + address, address, is_final, items, least)
 
-  prove bytes.size <= 1 << 48 and Fork.at(bytes, address) succeeds
   prove map[offset + address] == bytes[address]
     and map[offset + (address + 1)] == bytes[address + 1]
-  prove Fork.at(map, offset + address) succeeds
   spec fork = Fork.at(bytes, address)
   spec moved = Fork.at(map, offset + address)
   prove moved.count == fork.count
@@ -206,7 +193,6 @@ pub proof fn moved_has_items(
     words.same_number(bytes, map, address + 2 + fork.count, offset, fork.amount_width)
   }
 
-  prove moved.ending_in(map) == fork.ending_in(bytes) and fork.count + Int(is_final) == items.size
   prove every i in 0..fork.count {
     moved.has_arrow(map, address, i, items[i + Int(is_final)], least)
   } by {
@@ -215,12 +201,7 @@ pub proof fn moved_has_items(
       and moved.target_offset(i) == offset + at
     words.same_number(bytes, map, at, offset, fork.target_width)
     if i > 0 or (fork.shape & (final_bit | first_amount_bit)) != 0 {
-      prove at - fork.amount_width >= address
       words.same_number(bytes, map, at - fork.amount_width, offset, fork.amount_width)
     }
-
-    prove moved.target_in(map, i) == fork.target_in(bytes, i)
-      and moved.amount_in(map, i) == fork.amount_in(bytes, i)
-    prove fork.has_arrow(bytes, address, i, items[i + Int(is_final)], least)
   }
 }

@@ -76,10 +76,7 @@ proof fn first_is_least(scans: [Scan], players: [Player], winners: [Int], place:
     winners.size == 2 * scans.size
   claim not precedes(scans, winners[place], winners[1])
 
-  if place > 1 {
-    first_is_least(scans, players, winners, place / 2)
-    prove is_fair(scans, winners, place / 2, players[place / 2].source)
-  }
+  if place > 1 { first_is_least(scans, players, winners, place / 2) }
 }
 
 // A scan can only win the games above the place where it comes in.
@@ -100,12 +97,9 @@ proof fn came_from_below(scans: [Scan], players: [Player], winners: [Int], place
   decreases 2 * scans.size - place
 
   if place < scans.size {
-    prove is_fair(scans, winners, place, players[place].source)
     spec below = if winners[2 * place] == source { 2 * place } else { 2 * place + 1 }
     came_from_below(scans, players, winners, below)
     if source != ended.source { leads_on(scans.size + source, below) }
-  } else {
-    prove winners[scans.size + (place - scans.size)] == source
   }
 }
 
@@ -150,15 +144,6 @@ proof fn reopen(before: [Scan], scans: [Scan], players: [Player], winners: [Int]
   } by {
     won_all_the_way(before, players, winners, place)
     leads_on(entry, place)
-    prove is_fair(before, winners, place / 2, players[place / 2].source)
-  }
-
-  prove every game in 1..scans.size {
-    players[game].source != source
-      and (leads_up_to(entry / 2, game) or is_fair(scans, winners, game, players[game].source))
-  } by {
-    prove is_fair(before, winners, game, players[game].source)
-    cases leads_up_to(entry, 2 * game) or leads_up_to(entry, 2 * game + 1)
   }
 }
 
@@ -171,7 +156,6 @@ proof fn won_all_the_way(scans: [Scan], players: [Player], winners: [Int], place
     leads_on(scans.size + winners[1], place)
     won_all_the_way(scans, players, winners, place / 2)
     came_from_below(scans, players, winners, rival(place))
-    prove is_fair(scans, winners, place / 2, players[place / 2].source)
   }
 }
 
@@ -196,18 +180,6 @@ proof fn play(
   spec new_players = players.with_item_at(place / 2, loser)
   spec new_winners = winners.with_item_at(place / 2, winner)
   claim is_open_above(scans, new_players, new_winners, place / 2)
-
-  prove leads_up_to(place, place) and other == winners[rival(place)]
-  prove is_fair(scans, new_winners, place / 2, loser.source)
-  prove every game in 1..scans.size {
-    leads_up_to(place / 2 / 2, game) or is_fair(scans, new_winners, game, new_players[game].source)
-  } by {
-    prove leads_up_to(place / 2, game) or is_fair(scans, winners, game, players[game].source)
-  }
-
-  prove every above in 2..winners.size {
-    if leads_up_to(place / 2, above) { leads_up_to(place, above) }
-  }
 }
 
 // The first scan is at a key, and none of the others is at an earlier one.
@@ -226,13 +198,6 @@ proof fn first_leads(scans: [Scan], players: [Player], winners: [Int]) {
 proof fn enter(scans: [Scan], players: [Player], winners: [Int], place: Int, entry: Int) {
   require is_open_above(scans, players, winners, place), 1 <= scans.size <= place < winners.size
   claim is_open_above(scans, players, winners.with_item_at(place, entry), place)
-
-  prove every game in 1..scans.size {
-    leads_up_to(place / 2, game)
-      or is_fair(scans, winners.with_item_at(place, entry), game, players[game].source)
-  } by {
-    prove leads_up_to(place / 2, game) or is_fair(scans, winners, game, players[game].source)
-  }
 }
 
 // The key that a scan is at, unless it has ended.
@@ -316,19 +281,10 @@ proof fn took_one(
 
   first_leads(before.scans, before.players, before.winners)
   first_leads(now.scans, now.players, now.winners)
-  prove before.has_left_alone(start, source) and now.has_stepped(start, source, given)
-  prove now.has_taken(start, given, source + 1, matches)
-  prove next == ended.source or next == source or now.has_left_alone(before, next)
   prove if is_same {
     source < next
   } else {
     next == ended.source or given.less(now.scans[next].key)
-  }
-
-  prove every other in source + 1..(if is_same { next } else { now.scans.size }) {
-    start.head(other) != some(given)
-  } by {
-    prove now.has_left_alone(start, other)
   }
 }
 
@@ -340,25 +296,4 @@ proof fn took_all(start: Tournament, now: Tournament, given: List<u8>, matches: 
   claim now.has_the_rest_of(start, given, matches)
 
   first_leads(start.scans, start.players, start.winners)
-  prove every source in 0..now.scans.size {
-    not (start.head(source) is some(key) and key.less(given))
-  }
-
-  prove every source in 0..now.scans.size {
-    every key: List<u8> {
-      if not given.less(key) {
-        now.owed(source, key) is none
-          and (start.owed(source, key) is none
-            or (key == given and start.head(source) == some(given)))
-      }
-    }
-  }
-
-  prove every source in 0..now.scans.size {
-    every key: List<u8> {
-      if given.less(key) and start.is_current(source) {
-        now.owed(source, key) == start.owed(source, key)
-      }
-    }
-  }
 }

@@ -131,9 +131,6 @@ proof fn take_piece(
   } by {
     prove i == index or other.end <= before.start or before.limit() <= other.start
   }
-
-  prove text[key.start..key.end] == text[key.start..before.end] + text[before.end..key.end]
-  prove key.ending(pieces, text) == before.ending(pieces, text_before)
 }
 
 pub spec fn Listed.is_step(self, wanted: Wanted, text: [u8], before: Stop, stop: Stop) -> Bool {
@@ -192,15 +189,6 @@ proof fn still_listed(
   require every key in new_keys { key.fits(text.size) }
   require are_same_keys(wanted.graph.tails(), new_keys, new_text, keys, text)
   claim are_listed(wanted, stops, new_keys, new_text[..used])
-
-  prove every key in keys {
-    part_of(text, key.start, key.end) == part_of(text[..used], key.start, key.end)
-  }
-
-  prove every i, key in new_keys { key.limit() <= keys[i].limit() <= used }
-  prove every key in new_keys {
-    part_of(new_text, key.start, key.end) == part_of(new_text[..used], key.start, key.end)
-  }
 }
 
 spec fn first_stop(low: [u8], is_loose: Bool) -> Stop { Stop { key: [], number: 0, low, is_loose } }
@@ -299,14 +287,9 @@ pub proof fn listed_key_is_next(walk: Walk, index: Int) {
   // Only the walk's very last key can be past its end.
   claim walk.wanted().is_within(stop.key) or (index + 1 == walk.count() and walk.has_ended())
 
-  spec key = walk.keys[index]
-  prove key.limit() <= walk.progress.start and before.leads_to(walk.wanted(), stop)
   prove if index + 1 < walk.count() {
     walk.keys[index + 1].start >= 0 and stop.leads_to(walk.wanted(), walk.stop(index + 2))
   }
-
-  prove part_of(walk.text, key.start, key.end)
-    == part_of(walk.text[..walk.progress.start], key.start, key.end)
 }
 
 pub proof fn nothing_is_left(walk: Walk) {
@@ -331,5 +314,4 @@ proof fn on_both_paths(low: [u8], high: [u8], common: Int, row_start: Int, depth
   claim if row_start <= common { low[row_start..depth].less(high[row_start..]) }
 
   order.prefix_is_first(low[..depth], low)
-  if row_start <= common { less_past(low[..depth], high, row_start) }
 }
