@@ -111,6 +111,8 @@ simd fn Run.refill(edit self, edit tournament: Tournament, most: Size, past: Pro
   while @ends.size <= most
       and @text.size / run_bytes_per_key < most
       and @matches.size / run_matches_per_key < most {
+    // Each key that the tournament no longer owes has been offered.
+    invariant accounts_for(past.scans, past.offers + @offers, tournament)
     invariant @is_sound() and @ends.last() == Ends { text: @text.size, matches: @matches.size }
     invariant if @offers.last() is some(last) {
       tournament.is_past(last.key)

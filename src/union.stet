@@ -232,6 +232,8 @@ inline fn Tournament.replace_first(edit self) -> Player fails BadState {
 
   // Who wins can't be predicted, so the two are exchanged by a mask and not by a branch.
   while place > 1 {
+    // Every game is settled but those above this place.
+    invariant is_open_above(@scans, @players, @winners, place)
     invariant 1 <= place < @winners.size
       and @winners.size == 2 * @scans.size
       and @winners[place] == winner.source

@@ -669,6 +669,8 @@ simd fn spell_tails(pieces: Tails, edit keys: [Listed], edit text: [u8], used: P
 
     var left = 0
     for i in 0..count {
+      // Labels only move from a key's tail to its text, so no key changes.
+      invariant are_same_keys(pieces, keys, text, old keys, old text)
       invariant 0 <= left <= i and (left == 0 or rounds < piece_room - 1)
       invariant every key in keys { key.fits(text.size) }
       invariant every k in i..count { is_waiting(keys, waiting[k], rounds) }

@@ -155,11 +155,11 @@ proof fn join(
   claim have_entries(written, open_after, items + [item], after, entries)
     and open_after.size == after.size + 1
 
-  if fork.depth == above_root {} else if fork.depth > above.depth {
+  if fork.depth > above.depth {
     if not fork.is_final {
       open_forks.open_fork(written, drafts, entries, key[..fork.depth], item)
     }
-  } else {
+  } else if fork.depth != above_root {
     spec (draft, others) = (drafts[drafts.size - 1], drafts[..drafts.size - 1])
     prove 0 <= above.first_item < items.size
       and items[above.first_item..] == draft.items
