@@ -8,6 +8,8 @@ import ./table { mix }
 import ./tail_registry { Search, TailRegistry }
 import ./tails as stored_tails { Tails }
 
+part proofs/batch
+
 // The turn of the last key, and the depth of the arrow into the root.
 pub const above_root = -1
 
@@ -91,63 +93,9 @@ pub spec fn is_stored(target: u64, labels: [u8], written: [u8]) -> Bool {
   }
 }
 
-spec fn is_sought(search: Search, text: [u8], labels: [u8], written: [u8]) -> Bool {
-  opaque
-  search.fits(text, written) and every pieces: Tails {
-    if pieces.begin_with(written) { search.tail(text, pieces) == labels }
-  }
-}
-
 pub proof fn stays_stored(target: u64, labels: [u8], written: [u8], more: [u8]) {
   require is_stored(target, labels, written), more.starts_with(written)
   claim is_stored(target, labels, more)
-}
-
-proof fn search_goes_on(
-  earlier: Search,
-  search: Search,
-  text: [u8],
-  labels: [u8],
-  written: [u8],
-  more: [u8],
-) {
-  require is_sought(earlier, text, labels, written),
-    more.starts_with(written),
-    search.goes_on_from(earlier, text, more)
-  claim is_sought(search, text, labels, more)
-    and (search.is_open() or is_stored(search.target, labels, more))
-}
-
-// Whether each of these keys has its tail's target, or else a search for it.
-spec fn are_matched(
-  text: [u8],
-  keys: [Key],
-  tails: [Tail],
-  searches: [Search],
-  written: [u8],
-) -> Bool {
-  opaque
-  (every search in searches {
-    0 <= search.index < tails.size
-      and is_sought(search, text, tail_after(text, keys, search.index), written)
-  })
-    and every i, tail in tails {
-      is_stored(tail.target, tail_after(text, keys, i), written)
-        or any search in searches { search.index == i }
-    }
-}
-
-spec fn is_group_matched(
-  text: [u8],
-  keys: [Key],
-  tails: [Tail],
-  group: Int,
-  searches: [Search],
-  written: [u8],
-) -> Bool {
-  (first, end) = (group * search_group, min((group + 1) * search_group, tails.size))
-  0 <= first <= end < keys.size
-    and are_matched(text, keys[first..=end], tails[first..end], searches, written)
 }
 
 pub spec fn Batch.has_tails_in(self, written: [u8]) -> Bool {

@@ -8,6 +8,8 @@ import ./scan { Scan }
 import ./targets { BadState }
 import ./union { Match, Tournament }
 
+part proofs/merge
+
 // A run ends once it has this many keys, or this many bytes or matches for each of them.
 pub const run_keys = 8192
 const run_bytes_per_key = 64
@@ -43,52 +45,7 @@ spec fn offered(offers: [Offer], source: Int, key: [u8]) -> Int? {
   offered(offers[..offers.size - 1], source, key)
 }
 
-// Whether all that the scans owed has been offered, or else is still owed by the tournament.
-spec fn accounts_for(scans: [Scan], offers: [Offer], tournament: Tournament) -> Bool {
-  opaque
-  tournament.size() == scans.size and every source, scan in scans {
-    tournament.is_current(source) != scan.is_old() and every key: List<u8> {
-      scan.is_old()
-        or scan.owed(key) == (offered(offers, source, key) else tournament.owed(source, key))
-    }
-  }
-}
-
-proof fn offer_one(
-  scans: [Scan],
-  offers: [Offer],
-  before: Tournament,
-  tournament: Tournament,
-  offer: Offer,
-) {
-  require accounts_for(scans, offers, before), tournament.size() == before.size()
-  require tournament.has_the_rest_of(before, offer.key, offer.matches)
-  claim accounts_for(scans, offers + [offer], tournament)
-}
-
-spec fn kept(offers: [Offer], numbers: [u64?]) -> [Entry] {
-  offer = offers.get(numbers.size - 1) else return []
-  earlier = kept(offers, numbers[..numbers.size - 1])
-  if numbers[numbers.size - 1] is some(number) {
-    earlier + [Entry { key: offer.key, number }]
-  } else {
-    earlier
-  }
-}
-
 inline fn Run.key(self, index: Int) -> [u8] { @text[@ends[index].text..@ends[index + 1].text] }
-
-// Whether it holds just its offers, and their keys rise.
-spec fn Run.is_sound(self) -> Bool {
-  @ends.size == @offers.size + 1 and every i, offer in @offers {
-    (start, end) = (@ends[i], @ends[i + 1])
-    start.text <= end.text <= @text.size
-      and start.matches < end.matches <= @matches.size
-      and offer
-        == Offer { key: @text[start.text..end.text], matches: @matches[start.matches..end.matches] }
-      and (i == 0 or @offers[i - 1].key.less(offer.key))
-  }
-}
 
 // The scans that a merge began with, and what the earlier runs took from them.
 spec data History { scans: List<Scan>, offers: List<Offer> }
@@ -132,17 +89,6 @@ simd fn Run.refill(edit self, edit tournament: Tournament, most: Size, past: Pro
     proof offer_one(past.scans, past.offers + @offers, before, tournament, offer)
     @offers = proof_only(@offers + [offer])
   }
-}
-
-// Whether the tournament has just what comes after this run.
-spec fn Run.leads_to(self, tournament: Tournament, past: History) -> Bool {
-  if @failure is not none { return true }
-  accounts_for(past.scans, past.offers + @offers, tournament)
-    and if @has_more {
-      @offers.last() is some(last) and tournament.is_past(last.key)
-    } else {
-      tournament.is_settled()
-    }
 }
 
 fn Run.add_to(self, edit merged: Builder, numbers: [u64?]) {

@@ -9,6 +9,8 @@ import ./tails { Tails }
 import ./targets
 import ./words
 
+part proofs/tail_registry
+
 // A slot is fetched this many searches before it's needed.
 const lookahead = 16
 
@@ -74,36 +76,6 @@ pub inline fn Search.is_open(self) -> Bool { @end > @start }
 
 inline fn Search.rehash(edit self, text: [u8]) {
   @hash = mix(0, (@target <<% 8) | u64(text[@end - 1]))
-}
-
-// Whether the probes from `first` up to `end` are each for a later search, and that's still open.
-spec fn are_waiting(
-  probes: [Probe],
-  first: Int,
-  end: Int,
-  searches: [Search],
-  latest_end: Int,
-) -> Bool {
-  0 <= first <= end <= probes.size and every k in first..end {
-    (searches.get(probes[k].search) is some(search)
-        and 0 <= search.start < search.end <= latest_end)
-      and every j in first..k { probes[j].search < probes[k].search }
-  }
-}
-
-// The same of the first `kept` probes, together with those from `next` up to `end`.
-spec fn are_sifted(
-  probes: [Probe],
-  kept: Int,
-  next: Int,
-  end: Int,
-  searches: [Search],
-  latest_end: Int,
-) -> Bool {
-  kept <= next
-    and are_waiting(probes, 0, kept, searches, latest_end)
-    and are_waiting(probes, next, end, searches, latest_end)
-    and (next == end or every k in 0..kept { probes[k].search < probes[next].search })
 }
 
 // Takes open searches as far as the pieces that are already stored. Each step waits for a slot and
