@@ -78,6 +78,7 @@ pub fn Builder.add(edit self, key: [u8], number: u64) fails Refused {
   claim never panics except [too_many_keys]
   claim terminates
   claim succeeds == (old self).accepts(key)
+  claim (fails :duplicate) == (old @size > 0 and (old self).last_key() == key)
   claim if fails { identical(self, old self) }
   claim if succeeds {
     @size == old @size + 1

@@ -263,6 +263,12 @@ fn Scan.advance_with_care(edit self) -> Bool fails BadState {
 
 pub Scan is Iterator {
   fn next(edit self) -> Entry? fails BadState {
+    claim never panics
+    claim terminates
+    claim @has_moved_on_from(old self, succeeds and result is not none)
+    claim if succeeds { @has_the_rest_of(old self, result is not none) }
+    claim if succeeds and result is some(entry) { entry.key == @key and entry.number == @number }
+
     if @advance() { Entry { key: @key, number: @number } } else { none }
   }
 }
