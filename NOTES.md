@@ -28,3 +28,5 @@
 - A range whose bounds cross is empty, and isn't a failure.
 - A scan or a union that has ended stays ended, and one that has failed goes on failing.
 - A union or a merge reads each scan from its next key, so keys that were already read are left out.
+- If a forged map of version 2 has a label that's out of order, a lookup finds nothing beyond it,
+  and a scan fails when it comes to it.

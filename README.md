@@ -45,7 +45,7 @@ Bytes that were forged to have a good checksum can make a lookup, a scan or a me
 
 demo/main.stet is a longer example. The format is described at the top of src/map.stet, and of the files that it names.
 
-Maps are written in version 2 of the format. Those that were saved in version 1 still open, but are slower to read. To bring one up to date, merge its scan alone.
+Maps are written in version 2 of the format. Those that were saved in version 1 still open, but are slower to read. To bring one up to date, merge its scan alone. That makes it larger: by 4% for the benchmark's terms, and by about a quarter for words and URLs from real text.
 
 ## Size and speed
 These are from bench/main.stet, as the best of four runs on a 2.1 GHz Xeon with four cores. Its 10 million terms take 222 MB as plain text. They're words, pairs of words, URLs and hex ids, and their numbers rise as file offsets do. The map takes 155 MB, or 15.5 bytes for a term and its number.
@@ -64,17 +64,32 @@ A build or a merge uses several cores, and takes about twice as long on one. `ch
 A builder holds the map so far and an index of its states, and that build peaks at 234 MB. A scan reads up to 256 keys ahead. A merge holds a builder, its scans and two runs of up to 8,192 keys.
 
 ## What's proved
+These hold for every input, unless memory runs out. proved.stet has the main ones as short programs.
+
+**Building**
 - `add` refuses a key exactly when it doesn't come after the last one that was accepted, and a refusal leaves the builder exactly as it was.
-- No bytes can make `open`, `get`, `range` or `starting_with` panic or loop forever.
-- For maps of version 1 only, no bytes can make the search for a scan's next key panic or loop forever, and each key that it finds comes after the one before it. Handing that key to the caller is only tested.
+- A finished map has every key that was accepted and no other, and the amounts along a key's path add up to exactly its number. Its `size` counts those keys, and `open` accepts its bytes and gives the same map.
+- Each fork, piece and packed row reads back as it was written, whatever is written after it.
+- `add` and `finish` never loop forever, and never panic, except that `add` would after 2^56 keys.
+
+**Reading any bytes,** of either version, even if they're forged
+- `open`, `get`, `range`, `starting_with`, `Union(scans)`, and a scan's or a union's `advance` never panic or loop forever.
+- A scan's keys rise, and stay inside its bounds or start with its prefix. It gives no key once it has ended, and goes on failing once it has failed.
+- A union's keys rise, so a merge's builder refuses none of them. Each has at least one match, and those are in the order of the scans. A union that has failed goes on failing.
+
+**Reading maps of version 2,** as long as no call fails with `BadState`
+- `get` returns the sum along the key's path, or none if there's no such path. So a key gives back the number that it went in with, and other keys give nothing.
+- A scan gives every key in its range that has a path, with that same number, and no other key.
+- A union gives every key that its scans had left and no other. Its matches are just the scans that had the key, with their numbers.
+- A merge puts each of those keys and its matches to `choose`. The new map has just the keys that were kept, with the numbers that were chosen. That claim is about a record which the proof keeps beside the call of `choose`, in src/merge.stet.
 
 ## What's only tested
-- A key's amounts add up to its number, and other keys find nothing. Lookups are compared with a plain list, and paths are added up by a second reader that shares no code with the package.
-- No two stored states behave alike. The stored states are compared with the fewest that the keys need, on generated maps and on every map of some short keys. test/millions.stet checks that a second copy of a million endings adds no state.
-- A scan gives all the keys in its range and no others, in byte order, once each.
-- A scan's `advance` doesn't panic or hang on a forged map, and its keys still rise and stay inside its range.
-- Lookups and scans of the benchmark's terms agree with those of version 1, whose plain builder is kept in src/version1.
-- Unions and merges give the right keys and numbers, and a union's keys rise even if its maps are forged.
-- `open` accepts what was built, and refuses a map that's cut short or has a changed bit.
+- No two stored states behave alike. A second reader, which shares no code with the package, compares the stored states with the fewest that the keys need, on generated maps and on every map of some short keys. It also looks for two alike in maps of long keys, of repeated groups of keys, and of 13,000 of the benchmark's terms. test/millions.stet checks that a second copy of a million endings adds no state.
+- Reading a map that was built or merged never fails with `BadState`. The proofs would allow that, though not a wrong answer.
+- A map of version 1 gives the right numbers, and its scans, unions and merges lose no key and invent none. They're compared with plain lists. The plain builder of version 1 is kept for that, in src/version1.
+- The bytes are laid out as the format's description says. The proofs only show that the writer and the readers agree.
+- The same keys and numbers give the same bytes, whether they were built or merged, and on one core or several.
+- `open` refuses a map that's cut short or has a changed bit.
+- A scan or a union that has ended goes on returning false, and doesn't fail.
 
-The builder, scans and unions keep run-time checks on their indexes and sums.
+`merge` as a whole isn't proved to end, or never to panic. Reading its keys and building its map are proved not to panic, and the loop between them keeps run-time checks on its indexes.
