@@ -108,7 +108,7 @@ pub fn Batch.new() -> Batch {
 }
 
 // Adds the key that the text ends with.
-pub inline fn Batch.end_key(edit self, turn: Int, number: u64) {
+internal inline fn Batch.end_key(edit self, turn: Int, number: u64) {
   spec start = (old @keys).last()?.end else 0
   proved require @keys.last() is some(before) and 0 <= before.end <= @text.size
 
@@ -147,7 +147,7 @@ pub fn TailStage.into_bytes(take self) -> List<u8> { (take @registry).into_bytes
 
 pub spec fn TailStage.written(self) -> [u8] { @registry.bytes }
 
-pub fn TailStage.store(edit self, edit batch: Batch) {
+internal fn TailStage.store(edit self, edit batch: Batch) {
   proved require all_fit(batch.keys, batch.text.size)
   claim never panics
   claim terminates

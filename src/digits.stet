@@ -204,7 +204,13 @@ pub inline fn unpack(bytes: [u8], end: Int, size: Size, edit text: [u8]) {
 
 // Counts the equal digits just before two offsets, up to `most`. Each list needs eight more digits
 // before those.
-pub inline fn common_suffix(text: [u8], text_end: Int, bytes: [u8], end: Int, most: Int) -> Int {
+internal inline fn common_suffix(
+  text: [u8],
+  text_end: Int,
+  bytes: [u8],
+  end: Int,
+  most: Int,
+) -> Int {
   proved require 0 < most <= min(text_end, 2 * end) - 8, text_end <= text.size, end <= bytes.size
   claim 0 <= result <= most and row(bytes, end, result) == text[text_end - result..text_end]
   claim if text[text_end - 1] == digit_at(bytes, 2 * end - 1) { result > 0 }

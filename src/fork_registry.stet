@@ -117,7 +117,7 @@ pub inline fn ForkRegistry.prefetch_fork(self, hash: u64) {
 // `tails_hash` is used if it leads to no near fork, and has to be the same for any two such
 // forks that behave alike. The caller can work that out early, and prefetch it. The forks that it
 // leads to were written from `subtree_start` on, unless they were already there.
-pub inline fn ForkRegistry.store(
+internal inline fn ForkRegistry.store(
   edit self,
   text: [u8],
   row_start: Int,

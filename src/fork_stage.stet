@@ -100,7 +100,7 @@ pub fn ForkStage.new(take header: List<u8>) -> ForkStage {
 }
 
 // Returns the header and the forks, and the root. An empty map's root is the leaf.
-pub fn ForkStage.finish(take self) -> (List<u8>, Stored) {
+internal fn ForkStage.finish(take self) -> (List<u8>, Stored) {
   proved require @is_sound() and @turn() == above_root
   claim never panics
   claim result.0.starts_with((old self).header())
@@ -134,7 +134,7 @@ pub fn ForkStage.finish(take self) -> (List<u8>, Stored) {
   (bytes, Stored { target, amount: root.amount })
 }
 
-pub simd fn ForkStage.store(edit self, batch: Batch) {
+internal simd fn ForkStage.store(edit self, batch: Batch) {
   proved require @can_take(batch)
   claim never panics
   claim terminates

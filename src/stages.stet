@@ -29,7 +29,7 @@ pub fn Stages.new() -> Stages {
 
 // Stores this batch's tails while another thread stores the forks of the one before it. It leaves
 // an empty batch, for the keys that come next.
-pub fn Stages.store(edit self, edit filling: Batch) {
+internal fn Stages.store(edit self, edit filling: Batch) {
   proved require filling.is_sound() and filling.follows(@entries(), @turn())
   claim never panics
   claim terminates
@@ -51,7 +51,7 @@ pub fn Stages.store(edit self, edit filling: Batch) {
   filling.entries = @half_done.entries
 }
 
-pub fn Stages.finish(take self, size: Size) -> WordMap {
+internal fn Stages.finish(take self, size: Size) -> WordMap {
   proved require @turn() == above_root and size == @entries().size
   claim never panics
   claim terminates

@@ -145,7 +145,7 @@ pub inline fn Table.address(self, slot: Int) -> Int { Int.wrap(@slots[slot] & @a
 inline fn Table.is_full(self) -> Bool { @size * 5 >= @slots.size * 4 }
 
 // Fills the free slot that `find` has just returned.
-pub inline fn Table.fill(edit self, slot: Int, hash: u64, address: Size) {
+internal inline fn Table.fill(edit self, slot: Int, hash: u64, address: Size) {
   require address > 0
   proved require @has_slot(slot)
   claim never panics

@@ -60,7 +60,7 @@ pub fn TailRegistry.new() -> TailRegistry {
 pub fn TailRegistry.into_bytes(take self) -> List<u8> { take @bytes }
 
 // Starts the search for the tail `text[start..end]`, which has at least eight bytes before it.
-pub inline fn Search.new(index: Int, text: [u8], start: Int, end: Int) -> Search {
+internal inline fn Search.new(index: Int, text: [u8], start: Int, end: Int) -> Search {
   proved require 8 <= start <= end <= text.size
   claim result.index == index and result.fits(text, [])
   claim every pieces: Tails { result.tail(text, pieces) == text[start..end] } by {
@@ -80,7 +80,7 @@ inline fn Search.rehash(edit self, text: [u8]) {
 
 // Takes open searches as far as the pieces that are already stored. Each step waits for a slot and
 // then for a piece, so all the searches take theirs together, and their cache misses overlap.
-pub simd fn TailRegistry.match_known(self, text: [u8], edit searches: [Search]) {
+internal simd fn TailRegistry.match_known(self, text: [u8], edit searches: [Search]) {
   require every search in searches { search.end <= text.size }
   proved require every search in searches { search.fits(text, @bytes) and search.is_open() }
   claim never panics
@@ -140,7 +140,7 @@ pub simd fn TailRegistry.match_known(self, text: [u8], edit searches: [Search]) 
 
 // Finishes searches that have been through `match_known`, so that each has its tail's target.
 // What's written doesn't depend on how many pieces were known then.
-pub simd fn TailRegistry.store(edit self, text: [u8], edit searches: [Search]) {
+internal simd fn TailRegistry.store(edit self, text: [u8], edit searches: [Search]) {
   require every search in searches { search.end <= text.size }
   proved require every search in searches { search.fits(text, @bytes) }
   claim never panics

@@ -87,7 +87,13 @@ pub spec fn short_row(tail: u64) -> [u8] {
 
 // Appends a piece with the `size` labels before `end`, which leads on to `next`, and returns its
 // target. The text has eight more bytes before those.
-pub inline fn write_piece(edit bytes: List<u8>, text: [u8], end: Int, size: Int, next: u64) -> u64 {
+internal inline fn write_piece(
+  edit bytes: List<u8>,
+  text: [u8],
+  end: Int,
+  size: Int,
+  next: u64,
+) -> u64 {
   require 1 <= size <= targets.max_piece, size + 8 <= end <= text.size
   proved require is_before(next, bytes.size)
   claim never panics
@@ -200,7 +206,7 @@ pub inline fn Tails.prefetch(self, target: u64) {
 // Copies a piece's labels to the text, and returns the target that comes after them. It may change
 // 32 more bytes. Returns none if the piece is too long for that or is malformed, and leaves it to
 // `spell`.
-pub inline fn Tails.copy_piece(self, target: u64, edit text: [u8], at: Int) -> u64? {
+internal inline fn Tails.copy_piece(self, target: u64, edit text: [u8], at: Int) -> u64? {
   spec end = at + targets.piece_size(target)
   proved require targets.is_piece(target), 0 <= at, end + 32 <= text.size
   claim if result is some(next) { text[at..end] + @labels(next) == @labels(target) }
