@@ -357,6 +357,7 @@ simd fn match_group(
 
 // A fork that leads only to tails has one key for each arrow, so its hash can be gathered key by
 // key. It takes in the step from each number to the next, which doesn't depend on what they share.
+// A step and an arrow are mixed in separately, or a change in one could cancel one in the other.
 simd fn hash_forks(text: [u8], keys: [Key], so_far: u64, edit tails: [Tail]) -> u64 {
   require keys.size == tails.size + 1
   proved require all_fit(keys, text.size - 1)
@@ -371,7 +372,7 @@ simd fn hash_forks(text: [u8], keys: [Key], so_far: u64, edit tails: [Tail]) -> 
     label_at = before.end + max(before.turn, key.turn)
     label = (u64(text[label_at]) + 1) * u64(Int(label_at < key.end))
     if_continued = u64(0) -% u64(Int(key.turn <= before.turn))
-    earlier = (hash +% key.number -% before.number) & if_continued
+    earlier = mix(hash, key.number -% before.number) & if_continued
     hash = mix(earlier, (tail.target <<% 9) | label)
     tail.fork_hash = hash * u64(Int(key.turn < before.turn))
   }
