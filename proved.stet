@@ -1,6 +1,6 @@
 // Rules about several calls, in a caller's terms. They follow from the claims in src/, and fail if
 // one of those is weakened, or if a term that it's stated in loses its meaning.
-import ./wordmap { BadState, Builder, Scan, Union, WordMap }
+import ./wordmap { BadState, Builder, Scan, Union, WordMap, merge }
 
 pub fn a_key_keeps_its_number(take builder: Builder, key: [u8], number: u64, other: [u8]) -> Bool
     fails BadState {
@@ -66,4 +66,12 @@ pub fn a_union_rises(edit union: Union) -> Bool fails BadState {
   if not union.advance() { return true }
   first = copy union.key
   not union.advance() or first < union.key
+}
+
+pub fn a_merge_invents_no_key(take a: Builder, take b: Builder, key: [u8]) -> Bool fails BadState {
+  claim if succeeds { result }
+
+  (first, second) = (a.finish(), b.finish())
+  merged = merge([first.scan(), second.scan()], (_, matches) => matches.last()?.number)
+  not merged.has(key) or first.has(key) or second.has(key)
 }

@@ -45,6 +45,11 @@ spec fn offered(offers: [Offer], source: Int, key: [u8]) -> Int? {
   offered(offers[..offers.size - 1], source, key)
 }
 
+// Whether a scan has still to give this key. One of version 1 may have any key.
+pub spec fn is_in_any(scans: [Scan], key: [u8]) -> Bool {
+  any scan in scans { scan.is_old() or scan.owed(key) is not none }
+}
+
 inline fn Run.key(self, index: Int) -> [u8] { @text[@ends[index].text..@ends[index + 1].text] }
 
 // The scans that a merge began with, and what the earlier runs took from them.
@@ -130,8 +135,14 @@ pub fn in_runs<E>(
   }
 
   // The new map has just the keys that the caller kept, with the numbers that it chose.
+  claim if succeeds { result.0.is_sealed(result.1.kept.size) }
   claim if succeeds {
     every key: List<u8> { result.0.number_of(key) == number_in(result.1.kept, key) }
+  }
+
+  // Whatever the caller chooses, the new map has no key that wasn't in a scan.
+  claim if succeeds {
+    every key: List<u8> { result.0.number_of(key) is none or is_in_any(old scans, key) }
   }
 
   spec var past = History { scans, offers: [] }
@@ -143,6 +154,7 @@ pub fn in_runs<E>(
     invariant run.is_sound() and run.leads_to(tournament, past) and identical(past.scans, old scans)
     invariant merged.entries() == chosen
       and (run.offers.is_empty() or merged.accepts(run.offers[0].key))
+    invariant every key: List<u8> { number_in(chosen, key) is none or is_in_any(past.scans, key) }
 
     spec earlier = past.offers
     numbers.clear()
@@ -150,6 +162,9 @@ pub fn in_runs<E>(
       invariant numbers.size == index and identical(past.scans, old scans)
       invariant past.offers == earlier + run.offers[..index]
       invariant chosen == merged.entries() + kept(run.offers, numbers)
+      invariant run.failure is not none or every other: List<u8> {
+        number_in(chosen, other) is none or is_in_any(past.scans, other)
+      }
 
       key = run.key(index)
       matches = run.matches[run.ends[index].matches..run.ends[index + 1].matches]

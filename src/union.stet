@@ -343,6 +343,7 @@ pub fn Union.advance(edit self) -> Bool fails BadState {
   }
 
   // It's the least key that any scan owed, and its matches are just the scans that owed it.
+  claim @tournament.size() == (old @tournament).size()
   claim if succeeds and result { @tournament.has_the_rest_of(old @tournament, @key, @matches) }
   claim if succeeds and not result {
     identical(@tournament, old @tournament) and @tournament.is_settled()

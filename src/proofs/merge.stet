@@ -4,12 +4,14 @@ part of merge
 // Whether all that the scans owed has been offered, or else is still owed by the tournament.
 spec fn accounts_for(scans: [Scan], offers: [Offer], tournament: Tournament) -> Bool {
   opaque
-  tournament.size() == scans.size and every source, scan in scans {
-    tournament.is_current(source) != scan.is_old() and every key: List<u8> {
-      scan.is_old()
-        or scan.owed(key) == (offered(offers, source, key) else tournament.owed(source, key))
+  (every offer in offers { is_in_any(scans, offer.key) })
+    and tournament.size() == scans.size
+    and every source, scan in scans {
+      tournament.is_current(source) != scan.is_old() and every key: List<u8> {
+        scan.is_old()
+          or scan.owed(key) == (offered(offers, source, key) else tournament.owed(source, key))
+      }
     }
-  }
 }
 
 proof fn offer_one(
@@ -21,7 +23,13 @@ proof fn offer_one(
 ) {
   require accounts_for(scans, offers, before), tournament.size() == before.size()
   require tournament.has_the_rest_of(before, offer.key, offer.matches)
+  require union.are_in_order(offer.matches, before.size()), offer.key.size <= 1 << 48
   claim accounts_for(scans, offers + [offer], tournament)
+
+  source = offer.matches[0].source
+  prove scans[source].is_old() or before.owed(source, offer.key) is not none
+  prove scans[source].is_old() or scans[source].owed(offer.key) is not none
+  prove is_in_any(scans, offer.key)
 }
 
 spec fn kept(offers: [Offer], numbers: [u64?]) -> [Entry] {
