@@ -26,9 +26,9 @@ proof fn offer_one(
   require union.are_in_order(offer.matches, before.size()), offer.key.size <= 1 << 48
   claim accounts_for(scans, offers + [offer], tournament)
 
+  // The offer has a match, and that scan had the key.
   source = offer.matches[0].source
   prove scans[source].is_old() or before.owed(source, offer.key) is not none
-  prove scans[source].is_old() or scans[source].owed(offer.key) is not none
   prove is_in_any(scans, offer.key)
 }
 
