@@ -1,6 +1,13 @@
 # Notes
 
 ## Open questions
+- Does a build have to stay fast when an attacker chooses the keys, as the author of an indexed page
+  could? Today it doesn't: 100,000 chosen terms take 2 s, and 400,000 take 26 s. The cure is a secret
+  seed for the hashes, which wouldn't change any map. Either the package draws one from Random, and
+  callers can no longer build maps inside parallel loops, or `Builder()` and `merge` take one.
+- Should a scan fail once it has given more keys than its map's `size`? Today it goes on, so 524
+  forged bytes with a `size` of 1 can keep a merge busy until `choose` stops it. If it failed, a
+  caller could bound the work by looking at `size`, at the cost of a count in every scan.
 - SPEC.md doesn't say what a merge does with a key that's in several maps. The caller decides, with
   a function that sees every map's number for the key.
 - Is a repeated key "out of order"? It's refused too, with a failure of its own, and the first

@@ -41,7 +41,9 @@ fn main() {
 | `Union(scans)` | Reads several scans as one, with `advance()`, `key` and `matches`. Each match has a scan's position in the list, as `source`, and its `number`. |
 | `merge(scans, choose)` | Builds a new map from a union. `choose(key, matches)` returns the key's number, or none to leave it out. |
 
-Bytes that were forged to have a good checksum can make a lookup, a scan or a merge fail with `BadState`. A few hundred of them can also hold more keys than could ever be listed, whatever `size` says, so limit how much you scan of a map that you don't trust.
+Bytes that were forged to have a good checksum can make a lookup, a scan or a merge fail with `BadState`. A few hundred of them can also hold more keys than could ever be listed, whatever `size` says, and a megabyte can hold a key of 50 MB. So limit how much you scan or merge of a map that you don't trust. `choose` can stop a merge by failing.
+
+A builder's hashes have no secret, so someone who chooses many of your keys can make a build or a merge take time that grows as the square of their number. 400,000 such keys took 26 s, where ordinary ones take about 0.1 s. The map is still right, and reads as fast as any other.
 
 demo/main.stet is a longer example. The format is described at the top of src/map.stet, and of the files that it names.
 
@@ -81,7 +83,8 @@ These hold for every input, unless memory runs out. proved.stet has the main one
 - `get` returns the sum along the key's path, or none if there's no such path. So a key gives back the number that it went in with, and other keys give nothing.
 - A scan gives every key in its range that has a path, with that same number, and no other key.
 - A union gives every key that its scans had left and no other. Its matches are just the scans that had the key, with their numbers.
-- A merge puts each of those keys and its matches to `choose`. The new map has just the keys that were kept, with the numbers that were chosen. That claim is about a record which the proof keeps beside the call of `choose`, in src/merge.stet.
+- A merge puts each of those keys and its matches to `choose`. The new map has just the keys that were kept, with the numbers that were chosen. Those claims are about a record which the proof keeps beside the call of `choose`, in src/merge.stet.
+- Whatever `choose` returns, a merged map has no key that wasn't in one of the scans, and `open` accepts its bytes.
 
 ## What's only tested
 - No two stored states behave alike. A second reader, which shares no code with the package, compares the stored states with the fewest that the keys need, on generated maps and on every map of some short keys. It also looks for two alike in maps of long keys, of repeated groups of keys, and of 13,000 of the benchmark's terms. test/millions.stet checks that a second copy of a million endings adds no state.
@@ -89,6 +92,7 @@ These hold for every input, unless memory runs out. proved.stet has the main one
 - A map of version 1 gives the right numbers, and its scans, unions and merges lose no key and invent none. They're compared with plain lists. The plain builder of version 1 is kept for that, in src/version1.
 - The bytes are laid out as the format's description says. The proofs only show that the writer and the readers agree.
 - The same keys and numbers give the same bytes, whether they were built or merged, and on one core or several.
+- Similar forks and tails get different hashes, so regular keys and numbers don't slow a build. Nothing is proved about how long a call takes.
 - `open` refuses a map that's cut short or has a changed bit.
 - A scan or a union that has ended goes on returning false, and doesn't fail.
 
