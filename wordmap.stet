@@ -26,7 +26,12 @@ pub type BadState = targets.BadState
 //
 // `choose` is called once for each key, in byte order, with the scans that have it. It returns the
 // key's number in the new map, or none to leave the key out. If it fails, so does the merge.
-pub fn merge<E>(take scans: List<Scan>, choose: fn([u8], [Match]) -> u64? fails E) -> WordMap
-    fails BadState | E {
-  merges.in_runs(merges.run_keys, scans, choose).0
+//
+// `secret` is for the new map's builder, as in `Builder(secret)`.
+pub fn merge<E>(
+  take scans: List<Scan>,
+  choose: fn([u8], [Match]) -> u64? fails E,
+  secret: u64 = 0,
+) -> WordMap fails BadState | E {
+  merges.in_runs(merges.run_keys, scans, choose, secret).0
 }

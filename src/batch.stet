@@ -4,7 +4,7 @@
 // that of the key before, whichever is deeper, and its tail is what follows that fork's arrow.
 import parallel
 import ./entries { Entry, turns_from }
-import ./table { mix }
+import ./hashes { Hasher }
 import ./tail_registry { Search, TailRegistry }
 import ./tails as stored_tails { Tails }
 
@@ -139,8 +139,8 @@ pub type TailStage {
   hash: u64,
 }
 
-pub fn TailStage.new() -> TailStage {
-  TailStage { registry: TailRegistry(), unfinished: [], hash: 0 }
+pub fn TailStage.new(hasher: Hasher) -> TailStage {
+  TailStage { registry: TailRegistry(hasher), unfinished: [], hash: 0 }
 }
 
 pub fn TailStage.into_bytes(take self) -> List<u8> { (take @registry).into_bytes() }
@@ -209,7 +209,7 @@ internal fn TailStage.store(edit self, edit batch: Batch) {
     }
   }
 
-  @hash = hash_forks(text, keys, @hash, edit tails)
+  @hash = hash_forks(@registry.hasher, text, keys, @hash, edit tails)
   batch.pieces = proof_only(@written())
 }
 
@@ -358,7 +358,13 @@ simd fn match_group(
 // A fork that leads only to tails has one key for each arrow, so its hash can be gathered key by
 // key. It takes in the step from each number to the next, which doesn't depend on what they share.
 // A step and an arrow are mixed in separately, or a change in one could cancel one in the other.
-simd fn hash_forks(text: [u8], keys: [Key], so_far: u64, edit tails: [Tail]) -> u64 {
+simd fn hash_forks(
+  hasher: Hasher,
+  text: [u8],
+  keys: [Key],
+  so_far: u64,
+  edit tails: [Tail],
+) -> u64 {
   require keys.size == tails.size + 1
   proved require all_fit(keys, text.size - 1)
   claim never panics
@@ -372,8 +378,8 @@ simd fn hash_forks(text: [u8], keys: [Key], so_far: u64, edit tails: [Tail]) -> 
     label_at = before.end + max(before.turn, key.turn)
     label = (u64(text[label_at]) + 1) * u64(Int(label_at < key.end))
     if_continued = u64(0) -% u64(Int(key.turn <= before.turn))
-    earlier = mix(hash, key.number -% before.number) & if_continued
-    hash = mix(earlier, (tail.target <<% 9) | label)
+    earlier = hasher.mix(hash, key.number -% before.number) & if_continued
+    hash = hasher.mix(earlier, (tail.target <<% 9) | label)
     tail.fork_hash = hash * u64(Int(key.turn < before.turn))
   }
 

@@ -1,6 +1,7 @@
 // Takes sorted keys one at a time, and has them stored a batch at a time.
 import ./batch { Batch, Key, above_root }
 import ./entries { Entry, number_in, turns_from }
+import ./hashes { Hasher }
 import ./map { WordMap }
 import ./stages { Stages }
 
@@ -44,19 +45,19 @@ pub type Builder {
     }
   claim @size > 0 or @last_start == @filling.text.size
 
-pub fn Builder.new() -> Builder {
+pub fn Builder.new(secret: u64 = 0) -> Builder {
   claim never panics
   claim result.size == 0 and result.entries().is_empty()
 
-  with_batches_of(batch_keys)
+  with_batches_of(batch_keys, Hasher(secret))
 }
 
-internal fn with_batches_of(batch_size: Size) -> Builder {
+internal fn with_batches_of(batch_size: Size, hasher: Hasher) -> Builder {
   claim result.size == 0
 
   filling = Batch()
   last_start = filling.text.size
-  Builder { size: 0, batch_size, filling, last_start, last_number: 0, stages: Stages() }
+  Builder { size: 0, batch_size, filling, last_start, last_number: 0, stages: Stages(hasher) }
 }
 
 inline fn Builder.last_key(self) -> [u8] { @filling.text[@last_start..] }

@@ -2,7 +2,7 @@ import random
 
 // Keys of few letters, with few numbers, so that forks and tails repeat across batches.
 fn saved(batch_size: Size, count: Size) -> List<u8> {
-  var rng = random.new(3), builder = with_batches_of(batch_size)
+  var rng = random.new(3), builder = with_batches_of(batch_size, Hasher(0))
   var keys = List.filled_by(count, _ => List.filled_by(rng.below(24), _ => u8(rng.below(2))))
   keys.sort()
   for key in keys {
@@ -17,7 +17,7 @@ test "the size of the batches doesn't change a map" {
 }
 
 test "a few long keys fill a batch" {
-  var builder = with_batches_of(10)
+  var builder = with_batches_of(10, Hasher(0))
   for letter in 0..9 {
     builder.add(List.filled(400, u8(letter)), 0)
     expect builder.filling.text.size < 1000

@@ -6,8 +6,9 @@
 // directly after the latest of them, because that was new and so it had to be. Those are found by
 // looking there, and only the others go in the hash table.
 import ./forks { Arrow, Extremes, Fork }
+import ./hashes { Hasher }
 import ./layers { Layer }
-import ./table { Table, mix }
+import ./table { Table }
 import ./tails
 import ./targets
 import ./words
@@ -23,6 +24,7 @@ pub type ForkRegistry {
   bytes: List<u8>,
   pub readonly size: Size,
   newest: Size,
+  pub readonly hasher: Hasher,
   table: Table,
   pub readonly addresses: ProofOnly<SpecSet<Int>> = proof_only(SpecSet<Int>()),
 }
@@ -88,11 +90,11 @@ pub spec fn is_state(
 // A stored state, and the amount that was taken out of it for the arrow that leads there.
 pub data Stored { target: u64, amount: u64 }
 
-pub fn ForkRegistry.new(take header: List<u8>) -> ForkRegistry {
+pub fn ForkRegistry.new(take header: List<u8>, hasher: Hasher) -> ForkRegistry {
   require header.size == forks.first_address
   claim result.written() == old header
 
-  ForkRegistry { size: header.size, bytes: header, newest: 0, table: Table() }
+  ForkRegistry { size: header.size, bytes: header, newest: 0, hasher, table: Table() }
 }
 
 // Returns the header and the forks.
@@ -240,7 +242,7 @@ inline fn ForkRegistry.store_one(
     var found: Int = 0
     if latest != 0 {
       found = @neighbor(latest, is_final, items, least)
-      hash = hash_of(is_final, items, least)
+      hash = hash_of(@hasher, is_final, items, least)
     }
 
     if found == 0 {
@@ -320,11 +322,11 @@ inline fn ForkRegistry.fork_at(self, address: Int) -> Fork {
   Fork.at(@bytes, address) catch _ { panic("the builder wrote a fork that it can't read") }
 }
 
-pub fn hash_of(is_final: Bool, items: [Arrow], least: u64) -> u64 {
-  var hash = if is_final { mix(1, items[0].amount - least) } else { 0 }
+pub fn hash_of(hasher: Hasher, is_final: Bool, items: [Arrow], least: u64) -> u64 {
+  var hash = if is_final { hasher.mix(1, items[0].amount - least) } else { 0 }
   for arrow in items[Int(is_final)..] {
-    hash = mix(hash, (targets.without_reach(arrow.target) <<% 8) | u64(arrow.label))
-    hash = mix(hash, arrow.amount - least)
+    hash = hasher.mix(hash, (targets.without_reach(arrow.target) <<% 8) | u64(arrow.label))
+    hash = hasher.mix(hash, arrow.amount - least)
   }
 
   hash

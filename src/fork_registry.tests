@@ -1,10 +1,12 @@
-fn new_registry() -> ForkRegistry { ForkRegistry(List.filled(forks.first_address, u8(0))) }
+fn new_registry() -> ForkRegistry {
+  ForkRegistry(List.filled(forks.first_address, u8(0)), Hasher(0))
+}
 
 fn to_leaf(label: u8, amount: u64) -> Arrow { Arrow { label, amount, target: targets.leaf } }
 
 fn ForkRegistry.put(edit self, row: [u8], items: [Arrow], is_final: Bool = false) -> u64 {
   text = concat([[u8(0); 8], row, [u8(0); 16]])
-  hash = hash_of(is_final, items, Extremes.of(items).least_amount)
+  hash = hash_of(@hasher, is_final, items, Extremes.of(items).least_amount)
   targets.without_reach(@store(text, 8, 8 + row.size, is_final, items, hash, @size).target)
 }
 

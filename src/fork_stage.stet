@@ -15,6 +15,7 @@ import ./entries { Entry, number_in, turns_from }
 import ./fork_registry { ForkRegistry, Stored }
 import ./forks { Arrow }
 import ./graph { Graph }
+import ./hashes { Hasher }
 import ./targets
 
 part proofs/fork_stage
@@ -84,14 +85,14 @@ pub spec fn ForkStage.can_take(self, batch: Batch) -> Bool {
     and batch.has_tails_in(batch.pieces)
 }
 
-pub fn ForkStage.new(take header: List<u8>) -> ForkStage {
+pub fn ForkStage.new(take header: List<u8>, hasher: Hasher) -> ForkStage {
   require header.size == forks.first_address
   claim result.is_sound() and result.turn() == above_root and result.header() == old header
   claim result.entries.is_empty() and result.pieces.is_empty()
 
   ForkStage {
-    lower: ForkRegistry(header),
-    upper: ForkRegistry(List.filled(forks.first_address, u8(0))),
+    lower: ForkRegistry(header, hasher),
+    upper: ForkRegistry(List.filled(forks.first_address, u8(0)), hasher),
     key_count: 0,
     open: [no_fork],
     items: [],
@@ -346,7 +347,8 @@ simd fn store_upper(
 
   for edit item in items { item.target = targets.crossed(item.target) }
   prove items == open_forks.crossed(old items)
-  hash = fork_registry.hash_of(fork.is_final, items, forks.Extremes.of(items).least_amount)
+  least = forks.Extremes.of(items).least_amount
+  hash = fork_registry.hash_of(upper.hasher, fork.is_final, items, least)
   stored = upper.store(text, row_start, row_end, fork.is_final, items, hash, fork.upper_start)
   Stored { ..stored, target: targets.crossed(stored.target) }
 }

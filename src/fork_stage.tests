@@ -3,7 +3,8 @@ import ./tails
 
 // Stores sorted keys in batches of one size, and returns the forks, the root and the pieces.
 fn stored(pairs: [(List<u8>, u64)], batch_size: Size) -> (List<u8>, Stored, List<u8>) {
-  var tail_stage = TailStage(), fork_stage = ForkStage(List.filled(8, u8(0))), waiting = Batch()
+  var tail_stage = TailStage(Hasher(0)), fork_stage = ForkStage(List.filled(8, u8(0)), Hasher(0))
+  var waiting = Batch()
   for i, (key, number) in pairs {
     turn = if pairs.get(i + 1) is some(next) { key.common_prefix(next.0).size } else { above_root }
     waiting.text.extend(key)

@@ -10,7 +10,7 @@ type Pair = (List<u8>, u64)
 
 // Returns the hashes of the forks that lead only to tails, given sorted keys.
 fn hashes_from_keys(pairs: [Pair]) -> List<u64> {
-  var stage = TailStage(), waiting = Batch()
+  var stage = TailStage(Hasher(0)), waiting = Batch()
   for i, (key, number) in pairs {
     turn = if pairs.get(i + 1) is some(next) { key.common_prefix(next.0).size } else { above_root }
     waiting.text.extend(key)
@@ -84,7 +84,7 @@ test "forks that differ in any two parts are spread over the table, when hashed 
 }
 
 test "and when hashed whole" {
-  expect_spread(similar_forks().map(items => fork_registry.hash_of(true, items, 0)))
+  expect_spread(similar_forks().map(items => fork_registry.hash_of(Hasher(0), true, items, 0)))
 }
 
 test "so are pieces that differ in any two of their last label and the short tail after it" {
@@ -92,7 +92,7 @@ test "so are pieces that differ in any two of their last label and the short tai
   expect_spread(grid(base).map(tail => {
     text = concat([[u8(0); 8], tail])
     var searches = [Search(0, text, 8, text.size)]
-    TailRegistry().match_known(text, edit searches)
+    TailRegistry(Hasher(0)).match_known(text, edit searches)
     searches[0].hash
   }))
 }

@@ -122,6 +122,7 @@ pub fn in_runs<E>(
   most: Size,
   take scans: List<Scan>,
   choose: fn([u8], [Match]) -> u64? fails E,
+  secret: u64,
 ) -> (WordMap, ProofOnly<Choices>) fails BadState | E {
   require most > 0
 
@@ -147,7 +148,7 @@ pub fn in_runs<E>(
 
   spec var past = History { scans, offers: [] }
   spec var chosen = List<Entry>()
-  var tournament = Tournament(scans), merged = Builder()
+  var tournament = Tournament(scans), merged = Builder(secret)
   var run = Run {}, next = Run {}, numbers = List<u64?>()
   run.refill(edit tournament, most, proof_only(past))
   loop {

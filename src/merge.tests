@@ -7,7 +7,7 @@ test "the size of the runs doesn't change a merge, or what its caller is asked" 
     (merged, _) = in_runs(most, maps.map(map => map.scan()), (key, matches) => {
       asked.push((key, matches))
       if key.size == 4 { none } else { matches[0].number }
-    })
+    }, 0)
 
     results.push(merged.bytes)
   }
@@ -23,7 +23,7 @@ test "the caller is asked about the keys before a malformed state, and may wait"
     _ = Timer.sleep(1s)
     asked.extend(key)
     0
-  }) fails BadState { address: 8 }
+  }, 0) fails BadState { address: 8 }
 
   expect asked == [0, 1, 2]
 }

@@ -3,6 +3,7 @@ import parallel
 import ./batch { Batch, Key, TailStage, above_root }
 import ./entries { Entry, number_in }
 import ./fork_stage { ForkStage }
+import ./hashes { Hasher }
 import ./map as maps { WordMap }
 
 pub type Stages {
@@ -21,10 +22,10 @@ pub spec fn Stages.entries(self) -> [Entry] { @half_done.entries }
 // The last key's turn.
 pub spec fn Stages.turn(self) -> Int { @half_done.keys.last()?.turn else above_root }
 
-pub fn Stages.new() -> Stages {
+pub fn Stages.new(hasher: Hasher) -> Stages {
   claim result.entries().is_empty() and result.turn() == above_root
 
-  Stages { half_done: Batch(), tails: TailStage(), forks: ForkStage(maps.header()) }
+  Stages { half_done: Batch(), tails: TailStage(hasher), forks: ForkStage(maps.header(), hasher) }
 }
 
 // Stores this batch's tails while another thread stores the forks of the one before it. It leaves

@@ -50,11 +50,6 @@ pub fn Table.new() -> Table {
   Table { slots, address_mask: first_address_mask, shift: 63, size: 0 }
 }
 
-pub inline fn mix(hash: u64, word: u64) -> u64 {
-  product = (hash ^ word) *% 0x9e37_79b9_7f4a_7c15
-  (product ^ (product >> 32)) *% 0xd6e8_feb8_6659_fd93
-}
-
 inline fn Table.home(self, hash: u64) -> Int {
   home_bucket(hash, @address_mask, @shift) * bucket_size
 }

@@ -1,3 +1,5 @@
+import ./hashes { Hasher }
+
 fn Table.put(edit self, hash: u64, address: Size) { @fill(@find(hash, _ => false), hash, address) }
 
 fn Table.has(self, hash: u64, address: Size) -> Bool {
@@ -5,16 +7,16 @@ fn Table.has(self, hash: u64, address: Size) -> Bool {
 }
 
 test "every address is found again, as the table and the addresses grow" {
-  hashes = each(1, 7, 1000)
+  kinds = each(1, 7, 1000)
   addresses = List.filled_by(550, i => (1 << (i / 10)) + i)
   var table = Table()
   for i, address in addresses {
-    expect not table.has(mix(0, u64(i % hashes)), address)
-    table.put(mix(0, u64(i % hashes)), address)
+    expect not table.has(Hasher(0).mix(0, u64(i % kinds)), address)
+    table.put(Hasher(0).mix(0, u64(i % kinds)), address)
   }
 
   expect table.size == addresses.size and table.slots.size == 1024
-  for i, address in addresses { expect table.has(mix(0, u64(i % hashes)), address) }
+  for i, address in addresses { expect table.has(Hasher(0).mix(0, u64(i % kinds)), address) }
 }
 
 test "a search goes around the end of the table" {

@@ -4,7 +4,8 @@
 // row, or the last of some other piece, and only those go in the hash table. What's left when
 // neither is there becomes a new piece.
 import ./digits
-import ./table { Table, mix }
+import ./hashes { Hasher }
+import ./table { Table }
 import ./tails { Tails }
 import ./targets
 import ./words
@@ -22,7 +23,7 @@ pub data Search { index: Int, start: Int, end: Int, target: u64, hash: u64 }
 type Probe { search: Int, entry: Int }
 
 // An entry in the table is twice a piece's address, plus 1 if the piece is packed.
-pub type TailRegistry { pub readonly bytes: List<u8>, table: Table }
+pub type TailRegistry { pub readonly bytes: List<u8>, pub readonly hasher: Hasher, table: Table }
   claim @bytes.size >= tails.lead
   claim every entry: Int {
     if @table.addresses.has(entry) { is_piece_at(@bytes, entry >> 1) }
@@ -53,8 +54,8 @@ pub spec fn Search.goes_on_from(self, earlier: Search, text: [u8], written: [u8]
   }
 }
 
-pub fn TailRegistry.new() -> TailRegistry {
-  TailRegistry { bytes: List.filled(tails.lead, u8(0)), table: Table() }
+pub fn TailRegistry.new(hasher: Hasher) -> TailRegistry {
+  TailRegistry { bytes: List.filled(tails.lead, u8(0)), hasher, table: Table() }
 }
 
 pub fn TailRegistry.into_bytes(take self) -> List<u8> { take @bytes }
@@ -74,8 +75,8 @@ internal inline fn Search.new(index: Int, text: [u8], start: Int, end: Int) -> S
 
 pub inline fn Search.is_open(self) -> Bool { @end > @start }
 
-inline fn Search.rehash(edit self, text: [u8]) {
-  @hash = mix(0, (@target <<% 8) | u64(text[@end - 1]))
+inline fn Search.rehash(edit self, hasher: Hasher, text: [u8]) {
+  @hash = hasher.mix(0, (@target <<% 8) | u64(text[@end - 1]))
 }
 
 // Takes open searches as far as the pieces that are already stored. Each step waits for a slot and
@@ -93,7 +94,7 @@ internal simd fn TailRegistry.match_known(self, text: [u8], edit searches: [Sear
       other == Search { ..(old searches)[i], hash: other.hash }
     }
 
-    search.rehash(text)
+    search.rehash(@hasher, text)
     @table.prefetch(search.hash)
   }
 
@@ -185,7 +186,7 @@ inline fn TailRegistry.finish(edit self, text: [u8], edit search: Search) {
     @table.fill(slot, search.hash, entry)
     search.end -= size
     search.target = piece
-    if search.is_open() { search.rehash(text) }
+    if search.is_open() { search.rehash(@hasher, text) }
   }
 }
 
@@ -245,5 +246,5 @@ inline fn TailRegistry.follow_row(self, text: [u8], edit search: Search, entry: 
     tails.piece_leads_on(pieces, search.target, old search.target)
   }
 
-  search.rehash(text)
+  search.rehash(@hasher, text)
 }

@@ -2,7 +2,7 @@ import random
 
 // Stores the tails a group at a time, and returns their targets and the pieces.
 fn stored(all: [List<u8>], group: Size) -> (List<u64>, List<u8>) {
-  var registry = TailRegistry(), found = List<u64>()
+  var registry = TailRegistry(Hasher(0)), found = List<u64>()
   for some_tails in all.chunks(group) {
     var text = List.filled(8, u8(0)), searches = List<Search>()
     for tail in some_tails {
@@ -77,7 +77,7 @@ test "a packed piece is matched when only its short link follows it" {
 // Hashes seldom collide, so a loose comparison could go unnoticed in whole maps.
 test "pieces that differ in one part aren't mistaken for each other" {
   text = "        walking"
-  var registry = TailRegistry(), searches = [Search(0, text, 8, 15)]
+  var registry = TailRegistry(Hasher(0)), searches = [Search(0, text, 8, 15)]
   search = searches[0]
   registry.match_known(text, edit searches)
   registry.store(text, edit searches)
@@ -88,7 +88,7 @@ test "pieces that differ in one part aren't mistaken for each other" {
 
 test "nor are packed pieces" {
   text = "        123456789tail"
-  var registry = TailRegistry(), searches = [Search(0, text, 8, 21)]
+  var registry = TailRegistry(Hasher(0)), searches = [Search(0, text, 8, 21)]
   search = searches[0]
   registry.match_known(text, edit searches)
   registry.store(text, edit searches)
