@@ -1,10 +1,6 @@
 # Notes
 
 ## Open questions
-- Does a build have to stay fast when an attacker chooses the keys, as the author of an indexed page
-  could? Today it doesn't: 100,000 chosen terms take 2 s, and 400,000 take 26 s. The cure is a secret
-  seed for the hashes, which wouldn't change any map. Either the package draws one from Random, and
-  callers can no longer build maps inside parallel loops, or `Builder()` and `merge` take one.
 - Should a scan fail once it has given more keys than its map's `size`? Today it goes on, so 524
   forged bytes with a `size` of 1 can keep a merge busy until `choose` stops it. If it failed, a
   caller could bound the work by looking at `size`, at the cost of a count in every scan.
@@ -26,12 +22,15 @@
 4. A key that arrives out of order is refused, and the map is as if it had never been offered.
 5. A merge loses no key and invents none, unless its caller leaves one out.
 6. Damaged bytes are refused, and no bytes at all can crash or hang a lookup or a step of a scan.
+7. Someone who doesn't know a build's or a merge's secret can't slow it by their choice of keys or
+   numbers.
+8. The same keys and numbers give the same bytes, with any secret or none, whether they were built
+   or merged, and on any number of cores.
 
 ## Other rules
 - A key is any bytes, of any length, including none. A number is any u64, and numbers needn't rise
   with the keys.
-- The same keys and numbers always give the same bytes, whether they were built or merged, and on
-  any number of cores.
+- Giving no secret is the same as giving 0.
 - A range whose bounds cross is empty, and isn't a failure.
 - A scan or a union that has ended stays ended, and one that has failed goes on failing.
 - A union or a merge reads each scan from its next key, so keys that were already read are left out.

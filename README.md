@@ -8,7 +8,8 @@ import io
 import local/wordmap { Builder, WordMap, merge }
 
 fn main() {
-  var builder = Builder()
+  secret = Random.bytes(8).load_le64(0)  // With this, a stranger's keys can't slow a build.
+  var builder = Builder(secret)
   builder.add("mop", 100)  // Keys go in in byte order.
   builder.add("moth", 91)
   builder.add("top", 72)
@@ -20,18 +21,19 @@ fn main() {
     Console.print("{entry.key.utf8_lossy()} {entry.number}")
   }
 
-  var newer = Builder()
+  var newer = Builder(secret)
   newer.add("mop", 5)
   update = newer.finish()
 
   // Where both maps have a key, this keeps the last one's number.
-  merged = merge([map.scan(), update.scan()], (_, matches) => matches.last()?.number)
+  merged = merge([map.scan(), update.scan()], (_, matches) => matches.last()?.number, secret)
   Console.print("{merged.size} keys, and mop is 5: {merged.get("mop") == 5}")
 }
 ```
 
 | Call | What it does |
 |-|-|
+| `Builder(secret)` | Starts a map. The secret is any u64, and can be left out. |
 | `builder.add(key, number)` | Adds a key. It fails with `:out_of_order` or `:duplicate`, and you can go on adding after that. |
 | `builder.finish()` | Returns the map. Its `bytes` are ready to save, and its `size` counts its keys. |
 | `WordMap.open(bytes)` | Takes saved bytes and tests their checksum. It fails with `:not_a_map`, `:unknown_version` or `:damaged`. |
@@ -39,11 +41,13 @@ fn main() {
 | `map.scan()`, `map.starting_with(prefix)`, `map.range(low, high)` | Returns a scan. A bound is `:including(key)`, `:excluding(key)` or `:unbounded`. |
 | `scan.advance()` | Moves to the next `scan.key` and `scan.number`. It's faster than `for`, which copies each key. |
 | `Union(scans)` | Reads several scans as one, with `advance()`, `key` and `matches`. Each match has a scan's position in the list, as `source`, and its `number`. |
-| `merge(scans, choose)` | Builds a new map from a union. `choose(key, matches)` returns the key's number, or none to leave it out. |
+| `merge(scans, choose, secret)` | Builds a new map from a union. `choose(key, matches)` returns the key's number, or none to leave it out. The secret can be left out. |
 
 Bytes that were forged to have a good checksum can make a lookup, a scan or a merge fail with `BadState`. A few hundred of them can also hold more keys than could ever be listed, whatever `size` says, and a megabyte can hold a key of 50 MB. So limit how much you scan or merge of a map that you don't trust. `choose` can stop a merge by failing.
 
-A builder's hashes have no secret, so someone who chooses many of your keys can make a build or a merge take time that grows as the square of their number. 400,000 such keys took 26 s, where ordinary ones take about 0.1 s. The map is still right, and reads as fast as any other.
+Give a secret to every builder and merge whose keys or numbers a stranger could choose. Draw it at random, and don't show it to anyone. It changes no byte of the map and isn't needed to read it, so there's no need to keep it. `Random` can't be used inside a parallel loop, so draw it before the loop.
+
+Without a secret, or with one that can be guessed, someone who chooses many of your keys or numbers can make a build or a merge take time that grows as the square of how many there are. 400,000 such keys take about 40 s, where ordinary ones take 0.05 s. The map is still right, and reads as fast as any other.
 
 demo/main.stet is a longer example. The format is described at the top of src/map.stet, and of the files that it names.
 
@@ -91,8 +95,9 @@ These hold for every input, unless memory runs out. proved.stet has the main one
 - Reading a map that was built or merged never fails with `BadState`. The proofs would allow that, though not a wrong answer.
 - A map of version 1 gives the right numbers, and its scans, unions and merges lose no key and invent none. They're compared with plain lists. The plain builder of version 1 is kept for that, in src/version1.
 - The bytes are laid out as the format's description says. The proofs only show that the writer and the readers agree.
-- The same keys and numbers give the same bytes, whether they were built or merged, and on one core or several.
+- The same keys and numbers give the same bytes, whether they were built or merged, with any secret or none, and on one core or several.
 - Similar forks and tails get different hashes, so regular keys and numbers don't slow a build. Nothing is proved about how long a call takes.
+- Keys and numbers that were chosen without knowing the secret don't slow a build or a merge. For each kind of state, the tests pick those that crowd a table under one secret, and check that another spreads them. test/chosen_keys.stet times such builds and merges. src/hashes.stet says why other choices should do no better. Its hash isn't a cryptographic one, so draw a new secret for each job if strangers can time your builds.
 - `open` refuses a map that's cut short or has a changed bit.
 - A scan or a union that has ended goes on returning false, and doesn't fail.
 

@@ -135,12 +135,12 @@ pub type TailStage {
   registry: TailRegistry,
   // The searches of each group of keys that need new pieces.
   unfinished: List<List<Search>>,
-  // The hash of the arrows so far of the last key's last fork.
-  hash: u64,
+  // The hasher's sum of the arrows so far of the last key's last fork.
+  sum: u64,
 }
 
 pub fn TailStage.new(hasher: Hasher) -> TailStage {
-  TailStage { registry: TailRegistry(hasher), unfinished: [], hash: 0 }
+  TailStage { registry: TailRegistry(hasher), unfinished: [], sum: 0 }
 }
 
 pub fn TailStage.into_bytes(take self) -> List<u8> { (take @registry).into_bytes() }
@@ -209,7 +209,7 @@ internal fn TailStage.store(edit self, edit batch: Batch) {
     }
   }
 
-  @hash = hash_forks(@registry.hasher, text, keys, @hash, edit tails)
+  @sum = hash_forks(@registry.hasher, text, keys, @sum, edit tails)
   batch.pieces = proof_only(@written())
 }
 
@@ -357,7 +357,7 @@ simd fn match_group(
 
 // A fork that leads only to tails has one key for each arrow, so its hash can be gathered key by
 // key. It takes in the step from each number to the next, which doesn't depend on what they share.
-// A step and an arrow are mixed in separately, or a change in one could cancel one in the other.
+// A step and an arrow are added separately, or a change in one could cancel one in the other.
 simd fn hash_forks(
   hasher: Hasher,
   text: [u8],
@@ -371,17 +371,17 @@ simd fn hash_forks(
   claim terminates
   claim every i, tail in tails { tail.target == (old tails)[i].target }
 
-  var hash = so_far
+  var sum = so_far
   for i, edit tail in tails {
     before = keys[i]
     key = keys[i + 1]
     label_at = before.end + max(before.turn, key.turn)
     label = (u64(text[label_at]) + 1) * u64(Int(label_at < key.end))
     if_continued = u64(0) -% u64(Int(key.turn <= before.turn))
-    earlier = hasher.mix(hash, key.number -% before.number) & if_continued
-    hash = hasher.mix(earlier, (tail.target <<% 9) | label)
-    tail.fork_hash = hash * u64(Int(key.turn < before.turn))
+    earlier = hasher.add_step(sum, before.number, key.number) & if_continued
+    sum = hasher.add(earlier, (tail.target <<% 9) | label)
+    tail.fork_hash = hashes.finish(sum) * u64(Int(key.turn < before.turn))
   }
 
-  hash
+  sum
 }

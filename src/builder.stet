@@ -45,6 +45,8 @@ pub type Builder {
     }
   claim @size > 0 or @last_start == @filling.text.size
 
+// With a secret that's drawn at random, nobody who doesn't know it can choose keys or numbers that
+// slow the build. It changes no byte of the map. Giving none is the same as giving 0.
 pub fn Builder.new(secret: u64 = 0) -> Builder {
   claim never panics
   claim result.size == 0 and result.entries().is_empty()

@@ -323,11 +323,11 @@ inline fn ForkRegistry.fork_at(self, address: Int) -> Fork {
 }
 
 pub fn hash_of(hasher: Hasher, is_final: Bool, items: [Arrow], least: u64) -> u64 {
-  var hash = if is_final { hasher.mix(1, items[0].amount - least) } else { 0 }
+  var sum = if is_final { hasher.add_step(0, least, items[0].amount) } else { 0 }
   for arrow in items[Int(is_final)..] {
-    hash = hasher.mix(hash, (targets.without_reach(arrow.target) <<% 8) | u64(arrow.label))
-    hash = hasher.mix(hash, arrow.amount - least)
+    sum = hasher.add(sum, (targets.without_reach(arrow.target) <<% 8) | u64(arrow.label))
+    sum = hasher.add_step(sum, least, arrow.amount)
   }
 
-  hash
+  hashes.finish(sum)
 }

@@ -1,4 +1,4 @@
-import ./hashes { Hasher }
+import ./hashes
 
 fn Table.put(edit self, hash: u64, address: Size) { @fill(@find(hash, _ => false), hash, address) }
 
@@ -11,12 +11,12 @@ test "every address is found again, as the table and the addresses grow" {
   addresses = List.filled_by(550, i => (1 << (i / 10)) + i)
   var table = Table()
   for i, address in addresses {
-    expect not table.has(Hasher(0).mix(0, u64(i % kinds)), address)
-    table.put(Hasher(0).mix(0, u64(i % kinds)), address)
+    expect not table.has(hashes.finish(u64(i % kinds)), address)
+    table.put(hashes.finish(u64(i % kinds)), address)
   }
 
   expect table.size == addresses.size and table.slots.size == 1024
-  for i, address in addresses { expect table.has(Hasher(0).mix(0, u64(i % kinds)), address) }
+  for i, address in addresses { expect table.has(hashes.finish(u64(i % kinds)), address) }
 }
 
 test "a search goes around the end of the table" {

@@ -76,7 +76,7 @@ internal inline fn Search.new(index: Int, text: [u8], start: Int, end: Int) -> S
 pub inline fn Search.is_open(self) -> Bool { @end > @start }
 
 inline fn Search.rehash(edit self, hasher: Hasher, text: [u8]) {
-  @hash = hasher.mix(0, (@target <<% 8) | u64(text[@end - 1]))
+  @hash = hashes.finish(hasher.add(0, (@target <<% 8) | u64(text[@end - 1])))
 }
 
 // Takes open searches as far as the pieces that are already stored. Each step waits for a slot and

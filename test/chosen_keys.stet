@@ -1,31 +1,25 @@
-// Times builds and merges of keys that were chosen to crowd a builder's tables.
+// Times builds and merges of keys and numbers that were chosen to crowd a builder's tables.
 import random
 import wordmap { Builder, WordMap, merge }
+import ../src/fork_registry
+import ../src/forks { Arrow }
+import ../src/hashes { Hasher }
+import ../src/targets
 
 type Pair = (List<u8>, u64)
 
-const count = 400_000
-const ending_count = 26 * 26 * 26 * 26 * 26
+// Each choice is an ending of five letters, or a number.
+const choice_count = 26 * 26 * 26 * 26 * 26
 
 fn check(holds: Bool, rule: Str) {
   if not holds { panic("this doesn't hold: {rule}") }
 }
 
-fn ending(index: Int) -> [u8; 5] {
-  var letters = [u8(0); 5], rest = index
-  for edit letter in letters {
-    letter = 'a' + u8(rest % 26)
-    rest /= 26
-  }
-
-  letters
-}
-
-// Returns the `count` choices that have the least hashes, shuffled.
-fn least_hashed(choices: Size, hash_of: fn(Int) -> u64) -> List<Int> {
-  cutoff = u64.max_value() / u64(choices) * (count + count / 10)
+// Returns the choices that have the least hashes, shuffled.
+fn least_hashed(count: Size, hash_of: fn(Int) -> u64) -> List<Int> {
+  cutoff = u64.max_value() / choice_count * u64(count + count / 10)
   var found = List<(u64, Int)>(), rng = random.new(1)
-  for choice in 0..choices {
+  for choice in 0..choice_count {
     hash = hash_of(choice)
     if hash < cutoff { found.push((hash, choice)) }
   }
@@ -36,34 +30,59 @@ fn least_hashed(choices: Size, hash_of: fn(Int) -> u64) -> List<Int> {
   chosen
 }
 
+fn drawn(count: Size) -> List<Int> {
+  var rng = random.new(2)
+  List.filled_by(count, _ => rng.below(choice_count))
+}
+
+fn ending(choice: Int) -> [u8; 5] {
+  var letters = [u8(0); 5], rest = choice
+  for edit letter in letters {
+    letter = 'a' + u8(rest % 26)
+    rest /= 26
+  }
+
+  letters
+}
+
+// The word that an ending's piece is hashed by.
+fn piece_word(choice: Int) -> u64 {
+  letters = ending(choice)
+  (targets.short_tail(u64(letters.load_le32(1)), 4) << 8) | u64(letters[0])
+}
+
 // Each key is a counter and an ending, and has the counter as its number.
 fn with_endings(choices: [Int]) -> List<Pair> {
   List.filled_by(choices.size, i => (concat([i.zero_pad(6), ending(choices[i])]), u64(i)))
 }
 
-// The hash that an ending had in the releases that took no secret.
-fn earlier_hash(letters: [u8]) -> u64 {
-  product =
-    ((u64(letters.load_le32(1)) << 13) | (16 << 8) | u64(letters[0])) *% 0x9e37_79b9_7f4a_7c15
-  (product ^ (product >> 32)) *% 0xd6e8_feb8_6659_fd93
+// Each counter leads to a fork of "a" with 0 and "b" with the choice. Both have the same endings.
+fn with_numbers(choices: [Int], endings: [Str]) -> List<Pair> {
+  var pairs = List<Pair>()
+  for i, choice in choices {
+    for end in endings { pairs.push((concat(["{i.zero_pad(6)}a{end}"]), 0)) }
+    for end in endings { pairs.push((concat(["{i.zero_pad(6)}b{end}"]), u64(choice))) }
+  }
+
+  pairs
 }
 
-fn built(pairs: [Pair]) -> WordMap {
-  var builder = Builder()
+fn built(pairs: [Pair], secret: u64) -> WordMap {
+  var builder = Builder(secret)
   for (key, number) in pairs { builder.add(key, number) }
   builder.finish()
 }
 
-fn dealt(pairs: [Pair]) -> List<WordMap> {
-  var builders = List.filled_by(8, _ => Builder())
+fn dealt(pairs: [Pair], secret: u64) -> List<WordMap> {
+  var builders = List.filled_by(8, _ => Builder(secret))
   for i, (key, number) in pairs { builders[i % 8].add(key, number) }
   var maps = List<WordMap>()
   for builder in take builders { maps.push(builder.finish()) }
   maps
 }
 
-fn merged(maps: [WordMap]) -> WordMap {
-  merge(maps.map(map => map.scan()), (_, matches) => matches[0].number)
+fn merged(maps: [WordMap], secret: u64) -> WordMap {
+  merge(maps.map(map => map.scan()), (_, matches) => matches[0].number, secret)
 }
 
 fn time_of<E>(work: fn() -> WordMap fails E) -> Duration fails E {
@@ -72,31 +91,81 @@ fn time_of<E>(work: fn() -> WordMap fails E) -> Duration fails E {
   Clock.monotonic() - start
 }
 
-// A crowded table takes hundreds of times as long. Other work on the machine can slow any one run,
-// so there are three tries.
-fn is_as_quick<E>(chosen: fn() -> WordMap fails E, ordinary: fn() -> WordMap fails E) -> Bool
-    fails E {
+// Other work on the machine can slow any one run, so each has three tries.
+fn slowdown<E>(work: fn() -> WordMap fails E, usual: fn() -> WordMap fails E) -> F64 fails E {
+  var least = 1h, least_usual = 1h
   for _ in 0..3 {
-    if time_of(chosen) < time_of(ordinary) * 4 { return true }
+    least = min(least, time_of(work))
+    least_usual = min(least_usual, time_of(usual))
   }
 
-  false
+  least.float_seconds() / least_usual.float_seconds()
 }
 
+// A crowded table would take tens or hundreds of times as long.
 fn check_speed(name: Str, chosen: [Pair], ordinary: [Pair]) {
-  check(is_as_quick(() => built(chosen), () => built(ordinary)), "{name} don't slow a build")
+  secret = Random.bytes(8).load_le64(0)
+  building = slowdown(() => built(chosen, secret), () => built(ordinary, secret))
+  check(building < 4.0, "{name} don't slow a build, with the secret {secret}")
 
-  (parts, ordinary_parts) = (dealt(chosen), dealt(ordinary))
-  check(is_as_quick(() => merged(parts), () => merged(ordinary_parts)), "{name} don't slow a merge")
-  check(merged(parts).bytes == built(chosen).bytes, "a merge of {name} gives what a build does")
+  (parts, ordinary_parts) = (dealt(chosen, secret), dealt(ordinary, secret))
+  merging = slowdown(() => merged(parts, secret), () => merged(ordinary_parts, secret))
+  check(merging < 4.0, "{name} don't slow a merge, with the secret {secret}")
+  check(merged(parts, secret).bytes == built(chosen, secret).bytes, "a merge of {name} is the same")
+}
+
+// Plays someone who knows all the code, and expects there to be no secret.
+fn check_attack(name: Str, hash_of: fn(Int) -> u64, pairs_of: fn([Int]) -> List<Pair>) {
+  chosen = least_hashed(100_000, hash_of)
+  check_speed(name, pairs_of(chosen), pairs_of(drawn(chosen.size)))
+
+  // If this fails, the hashes have changed, and the choices above no longer test anything.
+  few = pairs_of(chosen[..25_000])
+  check(slowdown(() => built(few, 0), () => built(few, 1)) > 4.0, "{name} need the secret")
+  check(built(few, 0).bytes == built(few, 1).bytes, "a secret changes no byte of {name}")
+}
+
+// These endings were chosen by the hash that pieces had before there were secrets.
+fn check_reported_endings() {
+  chosen = with_endings(least_hashed(400_000, choice => {
+    product = piece_word(choice) *% 0x9e37_79b9_7f4a_7c15
+    (product ^ (product >> 32)) *% 0xd6e8_feb8_6659_fd93
+  }))
+
+  check_speed("the reported endings", chosen, with_endings(drawn(chosen.size)))
+  bytes = built(chosen, 0).bytes
+  check(bytes.load_le32(bytes.size - 4) == 0xcbde_62d5, "a change of hashes changes no byte")
+  check(built(chosen, Random.bytes(8).load_le64(0)).bytes == bytes, "nor does a secret")
 }
 
 fn main() {
-  var rng = random.new(2)
-  drawn = List.filled_by(count, _ => rng.below(ending_count))
-  chosen = with_endings(least_hashed(ending_count, choice => earlier_hash(ending(choice))))
-  check_speed("the reported endings", chosen, with_endings(drawn))
+  check_reported_endings()
 
-  bytes = built(chosen).bytes
-  check(bytes.load_le32(bytes.size - 4) == 0xcbde_62d5, "a change of hashes changes no byte")
+  known = Hasher(0)
+  check_attack(
+    "chosen endings",
+    choice => hashes.finish(known.add(0, piece_word(choice))),
+    choices => with_endings(choices),
+  )
+
+  check_attack(
+    "numbers in forks that lead to tails",
+    choice => hashes.finish(
+      known.add(known.add_step(known.add(0, 'a' + 1), 0, u64(choice)), 'b' + 1)
+    ),
+    choices => with_numbers(choices, [""]),
+  )
+
+  // The fork of "x" and "y" is the first that's written.
+  target = targets.fork(forks.first_address, 0)
+  check_attack(
+    "numbers in forks that lead to forks",
+    choice => fork_registry.hash_of(
+      known,
+      false,
+      [Arrow { label: 'a', amount: 0, target }, Arrow { label: 'b', amount: u64(choice), target }],
+      0,
+    ),
+    choices => with_numbers(choices, ["x", "y"]),
+  )
 }
