@@ -106,6 +106,12 @@ pub fn forged(forks: [u8], pieces: [u8] = [], root: u64? = none, root_amount: u6
   with_checksum(bytes)
 }
 
+// Changes the size that a map of either version says it has, and mends its checksum.
+pub fn with_size(map: WordMap, size: Size) -> WordMap {
+  at = map.bytes.size - 20
+  WordMap.open(with_checksum(concat([map.bytes[..at], u64(size).le_bytes(), map.bytes[at + 8..at + 16]])))
+}
+
 pub fn scanned(take scan: Scan) -> List<Pair> {
   (take scan).map(entry => (entry.key, entry.number))
 }
