@@ -1,6 +1,6 @@
 // Rules about several calls, in a caller's terms. They follow from the claims in src/, and fail if
 // one of those is weakened, or if a term that it's stated in loses its meaning.
-import ./wordmap { BadState, Builder, Scan, Union, WordMap, merge }
+import ./wordmap { BadState, Bound, Builder, Scan, Union, WordMap, merge }
 
 pub fn a_key_keeps_its_number(take builder: Builder, key: [u8], number: u64, other: [u8]) -> Bool
     fails BadState {
@@ -58,6 +58,32 @@ pub fn a_failed_scan_goes_on_failing(edit scan: Scan) -> Bool {
   }
 
   true
+}
+
+// Counts the keys that a scan gives to a caller who goes on after any failure or end.
+fn keys_given(take scan: Scan, steps: Size) -> Int {
+  var given = 0
+  for _ in 0..steps {
+    has_key = scan.advance() catch _ { false }
+    if has_key { given += 1 }
+  }
+
+  given
+}
+
+pub fn no_scan_passes_its_maps_size(
+  map: WordMap,
+  low: Bound,
+  high: Bound,
+  prefix: [u8],
+  steps: Size,
+) -> Bool {
+  claim result
+
+  whole = keys_given(map.scan(), steps)
+  in_range = keys_given(map.range(low, high), steps) catch _ { 0 }
+  with_prefix = keys_given(map.starting_with(prefix), steps) catch _ { 0 }
+  whole <= map.size and in_range <= map.size and with_prefix <= map.size
 }
 
 pub fn a_union_rises(edit union: Union) -> Bool fails BadState {

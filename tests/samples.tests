@@ -96,10 +96,18 @@ pub fn forged_old(states: [u8], size: u64, root_amount: u64) -> List<u8> {
   with_checksum(concat(["WORDMAP", [1], states, size.le_bytes(), root_amount.le_bytes()]))
 }
 
+// Forged maps claim this many keys, so that a scan gets as far as what's wrong with their states.
+const ample_size: u64 = 1 << 56
+
 // Wraps any bytes as a map's forks and pieces. The root is the first fork, unless it's given.
 pub fn forged(forks: [u8], pieces: [u8] = [], root: u64? = none, root_amount: u64 = 0) -> List<u8> {
   var bytes = concat(["WORDMAP", [2], forks, pieces])
-  for number in [u64(8 + forks.size), root else u64(forks.size * 1024 + 1), 1, root_amount] {
+  for number in [
+    u64(8 + forks.size),
+    root else u64(forks.size * 1024 + 1),
+    ample_size,
+    root_amount,
+  ] {
     bytes.put_le64(number)
   }
 
@@ -109,7 +117,11 @@ pub fn forged(forks: [u8], pieces: [u8] = [], root: u64? = none, root_amount: u6
 // Changes the size that a map of either version says it has, and mends its checksum.
 pub fn with_size(map: WordMap, size: Size) -> WordMap {
   at = map.bytes.size - 20
-  WordMap.open(with_checksum(concat([map.bytes[..at], u64(size).le_bytes(), map.bytes[at + 8..at + 16]])))
+  WordMap.open(with_checksum(concat([
+    map.bytes[..at],
+    u64(size).le_bytes(),
+    map.bytes[at + 8..at + 16],
+  ])))
 }
 
 pub fn scanned(take scan: Scan) -> List<Pair> {
@@ -124,7 +136,7 @@ pub fn tampered(map: WordMap, changes: [(u16, u8)]) -> List<u8> {
     if not states.is_empty() { states[Int(at) % states.size] = byte }
   }
 
-  if map.bytes[7] == 1 { return forged_old(states, 1, 0) }
+  if map.bytes[7] == 1 { return forged_old(states, ample_size, 0) }
   start_and_root = map.bytes.last_items(footer_size)[..16]
-  with_checksum(concat([map.bytes[..8], states, start_and_root, u64(1).le_bytes(), [u8(0); 8]]))
+  with_checksum(concat([map.bytes[..8], states, start_and_root, ample_size.le_bytes(), [u8(0); 8]]))
 }

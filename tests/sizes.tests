@@ -1,6 +1,9 @@
 // Maps whose stored size was forged, in both versions.
-import wordmap { BadState, Scan, Union, merge }
-import ./samples { Pair, built_either, scanned, text_pairs, with_size }
+import wordmap { BadState, Scan, Union, WordMap, merge }
+import ./samples {
+  Number, Pair, Word, built_either, random_pairs, scanned, spelled, tampered, text_pairs, with_size,
+  word_pairs,
+}
 
 fn abc() -> List<Pair> { text_pairs([("a", 0), ("b", 1), ("c", 2)]) }
 
@@ -53,4 +56,64 @@ test "a union that reads such a scan fails, and goes on failing" {
   // A union reads a key ahead in each scan.
   expect union.advance() fails BadState { .. }
   expect union.advance() fails BadState { .. }
+}
+
+// `wanted` is all that the map has in the scan's range.
+fn expect_cut_at(size: Size, scan: Scan, wanted: [Pair]) {
+  if size == 0 or wanted.size <= size {
+    given = wanted.first_items(size)
+    expect scanned(scan) == given
+    expect scanned(merge([scan], (_, matches) => matches[0].number).scan()) == given
+  } else {
+    expect_failure_after(scan, wanted[..size])
+    expect merge([scan], (_, matches) => matches[0].number) fails BadState { .. }
+  }
+}
+
+test "with any size, each kind of scan counts just the keys that it gives" (
+  words: List<(Word, Number)>,
+  a: Word,
+  b: Word,
+) {
+  pairs = word_pairs(words)
+  honest = built_either(pairs)
+  (low, high) = (spelled(a), spelled(b))
+  for size in 0..=min(pairs.size + 1, 12) {
+    map = with_size(honest, size)
+    expect_cut_at(size, map.scan(), pairs)
+    expect_cut_at(size, map.range(:excluding(low)), pairs.filter(pair => low < pair.0))
+    expect_cut_at(
+      size,
+      map.range(:including(low), :excluding(high)),
+      pairs.filter(pair => low <= pair.0 < high),
+    )
+    expect_cut_at(size, map.starting_with(low), pairs.filter(pair => pair.0.starts_with(low)))
+  }
+}
+
+test "so do longer scans, wherever the size falls in a batch" {
+  pairs = random_pairs(5, 700, 4, 1000)
+  honest = built_either(pairs)
+  for size in 1..pairs.size - 10 {
+    map = with_size(honest, size)
+    expect_failure_after(map.scan(), pairs[..size])
+
+    // The key that ends a range doesn't count, and nor does one just before it starts.
+    (low, high) = (pairs[5].0 + [0], pairs[6 + size].0)
+    expect scanned(map.range(:including(low), :excluding(high))) == pairs[6..6 + size]
+    expect_failure_after(map.range(:including(low), :including(high)), pairs[6..6 + size])
+  }
+}
+
+test "whatever else a forger changes, a scan gives no more keys than the size" (
+  words: List<(Word, Number)>,
+  changes: List<(u16, u8)>,
+) {
+  map = with_size(WordMap.open(tampered(built_either(word_pairs(words)), changes)), each(1, 3))
+  var scan = map.scan(), given = 0
+  for _ in 0..20 {
+    given += Int(scan.advance() catch _ { false })
+  }
+
+  expect given <= map.size
 }
