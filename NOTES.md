@@ -1,9 +1,6 @@
 # Notes
 
 ## Open questions
-- Should a scan fail once it has given more keys than its map's `size`? Today it goes on, so 524
-  forged bytes with a `size` of 1 can keep a merge busy until `choose` stops it. If it failed, a
-  caller could bound the work by looking at `size`, at the cost of a count in every scan.
 - SPEC.md doesn't say what a merge does with a key that's in several maps. The caller decides, with
   a function that sees every map's number for the key.
 - Is a repeated key "out of order"? It's refused too, with a failure of its own, and the first
@@ -26,6 +23,8 @@
    numbers.
 8. The same keys and numbers give the same bytes, with any secret or none, whether they were built
    or merged, and on any number of cores.
+9. No scan of any bytes gives more keys than its map's `size`, and a map that was built or merged
+   never fails for that reason.
 
 ## Other rules
 - A key is any bytes, of any length, including none. A number is any u64, and numbers needn't rise
@@ -33,6 +32,11 @@
 - Giving no secret is the same as giving 0.
 - A range whose bounds cross is empty, and isn't a failure.
 - A scan or a union that has ended stays ended, and one that has failed goes on failing.
+- A range or a prefix counts only the keys that it gives against its map's `size`. When a scan fails
+  over that, the `BadState` has the address of the stored size.
+- A map whose stored size is 0 is empty, whatever its states are. Any other size has no bearing on
+  lookups.
+- A union reads a key ahead in each scan, so it may fail before it has given the last good key.
 - A union or a merge reads each scan from its next key, so keys that were already read are left out.
 - If a forged map of version 2 has a label that's out of order, a lookup finds nothing beyond it,
   and a scan fails when it comes to it.

@@ -43,7 +43,7 @@ fn main() {
 | `Union(scans)` | Reads several scans as one, with `advance()`, `key` and `matches`. Each match has a scan's position in the list, as `source`, and its `number`. |
 | `merge(scans, choose, secret)` | Builds a new map from a union. `choose(key, matches)` returns the key's number, or none to leave it out. The secret can be left out. |
 
-Bytes that were forged to have a good checksum can make a lookup, a scan or a merge fail with `BadState`. A few hundred of them can also hold more keys than could ever be listed, whatever `size` says, and a megabyte can hold a key of 50 MB. So limit how much you scan or merge of a map that you don't trust. `choose` can stop a merge by failing.
+Bytes that were forged to have a good checksum can make a lookup, a scan or a merge fail with `BadState`. No scan gives more keys than its map's `size`: if there's another in its range, the scan fails, and so does a union or a merge that reads it. So look at `size` before you scan or merge a map that you don't trust, since a few hundred bytes can honestly hold more keys than could ever be listed. That doesn't bound how long the keys are, and a forged megabyte can hold a key of 50 MB. `choose` can stop a merge by failing.
 
 Give a secret to every builder and merge whose keys or numbers a stranger could choose. Draw it at random, and don't show it to anyone. It changes no byte of the map and isn't needed to read it, so there's no need to keep it. `Random` can't be used inside a parallel loop, so draw it before the loop.
 
@@ -81,6 +81,7 @@ These hold for every input, unless memory runs out. proved.stet has the main one
 **Reading any bytes,** of either version, even if they're forged
 - `open`, `get`, `range`, `starting_with`, `Union(scans)`, and a scan's or a union's `advance` never panic or loop forever.
 - A scan's keys rise, and stay inside its bounds or start with its prefix. It gives no key once it has ended, and goes on failing once it has failed.
+- A scan gives no more keys than its map's `size`, whether it's of the whole map, a range or a prefix.
 - A union's keys rise, so a merge's builder refuses none of them. Each has at least one match, and those are in the order of the scans. A union that has failed goes on failing.
 
 **Reading maps of version 2,** as long as no call fails with `BadState`
@@ -92,7 +93,8 @@ These hold for every input, unless memory runs out. proved.stet has the main one
 
 ## What's only tested
 - No two stored states behave alike. A second reader, which shares no code with the package, compares the stored states with the fewest that the keys need, on generated maps and on every map of some short keys. It also looks for two alike in maps of long keys, of repeated groups of keys, and of 13,000 of the benchmark's terms. test/millions.stet checks that a second copy of a million endings adds no state.
-- Reading a map that was built or merged never fails with `BadState`. The proofs would allow that, though not a wrong answer.
+- Reading a map that was built or merged never fails with `BadState`, over its size or anything else. The proofs would allow that, though not a wrong answer.
+- If only a map's size was forged, a scan gives that many keys before it fails, and ends as usual if its range has no more.
 - A map of version 1 gives the right numbers, and its scans, unions and merges lose no key and invent none. They're compared with plain lists. The plain builder of version 1 is kept for that, in src/version1.
 - The bytes are laid out as the format's description says. The proofs only show that the writer and the readers agree.
 - The same keys and numbers give the same bytes, whether they were built or merged, with any secret or none, and on one core or several.

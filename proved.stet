@@ -62,8 +62,12 @@ pub fn a_failed_scan_goes_on_failing(edit scan: Scan) -> Bool {
 
 // Counts the keys that a scan gives to a caller who goes on after any failure or end.
 fn keys_given(take scan: Scan, steps: Size) -> Int {
+  claim result <= (old scan).most_left()
+
   var given = 0
   for _ in 0..steps {
+    invariant given + scan.most_left() == (old scan).most_left()
+
     has_key = scan.advance() catch _ { false }
     if has_key { given += 1 }
   }

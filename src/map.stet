@@ -16,7 +16,7 @@ import crc
 import ./fork_registry { Stored }
 import ./graph { Graph }
 import ./order
-import ./scan as scans { Bound, Scan }
+import ./scan as scans { Allowance, Bound, Scan }
 import ./tails
 import ./targets { BadState }
 import ./version1/scan as old_scans
@@ -47,7 +47,7 @@ Unreadable is Shown {
 pub type WordMap {
   // The whole map, ready to be saved.
   pub readonly bytes: List<u8>,
-  // How many keys it has.
+  // How many keys it has. If that was forged, no scan gives more.
   pub readonly size: Size,
   // The root of a map of version 1. Such a map doesn't use the next two fields.
   old_root: old_states.Address?,
@@ -143,14 +143,15 @@ spec fn WordMap.is_scanned_by(self, scan: Scan, key: [u8], is_in_range: Bool) ->
 // Scans all the keys, in byte order.
 pub fn WordMap.scan(self) -> Scan {
   claim never panics
+  claim result.most_left() == @size
   claim every key: List<u8> { @is_scanned_by(result, key, true) }
 
   if @size == 0 { return scans.empty() }
   if @old_root is some(address) {
-    return scans.of_old(old_scans.begin(@bytes, @old_start(address)))
+    return scans.of_old(old_scans.begin(@bytes, @old_start(address)), @allowance())
   }
 
-  scans.begin(@graph())
+  scans.begin(@graph(), @allowance())
 }
 
 spec fn is_between(key: [u8], low: Bound, high: Bound) -> Bool {
@@ -173,6 +174,7 @@ pub fn WordMap.range(self, low: Bound = :unbounded, high: Bound = :unbounded) ->
   from self
   claim never panics
   claim terminates
+  claim if succeeds { result.most_left() == @size }
   claim if succeeds {
     every key: List<u8> { @is_scanned_by(result, key, is_between(key, low, high)) }
   }
@@ -195,6 +197,7 @@ pub fn WordMap.starting_with(self, prefix: [u8]) -> Scan fails BadState {
   from self
   claim never panics
   claim terminates
+  claim if succeeds { result.most_left() == @size }
   claim if succeeds {
     every key: List<u8> { @is_scanned_by(result, key, key.starts_with(prefix)) }
   }
@@ -205,16 +208,22 @@ pub fn WordMap.starting_with(self, prefix: [u8]) -> Scan fails BadState {
 // Scans the keys from `low` on, and stops before `end`.
 fn WordMap.between(self, low: [u8], take end: List<u8>?) -> Scan fails BadState {
   from self
+  claim if succeeds { result.most_left() == @size }
   claim if succeeds {
     every key: List<u8> { @is_scanned_by(result, key, order.is_in(key, low, old end)) }
   }
 
   if @size == 0 { return scans.empty() }
   if @old_root is some(address) {
-    return scans.of_old(old_scans.begin_range(@bytes, @old_start(address), low, end))
+    return scans.of_old(old_scans.begin_range(@bytes, @old_start(address), low, end), @allowance())
   }
 
-  scans.begin_range(@graph(), @size, low, end)
+  scans.begin_range(@graph(), @allowance(), low, end)
+}
+
+// In both versions, the size is the last field but two.
+fn WordMap.allowance(self) -> Allowance {
+  Allowance { keys: @size, address: @bytes.size - checksum_size - 16 }
 }
 
 inline fn WordMap.graph(self) -> Graph {

@@ -18,6 +18,10 @@ pub data Entry { key: List<u8>, number: u64 }
 // One end of a range. Its key needn't be in the map.
 pub type Bound = unbounded | including([u8]) | excluding([u8])
 
+// A few forged bytes can hold more keys than could ever be listed, so a scan gives only as many as
+// its map's size. This has how many more that is, and where the size is stored.
+internal data Allowance { keys: Size, address: Int }
+
 // Call `advance` and then read `key` and `number`, which allocates nothing for each key. Or loop
 // over the scan with `for`, which gives entries that can be kept.
 pub type Scan {
@@ -25,6 +29,7 @@ pub type Scan {
   pub readonly key: List<u8> = [],
   pub readonly number: u64 = 0,
   walk: Walk,
+  allowance: Allowance,
   // The walk's keys from `next_key` on are still to be given. Those before `plain_end` are sure to
   // be in the range.
   next_key: Int = 0,
@@ -44,6 +49,9 @@ pub type Scan {
     @key == stop.key and if @low is some(low) { low == stop.low } else { not stop.is_loose }
   }
 
+// The most keys that it can still give, whatever its map's bytes are.
+pub spec fn Scan.most_left(self) -> Int { @allowance.keys }
+
 spec fn Scan.stop(self) -> Stop { @walk.stop(@next_key) }
 
 spec fn Scan.is_spent(self) -> Bool { @next_key == @walk.count() and @walk.has_ended() }
@@ -56,8 +64,9 @@ spec fn Scan.is_ahead(self, key: [u8]) -> Bool {
 // the scan has ended or failed.
 internal spec fn Scan.may_give(self, key: [u8]) -> Bool {
   opaque
+  if @failure is not none { return false }
   if @old_scan is some(scan) { return scan.may_give(key) }
-  @failure is none and not @is_spent() and @is_ahead(key)
+  not @is_spent() and @is_ahead(key)
 }
 
 // The number that a lookup finds for a key, if the scan has still to give that key. This leaves out
@@ -71,8 +80,9 @@ internal spec fn Scan.is_old(self) -> Bool { @old_scan is not none }
 
 internal spec fn Scan.has_failed(self) -> Bool {
   opaque
+  if @failure is not none { return true }
   if @old_scan is some(scan) { return scan.has_failed() }
-  @failure is not none or (@is_spent() and @walk.failure is not none)
+  @is_spent() and @walk.failure is not none
 }
 
 // Whether any key that the scan has just given was in its range, and only later ones still are.
@@ -96,23 +106,25 @@ internal spec fn Scan.has_the_rest_of(self, before: Scan, has_key: Bool) -> Bool
 }
 
 internal fn empty() -> Scan {
-  claim not result.is_old()
+  claim not result.is_old() and result.most_left() == 0
   claim every key: List<u8> { not result.may_give(key) and result.owed(key) is none }
 
-  Scan { walk: Walk.empty() }
+  Scan { walk: Walk.empty(), allowance: Allowance { keys: 0, address: 0 } }
 }
 
-internal fn of_old(take scan: old_scans.Scan) -> Scan {
-  Scan { walk: Walk.empty(), old_scan: Box.of(scan) }
+internal fn of_old(take scan: old_scans.Scan, allowance: Allowance) -> Scan {
+  Scan { walk: Walk.empty(), allowance, old_scan: Box.of(scan) }
 }
 
-internal fn begin(graph: Graph) -> Scan { Scan { walk: Walk(graph) } }
+internal fn begin(graph: Graph, allowance: Allowance) -> Scan {
+  Scan { walk: Walk(graph), allowance }
+}
 
-// Scans the keys from `low` on, and stops before `end`. The map's size only says how much room to
-// make.
-internal fn begin_range(graph: Graph, map_size: Size, low: [u8], take end: List<u8>?) -> Scan
+// Scans the keys from `low` on, and stops before `end`.
+internal fn begin_range(graph: Graph, allowance: Allowance, low: [u8], take end: List<u8>?) -> Scan
     fails BadState {
   from graph
+  claim if succeeds { result.most_left() == allowance.keys }
   claim if succeeds {
     not result.is_old() and every key: List<u8> {
       if order.is_in(key, low, old end) {
@@ -123,8 +135,8 @@ internal fn begin_range(graph: Graph, map_size: Size, low: [u8], take end: List<
     }
   }
 
-  batch_size = min(if end is none { first_open_batch } else { first_batch }, map_size + 1)
-  var scan = Scan { walk: Walk.between(graph, low, end, batch_size), batch_size }
+  batch_size = min(if end is none { first_open_batch } else { first_batch }, allowance.keys + 1)
+  var scan = Scan { walk: Walk.between(graph, low, end, batch_size), allowance, batch_size }
   if scan.walk.starts_at_tail() { scan.low = copy low }
   scan.key.reserve(usual_key_size)
   scan
@@ -156,7 +168,8 @@ internal fn prefix_end(prefix: [u8]) -> List<u8>? {
 }
 
 // Moves to the next key, or returns false if there's none. Once it has failed it always does, so
-// that a scan never seems complete with keys missing.
+// that a scan never seems complete with keys missing. It fails in place of giving more keys than
+// its map's `size`.
 pub inline fn Scan.advance(edit self) -> Bool fails BadState {
   claim never panics
   claim terminates
@@ -167,13 +180,17 @@ pub inline fn Scan.advance(edit self) -> Bool fails BadState {
   // It skips no key that a lookup finds, invents none, and gives the number that the lookup does.
   claim if succeeds { @has_the_rest_of(old self, result) }
   claim if fails { @has_failed() } else { not (old self).has_failed() }
+  claim 0 <= @most_left() == (old self).most_left() - Int(succeeds and result)
 
-  if @next_key < @plain_end and not targets.is_piece(@walk.keys[@next_key].tail) {
+  if @next_key < @plain_end
+      and @allowance.keys > 0
+      and not targets.is_piece(@walk.keys[@next_key].tail) {
     proof walks.listed_key_is_next(@walk, @next_key)
     listed = @walk.keys[@next_key]
     (@next_key, @number) = (@next_key + 1, listed.number)
     spell_stem(listed, @walk.text, edit @key)
     tails.spell_short(listed.tail, edit @key)
+    @allowance.keys -= 1
     return true
   }
 
@@ -217,6 +234,28 @@ fn Scan.advance_with_care(edit self) -> Bool fails BadState {
   claim @has_moved_on_from(old self, succeeds and result)
   claim if succeeds { @has_the_rest_of(old self, result) }
   claim if fails { @has_failed() } else { not (old self).has_failed() }
+  claim @most_left() == (old self).most_left() - Int(succeeds and result)
+
+  if @failure is some(failure) { fail failure }
+  if not @find_next() { return false }
+  if @allowance.keys == 0 {
+    failure = BadState { address: @allowance.address }
+    (@failure, @plain_end) = (failure, 0)
+    fail failure
+  }
+
+  @allowance.keys -= 1
+  true
+}
+
+// Moves to the next key in the range, without counting it.
+inline fn Scan.find_next(edit self) -> Bool fails BadState {
+  proved require @failure is none
+  claim never panics
+  claim terminates
+  claim @has_moved_on_from(old self, succeeds and result)
+  claim if succeeds { @has_the_rest_of(old self, result) }
+  claim if fails { @has_failed() } else { not (old self).has_failed() }
 
   if edit @old_scan is some(scan) {
     if not scan.advance() { return false }
@@ -226,7 +265,6 @@ fn Scan.advance_with_care(edit self) -> Bool fails BadState {
     return true
   }
 
-  if @failure is some(failure) { fail failure }
   loop {
     decreases (Int(@low is not none), Int(@next_key == @walk.count() and not @walk.has_ended()))
     invariant @failure is none and @old_scan is none and @walk.wanted() == (old @walk).wanted()
@@ -267,6 +305,7 @@ pub Scan is Iterator {
     claim terminates
     claim @has_moved_on_from(old self, succeeds and result is not none)
     claim if succeeds { @has_the_rest_of(old self, result is not none) }
+    claim @most_left() == (old self).most_left() - Int(succeeds and result is not none)
     claim if succeeds and result is some(entry) { entry.key == @key and entry.number == @number }
 
     if @advance() { Entry { key: @key, number: @number } } else { none }

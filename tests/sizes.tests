@@ -21,6 +21,7 @@ test "a scan fails in place of giving more keys than its map's size" {
   expect_failure_after(map.scan(), abc()[..2])
   expect scanned(map.range(:including("b"))) == abc()[1..]
   expect map.size == 2 and map.get("c") == 2
+  expect scanned(map.scan()) fails BadState { address: map.bytes.size - 20 }
 }
 
 test "one that runs out of keys at or before that size ends as usual" {
@@ -75,8 +76,10 @@ test "with any size, each kind of scan counts just the keys that it gives" (
   a: Word,
   b: Word,
 ) {
-  pairs = word_pairs(words)
-  honest = built_either(pairs)
+  honest = built_either(word_pairs(words))
+
+  // Only its size tells an empty map from one that has the empty key with 0.
+  pairs = if words.is_empty() { text_pairs([("", 0)]) } else { word_pairs(words) }
   (low, high) = (spelled(a), spelled(b))
   for size in 0..=min(pairs.size + 1, 12) {
     map = with_size(honest, size)
