@@ -1,15 +1,7 @@
 # Notes
 
 ## Open questions
-- SPEC.md doesn't say what a merge does with a key that's in several maps. The caller decides, with
-  a function that sees every map's number for the key.
-- Is a repeated key "out of order"? It's refused too, with a failure of its own, and the first
-  number stays.
-- How much size is speed worth? Time comes first, so a map of version 2 is larger than one of
-  version 1, by an amount that depends on its keys. On the benchmark's made-up terms it's 4% larger,
-  and is read about twice as fast. On real text the owner measured about a quarter more: 22.5 MB
-  against 17.9 MB (26%) for 2.57 million words and word pairs, and 72.5 MB against 59.1 MB (23%) for
-  3 million URLs made from such words. Is the speed worth that much?
+There are none.
 
 ## Rules that must always hold
 1. A key gives back exactly the number that it went in with, and a key that never went in gives
@@ -29,6 +21,10 @@
 ## Other rules
 - A key is any bytes, of any length, including none. A number is any u64, and numbers needn't rise
   with the keys.
+- When a key is in several of a merge's maps, the caller chooses its number, and sees each map's.
+- A repeated key is refused, and its first number stays.
+- Version 2's speed is worth its size, but maps must not grow any further. They're larger than those
+  of version 1 by 4% on the benchmark's terms, and by about a quarter on real text.
 - Giving no secret is the same as giving 0.
 - A range whose bounds cross is empty, and isn't a failure.
 - A scan or a union that has ended stays ended, and one that has failed goes on failing.
