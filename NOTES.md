@@ -17,6 +17,10 @@ There are none.
    or merged, and on any number of cores.
 9. No scan of any bytes gives more keys than its map's `size`, and a map that was built or merged
    never fails for that reason.
+10. A search gives every key within its limit and no other, once each, in byte order, with its own
+    number and its true distance.
+11. No bytes can crash a search, or make it work through far more keys than the map's `size`. A map
+    that was built or merged never fails one.
 
 ## Other rules
 - A key is any bytes, of any length, including none. A number is any u64, and numbers needn't rise
@@ -27,12 +31,26 @@ There are none.
   of version 1 by 4% on the benchmark's terms, and by about a quarter on real text.
 - Giving no secret is the same as giving 0.
 - A range whose bounds cross is empty, and isn't a failure.
-- A scan or a union that has ended stays ended, and one that has failed goes on failing.
+- A scan, a search or a union that has ended stays ended, and one that has failed goes on failing.
 - A range or a prefix counts only the keys that it gives against its map's `size`. When a scan fails
   over that, the `BadState` has the address of the stored size.
 - A map whose stored size is 0 is empty, whatever its states are. Any other size has no bearing on
   lookups.
 - A union reads a key ahead in each scan, so it may fail before it has given the last good key.
-- A union or a merge reads each scan from its next key, so keys that were already read are left out.
+- A union or a merge reads each scan or search from its next key, so keys that were already read are
+  left out.
 - If a forged map of version 2 has a label that's out of order, a lookup finds nothing beyond it,
-  and a scan fails when it comes to it.
+  and a scan or a search fails when it comes to it.
+- A search's limit is 0, 1 or 2. Any other is refused, even on an empty map.
+- A distance is the fewest inserts, deletes, replacements and swaps of neighbors. A swapped pair isn't
+  edited again or parted, so "ca" is 3 from "abc".
+- Edits count characters, read from the left. Each byte that isn't in well-formed UTF-8 is a character
+  of its own. Case and accents matter, and nothing is normalized.
+- An unfinished word's distance is the least to any beginning of the key, in the key's own
+  characters, from the empty beginning to the whole key.
+- A search counts the keys that it passes over against its map's `size`, as well as those it gives.
+  Keys that it rules out together count as one.
+- A union's distance for a key is the least from its searches that have the key, and none if only
+  scans have it.
+- On the benchmark's 10 million terms, a search for a finished word averages under 1/500 of a whole
+  scan's time at limit 1, and under 1/50 at limit 2. One of a map of version 1 may read every key.
