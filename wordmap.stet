@@ -7,6 +7,7 @@ import ./src/builder
 import ./src/map
 import ./src/merge as merges
 import ./src/scan
+import ./src/search
 import ./src/targets
 import ./src/union
 
@@ -20,6 +21,7 @@ pub type Match = union.Match
 
 pub type Refused = builder.Refused
 pub type Unreadable = map.Unreadable
+pub type BadLimit = search.BadLimit
 pub type BadState = targets.BadState
 
 // Builds a new map from the keys of several scans, which may be of whole maps or of ranges.

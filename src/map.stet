@@ -16,7 +16,9 @@ import crc
 import ./fork_registry { Stored }
 import ./graph { Graph }
 import ./order
+import ./query { Limit, Query }
 import ./scan as scans { Allowance, Bound, Scan }
+import ./search as searches { BadLimit }
 import ./tails
 import ./targets { BadState }
 import ./version1/scan as old_scans
@@ -219,6 +221,25 @@ fn WordMap.between(self, low: [u8], take end: List<u8>?) -> Scan fails BadState 
   }
 
   scans.begin_range(@graph(), @allowance(), low, end)
+}
+
+// Scans the keys whose distance from a word is at most the limit, which has to be 0, 1 or 2. The
+// scan has each key's `distance`. That's the fewest edits that turn the word into the key, where an
+// edit inserts, deletes or replaces a character, or swaps two neighbors. If the word is unfinished,
+// it's the least distance to any beginning of the key.
+pub fn WordMap.search(self, word: [u8], limit: Int, is_unfinished: Bool = false) -> Scan
+    fails BadLimit {
+  from self
+
+  edits = Limit.of(limit) else fail BadLimit { limit }
+  if @size == 0 { return scans.empty() }
+  query = Query(word, edits, is_unfinished)
+  search = match @old_root {
+    some(address) => searches.of_old(old_scans.begin(@bytes, @old_start(address)), query)
+    none => searches.begin(@graph(), query)
+  }
+
+  scans.of_search(search, @allowance())
 }
 
 // In both versions, the size is the last field but two.

@@ -1,7 +1,8 @@
-// Gives a map's keys one at a time, from the batches that a walk lists.
+// Gives a map's keys one at a time, from the batches that a walk lists, or as a search finds them.
 import ./frontier { Stop }
 import ./graph { Graph }
 import ./order
+import ./search { Search }
 import ./tails
 import ./targets { BadState }
 import ./version1/scan as old_scans
@@ -25,9 +26,11 @@ internal data Allowance { keys: Size, address: Int }
 // Call `advance` and then read `key` and `number`, which allocates nothing for each key. Or loop
 // over the scan with `for`, which gives entries that can be kept.
 pub type Scan {
-  // These two mean something only after `advance` has returned true.
+  // These three mean something only after `advance` has returned true.
   pub readonly key: List<u8> = [],
   pub readonly number: u64 = 0,
+  // How far the key is from a search's word. It's 0 in any other scan.
+  pub readonly distance: Int = 0,
   walk: Walk,
   allowance: Allowance,
   // The walk's keys from `next_key` on are still to be given. Those before `plain_end` are sure to
@@ -40,6 +43,8 @@ pub type Scan {
   failure: BadState? = none,
   // A map of version 1 is read by this, and has a walk with no keys.
   old_scan: Box<old_scans.Scan>? = none,
+  // A search of either version gets its keys from this, and has such a walk too.
+  search: Box<Search>? = none,
 }
   claim 0 <= @next_key <= @walk.count() and @plain_end < max(@walk.count(), 1)
   claim 1 <= @batch_size <= largest_batch
@@ -114,6 +119,10 @@ internal fn empty() -> Scan {
 
 internal fn of_old(take scan: old_scans.Scan, allowance: Allowance) -> Scan {
   Scan { walk: Walk.empty(), allowance, old_scan: Box.of(scan) }
+}
+
+internal fn of_search(take search: Search, allowance: Allowance) -> Scan {
+  Scan { walk: Walk.empty(), allowance, search: Box.of(search) }
 }
 
 internal fn begin(graph: Graph, allowance: Allowance) -> Scan {
@@ -262,6 +271,18 @@ inline fn Scan.find_next(edit self) -> Bool fails BadState {
     @key.clear()
     @key.extend(scan.key)
     @number = scan.number
+    return true
+  }
+
+  if edit @search is some(search) {
+    found = search.advance() catch failure {
+      @failure = failure
+      fail failure
+    }
+
+    (@number, @distance) = found else return false
+    @key.clear()
+    @key.extend(search.key())
     return true
   }
 

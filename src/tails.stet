@@ -242,22 +242,29 @@ pub fn Tails.spell(self, tail: u64, edit key: List<u8>) fails BadState {
   while targets.is_piece(target) {
     invariant key + @labels_before(target, address) == old key + @labels(tail)
 
-    if not @has_piece(target, address) { fail @bad_piece(target) }
-    address = targets.piece_address(target)
-    size = targets.piece_size(target)
-    if targets.is_packed_piece(target) {
-      start = key.size
-      key.grow_by(size + 7, 0)
-      digits.unpack(@bytes, address, size, edit key[start..])
-      key.truncate(start + size)
-    } else {
-      key.extend(@bytes[address - size..address])
-    }
-
-    target = @linked(address)
+    (target, address) = @spell_piece(target, address, edit key)
   }
 
   spell_short(target, edit key)
+}
+
+// Appends the labels of one piece, which has to be before the address `after`. Returns the target
+// that comes after them, and the piece's own address.
+pub inline fn Tails.spell_piece(self, piece: u64, after: Size, edit key: List<u8>) -> (u64, Size)
+    fails BadState {
+  if not @has_piece(piece, after) { fail @bad_piece(piece) }
+  address = targets.piece_address(piece)
+  size = targets.piece_size(piece)
+  if targets.is_packed_piece(piece) {
+    start = key.size
+    key.grow_by(size + 7, 0)
+    digits.unpack(@bytes, address, size, edit key[start..])
+    key.truncate(start + size)
+  } else {
+    key.extend(@bytes[address - size..address])
+  }
+
+  (@linked(address), address)
 }
 
 pub inline fn spell_short(tail: u64, edit key: List<u8>) {

@@ -3,6 +3,7 @@ import crc
 import random
 import wordmap { Builder, Scan, WordMap }
 import ../src/version1/plain_builder
+import ./plain_distance
 
 pub type Pair = (List<u8>, u64)
 
@@ -139,4 +140,26 @@ pub fn tampered(map: WordMap, changes: [(u16, u8)]) -> List<u8> {
   if map.bytes[7] == 1 { return forged_old(states, ample_size, 0) }
   start_and_root = map.bytes.last_items(footer_size)[..16]
   with_checksum(concat([map.bytes[..8], states, start_and_root, ample_size.le_bytes(), [u8(0); 8]]))
+}
+
+// A key, its number and its distance.
+pub type Hit = (List<u8>, u64, Int)
+
+pub fn text_hits(hits: [(Str, u64, Int)]) -> List<Hit> {
+  hits.map(((key, number, distance)) => (copy key.bytes, number, distance))
+}
+
+// Reads a search to its end, and expects it to stay there.
+pub fn found(take search: Scan) -> List<Hit> {
+  var hits = List<Hit>()
+  while search.advance() { hits.push((search.key, search.number, search.distance)) }
+  expect not search.advance()
+  hits
+}
+
+// The plain version of a search.
+pub fn plain_hits(pairs: [Pair], word: [u8], limit: Int, is_unfinished: Bool) -> List<Hit> {
+  pairs
+    .map(((key, number)) => (key, number, plain_distance.distance(word, key, is_unfinished)))
+    .filter(hit => hit.2 <= limit)
 }
