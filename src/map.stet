@@ -227,19 +227,21 @@ fn WordMap.between(self, low: [u8], take end: List<u8>?) -> Scan fails BadState 
 // scan has each key's `distance`. That's the fewest edits that turn the word into the key, where an
 // edit inserts, deletes or replaces a character, or swaps two neighbors. If the word is unfinished,
 // it's the least distance to any beginning of the key.
+//
+// The scan fails once it has given or passed over more keys than the map's `size`.
 pub fn WordMap.search(self, word: [u8], limit: Int, is_unfinished: Bool = false) -> Scan
     fails BadLimit {
   from self
 
   edits = Limit.of(limit) else fail BadLimit { limit }
   if @size == 0 { return scans.empty() }
-  query = Query(word, edits, is_unfinished)
+  (query, allowance) = (Query(word, edits, is_unfinished), @allowance())
   search = match @old_root {
-    some(address) => searches.of_old(old_scans.begin(@bytes, @old_start(address)), query)
-    none => searches.begin(@graph(), query)
+    some(address) => searches.of_old(old_scans.begin(@bytes, @old_start(address)), query, allowance)
+    none => searches.begin(@graph(), query, allowance)
   }
 
-  scans.of_search(search, @allowance())
+  scans.of_search(search, allowance)
 }
 
 // In both versions, the size is the last field but two.

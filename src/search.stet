@@ -2,6 +2,7 @@
 import ./descent { Descent, Step, judged }
 import ./graph { Graph }
 import ./query { Limit, Query }
+import ./scan { Allowance }
 import ./targets { BadState }
 import ./version1/scan as old_scans
 
@@ -26,24 +27,30 @@ inline fn Source.step(edit self, query: Query) -> Step fails BadState {
   }
 }
 
-pub type Search { pub readonly query: Query, source: Source }
-
-pub fn begin(graph: Graph, take query: Query) -> Search {
-  Search { query, source: :current(Descent(graph)) }
+pub type Search {
+  pub readonly query: Query,
+  source: Source,
+  // Each step gives or passes over a key that no other step does. So this limits the work, even if
+  // nothing is near, and a map whose size is true never uses it up.
+  allowance: Allowance,
 }
 
-pub fn of_old(take scan: old_scans.Scan, take query: Query) -> Search {
-  Search { query, source: :old_version(scan) }
+internal fn begin(graph: Graph, take query: Query, allowance: Allowance) -> Search {
+  Search { query, source: :current(Descent(graph)), allowance }
+}
+
+internal fn of_old(take scan: old_scans.Scan, take query: Query, allowance: Allowance) -> Search {
+  Search { query, source: :old_version(scan), allowance }
 }
 
 // Moves to the next key that's within the limit, and returns its number and its distance.
 pub fn Search.advance(edit self) -> (u64, Limit)? fails BadState {
   loop {
-    match @source.step(@query) {
-      :near(number, distance) => return (number, distance)
-      :passed => {}
-      :ended => return none
-    }
+    step = @source.step(@query)
+    if step is :ended { return none }
+    if @allowance.keys == 0 { fail BadState { address: @allowance.address } }
+    @allowance.keys -= 1
+    if step is :near(number, distance) { return (number, distance) }
   }
 }
 

@@ -36,7 +36,7 @@ const reach_bits: u64 = 7 << 7
 pub const leaf: u64 = 0
 
 // The bytes of the state at this address break the format. Or the map's size is stored there, and a
-// scan has found more keys than that.
+// scan or a search has found more keys than that.
 pub data BadState { address: Int }
 
 BadState is Shown {
