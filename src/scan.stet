@@ -206,6 +206,9 @@ pub inline fn Scan.advance(edit self) -> Bool fails BadState {
   @advance_with_care()
 }
 
+// Returns a key's distance from the word, if this is a search and that's within its limit.
+internal fn Scan.measure(self, key: [u8]) -> Int? { (try @search).query.measure(key) }
+
 // Returns the key's first 16 bytes as two big-endian numbers, padded with zeros.
 internal inline fn Scan.first_words(edit self) -> (u64, u64) {
   claim identical(self, old self) and order.has_first_words(@key, result.0, result.1)

@@ -353,3 +353,17 @@ pub fn Union.advance(edit self) -> Bool fails BadState {
   @matches.clear()
   @tournament.next(edit @key, edit @matches)
 }
+
+// Returns the key's distance from the word of the searches that have it, or none if only other
+// scans do. If their distances differ, it's the least. This too means something only after
+// `advance` has returned true.
+pub fn Union.distance(self) -> Int? {
+  // Those searches have moved on, so the key is measured again.
+  var least: Int? = none
+  for found in @matches {
+    distance = @tournament.scans[found.source].measure(@key) else continue
+    least = min(distance, least else distance)
+  }
+
+  least
+}

@@ -1,7 +1,7 @@
 import wordmap { BadState, Match, Union, WordMap, merge }
 import ./samples {
   Number, Pair, Word, built, built_either, built_old, forged, forged_old, in_order, number_in,
-  random_pairs, scanned, spelled, tampered, text_pairs, word_pairs,
+  plain_hits, random_pairs, scanned, spelled, tampered, text_pairs, with_size, word_pairs,
 }
 
 fn newest(_key: [u8], matches: [Match]) -> u64? { matches.last()?.number }
@@ -123,4 +123,74 @@ test "whatever a forger changes, a union's keys rise" (
     if last is some(key) { expect key < union.key }
     last = union.key
   }
+}
+
+fn animals() -> (WordMap, WordMap) {
+  (
+    built_either(text_pairs([("cart", 1), ("cat", 2), ("dog", 3)])),
+    built_either(text_pairs([("act", 10), ("cat", 20), ("cut", 30)])),
+  )
+}
+
+fn expect_next(edit union: Union, key: [u8], numbers: [u64], distance: Int?) {
+  expect union.advance() and union.key == key
+  expect union.matches.map(found => found.number) == numbers and union.distance() == distance
+}
+
+test "a union of searches has each key's distance" {
+  (a, b) = animals()
+  var union = Union([a.search("cat", 1), b.search("cat", 1)])
+  expect_next(edit union, "act", [10], 1)
+  expect_next(edit union, "cart", [1], 1)
+  expect_next(edit union, "cat", [2, 20], 0)
+  expect_next(edit union, "cut", [30], 1)
+  expect not union.advance() and not union.advance()
+}
+
+test "a key that only scans have has no distance, and one with several has the least" {
+  (a, b) = animals()
+  var union = Union([a.scan(), a.search("ca", 1), b.search("ca", 0, is_unfinished: true)])
+  expect_next(edit union, "cart", [1], none)
+  expect_next(edit union, "cat", [2, 2, 20], 0)
+  expect_next(edit union, "dog", [3], none)
+}
+
+test "a merge reads a search from its next key, beside a scan" {
+  (a, b) = animals()
+  var search = b.search("cat", 1)
+  expect search.advance() and search.key == "act"
+  expect merge([a.scan(), search], newest).bytes
+    == built(text_pairs([("cart", 1), ("cat", 20), ("cut", 30), ("dog", 3)])).bytes
+}
+
+test "a union and a merge of searches agree with plain lists" (
+  inputs: List<List<(Word, Number)>>,
+  word: Word,
+  is_unfinished: Bool,
+) {
+  lists = inputs.map(words => word_pairs(words))
+  maps = List.filled_by(lists.size, i => {
+    if i % 3 == 2 { built_old(lists[i]) } else { built(lists[i]) }
+  })
+
+  searches = maps.map(map => map.search(spelled(word), 2, is_unfinished))
+  hits = plain_hits(in_order(lists.reversed().flatten()), spelled(word), 2, is_unfinished)
+  var union = Union(searches)
+  for (key, _, distance) in hits {
+    expect_next(edit union, key, lists.filter_map(pairs => number_in(pairs, key)), distance)
+  }
+
+  expect not union.advance()
+  expect merge(searches, newest).bytes == built(hits.map(hit => (hit.0, hit.1))).bytes
+}
+
+test "a search that fails stops a merge, and a union goes no further" {
+  (good, other) = animals()
+  bad = with_size(other, 2)
+  expect merge([good.scan(), bad.search("act", 2)], newest) fails BadState { .. }
+
+  var union = Union([good.search("cat", 0), bad.search("act", 2)])
+  expect_next(edit union, "act", [10], 0)
+  expect union.advance() fails BadState { .. }
+  expect union.advance() fails BadState { .. }
 }
