@@ -18,7 +18,7 @@ fn timed<T, E>(name: Str, count: Size, work: fn() -> T fails E) -> T fails E {
   answer = work()
   micros = F64((Clock.monotonic() - start).micros())
   all = (micros / 1000.0).to_fixed(0).pad_start(7)
-  each_one = (micros * 1000.0 / F64(count)).to_fixed(1).pad_start(9)
+  each_one = (micros * 1000.0 / F64(count)).to_fixed(1).pad_start(11)
   Console.print("  {name.pad_end(16)}{all} ms{each_one} ns each")
   answer
 }
@@ -138,6 +138,48 @@ fn time_reads(map: WordMap, terms: Terms, edit rng: random.Rng) {
   timed("whole scan", terms.size(), () => check_scan(map, terms))
 }
 
+// A search should find the term at `index`, of which `word` has one letter changed.
+type Slip { word: List<u8>, index: Size }
+
+// They're made from the terms that are words of 5 to 12 letters, if there are any.
+fn slips(terms: Terms, count: Size) -> List<Slip> {
+  var words = List<Size>(), rng = random.new(2)
+  for index in 0..terms.size() {
+    key = terms.key(index)
+    if 5 <= key.size <= 12 and key.all(byte => byte is 'a'..='z') { words.push(index) }
+  }
+
+  if words.is_empty() { return [] }
+  List.filled_by(count, _ => {
+    index = words[rng.below(words.size)]
+    var word = copy terms.key(index)
+    edit letter = word[rng.below(word.size)]
+    letter = 'a' + (letter - 'a' + u8(rng.between(1, 25))) % 26
+    Slip { word, index }
+  })
+}
+
+fn check_searches(map: WordMap, terms: Terms, all: [Slip], limit: Int) {
+  for slip in all {
+    var search = map.search(slip.word, limit), is_found = false
+    while search.advance() {
+      if search.number == terms.numbers[slip.index] {
+        is_found = search.key == terms.key(slip.index) and search.distance == 1
+      }
+    }
+
+    if not is_found { panic("a search missed the word that was meant") }
+  }
+}
+
+fn time_searches(map: WordMap, terms: Terms) {
+  all = slips(terms, 1000)
+  if all.is_empty() { return }
+  for limit in 1..=2 {
+    timed("searches at {limit}", all.size, () => check_searches(map, terms, all, limit))
+  }
+}
+
 fn time_merge(map: WordMap, terms: Terms, edit rng: random.Rng) {
   owners = List.filled_by(terms.size(), _ => {
     var bits = 0
@@ -180,6 +222,7 @@ fn run(file: Path, shape: Shape, count: Size) {
   build_and_save(file, terms)
   map = timed("read and open", count, () => WordMap.open(io.read(file)))
   time_reads(map, terms, edit rng)
+  time_searches(map, terms)
   time_merge(map, terms, edit rng)
   Console.print("  the map has {map.bytes.size.with_commas()} bytes")
 }
