@@ -13,6 +13,7 @@
 // A map of version 1 has the same header and the same last three fields. Between them are its
 // states (see version1/states.stet), of which the last is the root.
 import crc
+import ./distance as distances
 import ./fork_registry { Stored }
 import ./graph { Graph }
 import ./order
@@ -232,6 +233,19 @@ fn WordMap.between(self, low: [u8], take end: List<u8>?) -> Scan fails BadState 
 pub fn WordMap.search(self, word: [u8], limit: Int, is_unfinished: Bool = false) -> Scan
     fails BadLimit {
   from self
+  claim never panics
+  claim terminates
+  claim fails == (limit < 0 or limit > 2)
+  claim if succeeds { result.most_left() == @size }
+  claim if succeeds {
+    every key: List<u8> {
+      distance = distances.between(word, key, is_unfinished)
+      @is_scanned_by(result, key, distance <= limit)
+        and (@size == 0
+          or distance > limit
+          or (result.query() is some(query) and query.distance_to(key) == distance))
+    }
+  }
 
   edits = Limit.of(limit) else fail BadLimit { limit }
   if @size == 0 { return scans.empty() }

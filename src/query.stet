@@ -65,6 +65,11 @@ pub spec fn Query.has_compared(self, so_far: Comparison, beginning: [u8]) -> Boo
   }
 }
 
+pub proof fn still_compared(query: Query, so_far: Comparison, beginning: [u8], longer: [u8]) {
+  require query.has_compared(so_far, beginning), longer.starts_with(beginning)
+  claim query.has_compared(so_far, longer)
+}
+
 // Compares the word with the empty beginning, which every key has.
 pub fn Query.begin(self) -> Comparison {
   claim never panics
@@ -83,7 +88,7 @@ pub fn Query.begin(self) -> Comparison {
 
 // Takes a comparison on through a longer beginning, as far as its characters are certain. Returns
 // false if no key that begins that way is within the limit.
-pub inline fn Query.follow(self, edit so_far: Comparison, beginning: [u8]) -> Bool {
+internal inline fn Query.follow(self, edit so_far: Comparison, beginning: [u8]) -> Bool {
   proved require @has_compared(so_far, beginning)
   claim never panics
   claim terminates
@@ -107,7 +112,7 @@ pub inline fn Query.follow(self, edit so_far: Comparison, beginning: [u8]) -> Bo
 }
 
 // Takes a comparison on to the end of a key, and returns its distance if that's within the limit.
-pub fn Query.finish(self, begun: Comparison, key: [u8]) -> Limit? {
+internal fn Query.finish(self, begun: Comparison, key: [u8]) -> Limit? {
   proved require @has_compared(begun, key)
   claim never panics
   claim terminates

@@ -2,6 +2,7 @@
 import ./frontier { Stop }
 import ./graph { Graph }
 import ./order
+import ./query { Query }
 import ./search { Search }
 import ./tails
 import ./targets { BadState }
@@ -48,8 +49,12 @@ pub type Scan {
 }
   claim 0 <= @next_key <= @walk.count() and @plain_end < max(@walk.count(), 1)
   claim 1 <= @batch_size <= largest_batch
-  claim @plain_end <= 0 or (@low is none and @failure is none and @old_scan is none)
-  claim if @failure is none and @old_scan is none {
+  claim @plain_end <= 0
+    or (@low is none and @failure is none and @old_scan is none and @search is none)
+  claim if @search is some(search) {
+    @old_scan is none and (@failure is not none or search.is_sound())
+  }
+  claim if @failure is none and @old_scan is none and @search is none {
     stop = @walk.stop(@next_key)
     @key == stop.key and if @low is some(low) { low == stop.low } else { not stop.is_loose }
   }
@@ -71,6 +76,7 @@ internal spec fn Scan.may_give(self, key: [u8]) -> Bool {
   opaque
   if @failure is not none { return false }
   if @old_scan is some(scan) { return scan.may_give(key) }
+  if @search is some(search) { return search.may_give(key) }
   not @is_spent() and @is_ahead(key)
 }
 
@@ -78,16 +84,28 @@ internal spec fn Scan.may_give(self, key: [u8]) -> Bool {
 // maps of version 1.
 internal spec fn Scan.owed(self, key: [u8]) -> Int? {
   opaque
+  if @search is some(search) { return search.owed(key) }
   if not @is_old() and @is_ahead(key) { @walk.graph.number_of(key) } else { none }
 }
 
-internal spec fn Scan.is_old(self) -> Bool { @old_scan is not none }
+internal spec fn Scan.is_old(self) -> Bool {
+  @old_scan is not none or (@search is some(search) and search.is_old())
+}
 
 internal spec fn Scan.has_failed(self) -> Bool {
   opaque
   if @failure is not none { return true }
   if @old_scan is some(scan) { return scan.has_failed() }
-  @is_spent() and @walk.failure is not none
+  @search is none and @is_spent() and @walk.failure is not none
+}
+
+// What it's looking for, if it's a search.
+internal spec fn Scan.query(self) -> Query? { @search?.query }
+
+// Whether it has the same query as before, and the true distance of any key that it has just given.
+internal spec fn Scan.has_measured(self, before: Scan, has_key: Bool) -> Bool {
+  @query() == before.query()
+    and (not has_key or not (@query() is some(query) and query.distance_to(@key) != @distance))
 }
 
 // Whether any key that the scan has just given was in its range, and only later ones still are.
@@ -122,6 +140,8 @@ internal fn of_old(take scan: old_scans.Scan, allowance: Allowance) -> Scan {
 }
 
 internal fn of_search(take search: Search, allowance: Allowance) -> Scan {
+  proved require search.is_sound()
+
   Scan { walk: Walk.empty(), allowance, search: Box.of(search) }
 }
 
@@ -190,6 +210,7 @@ pub inline fn Scan.advance(edit self) -> Bool fails BadState {
   claim if succeeds { @has_the_rest_of(old self, result) }
   claim if fails { @has_failed() } else { not (old self).has_failed() }
   claim 0 <= @most_left() == (old self).most_left() - Int(succeeds and result)
+  claim @has_measured(old self, succeeds and result)
 
   if @next_key < @plain_end
       and @allowance.keys > 0
@@ -247,6 +268,7 @@ fn Scan.advance_with_care(edit self) -> Bool fails BadState {
   claim if succeeds { @has_the_rest_of(old self, result) }
   claim if fails { @has_failed() } else { not (old self).has_failed() }
   claim @most_left() == (old self).most_left() - Int(succeeds and result)
+  claim @has_measured(old self, succeeds and result)
 
   if @failure is some(failure) { fail failure }
   if not @find_next() { return false }
@@ -268,6 +290,7 @@ inline fn Scan.find_next(edit self) -> Bool fails BadState {
   claim @has_moved_on_from(old self, succeeds and result)
   claim if succeeds { @has_the_rest_of(old self, result) }
   claim if fails { @has_failed() } else { not (old self).has_failed() }
+  claim @has_measured(old self, succeeds and result)
 
   if edit @old_scan is some(scan) {
     if not scan.advance() { return false }
@@ -291,7 +314,10 @@ inline fn Scan.find_next(edit self) -> Bool fails BadState {
 
   loop {
     decreases (Int(@low is not none), Int(@next_key == @walk.count() and not @walk.has_ended()))
-    invariant @failure is none and @old_scan is none and @walk.wanted() == (old @walk).wanted()
+    invariant @failure is none
+      and @old_scan is none
+      and @search is none
+      and @walk.wanted() == (old @walk).wanted()
     invariant @stop().low == (old self).stop().low
     invariant if (old self).is_spent() { @is_spent() and @walk.failure == old @walk.failure }
 

@@ -16,6 +16,21 @@ BadLimit is Shown {
 // A map of version 1 has every key read and measured.
 type Source = current(Descent) | old_version(old_scans.Scan)
 
+spec fn Source.is_sound(self, query: Query) -> Bool {
+  not (self is :current(descent) and not descent.is_sound(query))
+}
+
+spec fn Source.is_ahead(self, key: [u8]) -> Bool {
+  match self {
+    :current(descent) => descent.is_ahead(key)
+    :old_version(scan) => scan.may_give(key)
+  }
+}
+
+spec fn Source.graph(self) -> Graph? {
+  if self is :current(descent) { descent.graph } else { none }
+}
+
 inline fn Source.step(edit self, query: Query) -> Step fails BadState {
   match edit self {
     :current(descent) => descent.step(query)
@@ -35,17 +50,76 @@ pub type Search {
   allowance: Allowance,
 }
 
+// This holds until it fails.
+pub spec fn Search.is_sound(self) -> Bool { @source.is_sound(@query) }
+
+pub spec fn Search.is_old(self) -> Bool { @source.graph() is none }
+
+// Whether a key is within the limit, and the search hasn't passed it.
+pub spec fn Search.may_give(self, key: [u8]) -> Bool {
+  opaque
+  @source.is_ahead(key) and @query.distance_to(key) is not none
+}
+
+// The number that a lookup finds for a key, if the search has still to give that key. This leaves
+// out maps of version 1.
+pub spec fn Search.owed(self, key: [u8]) -> Int? {
+  opaque
+  if @may_give(key) and @source.graph() is some(graph) { graph.number_of(key) } else { none }
+}
+
 internal fn begin(graph: Graph, take query: Query, allowance: Allowance) -> Search {
+  claim result.is_sound() and not result.is_old() and result.query == old query
+  claim every key: List<u8> {
+    if result.query.distance_to(key) is none {
+      not result.may_give(key) and result.owed(key) is none
+    } else {
+      result.owed(key) == graph.number_of(key)
+    }
+  }
+
   Search { query, source: :current(Descent(graph)), allowance }
 }
 
 internal fn of_old(take scan: old_scans.Scan, take query: Query, allowance: Allowance) -> Search {
+  claim result.is_sound() and result.is_old() and result.query == old query
+
   Search { query, source: :old_version(scan), allowance }
 }
 
 // Moves to the next key that's within the limit, and returns its number and its distance.
-pub fn Search.advance(edit self) -> (u64, Limit)? fails BadState {
+internal fn Search.advance(edit self) -> (u64, Limit)? fails BadState {
+  proved require @is_sound()
+  claim never panics
+  claim terminates
+  claim @query == old @query
+  claim if succeeds { @is_sound() and @is_old() == (old self).is_old() }
+  claim if succeeds and result is some((number, distance)) {
+    (old self).may_give(@key())
+      and @query.distance_to(@key()) == distance
+      and (@is_old() or (old self).owed(@key()) == number)
+  }
+
+  // Only later keys are left, and it skipped none that it owed.
+  claim if succeeds {
+    every key: List<u8> {
+      if result is not none and @key().less(key) {
+        @owed(key) == (old self).owed(key) and (not @may_give(key) or (old self).may_give(key))
+      } else {
+        not @may_give(key)
+          and @owed(key) is none
+          and ((old self).owed(key) is none or (result is not none and key == @key()))
+      }
+    }
+  }
+
   loop {
+    decreases @allowance.keys
+    invariant @query == old @query and @is_sound() and @source.graph() == (old @source).graph()
+    invariant every key: List<u8> {
+      @owed(key) == (old self).owed(key) and (not @may_give(key) or (old self).may_give(key))
+    }
+
     step = @source.step(@query)
     if step is :ended { return none }
     if @allowance.keys == 0 { fail BadState { address: @allowance.address } }

@@ -25,7 +25,7 @@ pub data Tails { bytes: [u8], start: Size }
 // The labels of the key that goes on from a tail. They stop short at a malformed piece.
 pub spec fn Tails.labels(self, tail: u64) -> [u8] { @labels_before(tail, @bytes.size) }
 
-spec fn Tails.labels_before(self, tail: u64, after: Size) -> [u8] {
+pub spec fn Tails.labels_before(self, tail: u64, after: Size) -> [u8] {
   decreases after
 
   if not targets.is_piece(tail) { return short_row(tail) }
@@ -250,8 +250,20 @@ pub fn Tails.spell(self, tail: u64, edit key: List<u8>) fails BadState {
 
 // Appends the labels of one piece, which has to be before the address `after`. Returns the target
 // that comes after them, and the piece's own address.
-pub inline fn Tails.spell_piece(self, piece: u64, after: Size, edit key: List<u8>) -> (u64, Size)
-    fails BadState {
+internal inline fn Tails.spell_piece(
+  self,
+  piece: u64,
+  after: Size,
+  edit key: List<u8>,
+) -> (u64, Size) fails BadState {
+  proved require targets.is_piece(piece)
+  claim never panics
+  claim key.starts_with(old key)
+  claim if succeeds {
+    result.1 < after
+      and key + @labels_before(result.0, result.1) == old key + @labels_before(piece, after)
+  }
+
   if not @has_piece(piece, after) { fail @bad_piece(piece) }
   address = targets.piece_address(piece)
   size = targets.piece_size(piece)

@@ -92,6 +92,8 @@ fn wide_keys() -> WordMap {
 
 // Writes the states that lead to `next` by each of these rows, which rise and are all of one size.
 fn put_old_rows(edit bytes: List<u8>, rows: [[u8]], next: Size) -> Size {
+  max_depth 4  // A character has three bytes.
+
   if rows[0].is_empty() { return next }
   var arrows = List<(u8, Size)>()
   for group in rows.chunks_by(row => row[0]) {
