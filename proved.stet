@@ -1,6 +1,7 @@
 // Rules about several calls, in a caller's terms. They follow from the claims in src/, and fail if
 // one of those is weakened, or if a term that it's stated in loses its meaning.
-import ./wordmap { BadState, Bound, Builder, Scan, Union, WordMap, merge }
+import ./src/distance as distances
+import ./wordmap { BadLimit, BadState, Bound, Builder, Scan, Union, WordMap, merge }
 
 pub fn a_key_keeps_its_number(take builder: Builder, key: [u8], number: u64, other: [u8]) -> Bool
     fails BadState {
@@ -104,4 +105,69 @@ pub fn a_merge_invents_no_key(take a: Builder, take b: Builder, key: [u8]) -> Bo
   (first, second) = (a.finish(), b.finish())
   merged = merge([first.scan(), second.scan()], (_, matches) => matches.last()?.number)
   not merged.has(key) or first.has(key) or second.has(key)
+}
+
+pub fn a_search_gives_only_near_keys(
+  map: WordMap,
+  word: [u8],
+  limit: Int,
+  is_unfinished: Bool,
+) -> List<(List<u8>, Int)> fails BadLimit | BadState {
+  claim never panics
+  claim terminates
+  claim if succeeds {
+    every (key, distance) in result {
+      distance == distances.between(word, key, is_unfinished) and distance <= limit
+    }
+  }
+
+  claim if succeeds and result.size == 2 { result[0].0 < result[1].0 }
+
+  var search = map.search(word, limit, is_unfinished)
+  if not search.advance() { return [] }
+  first = (copy search.key, search.distance)
+  if not search.advance() { return [first] }
+  [first, (search.key, search.distance)]
+}
+
+// The key is the first that's found, unless an earlier one is near too.
+pub fn a_search_finds_what_is_near(
+  take builder: Builder,
+  key: [u8],
+  number: u64,
+  word: [u8],
+  limit: Int,
+  is_unfinished: Bool,
+) -> Bool fails BadLimit | BadState {
+  claim if succeeds and distances.between(word, key, is_unfinished) <= limit { result }
+
+  builder.add(key, number) catch _ { return true }
+  map = builder.finish()
+  var search = map.search(word, limit, is_unfinished)
+  search.advance() and (search.key < key or (search.key == key and search.number == number))
+}
+
+pub fn a_search_invents_no_key(
+  take builder: Builder,
+  word: [u8],
+  limit: Int,
+  is_unfinished: Bool,
+) -> Bool fails BadLimit | BadState {
+  claim if succeeds { result }
+
+  map = builder.finish()
+  var search = map.search(word, limit, is_unfinished)
+  not search.advance() or map.get(search.key) == search.number
+}
+
+pub fn no_search_passes_its_maps_size(
+  map: WordMap,
+  word: [u8],
+  limit: Int,
+  is_unfinished: Bool,
+  steps: Size,
+) -> Bool fails BadLimit {
+  claim if succeeds { result }
+
+  keys_given(map.search(word, limit, is_unfinished), steps) <= map.size
 }

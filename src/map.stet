@@ -236,7 +236,7 @@ pub fn WordMap.search(self, word: [u8], limit: Int, is_unfinished: Bool = false)
   claim never panics
   claim terminates
   claim fails == (limit < 0 or limit > 2)
-  claim if succeeds { result.most_left() == @size }
+  claim if succeeds { result.most_left() == @size and result.work_left() == @size }
   claim if succeeds {
     every key: List<u8> {
       distance = distances.between(word, key, is_unfinished)

@@ -102,6 +102,11 @@ internal spec fn Scan.has_failed(self) -> Bool {
 // What it's looking for, if it's a search.
 internal spec fn Scan.query(self) -> Query? { @search?.query }
 
+// How many more keys a search may work through, whether or not they're near.
+internal spec fn Scan.work_left(self) -> Int {
+  if @search is some(search) { search.keys_left() } else { 0 }
+}
+
 // Whether it has the same query as before, and the true distance of any key that it has just given.
 internal spec fn Scan.has_measured(self, before: Scan, has_key: Bool) -> Bool {
   @query() == before.query()
@@ -228,7 +233,11 @@ pub inline fn Scan.advance(edit self) -> Bool fails BadState {
 }
 
 // Returns a key's distance from the word, if this is a search and that's within its limit.
-internal fn Scan.measure(self, key: [u8]) -> Int? { (try @search).query.measure(key) }
+internal fn Scan.measure(self, key: [u8]) -> Int? {
+  claim result == if @query() is some(query) { query.distance_to(key) } else { none }
+
+  (try @search).query.measure(key)
+}
 
 // Returns the key's first 16 bytes as two big-endian numbers, padded with zeros.
 internal inline fn Scan.first_words(edit self) -> (u64, u64) {

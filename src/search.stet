@@ -53,6 +53,9 @@ pub type Search {
 // This holds until it fails.
 pub spec fn Search.is_sound(self) -> Bool { @source.is_sound(@query) }
 
+// How many more keys it may give or pass over.
+pub spec fn Search.keys_left(self) -> Int { @allowance.keys }
+
 pub spec fn Search.is_old(self) -> Bool { @source.graph() is none }
 
 // Whether a key is within the limit, and the search hasn't passed it.
@@ -70,6 +73,7 @@ pub spec fn Search.owed(self, key: [u8]) -> Int? {
 
 internal fn begin(graph: Graph, take query: Query, allowance: Allowance) -> Search {
   claim result.is_sound() and not result.is_old() and result.query == old query
+  claim result.keys_left() == allowance.keys
   claim every key: List<u8> {
     if result.query.distance_to(key) is none {
       not result.may_give(key) and result.owed(key) is none
@@ -83,6 +87,7 @@ internal fn begin(graph: Graph, take query: Query, allowance: Allowance) -> Sear
 
 internal fn of_old(take scan: old_scans.Scan, take query: Query, allowance: Allowance) -> Search {
   claim result.is_sound() and result.is_old() and result.query == old query
+  claim result.keys_left() == allowance.keys
 
   Search { query, source: :old_version(scan), allowance }
 }
@@ -93,6 +98,10 @@ internal fn Search.advance(edit self) -> (u64, Limit)? fails BadState {
   claim never panics
   claim terminates
   claim @query == old @query
+
+  // Each step is paid for, but for the one at which it ends or fails.
+  claim Source.step.calls.size
+    <= (old self).keys_left() - @keys_left() + Int(fails or result is none)
   claim if succeeds { @is_sound() and @is_old() == (old self).is_old() }
   claim if succeeds and result is some((number, distance)) {
     (old self).may_give(@key())
@@ -115,6 +124,7 @@ internal fn Search.advance(edit self) -> (u64, Limit)? fails BadState {
 
   loop {
     decreases @allowance.keys
+    invariant Source.step.calls.size == (old self).keys_left() - @keys_left()
     invariant @query == old @query and @is_sound() and @source.graph() == (old @source).graph()
     invariant every key: List<u8> {
       @owed(key) == (old self).owed(key) and (not @may_give(key) or (old self).may_give(key))

@@ -165,6 +165,7 @@ internal inline fn Tournament.next(
     }
   }
 
+  claim every found in matches[old matches.size..] { found.source < @size() }
   claim if succeeds and result { are_in_order(matches[old matches.size..], @size()) }
   claim if succeeds and result {
     @has_the_rest_of(old self, text[old text.size..], matches[old matches.size..])
@@ -320,6 +321,7 @@ pub type Union {
   tournament: Tournament,
 }
   claim @matches.is_empty() or @tournament.is_past(@key)
+  claim every found in @matches { found.source < @tournament.size() }
 
 // A scan that has already been advanced goes on from its next key.
 pub fn Union.new(take scans: List<Scan>) -> Union fails BadState {
@@ -358,6 +360,9 @@ pub fn Union.advance(edit self) -> Bool fails BadState {
 // scans do. If their distances differ, it's the least. This too means something only after
 // `advance` has returned true.
 pub fn Union.distance(self) -> Int? {
+  claim never panics
+  claim terminates
+
   // Those searches have moved on, so the key is measured again.
   var least: Int? = none
   for found in @matches {
