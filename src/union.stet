@@ -1,5 +1,6 @@
 // Reads several scans as one, by a tournament between their keys.
 import ./order
+import ./query { Query }
 import ./scan { Scan }
 import ./targets { BadState }
 
@@ -56,6 +57,11 @@ internal spec fn Tournament.owed(self, source: Int, key: [u8]) -> Int? {
   }
 }
 
+// What each scan is looking for, if it's a search.
+internal spec fn queries_of(scans: [Scan]) -> [Query?] { scans.map(scan => scan.query()) }
+
+internal spec fn Tournament.queries(self) -> [Query?] { queries_of(@scans) }
+
 internal spec fn Tournament.is_settled(self) -> Bool {
   every source in 0..@size() {
     every key: List<u8> { @owed(source, key) is none }
@@ -107,7 +113,9 @@ internal spec fn Tournament.has_the_rest_of(
 internal fn Tournament.new(take scans: List<Scan>) -> Tournament fails BadState {
   claim never panics
   claim terminates
-  claim if succeeds { result.owes_all_of(old scans) }
+  claim if succeeds {
+    result.owes_all_of(old scans) and result.queries() == queries_of(old scans)
+  }
 
   count = scans.size
   var winners = List.filled(2 * max(count, 1), ended), players = List.filled(max(count, 1), ended)
@@ -117,6 +125,7 @@ internal fn Tournament.new(take scans: List<Scan>) -> Tournament fails BadState 
       winner.source == sources[place] and winner.source < source and winner.is_in(scans)
     }
 
+    invariant queries_of(scans) == queries_of(old scans)
     invariant every done in 0..source {
       enters_as(scans[done], done, sources[count + done])
         and scans[done].has_the_rest_of((old scans)[done], sources[count + done] == done)
@@ -157,6 +166,7 @@ internal inline fn Tournament.next(
     and @size() == (old self).size()
   claim if fails { @has_failed() } else { not (old self).has_failed() }
   claim if succeeds and not result { identical(self, old self) and @is_settled() }
+  claim @queries() == (old self).queries()
 
   claim if succeeds and result {
     given = text[old text.size..]
@@ -182,6 +192,7 @@ internal inline fn Tournament.next(
   var winner = first
   loop {
     decreases @scans.size - winner.source
+    invariant @queries() == (old self).queries()
     invariant matches == old matches + found
       and (found.is_empty() or are_in_order(found, winner.source))
     invariant if (old self).has_failed() {
@@ -213,7 +224,7 @@ inline fn Tournament.replace_first(edit self) -> Player fails BadState {
   proved require @players.size > 0 and 0 <= @players[0].source < @scans.size
   claim never panics
   claim terminates
-  claim @scans.size == old @scans.size
+  claim @scans.size == old @scans.size and @queries() == (old self).queries()
   claim if fails {
     @has_failed()
   } else {
@@ -328,6 +339,7 @@ pub fn Union.new(take scans: List<Scan>) -> Union fails BadState {
   claim never panics
   claim terminates
   claim if succeeds { result.tournament.owes_all_of(old scans) }
+  claim if succeeds { result.tournament.queries() == queries_of(old scans) }
 
   Union { key: [], matches: [], tournament: Tournament(scans) }
 }
@@ -346,6 +358,7 @@ pub fn Union.advance(edit self) -> Bool fails BadState {
 
   // It's the least key that any scan owed, and its matches are just the scans that owed it.
   claim @tournament.size() == (old @tournament).size()
+  claim @tournament.queries() == (old @tournament).queries()
   claim if succeeds and result { @tournament.has_the_rest_of(old @tournament, @key, @matches) }
   claim if succeeds and not result {
     identical(@tournament, old @tournament) and @tournament.is_settled()
@@ -356,16 +369,34 @@ pub fn Union.advance(edit self) -> Bool fails BadState {
   @tournament.next(edit @key, edit @matches)
 }
 
+// The key's true distance by the query of a match, if that's of a search.
+spec fn Union.distance_in(self, found: Match) -> Int? {
+  if @tournament.queries().get(found.source) is some(some(query)) {
+    query.distance_to(@key)
+  } else {
+    none
+  }
+}
+
+spec fn Union.is_least_among(self, matches: [Match], least: Int?) -> Bool {
+  distance = least else return every found in matches { @distance_in(found) is none }
+  (any found in matches { @distance_in(found) == distance })
+    and every found in matches { (@distance_in(found) else distance) >= distance }
+}
+
 // Returns the key's distance from the word of the searches that have it, or none if only other
 // scans do. If their distances differ, it's the least. This too means something only after
 // `advance` has returned true.
 pub fn Union.distance(self) -> Int? {
   claim never panics
   claim terminates
+  claim @is_least_among(@matches, result)
 
   // Those searches have moved on, so the key is measured again.
   var least: Int? = none
-  for found in @matches {
+  for done, found in @matches {
+    invariant @is_least_among(@matches[..done], least)
+
     distance = @tournament.scans[found.source].measure(@key) else continue
     least = min(distance, least else distance)
   }
