@@ -74,9 +74,6 @@ pub fn split(bytes: [u8]) -> List<Character> {
 
   var all = List<Character>(), at = 0
   while at < bytes.size {
-    invariant 0 <= at <= bytes.size and all.size <= at
-    invariant all.map(character => Int(character)) + all_from(bytes, at) == all_from(bytes, 0)
-
     (character, size) = read(bytes, at)
     all.push(character)
     at += size

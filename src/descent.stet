@@ -95,6 +95,8 @@ internal inline fn Descent.step(edit self, query: Query) -> Step fails BadState 
 
   loop {
     decreases position.origin
+
+    // The path leads to this position, and the step hasn't yet passed a key that's wanted.
     invariant @has_begun and @graph == old @graph and @is_at(query, position)
     invariant every key: List<u8> {
       if @is_open(key) {
@@ -141,14 +143,10 @@ inline fn Descent.arrive(edit self, query: Query, position: Position) -> Step? f
 
   Position { target, origin, sum, .. } = position
   var so_far = position.so_far
-  if not query.follow(edit so_far, @path) {
-    proof turn_back(old self, query, position, @path)
-    return some(:passed)
-  }
+  if not query.follow(edit so_far, @path) { return some(:passed) }
 
   if not targets.is_fork(target) {
     step = follow_tail(@graph, query, target, sum, so_far, edit @path)
-    proof turn_back(old self, query, position, @path)
     proof tail_has_one_key(old self, query, position)
     return step
   }
@@ -156,9 +154,8 @@ inline fn Descent.arrive(edit self, query: Query, position: Position) -> Step? f
   bytes = @graph.bytes
   fork = fork_beyond(bytes, origin, target)
   @path.extend(bytes[fork.address - targets.row_size(target)..fork.address])
-  proof turn_back(old self, query, position, @path)
+  proof lengthen(@graph, query, @branches, old @path, @path)
   proof follow_row(old self, query, position, fork, @path)
-  proof still_compared(query, so_far, old @path, @path)
   if not query.follow(edit so_far, @path) { return some(:passed) }
 
   branch = Branch {
@@ -242,17 +239,12 @@ fn follow_tail(
   while targets.is_piece(target) {
     decreases after
     invariant path + pieces.labels_before(target, after) == whole and path.starts_with(old path)
-    invariant query.has_compared(so_far, path)
 
-    spec before = path
     (target, after) = pieces.spell_piece(target, after, edit path)
-    proof still_compared(query, so_far, before, path)
     if not query.follow(edit so_far, path) { return :passed }
   }
 
-  spec stem = path
   tails.spell_short(target, edit path)
-  proof still_compared(query, so_far, stem, path)
   judged(number, query.finish(so_far, path))
 }
 

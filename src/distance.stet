@@ -40,26 +40,6 @@ pub spec fn is_lost(word: [Int], key: [Int], j: Int, limit: Int) -> Bool {
   every i in 0..j + limit + 1 { edits(word, i, key, j) > limit }
 }
 
-proof fn is_beyond(word: [Int], i: Int, key: [Int], j: Int, limit: Int) {
-  require is_lost(word, key, j, limit), i >= 0
-  claim edits(word, i, key, j) > limit
-}
-
-proof fn cell_is_lost(word: [Int], i: Int, key: [Int], j: Int, limit: Int) {
-  require is_lost(word, key, j, limit), j >= 0, i >= 0
-  claim edits(word, i, key, j + 1) > limit
-  decreases i
-
-  if i > 0 {
-    cell_is_lost(word, i - 1, key, j, limit)
-    is_beyond(word, i - 1, key, j, limit)
-    is_beyond(word, i, key, j, limit)
-    prove i < 2 or j < 1 or edits(word, i - 1, key, j) <= edits(word, i - 2, key, j - 1) + 1
-  } else {
-    is_beyond(word, 0, key, j, limit)
-  }
-}
-
 // More of the key can't bring a word that's lost back within the limit.
 pub proof fn stays_lost(
   word: [Int],
@@ -75,13 +55,5 @@ pub proof fn stays_lost(
     == min(up_to(word, key, j, is_unfinished), limit + 1)
   decreases end - j
 
-  if j < end {
-    stays_lost(word, key, j, end - 1, limit, is_unfinished)
-    prove every i in 0..end + limit + 1 { edits(word, i, key, end) > limit } by {
-      cell_is_lost(word, i, key, end - 1, limit)
-    }
-
-    is_beyond(word, word.size, key, end, limit)
-    is_beyond(word, word.size, key, j, limit)
-  }
+  if j < end { stays_lost(word, key, j, end - 1, limit, is_unfinished) }
 }

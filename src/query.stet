@@ -103,7 +103,6 @@ internal inline fn Query.follow(self, edit so_far: Comparison, beginning: [u8]) 
       and so_far.least <= @limit
       and not characters.may_go_on(beginning, so_far.size) {
     decreases beginning.size - so_far.size
-    invariant @has_compared(so_far, beginning)
 
     @add_row(edit so_far, beginning)
   }
@@ -121,7 +120,6 @@ internal fn Query.finish(self, begun: Comparison, key: [u8]) -> Limit? {
   var so_far = begun
   while so_far.size < key.size and so_far.least <= @limit {
     decreases key.size - so_far.size
-    invariant so_far.count <= so_far.size <= key.size and @is_right(so_far, key)
 
     @add_row(edit so_far, key)
   }
@@ -157,9 +155,6 @@ inline fn Query.add_row(self, edit so_far: Comparison, beginning: [u8]) {
   count = so_far.count + 1
   var row: Row = [far; width], least = far
   for cell in 0..width {
-    invariant every done in 0..cell { row[done] == @next_cell(so_far, character, row, done) }
-    invariant every done in 0..cell { least <= row[done] }
-
     row[cell] = @next_cell(so_far, character, row, cell)
     least = min(least, row[cell])
   }

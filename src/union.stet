@@ -394,9 +394,7 @@ pub fn Union.distance(self) -> Int? {
 
   // Those searches have moved on, so the key is measured again.
   var least: Int? = none
-  for done, found in @matches {
-    invariant @is_least_among(@matches[..done], least)
-
+  for found in @matches {
     distance = @tournament.scans[found.source].measure(@key) else continue
     least = min(distance, least else distance)
   }

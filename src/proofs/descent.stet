@@ -82,6 +82,7 @@ spec fn Descent.is_open(self, key: [u8]) -> Bool {
   key.starts_with(@path) or is_pending(@graph.bytes, @branches, key)
 }
 
+// However much further the path goes, the branches are still what comes after it.
 proof fn lengthen(graph: Graph, query: Query, branches: [Branch], path: [u8], longer: [u8]) {
   require is_stack(graph, query, branches, path),
     are_beyond(graph.bytes, branches, path),
@@ -92,18 +93,6 @@ proof fn lengthen(graph: Graph, query: Query, branches: [Branch], path: [u8], lo
   } by {
     order.beyond_all(key, path, longer)
   }
-}
-
-// However much further the path goes, the branches are still what comes after it.
-proof fn turn_back(descent: Descent, query: Query, position: Position, longer: [u8]) {
-  require descent.is_at(query, position), longer.starts_with(descent.path)
-  claim is_stack(descent.graph, query, descent.branches, longer)
-    and are_beyond(descent.graph.bytes, descent.branches, longer)
-  claim every key: List<u8> {
-    if is_pending(descent.graph.bytes, descent.branches, key) { longer.less(key) }
-  }
-
-  lengthen(descent.graph, query, descent.branches, descent.path, longer)
 }
 
 proof fn tail_has_one_key(descent: Descent, query: Query, position: Position) {
@@ -132,21 +121,6 @@ proof fn follow_row(descent: Descent, query: Query, position: Position, fork: Fo
   claim fork.is_inside(graph.bytes) and leads_to_fork(graph, path, fork, position.sum)
   claim every key: List<u8> {
     if key.starts_with(descent.path) and graph.number_of(key) is not none { key.starts_with(path) }
-  }
-
-  prove every key: List<u8> {
-    if key.starts_with(descent.path) {
-      graph.number_of(key)
-        == if key.starts_with(path) {
-          graph.number_at(fork, position.sum, key[path.size..])
-        } else {
-          none
-        }
-    }
-  }
-
-  prove every key: List<u8> {
-    if key.starts_with(path) { key.starts_with(descent.path) }
   }
 }
 
@@ -224,20 +198,13 @@ proof fn go_on(
   }
 
   still_compared(query, before.so_far, path, now.path)
-  lengthen(graph, query, under, path, now.path)
   prove forks.is_arrow_for(fork.labels(bytes), next, label)
   prove after.place.last_label(bytes) == label
   prove (under + [before])[..under.size] == under and (under + [after])[..under.size] == under
-  prove every key: List<u8> {
-    key.starts_with(now.path)
-      == (key.starts_with(path) and key.size > path.size and key[path.size] == label)
-  }
 
   prove leads_to_target(graph, now.path, position)
   prove every key: List<u8> {
     if after.place.covers(bytes, key) { is_beyond(key, now.path) }
-  } by {
-    order.beyond_label(key, path, label)
   }
 
   // No arrow has a label between this one and the last, or after the fork's last.

@@ -40,15 +40,6 @@ proof fn cell_follows(
   decreases cell
 
   if cell > 0 { cell_follows(query, so_far, character, row, key, cell - 1) }
-  spec count = so_far.count
-  spec size = count + 1 + cell - most_edits
-  prove row[cell] == query.next_cell(so_far, character, row, cell)
-  prove so_far.row[cell] == query.true_cell(key, count, cell)
-  prove cell + 1 == width or so_far.row[cell + 1] == query.true_cell(key, count, cell + 1)
-  prove so_far.earlier_row[cell] == query.true_cell(key, count - 1, cell)
-  prove row[cell] == query.true_cell(key, count + 1, cell) by {
-    unfold distances.edits(query.letters(), size, key, count + 1) 1
-  }
 }
 
 proof fn row_follows(query: Query, before: Comparison, after: Comparison, key: [u8]) {
@@ -68,13 +59,9 @@ proof fn row_follows(query: Query, before: Comparison, after: Comparison, key: [
   claim query.is_right(after, key)
 
   spec all = all_from(key, 0)
-  prove all[before.count..] == [Int(after.last)] + all_from(key, after.size)
-  prove all.get(before.count) == Int(after.last) and all[after.count..] == all_from(key, after.size)
   prove every cell in 0..width { after.row[cell] == query.true_cell(all, after.count, cell) } by {
     cell_follows(query, before, after.last, after.row, all, cell)
   }
-
-  prove whole == min(distances.edits(query.letters(), query.word.size, all, after.count), far)
 }
 
 // A comparison has a key's distance once it has all the key, or once its row is beyond the limit.
@@ -86,13 +73,6 @@ proof fn is_final(query: Query, so_far: Comparison, key: [u8]) {
 
   spec all = all_from(key, 0)
   if so_far.least > query.limit {
-    prove every i in 0..so_far.count + query.limit + 1 {
-      distances.edits(query.letters(), i, all, so_far.count) > query.limit
-    } by {
-      spec cell = i - so_far.count + most_edits
-      prove cell < 0 or so_far.row[cell] == query.true_cell(all, so_far.count, cell)
-    }
-
     distances.stays_lost(
       query.letters(),
       all,
