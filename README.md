@@ -39,11 +39,13 @@ fn main() {
 | `WordMap.open(bytes)` | Takes saved bytes and tests their checksum. It fails with `:not_a_map`, `:unknown_version` or `:damaged`. |
 | `map.get(key)`, `map.has(key)` | Looks a key up. |
 | `map.scan()`, `map.starting_with(prefix)`, `map.range(low, high)` | Returns a scan. A bound is `:including(key)`, `:excluding(key)` or `:unbounded`. |
+| `map.search(word, limit, is_unfinished)` | Returns a scan of the keys that are spelled nearly like a word, with each one's `distance`. It fails with `BadLimit` unless the limit is 0, 1 or 2. `is_unfinished` can be left out. |
 | `scan.advance()` | Moves to the next `scan.key` and `scan.number`. It's faster than `for`, which copies each key. |
 | `Union(scans)` | Reads several scans as one, with `advance()`, `key` and `matches`. Each match has a scan's position in the list, as `source`, and its `number`. |
+| `union.distance()` | Returns the key's distance in the searches that have it, or none if only other scans do. If those differ, it's the least. |
 | `merge(scans, choose, secret)` | Builds a new map from a union. `choose(key, matches)` returns the key's number, or none to leave it out. The secret can be left out. |
 
-Bytes that were forged to have a good checksum can make a lookup, a scan or a merge fail with `BadState`. No scan gives more keys than its map's `size`: if there's another in its range, the scan fails, and so does a union or a merge that reads it. So look at `size` before you scan or merge a map that you don't trust, since a few hundred bytes can honestly hold more keys than could ever be listed. That doesn't bound how long the keys are, and a forged megabyte can hold a key of 50 MB. `choose` can stop a merge by failing.
+Bytes that were forged to have a good checksum can make a lookup, a scan, a search or a merge fail with `BadState`. No scan gives more keys than its map's `size`: if there's another in its range, the scan fails, and so does a union or a merge that reads it. A search also counts the keys that it passes over, and fails once it has come to more than `size`, even if none was near. So look at `size` before you scan, search or merge a map that you don't trust, since a few hundred bytes can honestly hold more keys than could ever be listed. That doesn't bound how long the keys are, and a forged megabyte can hold a key of 50 MB. `choose` can stop a merge by failing.
 
 Give a secret to every builder and merge whose keys or numbers a stranger could choose. Draw it at random, and don't show it to anyone. It changes no byte of the map and isn't needed to read it, so there's no need to keep it. `Random` can't be used inside a parallel loop, so draw it before the loop.
 
@@ -52,6 +54,30 @@ Without a secret, or with one that can be guessed, someone who chooses many of y
 demo/main.stet is a longer example. The format is described at the top of src/map.stet, and of the files that it names.
 
 Maps are written in version 2 of the format. Those that were saved in version 1 still open, but are slower to read. To bring one up to date, merge its scan alone. That makes it larger: by 4% for the benchmark's terms, and by about a quarter for words and URLs from real text.
+
+## Searching
+```stet
+import local/wordmap { Builder }
+
+fn main() {
+  var builder = Builder()
+  for index, key in ["recede", "receive", "received", "relieve"] { builder.add(key, u64(index)) }
+  map = builder.finish()
+
+  // This prints receive and relieve, which are each one edit away.
+  var search = map.search("recieve", 1)
+  while search.advance() {
+    Console.print("{search.key.utf8_lossy()} {search.number} ({search.distance})")
+  }
+
+  // While the word is still being typed, this finds received as well.
+  for entry in map.search("reciev", 1, is_unfinished: true) { Console.print(entry.key.utf8_lossy()) }
+}
+```
+
+A key's distance is the fewest edits that turn the word into it. An edit inserts, deletes or replaces a character, or swaps two neighbors. A swapped pair isn't edited again, so "ca" is 3 from "abc". A well-formed UTF-8 sequence is one character, and so is each other byte. Case and accents matter, and nothing is normalized. If the word is unfinished, the distance is the least to any beginning of the key.
+
+A search is a scan, so its keys come in byte order, you can stop early, and a union or a merge takes it beside any other scans. Read it with `advance` to see distances, since `for` gives just keys and numbers.
 
 ## Size and speed
 These are from bench/main.stet, as the best of four runs on a 2.1 GHz Xeon with four cores. Its 10 million terms take 222 MB as plain text. They're words, pairs of words, URLs and hex ids, and their numbers rise as file offsets do. The map takes 155 MB, or 15.5 bytes for a term and its number.
@@ -65,9 +91,18 @@ These are from bench/main.stet, as the best of four runs on a 2.1 GHz Xeon with 
 | Scan the whole map | 0.44 s | 44 ns |
 | Merge 8 overlapping maps | 1.04 s | 104 ns |
 
+The searches are for 1,000 of those terms that are words of 5 to 12 letters, each with one letter changed and treated as finished. They're the best of six runs on a busier day, when a whole scan took 0.56 s.
+
+| Search | For each | Share of a whole scan |
+|-|-:|-:|
+| Limit 1 | 90 µs | 1/6,000 |
+| Limit 2 | 2.0 ms | 1/270 |
+
+A search tries each character that can follow a beginning which is still near, so it's slower where keys are more varied. If the benchmark's words are random letters, those times are 0.3 ms and 8 ms. A search of a map of version 1 reads and measures every key.
+
 A build or a merge uses several cores, and takes about twice as long on one. `choose` always runs on the caller's thread.
 
-A builder holds the map so far and an index of its states, and that build peaks at 234 MB. A scan reads up to 256 keys ahead. A merge holds a builder, its scans and two runs of up to 8,192 keys.
+A builder holds the map so far and an index of its states, and that build peaks at 234 MB. A scan reads up to 256 keys ahead. A search holds its word, at four bytes a character, and the forks on one key's path. A merge holds a builder, its scans and two runs of up to 8,192 keys.
 
 ## What's proved
 These hold for every input, unless memory runs out. proved.stet has the main ones as short programs.
@@ -79,28 +114,34 @@ These hold for every input, unless memory runs out. proved.stet has the main one
 - `add` and `finish` never loop forever, and never panic, except that `add` would after 2^56 keys.
 
 **Reading any bytes,** of either version, even if they're forged
-- `open`, `get`, `range`, `starting_with`, `Union(scans)`, and a scan's or a union's `advance` never panic or loop forever.
+- `open`, `get`, `range`, `starting_with`, `search`, `Union(scans)`, a union's `distance`, and a scan's, a search's or a union's `advance` never panic or loop forever.
 - A scan's keys rise, and stay inside its bounds or start with its prefix. It gives no key once it has ended, and goes on failing once it has failed.
-- A scan gives no more keys than its map's `size`, whether it's of the whole map, a range or a prefix.
+- A scan gives no more keys than its map's `size`, whether it's of the whole map, a range, a prefix or a search.
+- `search` refuses a limit exactly when it isn't 0, 1 or 2.
+- A search's keys rise. Each is within the limit, and comes with its true distance, which src/distance.stet defines by the usual recurrence. It gives no key once it has ended, and goes on failing once it has failed.
+- A search follows at most `size` paths before the one at which it ends or fails. Each leads to a key, or to a beginning that's too far from the word.
+- A union's `distance` is the least true distance among the key's matches that are searches, and none if there are no such matches.
 - A union's keys rise, so a merge's builder refuses none of them. Each has at least one match, and those are in the order of the scans. A union that has failed goes on failing.
 
 **Reading maps of version 2,** as long as no call fails with `BadState`
 - `get` returns the sum along the key's path, or none if there's no such path. So a key gives back the number that it went in with, and other keys give nothing.
 - A scan gives every key in its range that has a path, with that same number, and no other key.
-- A union gives every key that its scans had left and no other. Its matches are just the scans that had the key, with their numbers.
+- A search gives every key within its limit that has a path, with that same number, and no other key.
+- A union gives every key that its scans or searches had left and no other. Its matches are just the scans that had the key, with their numbers.
 - A merge puts each of those keys and its matches to `choose`. The new map has just the keys that were kept, with the numbers that were chosen. Those claims are about a record which the proof keeps beside the call of `choose`, in src/merge.stet.
 - Whatever `choose` returns, a merged map has no key that wasn't in one of the scans, and `open` accepts its bytes.
 
 ## What's only tested
 - No two stored states behave alike. A second reader, which shares no code with the package, compares the stored states with the fewest that the keys need, on generated maps and on every map of some short keys. It also looks for two alike in maps of long keys, of repeated groups of keys, and of 13,000 of the benchmark's terms. test/millions.stet checks that a second copy of a million endings adds no state.
-- Reading a map that was built or merged never fails with `BadState`, over its size or anything else. The proofs would allow that, though not a wrong answer.
+- Reading or searching a map that was built or merged never fails with `BadState`, over its size or anything else. The proofs would allow that, though not a wrong answer.
 - If only a map's size was forged, a scan gives that many keys before it fails, and ends as usual if its range has no more.
-- A map of version 1 gives the right numbers, and its scans, unions and merges lose no key and invent none. They're compared with plain lists. The plain builder of version 1 is kept for that, in src/version1.
+- A map of version 1 gives the right numbers, and its scans, searches, unions and merges lose no key and invent none. They're compared with plain lists. The plain builder of version 1 is kept for that, in src/version1.
 - The bytes are laid out as the format's description says. The proofs only show that the writer and the readers agree.
 - The same keys and numbers give the same bytes, whether they were built or merged, with any secret or none, and on one core or several.
 - Similar forks and tails get different hashes, so regular keys and numbers don't slow a build. Nothing is proved about how long a call takes.
 - Keys and numbers that were chosen without knowing the secret don't slow a build or a merge. For each kind of state, the tests pick those that crowd a table under one secret, and check that another spreads them. test/chosen_keys.stet times such builds and merges. src/hashes.stet says why other choices should do no better. Its hash isn't a cryptographic one, so draw a new secret for each job if strangers can time your builds.
 - `open` refuses a map that's cut short or has a changed bit.
-- A scan or a union that has ended goes on returning false, and doesn't fail.
+- A search of version 2 passes over all the keys with a far beginning at once, and reads a long tail only while it may be near. test/large_searches.stet times a word of a million characters, and four million keys whose size is forged, in both versions.
+- A scan, a search or a union that has ended goes on returning false, and doesn't fail.
 
 `merge` as a whole isn't proved to end, or never to panic. Reading its keys and building its map are proved not to panic, and the loop between them keeps run-time checks on its indexes.
