@@ -45,7 +45,7 @@ fn main() {
 | `union.distance()` | Returns the key's distance in the searches that have it, or none if only other scans do. If those differ, it's the least. |
 | `merge(scans, choose, secret)` | Builds a new map from a union. `choose(key, matches)` returns the key's number, or none to leave it out. The secret can be left out. |
 
-Bytes that were forged to have a good checksum can make a lookup, a scan, a search or a merge fail with `BadState`. No scan gives more keys than its map's `size`: if there's another in its range, the scan fails, and so does a union or a merge that reads it. A search also counts the keys that it passes over, and fails once it has come to more than `size`, even if none was near. So look at `size` before you scan, search or merge a map that you don't trust, since a few hundred bytes can honestly hold more keys than could ever be listed. That doesn't bound how long the keys are, and a forged megabyte can hold a key of 50 MB. `choose` can stop a merge by failing.
+Bytes that were forged to have a good checksum can make a lookup, a scan, a search or a merge fail with `BadState`. No scan gives more keys than its map's `size`: if there's another in its range, the scan fails, and so does a union or a merge that reads it. A search also counts a key for each path that it passes over, so it can fail that way even if no key is near. So look at `size` before you scan, search or merge a map that you don't trust, since a few hundred bytes can honestly hold more keys than could ever be listed. That doesn't bound how long the keys are, and a forged megabyte can hold a key of 50 MB. `choose` can stop a merge by failing.
 
 Give a secret to every builder and merge whose keys or numbers a stranger could choose. Draw it at random, and don't show it to anyone. It changes no byte of the map and isn't needed to read it, so there's no need to keep it. `Random` can't be used inside a parallel loop, so draw it before the loop.
 

@@ -229,7 +229,8 @@ fn WordMap.between(self, low: [u8], take end: List<u8>?) -> Scan fails BadState 
 // edit inserts, deletes or replaces a character, or swaps two neighbors. If the word is unfinished,
 // it's the least distance to any beginning of the key.
 //
-// The scan fails once it has given or passed over more keys than the map's `size`.
+// Each path that it passes over counts as a key against the map's `size`, as does each that it
+// gives.
 pub fn WordMap.search(self, word: [u8], limit: Int, is_unfinished: Bool = false) -> Scan
     fails BadLimit {
   from self
