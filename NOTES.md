@@ -1,26 +1,32 @@
 # Notes
 
 ## Open questions
-There are none.
+- Should a skip to a key that a scan has already passed take it back there? The ticket says that the
+  next step "gives the first key at or after that one", but going back would break rule 3, by giving
+  keys twice, out of order or outside the range. So such a skip does nothing. That goes for a key
+  before the range, or before an earlier skip's, too.
 
 ## Rules that must always hold
 1. A key gives back exactly the number that it went in with, and a key that never went in gives
    nothing.
 2. No two stored states behave alike, however large the map is.
-3. A scan gives every key in its range and no other, in byte order, once each.
+3. A scan gives every key in its range that it doesn't skip, and no other, in byte order, once each.
 4. A key that arrives out of order is refused, and the map is as if it had never been offered.
 5. A merge loses no key and invents none, unless its caller leaves one out.
-6. Damaged bytes are refused, and no bytes at all can crash or hang a lookup or a step of a scan.
+6. Damaged bytes are refused, and no bytes at all can crash or hang a lookup, a skip or a step of
+   a scan.
 7. Someone who doesn't know a build's or a merge's secret can't slow it by their choice of keys or
    numbers.
 8. The same keys and numbers give the same bytes, with any secret or none, whether they were built
    or merged, and on any number of cores.
 9. No scan of any bytes gives more keys than its map's `size`, and a map that was built or merged
    never fails for that reason.
-10. A search gives every key within its limit and no other, once each, in byte order, with its own
-    number and its true distance.
+10. A search gives every key within its limit that it doesn't skip, and no other, once each, in byte
+    order, with its own number and its true distance.
 11. No bytes can crash a search, or make it work through far more keys than the map's `size`. A map
     that was built or merged never fails one.
+12. A skip loses none of the keys that a scan or a search still had to give at or after the key that
+    was named, and each comes with its own number.
 
 ## Other rules
 - A key is any bytes, of any length, including none. A number is any u64, and numbers needn't rise
@@ -32,13 +38,19 @@ There are none.
 - Giving no secret is the same as giving 0.
 - A range whose bounds cross is empty, and isn't a failure.
 - A scan, a search or a union that has ended stays ended, and one that has failed goes on failing.
+  A skip changes neither. It fails if its scan has, and a skip that fails leaves its scan failed.
+- A skip leaves a scan's `key`, `number` and `distance` as they were.
+- A skip and the step after it take about as long as starting a range there and taking one step, in
+  both versions. In a search they may take as long as reading the keys that are skipped.
+- Skipped keys count against a map's `size` only in a search, and a skip never restarts the count.
+- Only a search reads the keys that it skips, so another scan may skip a forged state and not fail.
 - A range or a prefix counts only the keys that it gives against its map's `size`. When a scan fails
   over that, the `BadState` has the address of the stored size.
 - A map whose stored size is 0 is empty, whatever its states are. Any other size has no bearing on
   lookups.
 - A union reads a key ahead in each scan, so it may fail before it has given the last good key.
-- A union or a merge reads each scan or search from its next key, so keys that were already read are
-  left out.
+- A union or a merge reads each scan or search from its next key, so keys that were already read or
+  skipped are left out.
 - If a forged map of version 2 has a label that's out of order, a lookup finds nothing beyond it,
   and a scan or a search fails when it comes to it.
 - A search's limit is 0, 1 or 2. Any other is refused, even on an empty map.
