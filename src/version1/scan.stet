@@ -17,6 +17,7 @@ pub type Scan {
   pub readonly key: List<u8> = [],
   pub readonly number: u64 = 0,
   bytes: [u8],
+  root: Position,
   // Where `key` leads, until the walk has gone on from there.
   start: Position?,
   branches: List<Branch> = [],
@@ -24,6 +25,7 @@ pub type Scan {
   end: List<u8>? = none,
   failure: BadState? = none,
 }
+  claim @root.address <= @bytes.size
   claim if @start is some(position) { position.address <= @bytes.size }
   claim every branch in @branches {
     branch.state.address <= @bytes.size and branch.next < branch.state.count
@@ -61,7 +63,7 @@ pub spec fn Scan.has_failed(self) -> Bool { @failure is not none }
 pub fn begin(bytes: [u8], root: Position) -> Scan {
   require root.address <= bytes.size
 
-  Scan { bytes, start: root }
+  Scan { bytes, root, start: root }
 }
 
 // Scans the keys from `low` on, and stops before `end`.
@@ -77,9 +79,39 @@ pub fn begin_range(bytes: [u8], root: Position, low: [u8], take end: List<u8>?) 
     }
   }
 
-  var scan = Scan { bytes, start: root, end }
+  var scan = Scan { bytes, root, start: root, end }
   scan.seek(low)
   scan
+}
+
+// Leaves out the keys before `low`, by starting again from the root. It never goes back.
+pub fn Scan.skip_to(edit self, low: [u8]) fails BadState {
+  if @failure is some(failure) { fail failure }
+  if not @is_yet_to_pass(low) { return }
+
+  @key.clear()
+  @branches.clear()
+  @start = @root
+  @seek(low) catch failure {
+    @failure = failure
+    fail failure
+  }
+}
+
+// Whether a key is at or after the path that the scan takes next. If that's by a label which
+// doesn't rise, there's no such key, and the next step is left to fail.
+fn Scan.is_yet_to_pass(self, key: [u8]) -> Bool {
+  if @start is not none { return not key.less(@key) }
+  Branch { state, next, depth, .. } = @branches.last() else return false
+  labels = state.labels(@bytes)
+  if next > 0 and labels[next] <= labels[next - 1] { return false }
+
+  path = @key[..depth]
+  if key.starts_with(path) {
+    depth < key.size and labels[next] <= key[depth]
+  } else {
+    path.less(key)
+  }
 }
 
 // Makes a new scan skip the keys before `low`. It follows `low` as far as the map has it, and keeps
