@@ -48,6 +48,8 @@ pub type Search {
   // Each step gives or passes over a key that no other step does. So this limits the work, even if
   // nothing is near, and a map whose size is true never uses it up.
   allowance: Allowance,
+  // The keys before this have been skipped. They're still read, but not given.
+  low: List<u8> = [],
 }
 
 // This holds until it fails.
@@ -61,7 +63,7 @@ pub spec fn Search.is_old(self) -> Bool { @source.graph() is none }
 // Whether a key is within the limit, and the search hasn't passed it.
 pub spec fn Search.may_give(self, key: [u8]) -> Bool {
   opaque
-  @source.is_ahead(key) and @query.distance_to(key) is not none
+  @source.is_ahead(key) and not key.less(@low) and @query.distance_to(key) is not none
 }
 
 // The number that a lookup finds for a key, if the search has still to give that key. This leaves
@@ -134,8 +136,13 @@ internal fn Search.advance(edit self) -> (u64, Limit)? fails BadState {
     if step is :ended { return none }
     if @allowance.keys == 0 { fail BadState { address: @allowance.address } }
     @allowance.keys -= 1
-    if step is :near(number, distance) { return (number, distance) }
+    if step is :near(number, distance) and not @key().less(@low) { return (number, distance) }
   }
+}
+
+// Leaves out the keys before `low`.
+internal fn Search.skip_to(edit self, low: [u8]) {
+  if @low.less(low) { @low = copy low }
 }
 
 // This means something only after `advance` has found a key.
