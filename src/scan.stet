@@ -56,7 +56,8 @@ pub type Scan {
   }
   claim if @failure is none and @old_scan is none and @search is none {
     stop = @walk.stop(@next_key)
-    @key == stop.key and if @low is some(low) { low == stop.low } else { not stop.is_loose }
+    @key.starts_with(stop.key)
+      and if @low is some(low) { low == stop.low } else { not stop.is_loose }
   }
 
 // The most keys that it can still give, whatever its map's bytes are.
@@ -230,6 +231,33 @@ pub inline fn Scan.advance(edit self) -> Bool fails BadState {
   }
 
   @advance_with_care()
+}
+
+// Leaves out the keys before this one, which needn't be in the map. The next step gives the first
+// of those that are left. A scan never goes back, so a key that it has already passed does nothing.
+//
+// It costs about as much as starting a range, but a search still reads the keys that it skips. It
+// fails if the scan has failed, and if it fails, so does each later step.
+pub fn Scan.skip_to(edit self, key: [u8]) fails BadState {
+  if @failure is some(failure) { fail failure }
+  if edit @old_scan is some(scan) { return scan.skip_to(key) }
+  if edit @search is some(search) { return search.skip_to(key) }
+  if @next_key == @walk.count() and @walk.has_ended() {
+    if @walk.failure is some(failure) { fail failure }
+    return
+  }
+
+  reached = if @walk.count() == 0 { @walk.low() } else { @key[..] }
+  if not reached.less(key) { return }
+
+  // Another skip may follow after a single step, so the batches start small again.
+  (@next_key, @plain_end, @batch_size) = (0, 0, first_open_batch)
+  @walk.restart(key, @batch_size) catch failure {
+    @failure = failure
+    fail failure
+  }
+
+  @low = if @walk.starts_at_tail() { some(copy key) } else { none }
 }
 
 // Returns a key's distance from the word, if this is a search and that's within its limit.

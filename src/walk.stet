@@ -67,7 +67,10 @@ pub type Walk {
   // Where the walk begins, until it has gone on from there, and whether that's on the end's path.
   start: (Position, Bool)?,
   end: End = End { key: [], depth: off_the_end },
+  // Until the first batch is listed, this much of the text is the low bound.
+  low_size: Size = 0,
 }
+  claim @low_size <= @text.size
   claim @progress.fits(@keys, @text.size)
   claim are_usable(@graph.bytes, @end, @branches, @progress.deepest)
   claim if @start is some((position, is_on_end)) {
@@ -121,6 +124,9 @@ inline fn root_of(graph: Graph) -> Position {
 pub inline fn Walk.count(self) -> Int { @progress.keys }
 
 pub inline fn Walk.has_ended(self) -> Bool { @start is none and @progress.deepest == 0 }
+
+// The key that it was to begin from. This means something only until it has listed a batch.
+pub inline fn Walk.low(self) -> [u8] { @text[..@low_size] }
 
 // The walk doesn't compare tails with its end, so its very last key may be one that's past it. No
 // range ends before the empty key, so that stands for no end.
@@ -269,7 +275,13 @@ pub simd fn Walk.between(graph: Graph, low: [u8], take high: List<u8>?, first_ba
   prove if is_passed and visits.last() is some(visit) { visit.path == low[..progress.end] }
   prove progress.spells(text, low[..progress.end])
   prove progress.goes_on_from(start, wanted, text)
-  Walk { graph, text, branches, progress, start, end }
+  Walk { graph, text, branches, progress, start, end, low_size: low.size }
+}
+
+// Drops the batch, and begins again from `low` with the same end.
+pub fn Walk.restart(edit self, low: [u8], first_batch: Size) fails BadState {
+  high = if @end.key.is_empty() { none } else { some(copy @end.key) }
+  self = Walk.between(@graph, low, high, first_batch)
 }
 
 // Returns how many arrows of a fork on the end's path don't go past it.
