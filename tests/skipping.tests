@@ -1,7 +1,11 @@
 // Scans and searches that skip to a key, in both versions.
 import codec
+import random
 import wordmap { Scan, Union, WordMap, merge }
-import ./samples { built, built_either, found, scanned, text_hits, text_pairs }
+import ./samples {
+  Hit, Number, Pair, Word, built, built_either, either_long_pairs, found, plain_hits, random_pairs,
+  scanned, spelled, text_hits, text_pairs, word_pairs,
+}
 
 fn animals() -> WordMap {
   built_either(text_pairs([("ant", 1), ("bee", 2), ("cat", 3), ("cow", 4), ("dog", 5), ("eel", 6)]))
@@ -104,4 +108,111 @@ test "a scan that has ended stays ended" {
   while scan.advance() {}
   scan.skip_to(each("", "cat", "cows", "eel", "z"))
   expect not scan.advance()
+}
+
+type Move = step | skip(List<u8>)
+
+// The plain version of a skip takes the earlier keys out of a list of those that are left.
+fn expect_plain_moves(take scan: Scan, take left: List<Hit>, moves: [Move]) {
+  for move in moves {
+    match move {
+      :step => {
+        expect scan.advance() == not left.is_empty()
+        if not left.is_empty() {
+          expect (scan.key, scan.number, scan.distance) == left.remove(0)
+        }
+      }
+
+      :skip(key) => {
+        last = (copy scan.key, scan.number, scan.distance)
+        scan.skip_to(key)
+        expect (scan.key, scan.number, scan.distance) == last
+        left.retain(hit => key <= hit.0)
+      }
+    }
+  }
+
+  expect found(scan) == left
+}
+
+fn expect_plain_scans(map: WordMap, pairs: [Pair], low: [u8], high: [u8], moves: [Move]) {
+  all = pairs.map(((key, number)) => (key, number, 0))
+  prefix = low.first_items(1)
+  expect_plain_moves(map.scan(), all, moves)
+  expect_plain_moves(map.range(:excluding(low)), all.filter(hit => low < hit.0), moves)
+  expect_plain_moves(
+    map.range(:including(low), :excluding(high)),
+    all.filter(hit => low <= hit.0 < high),
+    moves,
+  )
+  expect_plain_moves(map.starting_with(prefix), all.filter(hit => hit.0.starts_with(prefix)), moves)
+}
+
+test "any steps and skips agree with the plain list" (
+  words: List<(Word, Number)>,
+  a: Word,
+  b: Word,
+  skips: List<Word?>,
+) {
+  pairs = word_pairs(words)
+  map = built_either(pairs)
+  moves: List<Move> =
+    skips.map(skip => if skip is some(word) { :skip(spelled(word)) } else { :step })
+  expect_plain_scans(map, pairs, spelled(a), spelled(b), moves)
+
+  (word, limit, is_unfinished) = (spelled(a), each(0..=2), each(false, true))
+  hits = plain_hits(pairs, word, limit, is_unfinished)
+  expect_plain_moves(map.search(word, limit, is_unfinished), hits, moves)
+}
+
+test "so does every pair of skips in every map of some short keys" {
+  keys = text_pairs([("", 5), ("b", 1), ("bb", 4), ("d", 9), ("dbdbbbb", 6)])
+  edges = keys.flat_map(((key, _)) => [copy key, key + ['a'], key + ['c']].list())
+  choice = each(0..1 << keys.size)
+  var pairs = List<Pair>()
+  for i, pair in keys {
+    if (choice >> i) & 1 == 1 { pairs.push(pair) }
+  }
+
+  map = built_either(pairs)
+  for first in edges {
+    for second in edges {
+      for steps in 0..3 {
+        moves = [Move.skip(first)].list() + List.filled(steps, Move.step) + [Move.skip(second)]
+        expect_plain_scans(map, pairs, "b", "dbe", moves)
+      }
+    }
+  }
+}
+
+// Returns some or all of the key at about this index, at times with one more byte.
+fn key_near(pairs: [Pair], index: Int, edit rng: random.Rng) -> List<u8> {
+  key = pairs[index.clamp(0, pairs.size - 1)].0[..]
+  concat([key.first_items(rng.below(4 * key.size + 1)), rng.bytes(rng.below(2))])
+}
+
+// The skips go a little back, a little on or far on, from any place in a batch.
+fn expect_plain_wandering(pairs: [Pair]) {
+  map = built_either(pairs)
+  var rng = random.new(3)
+  for _ in 0..20 {
+    var moves = List<Move>(), index = rng.below(pairs.size / 4)
+    (low, high) = (key_near(pairs, index, edit rng), key_near(pairs, 4 * index, edit rng))
+    while index < pairs.size {
+      steps = rng.below(1 << rng.below(9))
+      moves.grow_by(steps, :step)
+      index += steps + rng.below(1 << rng.below(8))
+      moves.push(:skip(key_near(pairs, index - rng.below(3), edit rng)))
+    }
+
+    expect_plain_scans(map, pairs, low, high, moves)
+  }
+}
+
+test "so do those of a larger map" {
+  expect_plain_wandering(random_pairs(9, 1000, each(3, 20, 256), 1 << 40))
+}
+
+test "so do those that leave long keys at any point" {
+  expect_plain_wandering(either_long_pairs(7, 200, each(90, 700)))
 }
