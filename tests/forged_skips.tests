@@ -1,0 +1,124 @@
+// Skips in maps whose bytes were forged, in both versions.
+import random
+import wordmap { BadState, Scan, WordMap }
+import ./samples {
+  Number, Word, built_either, forged, forged_old, hex_pairs, long_pairs, random_pairs, scanned,
+  spelled, tampered, text_pairs, with_size, word_pairs,
+}
+
+fn letters(size: Size) -> WordMap {
+  with_size(built_either(text_pairs([("a", 0), ("b", 1), ("c", 2), ("d", 3), ("e", 4)])), size)
+}
+
+fn expect_failed(take scan: Scan) {
+  for key in ["", "b", "e", "z"] {
+    expect scan.advance() fails BadState { .. }
+    expect scan.skip_to(key) fails BadState { .. }
+  }
+}
+
+test "skipped keys don't count against a map's size, and a skip doesn't restart the count" {
+  map = letters(2)
+  var scan = map.scan()
+  expect scan.advance()
+  scan.skip_to("d")
+  expect scan.advance() and scan.key == "d"
+
+  var beyond = copy scan
+  beyond.skip_to("f")
+  expect scanned(beyond).is_empty()
+  scan.skip_to("e")
+  expect_failed(scan)
+}
+
+test "a search counts the keys that it skips" {
+  map = letters(4)
+  var search = map.search("x", 1)
+  search.skip_to("e")
+  expect_failed(search)
+}
+
+test "a scan that has failed at a label goes on failing, even if it could skip past that" {
+  map = WordMap.open(
+    each(forged([0, 2, 'b', 'a', 'e', 0, 0, 0]), forged_old(['b', 'a', 'e', 0x80, 11], 3, 0))
+  )
+
+  var scan = each(map.scan(), map.search("x", 1))
+  expect scan.advance() and scan.key == "b"
+  expect_failed(scan)
+}
+
+test "a skip that fails leaves its scan failed" {
+  // In each version, the root's second arrow has a target that isn't a state before it.
+  map = WordMap.open(
+    each(forged([1, 1, 'b', 'c', 0, 0, 1, 0]), forged_old([0, 1, 'b', 'c', 0x81, 10], 2, 0))
+  )
+
+  var scan = map.scan()
+  expect scan.skip_to("cat") fails BadState { .. }
+  expect_failed(scan)
+}
+
+// Takes a step for each none, and goes on after any failure or end.
+fn expect_rising(map: WordMap, take scan: Scan, moves: [List<u8>?], low: [u8], high: [u8]) {
+  var least = copy low, given = 0, has_ended = false
+  for move in moves {
+    {
+      if move is some(key) {
+        scan.skip_to(key)
+        if least < key { least = key }
+      } else if scan.advance() {
+        given += 1
+        expect not has_ended and given <= map.size
+        expect least <= scan.key and (high.is_empty() or scan.key < high)
+        expect (map.get(scan.key) catch _ { none }) == scan.number
+        least = scan.key + [0]
+      } else {
+        has_ended = true
+      }
+    } catch BadState(_) {
+      expect not has_ended
+      return expect_failed(scan)
+    }
+  }
+}
+
+fn expect_all_rising(map: WordMap, moves: [List<u8>?], low: [u8], high: [u8]) {
+  expect_rising(map, map.scan(), moves, [], [])
+  expect_rising(map, map.search(low, 2, is_unfinished: true), moves, [], [])
+  range = map.range(:including(low), :excluding(high)) catch _ { return }
+  expect_rising(map, range, moves, low, high)
+}
+
+test "whatever a forger changes, the keys between skips rise and agree with lookups" (
+  words: List<(Word, Number)>,
+  changes: List<(u16, u8)>,
+  a: Word,
+  b: Word,
+  skips: List<Word?>,
+) {
+  map = with_size(WordMap.open(tampered(built_either(word_pairs(words)), changes)), each(3, 300))
+  moves = skips.map(skip => skip.map(word => spelled(word)))
+  expect_all_rising(map, moves, spelled(a), spelled(b))
+}
+
+test "so do those of larger maps, with long tails or an upper layer" (seed: u64) {
+  var rng = random.new(seed)
+  pairs = match rng.below(3) {
+    0 => long_pairs(seed, 12, 40)
+    1 => hex_pairs(seed, 12, 40)
+    else => random_pairs(seed, 300, 4, 3)
+  }
+
+  good = built_either(pairs)
+  for _ in 0..5 {
+    changes = List.filled_by(3, _ => (u16(rng.below(1 << 16)), u8(rng.below(256) >> rng.below(6))))
+    moves = List.filled_by(60, turn => {
+      key = pairs[rng.below(1 + turn * pairs.size / 60)].0[..]
+      if rng.below(3) == 0 { some(copy key) } else { none }
+    })
+
+    map = with_size(WordMap.open(tampered(good, changes)), 1000)
+    expect_all_rising(map, moves, pairs[0].0, pairs[pairs.size - 1].0)
+  }
+}
