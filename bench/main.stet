@@ -138,6 +138,27 @@ fn time_reads(map: WordMap, terms: Terms, edit rng: random.Rng) {
   timed("whole scan", terms.size(), () => check_scan(map, terms))
 }
 
+// Both ways take one step at each of these terms, which rise.
+fn time_skips(map: WordMap, terms: Terms) {
+  var wanted = Terms()
+  for index in 0..terms.size() by 100 { wanted.push(terms.key(index), terms.numbers[index]) }
+
+  timed("skips", wanted.size(), () => {
+    var scan = map.scan()
+    for index, number in wanted.numbers {
+      scan.skip_to(wanted.key(index))
+      if not scan.advance() or scan.number != number { panic("a skip led to the wrong entry") }
+    }
+  })
+
+  timed("new ranges", wanted.size(), () => {
+    for index, number in wanted.numbers {
+      var scan = map.range(:including(wanted.key(index)))
+      if not scan.advance() or scan.number != number { panic("a range began at the wrong entry") }
+    }
+  })
+}
+
 // A search should find the term at `index`, of which `word` has one letter changed.
 type Slip { word: List<u8>, index: Size }
 
@@ -222,6 +243,7 @@ fn run(file: Path, shape: Shape, count: Size) {
   build_and_save(file, terms)
   map = timed("read and open", count, () => WordMap.open(io.read(file)))
   time_reads(map, terms, edit rng)
+  time_skips(map, terms)
   time_searches(map, terms)
   time_merge(map, terms, edit rng)
   Console.print("  the map has {map.bytes.size.with_commas()} bytes")
