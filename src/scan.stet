@@ -59,6 +59,9 @@ pub type Scan {
     @key.starts_with(stop.key)
       and if @low is some(low) { low == stop.low } else { not stop.is_loose }
   }
+  claim if @failure is none and @old_scan is none and @search is none and not @is_spent() {
+    @stop().low == if @walk.count() == 0 { @walk.low() } else { @key + [0] }
+  }
 
 // The most keys that it can still give, whatever its map's bytes are.
 pub spec fn Scan.most_left(self) -> Int { @allowance.keys }
@@ -239,6 +242,26 @@ pub inline fn Scan.advance(edit self) -> Bool fails BadState {
 // It costs about as much as starting a range, but a search still reads the keys that it skips. It
 // fails if the scan has failed, and if it fails, so does each later step.
 pub fn Scan.skip_to(edit self, key: [u8]) fails BadState {
+  claim never panics
+  claim terminates
+
+  // Whatever the bytes are, it goes neither back nor outside its range, and gives no earlier key.
+  claim every other: List<u8> {
+    if @may_give(other) { (old self).may_give(other) and not other.less(key) }
+  }
+
+  // It loses no later key that a lookup finds, invents none, and changes no number.
+  claim if succeeds {
+    @is_old() == (old self).is_old() and every other: List<u8> {
+      @owed(other) == if other.less(key) { none } else { (old self).owed(other) }
+    }
+  }
+
+  claim if fails { @has_failed() } else { not (old self).has_failed() }
+  claim @most_left() == (old self).most_left() and @work_left() == (old self).work_left()
+  claim @query() == (old self).query()
+  claim @key == old @key and @number == old @number and @distance == old @distance
+
   if @failure is some(failure) { fail failure }
   if edit @old_scan is some(scan) { return scan.skip_to(key) }
   if edit @search is some(search) { return search.skip_to(key) }
@@ -248,7 +271,9 @@ pub fn Scan.skip_to(edit self, key: [u8]) fails BadState {
   }
 
   reached = if @walk.count() == 0 { @walk.low() } else { @key[..] }
+  proof order.successor_is_next(@key, key)
   if not reached.less(key) { return }
+  prove not key.less(@stop().low)
 
   // Another skip may follow after a single step, so the batches start small again.
   (@next_key, @plain_end, @batch_size) = (0, 0, first_open_batch)
@@ -380,6 +405,7 @@ inline fn Scan.find_next(edit self) -> Bool fails BadState {
       fail failure
     }
 
+    prove @key == @stop().key
     @plain_end = @walk.count() - 1
     if @low.take() is some(low) and @key.less(low) { continue }
     return @next_key < @walk.count() or not @walk.is_past_end(@key)

@@ -142,6 +142,12 @@ internal fn Search.advance(edit self) -> (u64, Limit)? fails BadState {
 
 // Leaves out the keys before `low`.
 internal fn Search.skip_to(edit self, low: [u8]) {
+  claim identical(self, Search { ..old self, low: @low })
+  claim every key: List<u8> {
+    @may_give(key) == ((old self).may_give(key) and not key.less(low))
+      and @owed(key) == if key.less(low) { none } else { (old self).owed(key) }
+  }
+
   if @low.less(low) { @low = copy low }
 }
 

@@ -96,7 +96,7 @@ const blank_branch = Branch { arrows: forks.no_arrows, depth: 0, sum: 0 }
 
 pub fn Walk.new(graph: Graph) -> Walk {
   claim result.wanted() == Wanted { graph, high: [] } and result.failure is none
-  claim result.count() == 0 and result.stop(0) == first_stop([], false)
+  claim result.count() == 0 and result.stop(0) == first_stop([], false) and result.low().is_empty()
 
   progress = Progress { stops: proof_only([first_stop([], false)]) }
   Walk { graph, progress, start: (root_of(graph), false) }
@@ -161,6 +161,7 @@ pub simd fn Walk.between(graph: Graph, low: [u8], take high: List<u8>?, first_ba
       result.graph == graph
         and result.wanted().high == (old high else [])
         and result.stop(0).low == low
+        and result.low() == low
     }
   }
 
@@ -280,6 +281,25 @@ pub simd fn Walk.between(graph: Graph, low: [u8], take high: List<u8>?, first_ba
 
 // Drops the batch, and begins again from `low` with the same end.
 pub fn Walk.restart(edit self, low: [u8], first_batch: Size) fails BadState {
+  require first_batch <= largest_batch
+  claim never panics
+  claim terminates
+  claim if fails { identical(self, old self) }
+  claim if succeeds {
+    @count() == 0
+      and @failure is none
+      and @stop(0).key.is_empty()
+      and @stop(0).is_loose == @starts_at_tail()
+  }
+
+  claim if succeeds {
+    if (old self).wanted().is_within(low) {
+      @wanted() == (old self).wanted() and @stop(0).low == low and @low() == low
+    } else {
+      @has_ended() and @is_for_nothing()
+    }
+  }
+
   high = if @end.key.is_empty() { none } else { some(copy @end.key) }
   self = Walk.between(@graph, low, high, first_batch)
 }

@@ -86,6 +86,14 @@ pub fn begin_range(bytes: [u8], root: Position, low: [u8], take end: List<u8>?) 
 
 // Leaves out the keys before `low`, by starting again from the root. It never goes back.
 pub fn Scan.skip_to(edit self, low: [u8]) fails BadState {
+  claim never panics
+  claim terminates
+  claim every key: List<u8> {
+    if @may_give(key) { (old self).may_give(key) and not key.less(low) }
+  }
+
+  claim fails == @has_failed() and (fails or not (old self).has_failed())
+
   if @failure is some(failure) { fail failure }
   if not @is_yet_to_pass(low) { return }
 
@@ -101,12 +109,21 @@ pub fn Scan.skip_to(edit self, low: [u8]) fails BadState {
 // Whether a key is at or after the path that the scan takes next. If that's by a label which
 // doesn't rise, there's no such key, and the next step is left to fail.
 fn Scan.is_yet_to_pass(self, key: [u8]) -> Bool {
+  claim result
+    == if @start is not none {
+      not key.less(@key)
+    } else {
+      @branches.last() is some(branch) and branch.may_give(@bytes, @key, key)
+    }
+
   if @start is not none { return not key.less(@key) }
   Branch { state, next, depth, .. } = @branches.last() else return false
   labels = state.labels(@bytes)
   if next > 0 and labels[next] <= labels[next - 1] { return false }
 
   path = @key[..depth]
+  proof order.from_label(key, path, labels[next])
+  proof order.from_path(key, path)
   if key.starts_with(path) {
     depth < key.size and labels[next] <= key[depth]
   } else {
