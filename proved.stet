@@ -171,3 +171,50 @@ pub fn no_search_passes_its_maps_size(
 
   keys_given(map.search(word, limit, is_unfinished), steps) <= map.size
 }
+
+// The key comes first, unless another lies between it and the one that's skipped to.
+pub fn a_skip_loses_no_key(take builder: Builder, key: [u8], number: u64, target: [u8]) -> Bool
+    fails BadState {
+  claim if succeeds and not key.less(target) { result }
+
+  builder.add(key, number) catch _ { return true }
+  map = builder.finish()
+  var scan = map.scan()
+  scan.skip_to(target)
+  scan.advance()
+    and map.get(scan.key) == scan.number
+    and (target <= scan.key < key or (scan.key == key and scan.number == number))
+}
+
+pub fn a_skip_never_goes_back(edit scan: Scan, first: [u8], second: [u8]) -> Bool fails BadState {
+  claim never panics
+  claim terminates
+  claim if succeeds { result }
+
+  has_key = scan.advance()
+  last = copy scan.key
+  scan.skip_to(first)
+  scan.skip_to(second)
+  not scan.advance() or (has_key and last < scan.key and first <= scan.key and second <= scan.key)
+}
+
+pub fn a_skip_stays_in_its_range(map: WordMap, low: [u8], high: [u8], target: [u8]) -> Bool
+    fails BadState {
+  claim if succeeds { result }
+
+  var scan = map.range(:including(low), :excluding(high))
+  scan.skip_to(target)
+  not scan.advance() or low <= scan.key < high
+}
+
+pub fn a_skip_mends_no_failure(edit scan: Scan, target: [u8]) -> Bool {
+  claim result
+
+  _ = scan.advance() catch _ {
+    scan.skip_to(target) catch _ {}
+    _ = scan.advance() catch _ { return true }
+    return false
+  }
+
+  true
+}
