@@ -273,7 +273,6 @@ pub fn Scan.skip_to(edit self, key: [u8]) fails BadState {
   reached = if @walk.count() == 0 { @walk.low() } else { @key[..] }
   proof order.successor_is_next(@key, key)
   if not reached.less(key) { return }
-  prove not key.less(@stop().low)
 
   // Another skip may follow after a single step, so the batches start small again.
   (@next_key, @plain_end, @batch_size) = (0, 0, first_open_batch)

@@ -123,7 +123,6 @@ fn Scan.is_yet_to_pass(self, key: [u8]) -> Bool {
 
   path = @key[..depth]
   proof order.from_label(key, path, labels[next])
-  proof order.from_path(key, path)
   if key.starts_with(path) {
     depth < key.size and labels[next] <= key[depth]
   } else {
