@@ -284,7 +284,6 @@ pub fn Walk.restart(edit self, low: [u8], first_batch: Size) fails BadState {
   require first_batch <= largest_batch
   claim never panics
   claim terminates
-  claim if fails { identical(self, old self) }
   claim if succeeds {
     @count() == 0
       and @failure is none
@@ -300,8 +299,10 @@ pub fn Walk.restart(edit self, low: [u8], first_batch: Size) fails BadState {
     }
   }
 
-  high = if @end.key.is_empty() { none } else { some(copy @end.key) }
-  self = Walk.between(@graph, low, high, first_batch)
+  // The end may be far longer than any key, so it's moved and not copied.
+  Walk { graph, end, .. } = replace(edit self, Walk.empty())
+  high = if end.key.is_empty() { none } else { some(end.key) }
+  self = Walk.between(graph, low, high, first_batch)
 }
 
 // Returns how many arrows of a fork on the end's path don't go past it.

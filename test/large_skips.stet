@@ -45,6 +45,15 @@ fn check_step(edit scan: Scan, key: [u8], number: Int) {
   check(scan.advance() and scan.key == key and scan.number == u64(number), "a step gives its key")
 }
 
+fn check_thousands(take scan: Scan, keys: [Text]) {
+  for i, key in keys {
+    scan.skip_to(key)
+    check_step(edit scan, key, 1000 * i + 999)
+  }
+
+  check(not scan.advance(), "the scan then ends")
+}
+
 fn check_skips(map: WordMap) {
   keys = List.filled_by(1000, i => (1000 * i + 999).zero_pad(6))
   by_ranges = least_time(() => {
@@ -54,15 +63,9 @@ fn check_skips(map: WordMap) {
     }
   })
 
-  by_skips = least_time(() => {
-    var scan = map.scan()
-    for i, key in keys {
-      scan.skip_to(key)
-      check_step(edit scan, key, 1000 * i + 999)
-    }
-
-    check(not scan.advance(), "the scan then ends")
-  })
+  by_skips = least_time(() => check_thousands(map.scan(), keys))
+  long_end = "9".repeat(100_000)
+  before_long_end = least_time(() => check_thousands(map.range(high: :excluding(long_end)), keys))
 
   to_the_last = least_time(() => {
     for _ in keys {
@@ -74,6 +77,7 @@ fn check_skips(map: WordMap) {
 
   check(to_the_last < 1s, "a thousand skips to the last key take under a second")
   check(max(by_skips, to_the_last) < by_ranges * 3, "a skip takes about as long as a new range")
+  check(before_long_end < by_ranges * 3, "a range's long end doesn't slow its skips")
 }
 
 // A search for an empty beginning has every key.
