@@ -41,11 +41,12 @@ fn main() {
 | `map.scan()`, `map.starting_with(prefix)`, `map.range(low, high)` | Returns a scan. A bound is `:including(key)`, `:excluding(key)` or `:unbounded`. |
 | `map.search(word, limit, is_unfinished)` | Returns a scan of the keys that are spelled nearly like a word, with each one's `distance`. It fails with `BadLimit` unless the limit is 0, 1 or 2. `is_unfinished` can be left out. |
 | `scan.advance()` | Moves to the next `scan.key` and `scan.number`. It's faster than `for`, which copies each key. |
+| `scan.skip_to(key)` | Leaves out the keys before this one, which needn't be in the map. It gives no key itself, and never goes back. |
 | `Union(scans)` | Reads several scans as one, with `advance()`, `key` and `matches`. Each match has a scan's position in the list, as `source`, and its `number`. |
 | `union.distance()` | Returns the key's distance in the searches that have it, or none if only other scans do. If those differ, it's the least. |
 | `merge(scans, choose, secret)` | Builds a new map from a union. `choose(key, matches)` returns the key's number, or none to leave it out. The secret can be left out. |
 
-Bytes that were forged to have a good checksum can make a lookup, a scan, a search or a merge fail with `BadState`. No scan gives more keys than its map's `size`: if there's another in its range, the scan fails, and so does a union or a merge that reads it. A search also counts a key for each path that it passes over, so it can fail that way even if no key is near. So look at `size` before you scan, search or merge a map that you don't trust, since a few hundred bytes can honestly hold more keys than could ever be listed. That doesn't bound how long the keys are, and a forged megabyte can hold a key of 50 MB. `choose` can stop a merge by failing.
+Bytes that were forged to have a good checksum can make a lookup, a scan, a skip, a search or a merge fail with `BadState`. No scan gives more keys than its map's `size`: if there's another in its range, the scan fails, and so does a union or a merge that reads it. A search also counts a key for each path that it passes over, so it can fail that way even if no key is near. So look at `size` before you scan, search or merge a map that you don't trust, since a few hundred bytes can honestly hold more keys than could ever be listed. That doesn't bound how long the keys are, and a forged megabyte can hold a key of 50 MB. `choose` can stop a merge by failing.
 
 Give a secret to every builder and merge whose keys or numbers a stranger could choose. Draw it at random, and don't show it to anyone. It changes no byte of the map and isn't needed to read it, so there's no need to keep it. `Random` can't be used inside a parallel loop, so draw it before the loop.
 
@@ -54,6 +55,36 @@ Without a secret, or with one that can be guessed, someone who chooses many of y
 demo/main.stet is a longer example. The format is described at the top of src/map.stet, and of the files that it names.
 
 Maps are written in version 2 of the format. Those that were saved in version 1 still open, but are slower to read. To bring one up to date, merge its scan alone. That makes it larger: by 4% for the benchmark's terms, and by about a quarter for words and URLs from real text.
+
+## Skipping
+```stet
+import local/wordmap { Builder, Scan }
+
+// Prints the keys that both scans have, without stepping through all of the large one.
+fn print_common(take small: Scan, take large: Scan) {
+  if not large.advance() { return }
+  for entry in take small {
+    if large.key < entry.key {
+      large.skip_to(entry.key)
+      if not large.advance() { return }
+    }
+
+    if large.key == entry.key { Console.print(entry.key.utf8_lossy()) }
+  }
+}
+
+fn main() {
+  var few = Builder(), many = Builder()
+  for key in ["bee", "cod", "cow"] { few.add(key, 0) }
+  for key in ["ant", "bee", "cat", "cow", "dog"] { many.add(key, 0) }
+  (small, large) = (few.finish(), many.finish())
+  print_common(small.scan(), large.scan())  // This prints bee and cow.
+}
+```
+
+After a skip, the next step gives the first key at or after the one that you named, or ends the scan if its range has none. A skip to a key that the scan has already passed does nothing, so no key comes twice or from outside the range. That's why the example looks at `large.key` before it takes another step.
+
+A skip and the step after it take about as long as starting a range there and taking one step, however many keys they pass over. A search can skip too, but still reads the keys in between. A union or a merge reads a scan that has skipped from its next key.
 
 ## Searching
 ```stet
@@ -100,6 +131,8 @@ The searches are for 1,000 of those terms that are words of 5 to 12 letters, eac
 
 A search tries each character that can follow a beginning which is still near, so it's slower where keys are more varied. If the benchmark's words are random letters, those times are 0.3 ms and 8 ms. A search of a map of version 1 reads and measures every key.
 
+Skipping to every hundredth term, with a step after each skip, takes 1.3 µs a time, where starting a range at each takes 1.2 µs. Those are the best of eight runs on a still busier day, when a whole scan took 0.79 s. A skip costs that much even if its key is the very next one.
+
 A build or a merge uses several cores, and takes about twice as long on one. `choose` always runs on the caller's thread.
 
 A builder holds the map so far and an index of its states, and that build peaks at 234 MB. A scan reads up to 256 keys ahead. A search holds its word, at four bytes a character, and the forks on one key's path. A merge holds a builder, its scans and two runs of up to 8,192 keys.
@@ -114,9 +147,10 @@ These hold for every input, unless memory runs out. proved.stet has the main one
 - `add` and `finish` never loop forever, and never panic, except that `add` would after 2^56 keys.
 
 **Reading any bytes,** of either version, even if they're forged
-- `open`, `get`, `range`, `starting_with`, `search`, `Union(scans)`, a union's `distance`, and a scan's, a search's or a union's `advance` never panic or loop forever.
+- `open`, `get`, `range`, `starting_with`, `search`, `Union(scans)`, a union's `distance`, `skip_to`, and a scan's, a search's or a union's `advance` never panic or loop forever.
 - A scan's keys rise, and stay inside its bounds or start with its prefix. It gives no key once it has ended, and goes on failing once it has failed.
 - A scan gives no more keys than its map's `size`, whether it's of the whole map, a range, a prefix or a search.
+- Those rules, and the next ones about searches, hold however often a scan skips. It gives no key before one that it has skipped to, and a skip leaves `key`, `number` and `distance` as they were. A skip fails if its scan has failed, and if it fails, so does each later step.
 - `search` refuses a limit exactly when it isn't 0, 1 or 2.
 - A search's keys rise. Each is within the limit, and comes with its true distance, which src/distance.stet defines by the usual recurrence. It gives no key once it has ended, and goes on failing once it has failed.
 - A search follows at most `size` paths before the one at which it ends or fails. Each leads to a key, or to a beginning that's too far from the word.
@@ -127,21 +161,23 @@ These hold for every input, unless memory runs out. proved.stet has the main one
 - `get` returns the sum along the key's path, or none if there's no such path. So a key gives back the number that it went in with, and other keys give nothing.
 - A scan gives every key in its range that has a path, with that same number, and no other key.
 - A search gives every key within its limit that has a path, with that same number, and no other key.
+- A skip takes just the keys before its own out of what a scan or a search still has to give. The rest keep their numbers.
 - A union gives every key that its scans or searches had left and no other. Its matches are just the scans that had the key, with their numbers.
 - A merge puts each of those keys and its matches to `choose`. The new map has just the keys that were kept, with the numbers that were chosen. Those claims are about a record which the proof keeps beside the call of `choose`, in src/merge.stet.
 - Whatever `choose` returns, a merged map has no key that wasn't in one of the scans, and `open` accepts its bytes.
 
 ## What's only tested
 - No two stored states behave alike. A second reader, which shares no code with the package, compares the stored states with the fewest that the keys need, on generated maps and on every map of some short keys. It also looks for two alike in maps of long keys, of repeated groups of keys, and of 13,000 of the benchmark's terms. test/millions.stet checks that a second copy of a million endings adds no state.
-- Reading or searching a map that was built or merged never fails with `BadState`, over its size or anything else. The proofs would allow that, though not a wrong answer.
+- Reading, skipping in or searching a map that was built or merged never fails with `BadState`, over its size or anything else. The proofs would allow that, though not a wrong answer.
 - If only a map's size was forged, a scan gives that many keys before it fails, and ends as usual if its range has no more.
-- A map of version 1 gives the right numbers, and its scans, searches, unions and merges lose no key and invent none. They're compared with plain lists. The plain builder of version 1 is kept for that, in src/version1.
+- A map of version 1 gives the right numbers, and its scans, skips, searches, unions and merges lose no key and invent none. They're compared with plain lists. The plain builder of version 1 is kept for that, in src/version1.
 - The bytes are laid out as the format's description says. The proofs only show that the writer and the readers agree.
 - The same keys and numbers give the same bytes, whether they were built or merged, with any secret or none, and on one core or several.
 - Similar forks and tails get different hashes, so regular keys and numbers don't slow a build. Nothing is proved about how long a call takes.
 - Keys and numbers that were chosen without knowing the secret don't slow a build or a merge. For each kind of state, the tests pick those that crowd a table under one secret, and check that another spreads them. test/chosen_keys.stet times such builds and merges. src/hashes.stet says why other choices should do no better. Its hash isn't a cryptographic one, so draw a new secret for each job if strangers can time your builds.
 - `open` refuses a map that's cut short or has a changed bit.
 - A search of version 2 passes over all the keys with a far beginning at once, and reads a long tail only while it may be near. test/large_searches.stet times a word of a million characters, and four million keys whose size is forged, in both versions.
-- A scan, a search or a union that has ended goes on returning false, and doesn't fail.
+- A skip and a step take about as long as a new range and a step. test/large_skips.stet compares them on a million keys, in both versions.
+- A scan, a search or a union that has ended goes on returning false, and doesn't fail, and nor does a skip then.
 
 `merge` as a whole isn't proved to end, or never to panic. Reading its keys and building its map are proved not to panic, and the loop between them keeps run-time checks on its indexes.
