@@ -138,42 +138,39 @@ A build or a merge uses several cores, and takes about twice as long on one. `ch
 A builder holds the map so far and an index of its states, and that build peaks at 234 MB. A scan reads up to 256 keys ahead. A search holds its word, at four bytes a character, and the forks on one key's path. A merge holds a builder, its scans and two runs of up to 8,192 keys.
 
 ## What's proved
-These hold for every input, unless memory runs out. proved.stet has the main ones as short programs.
+These hold for every input, unless memory runs out. proved.stet has the main ones as short programs. None of them says how long a call takes, and they all allow a read to fail with `BadState`. That a map which you built or merged never fails that way is only tested.
 
 **Building**
 - `add` refuses a key exactly when it doesn't come after the last one that was accepted, and a refusal leaves the builder exactly as it was.
 - A finished map has every key that was accepted and no other, and the amounts along a key's path add up to exactly its number. Its `size` counts those keys, and `open` accepts its bytes and gives the same map.
-- Each fork, piece and packed row reads back as it was written, whatever is written after it.
 - `add` and `finish` never loop forever, and never panic, except that `add` would after 2^56 keys.
 
 **Reading any bytes,** of either version, even if they're forged
-- `open`, `get`, `range`, `starting_with`, `search`, `Union(scans)`, a union's `distance`, `skip_to`, and a scan's, a search's or a union's `advance` never panic or loop forever.
-- A scan's keys rise, and stay inside its bounds or start with its prefix. It gives no key once it has ended, and goes on failing once it has failed.
-- A scan gives no more keys than its map's `size`, whether it's of the whole map, a range, a prefix or a search.
-- Those rules, and the next ones about searches, hold however often a scan skips. It gives no key before one that it has skipped to, and a skip leaves `key`, `number` and `distance` as they were. A skip fails if its scan has failed, and if it fails, so does each later step.
+- `open`, `get`, `range`, `starting_with`, `search`, `skip_to`, `advance`, `Union(scans)` and a union's `distance` never panic or loop forever.
+- A scan's keys rise, and stay inside its bounds or start with its prefix. It gives at most `size` keys, and none once it has ended. Once it has failed, it goes on failing. All of this holds for a search too, and however often either skips.
+- After a skip, a scan gives no key before the one that you named. A skip leaves `key`, `number` and `distance` as they were. It fails if its scan has failed, and if it fails, so does each later step.
 - `search` refuses a limit exactly when it isn't 0, 1 or 2.
-- A search's keys rise. Each is within the limit, and comes with its true distance, which src/distance.stet defines by the usual recurrence. It gives no key once it has ended, and goes on failing once it has failed.
-- A search follows at most `size` paths before the one at which it ends or fails. Each leads to a key, or to a beginning that's too far from the word.
-- A union's `distance` is the least true distance among the key's matches that are searches, and none if there are no such matches.
-- A union's keys rise, so a merge's builder refuses none of them. Each has at least one match, and those are in the order of the scans. A union that has failed goes on failing.
+- Each key that a search gives is within the limit, and comes with its true distance, as src/distance.stet defines it.
+- A search tries at most `size` keys, near or not, before it ends or fails. Keys that it rules out together count as one. The proof shows that each try is counted, and that the search stops when the count runs out. That it wastes no try is only tested.
+- A union's keys rise. Each has at least one match, and those are in the order of the scans. Once a union has failed, it goes on failing.
+- A union's `distance` is the least true distance among the key's matches that are searches, and none if there are no such matches. That it has the right matches is proved only for version 2.
 
-**Reading maps of version 2,** as long as no call fails with `BadState`
-- `get` returns the sum along the key's path, or none if there's no such path. So a key gives back the number that it went in with, and other keys give nothing.
-- A scan gives every key in its range that has a path, with that same number, and no other key.
-- A search gives every key within its limit that has a path, with that same number, and no other key.
-- A skip takes just the keys before its own out of what a scan or a search still has to give. The rest keep their numbers.
-- A union gives every key that its scans or searches had left and no other. Its matches are just the scans that had the key, with their numbers.
-- A merge puts each of those keys and its matches to `choose`. The new map has just the keys that were kept, with the numbers that were chosen. Those claims are about a record which the proof keeps beside the call of `choose`, in src/merge.stet.
+**Getting the right answers,** if every map that's read is of version 2 and no call fails
+- `get` gives a key the number that it went in with, and gives other keys nothing.
+- A scan gives just the keys in its range that `get` finds, with the same numbers. A search does the same for the keys within its limit.
+- A skip drops just the keys before the one that you named. The rest keep their numbers.
+- A union gives every key that its scans or searches had left, and no other. A key's matches are just the scans that had it, with their numbers.
+- A merge offers each of those keys and its matches to `choose`. The new map has just the keys that were kept, with the numbers that were chosen. The proof works from a log of those calls, in src/merge.stet. That the log matches the real calls, and that `choose` is asked once for each key and in order, is only tested.
 - Whatever `choose` returns, a merged map has no key that wasn't in one of the scans, and `open` accepts its bytes.
 
 ## What's only tested
 - No two stored states behave alike. A second reader, which shares no code with the package, compares the stored states with the fewest that the keys need, on generated maps and on every map of some short keys. It also looks for two alike in maps of long keys, of repeated groups of keys, and of 13,000 of the benchmark's terms. test/millions.stet checks that a second copy of a million endings adds no state.
-- Reading, skipping in or searching a map that was built or merged never fails with `BadState`, over its size or anything else. The proofs would allow that, though not a wrong answer.
+- Reading, skipping in or searching a map that was built or merged never fails with `BadState`, over its size or anything else.
 - If only a map's size was forged, a scan gives that many keys before it fails, and ends as usual if its range has no more.
 - A map of version 1 gives the right numbers, and its scans, skips, searches, unions and merges lose no key and invent none. They're compared with plain lists. The plain builder of version 1 is kept for that, in src/version1.
 - The bytes are laid out as the format's description says. The proofs only show that the writer and the readers agree.
 - The same keys and numbers give the same bytes, whether they were built or merged, with any secret or none, and on one core or several.
-- Similar forks and tails get different hashes, so regular keys and numbers don't slow a build. Nothing is proved about how long a call takes.
+- Similar forks and tails get different hashes, so regular keys and numbers don't slow a build.
 - Keys and numbers that were chosen without knowing the secret don't slow a build or a merge. For each kind of state, the tests pick those that crowd a table under one secret, and check that another spreads them. test/chosen_keys.stet times such builds and merges. src/hashes.stet says why other choices should do no better. Its hash isn't a cryptographic one, so draw a new secret for each job if strangers can time your builds.
 - `open` refuses a map that's cut short or has a changed bit.
 - A search of version 2 passes over all the keys with a far beginning at once, and reads a long tail only while it may be near. test/large_searches.stet times a word of a million characters, and four million keys whose size is forged, in both versions.
