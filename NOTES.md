@@ -1,10 +1,7 @@
 # Notes
 
 ## Open questions
-- Should a skip to a key that a scan has already passed take it back there? The ticket says that the
-  next step "gives the first key at or after that one", but going back would break rule 3, by giving
-  keys twice, out of order or outside the range. So such a skip does nothing. That goes for a key
-  before the range, or before an earlier skip's, too.
+None.
 
 ## Rules that must always hold
 1. A key gives back exactly the number that it went in with, and a key that never went in gives
@@ -27,6 +24,8 @@
     that was built or merged never fails one.
 12. A skip loses none of the keys that a scan or a search still had to give at or after the key that
     was named, and each comes with its own number.
+13. A new scan that catches up to each of some rising keys finds just those that it has, each with
+    its own number.
 
 ## Other rules
 - A key is any bytes, of any length, including none. A number is any u64, and numbers needn't rise
@@ -40,6 +39,11 @@
 - A scan, a search or a union that has ended stays ended, and one that has failed goes on failing.
   A skip changes neither. It fails if its scan has, and a skip that fails leaves its scan failed.
 - A skip leaves a scan's `key`, `number` and `distance` as they were.
+- A skip does nothing if its key is already passed, before the range, or before an earlier skip's.
+- A scan stands on a key from the step that gave it until its next step, whatever it skips in between.
+  One that's new, has ended or has failed stands on none.
+- Catching up to a key leaves a scan as it is if it stands on that key or a later one, and counts
+  nothing against the map's `size`. Otherwise it's a skip and then a step.
 - A skip and the step after it take about as long as starting a range there and taking one step, in
   both versions. In a search they may take as long as reading the keys that are skipped.
 - Skipped keys count against a map's `size` only in a search, and a skip never restarts the count.
