@@ -42,6 +42,7 @@ fn main() {
 | `map.search(word, limit, is_unfinished)` | Returns a scan of the keys that are spelled nearly like a word, with each one's `distance`. It fails with `BadLimit` unless the limit is 0, 1 or 2. `is_unfinished` can be left out. |
 | `scan.advance()` | Moves to the next `scan.key` and `scan.number`. It's faster than `for`, which copies each key. |
 | `scan.skip_to(key)` | Leaves out the keys before this one, which needn't be in the map. It gives no key itself, and never goes back. |
+| `scan.catch_up_to(key)` | Stays on `scan.key` if that's this key or a later one, and otherwise skips to this key and takes a step. Returns whether the scan then stands on a key. |
 | `Union(scans)` | Reads several scans as one, with `advance()`, `key` and `matches`. Each match has a scan's position in the list, as `source`, and its `number`. |
 | `union.distance()` | Returns the key's distance in the searches that have it, or none if only other scans do. If those differ, it's the least. |
 | `merge(scans, choose, secret)` | Builds a new map from a union. `choose(key, matches)` returns the key's number, or none to leave it out. The secret can be left out. |
@@ -56,33 +57,30 @@ demo/main.stet is a longer example. The format is described at the top of src/ma
 
 Maps are written in version 2 of the format. Those that were saved in version 1 still open, but are slower to read. To bring one up to date, merge its scan alone. That makes it larger: by 4% for the benchmark's terms, and by about a quarter for words and URLs from real text.
 
-## Skipping
+## Skipping and catching up
 ```stet
 import local/wordmap { Builder, Scan }
 
 // Prints the keys that both scans have, without stepping through all of the large one.
 fn print_common(take small: Scan, take large: Scan) {
-  if not large.advance() { return }
   for entry in take small {
-    if large.key < entry.key {
-      large.skip_to(entry.key)
-      if not large.advance() { return }
-    }
-
+    if not large.catch_up_to(entry.key) { return }
     if large.key == entry.key { Console.print(entry.key.utf8_lossy()) }
   }
 }
 
 fn main() {
   var few = Builder(), many = Builder()
-  for key in ["bee", "cod", "cow"] { few.add(key, 0) }
+  for key in ["bee", "cod", "cow", "dog"] { few.add(key, 0) }
   for key in ["ant", "bee", "cat", "cow", "dog"] { many.add(key, 0) }
   (small, large) = (few.finish(), many.finish())
-  print_common(small.scan(), large.scan())  // This prints bee and cow.
+  print_common(small.scan(), large.scan())  // This prints bee, cow and dog.
 }
 ```
 
-After a skip, the next step gives the first key at or after the one that you named, or ends the scan if its range has none. A skip to a key that the scan has already passed does nothing, so no key comes twice or from outside the range. That's why the example looks at `large.key` before it takes another step.
+A scan stands on a key from the step that gave it until its next step, whatever it skips in between. If that key is at or after the one that you name, `catch_up_to` leaves it there, with the same number and distance, and counts nothing against the map's `size`. Otherwise the call is a skip and then a step. It returns false if the scan has ended, and fails if the scan has failed.
+
+After a skip, the next step gives the first key at or after the one that you named, or ends the scan if its range has none. A skip to a key that the scan has already passed does nothing, so no key comes twice or from outside the range. So look for keys with `catch_up_to`. In the example, a skip to "cod" and a step would give cow, and a skip to "cow" and another step would then miss it.
 
 A skip and the step after it take about as long as starting a range there and taking one step, however many keys they pass over. A search can skip too, but still reads the keys in between. A union or a merge reads a scan that has skipped from its next key.
 

@@ -27,11 +27,13 @@ internal data Allowance { keys: Size, address: Int }
 // Call `advance` and then read `key` and `number`, which allocates nothing for each key. Or loop
 // over the scan with `for`, which gives entries that can be kept.
 pub type Scan {
-  // These three mean something only after `advance` has returned true.
+  // These three mean something only after `advance` or `catch_up_to` has returned true.
   pub readonly key: List<u8> = [],
   pub readonly number: u64 = 0,
   // How far the key is from a search's word. It's 0 in any other scan.
   pub readonly distance: Int = 0,
+  // Whether its last step gave `key`, and no skip has failed since.
+  is_on_key: Bool = false,
   walk: Walk,
   allowance: Allowance,
   // The walk's keys from `next_key` on are still to be given. Those before `plain_end` are sure to
@@ -230,6 +232,7 @@ pub inline fn Scan.advance(edit self) -> Bool fails BadState {
     spell_stem(listed, @walk.text, edit @key)
     tails.spell_short(listed.tail, edit @key)
     @allowance.keys -= 1
+    @is_on_key = true
     return true
   }
 
@@ -262,26 +265,39 @@ pub fn Scan.skip_to(edit self, key: [u8]) fails BadState {
   claim @query() == (old self).query()
   claim @key == old @key and @number == old @number and @distance == old @distance
 
-  if @failure is some(failure) { fail failure }
-  if edit @old_scan is some(scan) { return scan.skip_to(key) }
-  if edit @search is some(search) { return search.skip_to(key) }
-  if @next_key == @walk.count() and @walk.has_ended() {
-    if @walk.failure is some(failure) { fail failure }
-    return
-  }
+  {
+    if @failure is some(failure) { fail failure }
+    if edit @old_scan is some(scan) { return scan.skip_to(key) }
+    if edit @search is some(search) { return search.skip_to(key) }
+    if @next_key == @walk.count() and @walk.has_ended() {
+      if @walk.failure is some(failure) { fail failure }
+      return
+    }
 
-  reached = if @walk.count() == 0 { @walk.low() } else { @key[..] }
-  proof order.successor_is_next(@key, key)
-  if not reached.less(key) { return }
+    reached = if @walk.count() == 0 { @walk.low() } else { @key[..] }
+    proof order.successor_is_next(@key, key)
+    if not reached.less(key) { return }
 
-  // Another skip may follow after a single step, so the batches start small again.
-  (@next_key, @plain_end, @batch_size) = (0, 0, first_open_batch)
-  @walk.restart(key, @batch_size) catch failure {
-    @failure = failure
+    // Another skip may follow after a single step, so the batches start small again.
+    (@next_key, @plain_end, @batch_size) = (0, 0, first_open_batch)
+    @walk.restart(key, @batch_size)
+    @low = if @walk.starts_at_tail() { some(copy key) } else { none }
+  } catch failure {
+    (@failure, @plain_end, @is_on_key) = (failure, 0, false)
     fail failure
   }
+}
 
-  @low = if @walk.starts_at_tail() { some(copy key) } else { none }
+// Stays on the key that the last step gave, if that's this key or a later one. Otherwise it skips
+// to this key and takes a step. Returns whether the scan then stands on a key, which may be a later
+// one than was named.
+pub fn Scan.catch_up_to(edit self, key: [u8]) -> Bool fails BadState {
+  claim never panics
+  claim terminates
+
+  if @is_on_key and not @key.less(key) { return true }
+  @skip_to(key)
+  @advance()
 }
 
 // Returns a key's distance from the word, if this is a search and that's within its limit.
@@ -331,6 +347,7 @@ fn Scan.advance_with_care(edit self) -> Bool fails BadState {
   claim @most_left() == (old self).most_left() - Int(succeeds and result)
   claim @has_measured(old self, succeeds and result)
 
+  @is_on_key = false
   if @failure is some(failure) { fail failure }
   if not @find_next() { return false }
   if @allowance.keys == 0 {
@@ -340,6 +357,7 @@ fn Scan.advance_with_care(edit self) -> Bool fails BadState {
   }
 
   @allowance.keys -= 1
+  @is_on_key = true
   true
 }
 

@@ -90,6 +90,10 @@ pub fn built_either(pairs: [Pair]) -> WordMap {
   if each(true, false) { built(pairs) } else { built_old(pairs) }
 }
 
+pub fn animals() -> WordMap {
+  built_either(text_pairs([("ant", 1), ("bee", 2), ("cat", 3), ("cow", 4), ("dog", 5), ("eel", 6)]))
+}
+
 pub fn with_checksum(bytes: [u8]) -> List<u8> { concat([bytes, crc.crc32c(0, bytes).le_bytes()]) }
 
 // Wraps any bytes as the states of a map of version 1.

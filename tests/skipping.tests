@@ -3,12 +3,8 @@ import codec
 import random
 import wordmap { Scan, Union, WordMap, merge }
 import ./samples {
-  Hit, Number, Pair, Word, built, built_either, either_long_pairs, found, plain_hits, random_pairs,
-  scanned, spelled, text_hits, text_pairs, word_pairs,
-}
-
-fn animals() -> WordMap {
-  built_either(text_pairs([("ant", 1), ("bee", 2), ("cat", 3), ("cow", 4), ("dog", 5), ("eel", 6)]))
+  Hit, Number, Pair, Word, animals, built, built_either, either_long_pairs, found, plain_hits,
+  random_pairs, scanned, spelled, text_hits, text_pairs, word_pairs,
 }
 
 fn skipped(take scan: Scan, key: [u8]) -> Scan {
