@@ -67,6 +67,13 @@ fn check_skips(map: WordMap) {
   long_end = "9".repeat(100_000)
   before_long_end = least_time(() => check_thousands(map.range(high: :excluding(long_end)), keys))
 
+  by_catching_up = least_time(() => {
+    var scan = map.scan()
+    for key in keys {
+      check(scan.catch_up_to(key) and scan.key == key, "a scan catches up")
+    }
+  })
+
   to_the_last = least_time(() => {
     for _ in keys {
       var scan = map.scan()
@@ -77,6 +84,7 @@ fn check_skips(map: WordMap) {
 
   check(to_the_last < 1s, "a thousand skips to the last key take under a second")
   check(max(by_skips, to_the_last) < by_ranges * 3, "a skip takes about as long as a new range")
+  check(by_catching_up < by_skips * 2, "catching up takes about as long as a skip and a step")
   check(before_long_end < by_ranges * 3, "a range's long end doesn't slow its skips")
 }
 

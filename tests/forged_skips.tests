@@ -13,6 +13,7 @@ fn letters(size: Size) -> WordMap {
 fn expect_failed(take scan: Scan) {
   for key in ["", "b", "e", "z"] {
     expect scan.advance() fails BadState { .. }
+    expect scan.catch_up_to(key) fails BadState { .. }
     expect scan.skip_to(key) fails BadState { .. }
   }
 }
@@ -56,6 +57,23 @@ test "a skip that fails leaves its scan failed" {
 
   var scan = map.scan()
   expect scan.skip_to("cat") fails BadState { .. }
+  expect_failed(scan)
+}
+
+test "a scan stands on the last key before a malformed state, until a step or a skip fails" {
+  map = WordMap.open(
+    each(forged([1, 1, 'b', 'c', 0, 0, 1, 0]), forged_old([0, 1, 'b', 'c', 0x81, 10], 2, 0))
+  )
+
+  var scan = map.scan()
+  for key in ["a", "b", "a"] { expect scan.catch_up_to(key) and scan.key == "b" }
+  match each(0..3) {
+    0 => expect scan.advance() fails BadState { .. }
+    1 => expect scan.skip_to("cat") fails BadState { .. }
+    else => expect scan.catch_up_to("cat") fails BadState { .. }
+  }
+
+  expect scan.catch_up_to("a") fails BadState { .. }
   expect_failed(scan)
 }
 

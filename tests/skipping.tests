@@ -106,17 +106,20 @@ test "a scan that has ended stays ended" {
   expect not scan.advance()
 }
 
-type Move = step | skip(List<u8>)
+type Move = step | skip(List<u8>) | catch_up(List<u8>)
+
+fn take_first(edit hits: List<Hit>) -> Hit? {
+  if hits.is_empty() { none } else { hits.remove(0) }
+}
 
 // The plain version of a skip takes the earlier keys out of a list of those that are left.
 fn expect_plain_moves(take scan: Scan, take left: List<Hit>, moves: [Move]) {
+  var current: Hit? = none
   for move in moves {
     match move {
       :step => {
-        expect scan.advance() == not left.is_empty()
-        if not left.is_empty() {
-          expect (scan.key, scan.number, scan.distance) == left.remove(0)
-        }
+        current = take_first(edit left)
+        expect scan.advance() == (current is not none)
       }
 
       :skip(key) => {
@@ -125,7 +128,18 @@ fn expect_plain_moves(take scan: Scan, take left: List<Hit>, moves: [Move]) {
         expect (scan.key, scan.number, scan.distance) == last
         left.retain(hit => key <= hit.0)
       }
+
+      :catch_up(key) => {
+        if not (current is some(hit) and key <= hit.0) {
+          left.retain(hit => key <= hit.0)
+          current = take_first(edit left)
+        }
+
+        expect scan.catch_up_to(key) == (current is not none)
+      }
     }
+
+    if current is some(hit) { expect (scan.key, scan.number, scan.distance) == hit }
   }
 
   expect found(scan) == left
@@ -144,16 +158,20 @@ fn expect_plain_scans(map: WordMap, pairs: [Pair], low: [u8], high: [u8], moves:
   expect_plain_moves(map.starting_with(prefix), all.filter(hit => hit.0.starts_with(prefix)), moves)
 }
 
-test "any steps and skips agree with the plain list" (
+test "any steps, skips and catching up agree with the plain list" (
   words: List<(Word, Number)>,
   a: Word,
   b: Word,
-  skips: List<Word?>,
+  skips: List<(Word, Bool)?>,
 ) {
   pairs = word_pairs(words)
   map = built_either(pairs)
-  moves: List<Move> =
-    skips.map(skip => if skip is some(word) { :skip(spelled(word)) } else { :step })
+  moves: List<Move> = skips.map(skip => match skip {
+    none => :step
+    some((word, false)) => :skip(spelled(word))
+    some((word, true)) => :catch_up(spelled(word))
+  })
+
   expect_plain_scans(map, pairs, spelled(a), spelled(b), moves)
 
   (word, limit, is_unfinished) = (spelled(a), each(0..=2), each(false, true))
@@ -199,6 +217,9 @@ fn expect_plain_wandering(pairs: [Pair]) {
       moves.grow_by(steps, :step)
       index += steps + rng.below(1 << rng.below(8))
       moves.push(:skip(key_near(pairs, index - rng.below(3), edit rng)))
+      for _ in 0..rng.below(3) {
+        moves.push(:catch_up(key_near(pairs, index + 2 - rng.below(5), edit rng)))
+      }
     }
 
     expect_plain_scans(map, pairs, low, high, moves)
