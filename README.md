@@ -144,9 +144,10 @@ These hold for every input, unless memory runs out. proved.stet has the main one
 - `add` and `finish` never loop forever, and never panic, except that `add` would after 2^56 keys.
 
 **Reading any bytes,** of either version, even if they're forged
-- `open`, `get`, `range`, `starting_with`, `search`, `skip_to`, `advance`, `Union(scans)` and a union's `distance` never panic or loop forever.
+- `open`, `get`, `range`, `starting_with`, `search`, `skip_to`, `catch_up_to`, `advance`, `Union(scans)` and a union's `distance` never panic or loop forever.
 - A scan's keys rise, and stay inside its bounds or start with its prefix. It gives at most `size` keys, and none once it has ended. Once it has failed, it goes on failing. All of this holds for a search too, and however often either skips.
 - After a skip, a scan gives no key before the one that you named. A skip leaves `key`, `number` and `distance` as they were. It fails if its scan has failed, and if it fails, so does each later step.
+- `catch_up_to` leaves a scan exactly as it was if it stands on the key that you named or a later one. Otherwise it moves on as a step does, and to no key before that one. It fails once a step or a skip has failed, and finds no key once the scan has ended.
 - `search` refuses a limit exactly when it isn't 0, 1 or 2.
 - Each key that a search gives is within the limit, and comes with its true distance, as src/distance.stet defines it.
 - A search tries at most `size` keys, near or not, before it ends or fails. Keys that it rules out together count as one. The proof shows that each try is counted, and that the search stops when the count runs out. That it wastes no try is only tested.
@@ -157,6 +158,7 @@ These hold for every input, unless memory runs out. proved.stet has the main one
 - `get` gives a key the number that it went in with, and gives other keys nothing.
 - A scan gives just the keys in its range that `get` finds, with the same numbers. A search does the same for the keys within its limit.
 - A skip drops just the keys before the one that you named. The rest keep their numbers.
+- Catching up to a key finds it just if the scan stood on it or had still to give it, with its own number, and loses no later key. So a new scan that catches up to each of some rising keys finds just those that it has.
 - A union gives every key that its scans or searches had left, and no other. A key's matches are just the scans that had it, with their numbers.
 - A merge offers each of those keys and its matches to `choose`. The new map has just the keys that were kept, with the numbers that were chosen. The proof works from a log of those calls, in src/merge.stet. That the log matches the real calls, and that `choose` is asked once for each key and in order, is only tested.
 - Whatever `choose` returns, a merged map has no key that wasn't in one of the scans, and `open` accepts its bytes.
@@ -165,14 +167,14 @@ These hold for every input, unless memory runs out. proved.stet has the main one
 - No two stored states behave alike. A second reader, which shares no code with the package, compares the stored states with the fewest that the keys need, on generated maps and on every map of some short keys. It also looks for two alike in maps of long keys, of repeated groups of keys, and of 13,000 of the benchmark's terms. test/millions.stet checks that a second copy of a million endings adds no state.
 - Reading, skipping in or searching a map that was built or merged never fails with `BadState`, over its size or anything else.
 - If only a map's size was forged, a scan gives that many keys before it fails, and ends as usual if its range has no more.
-- A map of version 1 gives the right numbers, and its scans, skips, searches, unions and merges lose no key and invent none. They're compared with plain lists. The plain builder of version 1 is kept for that, in src/version1.
+- A map of version 1 gives the right numbers, and its scans, skips, catching up, searches, unions and merges lose no key and invent none. They're compared with plain lists. The plain builder of version 1 is kept for that, in src/version1.
 - The bytes are laid out as the format's description says. The proofs only show that the writer and the readers agree.
 - The same keys and numbers give the same bytes, whether they were built or merged, with any secret or none, and on one core or several.
 - Similar forks and tails get different hashes, so regular keys and numbers don't slow a build.
 - Keys and numbers that were chosen without knowing the secret don't slow a build or a merge. For each kind of state, the tests pick those that crowd a table under one secret, and check that another spreads them. test/chosen_keys.stet times such builds and merges. src/hashes.stet says why other choices should do no better. Its hash isn't a cryptographic one, so draw a new secret for each job if strangers can time your builds.
 - `open` refuses a map that's cut short or has a changed bit.
 - A search of version 2 passes over all the keys with a far beginning at once, and reads a long tail only while it may be near. test/large_searches.stet times a word of a million characters, and four million keys whose size is forged, in both versions.
-- A skip and a step take about as long as a new range and a step. test/large_skips.stet compares them on a million keys, in both versions.
-- A scan, a search or a union that has ended goes on returning false, and doesn't fail, and nor does a skip then.
+- A skip and a step take about as long as a new range and a step, and so does catching up. test/large_skips.stet compares them on a million keys, in both versions.
+- A scan, a search or a union that has ended goes on returning false, and doesn't fail, and nor does a skip or `catch_up_to` then.
 
 `merge` as a whole isn't proved to end, or never to panic. Reading its keys and building its map are proved not to panic, and the loop between them keeps run-time checks on its indexes.

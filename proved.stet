@@ -218,3 +218,54 @@ pub fn a_skip_mends_no_failure(edit scan: Scan, target: [u8]) -> Bool {
 
   true
 }
+
+pub fn catching_up_finds_just_the_common_keys(take builder: Builder, keys: [List<u8>]) -> Bool
+    fails BadState {
+  require every i in 1..keys.size { not keys[i].less(keys[i - 1]) }
+  claim if succeeds { result }
+
+  map = builder.finish()
+  spec whole = map.scan()
+  var scan = map.scan()
+  for i, key in keys {
+    invariant not scan.is_old() and every later: List<u8> {
+      (i > 0 and later.less(keys[i - 1])) or scan.number_at(later) == whole.number_at(later)
+    }
+
+    found = if scan.catch_up_to(key) and scan.key == key { some(scan.number) } else { none }
+    if found != map.get(key) { return false }
+  }
+
+  true
+}
+
+pub fn catching_up_stays_on_a_key(edit scan: Scan, skipped: [u8], target: [u8]) -> Bool
+    fails BadState {
+  claim if succeeds { result }
+
+  if not scan.advance() or scan.key < target { return true }
+  given = (copy scan.key, scan.number, scan.distance)
+  scan.skip_to(skipped)
+  is_on_key = scan.catch_up_to(target) catch _ { false }
+  is_on_key and (scan.key, scan.number, scan.distance) == given
+}
+
+pub fn catching_up_undoes_no_end(edit scan: Scan, target: [u8]) -> Bool fails BadState {
+  claim if succeeds { result }
+
+  scan.advance() or not scan.catch_up_to(target)
+}
+
+pub fn catching_up_mends_no_failure(edit scan: Scan, skipped: [u8], target: [u8]) -> Bool {
+  claim result
+
+  {
+    _ = scan.advance()
+    scan.skip_to(skipped)
+  } catch _ {
+    _ = scan.catch_up_to(target) catch _ { return true }
+    return false
+  }
+
+  true
+}

@@ -138,7 +138,8 @@ pub fn WordMap.has(self, key: [u8]) -> Bool fails BadState { @get(key) is not no
 
 // Whether a new scan owes a key just if that's in its range, and can't give one that isn't.
 spec fn WordMap.is_scanned_by(self, scan: Scan, key: [u8], is_in_range: Bool) -> Bool {
-  scan.is_old() == (@old_root is not none and @size > 0)
+  scan.current() is none
+    and scan.is_old() == (@old_root is not none and @size > 0)
     and (is_in_range or not scan.may_give(key))
     and (scan.is_old() or scan.owed(key) == if is_in_range { @number_of(key) } else { none })
 }

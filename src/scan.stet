@@ -94,7 +94,20 @@ internal spec fn Scan.owed(self, key: [u8]) -> Int? {
   if not @is_old() and @is_ahead(key) { @walk.graph.number_of(key) } else { none }
 }
 
-internal spec fn Scan.is_old(self) -> Bool {
+// The key that it stands on, if any.
+pub spec fn Scan.current(self) -> [u8]? {
+  if @is_on_key { @key[..] } else { none }
+}
+
+// The number that it would have if it caught up to a key and stood on just that one. This leaves
+// out maps of version 1.
+pub spec fn Scan.number_at(self, key: [u8]) -> Int? {
+  if not @is_on_key or @key.less(key) { return @owed(key) }
+  if key == @key { Int(@number) } else { none }
+}
+
+// Whether it reads a map of version 1.
+pub spec fn Scan.is_old(self) -> Bool {
   @old_scan is not none or (@search is some(search) and search.is_old())
 }
 
@@ -222,6 +235,7 @@ pub inline fn Scan.advance(edit self) -> Bool fails BadState {
   claim if fails { @has_failed() } else { not (old self).has_failed() }
   claim 0 <= @most_left() == (old self).most_left() - Int(succeeds and result)
   claim @has_measured(old self, succeeds and result)
+  claim @is_on_key == (succeeds and result)
 
   if @next_key < @plain_end
       and @allowance.keys > 0
@@ -264,6 +278,7 @@ pub fn Scan.skip_to(edit self, key: [u8]) fails BadState {
   claim @most_left() == (old self).most_left() and @work_left() == (old self).work_left()
   claim @query() == (old self).query()
   claim @key == old @key and @number == old @number and @distance == old @distance
+  claim @is_on_key == (succeeds and old @is_on_key)
 
   {
     if @failure is some(failure) { fail failure }
@@ -294,6 +309,28 @@ pub fn Scan.skip_to(edit self, key: [u8]) fails BadState {
 pub fn Scan.catch_up_to(edit self, key: [u8]) -> Bool fails BadState {
   claim never panics
   claim terminates
+
+  // It stays just as it is if it's already far enough on. Otherwise it moves on, and counts one
+  // key.
+  spec stays = (old self).current() is some(current) and not current.less(key)
+  claim if stays { succeeds and result and identical(self, old self) }
+  claim if not stays {
+    @has_moved_on_from(old self, succeeds and result)
+      and @has_measured(old self, succeeds and result)
+      and @most_left() == (old self).most_left() - Int(succeeds and result)
+      and if fails { @has_failed() } else { not (old self).has_failed() }
+  }
+
+  claim @is_on_key == (succeeds and result) and not (@is_on_key and @key.less(key))
+
+  // It loses neither this key nor a later one, invents none, and changes no number.
+  claim if succeeds and not (old self).is_old() {
+    not @is_old()
+      and (old self).number_at(key) == (if result and @key == key { Int(@number) } else { none })
+      and every other: List<u8> {
+        other.less(key) or @number_at(other) == (old self).number_at(other)
+      }
+  }
 
   if @is_on_key and not @key.less(key) { return true }
   @skip_to(key)
@@ -346,6 +383,7 @@ fn Scan.advance_with_care(edit self) -> Bool fails BadState {
   claim if fails { @has_failed() } else { not (old self).has_failed() }
   claim @most_left() == (old self).most_left() - Int(succeeds and result)
   claim @has_measured(old self, succeeds and result)
+  claim @is_on_key == (succeeds and result)
 
   @is_on_key = false
   if @failure is some(failure) { fail failure }
@@ -370,6 +408,7 @@ inline fn Scan.find_next(edit self) -> Bool fails BadState {
   claim if succeeds { @has_the_rest_of(old self, result) }
   claim if fails { @has_failed() } else { not (old self).has_failed() }
   claim @has_measured(old self, succeeds and result)
+  claim @is_on_key == old @is_on_key
 
   if edit @old_scan is some(scan) {
     if not scan.advance() { return false }
