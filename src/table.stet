@@ -148,6 +148,10 @@ internal inline fn Table.fill(edit self, slot: Int, hash: u64, address: Size) {
     @addresses.has(other) == (other == address or (old @addresses).has(other))
   }
 
+  // Each bit of hash that's lost doubles the false matches, so none goes unless an address needs
+  // it.
+  claim @address_mask == old @address_mask or @address_mask / 2 < address
+
   var free = slot
   if u64(address) > @address_mask or @is_full() {
     @make_room(address)
