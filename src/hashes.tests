@@ -63,9 +63,9 @@ fn similar_forks() -> List<Fork> {
   })
 }
 
-// A table keeps a hash's top 40 bits, and the very top ones choose its bucket.
+// A table keeps a hash's top 32 bits, and the very top ones choose its bucket.
 fn expect_spread(hashes: [u64]) {
-  expect Set.of(hashes.map(hash => hash >> 24)).size == 32 * 32
+  expect Set.of(hashes.map(hash => hash >> 32)).size == 32 * 32
 
   var loads = [0; 32]
   for hash in hashes { loads[Int(hash >> 59)] += 1 }

@@ -4,7 +4,7 @@
 // slot. A bucket fills from its front, and then overflows into the next.
 
 const bucket_size = 8
-const first_address_mask: u64 = (1 << 24) - 1
+const first_address_mask: u64 = (1 << 32) - 1
 
 type Shift = Int where 8 <= it < 64
 
@@ -24,7 +24,7 @@ pub type Table {
     and every slot in @slots { is_one_of(slot, @address_mask, @addresses) }
 
 spec fn is_mask(mask: u64) -> Bool {
-  any bytes in 3..9 { mask == (1 << (8 * bytes)) - 1 }
+  any bits in 32..58 { mask == (1 << bits) - 1 }
 }
 
 // Whether a slot is free, or has one of these addresses.
@@ -168,14 +168,32 @@ internal inline fn Table.fill(edit self, slot: Int, hash: u64, address: Size) {
 fn Table.make_room(edit self, address: Size) {
   claim never panics
   claim address <= @address_mask and @size + 1 < @slots.size
+  claim @address_mask == old @address_mask or @address_mask / 2 < address
   claim terminates
 
   var mask = @address_mask
   while u64(address) > mask {
     decreases u64.max_value() - mask
     invariant is_mask(mask) and mask >= @address_mask
+    invariant mask == @address_mask or mask / 2 < address
 
-    mask = (mask << 8) | 0xff
+    mask = 2 * mask + 1
+  }
+
+  // Nothing has to move while the bits that choose a bucket are kept.
+  kept = ~mask | @address_mask
+  if not @is_full() and (mask >> @shift) == 0 {
+    for done, edit slot in @slots {
+      invariant every at, other in @slots {
+        is_one_of(other, if at < done { mask } else { @address_mask }, @addresses)
+      }
+
+      prove (slot & kept) & mask == slot & @address_mask
+      slot &= kept
+    }
+
+    @address_mask = mask
+    return
   }
 
   prove @shift > 8 by { cases @shift }
@@ -183,7 +201,6 @@ fn Table.make_room(edit self, address: Size) {
   var slots = List.filled(bucket_size << (64 - shift), u64(0))
   var counts = List.filled(slots.size / bucket_size, u8(0))
   prove slots.size == counts.size * bucket_size and counts.size > 0 by { cases shift }
-  kept = ~mask | @address_mask
   for done, entry in @slots {
     invariant slots.count(slot => slot != 0)
       <= counts.sum()
