@@ -95,3 +95,27 @@ test "nor are packed pieces" {
   expect registry.continues(text, search, 2 * 13 + 1)
   expect not registry.continues("        123456788tail", search, 2 * 13 + 1)
 }
+
+// In a table of hundreds of millions, many searches come first to another piece that has their
+// hash. One that stopped there would be left to the single thread that stores tails.
+test "a stored tail is matched to its start, however many other pieces have its hash" {
+  text = "        pouring walking"
+  var registry = TailRegistry(Hasher(0)), searches = [Search(0, text, 8, 15)]
+  registry.match_known(text, edit searches)
+  registry.store(text, edit searches)
+  other = 2 * targets.piece_address(searches[0].target)
+
+  search = Search(0, text, 16, 23)
+  searches = [search]
+  registry.match_known(text, edit searches)
+  hash = searches[0].hash
+  for _ in 0..each(1, 2, 20) {
+    registry.table.fill(registry.table.find(hash, _ => false), hash, other)
+  }
+
+  registry.store(text, edit searches)
+
+  var again = [search]
+  registry.match_known(text, edit again)
+  expect not again[0].is_open() and again[0].target == searches[0].target
+}
