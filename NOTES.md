@@ -70,3 +70,4 @@ None.
   scans have it.
 - On the benchmark's 10 million terms, a search for a finished word averages under 1/500 of a whole
   scan's time at limit 1, and under 1/50 at limit 2. One of a map of version 1 may read every key.
+- A build or a merge keeps a steady pace at least up to 400 million random ids of 32 hex digits.

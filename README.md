@@ -133,6 +133,8 @@ Skipping to every hundredth term, with a step after each skip, takes 1.3 µs a t
 
 A build or a merge uses several cores, and takes about twice as long on one. `choose` always runs on the caller's thread.
 
+A build keeps its pace up to 400 million random ids of 32 hex digits, which make a map of 11 GB, but for a pause each time that its index doubles. Beyond that it slows by degrees, and so does a merge, since the index has less room for each state's hash. Expect each id to take about 1.4 times as long from 570 million such ids on, and nearly twice as long from 1.1 billion, and to go on slowing. With 64 digits, those counts are 430 and 860 million. They're estimates, from smaller builds that were given as few bits of hash.
+
 A builder holds the map so far and an index of its states, and that build peaks at 234 MB. A scan reads up to 256 keys ahead. A search holds its word, at four bytes a character, and the forks on one key's path. A merge holds a builder, its scans and two runs of up to 8,192 keys.
 
 ## What's proved
@@ -172,6 +174,7 @@ These hold for every input, unless memory runs out. proved.stet has the main one
 - The same keys and numbers give the same bytes, whether they were built or merged, with any secret or none, and on one core or several.
 - Similar forks and tails get different hashes, so regular keys and numbers don't slow a build.
 - Keys and numbers that were chosen without knowing the secret don't slow a build or a merge. For each kind of state, the tests pick those that crowd a table under one secret, and check that another spreads them. test/chosen_keys.stet times such builds and merges. src/hashes.stet says why other choices should do no better. Its hash isn't a cryptographic one, so draw a new secret for each job if strangers can time your builds.
+- A huge build or merge keeps its pace. slow/huge_maps.stet times both on 120 million ids, and is run by hand.
 - `open` refuses a map that's cut short or has a changed bit.
 - A search of version 2 passes over all the keys with a far beginning at once, and reads a long tail only while it may be near. test/large_searches.stet times a word of a million characters, and four million keys whose size is forged, in both versions.
 - A skip and a step take about as long as a new range and a step, and so does catching up. test/large_skips.stet compares them on a million keys, in both versions.

@@ -167,6 +167,7 @@ internal fn TailStage.store(edit self, edit batch: Batch) {
   edit tails = batch.tails[..]
   edit unfinished = @unfinished[..groups]
   spec known = @written()
+  known_size = registry.bytes.size
   parallel.each_index(groups, group => {
     invariant every done in 0..group {
       is_group_matched(text, keys, tails, done, unfinished[done], known)
@@ -195,6 +196,7 @@ internal fn TailStage.store(edit self, edit batch: Batch) {
       text,
       edit tails.chunk_up_to(group, search_group),
       edit searches,
+      known_size,
       proof_only(keys[first..=end]),
       proof_only(known),
     )
@@ -219,10 +221,12 @@ inline fn finish_group(
   text: [u8],
   edit tails: [Tail],
   edit searches: [Search],
+  known_size: Size,
   keys: ProofOnly<List<Key>>,
   known: ProofOnly<List<u8>>,
 ) {
   proved require registry.bytes.starts_with(known)
+    and known.size == known_size
     and are_matched(text, keys, tails, searches, known)
   claim never panics
   claim terminates
@@ -231,7 +235,7 @@ inline fn finish_group(
     is_stored(tail.target, tail_after(text, keys, i), registry.bytes)
   }
 
-  registry.store(text, edit searches)
+  registry.store(text, edit searches, known_size)
   prove every k, search in searches {
     is_stored(search.target, tail_after(text, keys, search.index), registry.bytes)
   } by {

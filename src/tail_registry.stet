@@ -128,8 +128,14 @@ internal simd fn TailRegistry.match_known(self, text: [u8], edit searches: [Sear
 
       probe = probes[i]
       edit search = searches[probe.search]
-      if not @continues(text, search, probe.entry) { continue }
-      @follow_row(text, edit search, probe.entry)
+      var entry = probe.entry
+      if not @continues(text, search, entry) {
+        // A huge table keeps few bits of each hash, so its guesses are often wrong.
+        entry = @table.address(@table.find(search.hash, other => @continues(text, search, other)))
+        if entry == 0 { continue }
+      }
+
+      @follow_row(text, edit search, entry)
       @table.prefetch(search.hash * u64(Int(search.is_open())))
       probes[count] = probe
       count += Int(search.is_open())
@@ -140,8 +146,14 @@ internal simd fn TailRegistry.match_known(self, text: [u8], edit searches: [Sear
 }
 
 // Finishes searches that have been through `match_known`, so that each has its tail's target.
-// What's written doesn't depend on how many pieces were known then.
-internal simd fn TailRegistry.store(edit self, text: [u8], edit searches: [Search]) {
+// The pieces took `known_size` bytes then, and none of those is compared again, which would be a
+// cache miss. What's written doesn't depend on how many were known.
+internal simd fn TailRegistry.store(
+  edit self,
+  text: [u8],
+  edit searches: [Search],
+  known_size: Size,
+) {
   require every search in searches { search.end <= text.size }
   proved require every search in searches { search.fits(text, @bytes) }
   claim never panics
@@ -156,11 +168,11 @@ internal simd fn TailRegistry.store(edit self, text: [u8], edit searches: [Searc
     ahead = searches[min(i + lookahead, searches.size - 1)]
     @table.prefetch_with_overflow(ahead.hash)
     text.prefetch(ahead.start)
-    @finish(text, edit searches[i])
+    @finish(text, edit searches[i], known_size)
   }
 }
 
-inline fn TailRegistry.finish(edit self, text: [u8], edit search: Search) {
+inline fn TailRegistry.finish(edit self, text: [u8], edit search: Search, known_size: Size) {
   proved require search.fits(text, @bytes)
   claim never panics
   claim terminates
@@ -171,7 +183,10 @@ inline fn TailRegistry.finish(edit self, text: [u8], edit search: Search) {
     decreases search.end
     invariant @bytes.starts_with(old @bytes) and search.goes_on_from(old search, text, @bytes)
 
-    slot = @table.find(search.hash, entry => @continues(text, search, entry))
+    slot = @table.find(
+      search.hash,
+      entry => (entry >> 1) >= known_size and @continues(text, search, entry),
+    )
     if @table.address(slot) != 0 {
       @follow_row(text, edit search, @table.address(slot))
       continue

@@ -14,7 +14,7 @@ fn stored(all: [List<u8>], group: Size) -> (List<u64>, List<u8>) {
       if searches[i].is_open() { registry.match_known(text, edit searches[i..=i]) }
     }
 
-    registry.store(text, edit searches)
+    registry.store(text, edit searches, registry.bytes.size)
     found.extend(searches.map(search => search.target))
   }
 
@@ -80,7 +80,7 @@ test "pieces that differ in one part aren't mistaken for each other" {
   var registry = TailRegistry(Hasher(0)), searches = [Search(0, text, 8, 15)]
   search = searches[0]
   registry.match_known(text, edit searches)
-  registry.store(text, edit searches)
+  registry.store(text, edit searches, registry.bytes.size)
   expect registry.continues(text, search, 2 * 11)
   expect not registry.continues("        wasking", search, 2 * 11)
   expect not registry.continues(text, Search(0, "        walkinG", 8, 15), 2 * 11)
@@ -91,7 +91,7 @@ test "nor are packed pieces" {
   var registry = TailRegistry(Hasher(0)), searches = [Search(0, text, 8, 21)]
   search = searches[0]
   registry.match_known(text, edit searches)
-  registry.store(text, edit searches)
+  registry.store(text, edit searches, registry.bytes.size)
   expect registry.continues(text, search, 2 * 13 + 1)
   expect not registry.continues("        123456788tail", search, 2 * 13 + 1)
 }
@@ -102,7 +102,7 @@ test "a stored tail is matched to its start, however many other pieces have its 
   text = "        pouring walking"
   var registry = TailRegistry(Hasher(0)), searches = [Search(0, text, 8, 15)]
   registry.match_known(text, edit searches)
-  registry.store(text, edit searches)
+  registry.store(text, edit searches, registry.bytes.size)
   other = 2 * targets.piece_address(searches[0].target)
 
   search = Search(0, text, 16, 23)
@@ -113,7 +113,7 @@ test "a stored tail is matched to its start, however many other pieces have its 
     registry.table.fill(registry.table.find(hash, _ => false), hash, other)
   }
 
-  registry.store(text, edit searches)
+  registry.store(text, edit searches, registry.bytes.size)
 
   var again = [search]
   registry.match_known(text, edit again)
