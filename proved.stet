@@ -269,3 +269,11 @@ pub fn catching_up_mends_no_failure(edit scan: Scan, skipped: [u8], target: [u8]
 
   true
 }
+
+pub fn no_built_key_is_too_long_for_its_map(take builder: Builder, key: [u8]) -> Bool
+    fails BadState {
+  claim if succeeds { result }
+
+  map = builder.finish()
+  not map.has(key) or key.size <= 2 * map.bytes.size
+}
