@@ -1,7 +1,11 @@
 # Notes
 
 ## Open questions
-None.
+- May a map's bytes change if one of its keys is more than twice as long as they are? The ticket takes
+  it that no built map has such a key, but chosen keys make one: 41 of them gave 671 bytes and a key
+  of 9,990. There "no byte of a map changes" can't hold along with the bound on keys and rule 3. So
+  just those maps now get zeros, up to half the key's length. One that an earlier release saved still
+  opens and answers lookups, but its scans fail as a forged map's do, and it has to be built again.
 
 ## Rules that must always hold
 1. A key gives back exactly the number that it went in with, and a key that never went in gives
@@ -34,6 +38,7 @@ None.
 - A repeated key is refused, and its first number stays.
 - Version 2's speed is worth its size, but maps must not grow any further. They're larger than those
   of version 1 by 4% on the benchmark's terms, and by about a quarter on real text.
+- A built or merged map has at least half as many bytes as its longest key, and is padded if need be.
 - Giving no secret is the same as giving 0.
 - A range whose bounds cross is empty, and isn't a failure.
 - A scan, a search or a union that has ended stays ended, and one that has failed goes on failing.

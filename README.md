@@ -143,6 +143,7 @@ These hold for every input, unless memory runs out. proved.stet has the main one
 **Building**
 - `add` refuses a key exactly when it doesn't come after the last one that was accepted, and a refusal leaves the builder exactly as it was.
 - A finished map has every key that was accepted and no other, and the amounts along a key's path add up to exactly its number. Its `size` counts those keys, and `open` accepts its bytes and gives the same map.
+- No key of a finished map is more than twice as long as its bytes.
 - `add` and `finish` never loop forever, and never panic, except that `add` would after 2^56 keys.
 
 **Reading any bytes,** of either version, even if they're forged

@@ -29,6 +29,7 @@ pub type Builder {
   filling: Batch,
   last_start: Size,
   last_number: u64,
+  longest_key: Size = 0,
   stages: Stages,
 }
   claim @filling.is_sound() and @filling.follows(@stages.entries(), @stages.turn())
@@ -44,6 +45,8 @@ pub type Builder {
       before.turn == above_root
     }
   claim @size > 0 or @last_start == @filling.text.size
+  claim @filling.text.size - @last_start <= @longest_key
+    and every entry in @filling.entries { entry.key.size <= @longest_key }
 
 // With a secret that's drawn at random, nobody who doesn't know it can choose keys or numbers that
 // slow the build. It changes no byte of the map. Giving none is the same as giving 0.
@@ -107,6 +110,7 @@ pub fn Builder.add(edit self, key: [u8], number: u64) fails Refused {
   @last_start = @filling.text.size
   @filling.text.extend(key)
   @last_number = number
+  @longest_key = max(@longest_key, key.size)
   @size = Size.of(@size + 1) else too_many_keys()
 }
 
@@ -123,10 +127,15 @@ pub fn Builder.finish(take self) -> WordMap {
     result.number_of(key) == number_in((old self).entries(), key)
   }
 
+  // No key is too long for a scan to give.
+  claim every key: List<u8> {
+    result.number_of(key) is none or key.size <= 2 * result.bytes.size
+  }
+
   if @size > 0 {
     @filling.end_key(above_root, @last_number)
     @stages.store(edit @filling)
   }
 
-  (take @stages).finish(@size)
+  (take @stages).finish(@size, @longest_key)
 }

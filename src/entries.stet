@@ -4,6 +4,8 @@ pub spec data Entry { key: List<u8>, number: u64 }
 
 // The number that a key went in with, or none if it never did.
 pub spec fn number_in(entries: [Entry], key: [u8]) -> Int? {
+  claim result is none or any entry in entries { entry.key == key }
+
   last = entries.last() else return none
   if last.key == key { Int(last.number) } else { number_in(entries[..entries.size - 1], key) }
 }

@@ -4,6 +4,7 @@
 //   any size  the lower layer of forks (see forks.stet and fork_stage.stet)
 //   any size  eight zeros and the upper layer, if the map has one
 //   any size  the pieces of long tails (see tails.stet)
+//   any size  zeros, if a key would otherwise be more than twice as long as the map
 //   8 bytes   where the pieces start
 //   8 bytes   the root's target (see targets.stet), stored as if by a fork where the pieces start
 //   8 bytes   how many keys there are
@@ -69,6 +70,16 @@ internal spec fn is_header(bytes: [u8]) -> Bool { bytes == signature.bytes + [ve
 internal spec fn WordMap.is_sealed(self, size: Int) -> Bool {
   opened = WordMap.open(@bytes) catch _ { return false }
   @old_root is none and @size == size and opened == self
+}
+
+// Makes a map at least half as long as its longest key. A piece stores at most two labels in a
+// byte, so this adds nothing unless the keys were chosen to take the same bytes as labels again and
+// again.
+internal fn pad(edit pieces: List<u8>, pieces_start: Size, longest_key: Size) {
+  claim pieces.starts_with(old pieces)
+  claim longest_key <= 2 * (pieces_start + pieces.size + footer_size)
+
+  pieces.grow_to(max(longest_key.ceil_div(2) - pieces_start - footer_size, 0), 0)
 }
 
 // Makes a map from a header and its forks, and its pieces.

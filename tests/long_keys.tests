@@ -3,10 +3,11 @@ import wordmap { WordMap, merge }
 import ./plain_reader
 import ./samples { Pair, built, scanned }
 
-// The pieces of a map of version 2, and any zeros after them.
+// The pieces of a map of version 2, without any zeros after them.
 fn pieces_of(map: WordMap) -> [u8] {
   footer_at = map.bytes.size - 36
-  map.bytes[Int(map.bytes.load_le64(footer_at))..footer_at]
+  pieces = map.bytes[Int(map.bytes.load_le64(footer_at))..footer_at]
+  pieces[..=pieces.find_last_where(byte => byte != 0) else panic("the map has no pieces")]
 }
 
 // A tail may take any bytes before a piece as its labels, even those of other pieces. So this plays
@@ -31,4 +32,9 @@ test "a built map has at least half as many bytes as its longest key" {
   expect scanned(map.scan()) == pairs
   expect merge([map.scan()], (_, matches) => matches[0].number).bytes == map.bytes
   plain_reader.expect_minimal(map.bytes)
+}
+
+test "it gets no more zeros than that takes" {
+  pairs = overlapping_pairs(40)
+  expect built(pairs).bytes.size == pairs[40].0.size.ceil_div(2)
 }
