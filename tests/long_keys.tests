@@ -1,7 +1,7 @@
 // Keys that are long for the size of their map.
-import wordmap { WordMap, merge }
+import wordmap { BadState, Scan, Union, WordMap, merge }
 import ./plain_reader
-import ./samples { Pair, built, scanned }
+import ./samples { Pair, built, built_either, forged, found, scanned, with_size }
 
 // The pieces of a map of version 2, without any zeros after them.
 fn pieces_of(map: WordMap) -> [u8] {
@@ -37,4 +37,48 @@ test "a built map has at least half as many bytes as its longest key" {
 test "it gets no more zeros than that takes" {
   pairs = overlapping_pairs(40)
   expect built(pairs).bytes.size == pairs[40].0.size.ceil_div(2)
+}
+
+test "a key that's nearly twice as long as its map is read in every way" {
+  key = List.filled(1_000_000, u8('a'))
+  map = built([(key, 7)])
+  expect map.bytes.size < 530_000 and map.get(key) == 7
+  expect scanned(map.scan()) == [(key, 7)]
+
+  var scan = map.scan()
+  expect scan.catch_up_to("a") and scan.key == key and scan.number == 7
+  expect found(map.search("a", 0, is_unfinished: true)) == [(key, 7, 0)]
+  expect merge([map.scan()], (_, matches) => matches[0].number).bytes == map.bytes
+}
+
+// Appends a piece that's only its link, and so has the bytes before it as labels. Returns its
+// target.
+fn put_link(edit pieces: List<u8>, next: u64, size: Int, is_packed: Bool) -> u64 {
+  address = pieces.size
+  width = (67 - next.leading_zeros()).ceil_div(8)
+  pieces.extend((8 * next + u64(width - 1)).le_bytes()[..width])
+  u64(2048 * address + 1024 * Int(is_packed) + 4 * (size - 1) + 3)
+}
+
+// Appends a fork with no amounts, whose targets take eight bytes each.
+fn put_fork(edit forks: List<u8>, arrows: [(u8, u64)]) {
+  forks.extend([7, u8(arrows.size - 1)])
+  for (label, _) in arrows { forks.push(label) }
+  for (_, target) in arrows { forks.put_le64(target) }
+}
+
+fn expect_failed(take scan: Scan) {
+  for _ in 0..2 { expect scan.advance() fails BadState { .. } }
+  expect scan.catch_up_to("") fails BadState { .. }
+}
+
+test "a forged megabyte gives no key of 51 MB" {
+  var pieces = List.filled(256, u8('x')), tail = u64(0), root = List<u8>()
+  for _ in 0..200_000 { tail = put_link(edit pieces, tail, 256, false) }
+  put_fork(edit root, List.filled_by(256, label => (u8(label), tail)))
+  map = with_size(WordMap.open(forged(root, pieces)), 256)
+
+  expect_failed(map.scan())
+  expect_failed(map.search("", 0, is_unfinished: true))
+  expect merge([map.scan()], (_, matches) => matches[0].number) fails BadState { .. }
 }
