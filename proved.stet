@@ -277,3 +277,45 @@ pub fn no_built_key_is_too_long_for_its_map(take builder: Builder, key: [u8]) ->
   map = builder.finish()
   not map.has(key) or key.size <= 2 * map.bytes.size
 }
+
+// Returns the size of the longest key that a scan stands on, for a caller who steps, skips and
+// catches up in any order, and goes on after any failure or end. A move with no key is a step.
+fn longest_given(take scan: Scan, moves: [(List<u8>, Bool)?]) -> Int {
+  var longest = 0
+  for move in moves {
+    has_key = {
+      match move {
+        none => scan.advance()
+        some((key, true)) => scan.catch_up_to(key)
+        some((key, false)) => {
+          scan.skip_to(key)
+          false
+        }
+      }
+    } catch _ {
+      false
+    }
+
+    if has_key { longest = max(longest, scan.key.size) }
+  }
+
+  longest
+}
+
+pub fn no_bytes_give_a_key_over_twice_as_long(
+  map: WordMap,
+  low: Bound,
+  high: Bound,
+  word: [u8],
+  limit: Int,
+  is_unfinished: Bool,
+  moves: [(List<u8>, Bool)?],
+) -> Bool {
+  claim result
+
+  whole = longest_given(map.scan(), moves)
+  in_range = longest_given(map.range(low, high), moves) catch _ { 0 }
+  with_prefix = longest_given(map.starting_with(word), moves) catch _ { 0 }
+  near = longest_given(map.search(word, limit, is_unfinished), moves) catch _ { 0 }
+  max(max(whole, in_range), max(with_prefix, near)) <= 2 * map.bytes.size
+}

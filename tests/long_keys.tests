@@ -1,7 +1,8 @@
 // Keys that are long for the size of their map.
+import random
 import wordmap { BadState, Scan, Union, WordMap, merge }
 import ./plain_reader
-import ./samples { Pair, built, built_either, forged, found, scanned, with_size }
+import ./samples { Pair, built, forged, found, scanned, with_size }
 
 // The pieces of a map of version 2, without any zeros after them.
 fn pieces_of(map: WordMap) -> [u8] {
@@ -60,11 +61,13 @@ fn put_link(edit pieces: List<u8>, next: u64, size: Int, is_packed: Bool) -> u64
   u64(2048 * address + 1024 * Int(is_packed) + 4 * (size - 1) + 3)
 }
 
-// Appends a fork with no amounts, whose targets take eight bytes each.
+// Appends a fork with no amounts.
 fn put_fork(edit forks: List<u8>, arrows: [(u8, u64)]) {
-  forks.extend([7, u8(arrows.size - 1)])
+  var width = 1
+  while arrows.any(arrow => (arrow.1 >> (8 * width)) != 0) { width += 1 }
+  forks.extend([u8(width - 1), u8(arrows.size - 1)])
   for (label, _) in arrows { forks.push(label) }
-  for (_, target) in arrows { forks.put_le64(target) }
+  for (_, target) in arrows { forks.extend(target.le_bytes()[..width]) }
 }
 
 fn expect_failed(take scan: Scan) {
@@ -81,4 +84,72 @@ test "a forged megabyte gives no key of 51 MB" {
   expect_failed(map.scan())
   expect_failed(map.search("", 0, is_unfinished: true))
   expect merge([map.scan()], (_, matches) => matches[0].number) fails BadState { .. }
+}
+
+// The states of a map whose keys are "a", "b", a long one that starts with "c", and "d".
+type Forgery { forks: List<u8>, pieces: List<u8>, root: u64, key_size: Size }
+
+// The long key goes by forks, then by pieces and then by a short tail, all of which overlap.
+fn forgery(edit rng: random.Rng) -> Forgery {
+  var key_size = rng.below(8), pieces = rng.bytes(256)
+  var target = u64(4 * key_size)
+  for _ in 0..rng.below(1 << rng.below(6)) {
+    size = 1 + rng.below(1 << rng.below(9))
+    target = put_link(edit pieces, target, size, rng.below(2) == 0)
+    key_size += size
+  }
+
+  // There's one fork or piece after another until the key is at least twice as long as the map.
+  var forks = rng.bytes(15)
+  is_by_forks = rng.below(2) == 0
+  while key_size < 2 * (forks.size + pieces.size + 100) {
+    if is_by_forks {
+      address = forks.size
+      put_fork(edit forks, [('f', target)])
+      target = u64(1024 * (forks.size - address) + 8 * 15 + 1)
+      key_size += 16
+    } else {
+      target = put_link(edit pieces, target, 256, rng.below(2) == 0)
+      key_size += 256
+    }
+  }
+
+  address = forks.size
+  put_fork(edit forks, [('a', 0), ('b', 0), ('c', target), ('d', 0)])
+  Forgery { forks, pieces, root: u64(1024 * (forks.size - address) + 1), key_size: key_size + 1 }
+}
+
+// Zeros after the pieces bring the map up to this many bytes.
+fn Forgery.opened(self, size: Size) -> WordMap {
+  zeros = List.filled(size - forged(@forks, @pieces).size, u8(0))
+  WordMap.open(forged(@forks, @pieces + zeros, @root))
+}
+
+// Each of these has the long key next.
+fn scans_before_long_key(map: WordMap) -> List<Scan> {
+  from map
+
+  var scans = [map.scan(), map.range(high: :including("d")), map.search("", 0, true)].list()
+  for edit scan in scans { expect scan.advance() and scan.advance() and scan.key == "b" }
+
+  var skipped = map.scan()
+  skipped.skip_to("c")
+  scans.extend([skipped, map.starting_with("c"), map.search("c", 0, true)])
+  scans
+}
+
+test "a forged key is given just if it's at most twice as long as its map" (seed: u64) {
+  var rng = random.new(seed)
+  states = forgery(edit rng)
+  enough = states.key_size.ceil_div(2)
+  roomy = states.opened(enough)
+  for scan in scans_before_long_key(roomy) { expect scanned(scan)[0].0.size == states.key_size }
+
+  cramped = states.opened(enough - 1)
+  for scan in scans_before_long_key(cramped) {
+    expect_failed(scan)
+    expect Union([scan]) fails BadState { .. }
+  }
+
+  expect merge([cramped.scan()], (_, matches) => matches[0].number) fails BadState { .. }
 }
