@@ -30,6 +30,8 @@
     was named, and each comes with its own number.
 13. A new scan that catches up to each of some rising keys finds just those that it has, each with
     its own number.
+14. No bytes make a scan or a search give a key more than twice as long as they are, and a map that
+    was built or merged never fails for that reason.
 
 ## Other rules
 - A key is any bytes, of any length, including none. A number is any u64, and numbers needn't rise
@@ -55,6 +57,7 @@
 - Only a search reads the keys that it skips, so another scan may skip a forged state and not fail.
 - A range or a prefix counts only the keys that it gives against its map's `size`. When a scan fails
   over that, the `BadState` has the address of the stored size.
+- When a scan fails over a key's length, the `BadState` has the address 0. Lookups have no such bound.
 - A map whose stored size is 0 is empty, whatever its states are. Any other size has no bearing on
   lookups.
 - A union reads a key ahead in each scan, so it may fail before it has given the last good key.

@@ -47,7 +47,9 @@ fn main() {
 | `union.distance()` | Returns the key's distance in the searches that have it, or none if only other scans do. If those differ, it's the least. |
 | `merge(scans, choose, secret)` | Builds a new map from a union. `choose(key, matches)` returns the key's number, or none to leave it out. The secret can be left out. |
 
-Bytes that were forged to have a good checksum can make a lookup, a scan, a skip, a search or a merge fail with `BadState`. No scan gives more keys than its map's `size`: if there's another in its range, the scan fails, and so does a union or a merge that reads it. A search also counts a key for each path that it passes over, so it can fail that way even if no key is near. So look at `size` before you scan, search or merge a map that you don't trust, since a few hundred bytes can honestly hold more keys than could ever be listed. That doesn't bound how long the keys are, and a forged megabyte can hold a key of 50 MB. `choose` can stop a merge by failing.
+Bytes that were forged to have a good checksum can make a lookup, a scan, a skip, a search or a merge fail with `BadState`. No scan gives more keys than its map's `size`: if there's another in its range, the scan fails, and so does a union or a merge that reads it. A search also counts a key for each path that it passes over, so it can fail that way even if no key is near. So look at `size` before you scan, search or merge a map that you don't trust, since a few hundred bytes can honestly hold more keys than could ever be listed. `choose` can stop a merge by failing.
+
+No scan or search gives a key that's more than twice as long as its map's bytes. It fails with `BadState` instead, and so does a union or a merge that reads it. It may do that as soon as it comes to such a key, even one that it would have left out, and it spells the key only a little past that length. The keys that you add can have any length. If they were chosen so that their map would be too small for this rule, it's padded with zeros. One of those that was saved before this rule has to be built again.
 
 Give a secret to every builder and merge whose keys or numbers a stranger could choose. Draw it at random, and don't show it to anyone. It changes no byte of the map and isn't needed to read it, so there's no need to keep it. `Random` can't be used inside a parallel loop, so draw it before the loop.
 
@@ -149,6 +151,7 @@ These hold for every input, unless memory runs out. proved.stet has the main one
 **Reading any bytes,** of either version, even if they're forged
 - `open`, `get`, `range`, `starting_with`, `search`, `skip_to`, `catch_up_to`, `advance`, `Union(scans)` and a union's `distance` never panic or loop forever.
 - A scan's keys rise, and stay inside its bounds or start with its prefix. It gives at most `size` keys, and none once it has ended. Once it has failed, it goes on failing. All of this holds for a search too, and however often either skips.
+- No key that a scan or a search gives is more than twice as long as its map's bytes, however it steps, skips and catches up. That's checked at every step, which fails if it isn't so.
 - After a skip, a scan gives no key before the one that you named. A skip leaves `key`, `number` and `distance` as they were. It fails if its scan has failed, and if it fails, so does each later step.
 - `catch_up_to` leaves a scan exactly as it was if it stands on the key that you named or a later one. Otherwise it moves on as a step does, and to no key before that one. It fails once a step or a skip has failed, and finds no key once the scan has ended.
 - `search` refuses a limit exactly when it isn't 0, 1 or 2.
@@ -168,7 +171,8 @@ These hold for every input, unless memory runs out. proved.stet has the main one
 
 ## What's only tested
 - No two stored states behave alike. A second reader, which shares no code with the package, compares the stored states with the fewest that the keys need, on generated maps and on every map of some short keys. It also looks for two alike in maps of long keys, of repeated groups of keys, and of 13,000 of the benchmark's terms. test/millions.stet checks that a second copy of a million endings adds no state.
-- Reading, skipping in or searching a map that was built or merged never fails with `BadState`, over its size or anything else.
+- Reading, skipping in or searching a map that was built or merged never fails with `BadState`, over its size, a key's length or anything else.
+- A forged key that's just twice as long as its map is given. A longer one fails a union or a merge too, and isn't spelled far past that length. test/long_keys.stet times such failures.
 - If only a map's size was forged, a scan gives that many keys before it fails, and ends as usual if its range has no more.
 - A map of version 1 gives the right numbers, and its scans, skips, catching up, searches, unions and merges lose no key and invent none. They're compared with plain lists. The plain builder of version 1 is kept for that, in src/version1.
 - The bytes are laid out as the format's description says. The proofs only show that the writer and the readers agree.

@@ -281,8 +281,12 @@ pub fn no_built_key_is_too_long_for_its_map(take builder: Builder, key: [u8]) ->
 // Returns the size of the longest key that a scan stands on, for a caller who steps, skips and
 // catches up in any order, and goes on after any failure or end. A move with no key is a step.
 fn longest_given(take scan: Scan, moves: [(List<u8>, Bool)?]) -> Int {
+  claim result <= (old scan).longest_key()
+
   var longest = 0
   for move in moves {
+    invariant scan.longest_key() == (old scan).longest_key() and longest <= scan.longest_key()
+
     has_key = {
       match move {
         none => scan.advance()

@@ -152,6 +152,7 @@ inline fn Descent.arrive(edit self, query: Query, position: Position) -> Step? f
   }
 
   bytes = @graph.bytes
+  if @path.size > targets.longest_key(bytes.size) { fail targets.overlong_key }
   fork = fork_beyond(bytes, origin, target)
   @path.extend(bytes[fork.address - targets.row_size(target)..fork.address])
   proof lengthen(@graph, query, @branches, old @path, @path)

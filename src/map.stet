@@ -155,10 +155,15 @@ spec fn WordMap.is_scanned_by(self, scan: Scan, key: [u8], is_in_range: Bool) ->
     and (scan.is_old() or scan.owed(key) == if is_in_range { @number_of(key) } else { none })
 }
 
+// Whether a new scan can give no more keys than the map's size, and none that's too long for it.
+spec fn WordMap.limits(self, scan: Scan) -> Bool {
+  scan.most_left() == @size and scan.longest_key() <= 2 * @bytes.size
+}
+
 // Scans all the keys, in byte order.
 pub fn WordMap.scan(self) -> Scan {
   claim never panics
-  claim result.most_left() == @size
+  claim @limits(result)
   claim every key: List<u8> { @is_scanned_by(result, key, true) }
 
   if @size == 0 { return scans.empty() }
@@ -189,7 +194,7 @@ pub fn WordMap.range(self, low: Bound = :unbounded, high: Bound = :unbounded) ->
   from self
   claim never panics
   claim terminates
-  claim if succeeds { result.most_left() == @size }
+  claim if succeeds { @limits(result) }
   claim if succeeds {
     every key: List<u8> { @is_scanned_by(result, key, is_between(key, low, high)) }
   }
@@ -212,7 +217,7 @@ pub fn WordMap.starting_with(self, prefix: [u8]) -> Scan fails BadState {
   from self
   claim never panics
   claim terminates
-  claim if succeeds { result.most_left() == @size }
+  claim if succeeds { @limits(result) }
   claim if succeeds {
     every key: List<u8> { @is_scanned_by(result, key, key.starts_with(prefix)) }
   }
@@ -223,7 +228,7 @@ pub fn WordMap.starting_with(self, prefix: [u8]) -> Scan fails BadState {
 // Scans the keys from `low` on, and stops before `end`.
 fn WordMap.between(self, low: [u8], take end: List<u8>?) -> Scan fails BadState {
   from self
-  claim if succeeds { result.most_left() == @size }
+  claim if succeeds { @limits(result) }
   claim if succeeds {
     every key: List<u8> { @is_scanned_by(result, key, order.is_in(key, low, old end)) }
   }
@@ -249,7 +254,7 @@ pub fn WordMap.search(self, word: [u8], limit: Int, is_unfinished: Bool = false)
   claim never panics
   claim terminates
   claim fails == (limit < 0 or limit > 2)
-  claim if succeeds { result.most_left() == @size and result.work_left() == @size }
+  claim if succeeds { @limits(result) and result.work_left() == @size }
   claim if succeeds {
     every key: List<u8> {
       distance = distances.between(word, key, is_unfinished)
@@ -273,7 +278,11 @@ pub fn WordMap.search(self, word: [u8], limit: Int, is_unfinished: Bool = false)
 
 // In both versions, the size is the last field but two.
 fn WordMap.allowance(self) -> Allowance {
-  Allowance { keys: @size, address: @bytes.size - checksum_size - 16 }
+  Allowance {
+    keys: @size,
+    address: @bytes.size - checksum_size - 16,
+    key_size: targets.longest_key(@bytes.size),
+  }
 }
 
 inline fn WordMap.graph(self) -> Graph {

@@ -1,4 +1,5 @@
 // Gives a map's keys one at a time, from the batches that a walk lists, or as a search finds them.
+import hint
 import ./frontier { Stop }
 import ./graph { Graph }
 import ./order
@@ -21,8 +22,9 @@ pub data Entry { key: List<u8>, number: u64 }
 pub type Bound = unbounded | including([u8]) | excluding([u8])
 
 // A few forged bytes can hold more keys than could ever be listed, so a scan gives only as many as
-// its map's size. This has how many more that is, and where the size is stored.
-internal data Allowance { keys: Size, address: Int }
+// its map's size. This has how many more that is, where the size is stored, and how long a key can
+// be.
+internal data Allowance { keys: Size, address: Int, key_size: Size }
 
 // Call `advance` and then read `key` and `number`, which allocates nothing for each key. Or loop
 // over the scan with `for`, which gives entries that can be kept.
@@ -64,9 +66,12 @@ pub type Scan {
   claim if @failure is none and @old_scan is none and @search is none and not @is_spent() {
     @stop().low == if @walk.count() == 0 { @walk.low() } else { @key + [0] }
   }
+  claim if @is_on_key { @key.size <= @longest_key() }
 
 // The most keys that it can still give, whatever its map's bytes are.
 pub spec fn Scan.most_left(self) -> Int { @allowance.keys }
+
+pub spec fn Scan.longest_key(self) -> Int { @allowance.key_size }
 
 spec fn Scan.stop(self) -> Stop { @walk.stop(@next_key) }
 
@@ -153,10 +158,10 @@ internal spec fn Scan.has_the_rest_of(self, before: Scan, has_key: Bool) -> Bool
 }
 
 internal fn empty() -> Scan {
-  claim not result.is_old() and result.most_left() == 0
+  claim not result.is_old() and result.most_left() == 0 and result.longest_key() == 0
   claim every key: List<u8> { not result.may_give(key) and result.owed(key) is none }
 
-  Scan { walk: Walk.empty(), allowance: Allowance { keys: 0, address: 0 } }
+  Scan { walk: Walk.empty(), allowance: Allowance { keys: 0, address: 0, key_size: 0 } }
 }
 
 internal fn of_old(take scan: old_scans.Scan, allowance: Allowance) -> Scan {
@@ -177,7 +182,10 @@ internal fn begin(graph: Graph, allowance: Allowance) -> Scan {
 internal fn begin_range(graph: Graph, allowance: Allowance, low: [u8], take end: List<u8>?) -> Scan
     fails BadState {
   from graph
-  claim if succeeds { result.most_left() == allowance.keys }
+  claim if succeeds {
+    result.most_left() == allowance.keys and result.longest_key() == allowance.key_size
+  }
+
   claim if succeeds {
     not result.is_old() and every key: List<u8> {
       if order.is_in(key, low, old end) {
@@ -222,7 +230,7 @@ internal fn prefix_end(prefix: [u8]) -> List<u8>? {
 
 // Moves to the next key, or returns false if there's none. Once it has failed it always does, so
 // that a scan never seems complete with keys missing. It fails in place of giving more keys than
-// its map's `size`.
+// its map's `size`, or a key that's more than twice as long as its map's bytes.
 pub inline fn Scan.advance(edit self) -> Bool fails BadState {
   claim never panics
   claim terminates
@@ -235,7 +243,7 @@ pub inline fn Scan.advance(edit self) -> Bool fails BadState {
   claim if fails { @has_failed() } else { not (old self).has_failed() }
   claim 0 <= @most_left() == (old self).most_left() - Int(succeeds and result)
   claim @has_measured(old self, succeeds and result)
-  claim @is_on_key == (succeeds and result)
+  claim @is_on_key == (succeeds and result) and @longest_key() == (old self).longest_key()
 
   if @next_key < @plain_end
       and @allowance.keys > 0
@@ -245,6 +253,12 @@ pub inline fn Scan.advance(edit self) -> Bool fails BadState {
     (@next_key, @number) = (@next_key + 1, listed.number)
     spell_stem(listed, @walk.text, edit @key)
     tails.spell_short(listed.tail, edit @key)
+    if @key.size > @allowance.key_size {
+      hint.cold_path()
+      (@failure, @plain_end, @is_on_key) = (targets.overlong_key, 0, false)
+      fail targets.overlong_key
+    }
+
     @allowance.keys -= 1
     @is_on_key = true
     return true
@@ -278,7 +292,7 @@ pub fn Scan.skip_to(edit self, key: [u8]) fails BadState {
   claim @most_left() == (old self).most_left() and @work_left() == (old self).work_left()
   claim @query() == (old self).query()
   claim @key == old @key and @number == old @number and @distance == old @distance
-  claim @is_on_key == (succeeds and old @is_on_key)
+  claim @is_on_key == (succeeds and old @is_on_key) and @longest_key() == (old self).longest_key()
 
   {
     if @failure is some(failure) { fail failure }
@@ -322,6 +336,7 @@ pub fn Scan.catch_up_to(edit self, key: [u8]) -> Bool fails BadState {
   }
 
   claim @is_on_key == (succeeds and result) and not (@is_on_key and @key.less(key))
+  claim @longest_key() == (old self).longest_key()
 
   // It loses neither this key nor a later one, invents none, and changes no number.
   claim if succeeds and not (old self).is_old() {
@@ -383,13 +398,18 @@ fn Scan.advance_with_care(edit self) -> Bool fails BadState {
   claim if fails { @has_failed() } else { not (old self).has_failed() }
   claim @most_left() == (old self).most_left() - Int(succeeds and result)
   claim @has_measured(old self, succeeds and result)
-  claim @is_on_key == (succeeds and result)
+  claim @is_on_key == (succeeds and result) and @longest_key() == (old self).longest_key()
 
   @is_on_key = false
   if @failure is some(failure) { fail failure }
   if not @find_next() { return false }
-  if @allowance.keys == 0 {
-    failure = BadState { address: @allowance.address }
+  if @allowance.keys == 0 or @key.size > @allowance.key_size {
+    failure = if @allowance.keys == 0 {
+      BadState { address: @allowance.address }
+    } else {
+      targets.overlong_key
+    }
+
     (@failure, @plain_end) = (failure, 0)
     fail failure
   }
@@ -401,14 +421,14 @@ fn Scan.advance_with_care(edit self) -> Bool fails BadState {
 
 // Moves to the next key in the range, without counting it.
 inline fn Scan.find_next(edit self) -> Bool fails BadState {
-  proved require @failure is none
+  proved require @failure is none and not @is_on_key
   claim never panics
   claim terminates
   claim @has_moved_on_from(old self, succeeds and result)
   claim if succeeds { @has_the_rest_of(old self, result) }
   claim if fails { @has_failed() } else { not (old self).has_failed() }
   claim @has_measured(old self, succeeds and result)
-  claim @is_on_key == old @is_on_key
+  claim not @is_on_key and @allowance == old @allowance
 
   if edit @old_scan is some(scan) {
     if not scan.advance() { return false }
@@ -476,6 +496,8 @@ pub Scan is Iterator {
     claim if succeeds { @has_the_rest_of(old self, result is not none) }
     claim @most_left() == (old self).most_left() - Int(succeeds and result is not none)
     claim if succeeds and result is some(entry) { entry.key == @key and entry.number == @number }
+    claim @is_on_key == (succeeds and result is not none)
+      and @longest_key() == (old self).longest_key()
 
     if @advance() { Entry { key: @key, number: @number } } else { none }
   }

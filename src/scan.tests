@@ -1,4 +1,5 @@
-import ../tests/samples { Pair, built }
+import ../tests/samples { Pair, built, forged, put_fork, put_link }
+import ./map { WordMap }
 
 test "a scan holds only a few long keys at a time" {
   var pairs = List<Pair>()
@@ -12,4 +13,30 @@ test "a scan holds only a few long keys at a time" {
   var scan = map.range(high: :excluding([100]))
   for (key, _) in pairs { expect scan.advance() and scan.key == key }
   expect not scan.advance() and scan.walk.text.size < 70_000
+}
+
+// Its one key has 16 labels for each fork of 5 bytes, or 256 for each piece of 4.
+fn with_overlong_key(is_by_forks: Bool) -> WordMap {
+  var forks = List.filled(15, u8('x')), pieces = List.filled(256, u8('x')), target = u64(0)
+  for _ in 0..20_000 {
+    if is_by_forks {
+      address = forks.size
+      put_fork(edit forks, [('x', target)])
+      target = u64(1024 * (forks.size - address) + 8 * 15 + 1)
+    } else {
+      target = put_link(edit pieces, target, 256, false)
+    }
+  }
+
+  WordMap.open(forged(forks, pieces, target))
+}
+
+test "a scan or a search spells an overlong key only until that's plain" {
+  map = with_overlong_key(each(true, false))
+  var scan = each(map.scan(), map.search("", 0, is_unfinished: true))
+  expect scan.advance() fails BadState { address: 0 }
+
+  most = 2 * map.bytes.size + 256
+  expect scan.key.size <= most and scan.walk.text.size <= most + 33_000
+  if scan.search is some(search) { expect search.key().size <= most }
 }

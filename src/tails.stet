@@ -265,6 +265,7 @@ internal inline fn Tails.spell_piece(
   }
 
   if not @has_piece(piece, after) { fail @bad_piece(piece) }
+  if key.size > targets.longest_key(@start + @bytes.size) { fail targets.overlong_key }
   address = targets.piece_address(piece)
   size = targets.piece_size(piece)
   if targets.is_packed_piece(piece) {

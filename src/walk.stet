@@ -353,7 +353,8 @@ pub fn Walk.list_keys(edit self, most: Size) {
 
     if @progress.end + spare_text > @text.size {
       if @progress.keys > 0 and @text.size >= enough_text { break }
-      @text.grow_to(2 * (@progress.end + spare_text), 0)
+      needed = @progress.end + spare_text
+      @text.grow_to(needed + min(needed, enough_text), 0)
     }
 
     if @progress.deepest + 2 > @branches.size {
@@ -369,6 +370,10 @@ pub fn Walk.list_keys(edit self, most: Size) {
       edit @text,
       edit @progress,
     )
+
+    // The text fills up often enough that a path can't get far past this bound.
+    path_size = @progress.shared + @progress.end - @progress.start
+    if path_size > targets.longest_key(@graph.bytes.size) { @failure = targets.overlong_key }
     if @failure is not none { @progress.deepest = 0 }
   }
 

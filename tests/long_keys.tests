@@ -2,7 +2,7 @@
 import random
 import wordmap { BadState, Scan, Union, WordMap, merge }
 import ./plain_reader
-import ./samples { Pair, built, forged, found, scanned, with_size }
+import ./samples { Pair, built, forged, found, put_fork, put_link, scanned, with_size }
 
 // The pieces of a map of version 2, without any zeros after them.
 fn pieces_of(map: WordMap) -> [u8] {
@@ -50,24 +50,6 @@ test "a key that's nearly twice as long as its map is read in every way" {
   expect scan.catch_up_to("a") and scan.key == key and scan.number == 7
   expect found(map.search("a", 0, is_unfinished: true)) == [(key, 7, 0)]
   expect merge([map.scan()], (_, matches) => matches[0].number).bytes == map.bytes
-}
-
-// Appends a piece that's only its link, and so has the bytes before it as labels. Returns its
-// target.
-fn put_link(edit pieces: List<u8>, next: u64, size: Int, is_packed: Bool) -> u64 {
-  address = pieces.size
-  width = (67 - next.leading_zeros()).ceil_div(8)
-  pieces.extend((8 * next + u64(width - 1)).le_bytes()[..width])
-  u64(2048 * address + 1024 * Int(is_packed) + 4 * (size - 1) + 3)
-}
-
-// Appends a fork with no amounts.
-fn put_fork(edit forks: List<u8>, arrows: [(u8, u64)]) {
-  var width = 1
-  while arrows.any(arrow => (arrow.1 >> (8 * width)) != 0) { width += 1 }
-  forks.extend([u8(width - 1), u8(arrows.size - 1)])
-  for (label, _) in arrows { forks.push(label) }
-  for (_, target) in arrows { forks.extend(target.le_bytes()[..width]) }
 }
 
 fn expect_failed(take scan: Scan) {

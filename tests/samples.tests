@@ -119,6 +119,24 @@ pub fn forged(forks: [u8], pieces: [u8] = [], root: u64? = none, root_amount: u6
   with_checksum(bytes)
 }
 
+// Appends a piece that's only its link, and so has the bytes before it as labels. Returns its
+// target.
+pub fn put_link(edit pieces: List<u8>, next: u64, size: Int, is_packed: Bool) -> u64 {
+  address = pieces.size
+  width = (67 - next.leading_zeros()).ceil_div(8)
+  pieces.extend((8 * next + u64(width - 1)).le_bytes()[..width])
+  u64(2048 * address + 1024 * Int(is_packed) + 4 * (size - 1) + 3)
+}
+
+// Appends a fork with no amounts.
+pub fn put_fork(edit forks: List<u8>, arrows: [(u8, u64)]) {
+  var width = 1
+  while arrows.any(arrow => (arrow.1 >> (8 * width)) != 0) { width += 1 }
+  forks.extend([u8(width - 1), u8(arrows.size - 1)])
+  for (label, _) in arrows { forks.push(label) }
+  for (_, target) in arrows { forks.extend(target.le_bytes()[..width]) }
+}
+
 // Changes the size that a map of either version says it has, and mends its checksum.
 pub fn with_size(map: WordMap, size: Size) -> WordMap {
   at = map.bytes.size - 20
