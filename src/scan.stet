@@ -1,5 +1,4 @@
 // Gives a map's keys one at a time, from the batches that a walk lists, or as a search finds them.
-import hint
 import ./frontier { Stop }
 import ./graph { Graph }
 import ./order
@@ -254,7 +253,6 @@ pub inline fn Scan.advance(edit self) -> Bool fails BadState {
     spell_stem(listed, @walk.text, edit @key)
     tails.spell_short(listed.tail, edit @key)
     if @key.size > @allowance.key_size {
-      hint.cold_path()
       (@failure, @plain_end, @is_on_key) = (targets.overlong_key, 0, false)
       fail targets.overlong_key
     }
