@@ -1,8 +1,8 @@
 // Scans and searches that catch up to a key, in both versions.
-import wordmap { BadState, Scan, Union }
+import wordmap { BadState, Scan, Union, merge }
 import ./samples {
-  Number, Pair, Word, animals, built_either, random_pairs, scanned, text_pairs, with_size,
-  word_pairs,
+  Number, Pair, Word, animals, built, built_either, found, text_hits, random_pairs, scanned,
+  text_pairs, with_size, word_pairs,
 }
 
 fn stands_on(edit scan: Scan, target: [u8], key: [u8], number: u64) -> Bool {
@@ -85,4 +85,60 @@ test "catching up to rising keys finds just those that the map has" (
 
 test "so it does in a larger map, whether the keys are close together or far apart" {
   expect_common_keys(random_pairs(1, each(30, 3000), 4, 1), random_pairs(2, 3000, 4, 1 << 40))
+}
+
+test "a search and its copy catch up apart from each other" {
+  map = animals()
+  var search = map.search("cot", 2)
+  expect search.advance() and search.key == "ant" and search.distance == 2
+
+  var other = copy search
+  expect stands_on(edit other, "d", "dog", 5) and other.distance == 2
+  expect stands_on(edit search, "", "ant", 1)
+  expect found(search) == text_hits([("cat", 3, 1), ("cow", 4, 1), ("dog", 5, 2)])
+  expect not other.advance()
+}
+
+test "a prefix's scan that has caught up past its end stays ended after a skip back" {
+  map = animals()
+  var scan = map.starting_with("c")
+  expect stands_on(edit scan, "a", "cat", 3)
+  expect stands_on(edit scan, "cb", "cow", 4) and scan.distance == 0
+  expect not scan.catch_up_to("d")
+  scan.skip_to("a")
+  expect not scan.catch_up_to("cow")
+}
+
+test "a merge reads a scan that has caught up from its next key, and may keep no key" {
+  map = animals()
+  var scan = map.scan(), asked = List<(List<u8>, List<Int>)>()
+  expect stands_on(edit scan, "cod", "cow", 4)
+  merged = merge([scan, map.range(:excluding("ant"), :including("cat"))], (key, matches) => {
+    asked.push((key, matches.map(one => one.source)))
+    none
+  })
+
+  expect asked == [("bee", 1), ("cat", 1), ("dog", 0), ("eel", 0)].map(((key, source)) => {
+    (copy key.bytes, [source].list())
+  })
+
+  expect merged.size == 0 and merged.bytes.size == 52 and merged.bytes == built([]).bytes
+}
+
+test "the keys that catching up passes over count against a map's size only in a search" {
+  map = with_size(animals(), 3)
+  var scan = map.scan()
+  expect stands_on(edit scan, "eel", "eel", 6) and not scan.advance()
+
+  var search = map.search("", 0, is_unfinished: true)
+  expect stands_on(edit search, "cat", "cat", 3)
+  for key in ["cow", "ant"] {
+    expect search.catch_up_to(key) fails BadState { address: map.bytes.size - 20 }
+  }
+}
+
+test "a scan catches up to no key if its map's size is 0" {
+  map = with_size(animals(), 0)
+  var scan = map.scan()
+  expect not scan.catch_up_to("ant")
 }

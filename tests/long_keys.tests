@@ -2,7 +2,9 @@
 import random
 import wordmap { BadState, Scan, Union, WordMap, merge }
 import ./plain_reader
-import ./samples { Pair, built, forged, found, put_fork, put_link, scanned, with_size }
+import ./samples {
+  Pair, built, forged, found, put_fork, put_link, scanned, with_checksum, with_size,
+}
 
 // The pieces of a map of version 2, without any zeros after them.
 fn pieces_of(map: WordMap) -> [u8] {
@@ -38,6 +40,27 @@ test "a built map has at least half as many bytes as its longest key" {
 test "it gets no more zeros than that takes" {
   pairs = overlapping_pairs(40)
   expect built(pairs).bytes.size == pairs[40].0.size.ceil_div(2)
+}
+
+test "a merge that leaves out the long keys leaves out their padding too" {
+  pairs = overlapping_pairs(40)
+  map = built(pairs)
+  expect map.size == 41 and map.bytes.size == 4995
+
+  short = merge([map.scan()], (key, all) => if key.size < 1000 { all[0].number } else { none })
+  expect short.size == 5 and short.bytes.size == 387
+  expect short.bytes == built(pairs.filter(pair => pair.0.size < 1000)).bytes
+}
+
+test "a map that was saved without its padding answers lookups, but fails a scan" {
+  pairs = overlapping_pairs(40)
+  padded = built(pairs)
+  footer = padded.bytes.last_items(36)
+  states = concat([padded.bytes[..Int(footer.load_le64(0))], pieces_of(padded)])
+  map = WordMap.open(with_checksum(concat([states, footer[..32]])))
+  expect map.bytes.size == 671
+  for (key, number) in pairs { expect map.get(key) == number }
+  expect scanned(map.scan()) fails BadState { address: 0 }
 }
 
 test "a key that's nearly twice as long as its map is read in every way" {
