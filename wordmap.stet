@@ -3,12 +3,12 @@
 
 pub module
 
+import ./src/bad_state
 import ./src/builder
 import ./src/map
 import ./src/merge as merges
 import ./src/scan
 import ./src/search
-import ./src/targets
 import ./src/union
 
 pub type Builder = builder.Builder
@@ -22,7 +22,7 @@ pub type Match = union.Match
 pub type Refused = builder.Refused
 pub type Unreadable = map.Unreadable
 pub type BadLimit = search.BadLimit
-pub type BadState = targets.BadState
+pub type BadState = bad_state.BadState
 
 // Builds a new map from the keys of several scans, which may be of whole maps or of ranges.
 //

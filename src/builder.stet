@@ -29,7 +29,8 @@ pub type Builder {
   filling: Batch,
   last_start: Size,
   last_number: u64,
-  longest_key: Size = 0,
+  // The size of the longest key so far.
+  longest_added: Size = 0,
   stages: Stages,
 }
   claim @filling.is_sound() and @filling.follows(@stages.entries(), @stages.turn())
@@ -45,8 +46,8 @@ pub type Builder {
       before.turn == above_root
     }
   claim @size > 0 or @last_start == @filling.text.size
-  claim @filling.text.size - @last_start <= @longest_key
-    and every entry in @filling.entries { entry.key.size <= @longest_key }
+  claim @filling.text.size - @last_start <= @longest_added
+    and every entry in @filling.entries { entry.key.size <= @longest_added }
 
 // With a secret that's drawn at random, nobody who doesn't know it can choose keys or numbers that
 // slow the build. It changes no byte of the map. Giving none is the same as giving 0.
@@ -110,7 +111,7 @@ pub fn Builder.add(edit self, key: [u8], number: u64) fails Refused {
   @last_start = @filling.text.size
   @filling.text.extend(key)
   @last_number = number
-  @longest_key = max(@longest_key, key.size)
+  @longest_added = max(@longest_added, key.size)
   @size = Size.of(@size + 1) else too_many_keys()
 }
 
@@ -137,5 +138,5 @@ pub fn Builder.finish(take self) -> WordMap {
     @stages.store(edit @filling)
   }
 
-  (take @stages).finish(@size, @longest_key)
+  (take @stages).finish(@size, @longest_added)
 }

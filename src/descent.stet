@@ -1,10 +1,12 @@
 // Goes through a map's paths in byte order, and turns back wherever a query rules one out.
+import ./bad_state { BadState }
 import ./forks { Arrows, Fork, add_amount }
 import ./graph { Graph, fork_beyond }
+import ./limits
 import ./order { is_beyond }
 import ./query { Comparison, Limit, Query, still_compared }
 import ./tails
-import ./targets { BadState }
+import ./targets
 
 part proofs/descent
 
@@ -152,7 +154,7 @@ inline fn Descent.arrive(edit self, query: Query, position: Position) -> Step? f
   }
 
   bytes = @graph.bytes
-  if @path.size > targets.longest_key(bytes.size) { fail targets.overlong_key }
+  if @path.size > limits.longest_key(bytes.size) { fail limits.overlong_key }
   fork = fork_beyond(bytes, origin, target)
   @path.extend(bytes[fork.address - targets.row_size(target)..fork.address])
   proof lengthen(@graph, query, @branches, old @path, @path)

@@ -15,8 +15,9 @@
 //
 // A state with one arrow is written as a fork too, if it can't be in the row before its target.
 import masks
+import ./bad_state { BadState }
 import ./tails { margin }
-import ./targets { BadState }
+import ./targets
 import ./words { Width }
 
 part proofs/forks

@@ -1,7 +1,8 @@
 // The states of a map, and the lookup of one key in them.
+import ./bad_state { BadState }
 import ./forks { Fork, add_amount }
 import ./tails { Tails }
-import ./targets { BadState }
+import ./targets
 
 // This many cache lines hold nearly any fork of text.
 pub const fork_lines = 5

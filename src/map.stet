@@ -14,15 +14,17 @@
 // A map of version 1 has the same header and the same last three fields. Between them are its
 // states (see version1/states.stet), of which the last is the root.
 import crc
+import ./bad_state { BadState }
 import ./distance as distances
 import ./fork_registry { Stored }
 import ./graph { Graph }
+import ./limits { Allowance, Countdown }
 import ./order
 import ./query { Limit, Query }
-import ./scan as scans { Allowance, Bound, Scan }
+import ./scan as scans { Bound, Scan }
 import ./search as searches { BadLimit }
 import ./tails
-import ./targets { BadState }
+import ./targets
 import ./version1/scan as old_scans
 import ./version1/states as old_states
 
@@ -75,11 +77,11 @@ internal spec fn WordMap.is_sealed(self, size: Int) -> Bool {
 // Makes a map at least half as long as its longest key. A piece stores at most two labels in a
 // byte, so this adds nothing unless the keys were chosen to take the same bytes as labels again and
 // again.
-internal fn pad(edit pieces: List<u8>, pieces_start: Size, longest_key: Size) {
+internal fn pad(edit pieces: List<u8>, pieces_start: Size, longest_added: Size) {
   claim pieces.starts_with(old pieces)
-  claim longest_key <= 2 * (pieces_start + pieces.size + footer_size)
+  claim longest_added <= 2 * (pieces_start + pieces.size + footer_size)
 
-  pieces.grow_to(max(longest_key.ceil_div(2) - pieces_start - footer_size, 0), 0)
+  pieces.grow_to(max(limits.least_map_size(longest_added) - pieces_start - footer_size, 0), 0)
 }
 
 // Makes a map from a header and its forks, and its pieces.
@@ -156,14 +158,14 @@ spec fn WordMap.is_scanned_by(self, scan: Scan, key: [u8], is_in_range: Bool) ->
 }
 
 // Whether a new scan can give no more keys than the map's size, and none that's too long for it.
-spec fn WordMap.limits(self, scan: Scan) -> Bool {
+spec fn WordMap.is_limit_of(self, scan: Scan) -> Bool {
   scan.most_left() == @size and scan.longest_key() <= 2 * @bytes.size
 }
 
 // Scans all the keys, in byte order.
 pub fn WordMap.scan(self) -> Scan {
   claim never panics
-  claim @limits(result)
+  claim @is_limit_of(result)
   claim every key: List<u8> { @is_scanned_by(result, key, true) }
 
   if @size == 0 { return scans.empty() }
@@ -194,7 +196,7 @@ pub fn WordMap.range(self, low: Bound = :unbounded, high: Bound = :unbounded) ->
   from self
   claim never panics
   claim terminates
-  claim if succeeds { @limits(result) }
+  claim if succeeds { @is_limit_of(result) }
   claim if succeeds {
     every key: List<u8> { @is_scanned_by(result, key, is_between(key, low, high)) }
   }
@@ -217,7 +219,7 @@ pub fn WordMap.starting_with(self, prefix: [u8]) -> Scan fails BadState {
   from self
   claim never panics
   claim terminates
-  claim if succeeds { @limits(result) }
+  claim if succeeds { @is_limit_of(result) }
   claim if succeeds {
     every key: List<u8> { @is_scanned_by(result, key, key.starts_with(prefix)) }
   }
@@ -228,7 +230,7 @@ pub fn WordMap.starting_with(self, prefix: [u8]) -> Scan fails BadState {
 // Scans the keys from `low` on, and stops before `end`.
 fn WordMap.between(self, low: [u8], take end: List<u8>?) -> Scan fails BadState {
   from self
-  claim if succeeds { @limits(result) }
+  claim if succeeds { @is_limit_of(result) }
   claim if succeeds {
     every key: List<u8> { @is_scanned_by(result, key, order.is_in(key, low, old end)) }
   }
@@ -254,7 +256,7 @@ pub fn WordMap.search(self, word: [u8], limit: Int, is_unfinished: Bool = false)
   claim never panics
   claim terminates
   claim fails == (limit < 0 or limit > 2)
-  claim if succeeds { @limits(result) and result.work_left() == @size }
+  claim if succeeds { @is_limit_of(result) and result.work_left() == @size }
   claim if succeeds {
     every key: List<u8> {
       distance = distances.between(word, key, is_unfinished)
@@ -267,22 +269,22 @@ pub fn WordMap.search(self, word: [u8], limit: Int, is_unfinished: Bool = false)
 
   edits = Limit.of(limit) else fail BadLimit { limit }
   if @size == 0 { return scans.empty() }
-  (query, allowance) = (Query(word, edits, is_unfinished), @allowance())
+  (query, tries) = (Query(word, edits, is_unfinished), @countdown())
   search = match @old_root {
-    some(address) => searches.of_old(old_scans.begin(@bytes, @old_start(address)), query, allowance)
-    none => searches.begin(@graph(), query, allowance)
+    some(address) => searches.of_old(old_scans.begin(@bytes, @old_start(address)), query, tries)
+    none => searches.begin(@graph(), query, tries)
   }
 
-  scans.of_search(search, allowance)
+  scans.of_search(search, @allowance())
 }
 
 // In both versions, the size is the last field but two.
+fn WordMap.countdown(self) -> Countdown {
+  Countdown { left: @size, size_at: @bytes.size - checksum_size - 16 }
+}
+
 fn WordMap.allowance(self) -> Allowance {
-  Allowance {
-    keys: @size,
-    address: @bytes.size - checksum_size - 16,
-    key_size: targets.longest_key(@bytes.size),
-  }
+  Allowance { keys: @countdown(), longest_key: limits.longest_key(@bytes.size) }
 }
 
 inline fn WordMap.graph(self) -> Graph {

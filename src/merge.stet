@@ -1,11 +1,11 @@
 // Builds a map from a union, a run of keys at a time. One thread reads the next run while another
 // builds from this one. The caller chooses the numbers in between, where it's free to wait.
 import parallel
+import ./bad_state { BadState }
 import ./builder { Builder, too_many_keys }
 import ./entries { Entry, number_in }
 import ./map { WordMap }
 import ./scan { Scan }
-import ./targets { BadState }
 import ./union { Match, Tournament }
 
 part proofs/merge

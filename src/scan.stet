@@ -1,11 +1,13 @@
 // Gives a map's keys one at a time, from the batches that a walk lists, or as a search finds them.
+import ./bad_state { BadState }
 import ./frontier { Stop }
 import ./graph { Graph }
+import ./limits { Allowance, Countdown }
 import ./order
 import ./query { Query }
 import ./search { Search }
 import ./tails
-import ./targets { BadState }
+import ./targets
 import ./version1/scan as old_scans
 import ./walk as walks { Listed, Walk, largest_batch }
 
@@ -19,11 +21,6 @@ pub data Entry { key: List<u8>, number: u64 }
 
 // One end of a range. Its key needn't be in the map.
 pub type Bound = unbounded | including([u8]) | excluding([u8])
-
-// A few forged bytes can hold more keys than could ever be listed, so a scan gives only as many as
-// its map's size. This has how many more that is, where the size is stored, and how long a key can
-// be.
-internal data Allowance { keys: Size, address: Int, key_size: Size }
 
 // Call `advance` and then read `key` and `number`, which allocates nothing for each key. Or loop
 // over the scan with `for`, which gives entries that can be kept.
@@ -68,9 +65,9 @@ pub type Scan {
   claim if @is_on_key { @key.size <= @longest_key() }
 
 // The most keys that it can still give, whatever its map's bytes are.
-pub spec fn Scan.most_left(self) -> Int { @allowance.keys }
+pub spec fn Scan.most_left(self) -> Int { @allowance.keys.left }
 
-pub spec fn Scan.longest_key(self) -> Int { @allowance.key_size }
+pub spec fn Scan.longest_key(self) -> Int { @allowance.longest_key }
 
 spec fn Scan.stop(self) -> Stop { @walk.stop(@next_key) }
 
@@ -160,7 +157,10 @@ internal fn empty() -> Scan {
   claim not result.is_old() and result.most_left() == 0 and result.longest_key() == 0
   claim every key: List<u8> { not result.may_give(key) and result.owed(key) is none }
 
-  Scan { walk: Walk.empty(), allowance: Allowance { keys: 0, address: 0, key_size: 0 } }
+  Scan {
+    walk: Walk.empty(),
+    allowance: Allowance { keys: Countdown { left: 0, size_at: 0 }, longest_key: 0 },
+  }
 }
 
 internal fn of_old(take scan: old_scans.Scan, allowance: Allowance) -> Scan {
@@ -182,7 +182,7 @@ internal fn begin_range(graph: Graph, allowance: Allowance, low: [u8], take end:
     fails BadState {
   from graph
   claim if succeeds {
-    result.most_left() == allowance.keys and result.longest_key() == allowance.key_size
+    result.most_left() == allowance.keys.left and result.longest_key() == allowance.longest_key
   }
 
   claim if succeeds {
@@ -195,7 +195,8 @@ internal fn begin_range(graph: Graph, allowance: Allowance, low: [u8], take end:
     }
   }
 
-  batch_size = min(if end is none { first_open_batch } else { first_batch }, allowance.keys + 1)
+  batch_size =
+    min(if end is none { first_open_batch } else { first_batch }, allowance.keys.left + 1)
   var scan = Scan { walk: Walk.between(graph, low, end, batch_size), allowance, batch_size }
   if scan.walk.starts_at_tail() { scan.low = copy low }
   scan.key.reserve(usual_key_size)
@@ -244,20 +245,17 @@ pub inline fn Scan.advance(edit self) -> Bool fails BadState {
   claim @has_measured(old self, succeeds and result)
   claim @is_on_key == (succeeds and result) and @longest_key() == (old self).longest_key()
 
-  if @next_key < @plain_end
-      and @allowance.keys > 0
-      and not targets.is_piece(@walk.keys[@next_key].tail) {
+  if @next_key < @plain_end and not targets.is_piece(@walk.keys[@next_key].tail) {
     proof walks.listed_key_is_next(@walk, @next_key)
     listed = @walk.keys[@next_key]
     (@next_key, @number) = (@next_key + 1, listed.number)
     spell_stem(listed, @walk.text, edit @key)
     tails.spell_short(listed.tail, edit @key)
-    if @key.size > @allowance.key_size {
-      (@failure, @plain_end, @is_on_key) = (targets.overlong_key, 0, false)
-      fail targets.overlong_key
+    @allowance.admit(@key) catch failure {
+      (@failure, @plain_end, @is_on_key) = (failure, 0, false)
+      fail failure
     }
 
-    @allowance.keys -= 1
     @is_on_key = true
     return true
   }
@@ -401,18 +399,11 @@ fn Scan.advance_with_care(edit self) -> Bool fails BadState {
   @is_on_key = false
   if @failure is some(failure) { fail failure }
   if not @find_next() { return false }
-  if @allowance.keys == 0 or @key.size > @allowance.key_size {
-    failure = if @allowance.keys == 0 {
-      BadState { address: @allowance.address }
-    } else {
-      targets.overlong_key
-    }
-
+  @allowance.admit(@key) catch failure {
     (@failure, @plain_end) = (failure, 0)
     fail failure
   }
 
-  @allowance.keys -= 1
   @is_on_key = true
   true
 }

@@ -1,9 +1,9 @@
 // Finds the keys that are spelled nearly like a word, in a map of either version.
+import ./bad_state { BadState }
 import ./descent { Descent, Step, judged }
 import ./graph { Graph }
+import ./limits { Countdown }
 import ./query { Limit, Query }
-import ./scan { Allowance }
-import ./targets { BadState }
 import ./version1/scan as old_scans
 
 // A search was asked for with a limit other than 0, 1 or 2.
@@ -47,7 +47,7 @@ pub type Search {
   source: Source,
   // Each step gives or passes over a key that no other step does. So this limits the work, even if
   // nothing is near, and a map whose size is true never uses it up.
-  allowance: Allowance,
+  tries: Countdown,
   // The keys before this have been skipped. They're still read, but not given.
   low: List<u8> = [],
 }
@@ -56,7 +56,7 @@ pub type Search {
 pub spec fn Search.is_sound(self) -> Bool { @source.is_sound(@query) }
 
 // How many more keys it may give or pass over.
-pub spec fn Search.keys_left(self) -> Int { @allowance.keys }
+pub spec fn Search.keys_left(self) -> Int { @tries.left }
 
 pub spec fn Search.is_old(self) -> Bool { @source.graph() is none }
 
@@ -73,9 +73,9 @@ pub spec fn Search.owed(self, key: [u8]) -> Int? {
   if @may_give(key) and @source.graph() is some(graph) { graph.number_of(key) } else { none }
 }
 
-internal fn begin(graph: Graph, take query: Query, allowance: Allowance) -> Search {
+internal fn begin(graph: Graph, take query: Query, tries: Countdown) -> Search {
   claim result.is_sound() and not result.is_old() and result.query == old query
-  claim result.keys_left() == allowance.keys
+  claim result.keys_left() == tries.left
   claim every key: List<u8> {
     if result.query.distance_to(key) is none {
       not result.may_give(key) and result.owed(key) is none
@@ -84,14 +84,14 @@ internal fn begin(graph: Graph, take query: Query, allowance: Allowance) -> Sear
     }
   }
 
-  Search { query, source: :current(Descent(graph)), allowance }
+  Search { query, source: :current(Descent(graph)), tries }
 }
 
-internal fn of_old(take scan: old_scans.Scan, take query: Query, allowance: Allowance) -> Search {
+internal fn of_old(take scan: old_scans.Scan, take query: Query, tries: Countdown) -> Search {
   claim result.is_sound() and result.is_old() and result.query == old query
-  claim result.keys_left() == allowance.keys
+  claim result.keys_left() == tries.left
 
-  Search { query, source: :old_version(scan), allowance }
+  Search { query, source: :old_version(scan), tries }
 }
 
 // Moves to the next key that's within the limit, and returns its number and its distance.
@@ -125,7 +125,7 @@ internal fn Search.advance(edit self) -> (u64, Limit)? fails BadState {
   }
 
   loop {
-    decreases @allowance.keys
+    decreases @tries.left
     invariant Source.step.calls.size == (old self).keys_left() - @keys_left()
     invariant @query == old @query and @is_sound() and @source.graph() == (old @source).graph()
     invariant every key: List<u8> {
@@ -134,8 +134,7 @@ internal fn Search.advance(edit self) -> (u64, Limit)? fails BadState {
 
     step = @source.step(@query)
     if step is :ended { return none }
-    if @allowance.keys == 0 { fail BadState { address: @allowance.address } }
-    @allowance.keys -= 1
+    @tries.count_one()
     if step is :near(number, distance) and not @key().less(@low) { return (number, distance) }
   }
 }

@@ -52,11 +52,11 @@ internal fn Stages.store(edit self, edit filling: Batch) {
   filling.entries = @half_done.entries
 }
 
-internal fn Stages.finish(take self, size: Size, longest_key: Size) -> WordMap {
+internal fn Stages.finish(take self, size: Size, longest_added: Size) -> WordMap {
   proved require @turn() == above_root and size == @entries().size
   claim never panics
   claim terminates
-  claim result.is_sealed(size) and longest_key <= 2 * result.bytes.size
+  claim result.is_sealed(size) and longest_added <= 2 * result.bytes.size
   claim every key: List<u8> {
     result.number_of(key) == number_in((old self).entries(), key)
   }
@@ -64,6 +64,6 @@ internal fn Stages.finish(take self, size: Size, longest_key: Size) -> WordMap {
   @forks.store(@half_done)
   (states, root) = (take @forks).finish()
   var pieces = (take @tails).into_bytes()
-  maps.pad(edit pieces, states.size, longest_key)
+  maps.pad(edit pieces, states.size, longest_added)
   maps.seal(states, pieces, size, root)
 }

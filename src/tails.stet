@@ -6,8 +6,10 @@
 //
 // A long row of lowercase hex digits is *packed* into half as many bytes (see digits.stet). Every
 // target along such a row is a long piece's, whatever its size.
+import ./bad_state { BadState }
 import ./digits
-import ./targets { BadState }
+import ./limits
+import ./targets
 import ./words
 
 // There are this many zeros before the first piece, so that rows can be compared from their ends.
@@ -265,7 +267,7 @@ internal inline fn Tails.spell_piece(
   }
 
   if not @has_piece(piece, after) { fail @bad_piece(piece) }
-  if key.size > targets.longest_key(@start + @bytes.size) { fail targets.overlong_key }
+  if key.size > limits.longest_key(@start + @bytes.size) { fail limits.overlong_key }
   address = targets.piece_address(piece)
   size = targets.piece_size(piece)
   if targets.is_packed_piece(piece) {

@@ -35,22 +35,6 @@ const reach_bits: u64 = 7 << 7
 // The tail that has no labels, where a key ends.
 pub const leaf: u64 = 0
 
-// The bytes of the state at this address break the format. Or the map's size is stored there, and a
-// scan or a search has found more keys than that. The address is 0 if a key is too long for its
-// map.
-pub data BadState { address: Int }
-
-BadState is Shown {
-  fn text(self) -> Text { "the word map's state at byte {@address} is malformed" }
-}
-
-// States can share their labels' bytes, so a small forged map can spell an enormous key. No scan
-// gives one that's longer than this, and each reader gives up soon after its path is.
-pub inline fn longest_key(map_size: Int) -> Int { 2 * map_size }
-
-// No one state is at fault for such a key.
-pub const overlong_key = BadState { address: 0 }
-
 // `labels` is little-endian.
 pub inline fn short_tail(labels: u64, size: Int) -> u64 {
   require 0 <= size <= max_short_tail

@@ -1,8 +1,8 @@
 // Reads several scans as one, by a tournament between their keys.
+import ./bad_state { BadState }
 import ./order
 import ./query { Query }
 import ./scan { Scan }
-import ./targets { BadState }
 
 part proofs/union
 

@@ -1,10 +1,12 @@
 // Goes through a map's forks in byte order, and lists the keys that it passes a batch at a time.
+import ./bad_state { BadState }
 import ./forks { Arrows, Fork, add_amount }
 import ./frontier { Arrival, Stop, Visit, Wanted }
 import ./graph { Graph, fork_beyond, prefetch_beyond }
+import ./limits
 import ./order
 import ./tails { Tails }
-import ./targets { BadState }
+import ./targets
 
 part proofs/walk
 
@@ -373,7 +375,7 @@ pub fn Walk.list_keys(edit self, most: Size) {
 
     // The text fills up often enough that a path can't get far past this bound.
     path_size = @progress.shared + @progress.end - @progress.start
-    if path_size > targets.longest_key(@graph.bytes.size) { @failure = targets.overlong_key }
+    if path_size > limits.longest_key(@graph.bytes.size) { @failure = limits.overlong_key }
     if @failure is not none { @progress.deepest = 0 }
   }
 

@@ -1,6 +1,6 @@
 // Walks the keys of a map of version 1. It holds one key, and the forks on that key's path.
+import ../bad_state { BadState }
 import ../order
-import ../targets { BadState }
 import ./states { Address, Arrow, State }
 
 // Making room for this many at once saves up to a tenth of the time of a short range.

@@ -21,7 +21,7 @@
 // Numbers are little-endian, and a width counts bytes. An even target 2n leads n bytes back from
 // where its state starts, and an odd one 2n + 1 leads to address n. That keeps both usual kinds
 // short: a state's own children are near it, and common endings are near the start of the map.
-import ../targets { BadState }
+import ../bad_state { BadState }
 
 // The eight bytes before the first state let any number be read by one load that ends where it
 // does.
