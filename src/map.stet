@@ -31,10 +31,27 @@ import ./version1/states as old_states
 const signature = "WORDMAP"
 const version: u8 = 2
 const header_size = 8
-const footer_size = tails.margin
-const old_footer_size = 20
-const checksum_size = 4
 const large_list = 8 << 20
+
+// The footer's fields, and how many bytes before the map's end each one starts.
+table Field    | from_end: Size {
+  pieces_start | 36
+  root         | 28
+  size         | 20
+  root_amount  | 12
+  checksum     | 4
+}
+
+fn Field.address_in(self, bytes: [u8]) -> Int { bytes.size - @from_end }
+
+// Readers load whole words and vectors, so they refuse a state unless a margin of bytes follows it.
+// The footer is that margin. If it were shorter, a built map's last state could be refused, and if
+// it were longer, a forged state could run on into it.
+const footer_size = Field.pieces_start.from_end
+claim footer_size == tails.margin
+
+// The footer of version 1 has only the last three fields.
+const old_footer_size = Field.size.from_end
 
 // Why some bytes couldn't be opened as a map.
 pub type Unreadable = not_a_map | unknown_version(u8) | damaged
@@ -50,19 +67,29 @@ Unreadable is Shown {
   }
 }
 
+// Where a map's paths begin, and the amount on the arrow that leads there. A map whose size is 0 is
+// empty in either version, whatever its states are.
+type Root = empty | version_1(old_scans.Position) | version_2(StoredRoot)
+
+// `target` is stored as if by a fork at `pieces_start`.
+data StoredRoot { pieces_start: Size, target: u64, amount: u64 }
+
 pub type WordMap {
   // The whole map, ready to be saved.
   pub readonly bytes: List<u8>,
   // How many keys it has. If that was forged, no scan gives more.
   pub readonly size: Size,
-  // The root of a map of version 1. Such a map doesn't use the next two fields.
-  old_root: old_states.Address?,
-  pieces_start: Size,
-  root: u64,
-  root_amount: u64,
+  root: Root,
 }
-  where pieces_start <= bytes.size,
-    if old_root is some(address) { address + old_footer_size == bytes.size }
+  where if root is :version_1(start) { start.address + old_footer_size == bytes.size },
+    if root is :version_2(stored) { stored.pieces_start <= bytes.size }
+  claim (@root is :empty) == (@size == 0)
+
+inline fn of_root(take bytes: List<u8>, size: Size, root: Root) -> WordMap {
+  proved require root is not :empty
+
+  WordMap { bytes, size, root: if size == 0 { :empty } else { root } }
+}
 
 internal fn header() -> List<u8> { concat([signature, [version]]) }
 
@@ -71,7 +98,10 @@ internal spec fn is_header(bytes: [u8]) -> Bool { bytes == signature.bytes + [ve
 // Whether a map is of version 2, has this many keys, and is just what its own bytes open as.
 internal spec fn WordMap.is_sealed(self, size: Int) -> Bool {
   opened = WordMap.open(@bytes) catch _ { return false }
-  @old_root is none and @size == size and opened == self
+  @bytes.get(signature.size) == version
+    and @root is not :version_1(_)
+    and @size == size
+    and opened == self
 }
 
 // Makes a map at least half as long as its longest key. A piece stores at most two labels in a
@@ -89,15 +119,15 @@ internal fn seal(take bytes: List<u8>, take pieces: List<u8>, size: Size, top: S
   claim if is_header((old bytes).first_items(header_size)) { result.is_sealed(size) }
 
   pieces_start = bytes.size
-  root = targets.relative_to(top.target, pieces_start)
+  target = targets.relative_to(top.target, pieces_start)
   bytes.reserve_exact(pieces.size + footer_size)
   bytes.append(pieces)
-  for number in [u64(pieces_start), root, u64(size), top.amount] { bytes.put_le64(number) }
+  for number in [u64(pieces_start), target, u64(size), top.amount] { bytes.put_le64(number) }
   bytes.put_le32(crc.crc32c(0, bytes))
 
   // A large list's spare capacity is never touched, so it takes no memory, and a copy would.
   if bytes.size < large_list { bytes.shrink_to_fit() }
-  WordMap { bytes, size, old_root: none, pieces_start, root, root_amount: top.amount }
+  of_root(bytes, size, :version_2(StoredRoot { pieces_start, target, amount: top.amount }))
 }
 
 // Opens the bytes of a map, without copying or unpacking them.
@@ -115,36 +145,38 @@ pub fn WordMap.open(take bytes: List<u8>) -> WordMap fails Unreadable {
 
   footer_at = bytes.size - if found == 1 { old_footer_size } else { footer_size }
   if footer_at < header_size { fail :damaged }
-  checksum_at = bytes.size - checksum_size
+  checksum_at = Field.checksum.address_in(bytes)
   if bytes.load_le32(checksum_at) != crc.crc32c(0, bytes[..checksum_at]) { fail :damaged }
 
-  size = Size.of(bytes.load_le64(checksum_at - 16)) else fail :damaged
-  root_amount = bytes.load_le64(checksum_at - 8)
+  size = Size.of(bytes.load_le64(Field.size.address_in(bytes))) else fail :damaged
+  amount = bytes.load_le64(Field.root_amount.address_in(bytes))
   if found == 1 {
-    return WordMap { bytes, size, old_root: footer_at, pieces_start: 0, root: 0, root_amount }
+    return of_root(bytes, size, :version_1(old_scans.Position { address: footer_at, sum: amount }))
   }
 
-  pieces_start = Size.of(bytes.load_le64(footer_at)) else fail :damaged
+  pieces_start = Size.of(bytes.load_le64(Field.pieces_start.address_in(bytes))) else fail :damaged
   if pieces_start > footer_at { fail :damaged }
-  root = bytes.load_le64(footer_at + 8)
-  WordMap { bytes, size, old_root: none, pieces_start, root, root_amount }
+  target = bytes.load_le64(Field.root.address_in(bytes))
+  of_root(bytes, size, :version_2(StoredRoot { pieces_start, target, amount }))
 }
 
 // The sum of the amounts along a key's path in a map of version 2, or none if it has no such path.
 internal spec fn WordMap.number_of(self, key: [u8]) -> Int? {
-  if @size == 0 { none } else { @graph().number_of(key) }
+  if @root is :version_2(root) { @graph(root).number_of(key) } else { none }
 }
 
 // Returns the key's number, or none if the map doesn't have the key.
-pub fn WordMap.get(self, key: [u8]) -> u64? fails BadState {
+pub inline fn WordMap.get(self, key: [u8]) -> u64? fails BadState {
   claim never panics
   claim terminates
   claim never allocates
-  claim if succeeds and @old_root is none { result == @number_of(key) }
+  claim if succeeds and @root is not :version_1(_) { result == @number_of(key) }
 
-  if @size == 0 { return none }
-  if @old_root is some(root) { return old_states.get(@bytes, root, @root_amount, key) }
-  @graph().get(key)
+  match @root {
+    :empty => none
+    :version_1(root) => old_states.get(@bytes, root.address, root.sum, key)
+    :version_2(root) => @graph(root).get(key)
+  }
 }
 
 pub fn WordMap.has(self, key: [u8]) -> Bool fails BadState { @get(key) is not none }
@@ -152,7 +184,7 @@ pub fn WordMap.has(self, key: [u8]) -> Bool fails BadState { @get(key) is not no
 // Whether a new scan owes a key just if that's in its range, and can't give one that isn't.
 spec fn WordMap.is_scanned_by(self, scan: Scan, key: [u8], is_in_range: Bool) -> Bool {
   scan.current() is none
-    and scan.is_old() == (@old_root is not none and @size > 0)
+    and scan.is_old() == (@root is :version_1(_))
     and (is_in_range or not scan.may_give(key))
     and (scan.is_old() or scan.owed(key) == if is_in_range { @number_of(key) } else { none })
 }
@@ -168,12 +200,11 @@ pub fn WordMap.scan(self) -> Scan {
   claim @is_limit_of(result)
   claim every key: List<u8> { @is_scanned_by(result, key, true) }
 
-  if @size == 0 { return scans.empty() }
-  if @old_root is some(address) {
-    return scans.of_old(old_scans.begin(@bytes, @old_start(address)), @allowance())
+  match @root {
+    :empty => scans.empty()
+    :version_1(root) => scans.of_old(old_scans.begin(@bytes, root), @allowance())
+    :version_2(root) => scans.begin(@graph(root), @allowance())
   }
-
-  scans.begin(@graph(), @allowance())
 }
 
 spec fn is_between(key: [u8], low: Bound, high: Bound) -> Bool {
@@ -235,12 +266,11 @@ fn WordMap.between(self, low: [u8], take end: List<u8>?) -> Scan fails BadState 
     every key: List<u8> { @is_scanned_by(result, key, order.is_in(key, low, old end)) }
   }
 
-  if @size == 0 { return scans.empty() }
-  if @old_root is some(address) {
-    return scans.of_old(old_scans.begin_range(@bytes, @old_start(address), low, end), @allowance())
+  match @root {
+    :empty => scans.empty()
+    :version_1(root) => scans.of_old(old_scans.begin_range(@bytes, root, low, end), @allowance())
+    :version_2(root) => scans.begin_range(@graph(root), @allowance(), low, end)
   }
-
-  scans.begin_range(@graph(), @allowance(), low, end)
 }
 
 // Scans the keys whose distance from a word is at most the limit, which has to be 0, 1 or 2. The
@@ -268,29 +298,29 @@ pub fn WordMap.search(self, word: [u8], limit: Int, is_unfinished: Bool = false)
   }
 
   edits = Limit.of(limit) else fail BadLimit { limit }
-  if @size == 0 { return scans.empty() }
   (query, tries) = (Query(word, edits, is_unfinished), @countdown())
-  search = match @old_root {
-    some(address) => searches.of_old(old_scans.begin(@bytes, @old_start(address)), query, tries)
-    none => searches.begin(@graph(), query, tries)
+  search = match @root {
+    :empty => return scans.empty()
+    :version_1(root) => searches.of_old(old_scans.begin(@bytes, root), query, tries)
+    :version_2(root) => searches.begin(@graph(root), query, tries)
   }
 
   scans.of_search(search, @allowance())
 }
 
-// In both versions, the size is the last field but two.
 fn WordMap.countdown(self) -> Countdown {
-  Countdown { left: @size, size_at: @bytes.size - checksum_size - 16 }
+  Countdown { left: @size, size_at: Field.size.address_in(@bytes) }
 }
 
 fn WordMap.allowance(self) -> Allowance {
   Allowance { keys: @countdown(), longest_key: limits.longest_key(@bytes.size) }
 }
 
-inline fn WordMap.graph(self) -> Graph {
-  Graph { bytes: @bytes, pieces_start: @pieces_start, root: @root, root_amount: @root_amount }
-}
-
-fn WordMap.old_start(self, address: old_states.Address) -> old_scans.Position {
-  old_scans.Position { address, sum: @root_amount }
+inline fn WordMap.graph(self, root: StoredRoot) -> Graph {
+  Graph {
+    bytes: @bytes,
+    pieces_start: root.pieces_start,
+    root: root.target,
+    root_amount: root.amount,
+  }
 }

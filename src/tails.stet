@@ -15,7 +15,8 @@ import ./words
 // There are this many zeros before the first piece, so that rows can be compared from their ends.
 pub const lead = 8
 
-// Whole words and vectors are read, so at least this many bytes have to follow the last state.
+// Whole words and vectors are read, so at least this many bytes have to follow the last state. A
+// map's footer is just this long (see map.stet).
 pub const margin = 36
 
 // Packing a shorter row would save less than its wider targets cost.
