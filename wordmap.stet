@@ -4,6 +4,7 @@
 pub module
 
 import ./src/bad_state
+import ./src/bounds
 import ./src/builder
 import ./src/map
 import ./src/merge as merges
@@ -15,7 +16,7 @@ pub type Builder = builder.Builder
 pub type WordMap = map.WordMap
 pub type Scan = scan.Scan
 pub type Entry = scan.Entry
-pub type Bound = scan.Bound
+pub type Bound = bounds.Bound
 pub type Union = union.Union
 pub type Match = union.Match
 

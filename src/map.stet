@@ -15,13 +15,14 @@
 // states (see version1/states.stet), of which the last is the root.
 import crc
 import ./bad_state { BadState }
+import ./bounds { Bound }
 import ./distance as distances
 import ./fork_registry { Stored }
 import ./graph { Graph }
 import ./limits { Allowance, Countdown }
 import ./order
 import ./query { Limit, Query }
-import ./scan as scans { Bound, Scan }
+import ./scan as scans { Scan }
 import ./search as searches { BadLimit }
 import ./tails
 import ./targets
@@ -234,14 +235,14 @@ pub fn WordMap.range(self, low: Bound = :unbounded, high: Bound = :unbounded) ->
 
   end = match high {
     :unbounded => none
-    :including(key) => some(scans.successor(key))
+    :including(key) => some(bounds.successor(key))
     :excluding(key) => some(copy key)
   }
 
   match low {
     :unbounded => @between([], end)
     :including(key) => @between(key, end)
-    :excluding(key) => @between(scans.successor(key), end)
+    :excluding(key) => @between(bounds.successor(key), end)
   }
 }
 
@@ -255,7 +256,7 @@ pub fn WordMap.starting_with(self, prefix: [u8]) -> Scan fails BadState {
     every key: List<u8> { @is_scanned_by(result, key, key.starts_with(prefix)) }
   }
 
-  @between(prefix, scans.prefix_end(prefix))
+  @between(prefix, bounds.prefix_end(prefix))
 }
 
 // Scans the keys from `low` on, and stops before `end`.

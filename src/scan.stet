@@ -19,9 +19,6 @@ const usual_key_size = 128
 
 pub data Entry { key: List<u8>, number: u64 }
 
-// One end of a range. Its key needn't be in the map.
-pub type Bound = unbounded | including([u8]) | excluding([u8])
-
 // Call `advance` and then read `key` and `number`, which allocates nothing for each key. Or loop
 // over the scan with `for`, which gives entries that can be kept.
 pub type Scan {
@@ -201,31 +198,6 @@ internal fn begin_range(graph: Graph, allowance: Allowance, low: [u8], take end:
   if scan.walk.starts_at_tail() { scan.low = copy low }
   scan.key.reserve(usual_key_size)
   scan
-}
-
-// Returns the very next key in byte order.
-internal fn successor(key: [u8]) -> List<u8> {
-  claim every other: List<u8> { other.less(result) != key.less(other) } by {
-    order.successor_is_next(key, other)
-  }
-
-  concat([key, [0]])
-}
-
-// Returns the first key after all those that have this prefix, or none if they go on to the end.
-internal fn prefix_end(prefix: [u8]) -> List<u8>? {
-  claim every key: List<u8> { order.is_in(key, prefix, result) == key.starts_with(prefix) } by {
-    order.beyond_highest(key, prefix, result?.size else 0)
-    if result is some(next) {
-      order.beyond_label(key, prefix[..next.size - 1], prefix[next.size - 1])
-      order.from_label(key, prefix[..next.size - 1], next[next.size - 1])
-    }
-  }
-
-  at = try prefix.find_last_where(byte => byte < 0xff)
-  var end = copy prefix[..=at]
-  end[at] += 1
-  end
 }
 
 // Moves to the next key, or returns false if there's none. Once it has failed it always does, so
