@@ -22,12 +22,14 @@ import ./graph { Graph }
 import ./limits { Allowance, Countdown }
 import ./order
 import ./query { Limit, Query }
-import ./scan as scans { Scan }
+import ./reader { Reader }
+import ./scan { Scan }
 import ./search as searches { BadLimit }
 import ./tails
 import ./targets
 import ./version1/scan as old_scans
 import ./version1/states as old_states
+import ./walk_reader { WalkReader }
 
 const signature = "WORDMAP"
 const version: u8 = 2
@@ -201,11 +203,11 @@ pub fn WordMap.scan(self) -> Scan {
   claim @is_limit_of(result)
   claim every key: List<u8> { @is_scanned_by(result, key, true) }
 
-  match @root {
-    :empty => scans.empty()
-    :version_1(root) => scans.of_old(old_scans.begin(@bytes, root), @allowance())
-    :version_2(root) => scans.begin(@graph(root), @allowance())
-  }
+  @scan_by(match @root {
+    :empty => :empty
+    :version_1(root) => :version_1(Box.of(old_scans.begin(@bytes, root)))
+    :version_2(root) => :version_2(WalkReader(@graph(root)))
+  })
 }
 
 spec fn is_between(key: [u8], low: Bound, high: Bound) -> Bool {
@@ -267,11 +269,11 @@ fn WordMap.between(self, low: [u8], take end: List<u8>?) -> Scan fails BadState 
     every key: List<u8> { @is_scanned_by(result, key, order.is_in(key, low, old end)) }
   }
 
-  match @root {
-    :empty => scans.empty()
-    :version_1(root) => scans.of_old(old_scans.begin_range(@bytes, root, low, end), @allowance())
-    :version_2(root) => scans.begin_range(@graph(root), @allowance(), low, end)
-  }
+  @scan_by(match @root {
+    :empty => :empty
+    :version_1(root) => :version_1(Box.of(old_scans.begin_range(@bytes, root, low, end)))
+    :version_2(root) => :version_2(WalkReader.between(@graph(root), @size, low, end))
+  })
 }
 
 // Scans the keys whose distance from a word is at most the limit, which has to be 0, 1 or 2. The
@@ -300,21 +302,23 @@ pub fn WordMap.search(self, word: [u8], limit: Int, is_unfinished: Bool = false)
 
   edits = Limit.of(limit) else fail BadLimit { limit }
   (query, tries) = (Query(word, edits, is_unfinished), @countdown())
-  search = match @root {
-    :empty => return scans.empty()
-    :version_1(root) => searches.of_old(old_scans.begin(@bytes, root), query, tries)
-    :version_2(root) => searches.begin(@graph(root), query, tries)
-  }
-
-  scans.of_search(search, @allowance())
+  @scan_by(match @root {
+    :empty => :empty
+    :version_1(root) =>
+      :search(Box.of(searches.of_old(old_scans.begin(@bytes, root), query, tries)))
+    :version_2(root) => :search(Box.of(searches.begin(@graph(root), query, tries)))
+  })
 }
 
 fn WordMap.countdown(self) -> Countdown {
   Countdown { left: @size, size_at: Field.size.address_in(@bytes) }
 }
 
-fn WordMap.allowance(self) -> Allowance {
-  Allowance { keys: @countdown(), longest_key: limits.longest_key(@bytes.size) }
+inline fn WordMap.scan_by(self, take reader: Reader) -> Scan {
+  from reader
+  proved require reader.is_sound([])
+
+  Scan(reader, Allowance { keys: @countdown(), longest_key: limits.longest_key(@bytes.size) })
 }
 
 inline fn WordMap.graph(self, root: StoredRoot) -> Graph {

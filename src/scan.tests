@@ -1,6 +1,11 @@
 import ../tests/samples { Pair, built, forged, put_fork, put_link }
 import ./map { WordMap }
 
+// How much text a scan's walk holds. A search has no walk.
+fn Scan.text_size(self) -> Size {
+  if @reader is :version_2(reader) { reader.walk.text.size } else { 0 }
+}
+
 test "a scan holds only a few long keys at a time" {
   var pairs = List<Pair>()
   for first in 0..60 {
@@ -12,7 +17,7 @@ test "a scan holds only a few long keys at a time" {
   map = built(pairs)
   var scan = map.range(high: :excluding([100]))
   for (key, _) in pairs { expect scan.advance() and scan.key == key }
-  expect not scan.advance() and scan.walk.text.size < 70_000
+  expect not scan.advance() and 0 < scan.text_size() < 70_000
 }
 
 // Its one key has 16 labels for each fork of 5 bytes, or 256 for each piece of 4.
@@ -37,6 +42,6 @@ test "a scan or a search spells an overlong key only until that's plain" {
   expect scan.advance() fails BadState { address: 0 }
 
   most = 2 * map.bytes.size + 256
-  expect scan.key.size <= most and scan.walk.text.size <= most + 33_000
-  if scan.search is some(search) { expect search.key().size <= most }
+  expect scan.key.size <= most and scan.text_size() <= most + 33_000
+  if scan.reader is :search(search) { expect search.key().size <= most }
 }

@@ -287,7 +287,7 @@ pub inline fn spell_short(tail: u64, edit key: List<u8>) {
   claim key == old key + short_row(tail)
 
   size = key.size + targets.short_size(tail)
-  key.put_le64(targets.short_labels(tail))
+  key.extend(targets.short_labels(tail).le_bytes())
   proof words.loaded(key, old key.size)
   key.truncate(size)
 }
