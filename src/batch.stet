@@ -5,7 +5,7 @@
 import parallel
 import ./entries { Entry, turns_from }
 import ./hashes { Hasher }
-import ./tail_registry { Search, TailRegistry }
+import ./tail_registry { TailCursor, TailRegistry }
 import ./tails as stored_tails { Tails }
 
 part proofs/batch
@@ -17,8 +17,8 @@ pub const above_root = -1
 pub const lead = 8
 const trail = 16
 
-// So few searches run together that their slots and pieces stay in the cache until they're used.
-const search_group = 512
+// So few cursors run together that their slots and pieces stay in the cache until they're used.
+const cursor_group = 512
 
 // A key ends at `end` in the text, and starts where the one before it ends.
 pub data Key { end: Int, turn: Int, number: u64 }
@@ -133,8 +133,8 @@ pub inline fn Batch.prefetch_after(self, index: Int) {
 // Stores the tails of one batch after another.
 pub type TailStage {
   registry: TailRegistry,
-  // The searches of each group of keys that need new pieces.
-  unfinished: List<List<Search>>,
+  // The cursors of each group of keys that need new pieces.
+  unfinished: List<List<TailCursor>>,
   // The hasher's sum of the arrows so far of the last key's last fork.
   sum: u64,
 }
@@ -159,7 +159,7 @@ internal fn TailStage.store(edit self, edit batch: Batch) {
   batch.text.grow_by(trail, 0)
   batch.tails.grow_to(batch.keys.size - 1, Tail { target: 0, fork_hash: 0 })
   batch.tails.truncate(batch.keys.size - 1)
-  groups = batch.tails.size.ceil_div(search_group)
+  groups = batch.tails.size.ceil_div(cursor_group)
   @unfinished.grow_to(groups, [])
 
   // Most of the work is in matching the pieces that are already there, which changes none of them.
@@ -173,29 +173,29 @@ internal fn TailStage.store(edit self, edit batch: Batch) {
       is_group_matched(text, keys, tails, done, unfinished[done], known)
     }
 
-    edit own = tails.chunk_up_to(group, search_group)
-    first = group * search_group
+    edit own = tails.chunk_up_to(group, cursor_group)
+    first = group * cursor_group
     match_group(registry, text, keys[first..=first + own.size], edit own, edit unfinished[group])
   })
 
-  for group, edit searches in unfinished {
+  for group, edit cursors in unfinished {
     invariant @written().starts_with(known)
     invariant every later in group..groups {
       is_group_matched(text, keys, tails, later, unfinished[later], known)
     }
 
-    invariant every i in 0..min(group * search_group, tails.size) {
+    invariant every i in 0..min(group * cursor_group, tails.size) {
       is_stored(tails[i].target, tail_after(text, keys, i), @written())
     }
 
     spec before = @written()
-    spec first = group * search_group
-    spec end = min(first + search_group, tails.size)
+    spec first = group * cursor_group
+    spec end = min(first + cursor_group, tails.size)
     finish_group(
       edit @registry,
       text,
-      edit tails.chunk_up_to(group, search_group),
-      edit searches,
+      edit tails.chunk_up_to(group, cursor_group),
+      edit cursors,
       known_size,
       proof_only(keys[first..=end]),
       proof_only(known),
@@ -220,14 +220,14 @@ inline fn finish_group(
   edit registry: TailRegistry,
   text: [u8],
   edit tails: [Tail],
-  edit searches: [Search],
+  edit cursors: [TailCursor],
   known_size: Size,
   keys: ProofOnly<List<Key>>,
   known: ProofOnly<List<u8>>,
 ) {
   proved require registry.bytes.starts_with(known)
     and known.size == known_size
-    and are_matched(text, keys, tails, searches, known)
+    and are_matched(text, keys, tails, cursors, known)
   claim never panics
   claim terminates
   claim registry.bytes.starts_with(old registry.bytes)
@@ -235,15 +235,15 @@ inline fn finish_group(
     is_stored(tail.target, tail_after(text, keys, i), registry.bytes)
   }
 
-  registry.store(text, edit searches, known_size)
-  prove every k, search in searches {
-    is_stored(search.target, tail_after(text, keys, search.index), registry.bytes)
+  registry.store(text, edit cursors, known_size)
+  prove every k, cursor in cursors {
+    is_stored(cursor.target, tail_after(text, keys, cursor.index), registry.bytes)
   } by {
-    search_goes_on(
-      (old searches)[k],
-      search,
+    cursor_goes_on(
+      (old cursors)[k],
+      cursor,
       text,
-      tail_after(text, keys, search.index),
+      tail_after(text, keys, cursor.index),
       known,
       registry.bytes,
     )
@@ -251,58 +251,58 @@ inline fn finish_group(
 
   prove every i, tail in tails {
     is_stored(tail.target, tail_after(text, keys, i), registry.bytes)
-      or any k in 0..searches.size { (old searches)[k].index == i }
+      or any k in 0..cursors.size { (old cursors)[k].index == i }
   } by {
     if is_stored(tail.target, tail_after(text, keys, i), known) {
       stays_stored(tail.target, tail_after(text, keys, i), known, registry.bytes)
     }
   }
 
-  for done, search in searches {
+  for done, cursor in cursors {
     invariant every i, tail in tails {
       is_stored(tail.target, tail_after(text, keys, i), registry.bytes)
-        or any k in done..searches.size { (old searches)[k].index == i }
+        or any k in done..cursors.size { (old cursors)[k].index == i }
     }
 
-    tails[search.index].target = search.target
+    tails[cursor.index].target = cursor.target
   }
 }
 
-// Finds the targets of the tails that are short or already stored, and lists the others' searches.
+// Finds the targets of the tails that are short or already stored, and lists the others' cursors.
 simd fn match_group(
   registry: TailRegistry,
   text: [u8],
   keys: [Key],
   edit tails: [Tail],
-  edit searches: List<Search>,
+  edit cursors: List<TailCursor>,
 ) {
   require keys.size == tails.size + 1
   proved require all_fit(keys, text.size)
   claim never panics
   claim terminates
-  claim are_matched(text, keys, tails, searches, registry.bytes)
+  claim are_matched(text, keys, tails, cursors, registry.bytes)
 
   spec written = registry.bytes
-  searches.grow_to(tails.size, Search { index: 0, start: 0, end: 0, target: 0, hash: 0 })
+  cursors.grow_to(tails.size, TailCursor { index: 0, start: 0, end: 0, target: 0, hash: 0 })
   var count = 0
 
-  // Where each key's search is in the list, or -1 if it needs none.
+  // Where each key's cursor is in the list, or -1 if it needs none.
   spec var places = List<Int>()
   for i in 0..tails.size {
     invariant 0 <= count <= i and places.size == i
     invariant every k in 0..count {
-      0 <= searches[k].index < i
-        and places[searches[k].index] == k
-        and searches[k].is_open()
-        and searches[k].fits(text, written)
-        and is_sought(searches[k], text, tail_after(text, keys, searches[k].index), written)
+      0 <= cursors[k].index < i
+        and places[cursors[k].index] == k
+        and cursors[k].is_open()
+        and cursors[k].fits(text, written)
+        and is_sought(cursors[k], text, tail_after(text, keys, cursors[k].index), written)
     }
 
     invariant every j, place in places {
       if place < 0 {
         is_stored(tails[j].target, tail_after(text, keys, j), written)
       } else {
-        place < count and searches[place].index == j
+        place < count and cursors[place].index == j
       }
     }
 
@@ -310,23 +310,23 @@ simd fn match_group(
     keys.prefetch(i + 48)
     tails.prefetch(i + 64)
     start = keys[i].end + max(keys[i].turn, keys[i + 1].turn) + 1
-    search = Search(i, text, min(start, keys[i + 1].end), keys[i + 1].end)
-    tails[i].target = search.target
-    searches[count] = search
-    spec places = places + [if search.is_open() { count } else { -1 }]
-    count += Int(search.is_open())
+    cursor = TailCursor(i, text, min(start, keys[i + 1].end), keys[i + 1].end)
+    tails[i].target = cursor.target
+    cursors[count] = cursor
+    spec places = places + [if cursor.is_open() { count } else { -1 }]
+    count += Int(cursor.is_open())
   }
 
-  spec started = searches
-  registry.match_known(text, edit searches[..count])
-  spec matched = searches
+  spec started = cursors
+  registry.match_known(text, edit cursors[..count])
+  spec matched = cursors
   prove every k in 0..count {
     labels = tail_after(text, keys, matched[k].index)
     matched[k].index == started[k].index
       and is_sought(matched[k], text, labels, written)
       and (matched[k].is_open() or is_stored(matched[k].target, labels, written))
   } by {
-    search_goes_on(
+    cursor_goes_on(
       started[k],
       matched[k],
       text,
@@ -339,24 +339,24 @@ simd fn match_group(
   var left = 0
   for i in 0..count {
     invariant 0 <= left <= i and places.size == tails.size
-    invariant every k in i..count { searches[k] == matched[k] and places[started[k].index] == k }
+    invariant every k in i..count { cursors[k] == matched[k] and places[started[k].index] == k }
 
     invariant every j, place in places {
       if place < 0 {
         is_stored(tails[j].target, tail_after(text, keys, j), written)
       } else {
-        (place < left or i <= place < count) and searches[place].index == j
+        (place < left or i <= place < count) and cursors[place].index == j
       }
     }
 
-    search = searches[i]
-    tails[search.index].target = search.target
-    searches[left] = search
-    spec places = places.with_item_at(search.index, if search.is_open() { left } else { -1 })
-    left += Int(search.is_open())
+    cursor = cursors[i]
+    tails[cursor.index].target = cursor.target
+    cursors[left] = cursor
+    spec places = places.with_item_at(cursor.index, if cursor.is_open() { left } else { -1 })
+    left += Int(cursor.is_open())
   }
 
-  searches.truncate(left)
+  cursors.truncate(left)
 }
 
 // A fork that leads only to tails has one key for each arrow, so its hash can be gathered key by

@@ -3,7 +3,7 @@
 import ./batch { Batch, Key, TailStage, above_root }
 import ./fork_registry
 import ./forks { Arrow }
-import ./tail_registry { Search, TailRegistry }
+import ./tail_registry { TailCursor, TailRegistry }
 import ./targets
 
 type Pair = (List<u8>, u64)
@@ -97,9 +97,9 @@ fn hashed_pieces(hasher: Hasher, all: [List<u8>]) -> List<u64> {
   registry = TailRegistry(hasher)
   all.map(tail => {
     text = concat([[u8(0); 8], tail])
-    var searches = [Search(0, text, 8, text.size)]
-    registry.match_known(text, edit searches)
-    searches[0].hash
+    var cursors = [TailCursor(0, text, 8, text.size)]
+    registry.match_known(text, edit cursors)
+    cursors[0].hash
   })
 }
 

@@ -14,27 +14,27 @@ BadLimit is Shown {
 }
 
 // A map of version 1 has every key read and measured.
-type Source = current(Descent) | old_version(old_scans.Scan)
+type Source = version_1(old_scans.Scan) | version_2(Descent)
 
 spec fn Source.is_sound(self, query: Query) -> Bool {
-  not (self is :current(descent) and not descent.is_sound(query))
+  not (self is :version_2(descent) and not descent.is_sound(query))
 }
 
 spec fn Source.is_ahead(self, key: [u8]) -> Bool {
   match self {
-    :current(descent) => descent.is_ahead(key)
-    :old_version(scan) => scan.may_give(key)
+    :version_2(descent) => descent.is_ahead(key)
+    :version_1(scan) => scan.may_give(key)
   }
 }
 
 spec fn Source.graph(self) -> Graph? {
-  if self is :current(descent) { descent.graph } else { none }
+  if self is :version_2(descent) { descent.graph } else { none }
 }
 
 inline fn Source.step(edit self, query: Query) -> Step fails BadState {
   match edit self {
-    :current(descent) => descent.step(query)
-    :old_version(scan) => if scan.advance() {
+    :version_2(descent) => descent.step(query)
+    :version_1(scan) => if scan.advance() {
       judged(scan.number, query.measure(scan.key))
     } else {
       :ended
@@ -84,14 +84,14 @@ internal fn begin(graph: Graph, take query: Query, tries: Countdown) -> Search {
     }
   }
 
-  Search { query, source: :current(Descent(graph)), tries }
+  Search { query, source: :version_2(Descent(graph)), tries }
 }
 
 internal fn of_old(take scan: old_scans.Scan, take query: Query, tries: Countdown) -> Search {
   claim result.is_sound() and result.is_old() and result.query == old query
   claim result.keys_left() == tries.left
 
-  Search { query, source: :old_version(scan), tries }
+  Search { query, source: :version_1(scan), tries }
 }
 
 // Moves to the next key that's within the limit, and returns its number and its distance.
@@ -153,7 +153,7 @@ internal fn Search.skip_to(edit self, low: [u8]) {
 // This means something only after `advance` has found a key.
 pub fn Search.key(self) -> [u8] {
   match @source {
-    :current(descent) => descent.path
-    :old_version(scan) => scan.key
+    :version_2(descent) => descent.path
+    :version_1(scan) => scan.key
   }
 }

@@ -4,18 +4,18 @@ import random
 fn stored(all: [List<u8>], group: Size) -> (List<u64>, List<u8>) {
   var registry = TailRegistry(Hasher(0)), found = List<u64>()
   for some_tails in all.chunks(group) {
-    var text = List.filled(8, u8(0)), searches = List<Search>()
+    var text = List.filled(8, u8(0)), cursors = List<TailCursor>()
     for tail in some_tails {
       text.extend(tail)
-      searches.push(Search(0, text, text.size - tail.size, text.size))
+      cursors.push(TailCursor(0, text, text.size - tail.size, text.size))
     }
 
-    for i in 0..searches.size {
-      if searches[i].is_open() { registry.match_known(text, edit searches[i..=i]) }
+    for i in 0..cursors.size {
+      if cursors[i].is_open() { registry.match_known(text, edit cursors[i..=i]) }
     }
 
-    registry.store(text, edit searches, registry.bytes.size)
-    found.extend(searches.map(search => search.target))
+    registry.store(text, edit cursors, registry.bytes.size)
+    found.extend(cursors.map(cursor => cursor.target))
   }
 
   (found, registry.into_bytes())
@@ -77,45 +77,45 @@ test "a packed piece is matched when only its short link follows it" {
 // Hashes seldom collide, so a loose comparison could go unnoticed in whole maps.
 test "pieces that differ in one part aren't mistaken for each other" {
   text = "        walking"
-  var registry = TailRegistry(Hasher(0)), searches = [Search(0, text, 8, 15)]
-  search = searches[0]
-  registry.match_known(text, edit searches)
-  registry.store(text, edit searches, registry.bytes.size)
-  expect registry.continues(text, search, 2 * 11)
-  expect not registry.continues("        wasking", search, 2 * 11)
-  expect not registry.continues(text, Search(0, "        walkinG", 8, 15), 2 * 11)
+  var registry = TailRegistry(Hasher(0)), cursors = [TailCursor(0, text, 8, 15)]
+  cursor = cursors[0]
+  registry.match_known(text, edit cursors)
+  registry.store(text, edit cursors, registry.bytes.size)
+  expect registry.continues(text, cursor, 2 * 11)
+  expect not registry.continues("        wasking", cursor, 2 * 11)
+  expect not registry.continues(text, TailCursor(0, "        walkinG", 8, 15), 2 * 11)
 }
 
 test "nor are packed pieces" {
   text = "        123456789tail"
-  var registry = TailRegistry(Hasher(0)), searches = [Search(0, text, 8, 21)]
-  search = searches[0]
-  registry.match_known(text, edit searches)
-  registry.store(text, edit searches, registry.bytes.size)
-  expect registry.continues(text, search, 2 * 13 + 1)
-  expect not registry.continues("        123456788tail", search, 2 * 13 + 1)
+  var registry = TailRegistry(Hasher(0)), cursors = [TailCursor(0, text, 8, 21)]
+  cursor = cursors[0]
+  registry.match_known(text, edit cursors)
+  registry.store(text, edit cursors, registry.bytes.size)
+  expect registry.continues(text, cursor, 2 * 13 + 1)
+  expect not registry.continues("        123456788tail", cursor, 2 * 13 + 1)
 }
 
-// In a table of hundreds of millions, many searches come first to another piece that has their
+// In a table of hundreds of millions, many cursors come first to another piece that has their
 // hash. One that stopped there would be left to the single thread that stores tails.
 test "a stored tail is matched to its start, however many other pieces have its hash" {
   text = "        pouring walking"
-  var registry = TailRegistry(Hasher(0)), searches = [Search(0, text, 8, 15)]
-  registry.match_known(text, edit searches)
-  registry.store(text, edit searches, registry.bytes.size)
-  other = 2 * targets.piece_address(searches[0].target)
+  var registry = TailRegistry(Hasher(0)), cursors = [TailCursor(0, text, 8, 15)]
+  registry.match_known(text, edit cursors)
+  registry.store(text, edit cursors, registry.bytes.size)
+  other = 2 * targets.piece_address(cursors[0].target)
 
-  search = Search(0, text, 16, 23)
-  searches = [search]
-  registry.match_known(text, edit searches)
-  hash = searches[0].hash
+  cursor = TailCursor(0, text, 16, 23)
+  cursors = [cursor]
+  registry.match_known(text, edit cursors)
+  hash = cursors[0].hash
   for _ in 0..each(1, 2, 20) {
     registry.table.fill(registry.table.find(hash, _ => false), hash, other)
   }
 
-  registry.store(text, edit searches, registry.bytes.size)
+  registry.store(text, edit cursors, registry.bytes.size)
 
-  var again = [search]
+  var again = [cursor]
   registry.match_known(text, edit again)
-  expect not again[0].is_open() and again[0].target == searches[0].target
+  expect not again[0].is_open() and again[0].target == cursors[0].target
 }

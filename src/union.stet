@@ -6,7 +6,7 @@ import ./scan { Scan }
 
 part proofs/union
 
-// A scan that has the current key, by its position in the list of scans, and its number for the
+// A scan that has the union's key, by its position in the list of scans, and its number for the
 // key.
 pub data Match { source: Size, number: u64 }
 
@@ -43,7 +43,7 @@ internal spec fn Tournament.is_past(self, key: [u8]) -> Bool {
 }
 
 // Whether there's such a scan, and it isn't of a map of version 1.
-internal spec fn Tournament.is_current(self, source: Int) -> Bool {
+internal spec fn Tournament.is_of_version_2(self, source: Int) -> Bool {
   @scans.get(source) is some(scan) and not scan.is_old()
 }
 
@@ -70,7 +70,7 @@ internal spec fn Tournament.is_settled(self) -> Bool {
 
 internal spec fn Tournament.owes_all_of(self, scans: [Scan]) -> Bool {
   @size() == scans.size and every source, scan in scans {
-    @is_current(source) != scan.is_old()
+    @is_of_version_2(source) != scan.is_old()
       and every key: List<u8> { scan.is_old() or @owed(source, key) == scan.owed(key) }
   }
 }
@@ -90,11 +90,11 @@ internal spec fn Tournament.has_the_rest_of(
   matches: [Match],
 ) -> Bool {
   (every found in matches {
-    if before.is_current(found.source) { before.owed(found.source, given) == found.number }
+    if before.is_of_version_2(found.source) { before.owed(found.source, given) == found.number }
   })
     and every source in 0..@size() {
-      @is_current(source) == before.is_current(source)
-        and if before.is_current(source) {
+      @is_of_version_2(source) == before.is_of_version_2(source)
+        and if before.is_of_version_2(source) {
           (before.owed(source, given) is none or any found in matches { found.source == source })
             and every key: List<u8> {
               if given.less(key) {

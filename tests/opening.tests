@@ -90,8 +90,8 @@ test "a lookup reports a sum that doesn't fit" {
   map = WordMap.open(forged_old([1, 'a', 0b0_0001_000, 9], 1, u64.max_value()))
   expect map.get("a") fails BadState { address: 12 }
 
-  current = WordMap.open(forged([0b1_001_0_000, 0, 'a', 1, 0], root_amount: u64.max_value()))
-  expect current.get("a") fails BadState { address: 8 }
+  newer = WordMap.open(forged([0b1_001_0_000, 0, 'a', 1, 0], root_amount: u64.max_value()))
+  expect newer.get("a") fails BadState { address: 8 }
 }
 
 test "a lookup doesn't follow a label that's out of order, as a scan doesn't" {

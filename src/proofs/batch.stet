@@ -1,16 +1,16 @@
-// Why each search ends with its key's tail.
+// Why each cursor ends with its key's tail.
 part of batch
 
-spec fn is_sought(search: Search, text: [u8], labels: [u8], written: [u8]) -> Bool {
+spec fn is_sought(cursor: TailCursor, text: [u8], labels: [u8], written: [u8]) -> Bool {
   opaque
-  search.fits(text, written) and every pieces: Tails {
-    if pieces.begin_with(written) { search.tail(text, pieces) == labels }
+  cursor.fits(text, written) and every pieces: Tails {
+    if pieces.begin_with(written) { cursor.tail(text, pieces) == labels }
   }
 }
 
-proof fn search_goes_on(
-  earlier: Search,
-  search: Search,
+proof fn cursor_goes_on(
+  earlier: TailCursor,
+  cursor: TailCursor,
   text: [u8],
   labels: [u8],
   written: [u8],
@@ -18,27 +18,27 @@ proof fn search_goes_on(
 ) {
   require is_sought(earlier, text, labels, written),
     more.starts_with(written),
-    search.goes_on_from(earlier, text, more)
-  claim is_sought(search, text, labels, more)
-    and (search.is_open() or is_stored(search.target, labels, more))
+    cursor.goes_on_from(earlier, text, more)
+  claim is_sought(cursor, text, labels, more)
+    and (cursor.is_open() or is_stored(cursor.target, labels, more))
 }
 
-// Whether each of these keys has its tail's target, or else a search for it.
+// Whether each of these keys has its tail's target, or else a cursor for it.
 spec fn are_matched(
   text: [u8],
   keys: [Key],
   tails: [Tail],
-  searches: [Search],
+  cursors: [TailCursor],
   written: [u8],
 ) -> Bool {
   opaque
-  (every search in searches {
-    0 <= search.index < tails.size
-      and is_sought(search, text, tail_after(text, keys, search.index), written)
+  (every cursor in cursors {
+    0 <= cursor.index < tails.size
+      and is_sought(cursor, text, tail_after(text, keys, cursor.index), written)
   })
     and every i, tail in tails {
       is_stored(tail.target, tail_after(text, keys, i), written)
-        or any search in searches { search.index == i }
+        or any cursor in cursors { cursor.index == i }
     }
 }
 
@@ -47,10 +47,10 @@ spec fn is_group_matched(
   keys: [Key],
   tails: [Tail],
   group: Int,
-  searches: [Search],
+  cursors: [TailCursor],
   written: [u8],
 ) -> Bool {
-  (first, end) = (group * search_group, min((group + 1) * search_group, tails.size))
+  (first, end) = (group * cursor_group, min((group + 1) * cursor_group, tails.size))
   0 <= first <= end < keys.size
-    and are_matched(text, keys[first..=end], tails[first..end], searches, written)
+    and are_matched(text, keys[first..=end], tails[first..end], cursors, written)
 }

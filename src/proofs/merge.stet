@@ -7,7 +7,7 @@ spec fn accounts_for(scans: [Scan], offers: [Offer], tournament: Tournament) -> 
   (every offer in offers { is_in_any(scans, offer.key) })
     and tournament.size() == scans.size
     and every source, scan in scans {
-      tournament.is_current(source) != scan.is_old() and every key: List<u8> {
+      tournament.is_of_version_2(source) != scan.is_old() and every key: List<u8> {
         scan.is_old()
           or scan.owed(key) == (offered(offers, source, key) else tournament.owed(source, key))
       }

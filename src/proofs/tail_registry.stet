@@ -1,18 +1,17 @@
-// What stays true of the searches that run together.
+// What stays true of the cursors that run together.
 part of tail_registry
 
-// Whether the probes from `first` up to `end` are each for a later search, and that's still open.
+// Whether the probes from `first` up to `end` are each for a later cursor, and that's still open.
 spec fn are_waiting(
   probes: [Probe],
   first: Int,
   end: Int,
-  searches: [Search],
+  cursors: [TailCursor],
   latest_end: Int,
 ) -> Bool {
   0 <= first <= end <= probes.size and every k in first..end {
-    (searches.get(probes[k].search) is some(search)
-        and 0 <= search.start < search.end <= latest_end)
-      and every j in first..k { probes[j].search < probes[k].search }
+    (cursors.get(probes[k].cursor) is some(cursor) and 0 <= cursor.start < cursor.end <= latest_end)
+      and every j in first..k { probes[j].cursor < probes[k].cursor }
   }
 }
 
@@ -22,11 +21,11 @@ spec fn are_sifted(
   kept: Int,
   next: Int,
   end: Int,
-  searches: [Search],
+  cursors: [TailCursor],
   latest_end: Int,
 ) -> Bool {
   kept <= next
-    and are_waiting(probes, 0, kept, searches, latest_end)
-    and are_waiting(probes, next, end, searches, latest_end)
-    and (next == end or every k in 0..kept { probes[k].search < probes[next].search })
+    and are_waiting(probes, 0, kept, cursors, latest_end)
+    and are_waiting(probes, next, end, cursors, latest_end)
+    and (next == end or every k in 0..kept { probes[k].cursor < probes[next].cursor })
 }
