@@ -22,11 +22,20 @@ pub data TailCursor { index: Int, start: Int, end: Int, target: u64, hash: u64 }
 // A cursor that's waiting for memory, and the table's entry for its likely next piece.
 type Probe { cursor: Int, entry: Int }
 
-// An entry in the table is twice a piece's address, plus 1 if the piece is packed.
+// An entry in the table stands for a whole piece. It's twice the piece's address, plus 1 if the
+// piece is packed.
+inline fn entry_of(piece: u64) -> Int {
+  2 * targets.piece_address(piece) + Int(targets.is_packed_piece(piece))
+}
+
+inline fn address_in(entry: Int) -> Int { entry >> 1 }
+
+inline fn is_packed_in(entry: Int) -> Bool { (entry & 1) == 1 }
+
 pub type TailRegistry { pub readonly bytes: List<u8>, pub readonly hasher: Hasher, table: Table }
   claim @bytes.size >= tails.lead
   claim every entry: Int {
-    if @table.addresses.has(entry) { is_piece_at(@bytes, entry >> 1) }
+    if @table.addresses.has(entry) { is_piece_at(@bytes, address_in(entry)) }
   }
 
 // Whether a piece has been written at this address, with a link that leads back from it.
@@ -113,8 +122,8 @@ internal simd fn TailRegistry.match_known(self, text: [u8], edit cursors: [TailC
 
       cursor = probes[i].cursor
       entry = @table.guess(cursors[cursor].hash)
-      @bytes.prefetch((entry >> 1) - 8)
-      @bytes.prefetch((entry >> 1) + 4)
+      @bytes.prefetch(address_in(entry) - 8)
+      @bytes.prefetch(address_in(entry) + 4)
       probes[found] = Probe { cursor, entry }
       found += Int(entry != 0)
     }
@@ -185,7 +194,7 @@ inline fn TailRegistry.finish(edit self, text: [u8], edit cursor: TailCursor, kn
 
     slot = @table.find(
       cursor.hash,
-      entry => (entry >> 1) >= known_size and @continues(text, cursor, entry),
+      entry => address_in(entry) >= known_size and @continues(text, cursor, entry),
     )
     if @table.address(slot) != 0 {
       @follow_row(text, edit cursor, @table.address(slot))
@@ -194,8 +203,8 @@ inline fn TailRegistry.finish(edit self, text: [u8], edit cursor: TailCursor, kn
 
     size = min(cursor.end - cursor.start, targets.max_piece)
     piece = tails.write_piece(edit @bytes, text, cursor.end, size, cursor.target)
-    entry = 2 * targets.piece_address(piece) + Int(targets.is_packed_piece(piece))
-    prove is_piece_at(@bytes, entry >> 1)
+    entry = entry_of(piece)
+    prove is_piece_at(@bytes, address_in(entry))
     prove text[cursor.start..cursor.end]
       == text[cursor.start..cursor.end - size] + text[cursor.end - size..cursor.end]
     @table.fill(slot, cursor.hash, entry)
@@ -207,8 +216,8 @@ inline fn TailRegistry.finish(edit self, text: [u8], edit cursor: TailCursor, kn
 
 // Whether this entry's piece ends with the cursor's next label, and leads to its target.
 spec fn TailRegistry.is_next_piece(self, text: [u8], cursor: TailCursor, entry: Int) -> Bool {
-  address = entry >> 1
-  last = if (entry & 1) == 1 {
+  address = address_in(entry)
+  last = if is_packed_in(entry) {
     digits.digit_at(@bytes, 2 * address - 1)
   } else {
     @bytes.get(address - 1) else 0
@@ -220,9 +229,9 @@ spec fn TailRegistry.is_next_piece(self, text: [u8], cursor: TailCursor, entry: 
 inline fn TailRegistry.continues(self, text: [u8], cursor: TailCursor, entry: Int) -> Bool {
   claim if result and cursor.fits(text, @bytes) { @is_next_piece(text, cursor, entry) }
 
-  address = entry >> 1
+  address = address_in(entry)
   last = @bytes[address - 1]
-  label = if (entry & 1) == 1 { digits.second_in(last) } else { last }
+  label = if is_packed_in(entry) { digits.second_in(last) } else { last }
   (link, width) = tails.link(cursor.target)
   address + width <= @bytes.size
     and words.number_before(@bytes, address + width, width) == link
@@ -238,7 +247,7 @@ inline fn TailRegistry.follow_row(self, text: [u8], edit cursor: TailCursor, ent
   claim terminates
   claim cursor.goes_on_from(old cursor, text, @bytes) and cursor.end < old cursor.end
 
-  (address, is_packed) = (entry >> 1, (entry & 1) == 1)
+  (address, is_packed) = (address_in(entry), is_packed_in(entry))
   most = min(cursor.end - cursor.start, targets.max_piece)
   size = if is_packed {
     digits.common_suffix(text, cursor.end, @bytes, address, min(most, 2 * (address - tails.lead)))

@@ -81,9 +81,10 @@ test "pieces that differ in one part aren't mistaken for each other" {
   cursor = cursors[0]
   registry.match_known(text, edit cursors)
   registry.store(text, edit cursors, registry.bytes.size)
-  expect registry.continues(text, cursor, 2 * 11)
-  expect not registry.continues("        wasking", cursor, 2 * 11)
-  expect not registry.continues(text, TailCursor(0, "        walkinG", 8, 15), 2 * 11)
+  entry = entry_of(targets.piece(11, 3, false))
+  expect registry.continues(text, cursor, entry)
+  expect not registry.continues("        wasking", cursor, entry)
+  expect not registry.continues(text, TailCursor(0, "        walkinG", 8, 15), entry)
 }
 
 test "nor are packed pieces" {
@@ -92,8 +93,9 @@ test "nor are packed pieces" {
   cursor = cursors[0]
   registry.match_known(text, edit cursors)
   registry.store(text, edit cursors, registry.bytes.size)
-  expect registry.continues(text, cursor, 2 * 13 + 1)
-  expect not registry.continues("        123456788tail", cursor, 2 * 13 + 1)
+  entry = entry_of(targets.piece(13, 9, true))
+  expect registry.continues(text, cursor, entry)
+  expect not registry.continues("        123456788tail", cursor, entry)
 }
 
 // In a table of hundreds of millions, many cursors come first to another piece that has their
@@ -103,7 +105,7 @@ test "a stored tail is matched to its start, however many other pieces have its 
   var registry = TailRegistry(Hasher(0)), cursors = [TailCursor(0, text, 8, 15)]
   registry.match_known(text, edit cursors)
   registry.store(text, edit cursors, registry.bytes.size)
-  other = 2 * targets.piece_address(cursors[0].target)
+  other = entry_of(cursors[0].target)
 
   cursor = TailCursor(0, text, 16, 23)
   cursors = [cursor]
