@@ -1,4 +1,5 @@
-import ../tests/samples { built, forged, random_pairs }
+import ../test/support/forgery { forged }
+import ../tests/samples { built, random_pairs }
 
 test "the size of the runs doesn't change a merge, or what its caller is asked" {
   maps = List.filled_by(9, i => built(random_pairs(u64(i), 60, 3, 1000)))

@@ -1,4 +1,5 @@
-import ../tests/samples { Pair, built, forged, put_fork, put_link }
+import ../test/support/forgery { forged, put_fork, put_link, short_tail }
+import ../tests/samples { Pair, built }
 import ./map { WordMap }
 
 // How much text a scan's walk holds. A search has no walk.
@@ -22,12 +23,10 @@ test "a scan holds only a few long keys at a time" {
 
 // Its one key has 16 labels for each fork of 5 bytes, or 256 for each piece of 4.
 fn with_overlong_key(is_by_forks: Bool) -> WordMap {
-  var forks = List.filled(15, u8('x')), pieces = List.filled(256, u8('x')), target = u64(0)
+  var forks = List.filled(15, u8('x')), pieces = List.filled(256, u8('x')), target = short_tail(0)
   for _ in 0..20_000 {
     if is_by_forks {
-      address = forks.size
-      put_fork(edit forks, [('x', target)])
-      target = u64(1024 * (forks.size - address) + 8 * 15 + 1)
+      target = put_fork(edit forks, [('x', target)], row: 15)
     } else {
       target = put_link(edit pieces, target, 256, false)
     }

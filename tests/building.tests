@@ -1,7 +1,7 @@
 import wordmap { Builder }
+import ./plain_map { number_in }
 import ./samples {
-  Number, Pair, Word, built, built_either, in_order, number_in, random_pairs, spelled, text_pairs,
-  word_pairs,
+  Number, Pair, Word, built, built_either, in_order, random_pairs, spelled, text_pairs, word_pairs,
 }
 
 test "keys give back their numbers, and their neighbors give nothing" {

@@ -1,8 +1,10 @@
 // Scans and searches that catch up to a key, in both versions.
 import wordmap { BadState, Scan, Union, merge }
+import ../test/support/forgery { with_size }
+import ./plain_map { text_hits }
+import ./reading { found, scanned }
 import ./samples {
-  Number, Pair, Word, animals, built, built_either, found, text_hits, random_pairs, scanned,
-  text_pairs, with_size, word_pairs,
+  Number, Pair, Word, animals, built, built_either, random_pairs, text_pairs, word_pairs,
 }
 
 fn stands_on(edit scan: Scan, target: [u8], key: [u8], number: u64) -> Bool {

@@ -2,7 +2,8 @@
 import random
 import wordmap { merge }
 import ../bench/terms { Shape }
-import ./samples { Pair, built, built_old, scanned }
+import ./reading { scanned }
+import ./samples { Pair, built, built_old }
 
 test "they agree on the benchmark's terms, and a merge brings an old map up to date" {
   set_time_limit(120s)

@@ -1,10 +1,14 @@
 // Searches of maps whose bytes were forged, in both versions.
 import random
 import wordmap { BadState, Scan, WordMap }
+import ../test/support/forgery { with_size }
+import ./forged_samples { tampered, with_bad_second_arrow, with_looping_tail }
 import ./plain_distance { all_strings }
+import ./plain_map { Hit, plain_hits, text_hits }
+import ./reading { found }
 import ./samples {
-  Hit, Number, Word, built, built_either, forged, found, hex_pairs, long_pairs, plain_hits,
-  random_pairs, spelled, tampered, text_hits, text_pairs, with_size, word_pairs,
+  Number, Word, built, built_either, hex_pairs, long_pairs, random_pairs, spelled, text_pairs,
+  word_pairs,
 }
 
 // Returns what a search gives, and whether it then fails. If it does, it has to fail again.
@@ -60,21 +64,17 @@ test "with any size, a search gives all its keys, or else the first few and then
 }
 
 test "a search gives the keys before a malformed state, and then goes no further" {
-  // As in the test of a scan, the second arrow has a label that doesn't rise, or a bad target.
-  (label, target) =
-    each((u8('b'), u16(0)), ('c', 1), ('c', 1025), ('c', 8 * 1024 + 5), ('c', 0xfffe))
-  map = WordMap.open(forged(concat([[1, 1, 'b', label, 0, 0], target.le_bytes()])))
+  map = with_bad_second_arrow()
   expect found_until_failure(map.search("x", 1)) == (text_hits([("b", 0, 1)]), true)
 }
 
 test "a search reports a tail that leads back to itself" {
-  piece = u64(1 * 32 + 2)
-  map = WordMap.open(forged([], concat(["a", u16(piece * 8 + 1).le_bytes()]), piece))
+  map = with_looping_tail()
   expect found(map.search("", 0, is_unfinished: true)) fails BadState { address: 9 }
 }
 
-fn expect_true_hits(tampered_bytes: List<u8>, word: [u8]) {
-  map = with_size(WordMap.open(tampered_bytes), 300)
+fn expect_true_hits(changed: WordMap, word: [u8]) {
+  map = with_size(changed, 300)
   for is_unfinished in [false, true] {
     (hits, _) = found_until_failure(map.search(word, 2, is_unfinished))
     expect hits.size <= map.size

@@ -1,9 +1,11 @@
 // Skips in maps whose bytes were forged, in both versions.
 import random
 import wordmap { BadState, Scan, WordMap }
+import ../test/support/forgery { forged, forged_old, with_size }
+import ./forged_samples { tampered }
+import ./reading { scanned }
 import ./samples {
-  Number, Word, built_either, forged, forged_old, hex_pairs, long_pairs, random_pairs, scanned,
-  spelled, tampered, text_pairs, with_size, word_pairs,
+  Number, Word, built_either, hex_pairs, long_pairs, random_pairs, spelled, text_pairs, word_pairs,
 }
 
 fn letters(size: Size) -> WordMap {
@@ -115,7 +117,7 @@ test "whatever a forger changes, the keys between skips rise and agree with look
   b: Word,
   skips: List<Word?>,
 ) {
-  map = with_size(WordMap.open(tampered(built_either(word_pairs(words)), changes)), each(3, 300))
+  map = with_size(tampered(built_either(word_pairs(words)), changes), each(3, 300))
   moves = skips.map(skip => skip.map(word => spelled(word)))
   expect_all_rising(map, moves, spelled(a), spelled(b))
 }
@@ -136,7 +138,7 @@ test "so do those of larger maps, with long tails or an upper layer" (seed: u64)
       if rng.below(3) == 0 { some(copy key) } else { none }
     })
 
-    map = with_size(WordMap.open(tampered(good, changes)), 1000)
+    map = with_size(tampered(good, changes), 1000)
     expect_all_rising(map, moves, pairs[0].0, pairs[pairs.size - 1].0)
   }
 }

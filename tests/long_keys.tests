@@ -1,14 +1,16 @@
 // Keys that are long for the size of their map.
 import random
 import wordmap { BadState, Scan, Union, WordMap, merge }
-import ./plain_reader
-import ./samples {
-  Pair, built, forged, found, put_fork, put_link, scanned, with_checksum, with_size,
+import ../test/support/forgery {
+  footer_size, forged, put_fork, put_link, short_tail, with_checksum, with_enormous_keys,
 }
+import ./plain_reader
+import ./reading { found, scanned }
+import ./samples { Pair, built }
 
 // The pieces of a map of version 2, without any zeros after them.
 fn pieces_of(map: WordMap) -> [u8] {
-  footer_at = map.bytes.size - 36
+  footer_at = map.bytes.size - footer_size
   pieces = map.bytes[Int(map.bytes.load_le64(footer_at))..footer_at]
   pieces[..=pieces.find_last_where(byte => byte != 0) else panic("the map has no pieces")]
 }
@@ -55,9 +57,9 @@ test "a merge that leaves out the long keys leaves out their padding too" {
 test "a map that was saved without its padding answers lookups, but fails a scan" {
   pairs = overlapping_pairs(40)
   padded = built(pairs)
-  footer = padded.bytes.last_items(36)
+  footer = padded.bytes.last_items(footer_size)
   states = concat([padded.bytes[..Int(footer.load_le64(0))], pieces_of(padded)])
-  map = WordMap.open(with_checksum(concat([states, footer[..32]])))
+  map = WordMap.open(with_checksum(concat([states, footer[..footer_size - 4]])))
   expect map.bytes.size == 671
   for (key, number) in pairs { expect map.get(key) == number }
   expect scanned(map.scan()) fails BadState { address: 0 }
@@ -81,11 +83,7 @@ fn expect_failed(take scan: Scan) {
 }
 
 test "a forged megabyte gives no key of 51 MB" {
-  var pieces = List.filled(256, u8('x')), tail = u64(0), root = List<u8>()
-  for _ in 0..200_000 { tail = put_link(edit pieces, tail, 256, false) }
-  put_fork(edit root, List.filled_by(256, label => (u8(label), tail)))
-  map = with_size(WordMap.open(forged(root, pieces)), 256)
-
+  map = with_enormous_keys(200_000)
   expect_failed(map.scan())
   expect_failed(map.search("", 0, is_unfinished: true))
   expect merge([map.scan()], (_, matches) => matches[0].number) fails BadState { .. }
@@ -95,9 +93,9 @@ test "a forged megabyte gives no key of 51 MB" {
 type Forgery { forks: List<u8>, pieces: List<u8>, root: u64, key_size: Size }
 
 // The long key goes by forks, then by pieces and then by a short tail, all of which overlap.
-fn forgery(edit rng: random.Rng) -> Forgery {
+fn random_forgery(edit rng: random.Rng) -> Forgery {
   var key_size = rng.below(8), pieces = rng.bytes(256)
-  var target = u64(4 * key_size)
+  var target = short_tail(key_size)
   for _ in 0..rng.below(1 << rng.below(6)) {
     size = 1 + rng.below(1 << rng.below(9))
     target = put_link(edit pieces, target, size, rng.below(2) == 0)
@@ -109,9 +107,7 @@ fn forgery(edit rng: random.Rng) -> Forgery {
   is_by_forks = rng.below(2) == 0
   while key_size < 2 * (forks.size + pieces.size + 100) {
     if is_by_forks {
-      address = forks.size
-      put_fork(edit forks, [('f', target)])
-      target = u64(1024 * (forks.size - address) + 8 * 15 + 1)
+      target = put_fork(edit forks, [('f', target)], row: 15)
       key_size += 16
     } else {
       target = put_link(edit pieces, target, 256, rng.below(2) == 0)
@@ -119,9 +115,8 @@ fn forgery(edit rng: random.Rng) -> Forgery {
     }
   }
 
-  address = forks.size
-  put_fork(edit forks, [('a', 0), ('b', 0), ('c', target), ('d', 0)])
-  Forgery { forks, pieces, root: u64(1024 * (forks.size - address) + 1), key_size: key_size + 1 }
+  root = put_fork(edit forks, [('a', 0), ('b', 0), ('c', target), ('d', 0)])
+  Forgery { forks, pieces, root, key_size: key_size + 1 }
 }
 
 // Zeros after the pieces bring the map up to this many bytes.
@@ -145,7 +140,7 @@ fn scans_before_long_key(map: WordMap) -> List<Scan> {
 
 test "a forged key is given just if it's at most twice as long as its map" (seed: u64) {
   var rng = random.new(seed)
-  states = forgery(edit rng)
+  states = random_forgery(edit rng)
   enough = states.key_size.ceil_div(2)
   roomy = states.opened(enough)
   for scan in scans_before_long_key(roomy) { expect scanned(scan)[0].0.size == states.key_size }

@@ -1,7 +1,11 @@
 import wordmap { BadState, Match, Union, WordMap, merge }
+import ../test/support/forgery { forged, forged_old, with_size }
+import ./forged_samples { tampered }
+import ./plain_map { number_in, plain_hits }
+import ./reading { scanned }
 import ./samples {
-  Number, Pair, Word, built, built_either, built_old, forged, forged_old, in_order, number_in,
-  plain_hits, random_pairs, scanned, spelled, tampered, text_pairs, with_size, word_pairs,
+  Number, Pair, Word, built, built_either, built_old, in_order, random_pairs, spelled, text_pairs,
+  word_pairs,
 }
 
 fn newest(_key: [u8], matches: [Match]) -> u64? { matches.last()?.number }
@@ -113,7 +117,7 @@ test "whatever a forger changes, a union's keys rise" (
   changes: List<(u16, u8)>,
 ) {
   good = built(word_pairs(words))
-  bad = WordMap.open(tampered(built_either(word_pairs(words)), changes))
+  bad = tampered(built_either(word_pairs(words)), changes)
   range = bad.range(:including(spelled(low))) catch _ { return }
   var union = Union([range, good.scan(), bad.scan()]) catch _ { return }
   var last: List<u8>? = none

@@ -1,8 +1,6 @@
 import wordmap { BadState, WordMap }
-import ./samples {
-  Number, Word, built, built_either, built_old, forged, forged_old, with_checksum, text_pairs,
-  word_pairs,
-}
+import ../test/support/forgery { forged, forged_old, with_checksum }
+import ./samples { Number, Word, built, built_either, built_old, text_pairs, word_pairs }
 
 fn sample() -> List<u8> {
   built_either(text_pairs([("", 3), ("a\n", 900), ("mop", 100), ("moth", 91), ("top", 72)])).bytes

@@ -1,8 +1,10 @@
 import random
-import wordmap { Bound, Scan, WordMap }
+import wordmap { Bound, Scan }
+import ./forged_samples { tampered }
+import ./reading { scanned }
 import ./samples {
-  Number, Pair, Word, built, built_either, either_long_pairs, random_pairs, tampered, scanned,
-  spelled, text_pairs, word_pairs,
+  Number, Pair, Word, built, built_either, either_long_pairs, random_pairs, spelled, text_pairs,
+  word_pairs,
 }
 
 type Kind = unbounded | including | excluding
@@ -134,7 +136,7 @@ test "whatever a forger changes, a range's keys rise and stay inside it" (
   a: Word,
   b: Word,
 ) {
-  map = WordMap.open(tampered(built_either(word_pairs(words)), changes))
+  map = tampered(built_either(word_pairs(words)), changes)
   (low, high) = (spelled(a), spelled(b))
   var scan = map.range(:including(low), :excluding(high)) catch _ { return }
   var last: List<u8>? = none

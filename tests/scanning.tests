@@ -1,8 +1,11 @@
 import random
 import wordmap { BadState, WordMap }
+import ../test/support/forgery { forged_old }
+import ./forged_samples { tampered, with_bad_second_arrow, with_looping_tail }
+import ./reading { scanned }
 import ./samples {
-  Number, Pair, Word, built, built_either, either_long_pairs, forged, forged_old, hex_pairs,
-  in_order, long_pairs, random_pairs, scanned, tampered, text_pairs, word_pairs,
+  Number, Pair, Word, built, built_either, either_long_pairs, hex_pairs, in_order, long_pairs,
+  random_pairs, text_pairs, word_pairs,
 }
 
 test "a scan moves through the keys, and then stays at its end" {
@@ -47,11 +50,7 @@ test "labels that don't rise are reported, and the scan goes no further" {
 }
 
 test "a scan gives the keys before a malformed state, and then goes no further" {
-  // The root's first arrow ends a key. Its second has a label that doesn't rise, or else leads to
-  // the root itself as a near or a far fork, into the header, or to a piece that isn't in the map.
-  (label, target) =
-    each((u8('b'), u16(0)), ('c', 1), ('c', 1025), ('c', 8 * 1024 + 5), ('c', 0xfffe))
-  map = WordMap.open(forged(concat([[1, 1, 'b', label, 0, 0], target.le_bytes()])))
+  map = with_bad_second_arrow()
   var scan = map.scan()
   expect scan.advance() and scan.key == "b"
   expect scan.advance() fails BadState { .. }
@@ -59,8 +58,7 @@ test "a scan gives the keys before a malformed state, and then goes no further" 
 }
 
 test "a tail that leads back to itself is reported" {
-  piece = u64(1 * 32 + 2)
-  map = WordMap.open(forged([], concat(["a", u16(piece * 8 + 1).le_bytes()]), piece))
+  map = with_looping_tail()
   var scan = map.scan()
   expect scan.advance() fails BadState { address: 9 }
   expect map.get("aaa") fails BadState { address: 9 }
@@ -70,7 +68,7 @@ test "whatever a forger changes, a scan's keys rise and agree with lookups" (
   words: List<(Word, Number)>,
   changes: List<(u16, u8)>,
 ) {
-  map = WordMap.open(tampered(built_either(word_pairs(words)), changes))
+  map = tampered(built_either(word_pairs(words)), changes)
   var scan = map.scan(), last: List<u8>? = none
 
   // A few bytes can honestly hold more keys than could ever be listed.
@@ -94,7 +92,7 @@ test "so do those of larger maps, with long tails or an upper layer" (seed: u64)
   good = built(pairs)
   for _ in 0..20 {
     changes = List.filled_by(3, _ => (u16(rng.below(1 << 16)), u8(rng.below(256) >> rng.below(6))))
-    map = WordMap.open(tampered(good, changes))
+    map = tampered(good, changes)
     expect_rising(map, pairs[rng.below(pairs.size)].0)
   }
 }

@@ -4,9 +4,10 @@ import random
 import wordmap { BadLimit, WordMap }
 import ../bench/terms { Shape }
 import ./plain_distance { Scraps, all_strings, joined }
+import ./plain_map { Hit, plain_hits, text_hits }
+import ./reading { found, scanned }
 import ./samples {
-  Hit, Number, Pair, built, built_either, built_old, either_long_pairs, found, in_order, plain_hits,
-  scanned, text_hits, text_pairs,
+  Number, Pair, built, built_either, built_old, either_long_pairs, in_order, text_pairs,
 }
 
 // The keys are numbered from 1.

@@ -1,8 +1,9 @@
 import codec
 import parallel
 import wordmap { Builder, WordMap, merge }
+import ./reading { scanned }
 import ./samples {
-  Number, Pair, Word, built, either_long_pairs, random_pairs, scanned, text_pairs, word_pairs,
+  Number, Pair, Word, built, either_long_pairs, random_pairs, text_pairs, word_pairs,
 }
 
 fn built_with(secret: u64, pairs: [Pair]) -> WordMap {

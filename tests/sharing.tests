@@ -1,8 +1,9 @@
 import random
 import ../bench/terms { Shape }
 import ./plain_reader
+import ./reading { scanned }
 import ./samples {
-  Number, Pair, Word, built, either_long_pairs, random_pairs, scanned, text_pairs, word_pairs,
+  Number, Pair, Word, built, either_long_pairs, random_pairs, text_pairs, word_pairs,
 }
 
 // Takes out the amount that the pairs share. Behaviors that differ only by that count as alike.

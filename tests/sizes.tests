@@ -1,9 +1,9 @@
 // Maps whose stored size was forged, in both versions.
-import wordmap { BadState, Scan, Union, WordMap, merge }
-import ./samples {
-  Number, Pair, Word, built_either, random_pairs, scanned, spelled, tampered, text_pairs, with_size,
-  word_pairs,
-}
+import wordmap { BadState, Scan, Union, merge }
+import ../test/support/forgery { with_size }
+import ./forged_samples { tampered }
+import ./reading { scanned }
+import ./samples { Number, Pair, Word, built_either, random_pairs, spelled, text_pairs, word_pairs }
 
 fn abc() -> List<Pair> { text_pairs([("a", 0), ("b", 1), ("c", 2)]) }
 
@@ -112,7 +112,7 @@ test "whatever else a forger changes, a scan gives no more keys than the size" (
   words: List<(Word, Number)>,
   changes: List<(u16, u8)>,
 ) {
-  map = with_size(WordMap.open(tampered(built_either(word_pairs(words)), changes)), each(1, 3))
+  map = with_size(tampered(built_either(word_pairs(words)), changes), each(1, 3))
   var scan = map.scan(), given = 0
   for _ in 0..20 {
     given += Int(scan.advance() catch _ { false })

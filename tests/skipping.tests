@@ -2,9 +2,11 @@
 import codec
 import random
 import wordmap { Scan, Union, WordMap, merge }
+import ./plain_map { Hit, plain_hits, text_hits }
+import ./reading { found, scanned }
 import ./samples {
-  Hit, Number, Pair, Word, animals, built, built_either, either_long_pairs, found, plain_hits,
-  random_pairs, scanned, spelled, text_hits, text_pairs, word_pairs,
+  Number, Pair, Word, animals, built, built_either, either_long_pairs, random_pairs, spelled,
+  text_pairs, word_pairs,
 }
 
 fn skipped(take scan: Scan, key: [u8]) -> Scan {
