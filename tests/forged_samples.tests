@@ -1,8 +1,10 @@
 // Forged maps that several tests read.
+import random
 import wordmap { WordMap }
 import ../test/support/forgery {
   ample_size, far_fork, forged, header_size, near_fork, piece, sealed, short_tail,
 }
+import ./samples { Pair, built_either, hex_pairs, long_pairs, random_pairs }
 
 // The root's first arrow ends the key "b". Its second has a label that doesn't rise, or else leads
 // to the root itself as a near or a far fork, into the header, or to a piece that isn't in the map.
@@ -34,4 +36,23 @@ pub fn tampered(map: WordMap, changes: [(u16, u8)]) -> WordMap {
   }
 
   WordMap.open(sealed(bytes, ample_size, 0))
+}
+
+// Draws the pairs of a larger map, with long tails or an upper layer. Returns them, and this many
+// copies of their map that have each been tampered with.
+pub fn tampered_larger_maps(count: Size, edit rng: random.Rng) -> (List<Pair>, List<WordMap>) {
+  seed = rng.next()
+  pairs = match rng.below(3) {
+    0 => long_pairs(seed, 12, 40)
+    1 => hex_pairs(seed, 12, 40)
+    else => random_pairs(seed, 300, 4, 3)
+  }
+
+  good = built_either(pairs)
+  maps = List.filled_by(count, _ => {
+    changes = List.filled_by(3, _ => (u16(rng.below(1 << 16)), u8(rng.below(256) >> rng.below(6))))
+    tampered(good, changes)
+  })
+
+  (pairs, maps)
 }

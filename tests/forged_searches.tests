@@ -1,33 +1,26 @@
 // Searches of maps whose bytes were forged, in both versions.
 import random
-import wordmap { BadState, Scan, WordMap }
+import wordmap { BadState, WordMap }
 import ../test/support/forgery { with_size }
-import ./forged_samples { tampered, with_bad_second_arrow, with_looping_tail }
+import ./forged_samples { tampered, tampered_larger_maps, with_bad_second_arrow, with_looping_tail }
 import ./plain_distance { all_strings }
 import ./plain_map { Hit, plain_hits, text_hits }
-import ./reading { found }
-import ./samples {
-  Number, Word, built, built_either, hex_pairs, long_pairs, random_pairs, spelled, text_pairs,
-  word_pairs,
-}
+import ./reading { found, read_forged, steps }
+import ./samples { Number, Word, built_either, spelled, text_pairs, word_pairs }
 
-// Returns what a search gives, and whether it then fails. If it does, it has to fail again.
-fn found_until_failure(take search: Scan) -> (List<Hit>, Bool) {
-  var hits = List<Hit>()
-  loop {
-    has_key = search.advance() catch failure {
-      expect search.advance() fails BadState { address: failure.address }
-      return (hits, true)
-    }
-
-    if not has_key { return (hits, false) }
-    hits.push((search.key, search.number, search.distance))
-  }
+// Returns all that a search gives, and whether it then fails.
+fn searched(
+  map: WordMap,
+  word: [u8],
+  limit: Int,
+  is_unfinished: Bool = false,
+) -> (List<Hit>, Bool) {
+  read_forged(map, map.search(word, limit, is_unfinished), steps(map.size + 1))
 }
 
 test "a search fails in place of giving more keys than its map's size" {
   map = with_size(built_either(text_pairs([("a", 0), ("b", 1), ("c", 2)])), 2)
-  expect found_until_failure(map.search("x", 1)) == (text_hits([("a", 0, 1), ("b", 1, 1)]), true)
+  expect searched(map, "x", 1) == (text_hits([("a", 0, 1), ("b", 1, 1)]), true)
   expect found(map.search("x", 1)) fails BadState { address: map.bytes.size - 20 }
 }
 
@@ -37,8 +30,7 @@ test "it counts the keys that it passes over, even if none is near" {
   is_unfinished = each(false, true)
   expect found(honest.search("abc", 2, is_unfinished)).is_empty()
   for size in [1, honest.size - 1] {
-    expect found_until_failure(with_size(honest, size).search("abc", 2, is_unfinished))
-      == ([], true)
+    expect searched(with_size(honest, size), "abc", 2, is_unfinished) == ([], true)
   }
 }
 
@@ -56,16 +48,15 @@ test "with any size, a search gives all its keys, or else the first few and then
   (limit, is_unfinished) = (each(0..=2), each(false, true))
   wanted = plain_hits(pairs, spelled(word), limit, is_unfinished)
   for size in 1..=pairs.size {
-    search = with_size(honest, size).search(spelled(word), limit, is_unfinished)
-    (hits, has_failed) = found_until_failure(search)
-    expect hits.size <= size and hits == wanted.first_items(hits.size)
+    (hits, has_failed) = searched(with_size(honest, size), spelled(word), limit, is_unfinished)
+    expect hits == wanted.first_items(hits.size)
     expect if has_failed { size < pairs.size } else { hits == wanted }
   }
 }
 
 test "a search gives the keys before a malformed state, and then goes no further" {
   map = with_bad_second_arrow()
-  expect found_until_failure(map.search("x", 1)) == (text_hits([("b", 0, 1)]), true)
+  expect read_forged(map, map.search("x", 1), steps(2)) == (text_hits([("b", 0, 1)]), true)
 }
 
 test "a search reports a tail that leads back to itself" {
@@ -76,11 +67,7 @@ test "a search reports a tail that leads back to itself" {
 fn expect_true_hits(changed: WordMap, word: [u8]) {
   map = with_size(changed, 300)
   for is_unfinished in [false, true] {
-    (hits, _) = found_until_failure(map.search(word, 2, is_unfinished))
-    expect hits.size <= map.size
-    for i, (key, number, distance) in hits {
-      expect i == 0 or hits[i - 1].0 < key
-      expect map.get(key) == number
+    for (key, _, distance) in searched(map, word, 2, is_unfinished).0 {
       expect distance == plain_distance.distance(word, key, is_unfinished) and distance <= 2
     }
   }
@@ -96,15 +83,6 @@ test "whatever a forger changes, a search's keys rise, are near and agree with l
 
 test "so do those of larger maps, with long tails or an upper layer" (seed: u64) {
   var rng = random.new(seed)
-  pairs = match rng.below(3) {
-    0 => long_pairs(seed, 12, 40)
-    1 => hex_pairs(seed, 12, 40)
-    else => random_pairs(seed, 300, 4, 3)
-  }
-
-  good = built(pairs)
-  for _ in 0..5 {
-    changes = List.filled_by(3, _ => (u16(rng.below(1 << 16)), u8(rng.below(256) >> rng.below(6))))
-    expect_true_hits(tampered(good, changes), pairs[rng.below(pairs.size)].0)
-  }
+  (pairs, maps) = tampered_larger_maps(5, edit rng)
+  for map in maps { expect_true_hits(map, pairs[rng.below(pairs.size)].0) }
 }

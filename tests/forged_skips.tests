@@ -1,23 +1,13 @@
 // Skips in maps whose bytes were forged, in both versions.
 import random
-import wordmap { BadState, Scan, WordMap }
+import wordmap { BadState, WordMap }
 import ../test/support/forgery { forged, forged_old, with_size }
-import ./forged_samples { tampered }
-import ./reading { scanned }
-import ./samples {
-  Number, Word, built_either, hex_pairs, long_pairs, random_pairs, spelled, text_pairs, word_pairs,
-}
+import ./forged_samples { tampered, tampered_larger_maps }
+import ./reading { expect_failed, expect_sound_range, read_forged, scanned }
+import ./samples { Number, Word, built_either, spelled, text_pairs, word_pairs }
 
 fn letters(size: Size) -> WordMap {
   with_size(built_either(text_pairs([("a", 0), ("b", 1), ("c", 2), ("d", 3), ("e", 4)])), size)
-}
-
-fn expect_failed(take scan: Scan) {
-  for key in ["", "b", "e", "z"] {
-    expect scan.advance() fails BadState { .. }
-    expect scan.catch_up_to(key) fails BadState { .. }
-    expect scan.skip_to(key) fails BadState { .. }
-  }
 }
 
 test "skipped keys don't count against a map's size, and a skip doesn't restart the count" {
@@ -79,35 +69,10 @@ test "a scan stands on the last key before a malformed state, until a step or a 
   expect_failed(scan)
 }
 
-// Takes a step for each none, and goes on after any failure or end.
-fn expect_rising(map: WordMap, take scan: Scan, moves: [List<u8>?], low: [u8], high: [u8]) {
-  var least = copy low, given = 0, has_ended = false
-  for move in moves {
-    {
-      if move is some(key) {
-        scan.skip_to(key)
-        if least < key { least = key }
-      } else if scan.advance() {
-        given += 1
-        expect not has_ended and given <= map.size
-        expect least <= scan.key and (high.is_empty() or scan.key < high)
-        expect (map.get(scan.key) catch _ { none }) == scan.number
-        least = scan.key + [0]
-      } else {
-        has_ended = true
-      }
-    } catch BadState(_) {
-      expect not has_ended
-      return expect_failed(scan)
-    }
-  }
-}
-
-fn expect_all_rising(map: WordMap, moves: [List<u8>?], low: [u8], high: [u8]) {
-  expect_rising(map, map.scan(), moves, [], [])
-  expect_rising(map, map.search(low, 2, is_unfinished: true), moves, [], [])
-  range = map.range(:including(low), :excluding(high)) catch _ { return }
-  expect_rising(map, range, moves, low, high)
+fn expect_sound_scans(map: WordMap, moves: [List<u8>?], low: [u8], high: [u8]) {
+  _ = read_forged(map, map.scan(), moves)
+  _ = read_forged(map, map.search(low, 2, is_unfinished: true), moves)
+  expect_sound_range(map, low, high, moves)
 }
 
 test "whatever a forger changes, the keys between skips rise and agree with lookups" (
@@ -119,26 +84,18 @@ test "whatever a forger changes, the keys between skips rise and agree with look
 ) {
   map = with_size(tampered(built_either(word_pairs(words)), changes), each(3, 300))
   moves = skips.map(skip => skip.map(word => spelled(word)))
-  expect_all_rising(map, moves, spelled(a), spelled(b))
+  expect_sound_scans(map, moves, spelled(a), spelled(b))
 }
 
 test "so do those of larger maps, with long tails or an upper layer" (seed: u64) {
   var rng = random.new(seed)
-  pairs = match rng.below(3) {
-    0 => long_pairs(seed, 12, 40)
-    1 => hex_pairs(seed, 12, 40)
-    else => random_pairs(seed, 300, 4, 3)
-  }
-
-  good = built_either(pairs)
-  for _ in 0..5 {
-    changes = List.filled_by(3, _ => (u16(rng.below(1 << 16)), u8(rng.below(256) >> rng.below(6))))
+  (pairs, maps) = tampered_larger_maps(5, edit rng)
+  for map in maps {
     moves = List.filled_by(60, turn => {
       key = pairs[rng.below(1 + turn * pairs.size / 60)].0[..]
       if rng.below(3) == 0 { some(copy key) } else { none }
     })
 
-    map = with_size(tampered(good, changes), 1000)
-    expect_all_rising(map, moves, pairs[0].0, pairs[pairs.size - 1].0)
+    expect_sound_scans(with_size(map, 1000), moves, pairs[0].0, pairs[pairs.size - 1].0)
   }
 }

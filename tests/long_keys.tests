@@ -5,7 +5,7 @@ import ../test/support/forgery {
   footer_size, forged, put_fork, put_link, short_tail, with_checksum, with_enormous_keys,
 }
 import ./plain_reader
-import ./reading { found, scanned }
+import ./reading { expect_failed, found, scanned }
 import ./samples { Pair, built }
 
 // The pieces of a map of version 2, without any zeros after them.
@@ -75,11 +75,6 @@ test "a key that's nearly twice as long as its map is read in every way" {
   expect scan.catch_up_to("a") and scan.key == key and scan.number == 7
   expect found(map.search("a", 0, is_unfinished: true)) == [(key, 7, 0)]
   expect merge([map.scan()], (_, matches) => matches[0].number).bytes == map.bytes
-}
-
-fn expect_failed(take scan: Scan) {
-  for _ in 0..2 { expect scan.advance() fails BadState { .. } }
-  expect scan.catch_up_to("") fails BadState { .. }
 }
 
 test "a forged megabyte gives no key of 51 MB" {

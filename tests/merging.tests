@@ -2,7 +2,7 @@ import wordmap { BadState, Match, Union, WordMap, merge }
 import ../test/support/forgery { forged, forged_old, with_size }
 import ./forged_samples { tampered }
 import ./plain_map { number_in, plain_hits }
-import ./reading { scanned }
+import ./reading { expect_rising, scanned }
 import ./samples {
   Number, Pair, Word, built, built_either, built_old, in_order, random_pairs, spelled, text_pairs,
   word_pairs,
@@ -45,10 +45,12 @@ test "a merge leaves out the keys that a scan has already given" {
   expect scanned(merge([scan], newest).scan()) == pairs[min(given, 3)..]
 }
 
+fn of_mixed_versions(lists: [List<Pair>]) -> List<WordMap> {
+  List.filled_by(lists.size, i => if i % 3 == 2 { built_old(lists[i]) } else { built(lists[i]) })
+}
+
 fn expect_plain_union(lists: [List<Pair>]) {
-  maps = List.filled_by(lists.size, i => {
-    if i % 3 == 2 { built_old(lists[i]) } else { built(lists[i]) }
-  })
+  maps = of_mixed_versions(lists)
 
   // The first pair for each key is kept, so the newest list goes first.
   all = in_order(lists.reversed().flatten())
@@ -120,16 +122,12 @@ test "whatever a forger changes, a union's keys rise" (
   bad = tampered(built_either(word_pairs(words)), changes)
   range = bad.range(:including(spelled(low))) catch _ { return }
   var union = Union([range, good.scan(), bad.scan()]) catch _ { return }
-  var last: List<u8>? = none
-  for _ in 0..1000 {
-    has_key = union.advance() catch _ { return }
-    if not has_key { return }
-    if last is some(key) { expect key < union.key }
-    last = union.key
-  }
+  var keys = List<List<u8>>()
+  while keys.size < 1000 and (union.advance() catch _ { false }) { keys.push(union.key) }
+  expect_rising(keys)
 }
 
-fn animals() -> (WordMap, WordMap) {
+fn maps_near_cat() -> (WordMap, WordMap) {
   (
     built_either(text_pairs([("cart", 1), ("cat", 2), ("dog", 3)])),
     built_either(text_pairs([("act", 10), ("cat", 20), ("cut", 30)])),
@@ -142,7 +140,7 @@ fn expect_next(edit union: Union, key: [u8], numbers: [u64], distance: Int?) {
 }
 
 test "a union of searches has each key's distance" {
-  (a, b) = animals()
+  (a, b) = maps_near_cat()
   var union = Union([a.search("cat", 1), b.search("cat", 1)])
   expect_next(edit union, "act", [10], 1)
   expect_next(edit union, "cart", [1], 1)
@@ -152,7 +150,7 @@ test "a union of searches has each key's distance" {
 }
 
 test "a key that only scans have has no distance, and one with several has the least" {
-  (a, b) = animals()
+  (a, b) = maps_near_cat()
   var union = Union([a.scan(), a.search("ca", 1), b.search("ca", 0, is_unfinished: true)])
   expect_next(edit union, "cart", [1], none)
   expect_next(edit union, "cat", [2, 2, 20], 0)
@@ -160,7 +158,7 @@ test "a key that only scans have has no distance, and one with several has the l
 }
 
 test "a merge reads a search from its next key, beside a scan" {
-  (a, b) = animals()
+  (a, b) = maps_near_cat()
   var search = b.search("cat", 1)
   expect search.advance() and search.key == "act"
   expect merge([a.scan(), search], newest).bytes
@@ -173,10 +171,7 @@ test "a union and a merge of searches agree with plain lists" (
   is_unfinished: Bool,
 ) {
   lists = inputs.map(words => word_pairs(words))
-  maps = List.filled_by(lists.size, i => {
-    if i % 3 == 2 { built_old(lists[i]) } else { built(lists[i]) }
-  })
-
+  maps = of_mixed_versions(lists)
   searches = maps.map(map => map.search(spelled(word), 2, is_unfinished))
   hits = plain_hits(in_order(lists.reversed().flatten()), spelled(word), 2, is_unfinished)
   var union = Union(searches)
@@ -189,7 +184,7 @@ test "a union and a merge of searches agree with plain lists" (
 }
 
 test "a search that fails stops a merge, and a union goes no further" {
-  (good, other) = animals()
+  (good, other) = maps_near_cat()
   bad = with_size(other, 2)
   expect merge([good.scan(), bad.search("act", 2)], newest) fails BadState { .. }
 

@@ -1,10 +1,10 @@
 import random
 import wordmap { Bound, Scan }
 import ./forged_samples { tampered }
-import ./reading { scanned }
+import ./reading { expect_sound_range, scanned, steps }
 import ./samples {
-  Number, Pair, Word, built, built_either, either_long_pairs, random_pairs, spelled, text_pairs,
-  word_pairs,
+  Number, Pair, Word, built, built_either, either_long_pairs, key_near, random_pairs, spelled,
+  text_pairs, word_pairs,
 }
 
 type Kind = unbounded | including | excluding
@@ -118,16 +118,12 @@ test "ranges whose bounds leave long keys at any point" {
   for _ in 0..400 {
     first = rng.below(pairs.size)
     last = min(first + rng.below(6), pairs.size - 1)
-    (low_key, high_key) = (near(pairs[first].0, edit rng), near(pairs[last].0, edit rng))
+    low_key = key_near(pairs, first, edit rng, rarity: 2)
+    high_key = key_near(pairs, last, edit rng, rarity: 2)
     low = bound(Kind.all[rng.below(3)], low_key)
     high = bound(Kind.all[rng.below(3)], high_key)
     expect scanned(map.range(low, high)) == pairs.filter(pair => is_inside(pair.0, low, high))
   }
-}
-
-// Returns some or all of a key, at times with one more byte.
-fn near(key: [u8], edit rng: random.Rng) -> List<u8> {
-  concat([key.first_items(rng.below(2 * key.size + 1)), rng.bytes(rng.below(2))])
 }
 
 test "whatever a forger changes, a range's keys rise and stay inside it" (
@@ -137,14 +133,5 @@ test "whatever a forger changes, a range's keys rise and stay inside it" (
   b: Word,
 ) {
   map = tampered(built_either(word_pairs(words)), changes)
-  (low, high) = (spelled(a), spelled(b))
-  var scan = map.range(:including(low), :excluding(high)) catch _ { return }
-  var last: List<u8>? = none
-  for _ in 0..1000 {
-    has_key = scan.advance() catch _ { return }
-    if not has_key { return }
-    expect low <= scan.key and scan.key < high
-    if last is some(key) { expect key < scan.key }
-    last = scan.key
-  }
+  expect_sound_range(map, spelled(a), spelled(b), steps(1000))
 }

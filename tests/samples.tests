@@ -73,6 +73,13 @@ pub fn either_long_pairs(seed: u64, count: Size, longest: Size) -> List<Pair> {
   if each(true, false) { long_pairs(seed, count, longest) } else { hex_pairs(seed, count, longest) }
 }
 
+// Returns the key at about this index, at times with one more byte. About one in `rarity` is cut
+// short first.
+pub fn key_near(pairs: [Pair], index: Int, edit rng: random.Rng, rarity: Size = 4) -> List<u8> {
+  key = pairs[index.clamp(0, pairs.size - 1)].0[..]
+  concat([key.first_items(rng.below(rarity * key.size + 1)), rng.bytes(rng.below(2))])
+}
+
 pub fn built(pairs: [Pair]) -> WordMap {
   var builder = Builder()
   for (key, number) in pairs { builder.add(key, number) }

@@ -1,11 +1,11 @@
 import random
 import wordmap { BadState, WordMap }
 import ../test/support/forgery { forged_old }
-import ./forged_samples { tampered, with_bad_second_arrow, with_looping_tail }
-import ./reading { scanned }
+import ./forged_samples { tampered, tampered_larger_maps, with_bad_second_arrow, with_looping_tail }
+import ./reading { expect_sound_range, read_forged, scanned, steps }
 import ./samples {
-  Number, Pair, Word, built, built_either, either_long_pairs, hex_pairs, in_order, long_pairs,
-  random_pairs, text_pairs, word_pairs,
+  Number, Pair, Word, built, built_either, either_long_pairs, in_order, random_pairs, text_pairs,
+  word_pairs,
 }
 
 test "a scan moves through the keys, and then stays at its end" {
@@ -69,42 +69,13 @@ test "whatever a forger changes, a scan's keys rise and agree with lookups" (
   changes: List<(u16, u8)>,
 ) {
   map = tampered(built_either(word_pairs(words)), changes)
-  var scan = map.scan(), last: List<u8>? = none
-
-  // A few bytes can honestly hold more keys than could ever be listed.
-  for _ in 0..1000 {
-    has_key = scan.advance() catch _ { return }
-    if not has_key { return }
-    if last is some(key) { expect key < scan.key }
-    expect map.get(scan.key) == scan.number
-    last = scan.key
-  }
+  _ = read_forged(map, map.scan(), steps(1000))
 }
 
 test "so do those of larger maps, with long tails or an upper layer" (seed: u64) {
   var rng = random.new(seed)
-  pairs = match rng.below(3) {
-    0 => long_pairs(seed, 12, 40)
-    1 => hex_pairs(seed, 12, 40)
-    else => random_pairs(seed, 300, 4, 3)
-  }
-
-  good = built(pairs)
-  for _ in 0..20 {
-    changes = List.filled_by(3, _ => (u16(rng.below(1 << 16)), u8(rng.below(256) >> rng.below(6))))
-    map = tampered(good, changes)
-    expect_rising(map, pairs[rng.below(pairs.size)].0)
-  }
-}
-
-fn expect_rising(map: WordMap, low: [u8]) {
-  var scan = map.range(:including(low)) catch _ { return }
-  var last: List<u8>? = none
-  for _ in 0..300 {
-    has_key = scan.advance() catch _ { return }
-    if not has_key { return }
-    if last is some(key) { expect key < scan.key }
-    expect map.get(scan.key) == scan.number
-    last = scan.key
+  (pairs, maps) = tampered_larger_maps(20, edit rng)
+  for map in maps {
+    expect_sound_range(map, pairs[rng.below(pairs.size)].0, none, steps(300))
   }
 }

@@ -2,7 +2,7 @@
 import wordmap { BadState, Scan, Union, merge }
 import ../test/support/forgery { with_size }
 import ./forged_samples { tampered }
-import ./reading { scanned }
+import ./reading { expect_failed, scanned }
 import ./samples { Number, Pair, Word, built_either, random_pairs, spelled, text_pairs, word_pairs }
 
 fn abc() -> List<Pair> { text_pairs([("a", 0), ("b", 1), ("c", 2)]) }
@@ -12,8 +12,7 @@ fn expect_failure_after(take scan: Scan, pairs: [Pair]) {
     expect scan.advance() and scan.key == key and scan.number == number
   }
 
-  expect scan.advance() fails BadState { .. }
-  expect scan.advance() fails BadState { .. }
+  expect_failed(scan)
 }
 
 test "a scan fails in place of giving more keys than its map's size" {

@@ -5,8 +5,8 @@ import wordmap { Scan, Union, WordMap, merge }
 import ./plain_map { Hit, plain_hits, text_hits }
 import ./reading { found, scanned }
 import ./samples {
-  Number, Pair, Word, animals, built, built_either, either_long_pairs, random_pairs, spelled,
-  text_pairs, word_pairs,
+  Number, Pair, Word, animals, built, built_either, either_long_pairs, key_near, random_pairs,
+  spelled, text_pairs, word_pairs,
 }
 
 fn skipped(take scan: Scan, key: [u8]) -> Scan {
@@ -199,12 +199,6 @@ test "so does every pair of skips in every map of some short keys" {
       }
     }
   }
-}
-
-// Returns some or all of the key at about this index, at times with one more byte.
-fn key_near(pairs: [Pair], index: Int, edit rng: random.Rng) -> List<u8> {
-  key = pairs[index.clamp(0, pairs.size - 1)].0[..]
-  concat([key.first_items(rng.below(4 * key.size + 1)), rng.bytes(rng.below(2))])
 }
 
 // The skips go a little back, a little on or far on, from any place in a batch.
