@@ -3,12 +3,9 @@
 import codec
 import random
 import wordmap { Builder, WordMap, merge }
+import ../test/support/checks { check }
 
 const lap_size = 10_000_000
-
-fn check(holds: Bool, rule: Str) {
-  if not holds { panic("this doesn't hold: {rule}") }
-}
 
 // Calls `visit` with the same rising ids and numbers each time.
 fn each_id<E>(count: Size, digits: Size, visit: fn([u8], u64) fails E) fails E {

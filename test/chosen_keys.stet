@@ -5,15 +5,12 @@ import ../src/fork_registry
 import ../src/forks { Arrow }
 import ../src/hashes { Hasher }
 import ../src/targets
+import ./support/checks { check, slowdown }
 
 type Pair = (List<u8>, u64)
 
 // Each choice is an ending of five letters, or a number.
 const choice_count = 26 * 26 * 26 * 26 * 26
-
-fn check(holds: Bool, rule: Str) {
-  if not holds { panic("this doesn't hold: {rule}") }
-}
 
 // Returns the choices that have the least hashes, shuffled.
 fn least_hashed(count: Size, hash_of: fn(Int) -> u64) -> List<Int> {
@@ -83,23 +80,6 @@ fn dealt(pairs: [Pair], secret: u64) -> List<WordMap> {
 
 fn merged(maps: [WordMap], secret: u64) -> WordMap {
   merge(maps.map(map => map.scan()), (_, matches) => matches[0].number, secret)
-}
-
-fn time_of<E>(work: fn() -> WordMap fails E) -> Duration fails E {
-  start = Clock.monotonic()
-  _ = work()
-  Clock.monotonic() - start
-}
-
-// Other work on the machine can slow any one run, so each has three tries.
-fn slowdown<E>(work: fn() -> WordMap fails E, usual: fn() -> WordMap fails E) -> F64 fails E {
-  var least = 1h, least_usual = 1h
-  for _ in 0..3 {
-    least = min(least, time_of(work))
-    least_usual = min(least_usual, time_of(usual))
-  }
-
-  least.float_seconds() / least_usual.float_seconds()
 }
 
 // A crowded table would take tens or hundreds of times as long.

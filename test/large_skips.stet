@@ -1,24 +1,10 @@
 // Times skips over a million keys, in maps of both versions.
-import crc
 import wordmap { Builder, Scan, WordMap }
+import ./support/checks { check, least_time }
+import ./support/forgery { forged_old }
 
 const count = 1_000_000
-
-fn check(holds: Bool, rule: Str) {
-  if not holds { panic("this doesn't hold: {rule}") }
-}
-
-// It's the best of a few tries, since other scripts run beside this one.
-fn least_time<E>(work: fn() fails E) -> Duration fails E {
-  var least = 1h
-  for _ in 0..20 {
-    start = Clock.monotonic()
-    work()
-    least = min(least, Clock.monotonic() - start)
-  }
-
-  least
-}
+const tries = 20
 
 fn numbers() -> WordMap {
   var builder = Builder()
@@ -29,16 +15,13 @@ fn numbers() -> WordMap {
 // A script can't use the plain builder of version 1. This map has a fork for each place, whose
 // arrows all lead to the state just before it.
 fn old_numbers() -> WordMap {
-  var bytes = concat(["WORDMAP", [1]])
+  var states = List<u8>()
   for place in 0..6 {
-    for digit in 0..10 { bytes.put_le32(u32(digit * 10.pow(place))) }
-    bytes.extend(concat(["0123456789", [9, 0b0_0100_000, 8]]))
+    for digit in 0..10 { states.put_le32(u32(digit * 10.pow(place))) }
+    states.extend(concat(["0123456789", [9, 0b0_0100_000, 8]]))
   }
 
-  bytes.put_le64(count)
-  bytes.put_le64(0)
-  bytes.put_le32(crc.crc32c(0, bytes))
-  WordMap.open(bytes)
+  WordMap.open(forged_old(states, count, 0))
 }
 
 fn check_step(edit scan: Scan, key: [u8], number: Int) {
@@ -56,25 +39,26 @@ fn check_thousands(take scan: Scan, keys: [Text]) {
 
 fn check_skips(map: WordMap) {
   keys = List.filled_by(1000, i => (1000 * i + 999).zero_pad(6))
-  by_ranges = least_time(() => {
+  by_ranges = least_time(tries, () => {
     for i, key in keys {
       var range = map.range(:including(key))
       check_step(edit range, key, 1000 * i + 999)
     }
   })
 
-  by_skips = least_time(() => check_thousands(map.scan(), keys))
+  by_skips = least_time(tries, () => check_thousands(map.scan(), keys))
   long_end = "9".repeat(100_000)
-  before_long_end = least_time(() => check_thousands(map.range(high: :excluding(long_end)), keys))
+  before_long_end =
+    least_time(tries, () => check_thousands(map.range(high: :excluding(long_end)), keys))
 
-  by_catching_up = least_time(() => {
+  by_catching_up = least_time(tries, () => {
     var scan = map.scan()
     for key in keys {
       check(scan.catch_up_to(key) and scan.key == key, "a scan catches up")
     }
   })
 
-  to_the_last = least_time(() => {
+  to_the_last = least_time(tries, () => {
     for _ in keys {
       var scan = map.scan()
       scan.skip_to("999999")

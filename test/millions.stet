@@ -1,12 +1,9 @@
 // Checks the rules on millions of keys, far more than the other tests can afford.
 import random
 import wordmap { Builder, WordMap, merge }
+import ./support/checks { check }
 
 const count = 1_000_000
-
-fn check(holds: Bool, rule: Str) {
-  if not holds { panic("this doesn't hold: {rule}") }
-}
 
 // Calls `visit` with the same irregular, rising keys and unordered numbers each time.
 fn each_pair<E>(prefix: Str, visit: fn(Str, u64) fails E) fails E {
