@@ -13,7 +13,9 @@ test "bytes split as Unicode's table says, at the edges of all its ranges" {
   }
 }
 
-test "so do any others" (bytes: List<u8>) { expect_plain_split(bytes) }
+test "any bytes split into the same characters as by the plain version" (bytes: List<u8>) {
+  expect_plain_split(bytes)
+}
 
 test "only a sequence that's cut short may go on" {
   expect may_go_on([0xc3], 0) and may_go_on([0xf0, 0x9f, 0x98], 0)

@@ -109,11 +109,11 @@ test "forks that differ in any two parts are spread over the table, when hashed 
   expect_spread(hashed_by_key(either_hasher(), similar_forks()))
 }
 
-test "and when hashed whole" {
+test "forks that differ in any two parts are spread over the table, when hashed whole" {
   expect_spread(hashed_whole(either_hasher(), similar_forks()))
 }
 
-test "so are pieces that differ in any two of their last label and the short tail after it" {
+test "pieces that differ in any two of their last label and short tail's labels are spread out" {
   base: [u8; 5] = each([0, 0, 0, 0, 0], ['a', 't', 'i', 'o', 'n'])
   expect_spread(hashed_pieces(either_hasher(), grid(base)))
 }
@@ -149,11 +149,11 @@ test "forks that were chosen to crowd a table are spread by another secret, key 
   expect_no_use_in_choosing(many_forks(), (hasher, all) => hashed_by_key(hasher, all))
 }
 
-test "and whole" {
+test "forks that were chosen to crowd a table are spread by another secret, when hashed whole" {
   expect_no_use_in_choosing(many_forks(), (hasher, all) => hashed_whole(hasher, all))
 }
 
-test "so are pieces" {
+test "pieces that were chosen to crowd a table are spread by another secret" {
   at = each(0..4)
   pieces =
     List.filled_by(1 << 14, i => concat(["ation"[..at], u16(i).be_bytes(), "ation"[at + 2..]]))

@@ -38,7 +38,12 @@ test "all short words and keys have the plain distance" {
   }
 }
 
-test "so do those with broken characters" (start: Scraps, word: Scraps, key: Scraps, end: Scraps) {
+test "words and keys with broken characters have the plain distance" (
+  start: Scraps,
+  word: Scraps,
+  key: Scraps,
+  end: Scraps,
+) {
   expect_plain_distance(joined(word), joined(key))
   expect_plain_distance(
     concat([joined(start), joined(word.first_items(2)), joined(end)]),

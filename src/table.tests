@@ -20,7 +20,7 @@ test "every address is found again, as the table and the addresses grow" {
   for i, address in addresses { expect table.has(hashes.finish(u64(i % kinds)), address) }
 }
 
-test "a search goes around the end of the table" {
+test "looking for an address goes around the end of the table" {
   var table = Table()
   for address in 1..40 { table.put(u64.max_value(), address) }
   expect table.has(u64.max_value(), each(1..40)) and not table.has(u64.max_value(), 40)
@@ -40,7 +40,7 @@ test "no address is lost when a wider one comes, even if too little hash is left
 }
 
 // In a build, each comparison is a cache miss.
-test "a search compares no more addresses than the bits that they leave for a hash call for" {
+test "find compares no more addresses than the bits that they leave for a hash call for" {
   bits = each(13..=57)
   (table, _) = table_up_to(bits)
   var rng = random.new(1), compared = 0

@@ -50,7 +50,7 @@ test "equal tails get one target, which spells them" (all: List<List<u8>>) {
   expect_stored_once(all)
 }
 
-test "so do many that end alike, and those longer than a piece" {
+test "tails that end alike, or are longer than a piece, are each stored once" {
   var rng = random.new(1)
   letters = each(1, 2, 256)
   longest = each(14, 600)
@@ -59,7 +59,7 @@ test "so do many that end alike, and those longer than a piece" {
   }))
 }
 
-test "so do tails of hex digits, whose rows take half the room" {
+test "tails of hex digits are each stored once, and their rows take half the room" {
   expect stored([copy "0123456789abcdef0123".bytes], 1).1.size == tails.lead + 8 + 5
 
   var rng = random.new(1)
@@ -87,7 +87,7 @@ test "pieces that differ in one part aren't mistaken for each other" {
   expect not registry.continues(text, TailCursor(0, "        walkinG", 8, 15), entry)
 }
 
-test "nor are packed pieces" {
+test "packed pieces that differ in their last digit aren't mistaken for each other" {
   text = "        123456789tail"
   var registry = TailRegistry(Hasher(0)), cursors = [TailCursor(0, text, 8, 21)]
   cursor = cursors[0]

@@ -115,7 +115,7 @@ fn check_reported_endings() {
   check_speed("the reported endings", chosen, with_endings(drawn(chosen.size)))
   bytes = built(chosen, 0).bytes
   check(bytes.load_le32(bytes.size - 4) == 0xcbde_62d5, "a change of hashes changes no byte")
-  check(built(chosen, Random.bytes(8).load_le64(0)).bytes == bytes, "nor does a secret")
+  check(built(chosen, Random.bytes(8).load_le64(0)).bytes == bytes, "a secret changes no byte")
 }
 
 fn main() {

@@ -85,7 +85,7 @@ test "catching up to rising keys finds just those that the map has" (
   expect_common_keys(word_pairs(few), word_pairs(many))
 }
 
-test "so it does in a larger map, whether the keys are close together or far apart" {
+test "catching up finds a larger map's common keys, whether they're close together or far apart" {
   expect_common_keys(random_pairs(1, each(30, 3000), 4, 1), random_pairs(2, 3000, 4, 1 << 40))
 }
 

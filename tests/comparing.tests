@@ -5,7 +5,7 @@ import ../bench/terms { Shape }
 import ./reading { scanned }
 import ./samples { Pair, built, built_old }
 
-test "they agree on the benchmark's terms, and a merge brings an old map up to date" {
+test "both versions agree on the benchmark's terms, and a merge brings an old map up to date" {
   set_time_limit(120s)
   var rng = random.new(5)
   made_up = terms.made_up(each(Shape.all), 9000, edit rng)

@@ -24,7 +24,7 @@ test "a search fails in place of giving more keys than its map's size" {
   expect found(map.search("x", 1)) fails BadState { address: map.bytes.size - 20 }
 }
 
-test "it counts the keys that it passes over, even if none is near" {
+test "a search counts the keys that it passes over, even if none is near" {
   endings = all_strings("defgh", 2).filter(start => start.size == 2)
   honest = built_either(endings.map(start => (concat([start, "zzz"]), u64(0))))
   is_unfinished = each(false, true)
@@ -34,7 +34,7 @@ test "it counts the keys that it passes over, even if none is near" {
   }
 }
 
-test "a size of 0 is still an empty map" {
+test "a search finds nothing in a map whose size is 0" {
   map = with_size(built_either(text_pairs([("", 0), ("a", 1)])), 0)
   expect found(map.search("a", 2, each(false, true))).is_empty()
 }
@@ -81,7 +81,7 @@ test "whatever a forger changes, a search's keys rise, are near and agree with l
   expect_true_hits(tampered(built_either(word_pairs(words)), changes), spelled(word))
 }
 
-test "so do those of larger maps, with long tails or an upper layer" (seed: u64) {
+test "in larger forged maps, a search's keys rise, are near and agree with lookups" (seed: u64) {
   var rng = random.new(seed)
   (pairs, maps) = tampered_larger_maps(5, edit rng)
   for map in maps { expect_true_hits(map, pairs[rng.below(pairs.size)].0) }

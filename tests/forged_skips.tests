@@ -87,7 +87,7 @@ test "whatever a forger changes, the keys between skips rise and agree with look
   expect_sound_scans(map, moves, spelled(a), spelled(b))
 }
 
-test "so do those of larger maps, with long tails or an upper layer" (seed: u64) {
+test "in larger forged maps, the keys between skips rise and agree with lookups" (seed: u64) {
   var rng = random.new(seed)
   (pairs, maps) = tampered_larger_maps(5, edit rng)
   for map in maps {

@@ -39,7 +39,7 @@ test "a built map has at least half as many bytes as its longest key" {
   plain_reader.expect_minimal(map.bytes)
 }
 
-test "it gets no more zeros than that takes" {
+test "a padded map gets no more zeros than its longest key needs" {
   pairs = overlapping_pairs(40)
   expect built(pairs).bytes.size == pairs[40].0.size.ceil_div(2)
 }

@@ -72,11 +72,11 @@ test "a union and a merge agree with plain lists" (inputs: List<List<(Word, Numb
   expect_plain_union(inputs.map(words => word_pairs(words)))
 }
 
-test "so do those of many maps that overlap" {
+test "a union and a merge of many maps that overlap agree with plain lists" {
   expect_plain_union(List.filled_by(20, i => random_pairs(u64(i), 100, 3, 1000)))
 }
 
-test "so do those whose keys are alike for 16 bytes, or differ only by zeros" (
+test "a union and a merge tell apart keys that are alike for 16 bytes, or differ only by zeros" (
   inputs: List<List<(Word, Number)>>,
 ) {
   stem = List.filled(each(13, 16), each(u8(0), 0xff))
@@ -93,7 +93,7 @@ test "the caller's failure stops a merge" {
   }) fails Clash { key: ['b', 'e', 'e'] }
 }
 
-test "a malformed map stops a merge, and a union goes no further" {
+test "a malformed map of version 1 stops a merge, and a union goes no further" {
   good = built(text_pairs([("z", 1)]))
   bad = WordMap.open(forged_old(['b', 'a', 0x80, 10], 2, 0))
   expect merge([good.scan(), bad.scan()], newest) fails BadState { address: 12 }
@@ -103,7 +103,7 @@ test "a malformed map stops a merge, and a union goes no further" {
   expect union.advance() fails BadState { address: 12 }
 }
 
-test "so does one of the current version" {
+test "a malformed map of version 2 stops a merge, and a union goes no further" {
   good = built(text_pairs([("z", 1)]))
   bad = WordMap.open(forged([0, 1, 'b', 'a', 0, 0]))
   expect merge([good.scan(), bad.scan()], newest) fails BadState { address: 8 }

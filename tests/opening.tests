@@ -72,7 +72,7 @@ test "an impossible count of keys is refused" {
   expect WordMap.open(forged_old([], u64.max_value(), 0)) fails :damaged
 }
 
-test "so are pieces that start beyond the states" {
+test "a map whose pieces start beyond its states is refused" {
   var bytes = forged([])
   bytes[8] = 9
   expect WordMap.open(with_checksum(bytes[..bytes.size - 4])) fails :damaged

@@ -81,7 +81,7 @@ test "a prefix agrees with a filter of the plain list" (words: List<(Word, Numbe
   }
 }
 
-test "so does every range of every map of some short keys" {
+test "every range of every map of some short keys agrees with a filter of the plain list" {
   keys = text_pairs([("", 5), ("b", 1), ("bb", 4), ("bd", 1), ("d", 9), ("dbd", 2), ("dbdbbbb", 6)])
   edges = keys.flat_map(((key, _)) => [copy key, key + ['a'], key + ['c'], key + ['e']].list())
   choice = each(0..1 << keys.size)
@@ -99,7 +99,7 @@ test "so does every range of every map of some short keys" {
   }
 }
 
-test "ranges of a larger map" {
+test "ranges of a larger map agree with a filter of the plain list" {
   letters = each(3, 20, 256)
   pairs = random_pairs(5, 1000, letters, 1000)
   map = built_either(pairs)
@@ -111,7 +111,7 @@ test "ranges of a larger map" {
   }
 }
 
-test "ranges whose bounds leave long keys at any point" {
+test "ranges whose bounds leave long keys at any point agree with a filter of the plain list" {
   pairs = either_long_pairs(7, 120, 90)
   map = built(pairs)
   var rng = random.new(2)

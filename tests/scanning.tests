@@ -72,7 +72,7 @@ test "whatever a forger changes, a scan's keys rise and agree with lookups" (
   _ = read_forged(map, map.scan(), steps(1000))
 }
 
-test "so do those of larger maps, with long tails or an upper layer" (seed: u64) {
+test "in larger forged maps, a scan's keys rise and agree with lookups" (seed: u64) {
   var rng = random.new(seed)
   (pairs, maps) = tampered_larger_maps(20, edit rng)
   for map in maps {

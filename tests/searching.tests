@@ -127,7 +127,7 @@ test "a search agrees with measuring every key" (
   }
 }
 
-test "so does one of any few of the short keys, whose characters are split between states" (
+test "a search agrees with measuring every key where characters are split between states" (
   seed: u64,
 ) {
   var rng = random.new(seed)
@@ -155,14 +155,14 @@ fn mistyped(pairs: [Pair], edit rng: random.Rng) -> List<u8> {
   word
 }
 
-test "so does one of keys whose tails are long, or in many pieces" {
+test "a search agrees with measuring every key where tails are long, or in many pieces" {
   set_time_limit(120s)
   var rng = random.new(3)
   pairs = either_long_pairs(8, 20, each(40, 300))
   expect_plain_searches(pairs, List.filled_by(8, _ => mistyped(pairs, edit rng)))
 }
 
-test "so does one of the benchmark's terms" {
+test "a search of the benchmark's terms agrees with measuring every key" {
   set_time_limit(120s)
   var rng = random.new(5)
   made_up = terms.made_up(each(Shape.all), 2000, edit rng)

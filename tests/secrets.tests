@@ -29,7 +29,7 @@ test "no secret changes a byte of a build or a merge" (secret: u64, words: List<
   expect_same_bytes(secret, word_pairs(words))
 }
 
-test "nor of one with several batches, or with long keys" {
+test "no secret changes a byte of a map with several batches, or with long keys" {
   secret = each(1, 0x5eed_1234_abcd_9876, u64.max_value())
   expect_same_bytes(secret, random_pairs(1, 10_000, 5, 3))
   expect_same_bytes(secret, either_long_pairs(1, 200, 600))
@@ -52,7 +52,7 @@ test "maps can be built inside a parallel loop, with a secret or without" {
   for i, map in maps { expect map.bytes == built(lists[i]).bytes }
 }
 
-test "and merged there" {
+test "maps can be merged inside a parallel loop, with a secret or without" {
   secret = Random.bytes(8).load_le64(0)
   map = built(random_pairs(1, 300, 3, 1000))
   merged = parallel.filled_by(2, i => if i == 0 {

@@ -45,7 +45,7 @@ test "paths add up, and no two states behave alike" (words: List<(Word, Number)>
   expect_exact_and_minimal(word_pairs(words))
 }
 
-test "the same holds of every map of some short keys" {
+test "every map of some short keys is exact and minimal" {
   keys = ["", "a", "aa", "ab", "b", "ba", "bb"]
   for choice in 0..Int.pow(3, keys.size) {
     var pairs = List<Pair>()
@@ -58,16 +58,16 @@ test "the same holds of every map of some short keys" {
   }
 }
 
-test "the same holds of larger maps" {
+test "larger maps are exact and minimal" {
   expect_exact_and_minimal(random_pairs(3, 2000, each(2, 5, 256), each(1, 3, 1 << 40)))
 }
 
-test "the same holds where rows and tails are longer than can be stored in one part" {
+test "a map is exact and minimal where rows and tails are longer than can be stored in one part" {
   (count, longest) = each((3, 60), (40, 60), (4, 300))
   expect_exact_and_minimal(either_long_pairs(9, count, longest))
 }
 
-test "the same holds where a tail runs on into the digits before a packed row" {
+test "a map is exact and minimal where a tail runs on into the digits before a packed row" {
   row = each("123456789abcd", "0123456789abcd")
   var pairs = text_pairs([("p{"f".repeat(20)}", 0), ("q{row}", 0)])
   for i in 0..256 { pairs.push((concat(["r", [u8(i)], i.hex(2), row]), 0)) }
@@ -77,7 +77,7 @@ test "the same holds where a tail runs on into the digits before a packed row" {
   expect scanned(map.scan()) == pairs and pairs.all(pair => map.has(pair.0))
 }
 
-test "the same holds where forks with many keys repeat, on both sides of each layer's limit" {
+test "a map is exact and minimal where large forks repeat, on both sides of each layer's limit" {
   inner = List.filled_by(each(127, 128, 129, 256), i => ([u8(i / 50), u8(i)].list(), u64(i % 3)))
   var pairs = List<Pair>()
   for i, stem in ["a", "bx", "cx", "cy", "dax", "ex"] {
@@ -91,7 +91,7 @@ test "no two states behave alike, however long keys are spliced" (seed: u64) {
   plain_reader.expect_minimal(built(either_long_pairs(seed, 30, each(24, 80, 600))).bytes)
 }
 
-test "nor when groups of keys repeat after rows of any length" (seed: u64) {
+test "no two states behave alike when groups of keys repeat after rows of any length" (seed: u64) {
   var rng = random.new(seed), pairs = List<Pair>()
   groups = List.filled_by(3, _ => random_pairs(rng.next(), 1 + rng.below(300), 3, 3))
   row = rng.bytes(40)
@@ -105,7 +105,7 @@ test "nor when groups of keys repeat after rows of any length" (seed: u64) {
   plain_reader.expect_minimal(built(pairs).bytes)
 }
 
-test "nor in several batches of the benchmark's terms, with their numbers or without" {
+test "no two states behave alike in batches of the benchmark's terms, with numbers or without" {
   set_time_limit(120s)
   var rng = random.new(5)
   made_up = terms.made_up(each(Shape.all), 13_000, edit rng)

@@ -23,7 +23,7 @@ test "a scan fails in place of giving more keys than its map's size" {
   expect scanned(map.scan()) fails BadState { address: map.bytes.size - 20 }
 }
 
-test "one that runs out of keys at or before that size ends as usual" {
+test "a scan that runs out of keys at or before its map's size ends as usual" {
   expect scanned(with_size(built_either(abc()), each(3, 4)).scan()) == abc()
 }
 
@@ -48,7 +48,7 @@ test "a few bytes that hold 65,536 keys give no more than they say they have" {
   expect_failure_after(almost.scan(), pairs[..65_535])
 }
 
-test "a union that reads such a scan fails, and goes on failing" {
+test "a union fails if one of its scans passes its map's size, and goes on failing" {
   (good, bad) = (built_either(abc()), with_size(built_either(abc()), 2))
   var union = Union([good.scan(), bad.scan()])
   expect union.advance() and union.key == "a"
@@ -93,7 +93,7 @@ test "with any size, each kind of scan counts just the keys that it gives" (
   }
 }
 
-test "so do longer scans, wherever the size falls in a batch" {
+test "a long scan counts just the keys that it gives, wherever the size falls in a batch" {
   pairs = random_pairs(5, 700, 4, 1000)
   honest = built_either(pairs)
   for size in 1..pairs.size - 10 {
@@ -107,7 +107,7 @@ test "so do longer scans, wherever the size falls in a batch" {
   }
 }
 
-test "whatever else a forger changes, a scan gives no more keys than the size" (
+test "whatever a forger changes, a scan gives no more keys than its map's size" (
   words: List<(Word, Number)>,
   changes: List<(u16, u8)>,
 ) {

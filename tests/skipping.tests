@@ -33,7 +33,7 @@ test "a scan skips before its first step, or between two" {
   expect scanned(scan) == text_pairs([("dog", 5), ("eel", 6)])
 }
 
-test "it skips several times in a row, or past its last key" {
+test "a scan skips several times in a row, or past its last key" {
   map = animals()
   expect scanned(skipped(skipped(map.scan(), "b"), "d")) == text_pairs([("dog", 5), ("eel", 6)])
 
@@ -43,7 +43,7 @@ test "it skips several times in a row, or past its last key" {
   expect scanned(skipped(built_either([]).scan(), "a")).is_empty()
 }
 
-test "a range or a prefix keeps its end" {
+test "a range or a prefix keeps its end after a skip" {
   map = animals()
   var range = map.range(:including("bee"), :excluding("dog"))
   expect gives(edit range, "bee", 2)
@@ -54,7 +54,7 @@ test "a range or a prefix keeps its end" {
 
 fn from_hex(hex: Str) -> List<u8> { codec.from_hex(hex) else panic("that isn't hex") }
 
-test "the key is any bytes, or none" {
+test "the key that's skipped to is any bytes, or none" {
   keys = ["", "00", "61", "6100", "61ff", "62", "ff"]
   pairs = List.filled_by(keys.size, i => (from_hex(keys[i]), u64(i + 1)))
   map = built_either(pairs)
@@ -65,7 +65,7 @@ test "the key is any bytes, or none" {
   expect scanned(skipped(map.scan(), "a".repeat(100_000))) == pairs[4..]
 }
 
-test "a search's keys keep their distances" {
+test "a search's keys keep their distances after a skip" {
   map = animals()
   var search = map.search("cot", 2)
   expect gives(edit search, "ant", 1) and search.distance == 2
@@ -181,7 +181,7 @@ test "any steps, skips and catching up agree with the plain list" (
   expect_plain_moves(map.search(word, limit, is_unfinished), hits, moves)
 }
 
-test "so does every pair of skips in every map of some short keys" {
+test "every pair of skips in every map of some short keys agrees with the plain list" {
   keys = text_pairs([("", 5), ("b", 1), ("bb", 4), ("d", 9), ("dbdbbbb", 6)])
   edges = keys.flat_map(((key, _)) => [copy key, key + ['a'], key + ['c']].list())
   choice = each(0..1 << keys.size)
@@ -222,10 +222,10 @@ fn expect_plain_wandering(pairs: [Pair]) {
   }
 }
 
-test "so do those of a larger map" {
+test "steps, skips and catching up in a larger map agree with the plain list" {
   expect_plain_wandering(random_pairs(9, 1000, each(3, 20, 256), 1 << 40))
 }
 
-test "so do those that leave long keys at any point" {
+test "skips and catching up that leave long keys at any point agree with the plain list" {
   expect_plain_wandering(either_long_pairs(7, 200, each(90, 700)))
 }
