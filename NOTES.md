@@ -22,10 +22,6 @@ None.
    or merged, and on any number of cores.
 
 ## Other rules
-- A key is any bytes, of any length, including none. A number is any u64, and numbers needn't rise
-  with the keys. A repeated key is refused, and its first number stays.
-- A range whose bounds cross is empty, and isn't a failure.
-- A union or a merge leaves out the keys that a scan has already given or skipped.
 - Version 2's speed is worth its size, but maps must not grow any further.
 - On the benchmark's 10 million terms, a search for a finished word averages under 1/500 of a whole
   scan's time at limit 1, and under 1/50 at limit 2.

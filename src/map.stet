@@ -200,6 +200,7 @@ spec fn WordMap.is_limit_of(self, scan: Scan) -> Bool {
 // Scans all the keys, in byte order.
 pub fn WordMap.scan(self) -> Scan {
   claim never panics
+  claim terminates
   claim @is_limit_of(result)
   claim every key: List<u8> { @is_scanned_by(result, key, true) }
 
