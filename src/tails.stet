@@ -288,7 +288,6 @@ pub inline fn spell_short(tail: u64, edit key: List<u8>) {
 
   size = key.size + targets.short_size(tail)
   key.extend(targets.short_labels(tail).le_bytes())
-  proof words.loaded(key, old key.size)
   key.truncate(size)
 }
 
